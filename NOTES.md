@@ -1,0 +1,16 @@
+# Notes
+
+## Open questions
+- **Does "room by room" mean where a thing is kept, or where it goes?** The list is grouped by where things are kept, so that the helper walks through the home once. Each line says where its thing goes.
+- **What good is bringing something that she can't lift or open?** The helper is told to put it right where it's used, or to open it. If it's too heavy and is needed in two rooms, it's still listed once, with a warning.
+- **May one need be met partly by a thing and partly by its substitute?** No. Each choice has its own amount, as in "6 wipes or 1 washcloth", and one of them meets the whole need.
+- **Should the program count supplies down as they're used?** It doesn't. It can't know what was really used, so it never writes to her file.
+
+## Rules that must always hold
+1. I'm never told that something is within reach unless I can get to and open everything around it, and reach and lift the thing itself.
+2. I'm never left without something for an activity that I chose. It's within my reach, or on the helper's list, or we're told that the home doesn't have enough.
+3. The helper isn't asked for something when I can reach enough of it, or of a substitute that I accept.
+4. Supplies are added up across my activities, and a reusable thing is listed once.
+5. The helper is never sent to a place for more than it holds.
+6. A mistake in my file is pointed out with its line, and never skipped or guessed at.
+7. A line stays ticked only while it asks for the same thing as when it was ticked.
