@@ -1,0 +1,35 @@
+// What the household's file describes: a person, her rooms, and the things in them.
+
+// A height or a weight. `value` is exact and in a unit that's common to all measures of its kind,
+// and `text` is how she wrote it.
+pub data Measure { value: Int, text: Text }
+
+pub data Person {
+  name: Text,
+  lowest: Measure,
+  highest: Measure,
+  heaviest: Measure,
+  // The fastenings that she can open, such as "door" or "zip".
+  opens: List<Text>,
+}
+
+// What it takes to get at a room, a container or a thing. Whatever is none is no obstacle.
+pub data Access {
+  height: Measure? = none,
+  weight: Measure? = none,
+  fastening: Text? = none,
+  blocked_by: Text? = none,
+}
+
+// A room, or a container in one, such as a cupboard, a shelf or a box.
+pub data Place { name: Text, access: Access = Access {} }
+
+// Some of a thing, in one place.
+pub data Stash {
+  // Its room's position in `Home.rooms`.
+  room: Size,
+  // Everything that's around it, from the room inward.
+  around: List<Place>,
+  access: Access = Access {},
+  amount: u32 = 1,
+}
