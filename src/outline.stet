@@ -1,0 +1,73 @@
+// Reads indented text as a tree of lines, without knowing what they mean.
+import unicode
+
+// Something that's wrong in her file, worded for the person who will mend it.
+pub data Mistake { line: Int, message: Text }
+
+// A line such as "place Cupboard: at 90 cm, closed by door", with the lines indented under it.
+pub data Entry {
+  line: Int,
+  // The first word, in lower case.
+  keyword: Text,
+  // The words from there to the colon.
+  subject: Text,
+  // What follows the colon, split at its commas.
+  details: List<Text>,
+  children: List<Entry>,
+}
+
+pub fn Entry.mistake(self, message: Str) -> Mistake { Mistake { line: @line, message } }
+
+type Line { number: Int, indent: Str, content: Str }
+
+pub fn read(text: Str) -> List<Entry> {
+  var lines = List<Line>()
+  for index, line in text.trim_prefix("\u{feff}").lines() {
+    (indent, content) = unicode.split_prefix_where(line, char => char.is_space())
+    if content.is_empty() or content.starts_with("#") { continue }
+    lines.push(Line { number: index + 1, indent, content })
+  }
+
+  var at: Size = 0
+  read_siblings(lines, edit at, none)
+}
+
+// Reads the lines from `at` that are indented further than their parent. They have to line up
+// exactly, since a guess could put a thing outside the locked cupboard that it's really in.
+fn read_siblings(lines: [Line], edit at: Size, parent: Line?) -> List<Entry> {
+  var entries = List<Entry>()
+  first = lines.get(at) else return entries
+  while lines.get(at) is some(line) and is_under(line, parent) {
+    if line.indent != first.indent {
+      fail Mistake { line: line.number, message: "This isn't lined up with line {first.number}." }
+    }
+
+    at += 1
+    entries.push(to_entry(line, read_siblings(lines, edit at, line)))
+  }
+
+  entries
+}
+
+fn is_under(line: Line, parent: Line?) -> Bool {
+  outer = parent else return true
+  line.indent.size > outer.indent.size and line.indent.starts_with(outer.indent)
+}
+
+fn to_entry(line: Line, take children: List<Entry>) -> Entry {
+  (head, tail) = line.content.cut(':')
+  (keyword, subject) = unicode.split_prefix_where(head, char => not char.is_space())
+  Entry {
+    line: line.number,
+    keyword: unicode.lower(keyword),
+    subject: single_spaced(subject),
+    details: split_at_commas(tail else ""),
+    children,
+  }
+}
+
+pub fn split_at_commas(text: Str) -> List<Text> {
+  text.split(',').map(part => single_spaced(part)).filter(part => not part.is_empty())
+}
+
+fn single_spaced(text: Str) -> Text { unicode.words(text).join(" ") }
