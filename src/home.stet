@@ -33,3 +33,27 @@ pub data Stash {
   access: Access = Access {},
   amount: u32 = 1,
 }
+
+// A reusable thing is still there after an activity, and a supply is used up.
+pub table Kind | keyword: Str {
+  reusable     | "thing"
+  supply       | "supply"
+}
+
+// A kind of thing, with all the places where she keeps some.
+pub data Thing {
+  name: Text,
+  kind: Kind,
+  // Such as "ml". It's empty for something that's counted.
+  unit: Text = "",
+  stashes: List<Stash>,
+}
+
+pub data Room {
+  name: Text,
+  access: Access = Access {},
+  // Where she likes things to be set out, each with everything around it from the room inward.
+  surfaces: List<List<Place>> = [],
+}
+
+pub data Home { person: Person, rooms: List<Room>, things: List<Thing> }

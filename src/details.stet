@@ -1,0 +1,62 @@
+// Reads what follows the colon on a line about a room, a place or a thing.
+import unicode
+import ./home { Access, Measure }
+import ./measures { Dimension }
+import ./names
+import ./outline { Entry }
+
+pub data Amount { count: u32, unit: Text }
+
+pub data Details { access: Access = Access {}, amount: Amount? = none, is_surface: Bool = false }
+
+pub fn read(entry: Entry) -> Details {
+  var details = Details {}
+  for detail in entry.details {
+    if after(detail, "at") is some(text) {
+      set_once(edit details.access.height, measure(entry, :height, text), entry, "height")
+    } else if after(detail, "weighs") is some(text) {
+      set_once(edit details.access.weight, measure(entry, :weight, text), entry, "weight")
+    } else if after(detail, "closed by") is some(text) {
+      set_once(edit details.access.fastening, names.key(text), entry, "fastening")
+    } else if after(detail, "blocked by") is some(text) {
+      set_once(edit details.access.blocked_by, copy text, entry, "obstacle")
+    } else if detail.equals_no_case_ascii("set out here") {
+      details.is_surface = true
+    } else if split_count(entry, detail) is some((count, unit)) {
+      set_once(edit details.amount, Amount { count, unit: names.key(unit) }, entry, "amount")
+    } else {
+      fail entry.mistake(
+        "\"{detail}\" isn't an amount, or one of: at, weighs, closed by, blocked by, set out here."
+      )
+    }
+  }
+
+  details
+}
+
+// Returns the rest of the text if it begins with these words, in any case, and a space.
+pub fn after(text: Str, words: Str) -> Str? {
+  start = text.first_bytes(words.size + 1)
+  if start.equals_no_case_ascii("{words} ") { text.strip_prefix(start) } else { none }
+}
+
+pub fn set_once<T: Owned>(edit field: T?, take value: T, entry: Entry, what: Str) {
+  if field is not none { fail entry.mistake("The {what} is given twice.") }
+  field = value
+}
+
+pub fn measure(entry: Entry, dimension: Dimension, text: Str) -> Measure {
+  measures.read(dimension, text) else fail entry.mistake("\"{text}\" isn't {dimension.example}.")
+}
+
+// Splits "20 ml" into its number and the rest. Returns none if it doesn't begin with a number.
+pub fn split_count(entry: Entry, text: Str) -> (u32, Str)? {
+  (digits, rest) = unicode.split_prefix_where(text, char => char is '0'..='9' | '.' | '/')
+  if digits.is_empty() { return none }
+  if not digits.bytes.all(byte => byte.is_digit()) {
+    fail entry.mistake("{digits} isn't a whole number. Count in a smaller unit.")
+  }
+
+  number = digits.to_int() else fail entry.mistake("{digits} is too large.")
+  (u32.of(number) else fail entry.mistake("{digits} is too large."), rest.trim())
+}

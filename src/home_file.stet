@@ -1,0 +1,191 @@
+// Reads her file into a Home. It fails with the first Mistake, and never skips a line.
+import ./details { Amount, set_once }
+import ./home { Access, Home, Kind, Measure, Person, Place, Room, Stash, Thing }
+import ./measures
+import ./names
+import ./outline { Entry, Mistake }
+
+// What has been read so far. The maps give a position in each list, by a name's key.
+type Inventory {
+  rooms: List<Room> = [],
+  things: List<Thing> = [],
+  room_by_key: Map<Text, Size> = Map(),
+  thing_by_key: Map<Text, Size> = Map(),
+}
+
+pub fn read(text: Str) -> Home {
+  var person: Person? = none, inventory = Inventory {}
+  for entry in outline.read(text) {
+    match entry.keyword {
+      "person" => set_once(edit person, read_person(entry), entry, "person")
+      "room" => inventory.add_room(entry)
+      else => fail unexpected(entry, "person or room")
+    }
+  }
+
+  Home {
+    person: person
+      else fail Mistake { line: 1, message: "There's no line such as \"person Maya\"." },
+    rooms: inventory.rooms,
+    things: inventory.things,
+  }
+}
+
+fn unexpected(entry: Entry, expected: Str) -> Mistake {
+  entry.mistake("Expected {expected} here, and not \"{entry.keyword}\".")
+}
+
+fn name_of(entry: Entry) -> Text {
+  if entry.subject.is_empty() { fail entry.mistake("This {entry.keyword} needs a name.") }
+  entry.subject
+}
+
+fn refuse_details(entry: Entry) {
+  if not entry.details.is_empty() { fail entry.mistake("This line can't have a colon.") }
+}
+
+fn refuse_children(entry: Entry) {
+  if entry.children.first() is some(child) {
+    fail child.mistake("Nothing can be indented under line {entry.line}.")
+  }
+}
+
+fn read_person(entry: Entry) -> Person {
+  refuse_details(entry)
+  var span: (Measure, Measure)? = none, heaviest: Measure? = none, opens = List<Text>()
+  for child in entry.children {
+    refuse_details(child)
+    match child.keyword {
+      "reaches" => set_once(edit span, read_span(child), child, "reach")
+      "lifts" =>
+        set_once(edit heaviest, details.measure(child, :weight, child.subject), child, "weight")
+      "opens" => opens += outline.split_at_commas(child.subject).map(name => names.key(name))
+      else => fail unexpected(child, "reaches, lifts or opens")
+    }
+
+    refuse_children(child)
+  }
+
+  (lowest, highest) =
+    span else fail entry.mistake("Add a line such as \"reaches 40 cm to 130 cm\".")
+  Person {
+    name: name_of(entry),
+    lowest,
+    highest,
+    heaviest: heaviest else fail entry.mistake("Add a line such as \"lifts 2 kg\"."),
+    opens,
+  }
+}
+
+fn read_span(entry: Entry) -> (Measure, Measure) {
+  (low, some(high)) = entry.subject.cut_text(" to ")
+    else fail entry.mistake("Give two heights, as in \"reaches 40 cm to 130 cm\".")
+  lowest = details.measure(entry, :height, low)
+  highest = details.measure(entry, :height, high)
+  if lowest.value > highest.value { fail entry.mistake("Put the lower height first.") }
+  (lowest, highest)
+}
+
+fn Inventory.add_room(edit self, entry: Entry) {
+  name = name_of(entry)
+  if @room_by_key.has(names.key(name)) {
+    fail entry.mistake("There's already a room called {name}.")
+  }
+
+  given = details.read(entry)
+  if given.amount is not none
+      or given.is_surface
+      or given.access.height is not none
+      or given.access.weight is not none {
+    fail entry.mistake("A room can only be \"closed by\" or \"blocked by\" something.")
+  }
+
+  room = @rooms.size
+  @room_by_key[names.key(name)] = room
+  @rooms.push(Room { name, access: given.access })
+  @add_contents(entry, room, [Place { name, access: given.access }])
+}
+
+// `around` ends with the room or the place that the entry describes.
+fn Inventory.add_contents(edit self, entry: Entry, room: Size, around: [Place]) {
+  for child in entry.children {
+    match child.keyword {
+      "place" => @add_place(child, room, around)
+      "thing" => @add_stash(child, :reusable, room, around)
+      "supply" => @add_stash(child, :supply, room, around)
+      else => fail unexpected(child, "place, thing or supply")
+    }
+  }
+}
+
+fn Inventory.add_place(edit self, entry: Entry, room: Size, around: [Place]) {
+  given = details.read(entry)
+  if given.amount is not none {
+    fail entry.mistake(
+      "A place has no amount. For a height write \"at\", and for a weight \"weighs\"."
+    )
+  }
+
+  path = around + [Place { name: name_of(entry), access: given.access }]
+  if given.is_surface {
+    require_height(entry, around, given.access)
+    @rooms[room].surfaces.push(path)
+  }
+
+  @add_contents(entry, room, path)
+}
+
+// Without a height, something on top of a wardrobe would seem to be within reach.
+fn require_height(entry: Entry, around: [Place], own: Access) {
+  accesses = around.map(place => place.access) + [own]
+  if accesses.all(access => access.height is none and access.blocked_by is none) {
+    fail entry.mistake("Say how high this is, or the place that it's in, as in \"at 90 cm\".")
+  }
+}
+
+fn Inventory.add_stash(edit self, entry: Entry, kind: Kind, room: Size, around: [Place]) {
+  given = details.read(entry)
+  if given.is_surface { fail entry.mistake("Things can only be set out on a place.") }
+  amount = amount_of(entry, kind, given.amount)
+  require_height(entry, around, given.access)
+  refuse_children(entry)
+
+  // A sack of 5 kg of rice weighs 5 kg, unless the file says otherwise.
+  weight = given.access.weight else measures.read(:weight, "{amount.count} {amount.unit}")
+  thing = @find_or_add_thing(entry, kind, amount.unit)
+  @things[thing].stashes.push(Stash {
+    room,
+    around,
+    access: Access { ..given.access, weight },
+    amount: amount.count,
+  })
+}
+
+fn amount_of(entry: Entry, kind: Kind, given: Amount?) -> Amount {
+  match (kind, given) {
+    (:reusable, none) => Amount { count: 1, unit: "" }
+    (:reusable, some(amount)) if not amount.unit.is_empty() => fail entry.mistake(
+      "A thing's count has no unit. For a height write \"at\", and for a weight \"weighs\"."
+    )
+    (:supply, none) => fail entry.mistake("Say how much there is, as in \"12\" or \"400 ml\".")
+    (_, some(amount)) => amount
+  }
+}
+
+fn Inventory.find_or_add_thing(edit self, entry: Entry, kind: Kind, unit: Str) -> Size {
+  name = name_of(entry)
+  index = copy @thing_by_key.get_or_insert(names.key(name), @things.size)
+  if index == @things.size { @things.push(Thing { name, kind, unit, stashes: [] }) }
+
+  earlier = @things[index]
+  if earlier.kind != kind {
+    fail entry.mistake("Further up, {name} is a {earlier.kind.keyword}.")
+  }
+
+  if earlier.unit != unit {
+    how = if earlier.unit.is_empty() { "has no unit" } else { "is in {earlier.unit}" }
+    fail entry.mistake("Further up, the amount of {name} {how}.")
+  }
+
+  index
+}
