@@ -1,0 +1,45 @@
+import ./fixtures
+
+fn found(query: Str) -> List<Text> {
+  household = fixtures.sample()
+  Index.new(household).find(query).map(hit => household.things[hit.thing].name)
+}
+
+test "any part of a name finds it, whatever its case and accents" {
+  expect found("TOW") == ["hand towel", "hooded towel"]
+  expect found(" towel  hood") == ["hooded towel"]
+  expect found("puree") == ["apple purée", "pear purée"]
+  expect found("xylophone").is_empty()
+}
+
+test "plurals and slips are forgiven" {
+  expect found("nappy") == ["nappies", "nappies"] and found("bibs") == ["bib"]
+  expect found(each("thermomiter", "thermmometer", "termometer", "themrometer"))
+    == ["bath thermometer"]
+}
+
+test "a place's name finds what's in it, after the things that have that name" {
+  expect found("blue box") == ["baby sling", "sun hat"]
+  expect found("changing") == ["changing mat", "nappies", "wipes"]
+}
+
+test "the place that she can reach comes first" {
+  household = fixtures.parse("""
+    person A
+      reaches 1 m to 1 m
+      lifts 1 kg
+    room Hall
+      thing keys: at 2 m
+      thing keys: 0, at 1 m
+      thing keys: at 1 m
+    """)
+  expect Index.new(household).find("keys").map(hit => hit.stash) == [2, 0, 1]
+}
+
+test "a blank query lists everything, and each thing is the first hit for its own name" {
+  things = fixtures.sample().things
+  expect found("").size == things.sum(thing => thing.stashes.size)
+  for thing in things { expect found(thing.name).first() == thing.name }
+}
+
+test "anything can be typed" (query: Str) { _ = found(query) }
