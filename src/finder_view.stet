@@ -1,0 +1,43 @@
+// The screen on which anyone can type an item to see where it lives.
+import extra/term_ui as ui
+import ./app { App, Finder }
+import ./home { Home }
+import ./look
+import ./reach
+import ./search { Hit }
+import ./wording
+
+pub fn show(edit app: App, finder: Finder) {
+  ui.panel("Where is it?", height: :fill, padding: (1, 0), () => {
+    var query = finder.query
+    _ = ui.text_input("query", edit query, placeholder: "Type a thing or a place")
+    ui.separator()
+    if finder.hits.is_empty() { ui.text("Nothing in the file has a name like that.") }
+
+    selected = ui.list("hits", finder.hits.size, finder.selected, takes_focus: false, row => {
+      show_hit(app.household, finder.hits[row], row == finder.selected)
+    })
+
+    app.select_hit(selected)
+    if query != finder.query { app.find(query) }
+  })
+
+  if ui.is_pressed(:escape, help: "back") { app.close_finder() }
+}
+
+fn show_hit(household: Home, hit: Hit, is_selected: Bool) {
+  thing = household.things[hit.thing]
+  stash = thing.stashes[hit.stash]
+  what = wording.quantity(thing, stash.amount)
+  obstacle = reach.obstacle(household.person, stash)
+  if stash.amount == 0 {
+    look.headline(" !", "{thing.name}: none left here", look.bad, is_selected)
+  } else if obstacle is none {
+    look.headline(" ✓", "{what}: within reach", look.good, is_selected)
+  } else {
+    look.headline(" ✗", "{what}: needs a helper", look.caution, is_selected)
+  }
+
+  look.note(wording.path(stash.around))
+  if obstacle is some(found) { look.note(wording.obstacle(found)) }
+}
