@@ -61,3 +61,39 @@ room Basement: blocked by stairs
   place Storage rack
     thing play mat
     thing rain cover
+
+activity Baby's bath: in Bathroom
+  needs baby tub
+  needs bath thermometer
+  needs rinsing jug
+  needs 20 ml of baby wash
+  needs hooded towel or hand towel
+  needs 1 nappies
+  needs 1 sleepsuit
+
+activity Nappy changes: in Nursery
+  needs changing mat
+  needs 3 nappies
+  needs 10 wipes or 2 washcloth
+
+activity Bottle feed: in Kitchen
+  needs 1 clean bottle
+  needs 6 scoops of formula
+  needs 1 dose of vitamin drops
+  needs bib or muslin
+
+activity Afternoon snack: in Kitchen
+  needs 2 pear purée or 2 apple purée
+  needs baby spoon
+  needs bib
+  needs 4 wipes
+
+activity Floor play: in Living room
+  needs play mat or blanket
+  needs rattle
+  needs 2 picture book
+
+activity Sitting outside: in Living room
+  needs baby sling
+  needs sun hat
+  needs blanket

@@ -1,4 +1,4 @@
-// What the household's file describes: a person, her rooms, and the things in them.
+// What the household's file describes: a person, her rooms, the things in them, and what she does.
 
 // A height or a weight. `value` is exact and in a unit that's common to all measures of its kind,
 // and `text` is how she wrote it.
@@ -56,4 +56,17 @@ pub data Room {
   surfaces: List<List<Place>> = [],
 }
 
-pub data Home { person: Person, rooms: List<Room>, things: List<Thing> }
+// An amount of the thing that has this position in `Home.things`.
+pub data Choice { thing: Size, amount: u32 }
+
+// Any one of the choices will do. The first is her favorite, and the rest are substitutes.
+pub data Need { choices: List<Choice> } where choices.size > 0
+
+pub data Activity { name: Text, room: Size, needs: List<Need> }
+
+pub data Home {
+  person: Person,
+  rooms: List<Room>,
+  things: List<Thing>,
+  activities: List<Activity> = [],
+}

@@ -1,9 +1,16 @@
 // Reads her file into a Home. It fails with the first Mistake, and never skips a line.
+part home_file_activities
+
 import ./details { Amount, set_once }
-import ./home { Access, Home, Kind, Measure, Person, Place, Room, Stash, Thing }
+import ./home {
+  Access, Activity, Choice, Home, Kind, Measure, Need, Person, Place, Room, Stash, Thing,
+}
 import ./measures
 import ./names
 import ./outline { Entry, Mistake }
+import ./reach
+import ./search
+import ./wording
 
 // What has been read so far. The maps give a position in each list, by a name's key.
 type Inventory {
@@ -14,21 +21,31 @@ type Inventory {
 }
 
 pub fn read(text: Str) -> Home {
+  entries = outline.read(text)
   var person: Person? = none, inventory = Inventory {}
-  for entry in outline.read(text) {
+  for entry in entries {
     match entry.keyword {
       "person" => set_once(edit person, read_person(entry), entry, "person")
       "room" => inventory.add_room(entry)
-      else => fail unexpected(entry, "person or room")
+      "activity" => {}  // These are read last, since they can name things that are further down.
+      else => fail unexpected(entry, "person, room or activity")
     }
   }
 
-  Home {
+  var household = Home {
     person: person
       else fail Mistake { line: 1, message: "There's no line such as \"person Maya\"." },
     rooms: inventory.rooms,
     things: inventory.things,
   }
+
+  for entry in entries {
+    if entry.keyword == "activity" {
+      household.activities.push(read_activity(entry, household, inventory))
+    }
+  }
+
+  household
 }
 
 fn unexpected(entry: Entry, expected: Str) -> Mistake {
@@ -182,7 +199,7 @@ fn Inventory.find_or_add_thing(edit self, entry: Entry, kind: Kind, unit: Str) -
     fail entry.mistake("Further up, {name} is a {earlier.kind.keyword}.")
   }
 
-  if earlier.unit != unit {
+  if not names.is_same_unit(earlier.unit, unit) {
     how = if earlier.unit.is_empty() { "has no unit" } else { "is in {earlier.unit}" }
     fail entry.mistake("Further up, the amount of {name} {how}.")
   }

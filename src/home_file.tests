@@ -68,7 +68,7 @@ test "a mistake about her is pointed out" {
 
 test "a mistake about a room is pointed out" {
   (text, start) = each(
-    ("thing keys", "5: Expected person or room here"),
+    ("thing keys", "5: Expected person, room or activity here"),
     ("room", "5: This room needs a name."),
     ("room Hall\nroom HALL", "6: There's already a room called HALL."),
     ("room Hall: at 3 m", "5: A room can only be"),
@@ -104,7 +104,56 @@ test "lines about one thing have to agree, and it can't hold another" {
   expect mistake_in(on_shelf(["supply soap: 9 ml", line])) == "8: {message}"
 }
 
+// The activity is line 12.
+fn with_activity(activity: Str) -> Text {
+  on_shelf(["supply soap: 9 ml", "supply wipes: 9", "thing towel", "thing 2 in 1 comb"])
+    + "room Loft: blocked by a ladder\nactivity {activity}"
+}
+
+test "a need has its choices in order, each with its own amount" {
+  (need, choices): (Str, List<Choice>) = each(
+    ("Towel", [Choice { thing: 2, amount: 1 }]),
+    ("6 wipes or 2 towel", [Choice { thing: 1, amount: 6 }, Choice { thing: 2, amount: 2 }]),
+    (
+      "20 ml of soap or 5ML soap",
+      [Choice { thing: 0, amount: 20 }, Choice { thing: 0, amount: 5 }],
+    ),
+    (
+      "2 in 1 comb or 3 2 in 1 comb",
+      [Choice { thing: 3, amount: 1 }, Choice { thing: 3, amount: 3 }],
+    ),
+  )
+  expect read(with_activity("Wash: in hall\n needs {need}")).activities
+    == [Activity { name: "Wash", room: 0, needs: [Need { choices }] }]
+}
+
+test "an activity can come before the things that it needs" {
+  text = "activity Wash: in Hall\n needs towel\n" + on_shelf(["thing towel"])
+  expect read(text).activities[0].needs.size == 1
+}
+
+test "a mistake in an activity is pointed out" {
+  (activity, start) = each(
+    ("Wash", "12: Say where this happens"),
+    ("Wash: in Shed", "12: There's no room called Shed."),
+    ("Wash: in Loft", "12: Maya can't get in: Loft is blocked by a ladder."),
+    ("Wash: in Hall\nactivity wash: in Hall", "13: There's already an activity called wash."),
+    ("Wash: in Hall\n wants towel", "13: Expected needs here"),
+    ("Wash: in Hall\n needs", "13: Say what's needed."),
+    ("Wash: in Hall\n needs towel: 2", "13: This line can't have a colon."),
+    ("Wash: in Hall\n needs towel\n  needs soap", "14: Nothing can be indented"),
+    ("Wash: in Hall\n needs 0 wipes", "13: An amount that's needed can't be 0."),
+    ("Wash: in Hall\n needs soap", "13: Give the amount of soap in ml."),
+    ("Wash: in Hall\n needs 1 l of soap", "13: Give the amount of soap in ml."),
+    ("Wash: in Hall\n needs 2 packs of wipes", "13: Give the amount of wipes with no unit."),
+    ("Wash: in Hall\n needs towel or jug", "13: No room has \"jug\". If you have none"),
+    ("Wash: in Hall\n needs 2 towels", "13: No room has \"towels\". Did you mean \"towel\"?"),
+  )
+  expect mistake_in(with_activity(activity)).starts_with(start)
+}
+
 test "any text is read or refused" (line: Str, detail: Str) {
   _ = mistake_in(on_shelf([line]))
   _ = mistake_in(on_shelf(["supply soap: {detail}"]))
+  _ = mistake_in(with_activity("Wash: in Hall\n needs {detail}"))
 }

@@ -49,7 +49,8 @@ test "a mistake in the file is reported with its line" {
   run_as_written()
   Fs.files["home.txt"] = copy "# Ours\ncupboard Hall\n".bytes
   expect main() == 1
-  expect Log.lines == [`reach: home.txt, line 2: Expected person or room here, and not "cupboard".`]
+  expect Log.lines
+    == [`reach: home.txt, line 2: Expected person, room or activity here, and not "cupboard".`]
 }
 
 test "it says so if the file is missing" {

@@ -1,11 +1,18 @@
 // Puts amounts, places and obstacles into words.
 import ./home { Place, Thing }
+import ./names
 import ./reach { Obstacle }
 
-// Such as "20 ml baby wash", "4 × nappies" or, for a single reusable thing, just its name.
+// Such as "20 ml of baby wash", "4 × nappies" or, for a single reusable thing, just its name.
 pub fn quantity(thing: Thing, amount: Int) -> Text {
-  if not thing.unit.is_empty() { return "{amount} {thing.unit} {thing.name}" }
+  if not thing.unit.is_empty() { return "{measured(thing, amount)} of {thing.name}" }
   if amount == 1 and thing.kind is :reusable { thing.name } else { "{amount} × {thing.name}" }
+}
+
+// Such as "20 ml", "1 dose" or "4".
+pub fn measured(thing: Thing, amount: Int) -> Text {
+  if thing.unit.is_empty() { return "{amount}" }
+  "{amount} {if amount == 1 { names.singular(thing.unit) } else { thing.unit[..] }}"
 }
 
 pub fn path(places: [Place]) -> Text { places.map(place => place.name).join(" › ") }
