@@ -1,0 +1,97 @@
+// Works out how much of each thing the chosen activities call for.
+import ./home { Activity, Choice, Kind, Need }
+
+// One need of a chosen activity, and the choice that will meet it.
+pub data Pick { activity: Size, need: Need, choice: Choice } where need.choices.has(choice)
+
+// Returns a pick for each need of the chosen activities, with her favorite as its choice.
+pub fn favorites(activities: [Activity], chosen: Set<Size>) -> List<Pick> {
+  claim every pick in result { chosen.has(pick.activity) }
+  claim every at, activity in activities {
+    needs_of(result, at) == if chosen.has(at) { activity.needs } else { [] }
+  }
+
+  var picks = List<Pick>()
+  for at, activity in activities {
+    invariant every pick in picks { pick.activity < at and chosen.has(pick.activity) }
+    invariant every other in 0..activities.size {
+      needs_of(picks, other)
+        == if other < at and chosen.has(other) { activities[other].needs } else { [] }
+    }
+
+    if not chosen.has(at) { continue }
+    for done, need in activity.needs {
+      invariant every pick in picks { pick.activity <= at and chosen.has(pick.activity) }
+      invariant needs_of(picks, at) == activity.needs[..done]
+      invariant every other in 0..activities.size {
+        if other != at {
+          needs_of(picks, other)
+            == if other < at and chosen.has(other) { activities[other].needs } else { [] }
+        }
+      }
+
+      picks.push(Pick { activity: at, need, choice: need.choices[0] })
+    }
+  }
+
+  picks
+}
+
+pub spec fn needs_of(picks: [Pick], activity: Int) -> [Need] {
+  picks.filter(pick => pick.activity == activity).map(pick => pick.need)
+}
+
+pub spec fn used_by_all(picks: [Pick], thing: Int) -> Int {
+  picks.sum(pick => if pick.choice.thing == thing { Int(pick.choice.amount) } else { 0 })
+}
+
+pub spec fn used_by(picks: [Pick], thing: Int, activity: Int) -> Int {
+  picks.sum(pick => if pick.choice.thing == thing and pick.activity == activity {
+    Int(pick.choice.amount)
+  } else {
+    0
+  })
+}
+
+// Returns how much of a thing there has to be for this activity to be sure of its share. Any
+// activity might come last, so for a supply that's what they all use.
+pub fn load(picks: [Pick], thing: Size, kind: Kind, activity: Size) -> Int {
+  claim result
+    == if kind is :supply { used_by_all(picks, thing) } else { used_by(picks, thing, activity) }
+
+  match kind {
+    :supply =>
+      picks.sum(pick => if pick.choice.thing == thing { Int(pick.choice.amount) } else { 0 })
+    :reusable => picks.sum(pick => if pick.choice.thing == thing and pick.activity == activity {
+      Int(pick.choice.amount)
+    } else {
+      0
+    })
+  }
+}
+
+// Supplies are added up. A reusable thing is wanted only as many times as one activity uses it.
+pub spec fn is_wanted(amount: Int, picks: [Pick], thing: Int, kind: Kind) -> Bool {
+  match kind {
+    :supply => amount == used_by_all(picks, thing)
+    :reusable => (every pick in picks {
+      if pick.choice.thing == thing { used_by(picks, thing, pick.activity) <= amount }
+    })
+      and (amount == 0 or any pick in picks {
+        pick.choice.thing == thing and used_by(picks, thing, pick.activity) == amount
+      })
+  }
+}
+
+pub fn wanted(picks: [Pick], thing: Size, kind: Kind) -> Size {
+  claim is_wanted(result, picks, thing, kind)
+
+  if kind is :supply { return load(picks, thing, kind, 0) }
+
+  var most = 0
+  for pick in picks {
+    if pick.choice.thing == thing { most = max(most, load(picks, thing, kind, pick.activity)) }
+  }
+
+  most
+}

@@ -1,0 +1,97 @@
+// Works out where an amount of one thing will come from.
+import ./home { Person, Stash, Thing }
+import ./reach { gets_at }
+
+pub data Provision {
+  wanted: Size,
+  // All that she can get by herself, which may be more than is wanted.
+  within_reach: Int,
+  // How much the helper takes from each of the thing's stashes.
+  brought: List<Int>,
+  // How much more is wanted than the home has.
+  missing: Int,
+}
+
+pub spec fn reachable(person: Person, thing: Thing) -> Int {
+  thing.stashes.sum(stash => if gets_at(person, stash) { Int(stash.amount) } else { 0 })
+}
+
+pub spec fn owned(thing: Thing) -> Int { thing.stashes.sum(stash => Int(stash.amount)) }
+
+pub fn amount_within_reach(person: Person, thing: Thing) -> Int {
+  claim result == reachable(person, thing)
+
+  thing.stashes.sum(stash => if reach.is_within_reach(person, stash) {
+    Int(stash.amount)
+  } else {
+    0
+  })
+}
+
+// The helper brings just what she can't reach, as far as the home has it, and the rest is missing.
+pub spec fn is_right(provision: Provision, person: Person, thing: Thing) -> Bool {
+  provision.within_reach == reachable(person, thing)
+    and provision.missing == max(provision.wanted - owned(thing), 0)
+    and provision.brought.sum() + provision.missing
+      == max(provision.wanted - reachable(person, thing), 0)
+    and provision.brought.size == thing.stashes.size
+    and every at, stash in thing.stashes {
+      0 <= provision.brought[at] <= if gets_at(person, stash) { 0 } else { Int(stash.amount) }
+    }
+}
+
+pub fn provide(person: Person, thing: Thing, wanted: Size) -> Provision {
+  claim result.wanted == wanted and is_right(result, person, thing)
+
+  within_reach = amount_within_reach(person, thing)
+  lacking = max(wanted - within_reach, 0)
+  spare = thing.stashes.map(stash => if reach.is_within_reach(person, stash) {
+    0
+  } else {
+    Int(stash.amount)
+  })
+
+  prove within_reach + spare.sum() == owned(thing)
+
+  // It's best to fetch some that she can lift and open, and then to fetch it all from one place.
+  is_handy = thing.stashes.map(stash => can_handle(person, stash))
+  is_enough = spare.map(amount => amount >= lacking)
+  is_both = List.filled_by(spare.size, at => is_handy[at] and is_enough[at])
+  var brought = List.filled(spare.size, 0), left = lacking
+  take_from(spare, is_both, edit brought, edit left)
+  take_from(spare, is_handy, edit brought, edit left)
+  take_from(spare, is_enough, edit brought, edit left)
+  take_from(spare, List.filled(spare.size, true), edit brought, edit left)
+  Provision { wanted, within_reach, brought, missing: left }
+}
+
+fn can_handle(person: Person, stash: Stash) -> Bool {
+  reach.can_lift(person, stash.access) and reach.can_open(person, stash.access)
+}
+
+// Takes as much of what's left to find as the allowed stashes can spare.
+fn take_from(spare: [Int], is_allowed: [Bool], edit brought: List<Int>, edit left: Int) {
+  proved require left >= 0 and is_allowed.size == spare.size and is_part_of(brought, spare)
+  claim left >= 0 and is_part_of(brought, spare)
+  claim brought.sum() + left == (old brought).sum() + old left
+  claim left == 0 or every at in 0..spare.size {
+    if is_allowed[at] { brought[at] == spare[at] }
+  }
+
+  for at in 0..spare.size {
+    invariant left >= 0 and is_part_of(brought, spare)
+    invariant brought.sum() + left == (old brought).sum() + old left
+    invariant left == 0 or every done in 0..at {
+      if is_allowed[done] { brought[done] == spare[done] }
+    }
+
+    if not is_allowed[at] { continue }
+    amount = min(left, spare[at] - brought[at])
+    brought[at] += amount
+    left -= amount
+  }
+}
+
+spec fn is_part_of(brought: [Int], spare: [Int]) -> Bool {
+  brought.size == spare.size and every at in 0..spare.size { 0 <= brought[at] <= spare[at] }
+}

@@ -1,0 +1,35 @@
+import ./fixtures
+
+// Provides nappies from stashes that have these details. She reaches 1 m, and lifts 1 kg.
+fn from_stashes(stashes: [Str], wanted: Size) -> (List<Int>, Int) {
+  household = fixtures.parse(
+    "person A\n reaches 0 m to 1 m\n lifts 1 kg\nroom Hall\n"
+      + stashes.map(details => " supply nappies: {details}\n").join("")
+  )
+  provision = provide(household.person, household.things[0], wanted)
+  (provision.brought, provision.missing)
+}
+
+test "the helper brings only what she can't reach" {
+  stashes = ["9, at 2 m", "1, at 1 m", "2, at 1 m"]
+  expect from_stashes(stashes, each(0, 3)) == ([0, 0, 0], 0)
+  expect from_stashes(stashes, 5) == ([2, 0, 0], 0)
+}
+
+test "what the home doesn't have is missing, and the rest is still brought" {
+  expect from_stashes(["2, at 2 m", "1, at 1 m", "3, at 2 m"], 10) == ([2, 0, 3], 4)
+  expect from_stashes(["0, at 1 m"], 1) == ([0], 1)
+}
+
+test "one trip is preferred to two" {
+  stashes = ["2, at 2 m", "5, at 2 m", "5, at 2 m"]
+  expect from_stashes(stashes, 2) == ([2, 0, 0], 0)
+  expect from_stashes(stashes, 3) == ([0, 3, 0], 0)
+  expect from_stashes(stashes, 6) == ([2, 4, 0], 0)
+}
+
+test "some that she can lift and open is preferred" {
+  awkward = each("9, at 1 m, weighs 2 kg", "9, at 1 m, closed by tape")
+  expect from_stashes([awkward, "2, at 2 m"], 2) == ([0, 2], 0)
+  expect from_stashes([awkward, "2, at 2 m"], 3) == ([1, 2], 0)
+}
