@@ -2,12 +2,15 @@
 import ./demand { Pick }
 import ./home { Home }
 import ./provision { Provision }
+import ./sharing
 import ./substitutes { Stock }
 
 pub data Plan {
   picks: List<Pick>,
   // There's one for each of `Home.things`, so nothing can be asked for twice.
   provisions: List<Provision>,
+  // False if there were too many combinations of substitutes to try them all.
+  is_best: Bool,
 }
 
 // `chosen` holds positions in `Home.activities`.
@@ -19,6 +22,11 @@ pub fn make(household: Home, chosen: Set<Size>) -> Plan {
   })
 
   var picks = demand.favorites(household.activities, chosen)
+
+  // The first settling gives the search a good start, and the second holds even if it gives up.
+  substitutes.settle(edit picks, stocks)
+  proposal = sharing.propose(picks, stocks)
+  for at in 0..picks.size { picks[at].choice = proposal.choices[at] }
   substitutes.settle(edit picks, stocks)
 
   var provisions = List<Provision>()
@@ -28,5 +36,5 @@ pub fn make(household: Home, chosen: Set<Size>) -> Plan {
     )
   }
 
-  Plan { picks, provisions }
+  Plan { picks, provisions, is_best: proposal.is_best }
 }

@@ -27,3 +27,65 @@ test "washcloths stand in for wipes once the snack needs some too" {
 }
 
 test "nothing is brought for nothing" { expect brought_for([]).is_empty() }
+
+// A small world, in which needs often compete. Things 0 and 1 are supplies, and 2 and 3 reusable.
+type Few = Int where 0 <= it <= 3
+type Dose = Int where 1 <= it <= 3
+type Shelves { low: Few, high: Few }
+type Want { thing: Few, amount: Dose }
+type Wish { activity: Few, favorite: Want, substitutes: List<Want> } where substitutes.size <= 2
+type Wishes = List<Wish> where it.size <= 6
+
+fn small_world(shelves: [Shelves; 4], wishes: [Wish]) -> Home {
+  var text = "person A\n reaches 0 m to 1 m\n lifts 1 kg\nroom Hall\n"
+  for at, held in shelves {
+    keyword = if at < 2 { "supply" } else { "thing" }
+    text += " {keyword} t{at}: {held.low}, at 1 m\n {keyword} t{at}: {held.high}, at 2 m\n"
+  }
+
+  for activity in 0..4 {
+    text += "activity a{activity}: in Hall\n"
+    for wish in wishes.filter(wish => wish.activity == activity) {
+      wants = [wish.favorite] + wish.substitutes
+      text += " needs {wants.map(want => "{want.amount} t{want.thing}").join(" or ")}\n"
+    }
+  }
+
+  fixtures.parse(text)
+}
+
+// Acts out the afternoon with these amounts at hand, trying every way to meet each need or to skip
+// it. Returns the most needs that can be met. The wishes are in order of activity.
+fn most_met(wishes: [Wish], at_hand: [Int], in_use: [Int] = [0, 0, 0, 0]) -> Int {
+  [wish, ..] = wishes else return 0
+  is_last = wishes.get(1)?.activity != wish.activity
+  var most = most_met(wishes[1..], at_hand, if is_last { List.filled(4, 0) } else { copy in_use })
+  for want in [wish.favorite] + wish.substitutes {
+    if at_hand[want.thing] - in_use[want.thing] < want.amount { continue }
+    var left = copy at_hand, busy = copy in_use
+    if want.thing < 2 { left[want.thing] -= want.amount } else { busy[want.thing] += want.amount }
+    if is_last { busy = List.filled(4, 0) }
+    most = max(most, 1 + most_met(wishes[1..], left, busy))
+  }
+
+  most
+}
+
+test "a plan agrees with acting out the afternoon" (shelves: [Shelves; 4], drawn: Wishes) {
+  wishes = drawn.sorted_by(wish => wish.activity)
+  made = make(small_world(shelves, wishes), Set.of([0, 1, 2, 3]))
+  expect made.is_best
+
+  // Nothing is called missing, and no help is asked for, if there's any way to do without.
+  is_complete = made.provisions.all(provided => provided.missing == 0)
+  is_alone = is_complete and made.provisions.all(provided => provided.brought.sum() == 0)
+  expect is_complete == (most_met(wishes, shelves.map(held => held.low + held.high)) == wishes.size)
+  expect is_alone == (most_met(wishes, shelves.map(held => Int(held.low))) == wishes.size)
+
+  // Once the helper has left, she gets through the afternoon if what's missing has been bought.
+  at_hand = List.filled_by(4, at => {
+    shelves[at].low + made.provisions[at].brought.sum() + made.provisions[at].missing
+  })
+
+  expect most_met(wishes, at_hand) == wishes.size
+}
