@@ -32,6 +32,8 @@ pub data Stash {
   around: List<Place>,
   access: Access = Access {},
   amount: u32 = 1,
+  // Its line in the file, which puts things that are kept together next to each other.
+  line: Int = 0,
 }
 
 // A reusable thing is still there after an activity, and a supply is used up.

@@ -175,6 +175,7 @@ fn Inventory.add_stash(edit self, entry: Entry, kind: Kind, room: Size, around: 
     around,
     access: Access { ..given.access, weight },
     amount: amount.count,
+    line: entry.line,
   })
 }
 
