@@ -28,37 +28,19 @@ test "the list has what's missing, then each room's errands, then what she has" 
   ]
 }
 
-const two_rooms = """
-  person A
-    reaches 0 m to 1 m
-    lifts 1 kg
-  room Den
-    place Mantel: at 2 m, set out here
-      thing mat
-      thing seat: weighs 5 kg
-    place Stool: at 1 m, set out here
-  room Hall
-  activity Rest: in Hall
-    needs seat
-    needs mat
-  activity Play: in Den
-    needs mat
-    needs seat
-  """
-
 test "a reusable thing is listed once, for the first room that needs it" {
-  household = fixtures.parse(two_rooms)
+  household = fixtures.parse(fixtures.two_rooms)
   expect lines(household, [0, 1]) == ["1 mat: Den to Hall", "1 seat: Den to Hall"]
   expect lines(household, [1]) == ["1 mat: Den to Den", "1 seat: Den to Den"]
 }
 
 test "a heavy thing that's needed in two rooms is noticed" {
-  errands = make(fixtures.parse(two_rooms), Set.of([0, 1])).errands
+  errands = make(fixtures.parse(fixtures.two_rooms), Set.of([0, 1])).errands
   expect errands[0].stranded_from.is_empty() and errands[1].stranded_from == [0]
 }
 
 test "nothing is set out where she can't reach it" {
-  household = fixtures.parse(two_rooms)
+  household = fixtures.parse(fixtures.two_rooms)
   expect surface(household, 0) is some([_, stool]) and stool.name == "Stool"
   expect surface(household, 1) is none
 }

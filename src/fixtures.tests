@@ -9,3 +9,22 @@ pub fn parse(text: Str) -> Home {
 }
 
 pub fn sample() -> Home { parse(sample_text.utf8_lossy()) }
+
+// Both activities need a light mat and a heavy seat, and the Hall has nowhere to set things out.
+pub const two_rooms = """
+  person A
+    reaches 0 m to 1 m
+    lifts 1 kg
+  room Den
+    place Mantel: at 2 m, set out here
+      thing mat
+      thing seat: weighs 5 kg
+    place Stool: at 1 m, set out here
+  room Hall
+  activity Rest: in Hall
+    needs seat
+    needs mat
+  activity Play: in Den
+    needs mat
+    needs seat
+  """

@@ -4,6 +4,7 @@ import extra/tui { Style }
 
 pub const plain = Style {}
 pub const strong = Style { bold: true }
+pub const heading = Style { bold: true, underline: true }
 pub const good = Style { color: :green }
 pub const caution = Style { color: :yellow }
 pub const bad = Style { color: :red, bold: true }
@@ -21,3 +22,10 @@ pub fn headline(mark: Str, text: Str, style: Style, is_selected: Bool) {
 
 // A row that goes under a headline.
 pub fn note(text: Str, style: Style = plain) { headline("", text, style, false) }
+
+pub fn labeled_note(label: Str, text: Str) {
+  ui.row(() => {
+    ui.label("    {label}", style: ui.theme().muted, width: :fixed(9))
+    ui.text(text, width: :fill)
+  })
+}

@@ -3,14 +3,19 @@ import extra/term_ui as ui
 import ./app { App }
 import ./finder_view
 import ./look
+import ./plan_view
 
 pub fn show(edit app: App) {
   ui.label(" Within reach today, for {app.household.person.name}", style: look.strong)
   if app.finder is some(finder) {
     finder_view.show(edit app, finder)
   } else {
-    ui.spacer()
-    if ui.is_pressed(:char('f'), help: "find") or ui.is_pressed(:char('/')) { app.find("") }
+    plan_view.show(edit app)
+    if ui.is_pressed(:char('f'), help: "find") or ui.is_pressed(:char('/')) {
+      app.is_in_list = ui.has_focus("rows")
+      app.find("")
+    }
+
     if ui.is_pressed(:char('q'), help: "quit") { ui.quit() }
   }
 

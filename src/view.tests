@@ -1,5 +1,6 @@
 // A Session runs the view with no terminal.
 import extra/tui { Frame }
+import ./checklist
 import ./fixtures
 
 const down = "\x1b[B"
@@ -58,4 +59,89 @@ test "q is only a letter in the finder, and Esc leaves it" {
 test "the arrows move through the hits, and typing goes back to the first" {
   expect ui.highlighted_text(frame_after("ftowe{down}")).contains("hooded towel")
   expect ui.highlighted_text(frame_after("ftowe{down}l")).contains("hand towel")
+}
+
+// Returns the line under the panels.
+fn status_after(keys: Str) -> Text {
+  lines = frame_after(keys).text().lines().map(line => Text(line.trim()))
+  lines[lines.size - 2]
+}
+
+test "choosing activities makes the helper's list" {
+  expect rows_after("{down} {down}{down} ").first_items(8) == [
+    "Not enough in the home",
+    "!  1 × apple purée missing",
+    "For  Afternoon snack (instead of pear purée): 2 in all, 1",
+    "within reach",
+    "Nursery",
+    "[ ] 1 × nappies",
+    "From Nursery › Wardrobe › Top shelf",
+    "To   Nursery › Changing table",
+  ]
+}
+
+test "a substitute that she can reach is named, with where it is" {
+  expect rows_after("{down.repeat(4)} ").first_items(4) == [
+    "Already within reach",
+    "✓  blanket",
+    "At   Living room › Sofa",
+    "For  Floor play (instead of play mat)",
+  ]
+}
+
+test "the helper is warned about what she can't lift or open" {
+  expect rows_after(" ").has("Maya can't lift it, so put it right where it's used.")
+  expect rows_after("{down}{down} ")
+    .has("Maya can't open its childproof cap, so get it ready to use.")
+}
+
+test "the status counts down as errands are ticked, and never hides a shortage" {
+  expect status_after("") == "Choose the afternoon's activities."
+  expect status_after(" ") == "3 left to set out."
+  expect status_after(" \t {down}\r") == "1 left to set out."
+  expect status_after(" \t  ") == "3 left to set out."
+  expect status_after(" \t {down} {down} {down} ") == "Everything is within reach."
+  expect status_after("{down.repeat(3)} \t ") == "Short of 1 thing. Nothing left to set out."
+}
+
+test "a tick is lost when its amount changes, and kept when it doesn't" {
+  nappies_ticked = "{down} \t \t"
+  expect rows_after("{nappies_ticked}{down} ").has("[x] 1 × nappies")
+  expect rows_after("{nappies_ticked}\x1b[A ").has("[ ] 2 × nappies")
+}
+
+test "after a search, the helper is back on the same row" {
+  expect rows_after(" \t{down}fjug{escape} ").has("[x] bath thermometer")
+}
+
+test "a room with no surface gives her reach, and a stranded thing isn't called fine" {
+  var state = App.new(fixtures.parse(fixtures.two_rooms)), session = ui.Session.new((120, 30))
+  session.send_keys(" {down} \t {down} ")
+  text = render(edit session, edit state).text()
+  expect text.contains("To   Hall, between 0 m and 1 m high")
+  expect text.contains("It's also needed in Den, and A can't move it.")
+  expect text.contains("All set out, but something heavy is needed in two rooms.")
+}
+
+test "a home with nothing in it can be used" {
+  var state = App.new(fixtures.parse("person A\n reaches 0 m to 1 m\n lifts 1 kg"))
+  var session = ui.Session.new((160, 24))
+  session.send_keys(" {down}\t \rfa{down}\r{escape}")
+  expect render(edit session, edit state).text().contains("The file has no activities yet.")
+}
+
+test "any keys and clicks, on a screen of any size, leave the list matching the choice" (
+  columns: u8,
+  rows: u8,
+  choices: List<u8>,
+) {
+  var state = App.new(fixtures.sample()), session = ui.Session.new((columns / 2, rows / 6))
+  _ = render(edit session, edit state)
+  for choice in choices.first_items(40) {
+    events = session.active_events()
+    session.send_event(events[choice % events.size])
+    _ = render(edit session, edit state)
+    expect state.list.errands == checklist.make(state.household, state.chosen).errands
+    expect state.ticked.all(errand => state.list.errands.has(errand))
+  }
 }

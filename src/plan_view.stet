@@ -1,0 +1,108 @@
+// The main screen: the activities to choose from, and the helper's list for those that are chosen.
+import extra/term_ui as ui
+import ./app { App }
+import ./look
+import ./row_text
+
+// On a narrower screen, the activities go above the list.
+const min_columns_side_by_side = 72
+
+pub fn show(edit app: App) {
+  ui.autofocus(if app.is_in_list { "rows" } else { "activities" })
+  ui.with_size((columns, _) => if columns >= min_columns_side_by_side {
+    ui.row(() => {
+      activities(edit app, width: :fixed(max(28, columns / 4)), height: :fill)
+      helpers_list(edit app)
+    })
+  } else {
+    activities(edit app, width: :fill, height: :percent(33))
+    helpers_list(edit app)
+  })
+
+  status(app)
+}
+
+fn activities(edit app: App, width: ui.Length, height: ui.Length) {
+  ui.panel("This afternoon", width, height, padding: (1, 0), () => {
+    count = app.household.activities.size
+    if count == 0 { ui.text("The file has no activities yet.") }
+
+    has_focus = ui.has_focus("activities")
+    app.selected_activity = ui.list("activities", count, app.selected_activity, at => {
+      mark = if app.chosen.has(at) { "[x]" } else { "[ ]" }
+      is_selected = has_focus and at == app.selected_activity
+      look.headline(mark, app.household.activities[at].name, look.plain, is_selected)
+    })
+
+    if count > 0 and is_toggled("choose") { app.toggle_activity(app.selected_activity) }
+    if ui.is_pressed(:tab, help: "to the list") or ui.is_pressed(:right) { ui.focus("rows") }
+  })
+}
+
+fn is_toggled(help: Str) -> Bool {
+  ui.is_pressed(:char(' '), help: help) or ui.is_pressed(:enter)
+}
+
+fn helpers_list(edit app: App) {
+  ui.panel("Before the helper leaves", width: :fill, height: :fill, padding: (1, 0), () => {
+    if app.chosen.is_empty() {
+      ui.text("What to set out will be listed here, room by room.")
+    }
+
+    if not app.list.planned.is_best {
+      ui.text("There were too many substitutes to compare, so a better list may exist.")
+    }
+
+    has_focus = ui.has_focus("rows")
+    app.selected_row = ui.list("rows", app.list.row_count(), app.selected_row, at => {
+      show_row(app, at, has_focus and at == app.selected_row)
+    })
+
+    if is_toggled("tick") { app.toggle_tick(app.selected_row) }
+    if ui.is_pressed(:tab, help: "to the activities") or ui.is_pressed(:left) {
+      ui.focus("activities")
+    }
+  })
+}
+
+fn show_row(app: App, at: Size, is_selected: Bool) {
+  row = app.list.row(at) else panic("the list only asks for rows that it has")
+  heading = row_text.heading(app.household, row)
+  if at == 0
+      or app.list.row(at - 1).map(above => row_text.heading(app.household, above)) != heading {
+    if at > 0 { ui.label("") }
+    ui.text(heading, style: look.heading)
+  }
+
+  (mark, style) = match row {
+    :shortage(_) => (" ! ", look.bad)
+    :errand(errand) if app.ticked.has(errand) => ("[x]", look.good)
+    :errand(_) => ("[ ]", look.strong)
+    :ready(_) => (" ✓ ", look.good)
+  }
+
+  text = row_text.describe(app.household, app.list, row)
+  look.headline(mark, text.headline, style, is_selected)
+  for (label, note) in text.notes { look.labeled_note(label, note) }
+  for warning in text.warnings { look.note(warning, look.caution) }
+}
+
+// This stays in sight however long the list is, and never says that all is well if it isn't.
+fn status(app: App) {
+  left = app.errands_left()
+  missing = app.list.shortages.size
+  to_do = if left == 0 { "Nothing left to set out" } else { "{left} left to set out" }
+  (message, style) = if app.chosen.is_empty() {
+    ("Choose the afternoon's activities.", look.plain)
+  } else if missing > 0 {
+    ("Short of {missing.with_noun("thing", "things")}. {to_do}.", look.bad)
+  } else if left > 0 {
+    ("{to_do}.", look.caution)
+  } else if app.list.errands.any(errand => not errand.stranded_from.is_empty()) {
+    ("All set out, but something heavy is needed in two rooms.", look.caution)
+  } else {
+    ("Everything is within reach.", look.good)
+  }
+
+  ui.row(padding: (1, 0), () => ui.text(message, style, width: :fill))
+}

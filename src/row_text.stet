@@ -1,0 +1,107 @@
+// Words the rows of the helper's list.
+import ./checklist { Checklist, Errand, Row }
+import ./home { Home }
+import ./reach
+import ./wording
+
+// A note is a label, such as "From", and its text.
+pub data RowText { headline: Text, notes: List<(Text, Text)>, warnings: List<Text> = [] }
+
+// Rows that have the same heading are next to each other.
+pub fn heading(household: Home, row: Row) -> Text {
+  match row {
+    :shortage(_) => "Not enough in the home"
+    :errand(errand) =>
+      household.rooms[household.things[errand.thing].stashes[errand.stash].room].name
+    :ready(_) => "Already within reach"
+  }
+}
+
+pub fn describe(household: Home, list: Checklist, row: Row) -> RowText {
+  match row {
+    :shortage(at) => {
+      (thing, provided) = (household.things[at], list.planned.provisions[at])
+      RowText {
+        headline: "{wording.quantity(thing, provided.missing)} missing",
+        notes: [("For", purpose(household, list, at))],
+      }
+    }
+    :errand(errand) => describe_errand(household, list, errand)
+    :ready(at) => {
+      thing = household.things[at]
+      places = thing.stashes
+        .filter(stash => stash.amount > 0 and reach.is_within_reach(household.person, stash))
+        .map(stash => wording.path(stash.around))
+      RowText {
+        headline: wording.quantity(thing, list.planned.provisions[at].wanted),
+        notes: [("At", places.join(", and ")), ("For", purpose(household, list, at))],
+      }
+    }
+  }
+}
+
+fn describe_errand(household: Home, list: Checklist, errand: Errand) -> RowText {
+  person = household.person
+  thing = household.things[errand.thing]
+  stash = thing.stashes[errand.stash]
+
+  var warnings = List<Text>()
+  if not reach.can_lift(person, stash.access) {
+    warnings.push("{person.name} can't lift it, so put it right where it's used.")
+  }
+
+  if not errand.stranded_from.is_empty() {
+    rooms = errand.stranded_from.map(room => household.rooms[room].name).join(" and ")
+    warnings.push("It's also needed in {rooms}, and {person.name} can't move it.")
+  }
+
+  if stash.access.fastening is some(fastening) and not reach.can_open(person, stash.access) {
+    warnings.push("{person.name} can't open its {fastening}, so get it ready to use.")
+  }
+
+  RowText {
+    headline: wording.quantity(thing, errand.amount),
+    notes: [
+      ("From", wording.path(stash.around)),
+      ("To", target(household, errand)),
+      ("For", purpose(household, list, errand.thing)),
+    ],
+    warnings,
+  }
+}
+
+fn target(household: Home, errand: Errand) -> Text {
+  person = household.person
+  room = household.rooms[errand.room].name
+  if not reach.can_lift(person, household.things[errand.thing].stashes[errand.stash].access) {
+    return room
+  }
+
+  match checklist.surface(household, errand.room) {
+    some(path) => wording.path(path)
+    none => "{room}, between {person.lowest.text} and {person.highest.text} high"
+  }
+}
+
+// Says which activities use a thing, what it stands in for, and how the amount came about.
+fn purpose(household: Home, list: Checklist, at: Size) -> Text {
+  var uses = List<Text>()
+  for pick in list.planned.picks {
+    if pick.choice.thing != at { continue }
+    activity = household.activities[pick.activity].name
+    favorite = pick.need.choices[0].thing
+    uses.push_unique(
+      if favorite == at {
+        activity
+      } else {
+        "{activity} (instead of {household.things[favorite].name})"
+      }
+    )
+  }
+
+  (thing, provided) = (household.things[at], list.planned.provisions[at])
+  text = uses.join(", ")
+  if not 0 < provided.within_reach < provided.wanted { return text }
+  total = wording.measured(thing, provided.wanted)
+  "{text}: {total} in all, {wording.measured(thing, provided.within_reach)} within reach"
+}
