@@ -53,11 +53,27 @@ pub spec fn used_by(picks: [Pick], thing: Int, activity: Int) -> Int {
   })
 }
 
-// Returns how much of a thing there has to be for this activity to be sure of its share. Any
-// activity might come last, so for a supply that's what they all use.
+// How much of a thing there has to be for this activity to be sure of its share. Any activity might
+// come last, so for a supply that's what they all use.
+pub spec fn required(picks: [Pick], thing: Int, kind: Kind, activity: Int) -> Int {
+  if kind is :supply { used_by_all(picks, thing) } else { used_by(picks, thing, activity) }
+}
+
+// The same, if `pick`, which is one of the picks, had this choice in place of its own.
+pub spec fn required_with(picks: [Pick], pick: Pick, choice: Choice, kind: Kind) -> Int {
+  given_up = if pick.choice.thing == choice.thing { Int(pick.choice.amount) } else { 0 }
+  required(picks, choice.thing, kind, pick.activity) - given_up + choice.amount
+}
+
+// Only the choices differ.
+pub spec fn has_same_needs(a: [Pick], b: [Pick]) -> Bool {
+  a.size == b.size and every at in 0..a.size {
+    a[at].activity == b[at].activity and a[at].need == b[at].need
+  }
+}
+
 pub fn load(picks: [Pick], thing: Size, kind: Kind, activity: Size) -> Int {
-  claim result
-    == if kind is :supply { used_by_all(picks, thing) } else { used_by(picks, thing, activity) }
+  claim result == required(picks, thing, kind, activity)
 
   match kind {
     :supply =>
@@ -94,4 +110,11 @@ pub fn wanted(picks: [Pick], thing: Size, kind: Kind) -> Size {
   }
 
   most
+}
+
+pub proof fn needs_stay(a: [Pick], b: [Pick], activity: Int) {
+  require has_same_needs(a, b)
+  claim needs_of(a, activity) == needs_of(b, activity)
+
+  if a.size > 0 { needs_stay(a[..a.size - 1], b[..b.size - 1], activity) }
 }

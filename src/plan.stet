@@ -1,7 +1,7 @@
 // Turns a choice of activities into what will be used for them, and where it will come from.
-import ./demand { Pick }
-import ./home { Home }
-import ./provision { Provision }
+import ./demand { Pick, has_same_needs, is_wanted, needs_of, required, required_with }
+import ./home { Choice, Home, Person, Thing }
+import ./provision { Provision, owned, reachable }
 import ./sharing
 import ./substitutes { Stock }
 
@@ -13,28 +13,125 @@ pub data Plan {
   is_best: Bool,
 }
 
+// The picks are just the needs of the chosen activities.
+pub spec fn has_every_need(picks: [Pick], household: Home, chosen: Set<Size>) -> Bool {
+  (every pick in picks { chosen.has(pick.activity) })
+    and every at, activity in household.activities {
+      needs_of(picks, at) == if chosen.has(at) { activity.needs } else { [] }
+    }
+}
+
+// Each thing is wanted as the picks call for, and comes from the right places.
+pub spec fn provides_for_picks(planned: Plan, household: Home) -> Bool {
+  planned.provisions.size == household.things.size and every at, thing in household.things {
+    is_wanted(planned.provisions[at].wanted, planned.picks, at, thing.kind)
+      and provision.is_right(planned.provisions[at], household.person, thing)
+  }
+}
+
+// She could reach enough of this choice, beside what the other picks take.
+pub spec fn could_reach(picks: [Pick], household: Home, pick: Pick, choice: Choice) -> Bool {
+  household.things.get(choice.thing) is some(thing)
+    and required_with(picks, pick, choice, thing.kind) <= reachable(household.person, thing)
+}
+
+// The home has enough of this choice, beside what the other picks take.
+pub spec fn could_have(picks: [Pick], household: Home, pick: Pick, choice: Choice) -> Bool {
+  household.things.get(choice.thing) is some(thing)
+    and required_with(picks, pick, choice, thing.kind) <= owned(thing)
+}
+
+// A choice within reach comes before help, and help comes before going short.
+pub spec fn overlooks_no_substitute(picks: [Pick], household: Home) -> Bool {
+  every pick in picks {
+    every choice in pick.need.choices {
+      (if could_reach(picks, household, pick, choice) {
+        could_reach(picks, household, pick, pick.choice)
+      })
+        and (if could_have(picks, household, pick, choice) {
+          could_have(picks, household, pick, pick.choice)
+        })
+    }
+  }
+}
+
 // `chosen` holds positions in `Home.activities`.
 pub fn make(household: Home, chosen: Set<Size>) -> Plan {
-  stocks = household.things.map(thing => Stock {
-    kind: thing.kind,
-    within_reach: provision.amount_within_reach(household.person, thing),
-    owned: thing.stashes.sum(stash => Int(stash.amount)),
-  })
+  claim has_every_need(result.picks, household, chosen)
+  claim provides_for_picks(result, household)
+  claim overlooks_no_substitute(result.picks, household)
 
+  // She never runs out without warning, whichever activity she leaves till last.
+  claim every at, thing in household.things {
+    every pick in result.picks {
+      if pick.choice.thing == at {
+        required(result.picks, at, thing.kind, pick.activity)
+          <= reachable(household.person, thing)
+            + result.provisions[at].brought.sum()
+            + result.provisions[at].missing
+      }
+    }
+  }
+
+  // The helper is never asked for a thing of which she can already reach enough.
+  claim every at, thing in household.things {
+    if result.provisions[at].wanted <= reachable(household.person, thing) {
+      result.provisions[at].brought.sum() == 0 and result.provisions[at].missing == 0
+    }
+  }
+
+  (picks, is_best) = choose(household, chosen)
+  var provisions = List<Provision>()
+  for at, thing in household.things {
+    invariant provisions.size == at
+    invariant every done in 0..at {
+      is_wanted(provisions[done].wanted, picks, done, household.things[done].kind)
+        and provision.is_right(provisions[done], household.person, household.things[done])
+    }
+
+    wanted = demand.wanted(picks, at, thing.kind)
+    provisions.push(provision.provide(household.person, thing, wanted))
+  }
+
+  Plan { picks, provisions, is_best }
+}
+
+// Returns the picks, and whether every combination of substitutes was considered.
+fn choose(household: Home, chosen: Set<Size>) -> (List<Pick>, Bool) {
+  claim has_every_need(result.0, household, chosen)
+  claim overlooks_no_substitute(result.0, household)
+
+  stocks = household.things.map(thing => stock_of(household.person, thing))
   var picks = demand.favorites(household.activities, chosen)
+  spec favorites = picks
 
   // The first settling gives the search a good start, and the second holds even if it gives up.
   substitutes.settle(edit picks, stocks)
   proposal = sharing.propose(picks, stocks)
-  for at in 0..picks.size { picks[at].choice = proposal.choices[at] }
-  substitutes.settle(edit picks, stocks)
+  for at in 0..picks.size {
+    invariant has_same_needs(picks, favorites)
 
-  var provisions = List<Provision>()
-  for at, thing in household.things {
-    provisions.push(
-      provision.provide(household.person, thing, demand.wanted(picks, at, thing.kind))
-    )
+    picks[at].choice = proposal.choices[at]
   }
 
-  Plan { picks, provisions, is_best: proposal.is_best }
+  substitutes.settle(edit picks, stocks)
+
+  prove every at in 0..household.activities.size {
+    needs_of(picks, at) == needs_of(favorites, at)
+  } by {
+    demand.needs_stay(picks, favorites, at)
+  }
+
+  (picks, proposal.is_best)
+}
+
+fn stock_of(person: Person, thing: Thing) -> Stock {
+  claim result.kind == thing.kind and result.within_reach == reachable(person, thing)
+  claim result.owned == owned(thing) and result.within_reach <= result.owned
+
+  Stock {
+    kind: thing.kind,
+    within_reach: provision.amount_within_reach(person, thing),
+    owned: thing.stashes.sum(stash => Int(stash.amount)),
+  }
 }
