@@ -17,6 +17,8 @@ pub type App {
   // This outlasts the finder, so that a helper's next Space ticks, and doesn't drop an activity.
   pub is_in_list: Bool = false,
 }
+  // Each tick is on a line that's on the list now, with the same amount and the same room.
+  claim every errand in @ticked { @list.errands.has(errand) }
 
 pub data Finder { query: Text, hits: Frozen<List<Hit>>, selected: Size = 0 }
 
@@ -43,7 +45,7 @@ pub fn App.toggle_tick(edit self, row: Size) {
   if @ticked.has(errand) { @ticked.retain(other => other != errand) } else { @ticked.push(errand) }
 }
 
-pub fn App.errands_left(self) -> Int { @list.errands.size - @ticked.size }
+pub fn App.errands_left(self) -> Size { @list.errands.count(errand => not @ticked.has(errand)) }
 
 // Opens the finder if it's closed.
 pub fn App.find(edit self, query: Str) {

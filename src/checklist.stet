@@ -26,26 +26,111 @@ pub data Checklist {
 
 pub type Row = shortage(Size) | errand(Errand) | ready(Size)
 
+spec fn is_planned(errand: Errand, planned: Plan) -> Bool {
+  planned.provisions.get(errand.thing) is some(provided)
+    and provided.brought.get(errand.stash) is some(amount)
+    and errand.amount == amount
+    and amount != 0
+}
+
+spec fn has_errand(errands: [Errand], thing: Int, stash: Int) -> Bool {
+  any errand in errands { errand.thing == thing and errand.stash == stash }
+}
+
+spec fn has_no_repeat(errands: [Errand]) -> Bool {
+  every later in 0..errands.size {
+    every earlier in 0..later {
+      errands[earlier].thing != errands[later].thing
+        or errands[earlier].stash != errands[later].stash
+    }
+  }
+}
+
+// There's one errand for each amount that the plan takes from a stash, and no other.
+spec fn follows(errands: [Errand], planned: Plan) -> Bool {
+  has_no_repeat(errands)
+    and (every errand in errands { is_planned(errand, planned) })
+    and every thing, provided in planned.provisions {
+      every stash, amount in provided.brought { amount == 0 or has_errand(errands, thing, stash) }
+    }
+}
+
 pub fn make(household: Home, chosen: Set<Size>) -> Checklist {
+  claim plan.has_every_need(result.planned.picks, household, chosen)
+  claim plan.provides_for_picks(result.planned, household)
+  claim plan.overlooks_no_substitute(result.planned.picks, household)
+  claim follows(result.errands, result.planned)
+  claim every thing, provided in result.planned.provisions {
+    result.shortages.has(thing) == (provided.missing > 0)
+  }
+
   planned = plan.make(household, chosen)
+  (shortages, ready) = shortages_and_ready(planned)
+  Checklist {
+    planned,
+    shortages,
+    errands: room_by_room(household, errands_for(household, planned)),
+    ready,
+  }
+}
+
+fn shortages_and_ready(planned: Plan) -> (List<Size>, List<Size>) {
+  claim every thing, provided in planned.provisions {
+    result.0.has(thing) == (provided.missing > 0)
+  }
+
   var shortages = List<Size>(), ready = List<Size>()
   for thing, provided in planned.provisions {
+    invariant every listed in shortages { listed < thing }
+    invariant every done in 0..thing {
+      shortages.has(done) == (planned.provisions[done].missing > 0)
+    }
+
     if provided.missing > 0 { shortages.push(thing) }
     if 0 < provided.wanted <= provided.within_reach { ready.push(thing) }
   }
 
-  errands = errands_for(household, planned).sorted_by(errand => {
+  (shortages, ready)
+}
+
+fn room_by_room(household: Home, errands: [Errand]) -> List<Errand> {
+  claim is_permutation(result, errands)
+  claim if has_no_repeat(errands) { has_no_repeat(result) }
+
+  errands.sorted_by(errand => {
     stash = household.things[errand.thing].stashes[errand.stash]
     (stash.room, stash.line)
   })
-
-  Checklist { planned, shortages, errands, ready }
 }
 
 fn errands_for(household: Home, planned: Plan) -> List<Errand> {
+  claim follows(result, planned)
+
   var errands = List<Errand>()
   for thing, provided in planned.provisions {
+    invariant has_no_repeat(errands)
+    invariant every errand in errands { is_planned(errand, planned) and errand.thing < thing }
+    invariant every done in 0..thing {
+      every at, amount in planned.provisions[done].brought {
+        amount == 0 or has_errand(errands, done, at)
+      }
+    }
+
     for stash, amount in provided.brought {
+      invariant has_no_repeat(errands)
+      invariant every errand in errands {
+        is_planned(errand, planned)
+          and (errand.thing < thing or (errand.thing == thing and errand.stash < stash))
+      }
+
+      invariant every done in 0..thing {
+        every at, taken in planned.provisions[done].brought {
+          taken == 0 or has_errand(errands, done, at)
+        }
+      }
+
+      invariant every at in 0..stash { provided.brought[at] == 0 or has_errand(errands, thing, at) }
+
       if amount == 0 { continue }
       (room, stranded_from) = destination(household, planned.picks, thing, stash)
       errands.push(Errand { thing, stash, amount, room, stranded_from })
