@@ -1,6 +1,4 @@
 // Types into the built program, PROGRAM, on a terminal of its own, and checks what it draws.
-//
-// Keep this to starting, a key or two and quitting. Test whole screens with a ui.Session.
 import exec
 import io
 import net
@@ -18,7 +16,8 @@ fn wait_for(terminal: net.Conn, edit screen: tui.Pane, text: Str) {
   }
 }
 
-fn main() {
+// Runs the program on this file. Each step is keys to type, and text that has to appear then.
+fn play(file: [u8], steps: [(Str, Str)]) {
   program = settings.program("PROGRAM") else panic("PROGRAM isn't set")
   options = exec.Start {
     input: :terminal,
@@ -28,16 +27,62 @@ fn main() {
     input_permit: exec.any_input(),
   }
 
-  io.save("home.txt", sample)
+  io.save("home.txt", file)
   :started(child) = exec.start("{program} home.txt", options) else panic("it didn't start")
   terminal = Exec.stream(child, :input) else panic("it has no terminal")
   var screen = tui.Pane.new(80, 24, 0)
-  wait_for(terminal, edit screen, "for Maya")
-  terminal.add("fsling".bytes)
-  wait_for(terminal, edit screen, "Blue box is hard to open")
-  terminal.add("\x1bq".bytes)
+  wait_for(terminal, edit screen, "Choose the afternoon's activities.")
+  for (keys, text) in steps {
+    terminal.add(keys.bytes)
+    wait_for(terminal, edit screen, text)
+  }
 
   // Read to the end, since it can't end while the terminal's buffer is full.
+  terminal.add("q".bytes)
   while tasks.limit_waits(10s, () => terminal.next()) is not none {}
   if not exec.wait_for_end(child) is :exited(0) { panic("it didn't end cleanly") }
+  if io.read("home.txt") != file { panic("it changed her file") }
+}
+
+// A home with 20,000 things. Its activities have 1,000 needs in all, which compete for 20 scarce
+// supplies in more ways than could ever be tried.
+fn mansion() -> Text {
+  var text = "person Ada\n reaches 40 cm to 130 cm\n lifts 2 kg\n"
+  for room in 0..100 {
+    text += "room Room {room}\n"
+    for shelf in 0..20 {
+      text += " place Shelf {shelf}: at {10 * shelf} cm\n"
+      for item in 0..10 { text += "  thing gadget {room}-{shelf}-{item}\n" }
+    }
+  }
+
+  text += "room Pantry\n"
+  for at in 0..20 {
+    text += " supply s{at}: 60, at 1 m\n supply s{at}: 9000, at 2 m\n"
+  }
+
+  for activity in 0..20 {
+    text += "activity Job {activity}: in Pantry\n"
+    for need in 0..50 {
+      choices = [need, need * 7 + activity, need * 3 + 11].map(at => "{1 + need % 4} s{at % 20}")
+      text += " needs {choices.join(" or ")}\n"
+    }
+  }
+
+  text
+}
+
+fn main() {
+  play(sample, [
+    (" ", "3 left to set out."),
+    ("\t ", "[x] rinsing jug"),
+    ("fsling", "Blue box is hard to open"),
+    ("\x1b", "2 left to set out."),
+  ])
+  play(mansion().bytes, [
+    (" \x1b[B".repeat(20)[..], "[x] Job 19"),
+    ("", "There were too many substitutes"),
+    ("fgadgte 99-19-9", "Shelf 19 is too high (190 cm)"),
+    ("\x1b", "left to set out."),
+  ])
 }
