@@ -14,3 +14,15 @@
 5. The helper is never sent to a place for more than it holds.
 6. A mistake in my file is pointed out with its line, and never skipped or guessed at.
 7. A line stays ticked only while it asks for the same thing as when it was ticked.
+
+## Other rules
+- Her limits are inclusive: a shelf at exactly her highest reach is within it.
+- A supply whose amount is a weight, such as 5 kg, weighs that much unless its line has `weighs`.
+- Two needs of one activity can't share one reusable item, but two activities can.
+- Among combinations of substitutes, the search wants the fewest needs unmet, then the fewest left with nothing at all, the fewest that need help, the fewest different things to bring, and last her favorites. After that, a need still moves to a substitute if that takes it off a thing that's being brought or is short.
+- When a thing is out of reach in several places, the helper is sent first to some that she can lift and open, then to a place that has enough, and then in the file's order.
+- A thing goes to the room of the first chosen activity in the file that uses it, on the first `set out here` place that she can reach. If there's none, the line gives the heights that she can reach.
+- What's missing is at the top of the list, and stays in the status line after everything is ticked.
+- The file is refused if an activity is in a room that she can't get into, or needs something that no room lists. Only the first mistake is reported, and the exit code is 1.
+- Names match whatever their case. Only the finder forgives accents, plurals and typos.
+- Choices and ticks last until the program quits.
