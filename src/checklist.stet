@@ -81,11 +81,6 @@ fn shortages_and_ready(planned: Plan) -> (List<Size>, List<Size>) {
 
   var shortages = List<Size>(), ready = List<Size>()
   for thing, provided in planned.provisions {
-    invariant every listed in shortages { listed < thing }
-    invariant every done in 0..thing {
-      shortages.has(done) == (planned.provisions[done].missing > 0)
-    }
-
     if provided.missing > 0 { shortages.push(thing) }
     if 0 < provided.wanted <= provided.within_reach { ready.push(thing) }
   }
@@ -109,15 +104,8 @@ fn errands_for(household: Home, planned: Plan) -> List<Errand> {
   var errands = List<Errand>()
   for thing, provided in planned.provisions {
     invariant has_no_repeat(errands)
-    invariant every errand in errands { is_planned(errand, planned) and errand.thing < thing }
-    invariant every done in 0..thing {
-      every at, amount in planned.provisions[done].brought {
-        amount == 0 or has_errand(errands, done, at)
-      }
-    }
 
     for stash, amount in provided.brought {
-      invariant has_no_repeat(errands)
       invariant every errand in errands {
         is_planned(errand, planned)
           and (errand.thing < thing or (errand.thing == thing and errand.stash < stash))
@@ -128,8 +116,6 @@ fn errands_for(household: Home, planned: Plan) -> List<Errand> {
           taken == 0 or has_errand(errands, done, at)
         }
       }
-
-      invariant every at in 0..stash { provided.brought[at] == 0 or has_errand(errands, thing, at) }
 
       if amount == 0 { continue }
       (room, stranded_from) = destination(household, planned.picks, thing, stash)

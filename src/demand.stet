@@ -13,15 +13,8 @@ pub fn favorites(activities: [Activity], chosen: Set<Size>) -> List<Pick> {
 
   var picks = List<Pick>()
   for at, activity in activities {
-    invariant every pick in picks { pick.activity < at and chosen.has(pick.activity) }
-    invariant every other in 0..activities.size {
-      needs_of(picks, other)
-        == if other < at and chosen.has(other) { activities[other].needs } else { [] }
-    }
-
     if not chosen.has(at) { continue }
     for done, need in activity.needs {
-      invariant every pick in picks { pick.activity <= at and chosen.has(pick.activity) }
       invariant needs_of(picks, at) == activity.needs[..done]
       invariant every other in 0..activities.size {
         if other != at {

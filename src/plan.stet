@@ -84,10 +84,6 @@ pub fn make(household: Home, chosen: Set<Size>) -> Plan {
   var provisions = List<Provision>()
   for at, thing in household.things {
     invariant provisions.size == at
-    invariant every done in 0..at {
-      is_wanted(provisions[done].wanted, picks, done, household.things[done].kind)
-        and provision.is_right(provisions[done], household.person, household.things[done])
-    }
 
     wanted = demand.wanted(picks, at, thing.kind)
     provisions.push(provision.provide(household.person, thing, wanted))

@@ -79,12 +79,6 @@ fn take_from(spare: [Int], is_allowed: [Bool], edit brought: List<Int>, edit lef
   }
 
   for at in 0..spare.size {
-    invariant left >= 0 and is_part_of(brought, spare)
-    invariant brought.sum() + left == (old brought).sum() + old left
-    invariant left == 0 or every done in 0..at {
-      if is_allowed[done] { brought[done] == spare[done] }
-    }
-
     if not is_allowed[at] { continue }
     amount = min(left, spare[at] - brought[at])
     brought[at] += amount

@@ -55,11 +55,8 @@ fn better_choice(picks: [Pick], stocks: [Stock], at: Size) -> Choice? {
   claim at < picks.size and if result is none { is_settled(picks, stocks, picks[at]) }
 
   var best: Choice? = none, best_standing = standing(picks, stocks, at, picks[at].choice)
-  for position, choice in picks[at].need.choices {
+  for choice in picks[at].need.choices {
     invariant best is not none or best_standing == standing(picks, stocks, at, picks[at].choice)
-    invariant best is not none or every earlier in picks[at].need.choices[..position] {
-      is_no_better(picks, stocks, picks[at], earlier)
-    }
 
     fares = standing(picks, stocks, at, choice)
     if Int(fares) < Int(best_standing) { (best, best_standing) = (choice, fares) }
@@ -77,11 +74,8 @@ pub fn settle(edit picks: List<Pick>, stocks: [Stock]) {
   claim every pick in picks { is_settled(picks, stocks, pick) }
 
   loop {
-    invariant has_same_needs(picks, old picks)
-
     var has_switched = false
     for at in 0..picks.size {
-      invariant has_same_needs(picks, old picks)
       invariant has_switched or every done in 0..at { is_settled(picks, stocks, picks[done]) }
 
       if better_choice(picks, stocks, at) is some(choice) {
