@@ -56,13 +56,13 @@ Indent a line under whatever it's in. A `place` is any cupboard, shelf or box, a
 These hold for every household and every choice of activities:
 
 - A thing is within reach exactly when nothing around it is blocked off, and it and everything around it are within her heights, light enough, and closed only by what she can open.
-- Every need of every chosen activity is given one of the choices that she listed. What she can reach of that, what's brought and what's reported missing are together enough, whichever activity comes last.
+- Every need of every chosen activity is given a choice. What she can reach of that, what's brought and what's reported missing are together enough, whichever activity comes last.
 - Supplies are added up across activities. A reusable thing is wanted only as many times as one activity uses it.
-- The helper is asked for exactly what she can't reach, as far as the home has it, and exactly the rest is reported missing. No line asks for more than its place holds, or for something within her reach, and no two lines take from the same entry in her file.
+- The helper is asked for exactly what she can't reach, as far as the home has it, and exactly the rest is reported missing. No line asks for more than its place holds, or for any that she could get herself, and no two lines take from the same entry in her file.
 - No need is left to the helper if she could reach enough of another of its choices, beside what the other needs take. Nor is one left short if the home has enough of another.
 - A ticked line is always one that's on the list now, with the same amount and the same room.
 
-The proofs are about what's worked out from the household. They don't show that the work ends.
+The proofs are about what's worked out from the household. They don't show that the work ends. That each need's choice is one that she listed is checked whenever it's set.
 
 ## What's only tested
 
