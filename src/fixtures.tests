@@ -10,6 +10,21 @@ pub fn parse(text: Str) -> Home {
 
 pub fn sample() -> Home { parse(sample_text.utf8_lossy()) }
 
+// Returns the sample's text, with each numbered line replaced by some that are lined up as it was.
+pub fn sample_with(changes: [(Int, List<Str>)]) -> Text {
+  var text = ""
+  for index, line in sample_text.utf8_lossy().lines() {
+    indent = " ".repeat(line.size - line.trim_start().size)
+    if changes.first_where(change => change.0 == index + 1) is some(change) {
+      for content in change.1 { text += "{indent}{content}\n" }
+    } else {
+      text += "{line}\n"
+    }
+  }
+
+  text
+}
+
 // Both activities need a light mat and a heavy seat, and the Hall has nowhere to set things out.
 pub const two_rooms = """
   person A

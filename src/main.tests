@@ -53,6 +53,32 @@ test "a mistake in the file is reported with its line" {
     == [`reach: home.txt, line 2: Expected person, room or activity here, and not "cupboard".`]
 }
 
+test "a forgotten colon or comma is reported with its own line, and no screen is shown" {
+  run_as_written()
+  (replaced, lines, reported, phrase): (Int, List<Str>, Int, Str) = each(
+    (32, ["place Top shelf at 180 cm"], 32, "at 180"),
+    (32, ["place Top shelf; AT 180cm"], 32, "AT 180"),
+    (32, ["place Top shelf (at 180 cm)"], 32, "at 180"),
+    (37, ["place Blue box, closed by clips"], 37, "closed by"),
+    (60, ["room Basement blocked by stairs"], 60, "blocked by"),
+    (
+      29,
+      ["supply sleepsuit: 4", "supply calpol: 100 ml closed by childproof cap"],
+      30,
+      "closed by",
+    ),
+    (20, ["thing baby tub weighs 3.2 kg"], 20, "weighs 3.2"),
+    (28, ["place Dresser: closed by drawer at 70 cm"], 28, "at 70"),
+    (42, ["place Table set out here: at 72 cm"], 42, "set out here"),
+  )
+  Fs.files["home.txt"] = fixtures.sample_with([(replaced, lines)]).into_bytes()
+  Stdin.after(1s, "q")  // So that the test ends even if the file is accepted.
+  expect main() == 1 and Stdout.out.is_empty()
+
+  message = "A colon or a comma seems to be missing before \"{phrase}\"."
+  expect Log.lines == ["reach: home.txt, line {reported}: {message}"]
+}
+
 test "it says so if the file is missing" {
   run_as_written()
   Fs.files.clear()

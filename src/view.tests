@@ -2,6 +2,7 @@
 import extra/tui { Frame }
 import ./checklist
 import ./fixtures
+import ./home { Home }
 
 const down = "\x1b[B"
 const escape = "\x1b"
@@ -10,16 +11,16 @@ fn render(edit session: ui.Session, edit state: App) -> Frame {
   session.render((edit provider) => with ui.View = edit provider { show(edit state) })
 }
 
-// Returns the screen after these keys are typed into the sample household.
-fn frame_after(keys: Str, size: (Int, Int) = (100, 50)) -> Frame {
-  var state = App.new(fixtures.sample()), session = ui.Session.new(size, look.theme)
+// Returns the screen after these keys are typed.
+fn frame_after(keys: Str, household: Home = fixtures.sample()) -> Frame {
+  var state = App.new(household), session = ui.Session.new((100, 50), look.theme)
   session.send_keys(keys, uses_alt: false)
   render(edit session, edit state)
 }
 
 // Returns the rows of the panel that's furthest right, without its border or its blank rows.
-fn rows_after(keys: Str) -> List<Text> {
-  frame_after(keys)
+fn rows_after(keys: Str, household: Home = fixtures.sample()) -> List<Text> {
+  frame_after(keys, household)
     .text()
     .lines()
     .filter_map(line => Text((try line.strip_suffix("│")).split_text("│").last()?.trim() else ""))
@@ -121,6 +122,23 @@ test "a room with no surface gives her reach, and a stranded thing isn't called 
   expect text.contains("To   Hall, between 0 m and 1 m high")
   expect text.contains("It's also needed in Den, and A can't move it.")
   expect text.contains("All set out, but something heavy is needed in two rooms.")
+}
+
+test "a place's name can have \"at\" in it, with no number" {
+  household = fixtures.parse(fixtures.sample_with([(32, ["place Shelf at the back: at 180 cm"])]))
+  expect rows_after("{down} ", household).first_items(3)
+    == ["Nursery", "[ ] 1 × nappies", "From Nursery › Wardrobe › Shelf at the back"]
+}
+
+test "a thing's name can have a number in it, and an activity's can have a time" {
+  household = fixtures.parse(fixtures.sample_with([
+    (29, ["supply sleepsuit: 4", "thing Flat 2 key", "thing 30 cm ruler"]),
+    (79, ["activity Feed at 3 pm: in Kitchen"]),
+  ]))
+  expect frame_after("", household).text().contains("[ ] Feed at 3 pm")
+
+  name = each("Flat 2 key", "30 cm ruler")
+  expect rows_after("f{name}", household) == [name, "✓  {name}: within reach", "Nursery › Dresser"]
 }
 
 test "a home with nothing in it can be used" {
