@@ -95,6 +95,83 @@ test "a mistake about a place or a thing is pointed out" {
   expect mistake_in(on_shelf([line])).starts_with("7: {start}")
 }
 
+// What can follow a name, as its phrase and the rest of it.
+table Fact | phrase: Str    | rest: Str {
+  height   | "at 180"       | " cm"
+  weight   | "weighs 3.2"   | "kg"
+  closed   | "closed by"    | " clips"
+  blocked  | "blocked by"   | " stairs"
+  surface  | "set out here" | ""
+}
+
+// The start of a line, and the facts that it can go on to give.
+table Head | start: Str              | facts: [Fact] {
+  room     | "room Loft"             | [:closed, :blocked]
+  place    | "place Flat 2 box"      | [:height, :weight, :closed, :blocked, :surface]
+  thing    | "thing sun hat"         | [:height, :weight, :closed, :blocked]
+  counted  | "supply wipes: 12"      | [:height, :weight, :closed, :blocked]
+  measured | "supply calpol: 100 ml" | [:height, :weight, :closed, :blocked]
+}
+
+// What she types before a fact. It should be a colon the first time, and then a comma.
+table Joint | after_name: Str | after_detail: Str {
+  right     | ": "            | ", "
+  tight     | ":"             | " ,"
+  swapped   | ", "            | ": "
+  space     | " "             | " "
+  no_break  | "\u{a0}"        | "\u{a0}"
+  semicolon | "; "            | ";"
+  bracket   | " ("            | " ("
+  dash      | "—"             | " - "
+}
+
+data Typed { joint: Joint, fact: Fact, is_upper: Bool, is_spread: Bool }
+
+// Returns the facts that a household with one room, place or thing in it has taken from its line.
+fn facts_in(found: Home, head: Head) -> Set<Fact> {
+  stash = found.things[0].stashes[0]
+  access = match head {
+    :room => found.rooms[1].access
+    :place => stash.around[2].access
+    else => stash.access
+  }
+
+  Set.of(Fact.all.filter(fact => match fact {
+    :height => access.height?.value == measures.read(:height, "180 cm")?.value
+    :weight => access.weight?.value == measures.read(:weight, "3.2 kg")?.value
+    :closed => access.fastening == "clips"
+    :blocked => access.blocked_by == "stairs"
+    :surface => not found.rooms[0].surfaces.is_empty()
+  }))
+}
+
+test "every fact on a line is obeyed, or the line is refused at its first slip" (
+  typed: List<Typed>,
+) {
+  head = each(Head.all)
+  var line: Text = head.start, written = Set<Fact>(), slip: Text? = none
+  for Typed { joint, fact, is_upper, is_spread } in typed {
+    if not head.facts.has(fact) or not written.add(fact) { continue }
+    phrase = if is_upper { fact.phrase.upper_ascii() } else { copy fact.phrase }
+    line += if line.contains(":") { joint.after_detail } else { joint.after_name }
+    line += (if is_spread { phrase.replace(" ", " \t") } else { phrase }) + fact.rest
+    if slip is none and joint is not :right | :tight { slip = phrase }
+  }
+
+  // Either way it's line 8.
+  text = match head {
+    :room => on_shelf(["thing key"]) + line
+    :place => on_shelf(["", line, "  thing key"])
+    else => on_shelf(["", line])
+  }
+
+  if slip is some(phrase) {
+    expect mistake_in(text) == "8: A colon or a comma seems to be missing before \"{phrase}\"."
+  } else {
+    expect facts_in(read(text), head) == written
+  }
+}
+
 test "lines about one thing have to agree, and it can't hold another" {
   (line, message) = each(
     ("thing soap", "Further up, soap is a supply."),
