@@ -1,6 +1,7 @@
 # Notes
 
 ## Open questions
+- **Is `at` or `weighs` "followed by a number" when the colon or a comma comes between them?** Yes, unless the number is a count by itself. So `supply nappies at: 180 cm` is refused, and `thing book to look at: 2` is two books.
 - **Does "room by room" mean where a thing is kept, or where it goes?** The list is grouped by where things are kept, so that the helper walks through the home once. Each line says where its thing goes.
 - **What good is bringing something that she can't lift or open?** The helper is told to put it right where it's used, or to open it. If it's too heavy and is needed in two rooms, it's still listed once, with a warning.
 - **May one need be met partly by a thing and partly by its substitute?** No. Each choice has its own amount, as in "6 wipes or 1 washcloth", and one of them meets the whole need.
@@ -14,6 +15,7 @@
 5. The helper is never sent to a place for more than it holds.
 6. A mistake in my file is pointed out with its line, and never skipped or guessed at.
 7. A line stays ticked only while it asks for the same thing as when it was ticked.
+8. A height, weight, fastening or obstacle that I wrote with `at`, `weighs`, `closed by` or `blocked by` is either obeyed or refused with its line. It's never swallowed into a name or a unit.
 
 ## Other rules
 - Her limits are inclusive: a shelf at exactly her highest reach is within it.
@@ -24,5 +26,6 @@
 - A thing goes to the room of the first chosen activity in the file that uses it, on the first `set out here` place that she can reach. If there's none, the line gives the heights that she can reach.
 - What's missing is at the top of the list, and stays in the status line after everything is ticked.
 - The file is refused if an activity is in a room that she can't get into, or needs something that no room lists. Only the first mistake is reported, and the exit code is 1.
+- Punctuation between a phrase's words doesn't hide it, so `Box closed-by clips` and `Shelf at (180 cm)` are refused. A word that runs into its number, as in `AT2020`, isn't a whole word.
 - Names match whatever their case. Only the finder forgives accents, plurals and typos.
 - Choices and ticks last until the program quits.

@@ -51,6 +51,13 @@ Indent a line under whatever it's in. A `place` is any cupboard, shelf or box, a
 | `blocked by stairs` | She can't get to it at all |
 | `set out here` | A place where the helper should leave things for this room |
 
+On a room, place, thing or supply line, these phrases may only begin a detail, straight after the colon or after a comma that follows it:
+
+- `at` or `weighs`, followed by a number
+- `closed by`, `blocked by` or `set out here`
+
+They count as whole words, in any case, also next to punctuation. If one is anywhere else on the line, as in `place Top shelf at 180 cm`, the file is refused, and the message says that a colon or a comma seems to be missing before it. `place Shelf at the back` is fine, and activities, the person's name and comments can have any words. **A slip with none of these phrases, such as `place Top shelf 180 cm`, can't be told from a name,** so that height is ignored.
+
 ## What's proved
 
 These hold for every household and every choice of activities:
@@ -67,5 +74,6 @@ The proofs are about what's worked out from the household. They don't show that 
 ## What's only tested
 
 - Reading the file, converting its units, searching, and all that's on the screen, including the order of the list and where each thing should go.
+- That a phrase in the wrong part of a line is refused. On random lines, with right and wrong punctuation, every detail has to be obeyed or the line refused.
 - That several needs switch to substitutes together when that avoids help or a shortage. Plans for small random homes are compared with acting out the afternoon in every possible way. If there are too many combinations to try in about a tenth of a second, the screen says so, and all that's proved above still holds.
 - That the built program copes with 20,000 things and 1,000 competing needs.

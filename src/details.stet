@@ -4,12 +4,17 @@ import ./home { Access, Measure }
 import ./measures { Dimension }
 import ./names
 import ./outline { Entry }
+import ./phrases
 
 pub data Amount { count: u32, unit: Text }
 
 pub data Details { access: Access = Access {}, amount: Amount? = none, is_surface: Bool = false }
 
 pub fn read(entry: Entry) -> Details {
+  if phrases.first_misplaced(entry) is some(phrase) {
+    fail entry.mistake("A colon or a comma seems to be missing before \"{phrase}\".")
+  }
+
   var details = Details {}
   for detail in entry.details {
     if after(detail, "at") is some(text) {

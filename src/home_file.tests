@@ -95,6 +95,55 @@ test "a mistake about a place or a thing is pointed out" {
   expect mistake_in(on_shelf([line])).starts_with("7: {start}")
 }
 
+test "a phrase counts wherever it is, whatever punctuation is around it or in it" {
+  (line, phrase) = each(
+    ("place at 180 cm", "at 180"),
+    ("place Shelf at (180 cm)", "at 180"),
+    ("place Shelf at ~1.8 m", "at 1.8"),
+    ("place Shelf at ½ m", "at ½"),
+    ("place Shelf ⬆\u{fe0f}at 180 cm", "at 180"),
+    ("place Shelf: (at 180 cm)", "at 180"),
+    ("place Box Closed-By clips", "Closed By"),
+    ("place Box closed by: 2", "closed by"),
+    ("place Box: blocked by a cot closed by clips", "closed by"),
+    ("supply nappies: 44at 180 cm", "at 180"),
+    ("supply nappies at: 180 cm", "at 180"),
+    ("supply nappies: closed by tape at, 180 cm", "at 180"),
+  )
+  expect mistake_in(on_shelf([line]))
+    == "7: A colon or a comma seems to be missing before \"{phrase}\"."
+}
+
+test "a name with no whole phrase in it is kept as it's written" {
+  name = each(
+    "Top shelf 180 cm",
+    "hat 2",
+    "e\u{301}at 2",
+    "AT2020 microphone",
+    "book to look at",
+    "scale that weighs flour",
+    "pen enclosed by netting",
+    "closed bypass valve",
+    "sunset out here",
+    "set out",
+    "cups, blue",
+  )
+  expect read(on_shelf(["thing {name}: 2, at 1 m"])).things[0].name == name
+}
+
+test "other lines can have the phrases" {
+  found = read("""
+    # Top shelf at 180 cm
+    person Maya at 42
+      reaches 0 m to 1 m
+      lifts 1 kg
+    room Hall
+      # place Box closed by clips
+    activity Toys set out here at 3: in Hall
+    """)
+  expect found.person.name == "Maya at 42" and found.activities[0].name == "Toys set out here at 3"
+}
+
 // What can follow a name, as its phrase and the rest of it.
 table Fact | phrase: Str    | rest: Str {
   height   | "at 180"       | " cm"
