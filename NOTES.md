@@ -2,10 +2,6 @@
 
 ## Open questions
 - **Is `at` or `weighs` "followed by a number" when the colon or a comma comes between them?** Yes, unless the number is a count by itself. So `supply nappies at: 180 cm` is refused, and `thing book to look at: 2` is two books.
-- **Does "room by room" mean where a thing is kept, or where it goes?** The list is grouped by where things are kept, so that the helper walks through the home once. Each line says where its thing goes.
-- **What good is bringing something that she can't lift or open?** The helper is told to put it right where it's used, or to open it. If it's too heavy and is needed in two rooms, it's still listed once, with a warning.
-- **May one need be met partly by a thing and partly by its substitute?** No. Each choice has its own amount, as in "6 wipes or 1 washcloth", and one of them meets the whole need.
-- **Should the program count supplies down as they're used?** It doesn't. It can't know what was really used, so it never writes to her file.
 
 ## Rules that must always hold
 1. I'm never told that something is within reach unless I can get to and open everything around it, and reach and lift the thing itself.
@@ -16,6 +12,8 @@
 6. A mistake in my file is pointed out with its line, and never skipped or guessed at.
 7. A line stays ticked only while it asks for the same thing as when it was ticked.
 8. A height, weight, fastening or obstacle that I wrote with `at`, `weighs`, `closed by` or `blocked by` is either obeyed or refused with its line. It's never swallowed into a name or a unit.
+9. A need is never split between a thing and its substitute. Each choice has its own amount, as in "6 wipes or 1 washcloth", and one of them meets the whole need.
+10. My file is never written, so supplies aren't counted down as they're used.
 
 ## Other rules
 - Her limits are inclusive: a shelf at exactly her highest reach is within it.
@@ -23,6 +21,8 @@
 - Two needs of one activity can't share one reusable item, but two activities can.
 - Among combinations of substitutes, the search wants the fewest needs unmet, then the fewest left with nothing at all, the fewest that need help, the fewest different things to bring, and last her favorites. After that, a need still moves to a substitute if that takes it off a thing that's being brought or is short.
 - When a thing is out of reach in several places, the helper is sent first to some that she can lift and open, then to a place that has enough, and then in the file's order.
+- The list is grouped by where things are kept, so that the helper walks through the home once. Each line says where its thing goes.
+- The helper is told to put something that she can't lift right where it's used, and to open something that she can't open. If it's too heavy and is needed in two rooms, it's still listed once, with a warning.
 - A thing goes to the room of the first chosen activity in the file that uses it, on the first `set out here` place that she can reach. If there's none, the line gives the heights that she can reach.
 - What's missing is at the top of the list, and stays in the status line after everything is ticked.
 - The file is refused if an activity is in a room that she can't get into, or needs something that no room lists. Only the first mistake is reported, and the exit code is 1.
