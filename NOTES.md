@@ -17,7 +17,7 @@
 
 ## Other rules
 - Her limits are inclusive: a shelf at exactly her highest reach is within it.
-- A supply whose amount is a weight, such as 5 kg, weighs that much unless its line has `weighs`.
+- A supply whose amount is a weight, such as 5 kg, weighs that much unless its line has `weighs`. The unit can be plural or spelled out, as in `5 kgs` or `11 pounds`. A weight that can't be read, such as `2½ kg` or `5 000 g`, is a mistake.
 - Two needs of one activity can't share one reusable item, but two activities can.
 - Among combinations of substitutes, the search wants the fewest needs unmet, then the fewest left with nothing at all, the fewest that need help, the fewest different things to bring, and last her favorites. After that, a need still moves to a substitute if that takes it off a thing that's being brought or is short.
 - When a thing is out of reach in several places, the helper is sent first to some that she can lift and open, then to a place that has enough, and then in the file's order.

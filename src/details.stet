@@ -54,6 +54,15 @@ pub fn measure(entry: Entry, dimension: Dimension, text: Str) -> Measure {
   measures.read(dimension, text) else fail entry.mistake("\"{text}\" isn't {dimension.example}.")
 }
 
+// Returns none unless the amount's unit is one of weight. Since whatever has no weight is light
+// enough, a weight that can't be read, such as "2½ kg", is a mistake.
+pub fn weight_of(entry: Entry, amount: Amount) -> Measure? {
+  (rest_of_number, word) =
+    unicode.split_prefix_where(amount.unit, char => not unicode.is_letter(char))
+  symbol = try measures.weight_symbol(names.singular(word.trim_suffix(".")))
+  measure(entry, :weight, "{amount.count} {rest_of_number}{symbol}")
+}
+
 // Splits "20 ml" into its number and the rest. Returns none if it doesn't begin with a number.
 pub fn split_count(entry: Entry, text: Str) -> (u32, Str)? {
   (digits, rest) = unicode.split_prefix_where(text, char => char is '0'..='9' | '.' | '/')

@@ -168,7 +168,7 @@ fn Inventory.add_stash(edit self, entry: Entry, kind: Kind, room: Size, around: 
   refuse_children(entry)
 
   // A sack of 5 kg of rice weighs 5 kg, unless the file says otherwise.
-  weight = given.access.weight else measures.read(:weight, "{amount.count} {amount.unit}")
+  weight = given.access.weight else details.weight_of(entry, amount)
   thing = @find_or_add_thing(entry, kind, amount.unit)
   @things[thing].stashes.push(Stash {
     room,

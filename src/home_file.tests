@@ -51,6 +51,30 @@ test "a supply that's measured by weight weighs that much, unless the file says 
   expect rice.stashes.map(stash => stash.access.weight?.text else "-") == ["5 kg", "1 kg"]
 }
 
+test "an amount is a weight however its unit is spelled" {
+  (amount, weight) = each(
+    ("5 kgs", "5 kg"),
+    ("5 Kilos", "5 kg"),
+    ("5kilograms", "5 kg"),
+    ("5000 grams", "5000 g"),
+    ("5000 grammes", "5000 g"),
+    ("11 lbs.", "11 lb"),
+    ("11 pounds", "11 lb"),
+    ("80 ounces", "80 oz"),
+    ("5 gallons", "none"),
+    ("6 400 g tins", "none"),
+  )
+  stash = read(on_shelf(["supply rice: {amount}"])).things[0].stashes[0]
+  expect stash.access.weight == measures.read(:weight, weight)
+}
+
+test "a weight that can't be read isn't taken to be light" {
+  amount = each("10000 kg", "5 000 g", "2 ½ kg")
+  expect mistake_in(on_shelf(["supply rice: {amount}"]))
+    .starts_with("7: \"{amount}\" isn't a weight")
+  expect mistake_in(on_shelf(["supply rice: {amount}, weighs 1 kg"])) == "no mistake"
+}
+
 test "a mistake about her is pointed out" {
   (text, start) = each(
     ("", "1: There's no line such as"),

@@ -19,6 +19,15 @@ table unit_scale(dimension: Dimension, unit: Str) -> Int? {
   _       | _             => none
 }
 
+// The unit of an amount can be any word, so one that means a weight has to be recognized.
+pub table weight_symbol(singular: Str) -> Str? {
+  "g" or "gram" or "gramme" => "g"
+  "kg" or "kilo" or "kilogram" or "kilogramme" => "kg"
+  "oz" or "ounce"           => "oz"
+  "lb" or "pound"           => "lb"
+  _                         => none
+}
+
 type Number = Decimal(3)
 
 // Returns none unless the text is a number and a unit of this dimension.
