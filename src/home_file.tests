@@ -1,3 +1,6 @@
+import unicode
+import ./drawn_homes { Drawing, Kept, Level }
+
 const maya = "person Maya\n  reaches 40 cm to 1.3 m\n  lifts 2 kg\n  opens Door, zip\n"
 
 // Returns the mistake in a file, as "LINE: message".
@@ -306,4 +309,84 @@ test "any text is read or refused" (line: Str, detail: Str) {
   _ = mistake_in(on_shelf([line]))
   _ = mistake_in(on_shelf(["supply soap: {detail}"]))
   _ = mistake_in(with_activity("Wash: in Hall\n needs {detail}"))
+}
+
+fn access_of(level: Level) -> Access {
+  Access {
+    height: measures.read(:height, level.height?.text else ""),
+    weight: measures.read(:weight, level.weight?.text else ""),
+    fastening: level.fastening.map(fastening => Text(fastening.name)),
+    blocked_by: if level.is_blocked { "a cot" } else { none },
+  }
+}
+
+fn places_of(levels: [Level]) -> List<Place> {
+  levels.map(level => Place { name: level.name, access: access_of(level) })
+}
+
+fn stash_of(kept: Kept) -> Stash {
+  var access = access_of(kept.own)
+  if kept.stuff is :rice and access.weight is none {
+    access.weight = measures.read(:weight, "{kept.count} kg")
+  }
+
+  Stash {
+    room: kept.room,
+    around: places_of(kept.around),
+    access,
+    amount: kept.count,
+    line: kept.line,
+  }
+}
+
+fn activities_of(drawing: Drawing) -> List<Activity> {
+  drawing.activities.map(activity => Activity {
+    name: activity.name,
+    room: activity.room,
+    needs: activity.needs.map(choices => Need {
+      choices: choices.map(((stuff, amount)) => Choice {
+        thing: drawing.stuffs().find(stuff) else panic("only what's kept is needed"),
+        amount,
+      }),
+    }),
+  })
+}
+
+test "a whole drawn home is read back as it was drawn" (seed: Int) {
+  drawing = drawn_homes.draw(seed)
+  found = read(drawing.lines.join(each("\n", "\r\n")))
+  expect found.rooms == drawing.rooms.map(room => Room {
+    name: room.level.name,
+    access: access_of(room.level),
+    surfaces: room.surfaces.map(path => places_of(path)),
+  })
+
+  expect found.things == drawing.stuffs().map(stuff => Thing {
+    name: stuff.name,
+    kind: if stuff.is_supply { :supply } else { :reusable },
+    unit: stuff.unit,
+    stashes: drawing.kept_of(stuff).map(kept => stash_of(kept)),
+  })
+
+  expect found.activities == activities_of(drawing)
+}
+
+test "what's within reach in a drawn home's file is just what she can get at" (seed: Int) {
+  drawing = drawn_homes.draw(seed)
+  found = read(drawing.text())
+  for at, stuff in drawing.stuffs() {
+    expect found.things[at].stashes.map(stash => reach.is_within_reach(found.person, stash))
+      == drawing.kept_of(stuff).map(kept => kept.is_within_reach())
+  }
+}
+
+test "a slip on any line of a drawn home is pointed out with that line" (seed: Int, position: u8) {
+  lines = drawn_homes.draw(seed).lines
+  at = position % lines.size
+  (indent, content) = unicode.split_prefix_where(lines[at], char => char.is_space())
+  if content.is_empty() or content.starts_with("#") { return }
+
+  joint = if content.contains(":") { "," } else { ":" }
+  slip = each("{indent}x{content}", "{indent}{content}{joint} locked")
+  expect mistake_in((lines[..at] + [slip] + lines[at + 1..]).join("\n")).starts_with("{at + 1}: ")
 }

@@ -1,0 +1,204 @@
+// Draws random homes, and writes out their files. A drawing says by itself what she can get at,
+// with no help from the program, so that tests can judge the program by it.
+import random { Rng }
+
+const person = ["person Maya", " reaches 40 cm to 130 cm", " lifts 2.5 kg", " opens door, lid"]
+
+// Most heights and weights are at one of her limits, or just past it.
+pub table Height | text: Str | suits_her: Bool {
+  too_low        | "39.9 cm" | false
+  lowest         | "0.4 m"   | true
+  middle         | "36 in"   | true
+  highest        | "130cm"   | true
+  too_high       | "51.2 in" | false
+}
+
+pub table Weight | text: Str | suits_her: Bool {
+  light          | "12 oz"   | true
+  heaviest       | "2500 g"  | true
+  too_heavy      | "5.52 lb" | false
+}
+
+pub table Fastening | suits_her: Bool {
+  door              | true
+  lid               | true
+  clips             | false
+}
+
+// There are few kinds of thing, so that needs often compete.
+pub table Stuff | is_supply: Bool | unit: Str {
+  wipes         | true            | ""
+  rice          | true            | "kg"
+  towel         | false           | ""
+  tub           | false           | ""
+}
+
+// A room, a place or a thing, with what its own line says about getting at it.
+pub data Level {
+  name: Text,
+  height: Height? = none,
+  weight: Weight? = none,
+  fastening: Fastening? = none,
+  is_blocked: Bool = false,
+}
+
+// A line that lists a thing or a supply. `around` begins with its room.
+pub data Kept { stuff: Stuff, count: u32, own: Level, room: Size, around: List<Level>, line: Int }
+
+pub data DrawnRoom { level: Level, surfaces: List<List<Level>> = [] }
+
+// Each need is a list of choices, with her favorite first.
+pub data DrawnActivity { name: Text, room: Size, needs: List<List<(Stuff, u32)>> }
+
+pub data Drawing {
+  lines: List<Text>,
+  rooms: List<DrawnRoom> = [],
+  kept: List<Kept> = [],
+  activities: List<DrawnActivity> = [],
+}
+
+pub fn Level.suits_her(self) -> Bool {
+  not @is_blocked
+    and (@height?.suits_her else true)
+    and (@weight?.suits_her else true)
+    and (@fastening?.suits_her else true)
+}
+
+pub fn Kept.can_lift(self) -> Bool {
+  @own.weight?.suits_her else (@stuff is not :rice or @count < 3)
+}
+
+pub fn Kept.is_within_reach(self) -> Bool {
+  @can_lift() and @own.suits_her() and @around.all(level => level.suits_her())
+}
+
+pub fn Drawing.text(self) -> Text { @lines.join("\n") }
+
+// The kinds of thing that the home has, in the order in which the file first lists them.
+pub fn Drawing.stuffs(self) -> List<Stuff> { Set.of(@kept.map(kept => kept.stuff)).keys() }
+
+pub fn Drawing.kept_of(self, stuff: Stuff) -> List<Kept> {
+  @kept.filter(kept => kept.stuff == stuff)
+}
+
+pub fn draw(seed: Int) -> Drawing {
+  var rng = random.new(seed), drawing = Drawing { lines: person.map(line => Text(line)) }
+  while drawing.rooms.size < 3 or drawing.kept.is_empty() { drawing.add_room(edit rng) }
+  for _ in 0..4 { drawing.add_activity(edit rng) }
+  drawing
+}
+
+fn one_of<T: Copy>(edit rng: Rng, items: [T]) -> T {
+  rng.choice(items) else panic("there are none")
+}
+
+fn maybe<T: Copy>(edit rng: Rng, probability: F64, items: [T]) -> T? {
+  if rng.chance(probability) { one_of(edit rng, items) } else { none }
+}
+
+// She can always get into the first room.
+fn Drawing.add_room(edit self, edit rng: Rng) {
+  var level = Level { name: "Room {@rooms.size}" }
+  if not @rooms.is_empty() {
+    level.fastening = maybe(edit rng, 0.3, Fastening.all)
+    level.is_blocked = rng.chance(0.1)
+  }
+
+  @rooms.push(DrawnRoom { level })
+  @write(edit rng, "", "room", level, [])
+  @add_contents(edit rng, "", [level])
+}
+
+// Places and things are mixed, so that a line often comes after a place that it isn't in.
+fn Drawing.add_contents(edit self, edit rng: Rng, outer_indent: Str, around: [Level]) {
+  indent = outer_indent + one_of(edit rng, [" ", "  ", "    ", "\t"])
+  for _ in 0..rng.between(if around.size == 1 { 2 } else { 0 }, 3) {
+    if around.size < 6 and rng.chance(0.5) {
+      @add_place(edit rng, indent, around)
+    } else {
+      @add_kept(edit rng, indent, around)
+    }
+  }
+}
+
+fn Drawing.add_place(edit self, edit rng: Rng, indent: Str, around: [Level]) {
+  // Names repeat, as they do in a real home.
+  name = one_of(edit rng, ["Cupboard", "Shelf", "Blue box", "Bag"])
+  is_surface = rng.chance(0.4)
+  path = around + [draw_level(edit rng, name, around, needs_height: is_surface)]
+  if is_surface { @rooms[@rooms.size - 1].surfaces.push(path) }
+  @write(
+    edit rng,
+    indent,
+    "place",
+    path[around.size],
+    if is_surface { ["set out here"] } else { [] },
+  )
+  @add_contents(edit rng, indent, path)
+}
+
+fn Drawing.add_kept(edit self, edit rng: Rng, indent: Str, around: [Level]) {
+  stuff = one_of(edit rng, Stuff.all)
+  count = u32(rng.between(0, 3))
+  own = draw_level(edit rng, stuff.name, around, needs_height: true)
+  amount: List<Text> = if stuff.is_supply or count != 1 { ["{count} {stuff.unit}"] } else { [] }
+  @write(edit rng, indent, if stuff.is_supply { "supply" } else { "thing" }, own, amount)
+  @kept.push(Kept { stuff, count, own, room: @rooms.size - 1, around, line: @lines.size })
+}
+
+fn draw_level(edit rng: Rng, name: Str, around: [Level], needs_height: Bool) -> Level {
+  has_height = around.any(level => level.height is not none or level.is_blocked)
+  Level {
+    name,
+    height: maybe(edit rng, if needs_height and not has_height { 1.0 } else { 0.3 }, Height.all),
+    weight: maybe(edit rng, 0.3, Weight.all),
+    fastening: maybe(edit rng, 0.3, Fastening.all),
+    is_blocked: rng.chance(0.04),
+  }
+}
+
+// Writes a line with its details in any order, sometimes after a blank line or a comment.
+fn Drawing.write(
+  edit self,
+  edit rng: Rng,
+  indent: Str,
+  keyword: Str,
+  level: Level,
+  take details: List<Text>,
+) {
+  if level.height is some(height) { details.push("at {height.text}") }
+  if level.weight is some(weight) { details.push("weighs {weight.text}") }
+  if level.fastening is some(fastening) { details.push("closed by {fastening.name}") }
+  if level.is_blocked { details.push("blocked by a cot") }
+  rng.shuffle(edit details)
+
+  if maybe(edit rng, 0.15, ["", "   ", "# place Loft", "         # thing tub"]) is some(filler) {
+    @lines.push(filler)
+  }
+
+  colon = if details.is_empty() { "" } else { ": " }
+  @lines.push("{indent}{keyword} {level.name}{colon}{details.join(", ")}")
+}
+
+fn Drawing.add_activity(edit self, edit rng: Rng) {
+  open_rooms = List.filled_by(@rooms.size, at => at).filter(at => @rooms[at].level.suits_her())
+  var activity = DrawnActivity {
+    name: "Job {@activities.size}",
+    room: one_of(edit rng, open_rooms),
+    needs: [],
+  }
+
+  @lines.push("activity {activity.name}: in {@rooms[activity.room].level.name}")
+  for _ in 0..rng.between(1, 2) {
+    var choices = List<(Stuff, u32)>()
+    for _ in 0..rng.between(1, 3) {
+      choices.push((one_of(edit rng, @stuffs()), u32(rng.between(1, 3))))
+    }
+
+    written = choices.map(((stuff, amount)) => "{amount} {stuff.unit} {stuff.name}")
+    @lines.push("  needs {written.join(" or ")}")
+    activity.needs.push(choices)
+  }
+
+  @activities.push(activity)
+}
