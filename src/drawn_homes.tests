@@ -81,6 +81,16 @@ pub fn Drawing.kept_of(self, stuff: Stuff) -> List<Kept> {
   @kept.filter(kept => kept.stuff == stuff)
 }
 
+pub fn Drawing.amount_within_reach(self, stuff: Stuff) -> Int {
+  @kept_of(stuff).sum(kept => if kept.is_within_reach() { Int(kept.count) } else { 0 })
+}
+
+// A drawing has four activities. This returns those that are chosen.
+pub fn positions(is_chosen: [Bool; 4]) -> Set<Size> {
+  all: List<Size> = [0, 1, 2, 3]
+  Set.of(all.filter(at => is_chosen[at]))
+}
+
 pub fn draw(seed: Int) -> Drawing {
   var rng = random.new(seed), drawing = Drawing { lines: person.map(line => Text(line)) }
   while drawing.rooms.size < 3 or drawing.kept.is_empty() { drawing.add_room(edit rng) }

@@ -1,3 +1,4 @@
+import ./drawn_homes { Drawing, Stuff }
 import ./fixtures
 
 // Returns how much of each thing is brought, for these of the sample's activities.
@@ -86,6 +87,51 @@ test "a plan agrees with acting out the afternoon" (shelves: [Shelves; 4], drawn
   at_hand = List.filled_by(4, at => {
     shelves[at].low + made.provisions[at].brought.sum() + made.provisions[at].missing
   })
+
+  expect most_met(wishes, at_hand) == wishes.size
+}
+
+// The four kinds of stuff are in the same order as the small world's things.
+fn wishes_of(drawing: Drawing, chosen: Set<Size>) -> List<Wish> {
+  var wishes = List<Wish>()
+  for activity, drawn in drawing.activities {
+    if not chosen.has(activity) { continue }
+    for choices in drawn.needs {
+      wants = choices.map(((stuff, amount)) => Want { thing: Int(stuff), amount })
+      wishes.push(Wish { activity, favorite: wants[0], substitutes: wants[1..] })
+    }
+  }
+
+  wishes
+}
+
+test "in a drawn home too, a plan agrees with acting out the afternoon" (
+  seed: Int,
+  is_chosen: [Bool; 4],
+) {
+  drawing = drawn_homes.draw(seed)
+  chosen = drawn_homes.positions(is_chosen)
+  wishes = wishes_of(drawing, chosen)
+  made = make(fixtures.parse(drawing.text()), chosen)
+  expect made.is_best
+
+  in_home = Stuff.all.map(stuff => drawing.kept_of(stuff).sum(kept => Int(kept.count)))
+  in_reach = Stuff.all.map(stuff => drawing.amount_within_reach(stuff))
+  is_complete = made.provisions.all(provided => provided.missing == 0)
+  is_alone = is_complete and made.provisions.all(provided => provided.brought.sum() == 0)
+  expect is_complete == (most_met(wishes, in_home) == wishes.size)
+  expect is_alone == (most_met(wishes, in_reach) == wishes.size)
+
+  // The helper finds what the plan says is there, and she then gets through the afternoon.
+  var at_hand = in_reach
+  for thing, stuff in drawing.stuffs() {
+    provided = made.provisions[thing]
+    for stash, kept in drawing.kept_of(stuff) {
+      expect provided.brought[stash] <= if kept.is_within_reach() { 0 } else { kept.count }
+    }
+
+    at_hand[Int(stuff)] += provided.brought.sum() + provided.missing
+  }
 
   expect most_met(wishes, at_hand) == wishes.size
 }

@@ -47,7 +47,10 @@ type Contender { at: Size, activity: Size, choices: List<Choice> }
 pub fn propose(picks: [Pick], stocks: [Stock], effort: Int = usual_effort) -> Proposal {
   var choices = picks.map(pick => pick.choice), effort_left = effort
   for group in take rival_groups(contenders(picks, stocks), stocks.size) {
-    if group.all(member => member.choices.size == 1) { continue }
+    if group.all(member => member.choices.size == 1) {
+      for member in group { choices[member.at] = member.choices[0] }
+      continue
+    }
 
     best = group.map(member => choices[member.at])
     var search = Search { group, best, effort_left }

@@ -34,6 +34,12 @@ test "too little of a substitute is better than none of her favorite" {
   expect proposed(picks_for([[0, 1]], 2), [stock(0, 0), stock(0, 1)]) == [1]
 }
 
+test "a need goes back to its favorite if she can reach plenty" {
+  var picks = picks_for([[0, 1]])
+  picks[0].choice = picks[0].need.choices[1]
+  expect proposed(picks, [stock(1, 1), stock(0, 0)]) == [0]
+}
+
 test "a search that gives up says so, and keeps the choices that it had" {
   picks = picks_for([[0, 1], [1, 2], [0]])
   expect propose(picks, List.filled(3, stock(1, 9)), effort: 10)
@@ -48,4 +54,64 @@ test "many separate rivalries are all searched" {
   })
 
   expect Set.of(proposed(picks_for(needs), List.filled(300, stock(1, 9)))).size == 300
+}
+
+// Things 0 and 1 are supplies, and 2 and 3 reusable.
+type Few = Int where 0 <= it <= 3
+type Dose = Int where 1 <= it <= 3
+type Shelves { low: Few, high: Few }
+type Wish { activity: Few, choices: List<(Few, Dose)> } where 1 <= choices.size <= 3
+type Wishes = List<Wish> where it.size <= 5
+
+// Hands out each thing, smallest amounts first, and counts what NOTES.md says matters, in its
+// order.
+fn score(picks: [Pick], stocks: [Stock]) -> (Int, Int, Int, Int, Int) {
+  var handed_out = Map<(Size, Size), Int>(), to_bring = Set<Size>()
+  var unmet = 0, with_nothing = 0, helped = 0
+  for pick in picks.sorted_by(pick => pick.choice.amount) {
+    held = stocks[pick.choice.thing]
+    user = if held.kind is :supply { 0 } else { pick.activity }
+    edit total = handed_out.get_or_insert((pick.choice.thing, user), 0)
+    if total >= held.owned { with_nothing += 1 }
+    total += pick.choice.amount
+    if total > held.owned { unmet += 1 } else if total > held.within_reach { helped += 1 }
+    if total > held.within_reach { _ = to_bring.add(pick.choice.thing) }
+  }
+
+  ranks = picks.sum(pick => pick.need.choices.find(pick.choice) else panic("she listed it"))
+  (unmet, with_nothing, helped, to_bring.size, ranks)
+}
+
+// Tries every choice for each pick from `at` on.
+fn best_score(take picks: List<Pick>, stocks: [Stock], at: Size = 0) -> (Int, Int, Int, Int, Int) {
+  var best = score(picks, stocks)
+  if at == picks.size { return best }
+  for choice in copy picks[at].need.choices {
+    picks[at].choice = choice
+    best = min(best, best_score(picks, stocks, at + 1))
+  }
+
+  best
+}
+
+test "no combination of substitutes beats the one that's proposed" (
+  shelves: [Shelves; 4],
+  wishes: Wishes,
+  starts_with_last: Bool,
+) {
+  stocks = List.filled_by(4, at => {
+    held = shelves[at]
+    stock(held.low, held.low + held.high, if at < 2 { :supply } else { :reusable })
+  })
+
+  var picks = wishes.map(wish => {
+    choices = wish.choices.map(((thing, amount)) => Choice { thing, amount: u32(amount) })
+    choice = choices[if starts_with_last { choices.size - 1 } else { 0 }]
+    Pick { activity: wish.activity, need: Need { choices }, choice }
+  })
+
+  best = best_score(picks, stocks)
+  proposal = propose(picks, stocks)
+  for at, choice in proposal.choices { picks[at].choice = choice }
+  expect proposal.is_best and score(picks, stocks) == best
 }
