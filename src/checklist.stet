@@ -1,8 +1,9 @@
 // Turns a plan into the helper's list.
-import ./demand { Pick }
-import ./home { Home, Place }
+import ./delivery { are_other_rooms, is_first_room }
+import ./demand { Pick, is_in_file_order }
+import ./home { Home }
 import ./plan { Plan }
-import ./reach
+import ./reach { lifts }
 
 // One line that the helper can tick: take this much from this stash, and set it out in that room.
 pub data Errand {
@@ -55,11 +56,24 @@ spec fn follows(errands: [Errand], planned: Plan) -> Bool {
     }
 }
 
+// It goes to the first room that needs it, and names any others if she couldn't take it there.
+spec fn is_delivered(errand: Errand, household: Home, picks: [Pick]) -> Bool {
+  household.things.get(errand.thing) is some(thing)
+    and thing.stashes.get(errand.stash) is some(stash)
+    and is_first_room(household, picks, errand.thing, errand.room)
+    and if lifts(household.person, stash.access) {
+      errand.stranded_from.is_empty()
+    } else {
+      are_other_rooms(household, picks, errand.thing, errand.room, errand.stranded_from)
+    }
+}
+
 pub fn make(household: Home, chosen: Set<Size>) -> Checklist {
   claim plan.has_every_need(result.planned.picks, household, chosen)
   claim plan.provides_for_picks(result.planned, household)
   claim plan.overlooks_no_substitute(result.planned.picks, household)
   claim follows(result.errands, result.planned)
+  claim every errand in result.errands { is_delivered(errand, household, result.planned.picks) }
   claim every thing, provided in result.planned.provisions {
     result.shortages.has(thing) == (provided.missing > 0)
   }
@@ -99,7 +113,9 @@ fn room_by_room(household: Home, errands: [Errand]) -> List<Errand> {
 }
 
 fn errands_for(household: Home, planned: Plan) -> List<Errand> {
+  proved require is_in_file_order(planned.picks)
   claim follows(result, planned)
+  claim every errand in result { is_delivered(errand, household, planned.picks) }
 
   var errands = List<Errand>()
   for thing, provided in planned.provisions {
@@ -118,37 +134,13 @@ fn errands_for(household: Home, planned: Plan) -> List<Errand> {
       }
 
       if amount == 0 { continue }
-      (room, stranded_from) = destination(household, planned.picks, thing, stash)
+      source = household.things[thing].stashes[stash]
+      (room, stranded_from) = delivery.rooms(household, planned.picks, thing, source)
       errands.push(Errand { thing, stash, amount, room, stranded_from })
     }
   }
 
   errands
-}
-
-// A thing goes to the room of the first activity that uses it, and she takes it on from there.
-fn destination(household: Home, picks: [Pick], thing: Size, stash: Size) -> (Size, List<Size>) {
-  var rooms = List<Size>()
-  for pick in picks {
-    if pick.choice.thing == thing { rooms.push_unique(household.activities[pick.activity].room) }
-  }
-
-  first = rooms.first() else panic("a thing is only brought if an activity uses it")
-  is_portable = reach.can_lift(household.person, household.things[thing].stashes[stash].access)
-  (first, if is_portable { [] } else { copy rooms[1..] })
-}
-
-// Returns the first of a room's places for setting things out that she can reach.
-pub fn surface(household: Home, room: Size) -> List<Place>? {
-  claim if result is some(path) {
-    every place in path { reach.manages(household.person, place.access) }
-  }
-
-  for path in household.rooms[room].surfaces {
-    if reach.obstacle_on_way(household.person, path) is none { return path }
-  }
-
-  none
 }
 
 pub fn Checklist.row_count(self) -> Size { @shortages.size + @errands.size + @ready.size }

@@ -38,9 +38,3 @@ test "a heavy thing that's needed in two rooms is noticed" {
   errands = make(fixtures.parse(fixtures.two_rooms), Set.of([0, 1])).errands
   expect errands[0].stranded_from.is_empty() and errands[1].stranded_from == [0]
 }
-
-test "nothing is set out where she can't reach it" {
-  household = fixtures.parse(fixtures.two_rooms)
-  expect surface(household, 0) is some([_, stool]) and stool.name == "Stool"
-  expect surface(household, 1) is none
-}

@@ -7,14 +7,18 @@ pub data Pick { activity: Size, need: Need, choice: Choice } where need.choices.
 // Returns a pick for each need of the chosen activities, with her favorite as its choice.
 pub fn favorites(activities: [Activity], chosen: Set<Size>) -> List<Pick> {
   claim every pick in result { chosen.has(pick.activity) }
+  claim is_in_file_order(result)
   claim every at, activity in activities {
     needs_of(result, at) == if chosen.has(at) { activity.needs } else { [] }
   }
 
   var picks = List<Pick>()
   for at, activity in activities {
+    invariant is_in_file_order(picks) and every pick in picks { pick.activity < at }
+
     if not chosen.has(at) { continue }
     for done, need in activity.needs {
+      invariant is_in_file_order(picks) and every pick in picks { pick.activity <= at }
       invariant needs_of(picks, at) == activity.needs[..done]
       invariant every other in 0..activities.size {
         if other != at {
@@ -28,6 +32,12 @@ pub fn favorites(activities: [Activity], chosen: Set<Size>) -> List<Pick> {
   }
 
   picks
+}
+
+pub spec fn is_in_file_order(picks: [Pick]) -> Bool {
+  every later in 0..picks.size {
+    every earlier in 0..later { picks[earlier].activity <= picks[later].activity }
+  }
 }
 
 pub spec fn needs_of(picks: [Pick], activity: Int) -> [Need] {

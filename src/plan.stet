@@ -58,6 +58,7 @@ pub spec fn overlooks_no_substitute(picks: [Pick], household: Home) -> Bool {
 // `chosen` holds positions in `Home.activities`.
 pub fn make(household: Home, chosen: Set<Size>) -> Plan {
   claim has_every_need(result.picks, household, chosen)
+  claim demand.is_in_file_order(result.picks)
   claim provides_for_picks(result, household)
   claim overlooks_no_substitute(result.picks, household)
 
@@ -95,6 +96,7 @@ pub fn make(household: Home, chosen: Set<Size>) -> Plan {
 // Returns the picks, and whether every combination of substitutes was considered.
 fn choose(household: Home, chosen: Set<Size>) -> (List<Pick>, Bool) {
   claim has_every_need(result.0, household, chosen)
+  claim demand.is_in_file_order(result.0)
   claim overlooks_no_substitute(result.0, household)
 
   stocks = household.things.map(thing => stock_of(household.person, thing))

@@ -24,7 +24,17 @@ pub spec fn gets_at(person: Person, stash: Stash) -> Bool {
   manages(person, stash.access) and every place in stash.around { manages(person, place.access) }
 }
 
+pub spec fn gets_through(person: Person, places: [Place]) -> Bool {
+  every place in places { manages(person, place.access) }
+}
+
+pub spec fn lifts(person: Person, access: Access) -> Bool {
+  if access.weight is some(weight) { weight.value <= person.heaviest.value }
+}
+
 pub fn can_lift(person: Person, access: Access) -> Bool {
+  claim result == lifts(person, access)
+
   weight = access.weight else return true
   weight.value <= person.heaviest.value
 }

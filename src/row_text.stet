@@ -1,5 +1,6 @@
 // Words the rows of the helper's list.
 import ./checklist { Checklist, Errand, Row }
+import ./delivery
 import ./home { Home }
 import ./reach
 import ./wording
@@ -73,13 +74,11 @@ fn describe_errand(household: Home, list: Checklist, errand: Errand) -> RowText 
 fn target(household: Home, errand: Errand) -> Text {
   person = household.person
   room = household.rooms[errand.room].name
-  if not reach.can_lift(person, household.things[errand.thing].stashes[errand.stash].access) {
-    return room
-  }
-
-  match checklist.surface(household, errand.room) {
-    some(path) => wording.path(path)
-    none => "{room}, between {person.lowest.text} and {person.highest.text} high"
+  stash = household.things[errand.thing].stashes[errand.stash]
+  match delivery.spot(household, stash, errand.room) {
+    :where_it_is_used => room
+    :surface(path) => wording.path(path)
+    :between_her_heights => "{room}, between {person.lowest.text} and {person.highest.text} high"
   }
 }
 
