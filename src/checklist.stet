@@ -1,8 +1,9 @@
 // Turns a plan into the helper's list.
 import ./delivery { are_other_rooms, is_first_room }
-import ./demand { Pick, is_in_file_order }
+import ./demand { Pick, is_in_file_order, required }
 import ./home { Home }
 import ./plan { Plan }
+import ./provision { reachable }
 import ./reach { lifts }
 
 // One line that the helper can tick: take this much from this stash, and set it out in that room.
@@ -68,6 +69,28 @@ spec fn is_delivered(errand: Errand, household: Home, picks: [Pick]) -> Bool {
     }
 }
 
+// The room and the line of the file where an errand's thing is kept.
+spec fn kept_at(household: Home, errand: Errand) -> (Int, Int) {
+  thing = household.things.get(errand.thing) else return (0, 0)
+  stash = thing.stashes.get(errand.stash) else return (0, 0)
+  (stash.room, stash.line)
+}
+
+spec fn is_in_walking_order(errands: [Errand], household: Home) -> Bool {
+  every later in 0..errands.size {
+    every earlier in 0..later {
+      kept_at(household, errands[earlier]) <= kept_at(household, errands[later])
+    }
+  }
+}
+
+// Each is a position in a list of this size, and none is repeated.
+spec fn are_positions(things: [Size], size: Int) -> Bool {
+  every later, thing in things {
+    thing < size and every earlier in 0..later { things[earlier] < thing }
+  }
+}
+
 pub fn make(household: Home, chosen: Set<Size>) -> Checklist {
   claim plan.has_every_need(result.planned.picks, household, chosen)
   claim plan.provides_for_picks(result.planned, household)
@@ -76,6 +99,45 @@ pub fn make(household: Home, chosen: Set<Size>) -> Checklist {
   claim every errand in result.errands { is_delivered(errand, household, result.planned.picks) }
   claim every thing, provided in result.planned.provisions {
     result.shortages.has(thing) == (provided.missing > 0)
+  }
+
+  claim every at, thing in household.things {
+    result.ready.has(at)
+      == (0 < result.planned.provisions[at].wanted <= reachable(household.person, thing))
+  }
+
+  claim are_positions(result.shortages, household.things.size)
+  claim are_positions(result.ready, household.things.size)
+  claim is_in_walking_order(result.errands, household)
+
+  // If she's told that a thing is already within reach, she doesn't run out of it.
+  claim every pick in result.planned.picks {
+    if result.ready.has(pick.choice.thing) {
+      household.things.get(pick.choice.thing) is some(thing)
+        and required(result.planned.picks, pick.choice.thing, thing.kind, pick.activity)
+          <= reachable(household.person, thing)
+    }
+  }
+
+  // Nothing that an activity uses is left off the list.
+  claim every pick in result.planned.picks {
+    if pick.choice.thing < household.things.size and pick.choice.amount > 0 {
+      result.ready.has(pick.choice.thing)
+        or result.shortages.has(pick.choice.thing)
+        or any errand in result.errands { errand.thing == pick.choice.thing }
+    }
+  }
+
+  // The helper never has to come back to a room for more.
+  claim every last in 0..result.errands.size {
+    every first in 0..last {
+      if kept_at(household, result.errands[first]).0 == kept_at(household, result.errands[last]).0 {
+        every between in first..last {
+          kept_at(household, result.errands[between]).0
+            == kept_at(household, result.errands[last]).0
+        }
+      }
+    }
   }
 
   planned = plan.make(household, chosen)
@@ -91,10 +153,16 @@ pub fn make(household: Home, chosen: Set<Size>) -> Checklist {
 fn shortages_and_ready(planned: Plan) -> (List<Size>, List<Size>) {
   claim every thing, provided in planned.provisions {
     result.0.has(thing) == (provided.missing > 0)
+      and result.1.has(thing) == (0 < provided.wanted <= provided.within_reach)
   }
+
+  claim are_positions(result.0, planned.provisions.size)
+  claim are_positions(result.1, planned.provisions.size)
 
   var shortages = List<Size>(), ready = List<Size>()
   for thing, provided in planned.provisions {
+    invariant are_positions(shortages, thing) and are_positions(ready, thing)
+
     if provided.missing > 0 { shortages.push(thing) }
     if 0 < provided.wanted <= provided.within_reach { ready.push(thing) }
   }
@@ -103,7 +171,7 @@ fn shortages_and_ready(planned: Plan) -> (List<Size>, List<Size>) {
 }
 
 fn room_by_room(household: Home, errands: [Errand]) -> List<Errand> {
-  claim is_permutation(result, errands)
+  claim is_permutation(result, errands) and is_in_walking_order(result, household)
   claim if has_no_repeat(errands) { has_no_repeat(result) }
 
   errands.sorted_by(errand => {
@@ -147,6 +215,14 @@ pub fn Checklist.row_count(self) -> Size { @shortages.size + @errands.size + @re
 
 // What's missing comes first, so that nobody leaves without having seen it.
 pub fn Checklist.row(self, at: Size) -> Row? {
+  claim (result is none) == (at >= @row_count())
+  claim match result {
+    some(:shortage(thing)) => @shortages.get(at) == thing
+    some(:errand(errand)) => @errands.get(at - @shortages.size) == errand
+    some(:ready(thing)) => @ready.get(at - @shortages.size - @errands.size) == thing
+    none => at >= @shortages.size + @errands.size + @ready.size
+  }
+
   if @shortages.get(at) is some(thing) { return :shortage(thing) }
   if @errands.get(at - @shortages.size) is some(errand) { return :errand(errand) }
   :ready(try @ready.get(at - @shortages.size - @errands.size))

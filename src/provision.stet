@@ -28,6 +28,17 @@ pub fn amount_within_reach(person: Person, thing: Thing) -> Int {
   })
 }
 
+// Returns the places where she can find some by herself.
+pub fn stashes_within_reach(person: Person, thing: Thing) -> List<Stash> {
+  claim every stash in result {
+    thing.stashes.has(stash) and stash.amount > 0 and gets_at(person, stash)
+  }
+
+  claim result.sum(stash => Int(stash.amount)) == reachable(person, thing)
+
+  thing.stashes.filter(stash => stash.amount > 0 and reach.is_within_reach(person, stash))
+}
+
 // The helper brings just what she can't reach, as far as the home has it, and the rest is missing.
 pub spec fn is_right(provision: Provision, person: Person, thing: Thing) -> Bool {
   provision.within_reach == reachable(person, thing)

@@ -2,6 +2,7 @@
 import ./checklist { Checklist, Errand, Row }
 import ./delivery
 import ./home { Home }
+import ./provision
 import ./reach
 import ./wording
 
@@ -30,8 +31,7 @@ pub fn describe(household: Home, list: Checklist, row: Row) -> RowText {
     :errand(errand) => describe_errand(household, list, errand)
     :ready(at) => {
       thing = household.things[at]
-      places = thing.stashes
-        .filter(stash => stash.amount > 0 and reach.is_within_reach(household.person, stash))
+      places = provision.stashes_within_reach(household.person, thing)
         .map(stash => wording.path(stash.around))
       RowText {
         headline: wording.quantity(thing, list.planned.provisions[at].wanted),
