@@ -1,6 +1,11 @@
 // The state of the interface, and what the user can do to it.
 import ./checklist { Checklist, Errand }
+import ./delivery { uses_in }
+import ./demand { required }
 import ./home { Home }
+import ./plan
+import ./provision { reachable }
+import ./reach { lifts }
 import ./search { Hit, Index }
 
 // The state is copied for each key, so whatever is large is Frozen.
@@ -19,6 +24,17 @@ pub type App {
 }
   // Each tick is on a line that's on the list now, with the same amount and the same room.
   claim every errand in @ticked { @list.errands.has(errand) }
+  // The list is never out of date.
+  claim checklist.is_for(@list, @household, @chosen)
+
+// What the line under the list says.
+pub type Status =
+  | nothing_chosen
+  | short(things: Size, errands_left: Size)
+  | to_do(errands_left: Size)
+  // All is set out, but something that she can't lift is needed in two rooms.
+  | stranded
+  | all_within_reach
 
 pub data Finder { query: Text, hits: Frozen<List<Hit>>, selected: Size = 0 }
 
@@ -45,7 +61,55 @@ pub fn App.toggle_tick(edit self, row: Size) {
   if @ticked.has(errand) { @ticked.retain(other => other != errand) } else { @ticked.push(errand) }
 }
 
-pub fn App.errands_left(self) -> Size { @list.errands.count(errand => not @ticked.has(errand)) }
+pub fn App.status(self) -> Status {
+  spec left = @list.errands.count(errand => not @ticked.has(errand))
+  spec is_stranded = any errand in @list.errands { not errand.stranded_from.is_empty() }
+  claim (result is :nothing_chosen) == @chosen.is_empty()
+  claim match result {
+    :nothing_chosen => true
+    :short(things, errands) => things == @list.shortages.size > 0 and errands == left
+    :to_do(errands) => @list.shortages.is_empty() and errands == left > 0
+    :stranded => @list.shortages.is_empty() and left == 0 and is_stranded
+    :all_within_reach => @list.shortages.is_empty() and left == 0 and not is_stranded
+  }
+
+  // The helper never leaves on hearing that all is well, only for her to run out of something.
+  claim if result is :all_within_reach {
+    plan.has_every_need(@list.planned.picks, @household, @chosen)
+      and every at, thing in @household.things {
+        every pick in @list.planned.picks {
+          if pick.choice.thing == at {
+            required(@list.planned.picks, at, thing.kind, pick.activity)
+              <= reachable(@household.person, thing) + @list.planned.provisions[at].brought.sum()
+          }
+        }
+      }
+  }
+
+  // All of that has really been ticked off, and she isn't left to carry what she can't lift.
+  claim if result is :all_within_reach {
+    every at, thing in @household.things {
+      every position, stash in thing.stashes {
+        amount = @list.planned.provisions[at].brought[position]
+        amount == 0 or any errand in @ticked {
+          errand.thing == at
+            and errand.stash == position
+            and errand.amount == amount
+            and (lifts(@household.person, stash.access) or every pick in @list.planned.picks {
+              if pick.choice.thing == at { uses_in(@household, pick, at, errand.room) }
+            })
+        }
+      }
+    }
+  }
+
+  if @chosen.is_empty() { return :nothing_chosen }
+  errands_left = @list.errands.count(errand => not @ticked.has(errand))
+  if not @list.shortages.is_empty() { return :short(@list.shortages.size, errands_left) }
+  if errands_left > 0 { return :to_do(errands_left) }
+  if @list.errands.any(errand => not errand.stranded_from.is_empty()) { return :stranded }
+  :all_within_reach
+}
 
 // Opens the finder if it's closed.
 pub fn App.find(edit self, query: Str) {

@@ -91,24 +91,25 @@ spec fn are_positions(things: [Size], size: Int) -> Bool {
   }
 }
 
+// This is a right list for the chosen activities.
+pub spec fn is_for(list: Checklist, household: Home, chosen: Set<Size>) -> Bool {
+  plan.has_every_need(list.planned.picks, household, chosen)
+    and plan.provides_for_picks(list.planned, household)
+    and plan.overlooks_no_substitute(list.planned.picks, household)
+    and follows(list.errands, list.planned)
+    and (every errand in list.errands { is_delivered(errand, household, list.planned.picks) })
+    and is_in_walking_order(list.errands, household)
+    and are_positions(list.shortages, household.things.size)
+    and are_positions(list.ready, household.things.size)
+    and every at, thing in household.things {
+      provided = list.planned.provisions[at]
+      list.shortages.has(at) == (provided.missing > 0)
+        and list.ready.has(at) == (0 < provided.wanted <= reachable(household.person, thing))
+    }
+}
+
 pub fn make(household: Home, chosen: Set<Size>) -> Checklist {
-  claim plan.has_every_need(result.planned.picks, household, chosen)
-  claim plan.provides_for_picks(result.planned, household)
-  claim plan.overlooks_no_substitute(result.planned.picks, household)
-  claim follows(result.errands, result.planned)
-  claim every errand in result.errands { is_delivered(errand, household, result.planned.picks) }
-  claim every thing, provided in result.planned.provisions {
-    result.shortages.has(thing) == (provided.missing > 0)
-  }
-
-  claim every at, thing in household.things {
-    result.ready.has(at)
-      == (0 < result.planned.provisions[at].wanted <= reachable(household.person, thing))
-  }
-
-  claim are_positions(result.shortages, household.things.size)
-  claim are_positions(result.ready, household.things.size)
-  claim is_in_walking_order(result.errands, household)
+  claim is_for(result, household, chosen)
 
   // If she's told that a thing is already within reach, she doesn't run out of it.
   claim every pick in result.planned.picks {

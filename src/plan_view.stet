@@ -89,20 +89,18 @@ fn show_row(app: App, at: Size, is_selected: Bool) {
 
 // This stays in sight however long the list is, and never says that all is well if it isn't.
 fn status(app: App) {
-  left = app.errands_left()
-  missing = app.list.shortages.size
-  to_do = if left == 0 { "Nothing left to set out" } else { "{left} left to set out" }
-  (message, style) = if app.chosen.is_empty() {
-    ("Choose the afternoon's activities.", look.plain)
-  } else if missing > 0 {
-    ("Short of {missing.with_noun("thing", "things")}. {to_do}.", look.bad)
-  } else if left > 0 {
-    ("{to_do}.", look.caution)
-  } else if app.list.errands.any(errand => not errand.stranded_from.is_empty()) {
-    ("All set out, but something heavy is needed in two rooms.", look.caution)
-  } else {
-    ("Everything is within reach.", look.good)
+  (message, style) = match app.status() {
+    :nothing_chosen => ("Choose the afternoon's activities.", look.plain)
+    :short(things, left) =>
+      ("Short of {things.with_noun("thing", "things")}. {to_do(left)}", look.bad)
+    :to_do(left) => (to_do(left), look.caution)
+    :stranded => ("All set out, but something heavy is needed in two rooms.", look.caution)
+    :all_within_reach => ("Everything is within reach.", look.good)
   }
 
   ui.row(padding: (1, 0), () => ui.text(message, style, width: :fill))
+}
+
+fn to_do(left: Size) -> Text {
+  if left == 0 { "Nothing left to set out." } else { "{left} left to set out." }
 }
