@@ -26,6 +26,11 @@ pub type App {
   claim every errand in @ticked { @list.errands.has(errand) }
   // The list is never out of date.
   claim checklist.is_for(@list, @household, @chosen)
+  claim every method { identical(@household, old @household) }
+  // Nothing else, such as a search, changes the choices, the list or the ticks.
+  claim every method except [toggle_activity, toggle_tick] {
+    identical(@chosen, old @chosen) and identical(@list, old @list) and @ticked == old @ticked
+  }
 
 // What the line under the list says.
 pub type Status =
@@ -39,6 +44,9 @@ pub type Status =
 pub data Finder { query: Text, hits: Frozen<List<Hit>>, selected: Size = 0 }
 
 pub fn App.new(take household: Home) -> App {
+  claim identical(result.household, Frozen.of(household))
+  claim result.chosen.is_empty() and result.ticked.is_empty()
+
   App {
     index: Frozen.of(Index.new(household)),
     list: Frozen.of(checklist.make(household, Set())),
@@ -48,6 +56,13 @@ pub fn App.new(take household: Home) -> App {
 
 // An errand loses its tick if it changes, since what was set out is no longer what it asks for.
 pub fn App.toggle_activity(edit self, activity: Size) {
+  claim every other: Size {
+    @chosen.has(other) == ((old @chosen).has(other) != (other == activity))
+  }
+
+  // The helper's work isn't forgotten, and nothing is ticked that wasn't done.
+  claim every errand in @list.errands { @ticked.has(errand) == (old @ticked).has(errand) }
+
   if @chosen.has(activity) { _ = @chosen.swap_remove(activity) } else { _ = @chosen.add(activity) }
   list = checklist.make(@household, @chosen)
   @ticked.retain(errand => list.errands.has(errand))
@@ -57,6 +72,12 @@ pub fn App.toggle_activity(edit self, activity: Size) {
 
 // Only an errand can be ticked, so this does nothing on any other row.
 pub fn App.toggle_tick(edit self, row: Size) {
+  claim identical(@chosen, old @chosen) and identical(@list, old @list)
+  claim every errand in @list.errands {
+    is_on_row = @list.row(row) is some(:errand(shown)) and shown == errand
+    @ticked.has(errand) == ((old @ticked).has(errand) != is_on_row)
+  }
+
   some(:errand(errand)) = @list.row(row) else return
   if @ticked.has(errand) { @ticked.retain(other => other != errand) } else { @ticked.push(errand) }
 }
