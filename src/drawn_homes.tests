@@ -68,6 +68,8 @@ pub fn Kept.can_lift(self) -> Bool {
   @own.weight?.suits_her else (@stuff is not :rice or @count < 3)
 }
 
+pub fn Kept.can_open(self) -> Bool { @own.fastening?.suits_her else true }
+
 pub fn Kept.is_within_reach(self) -> Bool {
   @can_lift() and @own.suits_her() and @around.all(level => level.suits_her())
 }

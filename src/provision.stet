@@ -1,6 +1,6 @@
 // Works out where an amount of one thing will come from.
 import ./home { Person, Stash, Thing }
-import ./reach { gets_at }
+import ./reach { gets_at, lifts }
 
 pub data Provision {
   wanted: Size,
@@ -51,8 +51,25 @@ pub spec fn is_right(provision: Provision, person: Person, thing: Thing) -> Bool
     }
 }
 
+// She could lift and open it, if it were put within her reach.
+pub spec fn handles(person: Person, stash: Stash) -> Bool {
+  lifts(person, stash.access)
+    and if stash.access.fastening is some(fastening) { person.opens.has(fastening) }
+}
+
 pub fn provide(person: Person, thing: Thing, wanted: Size) -> Provision {
   claim result.wanted == wanted and is_right(result, person, thing)
+
+  // She isn't brought one that she can't lift or open, while one that she can is left behind.
+  claim every taken, awkward in thing.stashes {
+    if result.brought[taken] > 0 and not handles(person, awkward) {
+      every at, stash in thing.stashes {
+        if handles(person, stash) and not gets_at(person, stash) {
+          result.brought[at] == stash.amount
+        }
+      }
+    }
+  }
 
   within_reach = amount_within_reach(person, thing)
   lacking = max(wanted - within_reach, 0)
@@ -77,6 +94,8 @@ pub fn provide(person: Person, thing: Thing, wanted: Size) -> Provision {
 }
 
 fn can_handle(person: Person, stash: Stash) -> Bool {
+  claim result == handles(person, stash)
+
   reach.can_lift(person, stash.access) and reach.can_open(person, stash.access)
 }
 
@@ -85,6 +104,14 @@ fn take_from(spare: [Int], is_allowed: [Bool], edit brought: List<Int>, edit lef
   proved require left >= 0 and is_allowed.size == spare.size and is_part_of(brought, spare)
   claim left >= 0 and is_part_of(brought, spare)
   claim brought.sum() + left == (old brought).sum() + old left
+  claim every at in 0..spare.size {
+    if is_allowed[at] and old left > 0 {
+      brought[at] >= (old brought)[at]
+    } else {
+      brought[at] == (old brought)[at]
+    }
+  }
+
   claim left == 0 or every at in 0..spare.size {
     if is_allowed[at] { brought[at] == spare[at] }
   }

@@ -1,3 +1,4 @@
+import ./drawn_homes
 import ./fixtures
 
 // Provides nappies from stashes that have these details. She reaches 1 m, and lifts 1 kg.
@@ -32,4 +33,31 @@ test "some that she can lift and open is preferred" {
   awkward = each("9, at 1 m, weighs 2 kg", "9, at 1 m, closed by tape")
   expect from_stashes([awkward, "2, at 2 m"], 2) == ([0, 2], 0)
   expect from_stashes([awkward, "2, at 2 m"], 3) == ([1, 2], 0)
+}
+
+test "places are emptied in the order that NOTES.md gives" (seed: Int, extra: u8) {
+  drawing = drawn_homes.draw(seed)
+  household = fixtures.parse(drawing.text())
+  for thing, stuff in drawing.stuffs() {
+    all = drawing.kept_of(stuff)
+    lacking = Int(extra % 8)
+    in_order = all
+      .filter(kept => not kept.is_within_reach())
+      .sorted_by(
+        kept => (not (kept.can_lift() and kept.can_open()), kept.count < lacking, kept.line)
+      )
+
+    var left = lacking, taken_by_line = Map<Int, Int>()
+    for kept in in_order {
+      taken_by_line[kept.line] = min(left, kept.count)
+      left -= min(left, kept.count)
+    }
+
+    provision = provide(
+      household.person,
+      household.things[thing],
+      drawing.amount_within_reach(stuff) + lacking,
+    )
+    expect provision.brought == all.map(kept => taken_by_line.get(kept.line) else 0)
+  }
 }
