@@ -1,0 +1,227 @@
+// Presses keys in drawn homes, and compares the whole screen with what it should say. The proofs
+// stop before the wording, so this is what ties them to what the helper reads. The picks and the
+// amounts come from the plan, and everything else comes from the drawing.
+import extra/term_ui as ui
+import ./app { App }
+import ./drawn_homes { Drawing, Kept, Level, Stuff }
+import ./fixtures
+import ./look
+import ./plan { Plan }
+import ./view
+
+// Returns the words in the panel that's furthest right, and the line under it.
+fn press(edit session: ui.Session, edit state: App, keys: Str) -> (Text, Text) {
+  session.send_keys(keys, uses_alt: false)
+  frame = session.render((edit provider) => with ui.View = edit provider { view.show(edit state) })
+  lines = frame.text().lines().map(line => Text(line.trim()))
+  rows = lines.filter_map(line => Text(try (try line.strip_suffix("│")).split_text("│").last()))
+  (
+    rows.join(" ").words().filter(word => not word.starts_with("─")).join(" "),
+    lines[lines.size - 2],
+  )
+}
+
+fn path(levels: [Level]) -> Text { levels.map(level => level.name).join(" › ") }
+
+fn measured(stuff: Stuff, amount: Int) -> Text {
+  if stuff is :rice { "{amount} kg" } else { "{amount}" }
+}
+
+fn quantity(stuff: Stuff, amount: Int) -> Text {
+  if stuff is :rice { return "{amount} kg of rice" }
+  if amount == 1 and not stuff.is_supply { stuff.name } else { "{amount} × {stuff.name}" }
+}
+
+// What a tick is for.
+data Task { kept: Kept, amount: Int, room: Size, stranded_from: List<Size> }
+
+data Line { heading: Text, mark: Text, text: Text, task: Task? = none }
+
+fn purpose(drawing: Drawing, made: Plan, thing: Size) -> Text {
+  stuffs = drawing.stuffs()
+  uses = made.picks.filter(pick => pick.choice.thing == thing).map(pick => {
+    favorite = pick.need.choices[0].thing
+    instead = if favorite == thing { "" } else { " (instead of {stuffs[favorite].name})" }
+    "Job {pick.activity}{instead}"
+  })
+
+  text = "For {Set.of(uses).keys().join(", ")}"
+  (has, wanted) = (drawing.amount_within_reach(stuffs[thing]), made.provisions[thing].wanted)
+  if has == 0 or has >= wanted { return text }
+  "{text}: {measured(stuffs[thing], wanted)} in all, {measured(stuffs[thing], has)} within reach"
+}
+
+fn errand_line(drawing: Drawing, made: Plan, thing: Size, kept: Kept, amount: Int) -> Line {
+  users = made.picks.filter(pick => pick.choice.thing == thing).map(pick => pick.activity).sorted()
+  rooms = Set.of(users.map(activity => drawing.activities[activity].room)).keys()
+  room = drawing.rooms[rooms[0]]
+  surface = room.surfaces.first_where(levels => levels.all(level => level.suits_her()))
+  target = if not kept.can_lift() {
+    room.level.name
+  } else {
+    surface.map(levels => path(levels)) else "{room.level.name}, between 40 cm and 130 cm high"
+  }
+
+  var text = "{quantity(kept.stuff, amount)} From {path(kept.around)} To {target}"
+  text += " {purpose(drawing, made, thing)}"
+  if not kept.can_lift() {
+    text += " Maya can't lift it, so put it right where it's used."
+  }
+
+  stranded_from: List<Size> = if kept.can_lift() { [] } else { rooms[1..] }
+  if not stranded_from.is_empty() {
+    names = stranded_from.map(at => "Room {at}").join(" and ")
+    text += " It's also needed in {names}, and Maya can't move it."
+  }
+
+  if not kept.can_open() {
+    text += " Maya can't open its clips, so get it ready to use."
+  }
+
+  task = Task { kept, amount, room: rooms[0], stranded_from }
+  Line { heading: kept.around[0].name, mark: "[ ]", text, task }
+}
+
+fn list_for(drawing: Drawing, made: Plan) -> List<Line> {
+  var missing = List<Line>(), errands = List<Line>(), ready = List<Line>()
+  for thing, stuff in drawing.stuffs() {
+    (provided, why) = (made.provisions[thing], purpose(drawing, made, thing))
+    if provided.missing > 0 {
+      text = "{quantity(stuff, provided.missing)} missing {why}"
+      missing.push(Line { heading: "Not enough in the home", mark: "!", text })
+    }
+
+    all = drawing.kept_of(stuff)
+    for at, amount in provided.brought {
+      if amount > 0 {
+        errands.push(errand_line(drawing, made, thing, all[at], amount))
+      }
+    }
+
+    if 0 < provided.wanted <= drawing.amount_within_reach(stuff) {
+      places =
+        all.filter(kept => kept.count > 0 and kept.is_within_reach()).map(kept => path(kept.around))
+      text = "{quantity(stuff, provided.wanted)} At {places.join(", and ")} {why}"
+      ready.push(Line { heading: "Already within reach", mark: "✓", text })
+    }
+  }
+
+  missing + errands.sorted_by(line => line.task?.kept.line else 0) + ready
+}
+
+fn is_ticked(line: Line, ticked: [Task]) -> Bool { line.task is some(task) and ticked.has(task) }
+
+fn panel_for(lines: [Line], ticked: [Task]) -> Text {
+  if lines.is_empty() { return "What to set out will be listed here, room by room." }
+  var parts = List<Text>()
+  for line in lines {
+    if not parts.has(line.heading) { parts.push(line.heading) }
+    parts.push("{if is_ticked(line, ticked) { "[x]" } else { line.mark[..] }} {line.text}")
+  }
+
+  parts.join(" ")
+}
+
+fn status_for(lines: [Line], ticked: [Task]) -> Text {
+  if lines.is_empty() { return "Choose the afternoon's activities." }
+  tasks = lines.filter_map(line => line.task)
+  left = tasks.count(task => not ticked.has(task))
+  to_do = "{if left == 0 { "Nothing left" } else { "{left} left" }} to set out."
+  short = lines.count(line => line.mark == "!")
+  if short > 0 {
+    return "Short of {short} {if short == 1 { "thing" } else { "things" }}. {to_do}"
+  }
+
+  if left > 0 { return to_do }
+  if tasks.all(task => task.stranded_from.is_empty()) { return "Everything is within reach." }
+  "All set out, but something heavy is needed in two rooms."
+}
+
+type Job = Int where 0 <= it <= 3
+type Step = choose(Job) | tick(row: u8) | tick_the_rest
+type Steps = List<Step> where it.size <= 8
+
+// Presses Space on a row of the activities, or of the list.
+fn keys_for(row: Int, is_in_list: Bool) -> Text {
+  (side, home, down) = (if is_in_list { "\x1b[C" } else { "\x1b[D" }, "\x1b[H", "\x1b[B")
+  "{side}{home}{down.repeat(row)} "
+}
+
+test "the list, its ticks and the status follow any afternoon in a drawn home" (
+  seed: Int,
+  steps: Steps,
+) {
+  drawing = drawn_homes.draw(seed)
+  household = fixtures.parse(drawing.text())
+  var state = App.new(household), session = ui.Session.new((100, 120), look.theme)
+  var chosen = Set<Size>(), lines = List<Line>(), ticked = List<Task>()
+  for step in steps {
+    var keys = "", rows = List<Int>()
+    match step {
+      :choose(job) => {
+        keys = keys_for(job, is_in_list: false)
+        if not chosen.add(job) { _ = chosen.swap_remove(job) }
+        lines = list_for(drawing, plan.make(household, chosen))
+        ticked.retain(task => lines.any(line => line.task == task))
+      }
+      :tick(row) => if not lines.is_empty() { rows.push(row % lines.size) }
+      :tick_the_rest => for row, line in lines {
+        if line.task is not none and not is_ticked(line, ticked) { rows.push(row) }
+      }
+    }
+
+    for row in rows {
+      keys += keys_for(row, is_in_list: true)
+      task = lines[row].task else continue
+      if ticked.has(task) { ticked.retain(other => other != task) } else { ticked.push(task) }
+    }
+
+    expect press(edit session, edit state, keys)
+      == (panel_for(lines, ticked), status_for(lines, ticked))
+  }
+}
+
+// Says what first stops her, if anything on this level's own line does.
+fn barrier(subject: Str, level: Level) -> Text? {
+  if level.is_blocked { return "{subject} is blocked by a cot" }
+  if level.height is :too_low { return "{subject} is too low (39.9 cm)" }
+  if level.height is :too_high { return "{subject} is too high (51.2 in)" }
+  if level.weight is :too_heavy { return "{subject} is too heavy (5.52 lb)" }
+  if level.fastening is :clips { "{subject} is hard to open (clips)" } else { none }
+}
+
+fn hit_for(kept: Kept) -> Text {
+  what = quantity(kept.stuff, kept.count)
+  headline = if kept.count == 0 {
+    "! {kept.stuff.name}: none left here"
+  } else if kept.is_within_reach() {
+    "✓ {what}: within reach"
+  } else {
+    "✗ {what}: needs a helper"
+  }
+
+  var reasons = kept.around.filter_map(level => barrier(level.name, level))
+  if barrier("It", Level { ..kept.own, fastening: none }) is some(reason) { reasons.push(reason) }
+  if not kept.can_lift() { reasons.push("It is too heavy ({kept.count} kg)") }
+  if not kept.can_open() { reasons.push("It is hard to open (clips)") }
+  ([headline, path(kept.around)] + reasons.first_items(1)).join(" ")
+}
+
+test "the finder shows every place that has a thing, and whether she can get at it" (
+  seed: Int,
+  stuff: Stuff,
+) {
+  drawing = drawn_homes.draw(seed)
+  var state = App.new(fixtures.parse(drawing.text()))
+  var session = ui.Session.new((100, 120), look.theme)
+  hits = drawing.kept_of(stuff)
+    .sorted_by(kept => kept.count == 0 or not kept.is_within_reach())
+    .map(kept => hit_for(kept))
+  expected = if hits.is_empty() {
+    "Nothing in the file has a name like that."
+  } else {
+    hits.join(" ")
+  }
+
+  expect press(edit session, edit state, "f{stuff.name}").0 == "{stuff.name} {expected}"
+}
