@@ -263,6 +263,11 @@ fn with_activity(activity: Str) -> Text {
     + "room Loft: blocked by a ladder\nactivity {activity}"
 }
 
+test "a supply that had no unit can't be given one further down" {
+  expect mistake_in(on_shelf(["supply soap: 2", "supply soap: 400 ml"]))
+    == "8: Further up, the amount of soap has no unit."
+}
+
 test "a need has its choices in order, each with its own amount" {
   (need, choices): (Str, List<Choice>) = each(
     ("Towel", [Choice { thing: 2, amount: 1 }]),

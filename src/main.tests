@@ -84,3 +84,9 @@ test "it says so if the file is missing" {
   Fs.files.clear()
   expect main() == 1 and Log.lines == [`reach: "home.txt": no such file or folder`]
 }
+
+test "it says how to run it if no file is named" {
+  run_as_written()
+  Env.arguments.clear()
+  expect main() == 2 and Log.lines.any(line => line.contains("FILE"))
+}

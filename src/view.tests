@@ -124,6 +124,27 @@ test "a room with no surface gives her reach, and a stranded thing isn't called 
   expect text.contains("All set out, but something heavy is needed in two rooms.")
 }
 
+test "the list admits it when the search for substitutes gave up, and only then" {
+  household = fixtures.sample()
+  notice = "There were too many substitutes"
+  expect not frame_after(" {down}".repeat(household.activities.size), household)
+    .text()
+    .contains(notice)
+
+  // Forty needs compete for five supplies, and she can reach only a few of each.
+  var text = "person A\n reaches 0 m to 1 m\n lifts 1 kg\nroom Den\n"
+  for at in 0..5 {
+    text += " supply s{at}: 7, at 1 m\n supply s{at}: 99, at 2 m\n"
+  }
+
+  text += "activity Job: in Den\n"
+  for need in 0..40 {
+    text += " needs {[0, 1, 2].map(rank => "{1 + need % 3} s{(need + rank) % 5}").join(" or ")}\n"
+  }
+
+  expect frame_after(" ", fixtures.parse(text)).text().contains(notice)
+}
+
 test "a place's name can have \"at\" in it, with no number" {
   household = fixtures.parse(fixtures.sample_with([(32, ["place Shelf at the back: at 180 cm"])]))
   expect rows_after("{down} ", household).first_items(3)
