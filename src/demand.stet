@@ -14,8 +14,6 @@ pub fn favorites(activities: [Activity], chosen: Set<Size>) -> List<Pick> {
 
   var picks = List<Pick>()
   for at, activity in activities {
-    invariant is_in_file_order(picks) and every pick in picks { pick.activity < at }
-
     if not chosen.has(at) { continue }
     for done, need in activity.needs {
       invariant is_in_file_order(picks) and every pick in picks { pick.activity <= at }

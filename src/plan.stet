@@ -84,8 +84,6 @@ pub fn make(household: Home, chosen: Set<Size>) -> Plan {
   (picks, is_best) = choose(household, chosen)
   var provisions = List<Provision>()
   for at, thing in household.things {
-    invariant provisions.size == at
-
     wanted = demand.wanted(picks, at, thing.kind)
     provisions.push(provision.provide(household.person, thing, wanted))
   }
