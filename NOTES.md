@@ -2,6 +2,7 @@
 
 ## Open questions
 - **Is `at` or `weighs` "followed by a number" when the colon or a comma comes between them?** Yes, unless the number is a count by itself. So `supply nappies at: 180 cm` is refused, and `thing book to look at: 2` is two books.
+- **Is a weight inside a longer unit the supply's weight?** No, since it can't be told what she'd have to lift. So `5 kg bag`, `6 400 g tins` and `2 bags of 5 kg` count as light enough, unless the line has `weighs`.
 
 ## Rules that must always hold
 1. I'm never told that something is within reach unless I can get to and open everything around it, and reach and lift the thing itself.

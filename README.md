@@ -60,20 +60,48 @@ They count as whole words, in any case, also next to punctuation. If one is anyw
 
 ## What's proved
 
-These hold for every household and every choice of activities:
+These hold for every household and every choice of activities.
+
+**Her reach, and the plan**
 
 - A thing is within reach exactly when nothing around it is blocked off, and it and everything around it are within her heights, light enough, and closed only by what she can open.
 - Every need of every chosen activity is given a choice. What she can reach of that, what's brought and what's reported missing are together enough, whichever activity comes last.
 - Supplies are added up across activities. A reusable thing is wanted only as many times as one activity uses it.
 - The helper is asked for exactly what she can't reach, as far as the home has it, and exactly the rest is reported missing. No line asks for more than its place holds, or for any that she could get herself, and no two lines take from the same entry in her file.
+- The helper isn't sent for one that she can't lift or open while one that she can is left out of her reach.
 - No need is left to the helper if she could reach enough of another of its choices, beside what the other needs take. Nor is one left short if the home has enough of another.
-- A ticked line is always one that's on the list now, with the same amount and the same room.
 
-The proofs are about what's worked out from the household. They don't show that the work ends. That each need's choice is one that she listed is checked whenever it's set.
+**The list**
+
+- It's always the list for the activities that are chosen now, and every thing that the plan uses is on it.
+- What's missing comes first, then what to set out, and then what's already within reach. What to set out is in the file's order of rooms, and of lines in a room, so the helper never comes back to a room for more.
+- A thing has one "Already within reach" row exactly when it's wanted and she can reach all that's wanted. The places that are found for that row are ones that she can get at, and together they hold enough.
+- A thing goes to the room of the first chosen activity in the file that uses it. If she can't lift it, it's left where it's used, and its line has just the other rooms that need it. Otherwise it goes on the first `set out here` place of that room that she can get at, and her heights are given only if there's no such place.
+
+**Ticks, and the status**
+
+- A ticked line is always one that's on the list now. When the activities change, a line is ticked exactly if the same line was ticked before, with the same thing, place, amount and rooms. Ticking a row changes that row alone, and a search changes no choice, line or tick.
+- The status is "Everything is within reach." exactly when an activity is chosen, nothing is missing, every line to set out is ticked, and no such line is for something that she can't lift and needs in two rooms. Then what she can reach and what has been ticked off are together enough for every need. The counts in the other statuses are exact.
+
+### Where the proofs stop
+
+- They begin once the file has been read. That a thing knows everything that's around it, with the heights and weights that were written, is only tested.
+- They end at the rows, places and status that the screen is given. The words for those, putting them on the right line of the screen, and what each key does are only tested.
+- They don't show that the work ends, or that it never panics.
+
+## What's checked at run time
+
+- That each need's choice is one that she listed. This is checked whenever it's set.
+- That her file is never written. package.stet allows only reading it, which is checked both when the program is built and as it runs.
 
 ## What's only tested
 
-- Reading the file, converting its units, searching, and all that's on the screen, including the order of the list and where each thing should go.
+Several tests use drawn homes. These are random, with several rooms, nested places, fastenings, obstacles, and heights and weights at and just past her limits. A drawing says by itself what she can get at.
+
+- Reading the file, and converting its units. A drawn home is written out, and has to be read back exactly. A slip put on one of its lines has to be reported with that line.
 - That a phrase in the wrong part of a line is refused. On random lines, with right and wrong punctuation, every detail has to be obeyed or the line refused.
-- That several needs switch to substitutes together when that avoids help or a shortage. Plans for small random homes are compared with acting out the afternoon in every possible way. If there are too many combinations to try in about a tenth of a second, the screen says so, and all that's proved above still holds.
+- That several needs switch to substitutes together when that avoids help or a shortage. Plans for drawn homes are compared with acting out the afternoon in every possible way, and on small random cases the order of preference in NOTES.md is compared with trying every combination. If there are too many combinations to try in about a tenth of a second, the screen says so, and all that's proved above still holds.
+- That the helper is sent to a place that has enough before one that hasn't, and otherwise in the file's order.
+- The screen and the keys. Activities are chosen and lines ticked at random in drawn homes, and after each step the words of the list and the status are compared with a model's. The finder's places, and the obstacle that it names, are compared in the same way.
+- Searching, with its plurals and typos.
 - That the built program copes with 20,000 things and 1,000 competing needs.
