@@ -78,6 +78,12 @@ test "a weight that can't be read isn't taken to be light" {
   expect mistake_in(on_shelf(["supply rice: {amount}, weighs 1 kg"])) == "no mistake"
 }
 
+test "the rest of a number isn't taken for its unit" {
+  amount = each("2 1/2 cups", "2½ cups", "2 and a half cups", "1 000 ml", "2-3")
+  expect mistake_in(on_shelf(["supply oats: {amount}"]))
+    .starts_with("7: \"{amount}\" isn't one whole number")
+}
+
 test "a mistake about her is pointed out" {
   (text, start) = each(
     ("", "1: There's no line such as"),
