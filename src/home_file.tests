@@ -84,6 +84,40 @@ test "the rest of a number isn't taken for its unit" {
     .starts_with("7: \"{amount}\" isn't one whole number")
 }
 
+// What people put between the groups of a number's digits, or before its fraction.
+const number_joints: List<Text> = [
+  "",
+  " ",
+  "\u{a0}",
+  "\u{202f}",
+  ",",
+  ".",
+  "'",
+  "’",
+  "_",
+  "·",
+  "-",
+  " + ",
+  " and ",
+]
+
+test "an amount is read as all of its number, or is refused" (
+  first: u8,
+  last: u8,
+  has_weight: Bool,
+) {
+  joint = each(number_joints)
+  number = "{first % 10}{joint}{each("{last.zero_pad(3)}", "1/2", "½")}"
+  unit = each("", "ml", "kg", "level scoops")
+  text = on_shelf(["supply oats: {number} {unit}{if has_weight { ", weighs 1 kg" } else { "" }}"])
+  if number.parse_digits(10) is some(count) {
+    oats = read(text).things[0]
+    expect Int(oats.stashes[0].amount) == count and oats.unit == unit
+  } else {
+    expect mistake_in(text).starts_with("7: ")
+  }
+}
+
 test "a mistake about her is pointed out" {
   (text, start) = each(
     ("", "1: There's no line such as"),
