@@ -27,8 +27,8 @@ pub fn read(entry: Entry) -> Details {
       set_once(edit details.access.blocked_by, copy text, entry, "obstacle")
     } else if detail.equals_no_case_ascii("set out here") {
       details.is_surface = true
-    } else if split_count(entry, detail) is some((count, unit)) {
-      set_once(edit details.amount, Amount { count, unit: names.key(unit) }, entry, "amount")
+    } else if read_amount(entry, detail) is some(amount) {
+      set_once(edit details.amount, amount, entry, "amount")
     } else {
       fail entry.mistake(
         "\"{detail}\" isn't an amount, or one of: at, weighs, closed by, blocked by, set out here."
@@ -55,12 +55,26 @@ pub fn measure(entry: Entry, dimension: Dimension, text: Str) -> Measure {
 }
 
 // Returns none unless the amount's unit is one of weight. Since whatever has no weight is light
-// enough, a weight that can't be read, such as "2½ kg", is a mistake.
+// enough, a weight that can't be read, such as "10000 kg", is a mistake.
 pub fn weight_of(entry: Entry, amount: Amount) -> Measure? {
-  (rest_of_number, word) =
-    unicode.split_prefix_where(amount.unit, char => not unicode.is_letter(char))
-  symbol = try measures.weight_symbol(names.singular(word.trim_suffix(".")))
-  measure(entry, :weight, "{amount.count} {rest_of_number}{symbol}")
+  symbol = try measures.weight_symbol(names.singular(amount.unit.trim_suffix(".")))
+  measure(entry, :weight, "{amount.count} {symbol}")
+}
+
+// Returns none if the text doesn't begin with a number.
+fn read_amount(entry: Entry, text: Str) -> Amount? {
+  (count, unit) = try split_count(entry, text)
+  if continues_number(unit) {
+    fail entry.mistake("\"{text}\" isn't one whole number and its unit, such as \"1000 ml\".")
+  }
+
+  Amount { count, unit: names.key(unit) }
+}
+
+// Such as the rest of "1 000 ml", "2½ cups" or "2 and a half cups".
+fn continues_number(rest: Str) -> Bool {
+  (start, _) = unicode.split_prefix_where(rest, char => not unicode.is_letter(char))
+  start.chars.any(char => phrases.is_numeral(char)) or after(rest, "and") is not none
 }
 
 // Splits "20 ml" into its number and the rest. Returns none if it doesn't begin with a number.

@@ -65,21 +65,28 @@ test "an amount is a weight however its unit is spelled" {
     ("11 pounds", "11 lb"),
     ("80 ounces", "80 oz"),
     ("5 gallons", "none"),
-    ("6 400 g tins", "none"),
   )
   stash = read(on_shelf(["supply rice: {amount}"])).things[0].stashes[0]
   expect stash.access.weight == measures.read(:weight, weight)
 }
 
 test "a weight that can't be read isn't taken to be light" {
-  amount = each("10000 kg", "5 000 g", "2 ½ kg")
-  expect mistake_in(on_shelf(["supply rice: {amount}"]))
-    .starts_with("7: \"{amount}\" isn't a weight")
-  expect mistake_in(on_shelf(["supply rice: {amount}, weighs 1 kg"])) == "no mistake"
+  expect mistake_in(on_shelf(["supply rice: 10000 kg"]))
+    .starts_with("7: \"10000 kg\" isn't a weight")
+  expect mistake_in(on_shelf(["supply rice: 10000 kg, weighs 1 kg"])) == "no mistake"
 }
 
 test "the rest of a number isn't taken for its unit" {
-  amount = each("2 1/2 cups", "2½ cups", "2 and a half cups", "1 000 ml", "2-3")
+  amount = each(
+    "2 1/2 cups",
+    "2½ cups",
+    "2 and a half cups",
+    "1 000 ml",
+    "2-3",
+    "5 000 g",
+    "2 ½ kg",
+    "6 400 g tins",
+  )
   expect mistake_in(on_shelf(["supply oats: {amount}"]))
     .starts_with("7: \"{amount}\" isn't one whole number")
 }

@@ -60,6 +60,6 @@ fn split_words(text: Str) -> List<Str> {
 fn begins_with_number(text: Str) -> Bool { text.chars.first() is some(char) and is_numeral(char) }
 
 // Such as 7 or ½.
-fn is_numeral(char: Char) -> Bool { unicode.category(char) is :decimal_number | :other_number }
+pub fn is_numeral(char: Char) -> Bool { unicode.category(char) is :decimal_number | :other_number }
 
 fn is_accent(char: Char) -> Bool { unicode.category(char) is :nonspacing_mark | :spacing_mark }
