@@ -76,6 +76,17 @@ test "a weight that can't be read isn't taken to be light" {
   expect mistake_in(on_shelf(["supply rice: 10000 kg, weighs 1 kg"])) == "no mistake"
 }
 
+test "a weight inside a longer unit isn't taken to be light" {
+  amount = each("5 kg bag", "2 bags of 5 kg", "11 lb 4 oz", "5 kg # basmati")
+  expect mistake_in(on_shelf(["supply rice: {amount}"]))
+    .starts_with("7: Say how much has to be lifted")
+}
+
+test "fluid ounces aren't a weight" {
+  amount = each("20 fl oz", "20 Fl. Oz.", "20 fluid ounces")
+  expect read(on_shelf(["supply milk: {amount}"])).things[0].stashes[0].access.weight is none
+}
+
 test "the rest of a number isn't taken for its unit" {
   amount = each(
     "2 1/2 cups",
