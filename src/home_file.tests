@@ -82,6 +82,27 @@ test "a weight inside a longer unit isn't taken to be light" {
     .starts_with("7: Say how much has to be lifted")
 }
 
+type Sack = Int where 5 <= it <= 99
+
+test "an amount that names more than she can lift is never within reach, unless she weighs it" (
+  size: Sack,
+  is_tight: Bool,
+) {
+  weight = "{size}{if is_tight { "" } else { " " }}{each("kg", "Kilos", "lbs.", "pound")}"
+  before = each("", "2 bags of ", "2 x ", "1 sack (")
+  behind = each("", " bag", "-sack", ")", " × 3", " 4 oz")
+  line = "supply rice: {before}{weight}{behind}"
+  if before.is_empty() and behind.is_empty() {
+    found = read(on_shelf([line]))
+    expect not reach.is_within_reach(found.person, found.things[0].stashes[0])
+  } else {
+    expect mistake_in(on_shelf([line])).starts_with("7: ")
+  }
+
+  weighed = read(on_shelf(["{line}, weighs 1 kg"]))
+  expect reach.is_within_reach(weighed.person, weighed.things[0].stashes[0])
+}
+
 test "fluid ounces aren't a weight" {
   amount = each("20 fl oz", "20 Fl. Oz.", "20 fluid ounces")
   expect read(on_shelf(["supply milk: {amount}"])).things[0].stashes[0].access.weight is none
