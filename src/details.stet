@@ -54,11 +54,24 @@ pub fn measure(entry: Entry, dimension: Dimension, text: Str) -> Measure {
   measures.read(dimension, text) else fail entry.mistake("\"{text}\" isn't {dimension.example}.")
 }
 
-// Returns none unless the amount's unit is one of weight. Since whatever has no weight is light
-// enough, a weight that can't be read, such as "10000 kg", is a mistake.
+// Returns none unless the amount names a weight. Since whatever has no weight is light enough, one
+// that can't be read, such as "10000 kg" or "2 bags of 5 kg", is a mistake.
 pub fn weight_of(entry: Entry, amount: Amount) -> Measure? {
-  symbol = try measures.weight_symbol(names.singular(amount.unit.trim_suffix(".")))
+  if not names_weight(amount.unit) { return none }
+  symbol = measures.weight_symbol(names.singular(amount.unit.trim_suffix(".")))
+    else fail entry.mistake("Say how much has to be lifted to use this, as in \"weighs 5 kg\".")
   measure(entry, :weight, "{amount.count} {symbol}")
+}
+
+fn names_weight(unit: Str) -> Bool {
+  var is_fluid = false
+  for word in unicode.split_where(unit, char => not unicode.is_letter(char)) {
+    if word.is_empty() { continue }
+    if not is_fluid and measures.weight_symbol(names.singular(word)) is not none { return true }
+    is_fluid = word is "fl" | "fluid"
+  }
+
+  false
 }
 
 // Returns none if the text doesn't begin with a number.
