@@ -201,6 +201,12 @@ test "a mistake about a place or a thing is pointed out" {
   expect mistake_in(on_shelf([line])).starts_with("7: {start}")
 }
 
+test "a comment doesn't swallow the place after a stray line break" {
+  line = "# Spares{each("\r", "\u{2028}")}    place Top shelf: at 180 cm"
+  expect mistake_in(on_shelf([line, "  supply nappies: 44"]))
+    .starts_with("7: This line has an unusual line break in it.")
+}
+
 test "a phrase counts wherever it is, whatever punctuation is around it or in it" {
   (line, phrase) = each(
     ("place at 180 cm", "at 180"),
