@@ -480,3 +480,21 @@ test "a slip on any line of a drawn home is pointed out with that line" (seed: I
   slip = each("{indent}x{content}", "{indent}{content}{joint} locked")
   expect mistake_in((lines[..at] + [slip] + lines[at + 1..]).join("\n")).starts_with("{at + 1}: ")
 }
+
+// Unicode's line breaks, apart from LF and CR LF.
+const stray_breaks: List<Text> = ["\r", "\u{b}", "\u{c}", "\u{85}", "\u{2028}", "\u{2029}"]
+
+test "no line of a drawn home is lost in the one above, however that ends" (
+  seed: Int,
+  position: u8,
+) {
+  lines = drawn_homes.draw(seed).lines
+  at = position % (lines.size - 1)
+  joined = lines[at] + each(stray_breaks) + lines[at + 1]
+  text = (lines[..at] + [joined, ""] + lines[at + 2..]).join("\n")
+  if lines[at + 1].is_blank() {
+    expect read(text) == read(lines.join("\n"))
+  } else {
+    expect mistake_in(text).starts_with("{at + 1}: ")
+  }
+}
