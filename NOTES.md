@@ -28,6 +28,7 @@
 - What's missing is at the top of the list, and stays in the status line after everything is ticked.
 - The file is refused if an activity is in a room that she can't get into, or needs something that no room lists. Only the first mistake is reported, and the exit code is 1.
 - Punctuation between a phrase's words doesn't hide it, so `Box closed-by clips` and `Shelf at (180 cm)` are refused. A word that runs into its number, as in `AT2020`, isn't a whole word.
+- A line ends with LF or CR LF. Any other line break, such as a lone CR or U+2028, is a mistake if there's more on the line after it, even in a comment.
 - Names match whatever their case. Only the finder forgives accents, plurals and typos.
 - When the activities change, a line keeps its tick if it has the same thing, place, amount and room, and the same warning about other rooms. A tick that was lost doesn't come back with its line.
 - Choices and ticks last until the program quits.

@@ -23,6 +23,15 @@ type Line { number: Int, indent: Str, content: Str }
 pub fn read(text: Str) -> List<Entry> {
   var lines = List<Line>()
   for index, line in text.trim_prefix("\u{feff}").lines() {
+    // Editors differ on whether these begin a new line, so either reading would be a guess.
+    (visible, _) = unicode.split_suffix_where(line, char => char.is_space())
+    if visible.chars.any(char => is_stray_break(char)) {
+      fail Mistake {
+        line: index + 1,
+        message: "This line has an unusual line break in it. Delete that, and press Enter instead.",
+      }
+    }
+
     (indent, content) = unicode.split_prefix_where(line, char => char.is_space())
     if content.is_empty() or content.starts_with("#") { continue }
     lines.push(Line { number: index + 1, indent, content })
@@ -30,6 +39,10 @@ pub fn read(text: Str) -> List<Entry> {
 
   var at: Size = 0
   read_siblings(lines, edit at, none)
+}
+
+fn is_stray_break(char: Char) -> Bool {
+  char is '\r' | '\u{b}' | '\u{c}' | '\u{85}' | '\u{2028}' | '\u{2029}'
 }
 
 // Reads the lines from `at` that are indented further than their parent. They have to line up
