@@ -79,6 +79,15 @@ test "a forgotten colon or comma is reported with its own line, and no screen is
   expect Log.lines == ["reach: home.txt, line {reported}: {message}"]
 }
 
+const not_utf8 = "This line has a character that can't be read. Save the file as UTF-8."
+
+test "an accent that was saved as Latin-1 is reported with its line" {
+  run_as_written()
+  latin_e_acute: [u8; 1] = [0xe9]
+  Fs.files["home.txt"] = fixtures.sample_text.replace("é", latin_e_acute)
+  expect main() == 1 and Log.lines == ["reach: home.txt, line 50: {not_utf8}"]
+}
+
 test "it says so if the file is missing" {
   run_as_written()
   Fs.files.clear()
