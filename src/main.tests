@@ -88,6 +88,18 @@ test "an accent that was saved as Latin-1 is reported with its line" {
   expect main() == 1 and Log.lines == ["reach: home.txt, line 50: {not_utf8}"]
 }
 
+type HighByte = Int where 0x80 <= it <= 0xff
+
+test "a stray byte anywhere in the file is reported with its line" (position: u16, byte: HighByte) {
+  run_as_written()
+  var file = copy fixtures.sample_text
+  at = Int(position) % (file.size + 1)
+  line = 1 + file[..at].count(earlier => earlier == '\n')
+  file.insert(at, u8(byte))
+  Fs.files["home.txt"] = file
+  expect main() == 1 and Log.lines == ["reach: home.txt, line {line}: {not_utf8}"]
+}
+
 test "it says so if the file is missing" {
   run_as_written()
   Fs.files.clear()
