@@ -10,6 +10,7 @@ import extra/term_ui as ui
 import ./app { App }
 import ./home_file
 import ./look
+import ./outline
 import ./view
 
 // Finds things in the home that FILE describes, and lists what a helper should set out.
@@ -37,8 +38,8 @@ fn run_on_screen(edit app: App) -> ui.Ending {
 
 fn main() -> u8 {
   options = cli.read<Options>("reach") catch e { return cli.report(e) }
-  text = io.read_text(options.file.path()) catch e { return io.report(1, "reach: {e}") }
-  household = home_file.read(text) catch mistake {
+  file = io.read(options.file.path()) catch e { return io.report(1, "reach: {e}") }
+  household = home_file.read(outline.decode(file)) catch mistake {
     message = system.unquoted_line(mistake.message)
     return io.report(1, "reach: {options.file}, line {mistake.line}: {message}")
   }

@@ -20,6 +20,17 @@ pub fn Entry.mistake(self, message: Str) -> Mistake { Mistake { line: @line, mes
 
 type Line { number: Int, indent: Str, content: Str }
 
+// Returns the text of a file, or fails at its first line that isn't UTF-8.
+pub fn decode(file: [u8]) -> Str {
+  if file.utf8() is some(text) { return text }
+  index = file.split('\n').list().find_where(line => line.utf8() is none)
+    else panic("a file is UTF-8 if each of its lines is")
+  fail Mistake {
+    line: index + 1,
+    message: "This line has a character that can't be read. Save the file as UTF-8.",
+  }
+}
+
 pub fn read(text: Str) -> List<Entry> {
   var lines = List<Line>()
   for index, line in text.trim_prefix("\u{feff}").lines() {
