@@ -23,6 +23,11 @@ test "a place's name finds what's in it, after the things that have that name" {
   expect found("changing") == ["changing mat", "nappies", "wipes"]
 }
 
+test "plurals and slips are forgiven in a place's name too" {
+  expect found(each("cupboards", "cupbaord")) == ["clean bottle", "formula"]
+  expect found("top shelves") == ["hooded towel", "nappies", "wipes"]
+}
+
 test "the place that she can reach comes first" {
   household = fixtures.parse("""
     person A
