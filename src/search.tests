@@ -28,6 +28,47 @@ test "plurals and slips are forgiven in a place's name too" {
   expect found("top shelves") == ["hooded towel", "nappies", "wipes"]
 }
 
+const nouns: List<(Text, Text)> = [
+  ("basket", "baskets"),
+  ("box", "boxes"),
+  ("pantry", "pantries"),
+  ("shelf", "shelves"),
+  ("knife", "knives"),
+  ("loaf", "loaves"),
+]
+
+// Checks that the query finds a name, whether it's a thing's, a place's or a room's.
+fn expect_found(query: Str, name: Str) {
+  household = fixtures.parse("""
+    person A
+      reaches 1 m to 1 m
+      lifts 1 kg
+    room Hall
+      thing {name}: at 1 m
+      place {name}: at 1 m
+        thing 1
+      thing 2: at 1 m
+    room {name}
+      thing 3: at 1 m
+    """)
+  expect Index.new(household).find(query).map(hit => hit.thing) == [0, 1, 3]
+}
+
+test "a singular and its plural find each other, in any kind of name" {
+  (one, many) = each(nouns)
+  expect_found(one, many)
+  expect_found(many, one)
+}
+
+test "any one slip in a long word is forgiven, in any kind of name" (position: u8) {
+  name = each("basket", "wardrobe", "conservatory")
+  at = position % (name.size - 1)
+  (start, first, second, rest) =
+    (name[..at], name[at..at + 1], name[at + 1..at + 2], name[at + 2..])
+  slipped = each("x{second}", "x{first}{second}", "{second}", "{second}{first}")
+  expect_found("{start}{slipped}{rest}", name)
+}
+
 test "the place that she can reach comes first" {
   household = fixtures.parse("""
     person A
