@@ -13,7 +13,7 @@ type Record { hit: Hit, name: Text, places: Text }
 pub type Index { records: List<Record> }
 
 // How well a record fits what was typed. The best is first.
-type Fit = whole_name | in_name | near_name | in_places
+type Fit = whole_name | in_name | near_name | in_places | near_places
 
 // In a shorter word, one slip could stand for almost anything.
 const min_letters_for_slip = 5
@@ -55,6 +55,10 @@ fn fit(record: Record, whole: Str, words: [Text]) -> Fit? {
     return :in_places
   }
 
+  if words.all(word => is_near(word, record.name) or is_near(word, record.places)) {
+    return :near_places
+  }
+
   none
 }
 
@@ -70,6 +74,8 @@ fn simplified(text: Str) -> Text {
 
 fn is_near(typed: Str, name: Str) -> Bool {
   if name.contains(stem(typed)) { return true }
+  if typed.strip_suffix("ves") is some(start) and name.contains("{start}f") { return true }
+  if typed.strip_suffix("f") is some(start) and name.contains("{start}ves") { return true }
   typed.char_count() >= min_letters_for_slip
     and name.words().any(word => starts_with_one_slip(word.char_list(), typed.char_list()))
 }
