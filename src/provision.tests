@@ -29,6 +29,14 @@ test "one trip is preferred to two" {
   expect from_stashes(stashes, 6) == ([2, 4, 0], 0)
 }
 
+test "the helper isn't sent to two more places when one has all that's left" {
+  assorted = each(
+    ["2, at 2 m", "1, at 2 m", "3, at 2 m"],
+    ["2, at 2 m", "1, at 1 m, closed by tape", "3, at 1 m, closed by tape"],
+  )
+  expect from_stashes(assorted, 5) == ([2, 0, 3], 0)
+}
+
 test "some that she can lift and open is preferred" {
   awkward = each("9, at 1 m, weighs 2 kg", "9, at 1 m, closed by tape")
   expect from_stashes([awkward, "2, at 2 m"], 2) == ([0, 2], 0)
