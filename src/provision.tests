@@ -43,22 +43,43 @@ test "some that she can lift and open is preferred" {
   expect from_stashes([awkward, "2, at 2 m"], 3) == ([1, 2], 0)
 }
 
+type Packing = loose | taped | heavy
+type Count = Int where 0 <= it <= 4
+type Packs = List<(Count, Packing)> where 1 <= it.size <= 6
+
+table details_for(packing: Packing) -> Str {
+  :loose => "at 2 m"
+  :taped => "at 1 m, closed by tape"
+  :heavy => "at 1 m, weighs 2 kg"
+}
+
+test "the last two places could never be replaced by one of them" (packs: Packs, wanted: u8) {
+  stashes = packs.map(((count, packing)) => "{count}, {details_for(packing)}")
+  (brought, _) = from_stashes(stashes.map(details => details[..]), wanted % 16)
+  for is_handy in [true, false] {
+    visited = List
+      .filled_by(packs.size, at => at)
+      .filter(at => (packs[at].1 is :loose) == is_handy and brought[at] > 0)
+    [before, last] = visited.last_items(2) else continue
+    expect max(packs[before].0, packs[last].0) < brought[before] + brought[last]
+  }
+}
+
 test "places are emptied in the order that NOTES.md gives" (seed: Int, extra: u8) {
   drawing = drawn_homes.draw(seed)
   household = fixtures.parse(drawing.text())
   for thing, stuff in drawing.stuffs() {
     all = drawing.kept_of(stuff)
     lacking = Int(extra % 8)
-    in_order = all
-      .filter(kept => not kept.is_within_reach())
-      .sorted_by(
-        kept => (not (kept.can_lift() and kept.can_open()), kept.count < lacking, kept.line)
-      )
-
     var left = lacking, taken_by_line = Map<Int, Int>()
-    for kept in in_order {
-      taken_by_line[kept.line] = min(left, kept.count)
-      left -= min(left, kept.count)
+    var unvisited = all.filter(kept => not kept.is_within_reach())
+    while not unvisited.is_empty() {
+      unvisited.sort_by(
+        kept => (not (kept.can_lift() and kept.can_open()), kept.count < left, kept.line)
+      )
+      next = unvisited.remove(0)
+      taken_by_line[next.line] = min(left, next.count)
+      left -= min(left, next.count)
     }
 
     provision = provide(
