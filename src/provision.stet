@@ -81,14 +81,10 @@ pub fn provide(person: Person, thing: Thing, wanted: Size) -> Provision {
 
   prove within_reach + spare.sum() == owned(thing)
 
-  // It's best to fetch some that she can lift and open, and then to fetch it all from one place.
+  // It's best to fetch some that she can lift and open.
   is_handy = thing.stashes.map(stash => can_handle(person, stash))
-  is_enough = spare.map(amount => amount >= lacking)
-  is_both = List.filled_by(spare.size, at => is_handy[at] and is_enough[at])
   var brought = List.filled(spare.size, 0), left = lacking
-  take_from(spare, is_both, edit brought, edit left)
   take_from(spare, is_handy, edit brought, edit left)
-  take_from(spare, is_enough, edit brought, edit left)
   take_from(spare, List.filled(spare.size, true), edit brought, edit left)
   Provision { wanted, within_reach, brought, missing: left }
 }
@@ -117,8 +113,19 @@ fn take_from(spare: [Int], is_allowed: [Bool], edit brought: List<Int>, edit lef
   }
 
   for at in 0..spare.size {
+    if left == 0 { return }
     if not is_allowed[at] { continue }
-    amount = min(left, spare[at] - brought[at])
+
+    // One that has all the rest saves the helper any more trips.
+    for source in at..spare.size {
+      if is_allowed[source] and spare[source] - brought[source] >= left {
+        brought[source] += left
+        left = 0
+        return
+      }
+    }
+
+    amount = spare[at] - brought[at]
     brought[at] += amount
     left -= amount
   }
