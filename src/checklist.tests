@@ -38,3 +38,36 @@ test "a heavy thing that's needed in two rooms is noticed" {
   errands = make(fixtures.parse(fixtures.two_rooms), Set.of([0, 1])).errands
   expect errands[0].stranded_from.is_empty() and errands[1].stranded_from == [0]
 }
+
+// Returns the list for Rest in the Hall and then Play in the Den, which has a seat that she can't
+// lift, and one other thing. Nothing on it may be stranded.
+fn beside_heavy_seat(other: Str, play_needs: Str) -> List<Text> {
+  household = fixtures.parse("""
+    person A
+      reaches 0 m to 1 m
+      lifts 1 kg
+    room Den
+      thing seat: at 2 m, weighs 5 kg
+      thing {other}
+    room Hall
+    activity Rest: in Hall
+      needs seat
+    activity Play: in Den
+      needs {play_needs}
+    """)
+  expect make(household, Set.of([0, 1])).errands.all(errand => errand.stranded_from.is_empty())
+  lines(household, [0, 1])
+}
+
+test "a heavy thing in another room doesn't stand in for one that could be brought" {
+  expect beside_heavy_seat("cushion: at 2 m", each("cushion or seat", "seat or cushion"))
+    == ["1 seat: Den to Hall", "1 cushion: Den to Den"]
+}
+
+test "one that she can carry is brought before one that she can't, even if it has to be opened" {
+  expect beside_heavy_seat("seat: at 2 m, closed by strap", "seat") == ["1 seat: Den to Hall"]
+}
+
+test "a heavy one goes to the room where those that she can carry aren't enough" {
+  expect beside_heavy_seat("seat: at 1 m", "2 seat") == ["1 seat: Den to Den"]
+}
