@@ -1,3 +1,4 @@
+import ./drawn_homes { Drawing, Stuff }
 import ./fixtures
 
 fn lines(household: Home, chosen: [Size]) -> List<Text> {
@@ -70,4 +71,69 @@ test "one that she can carry is brought before one that she can't, even if it ha
 
 test "a heavy one goes to the room where those that she can carry aren't enough" {
   expect beside_heavy_seat("seat: at 1 m", "2 seat") == ["1 seat: Den to Den"]
+}
+
+// One need of an activity, as it's met.
+data Use { activity: Size, stuff: Stuff, amount: Int }
+
+// Acts out the uses of one kind of stuff. She takes `carried` of it from room to room, and `heavy`
+// stays in `room`. Nobody divides a heavy supply, so it only helps if all is used in that room.
+fn gets_by(drawing: Drawing, uses: [Use], carried: Int, heavy: Int, room: Int) -> Bool {
+  uses.all(use => {
+    together = uses.filter(other => use.stuff.is_supply or other.activity == use.activity)
+    is_there = drawing.activities[use.activity].room == room
+    together.sum(other => other.amount) <= carried + if is_there { heavy } else { 0 }
+  })
+}
+
+// Returns every way to meet the needs of the chosen activities.
+fn every_way(drawing: Drawing, chosen: Set<Size>) -> List<List<Use>> {
+  var ways: List<List<Use>> = [[]]
+  for activity in chosen {
+    for choices in drawing.activities[activity].needs {
+      ways = ways.flat_map(
+        way => choices.map(((stuff, amount)) => way + [Use { activity, stuff, amount }])
+      )
+    }
+  }
+
+  ways
+}
+
+// Tries each room for what she can't lift, with all that she can lift set out too.
+fn could_get_by(drawing: Drawing, way: [Use]) -> Bool {
+  drawing.stuffs().all(stuff => {
+    all = drawing.kept_of(stuff)
+    heavy = all.sum(kept => if kept.can_lift() { 0 } else { Int(kept.count) })
+    carried = all.sum(kept => Int(kept.count)) - heavy
+    uses = way.filter(use => use.stuff == stuff)
+    drawing.activities.any(activity => gets_by(drawing, uses, carried, heavy, activity.room))
+  })
+}
+
+test "if any list would get her through the afternoon, room by room, this one does" (seed: Int) {
+  drawing = drawn_homes.draw(seed)
+  chosen = drawn_homes.positions([true, true, each(false, true), each(false, true)])
+  list = make(fixtures.parse(drawing.text()), chosen)
+  is_fine =
+    list.shortages.is_empty() and list.errands.all(errand => errand.stranded_from.is_empty())
+  expect is_fine == every_way(drawing, chosen).any(way => could_get_by(drawing, way))
+  if not is_fine { return }
+
+  for thing, stuff in drawing.stuffs() {
+    var carried = drawing.amount_within_reach(stuff), heavy = 0, rooms = List<Size>()
+    for errand in list.errands.filter(errand => errand.thing == thing) {
+      if drawing.kept_of(stuff)[errand.stash].can_lift() {
+        carried += errand.amount
+      } else {
+        heavy += errand.amount
+        rooms.push_unique(errand.room)
+      }
+    }
+
+    uses = list.planned.picks
+      .filter(pick => pick.choice.thing == thing)
+      .map(pick => Use { activity: pick.activity, stuff, amount: pick.choice.amount })
+    expect rooms.size <= 1 and gets_by(drawing, uses, carried, heavy, rooms.first() else 0)
+  }
 }

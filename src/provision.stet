@@ -71,6 +71,17 @@ pub fn provide(person: Person, thing: Thing, wanted: Size) -> Provision {
     }
   }
 
+  // Nor is she brought one that has to stay in one room, while one that she could carry is left.
+  claim every taken, heavy in thing.stashes {
+    if result.brought[taken] > 0 and not lifts(person, heavy.access) {
+      every at, stash in thing.stashes {
+        if lifts(person, stash.access) and not gets_at(person, stash) {
+          result.brought[at] == stash.amount
+        }
+      }
+    }
+  }
+
   within_reach = amount_within_reach(person, thing)
   lacking = max(wanted - within_reach, 0)
   spare = thing.stashes.map(stash => if reach.is_within_reach(person, stash) {
