@@ -20,11 +20,12 @@
 - A supply whose amount is a weight, such as 5 kg, weighs that much unless its line has `weighs`. The unit can be plural or spelled out, as in `5 kgs` or `11 pounds`. If a weight is only part of the unit, as in `5 kg bag` or `2 bags of 5 kg`, the line has to have `weighs`. Fluid ounces aren't a weight.
 - An amount's number can't run on into its unit, so `1 000 ml`, `2½ cups`, `2 and a half cups` and `6 400 g tins` are mistakes. Otherwise all that follows the number is the unit, so `3 packs of 60` is 3, and `2 l 500 ml` is 2.
 - Two needs of one activity can't share one reusable item, but two activities can.
-- Among combinations of substitutes, the search wants the fewest needs unmet, then the fewest left with nothing at all, the fewest that need help, the fewest different things to bring, and last her favorites. After that, a need still moves to a substitute if that takes it off a thing that's being brought or is short.
-- When a thing is out of reach in several places, the helper is sent first to some that she can lift and open, then to a place that has enough for what's still lacking, and then in the file's order.
+- Among combinations of substitutes, the search wants the fewest needs unmet, then the fewest rooms left without something that she can't lift, the fewest needs left with nothing at all, the fewest that need help, the fewest different things to bring, and last her favorites. After that, a need still moves to a substitute if that takes it off a thing that's being brought or is short.
+- When a thing is out of reach in several places, the helper is sent first to some that she can lift and open, then to some that she can lift, then to a place that has enough for what's still lacking, and then in the file's order.
 - The list is grouped by where things are kept, so that the helper walks through the home once. Each line says where its thing goes.
 - The helper is told to put something that she can't lift right where it's used, and to open something that she can't open. If it's too heavy and is needed in two rooms, it's still listed once, with a warning.
-- A thing goes to the room of the first chosen activity in the file that uses it, on the first `set out here` place that she can reach. If there's none, the line gives the heights that she can reach.
+- An activity doesn't need one that she can't lift if those that she can carry are enough. For a supply, they have to be enough for all of her activities.
+- A thing goes to the room of the first chosen activity in the file that needs it, on the first `set out here` place that she can reach. If there's none, the line gives the heights that she can reach.
 - What's missing is at the top of the list, and stays in the status line after everything is ticked.
 - The file is refused if an activity is in a room that she can't get into, or needs something that no room lists. Only the first mistake is reported, and the exit code is 1.
 - Punctuation between a phrase's words doesn't hide it, so `Box closed-by clips` and `Shelf at (180 cm)` are refused. A word that runs into its number, as in `AT2020`, isn't a whole word.

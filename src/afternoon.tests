@@ -52,7 +52,14 @@ fn purpose(drawing: Drawing, made: Plan, thing: Size) -> Text {
 }
 
 fn errand_line(drawing: Drawing, made: Plan, thing: Size, kept: Kept, amount: Int) -> Line {
-  users = made.picks.filter(pick => pick.choice.thing == thing).map(pick => pick.activity).sorted()
+  uses = made.picks.filter(pick => pick.choice.thing == thing)
+  light =
+    drawing.kept_of(kept.stuff).sum(other => if other.can_lift() { Int(other.count) } else { 0 })
+  users = uses.map(pick => pick.activity).sorted().filter(activity => {
+    used = uses.filter(pick => pick.activity == activity).sum(pick => Int(pick.choice.amount))
+    kept.can_lift() or kept.stuff.is_supply or used > light
+  })
+
   rooms = Set.of(users.map(activity => drawing.activities[activity].room)).keys()
   room = drawing.rooms[rooms[0]]
   surface = room.surfaces.first_where(levels => levels.all(level => level.suits_her()))

@@ -1,10 +1,10 @@
 // The state of the interface, and what the user can do to it.
 import ./checklist { Checklist, Errand }
-import ./delivery { uses_in }
+import ./delivery { is_in_room }
 import ./demand { required }
 import ./home { Home }
 import ./plan
-import ./provision { reachable }
+import ./provision { portable, reachable }
 import ./reach { lifts }
 import ./search { Hit, Index }
 
@@ -117,7 +117,11 @@ pub fn App.status(self) -> Status {
             and errand.stash == position
             and errand.amount == amount
             and (lifts(@household.person, stash.access) or every pick in @list.planned.picks {
-              if pick.choice.thing == at { uses_in(@household, pick, at, errand.room) }
+              if pick.choice.thing == at {
+                is_in_room(@household, pick, errand.room)
+                  or required(@list.planned.picks, at, thing.kind, pick.activity)
+                    <= portable(@household.person, thing)
+              }
             })
         }
       }

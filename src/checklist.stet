@@ -61,11 +61,11 @@ spec fn follows(errands: [Errand], planned: Plan) -> Bool {
 spec fn is_delivered(errand: Errand, household: Home, picks: [Pick]) -> Bool {
   household.things.get(errand.thing) is some(thing)
     and thing.stashes.get(errand.stash) is some(stash)
-    and is_first_room(household, picks, errand.thing, errand.room)
+    and is_first_room(household, picks, errand.thing, stash, errand.room)
     and if lifts(household.person, stash.access) {
       errand.stranded_from.is_empty()
     } else {
-      are_other_rooms(household, picks, errand.thing, errand.room, errand.stranded_from)
+      are_other_rooms(household, picks, errand.thing, stash, errand.room, errand.stranded_from)
     }
 }
 

@@ -103,7 +103,7 @@ fn choose(household: Home, chosen: Set<Size>) -> (List<Pick>, Bool) {
 
   // The first settling gives the search a good start, and the second holds even if it gives up.
   substitutes.settle(edit picks, stocks)
-  proposal = sharing.propose(picks, stocks)
+  proposal = sharing.propose(picks, stocks, household.activities.map(activity => activity.room))
   for at in 0..picks.size {
     invariant has_same_needs(picks, favorites)
 
@@ -128,6 +128,7 @@ fn stock_of(person: Person, thing: Thing) -> Stock {
   Stock {
     kind: thing.kind,
     within_reach: provision.amount_within_reach(person, thing),
+    portable: provision.amount_portable(person, thing),
     owned: thing.stashes.sum(stash => Int(stash.amount)),
   }
 }

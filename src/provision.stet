@@ -18,6 +18,21 @@ pub spec fn reachable(person: Person, thing: Thing) -> Int {
 
 pub spec fn owned(thing: Thing) -> Int { thing.stashes.sum(stash => Int(stash.amount)) }
 
+// How much she could take from room to room, once it had been set out.
+pub spec fn portable(person: Person, thing: Thing) -> Int {
+  thing.stashes.sum(stash => if lifts(person, stash.access) { Int(stash.amount) } else { 0 })
+}
+
+pub fn amount_portable(person: Person, thing: Thing) -> Int {
+  claim result == portable(person, thing)
+
+  thing.stashes.sum(stash => if reach.can_lift(person, stash.access) {
+    Int(stash.amount)
+  } else {
+    0
+  })
+}
+
 pub fn amount_within_reach(person: Person, thing: Thing) -> Int {
   claim result == reachable(person, thing)
 
@@ -92,10 +107,12 @@ pub fn provide(person: Person, thing: Thing, wanted: Size) -> Provision {
 
   prove within_reach + spare.sum() == owned(thing)
 
-  // It's best to fetch some that she can lift and open.
+  // It's best to fetch some that she can lift and open, and then some that she can at least lift.
   is_handy = thing.stashes.map(stash => can_handle(person, stash))
+  is_light = thing.stashes.map(stash => reach.can_lift(person, stash.access))
   var brought = List.filled(spare.size, 0), left = lacking
   take_from(spare, is_handy, edit brought, edit left)
+  take_from(spare, is_light, edit brought, edit left)
   take_from(spare, List.filled(spare.size, true), edit brought, edit left)
   Provision { wanted, within_reach, brought, missing: left }
 }

@@ -56,10 +56,9 @@ table details_for(packing: Packing) -> Str {
 test "the last two places could never be replaced by one of them" (packs: Packs, wanted: u8) {
   stashes = packs.map(((count, packing)) => "{count}, {details_for(packing)}")
   (brought, _) = from_stashes(stashes.map(details => details[..]), wanted % 16)
-  for is_handy in [true, false] {
-    visited = List
-      .filled_by(packs.size, at => at)
-      .filter(at => (packs[at].1 is :loose) == is_handy and brought[at] > 0)
+  for packing in Packing.all {
+    visited =
+      List.filled_by(packs.size, at => at).filter(at => packs[at].1 == packing and brought[at] > 0)
     [before, last] = visited.last_items(2) else continue
     expect max(packs[before].0, packs[last].0) < brought[before] + brought[last]
   }
@@ -75,7 +74,12 @@ test "places are emptied in the order that NOTES.md gives" (seed: Int, extra: u8
     var unvisited = all.filter(kept => not kept.is_within_reach())
     while not unvisited.is_empty() {
       unvisited.sort_by(
-        kept => (not (kept.can_lift() and kept.can_open()), kept.count < left, kept.line)
+        kept => (
+          not kept.can_lift(),
+          not (kept.can_lift() and kept.can_open()),
+          kept.count < left,
+          kept.line,
+        )
       )
       next = unvisited.remove(0)
       taken_by_line[next.line] = min(left, next.count)

@@ -21,6 +21,8 @@ pub const usual_effort = 30_000_000
 // Less is better, and each field matters more than all of those after it.
 type Cost {
   unmet: Int = 0,
+  // For each thing that she can't lift, the rooms beyond the first that depend on it.
+  stranded: Int = 0,
   left_with_nothing: Int = 0,
   helped: Int = 0,
   things_to_bring: Int = 0,
@@ -33,6 +35,7 @@ Cost is Ordered
 fn Cost.plus(self, other: Cost) -> Cost {
   Cost {
     unmet: @unmet + other.unmet,
+    stranded: @stranded + other.stranded,
     left_with_nothing: @left_with_nothing + other.left_with_nothing,
     helped: @helped + other.helped,
     things_to_bring: @things_to_bring + other.things_to_bring,
@@ -41,12 +44,18 @@ fn Cost.plus(self, other: Cost) -> Cost {
 }
 
 // A need, with the choices that are worth trying, and its position among all the picks.
-type Contender { at: Size, activity: Size, choices: List<Choice> }
+type Contender { at: Size, activity: Size, room: Size, choices: List<Choice> }
 
-// Proposes choices that are at least as good as the ones that the picks have.
-pub fn propose(picks: [Pick], stocks: [Stock], effort: Int = usual_effort) -> Proposal {
+// Proposes choices that are at least as good as the ones that the picks have. `rooms` has each
+// activity's room.
+pub fn propose(
+  picks: [Pick],
+  stocks: [Stock],
+  rooms: [Size],
+  effort: Int = usual_effort,
+) -> Proposal {
   var choices = picks.map(pick => pick.choice), effort_left = effort
-  for group in take rival_groups(contenders(picks, stocks), stocks.size) {
+  for group in take rival_groups(contenders(picks, stocks, rooms), stocks.size) {
     if group.all(member => member.choices.size == 1) {
       for member in group { choices[member.at] = member.choices[0] }
       continue
@@ -64,7 +73,7 @@ pub fn propose(picks: [Pick], stocks: [Stock], effort: Int = usual_effort) -> Pr
 
 // If she can reach enough of a choice for every need that might want it, it's pointless to try any
 // that she likes less.
-fn contenders(picks: [Pick], stocks: [Stock]) -> List<Contender> {
+fn contenders(picks: [Pick], stocks: [Stock], rooms: [Size]) -> List<Contender> {
   var most_wanted = Map<(Size, Size?), Int>()
   for pick in picks {
     for choice in pick.need.choices {
@@ -81,7 +90,7 @@ fn contenders(picks: [Pick], stocks: [Stock]) -> List<Contender> {
       if most <= stocks[choice.thing].within_reach { break }
     }
 
-    Contender { at, activity: pick.activity, choices }
+    Contender { at, activity: pick.activity, room: rooms[pick.activity], choices }
   })
 }
 
@@ -166,7 +175,33 @@ fn least_cost(group: [Contender], decided: [Choice], stocks: [Stock]) -> Cost {
     }
   }
 
-  Cost { ..total, things_to_bring: things_to_bring.size }
+  Cost {
+    ..total,
+    stranded: stranded(group, decided, stocks),
+    things_to_bring: things_to_bring.size,
+  }
+}
+
+fn stranded(group: [Contender], decided: [Choice], stocks: [Stock]) -> Int {
+  var heavy_things = List<Size>(), places = List<(Size, Size)>()
+  for at, choice in decided {
+    stock = stocks[choice.thing]
+    if stock.portable == stock.owned { continue }
+
+    var load = 0
+    for other, rival in decided {
+      if pool(stocks, group[other].activity, rival) == pool(stocks, group[at].activity, choice) {
+        load += rival.amount
+      }
+    }
+
+    if load > stock.portable {
+      heavy_things.push_unique(choice.thing)
+      places.push_unique((choice.thing, group[at].room))
+    }
+  }
+
+  places.size - heavy_things.size
 }
 
 // Small amounts are served first, since that meets the most needs.

@@ -9,11 +9,11 @@ fn picks_for(needs: [List<Size>], amount: u32 = 1) -> List<Pick> {
 }
 
 fn stock(within_reach: Int, owned: Int, kind: Kind = :supply) -> Stock {
-  Stock { kind, within_reach, owned }
+  Stock { kind, within_reach, portable: owned, owned }
 }
 
 fn proposed(picks: [Pick], stocks: [Stock]) -> List<Size> {
-  proposal = propose(picks, stocks)
+  proposal = propose(picks, stocks, List.filled(picks.size, 0))
   expect proposal.is_best
   proposal.choices.map(choice => choice.thing)
 }
@@ -42,7 +42,7 @@ test "a need goes back to its favorite if she can reach plenty" {
 
 test "a search that gives up says so, and keeps the choices that it had" {
   picks = picks_for([[0, 1], [1, 2], [0]])
-  expect propose(picks, List.filled(3, stock(1, 9)), effort: 10)
+  expect propose(picks, List.filled(3, stock(1, 9)), [0, 0, 0], effort: 10)
     == Proposal { choices: picks.map(pick => pick.choice), is_best: false }
 }
 
@@ -59,13 +59,15 @@ test "many separate rivalries are all searched" {
 // Things 0 and 1 are supplies, and 2 and 3 reusable.
 type Few = Int where 0 <= it <= 3
 type Dose = Int where 1 <= it <= 3
-type Shelves { low: Few, high: Few }
+type Shelves { low: Few, high: Few, heavy: Few }
 type Wish { activity: Few, choices: List<(Few, Dose)> } where 1 <= choices.size <= 3
 type Wishes = List<Wish> where it.size <= 5
 
+const activity_rooms: List<Size> = [0, 1, 0, 2]
+
 // Hands out each thing, smallest amounts first, and counts what NOTES.md says matters, in its
 // order.
-fn score(picks: [Pick], stocks: [Stock]) -> (Int, Int, Int, Int, Int) {
+fn score(picks: [Pick], stocks: [Stock]) -> (Int, Int, Int, Int, Int, Int) {
   var handed_out = Map<(Size, Size), Int>(), to_bring = Set<Size>()
   var unmet = 0, with_nothing = 0, helped = 0
   for pick in picks.sorted_by(pick => pick.choice.amount) {
@@ -78,12 +80,29 @@ fn score(picks: [Pick], stocks: [Stock]) -> (Int, Int, Int, Int, Int) {
     if total > held.within_reach { _ = to_bring.add(pick.choice.thing) }
   }
 
+  var rooms_by_heavy_thing = Map<Size, Set<Size>>()
+  for pick in picks {
+    held = stocks[pick.choice.thing]
+    total = handed_out.get(
+      (pick.choice.thing, if held.kind is :supply { 0 } else { pick.activity })
+    ) else panic("it was handed out")
+    if held.portable < min(total, held.owned) {
+      _ = rooms_by_heavy_thing.get_or_insert(pick.choice.thing, Set())
+        .add(activity_rooms[pick.activity])
+    }
+  }
+
+  stranded_rooms = rooms_by_heavy_thing.values().sum(rooms => rooms.size - 1)
   ranks = picks.sum(pick => pick.need.choices.find(pick.choice) else panic("she listed it"))
-  (unmet, with_nothing, helped, to_bring.size, ranks)
+  (unmet, stranded_rooms, with_nothing, helped, to_bring.size, ranks)
 }
 
 // Tries every choice for each pick from `at` on.
-fn best_score(take picks: List<Pick>, stocks: [Stock], at: Size = 0) -> (Int, Int, Int, Int, Int) {
+fn best_score(
+  take picks: List<Pick>,
+  stocks: [Stock],
+  at: Size = 0,
+) -> (Int, Int, Int, Int, Int, Int) {
   var best = score(picks, stocks)
   if at == picks.size { return best }
   for choice in copy picks[at].need.choices {
@@ -101,7 +120,12 @@ test "no combination of substitutes beats the one that's proposed" (
 ) {
   stocks = List.filled_by(4, at => {
     held = shelves[at]
-    stock(held.low, held.low + held.high, if at < 2 { :supply } else { :reusable })
+    Stock {
+      kind: if at < 2 { :supply } else { :reusable },
+      within_reach: held.low,
+      portable: held.low + held.high,
+      owned: held.low + held.high + held.heavy,
+    }
   })
 
   var picks = wishes.map(wish => {
@@ -111,7 +135,7 @@ test "no combination of substitutes beats the one that's proposed" (
   })
 
   best = best_score(picks, stocks)
-  proposal = propose(picks, stocks)
+  proposal = propose(picks, stocks, activity_rooms)
   for at, choice in proposal.choices { picks[at].choice = choice }
   expect proposal.is_best and score(picks, stocks) == best
 }

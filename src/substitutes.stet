@@ -3,7 +3,7 @@ import ./demand { Pick, has_same_needs, required_with }
 import ./home { Choice, Kind }
 
 // How much there is of a thing. A list of these is in the order of `Home.things`.
-pub data Stock { kind: Kind, within_reach: Int, owned: Int }
+pub data Stock { kind: Kind, within_reach: Int, portable: Int, owned: Int }
 
 // The best is first.
 type Standing = within_reach | with_help | short

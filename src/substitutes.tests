@@ -12,7 +12,7 @@ fn settled(needs: [(Size, List<(Size, u32)>)], stocks: [Stock]) -> List<Size> {
 }
 
 fn stock(within_reach: Int, owned: Int, kind: Kind = :supply) -> Stock {
-  Stock { kind, within_reach, owned }
+  Stock { kind, within_reach, portable: owned, owned }
 }
 
 test "a substitute within reach comes before help, and help before going short" {
