@@ -64,6 +64,20 @@ pub spec fn is_right(provision: Provision, person: Person, thing: Thing) -> Bool
     and every at, stash in thing.stashes {
       0 <= provision.brought[at] <= if gets_at(person, stash) { 0 } else { Int(stash.amount) }
     }
+    and takes_easiest_first(provision.brought, person, thing)
+}
+
+// She isn't brought one that she can't lift or open, while one that she can is left behind. Nor is
+// she brought one that has to stay in one room, while one that she could carry is left.
+spec fn takes_easiest_first(brought: [Int], person: Person, thing: Thing) -> Bool {
+  brought.size == thing.stashes.size and every from, taken in thing.stashes {
+    every at, left in thing.stashes {
+      if brought[from] > 0 and brought[at] < left.amount and not gets_at(person, left) {
+        (if handles(person, left) { handles(person, taken) })
+          and (if lifts(person, left.access) { lifts(person, taken.access) })
+      }
+    }
+  }
 }
 
 // She could lift and open it, if it were put within her reach.
@@ -74,28 +88,6 @@ pub spec fn handles(person: Person, stash: Stash) -> Bool {
 
 pub fn provide(person: Person, thing: Thing, wanted: Size) -> Provision {
   claim result.wanted == wanted and is_right(result, person, thing)
-
-  // She isn't brought one that she can't lift or open, while one that she can is left behind.
-  claim every taken, awkward in thing.stashes {
-    if result.brought[taken] > 0 and not handles(person, awkward) {
-      every at, stash in thing.stashes {
-        if handles(person, stash) and not gets_at(person, stash) {
-          result.brought[at] == stash.amount
-        }
-      }
-    }
-  }
-
-  // Nor is she brought one that has to stay in one room, while one that she could carry is left.
-  claim every taken, heavy in thing.stashes {
-    if result.brought[taken] > 0 and not lifts(person, heavy.access) {
-      every at, stash in thing.stashes {
-        if lifts(person, stash.access) and not gets_at(person, stash) {
-          result.brought[at] == stash.amount
-        }
-      }
-    }
-  }
 
   within_reach = amount_within_reach(person, thing)
   lacking = max(wanted - within_reach, 0)
