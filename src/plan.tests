@@ -135,3 +135,15 @@ test "in a drawn home too, a plan agrees with acting out the afternoon" (
 
   expect most_met(wishes, at_hand) == wishes.size
 }
+
+test "she keeps her favorites if she can reach enough of them all" (
+  shelves: [Shelves; 4],
+  drawn: Wishes,
+) {
+  wishes = drawn.sorted_by(wish => wish.activity)
+  favorites = wishes.map(wish => Wish { ..wish, substitutes: [] })
+  if most_met(favorites, shelves.map(held => Int(held.low))) < wishes.size { return }
+
+  made = make(small_world(shelves, wishes), Set.of([0, 1, 2, 3]))
+  expect made.picks.all(pick => pick.choice == pick.need.choices[0])
+}
