@@ -100,7 +100,8 @@ fn starts_with_one_slip(word: [Char], typed: [Char]) -> Bool {
   starts_with(rest[1..], rest_typed[1..])
     or starts_with(rest, rest_typed[1..])
     or starts_with(rest[1..], rest_typed)
-    or starts_with(rest, [rest_typed[1], rest_typed[0]] + rest_typed[2..])
+    or (starts_with(rest, [rest_typed[1], rest_typed[0]])
+      and starts_with(rest[2..], rest_typed[2..]))
 }
 
 fn starts_with(word: [Char], start: [Char]) -> Bool { word.first_items(start.size) == start }
