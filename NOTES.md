@@ -1,7 +1,9 @@
 # Notes
 
 ## Open questions
-- **Is `at` or `weighs` "followed by a number" when the colon or a comma comes between them?** Yes, unless the number is a count by itself. So `supply nappies at: 180 cm` is refused, and `thing book to look at: 2` is two books.
+- **Is `at` or `weighs` "followed by a number" when the colon or a comma comes between them?** Yes, unless the number is a count by itself. So `supply nappies at: 180 cm` is refused, and `thing book to look at: 2` is two books. But then `thing baby tub weighs: 4` is four light things called "baby tub weighs". Refusing it would mean renaming the book.
+- **Should the helper bring a second heavy thing, or divide a heavy supply, when two rooms need it?** Not today: it's listed once, for the first room, with a warning. That's so even if she owns two heavy seats, or wants only 2 nappies from a 3 kg box. The alternative is a line for each room.
+- **Should what's been ticked off count as within reach when the activities change?** Not today: each list starts from the file. If 1 nappy was set out and 2 are now lacking, the helper is asked for 2. The alternative is to ask only for the rest.
 
 ## Rules that must always hold
 1. I'm never told that something is within reach unless I can get to and open everything around it, and reach and lift the thing itself.
@@ -30,6 +32,6 @@
 - The file is refused if an activity is in a room that she can't get into, or needs something that no room lists. Only the first mistake is reported, and the exit code is 1.
 - Punctuation between a phrase's words doesn't hide it, so `Box closed-by clips` and `Shelf at (180 cm)` are refused. A word that runs into its number, as in `AT2020`, isn't a whole word.
 - A line ends with LF or CR LF. Any other line break, such as a lone CR or U+2028, is a mistake if there's more on the line after it, even in a comment.
-- Names match whatever their case. Only the finder forgives accents, plurals and typos.
+- Names match whatever their case. Only the finder forgives accents, plurals and typos. It lists things, so it doesn't find a place that holds nothing.
 - When the activities change, a line keeps its tick if it has the same thing, place, amount and room, and the same warning about other rooms. A tick that was lost doesn't come back with its line.
 - Choices and ticks last until the program quits.

@@ -40,11 +40,11 @@ Copy sample.txt, and change it in any editor. The program only reads it, and nam
 
 Here the helper is asked for the baby wash and the tub, but not for a towel, since Maya can reach the hand towel.
 
-Indent a line under whatever it's in. A `place` is any cupboard, shelf or box, a `thing` is reusable, and a `supply` gets used up. To keep something in several places, list it in each. In `needs`, her favorite comes first, and each `or` adds a substitute with its own amount. A line that begins with # is a comment, and a name can't contain a colon.
+Indent a line under whatever it's in. A `place` is any cupboard, shelf or box, a `thing` is reusable, and a `supply` gets used up. To keep something in several places, list it in each. In `needs`, her favorite comes first, and each `or` adds a substitute with its own amount. A line that begins with # is a comment, and a name can't contain a colon. An activity can't name a thing that has the word "or" in its name, or a room that has a comma in its name.
 
 | After the colon | Meaning |
 |-|-|
-| `2`, `400 ml` | How much there is, as a whole number. A supply has to say, and 0 means that it has run out |
+| `2`, `400 ml` | How much there is, as a whole number in plain digits. A supply has to say, and 0 means that it has run out |
 | `at 80 cm` | Its height from the floor, in cm, m or in. Every thing needs one, on itself or on a place around it, unless it's blocked off |
 | `weighs 450 g` | She has to lift this much to use it or get into it, in g, kg, oz or lb. **Anything with no weight is taken to be light enough** |
 | `closed by clips` | She can open it only if that word is on her `opens` line |
@@ -68,7 +68,7 @@ These hold for every household and every choice of activities.
 - Every need of every chosen activity is given a choice. What she can reach of that, what's brought and what's reported missing are together enough, whichever activity comes last.
 - Supplies are added up across activities. A reusable thing is wanted only as many times as one activity uses it.
 - The helper is asked for exactly what she can't reach, as far as the home has it, and exactly the rest is reported missing. No line asks for more than its place holds, or for any that she could get herself, and no two lines take from the same entry in her file.
-- The helper isn't sent for one that she can't lift or open while one that she can is left out of her reach.
+- The helper isn't sent for one that she can't lift or open while one that she can is left out of her reach. Nor is the helper sent for one that she can't lift while one that only needs opening is left.
 - No need is left to the helper if she could reach enough of another of its choices, beside what the other needs take. Nor is one left short if the home has enough of another.
 
 **The list**
@@ -76,7 +76,7 @@ These hold for every household and every choice of activities.
 - It's always the list for the activities that are chosen now, and every thing that the plan uses is on it.
 - What's missing comes first, then what to set out, and then what's already within reach. What to set out is in the file's order of rooms, and of lines in a room, so the helper never comes back to a room for more.
 - A thing has one "Already within reach" row exactly when it's wanted and she can reach all that's wanted. The places that are found for that row are ones that she can get at, and together they hold enough.
-- A thing goes to the room of the first chosen activity in the file that uses it. If she can't lift it, it's left where it's used, and its line has just the other rooms that need it. Otherwise it goes on the first `set out here` place of that room that she can get at, and her heights are given only if there's no such place.
+- A thing goes to the room of the first chosen activity in the file that needs it. If she can't lift it, it's left where it's used, and its line has just the other rooms that need it. An activity needs such a one only if those that she can lift aren't enough. What she can lift goes on the first `set out here` place of that room that she can get at, and her heights are given only if there's no such place.
 
 **Ticks, and the status**
 
@@ -99,9 +99,12 @@ These hold for every household and every choice of activities.
 Several tests use drawn homes. These are random, with several rooms, nested places, fastenings, obstacles, and heights and weights at and just past her limits. A drawing says by itself what she can get at.
 
 - Reading the file, and converting its units. A drawn home is written out, and has to be read back exactly. A slip put on one of its lines has to be reported with that line.
+- That an amount is read as all of its number, that a weight in its unit is obeyed or refused, and that a stray line break or byte is reported with its line.
 - That a phrase in the wrong part of a line is refused. On random lines, with right and wrong punctuation, every detail has to be obeyed or the line refused.
 - That several needs switch to substitutes together when that avoids help or a shortage. Plans for drawn homes are compared with acting out the afternoon in every possible way, and on small random cases the order of preference in NOTES.md is compared with trying every combination. If there are too many combinations to try in about a tenth of a second, the screen says so, and all that's proved above still holds.
-- That the helper is sent to a place that has enough before one that hasn't, and otherwise in the file's order.
+- That substitutes are chosen so that nothing heavy is needed in two rooms, if there's a way to meet every need without that. Lists for drawn homes are compared with acting out the afternoon room by room.
+- That she keeps her favorites when she can reach enough of them all.
+- That the helper is sent to a place that has enough for what's still lacking before one that hasn't, and otherwise in the file's order.
 - The screen and the keys. Activities are chosen and lines ticked at random in drawn homes, and after each step the words of the list and the status are compared with a model's. The finder's places, and the obstacle that it names, are compared in the same way.
 - Searching, with its plurals and typos.
 - That the built program copes with 20,000 things and 1,000 competing needs.
