@@ -123,6 +123,8 @@ test "the rest of a number isn't taken for its unit" {
     .starts_with("7: \"{amount}\" isn't one whole number")
 }
 
+const max_kilograms = 9223
+
 // What people put between the groups of a number's digits, or before its fraction.
 const number_joints: List<Text> = [
   "",
@@ -150,6 +152,11 @@ test "an amount is read as all of its number, or is refused" (
   unit = each("", "ml", "kg", "level scoops")
   text = on_shelf(["supply oats: {number} {unit}{if has_weight { ", weighs 1 kg" } else { "" }}"])
   if number.parse_digits(10) is some(count) {
+    if unit == "kg" and not has_weight and count > max_kilograms {
+      expect mistake_in(text).starts_with("7: \"{count} kg\" isn't a weight")
+      return
+    }
+
     oats = read(text).things[0]
     expect Int(oats.stashes[0].amount) == count and oats.unit == unit
   } else {
