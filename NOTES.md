@@ -3,6 +3,7 @@
 ## Open questions
 - **Is `at` or `weighs` "followed by a number" when the colon or a comma comes between them?** Yes, unless the number is a count by itself. So `supply nappies at: 180 cm` is refused, and `thing book to look at: 2` is two books. But then `thing baby tub weighs: 4` is four light things called "baby tub weighs". Refusing it would mean renaming the book.
 - **Should the helper bring a second heavy thing, or divide a heavy supply, when two rooms need it?** Not today: it's listed once, for the first room, with a warning. That's so even if she owns two heavy seats, or wants only 2 nappies from a 3 kg box. The alternative is a line for each room.
+- **When a thing is short, should a need move to a heavy substitute that another room needs?** It does today, since no need is left short while the home has enough of another choice. So `1 pads or seat` can take the only seat from another activity, with a warning. The alternative is to leave that need short.
 - **Should what's been ticked off count as within reach when the activities change?** Not today: each list starts from the file. If 1 nappy was set out and 2 are now lacking, the helper is asked for 2. The alternative is to ask only for the rest.
 
 ## Rules that must always hold
