@@ -125,6 +125,11 @@ test "the rest of a number isn't taken for its unit" {
 
 const max_kilograms = 9223
 
+test "the largest weight is read, and the next is refused" {
+  expect mistake_in(on_shelf(["supply oats: {max_kilograms} kg"])) == "no mistake"
+  expect mistake_in(on_shelf(["supply oats: 9224 kg"])).starts_with("7: \"9224 kg\" isn't a weight")
+}
+
 // What people put between the groups of a number's digits, or before its fraction.
 const number_joints: List<Text> = [
   "",
