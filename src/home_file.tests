@@ -238,6 +238,28 @@ test "a phrase counts wherever it is, whatever punctuation is around it or in it
     == "7: A colon or a comma seems to be missing before \"{phrase}\"."
 }
 
+test "a colon after \"at\" or \"weighs\" doesn't turn the measure into a count" {
+  (line, phrase) = each(
+    ("thing baby tub weighs: 4", "weighs 4"),
+    ("thing jug at: 180", "at 180"),
+    ("thing book to look at: 2", "at 2"),
+  )
+  expect mistake_in(on_shelf([line]))
+    == "7: A colon or a comma seems to be missing before \"{phrase}\"."
+}
+
+test "a name can end in \"at\" if no number follows the colon" {
+  (line, name, count) = each(
+    ("thing sun hat: 2", "sun hat", 2),
+    ("thing book to look at", "book to look at", 1),
+    ("thing book to look at: at 80 cm", "book to look at", 1),
+    ("thing book to look at: at 80 cm, 2", "book to look at", 2),
+    ("thing book: blocked by post to look at, 2", "book", 2),
+  )
+  thing = read(on_shelf([line])).things[0]
+  expect thing.name == name and thing.stashes[0].amount == count
+}
+
 test "a name with no whole phrase in it is kept as it's written" {
   name = each(
     "Top shelf 180 cm",
