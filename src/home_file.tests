@@ -248,6 +248,24 @@ test "a colon after \"at\" or \"weighs\" doesn't turn the measure into a count" 
     == "7: A colon or a comma seems to be missing before \"{phrase}\"."
 }
 
+test "wherever the colon slips to, a measure is never read as a name or a count" (
+  number: u16,
+  is_upper: Bool,
+  has_more: Bool,
+) {
+  (word, unit) = each(("at", ""), ("at", "cm"), ("weighs", ""), ("weighs", " kg"))
+  phrase = if is_upper { word.upper_ascii() } else { copy word }
+  slipped = each(
+    "{phrase}: {number}{unit}",
+    "{phrase} :{number}{unit}",
+    "({phrase}): {number}{unit}",
+    "{phrase} {number}:{unit}",
+  )
+  line = "{each(Kind.all).keyword} tub {slipped}{if has_more { ", closed by lid" } else { "" }}"
+  expect mistake_in(on_shelf([line]))
+    == "7: A colon or a comma seems to be missing before \"{phrase} {number}\"."
+}
+
 test "a name can end in \"at\" if no number follows the colon" {
   (line, name, count) = each(
     ("thing sun hat: 2", "sun hat", 2),
