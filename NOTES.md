@@ -1,7 +1,6 @@
 # Notes
 
 ## Open questions
-- **Is `at` or `weighs` "followed by a number" when the colon or a comma comes between them?** Yes, unless the number is a count by itself. So `supply nappies at: 180 cm` is refused, and `thing book to look at: 2` is two books. But then `thing baby tub weighs: 4` is four light things called "baby tub weighs". Refusing it would mean renaming the book.
 - **Should the helper bring a second heavy thing, or divide a heavy supply, when two rooms need it?** Not today: it's listed once, for the first room, with a warning. That's so even if she owns two heavy seats, or wants only 2 nappies from a 3 kg box. The alternative is a line for each room.
 - **When a thing is short, should a need move to a heavy substitute that another room needs?** It does today, since no need is left short while the home has enough of another choice. So `1 pads or seat` can take the only seat from another activity, with a warning. The alternative is to leave that need short.
 - **Should what's been ticked off count as within reach when the activities change?** Not today: each list starts from the file. If 1 nappy was set out and 2 are now lacking, the helper is asked for 2. The alternative is to ask only for the rest.
@@ -32,7 +31,7 @@
 - A thing goes to the room of the first chosen activity in the file that needs it, on the first `set out here` place that she can reach. If there's none, the line gives the heights that she can reach.
 - What's missing is at the top of the list, and stays in the status line after everything is ticked.
 - The file is refused if an activity is in a room that she can't get into, or needs something that no room lists. Only the first mistake is reported, and the exit code is 1.
-- Punctuation between a phrase's words doesn't hide it, so `Box closed-by clips` and `Shelf at (180 cm)` are refused. A word that runs into its number, as in `AT2020`, isn't a whole word.
+- Punctuation between a phrase's words doesn't hide it, so `Box closed-by clips` and `Shelf at (180 cm)` are refused. A word that runs into its number, as in `AT2020`, isn't a whole word. A count by itself after a comma isn't part of a phrase, so `thing book: blocked by post to look at, 2` is two books.
 - A line ends with LF or CR LF. Any other line break, such as a lone CR or U+2028, is a mistake if there's more on the line after it, even in a comment.
 - Names match whatever their case. Only the finder forgives accents, plurals and typos. It lists things, so it doesn't find a place that holds nothing.
 - When the activities change, a line keeps its tick if it has the same thing, place, amount and room, and the same warning about other rooms. A tick that was lost doesn't come back with its line.

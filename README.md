@@ -58,6 +58,8 @@ On a room, place, thing or supply line, these phrases may only begin a detail, s
 
 They count as whole words, in any case, also next to punctuation. If one is anywhere else on the line, as in `place Top shelf at 180 cm`, the file is refused, and the message says that a colon or a comma seems to be missing before it. `place Shelf at the back` is fine, and activities, the person's name and comments can have any words. **A slip with none of these phrases, such as `place Top shelf 180 cm`, can't be told from a name,** so that height is ignored.
 
+A name can't end in `at` or `weighs` if a number follows the colon. That refuses `thing baby tub weighs: 4`, and `thing book to look at: 2` too. Rename such a thing, or put another detail first, as in `thing book to look at: at 80 cm, 2`.
+
 ## What's proved
 
 These hold for every household and every choice of activities.

@@ -284,7 +284,7 @@ test "a name with no whole phrase in it is kept as it's written" {
     "hat 2",
     "e\u{301}at 2",
     "AT2020 microphone",
-    "book to look at",
+    "book to look at again",
     "scale that weighs flour",
     "pen enclosed by netting",
     "closed bypass valve",

@@ -8,9 +8,9 @@ type Word { text: Str, begins_detail: Bool }
 // Returns the first phrase on the line that doesn't begin a detail, such as "at 180".
 pub fn first_misplaced(entry: Entry) -> Text? {
   var words = split_words(entry.subject).map(text => Word { text, begins_detail: false })
-  for detail in entry.details {
-    // A count by itself is no height or weight, so "thing book to look at: 2" has no phrase.
-    if detail.bytes.all(byte => byte.is_digit()) { continue }
+  for position, detail in entry.details {
+    // A count after a comma is no height or weight, but one after the colon may be: "jug at: 180".
+    if position > 0 and detail.bytes.all(byte => byte.is_digit()) { continue }
     for index, text in split_words(detail) {
       words.push(Word { text, begins_detail: index == 0 and detail.starts_with(text) })
     }
