@@ -123,6 +123,29 @@ test "the rest of a number isn't taken for its unit" {
     .starts_with("7: \"{amount}\" isn't one whole number")
 }
 
+test "an amount in two units isn't counted by the first alone" {
+  (line, amount) = each(
+    ("supply milk: 2 l 500 ml", "2 l 500 ml"),
+    ("supply flour: 11 lb 4 oz, weighs 5 kg", "11 lb 4 oz"),
+  )
+  expect mistake_in(on_shelf([line]))
+    == "7: \"{amount}\" isn't one whole number and its unit, such as \"1000 ml\"."
+}
+
+test "a unit can have a number straight after \"of\", or inside a word" {
+  (unit, more) = each(
+    ("packs of 60", ""),
+    ("Packs OF 60", ""),
+    ("bags of 5 kg", ", weighs 5 kg"),
+    ("bottles of 1.5l", ""),
+    ("bottles of 1/2 l", ""),
+    ("boxes of 4 packs of 60", ""),
+    ("B12 tablets", ""),
+  )
+  thing = read(on_shelf(["supply stuff: 3 {unit}{more}"])).things[0]
+  expect thing.stashes[0].amount == 3 and thing.unit == unit.lower_ascii()
+}
+
 const max_kilograms = 9223
 
 test "the largest weight is read, and the next is refused" {
