@@ -132,6 +132,18 @@ test "an amount in two units isn't counted by the first alone" {
     == "7: \"{amount}\" isn't one whole number and its unit, such as \"1000 ml\"."
 }
 
+test "a second amount is never taken for part of a unit, in a supply or in a need" (
+  first: u8,
+  second: u16,
+) {
+  (large, small) = each(("l", " ml"), ("lb", "oz"), ("packs of 60", " loose"), ("proof", ""))
+  amount = "{Int(first) + 1} {large}{each(" ", "\u{a0}", " and ", "+", " (", ". ")}{second}{small}"
+  expect mistake_in(on_shelf(["supply milk: {amount}, weighs 1 kg"])).starts_with("7: ")
+
+  kept = on_shelf(["supply milk: 9 {large}, weighs 1 kg"])
+  expect mistake_in("{kept}activity Feed: in Hall\n needs {amount} of milk").starts_with("9: ")
+}
+
 test "a unit can have a number straight after \"of\", or inside a word" {
   (unit, more) = each(
     ("packs of 60", ""),
