@@ -51,6 +51,8 @@ Indent a line under whatever it's in. A `place` is any cupboard, shelf or box, a
 | `blocked by stairs` | She can't get to it at all |
 | `set out here` | A place where the helper should leave things for this room |
 
+Give an amount in one unit, such as `2500 ml`. In a unit, a word that begins with a digit may come only straight after the word "of", so `3 packs of 60` is fine, and `2 l 500 ml` and `11 lb 4 oz` are refused.
+
 On a room, place, thing or supply line, these phrases may only begin a detail, straight after the colon or after a comma that follows it:
 
 - `at` or `weighs`, followed by a number

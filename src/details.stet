@@ -77,7 +77,7 @@ fn names_weight(unit: Str) -> Bool {
 // Returns none if the text doesn't begin with a number.
 fn read_amount(entry: Entry, text: Str) -> Amount? {
   (count, unit) = try split_count(entry, text)
-  if continues_number(unit) {
+  if continues_number(unit) or phrases.has_second_amount(unit) {
     fail entry.mistake("\"{text}\" isn't one whole number and its unit, such as \"1000 ml\".")
   }
 

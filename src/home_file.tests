@@ -77,7 +77,7 @@ test "a weight that can't be read isn't taken to be light" {
 }
 
 test "a weight inside a longer unit isn't taken to be light" {
-  amount = each("5 kg bag", "2 bags of 5 kg", "11 lb 4 oz", "5 kg # basmati")
+  amount = each("5 kg bag", "2 bags of 5 kg", "5 kg # basmati")
   expect mistake_in(on_shelf(["supply rice: {amount}"]))
     .starts_with("7: Say how much has to be lifted")
 }
@@ -99,7 +99,13 @@ test "an amount that names more than she can lift is never within reach, unless 
     expect mistake_in(on_shelf([line])).starts_with("7: ")
   }
 
-  weighed = read(on_shelf(["{line}, weighs 1 kg"]))
+  text = on_shelf(["{line}, weighs 1 kg"])
+  if before is "2 x " | "1 sack (" or behind is " × 3" | " 4 oz" {
+    expect mistake_in(text).starts_with("7: \"{before}{weight}{behind}\" isn't one whole number")
+    return
+  }
+
+  weighed = read(text)
   expect reach.is_within_reach(weighed.person, weighed.things[0].stashes[0])
 }
 
@@ -126,6 +132,8 @@ test "the rest of a number isn't taken for its unit" {
 test "an amount in two units isn't counted by the first alone" {
   (line, amount) = each(
     ("supply milk: 2 l 500 ml", "2 l 500 ml"),
+    ("supply wipes: 3 packs of 60 and 5 loose", "3 packs of 60 and 5 loose"),
+    ("supply rice: 11 lb 4 oz", "11 lb 4 oz"),
     ("supply flour: 11 lb 4 oz, weighs 5 kg", "11 lb 4 oz"),
   )
   expect mistake_in(on_shelf([line]))
@@ -136,7 +144,7 @@ test "a second amount is never taken for part of a unit, in a supply or in a nee
   first: u8,
   second: u16,
 ) {
-  (large, small) = each(("l", " ml"), ("lb", "oz"), ("packs of 60", " loose"), ("proof", ""))
+  (large, small) = each(("l", " ml"), ("lb", "oz"), ("packs of 60 wipes", " loose"), ("proof", ""))
   amount = "{Int(first) + 1} {large}{each(" ", "\u{a0}", " and ", "+", " (", ". ")}{second}{small}"
   expect mistake_in(on_shelf(["supply milk: {amount}, weighs 1 kg"])).starts_with("7: ")
 
@@ -151,6 +159,7 @@ test "a unit can have a number straight after \"of\", or inside a word" {
     ("bags of 5 kg", ", weighs 5 kg"),
     ("bottles of 1.5l", ""),
     ("bottles of 1/2 l", ""),
+    ("packs of 60+12 free", ""),
     ("boxes of 4 packs of 60", ""),
     ("B12 tablets", ""),
   )

@@ -1,5 +1,5 @@
-// Finds a height, weight, fastening, obstacle or surface that's in the wrong part of a line, where
-// it would pass for some of a name, a unit or another detail.
+// Finds a height, weight, fastening, obstacle, surface or amount that's in the wrong part of a
+// line, where it would pass for some of a name, a unit or another detail.
 import unicode
 import ./outline { Entry }
 
@@ -33,6 +33,22 @@ fn phrase_size(words: [Word]) -> Size? {
     ["set", "out", "here"] => 3
     else => none
   }
+}
+
+// Such as the unit of "2 l 500 ml". A number may only come straight after "of", as in "packs of
+// 60".
+pub fn has_second_amount(unit: Str) -> Bool {
+  var is_after_of = false
+  for unspaced in unit.words() {
+    for word in split_words(unspaced) {
+      is_number = begins_with_number(word)
+      if is_number and not is_after_of { return true }
+      is_after_of = word.equals_no_case_ascii("of")
+      if is_number { break }  // The rest of "1/2" or "10-12" is the same number.
+    }
+  }
+
+  false
 }
 
 // Leaves out spaces and punctuation. As in an amount, a number ends where its unit begins.
