@@ -162,6 +162,16 @@ test "a thing's name can have a number in it, and an activity's can have a time"
   expect rows_after("f{name}", household) == [name, "✓  {name}: within reach", "Nursery › Dresser"]
 }
 
+test "an amount of 1 is shown with the word that she wrote" {
+  household = fixtures.parse(fixtures.sample_with([
+    (29, ["supply sleepsuit: 4", "supply spare contact: 1 lens"]),
+  ]))
+  expect rows_after("fcontact", household).has("✓  1 lens of spare contact: within reach")
+
+  feed = rows_after("{down}{down} ", household)
+  expect feed.has("[ ] 1 dose of vitamin drops") and feed.has("[ ] 6 scoops of formula")
+}
+
 test "a home with nothing in it can be used" {
   var state = App.new(fixtures.parse("person A\n reaches 0 m to 1 m\n lifts 1 kg"))
   var session = ui.Session.new((160, 24))
