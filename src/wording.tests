@@ -1,0 +1,27 @@
+import ./fixtures
+
+test "a word that follows 1 on any line about a thing is the one that's shown" (is_one: [Bool; 4]) {
+  if not is_one.has(true) { return }
+
+  (one, many) =
+    each(("lens", "lens"), ("series", "series"), ("dose", "doses"), ("glass", "glasses"))
+  amounts = is_one.map(is_single => if is_single { "1 {one}" } else { "11 {many}" })
+  household = fixtures.parse("""
+    person A
+      reaches 0 m to 1 m
+      lifts 1 kg
+    room Hall
+      supply spare: {amounts[0]}, at 1 m
+      supply spare: {amounts[1]}, at 2 m
+    activity Job: in Hall
+      needs {amounts[2]} of spare or {amounts[3]} spare
+    """)
+  expect quantity(household.things[0], 1) == "1 {one} of spare"
+}
+
+test "a unit that never follows 1 in the file loses its plural ending" {
+  household = fixtures.sample()
+  formula =
+    household.things.first_where(thing => thing.name == "formula") else panic("it's in the sample")
+  expect measured(formula, 1) == "1 scoop"
+}
