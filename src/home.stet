@@ -48,6 +48,8 @@ pub data Thing {
   kind: Kind,
   // Such as "ml". It's empty for something that's counted.
   unit: Text = "",
+  // The unit as her file has it after the number 1, if it ever does.
+  unit_after_one: Text? = none,
   stashes: List<Stash>,
 }
 

@@ -1,5 +1,5 @@
 import unicode
-import ./drawn_homes { Drawing, Kept, Level }
+import ./drawn_homes { Drawing, Kept, Level, Stuff }
 
 const maya = "person Maya\n  reaches 40 cm to 1.3 m\n  lifts 2 kg\n  opens Door, zip\n"
 
@@ -538,6 +538,11 @@ fn activities_of(drawing: Drawing) -> List<Activity> {
   })
 }
 
+fn writes_one(drawing: Drawing, stuff: Stuff) -> Bool {
+  drawing.kept_of(stuff).any(kept => kept.count == 1)
+    or drawing.activities.any(activity => activity.needs.any(choices => choices.has((stuff, 1))))
+}
+
 test "a whole drawn home is read back as it was drawn" (seed: Int) {
   drawing = drawn_homes.draw(seed)
   found = read(drawing.lines.join(each("\n", "\r\n")))
@@ -551,6 +556,7 @@ test "a whole drawn home is read back as it was drawn" (seed: Int) {
     name: stuff.name,
     kind: if stuff.is_supply { :supply } else { :reusable },
     unit: stuff.unit,
+    unit_after_one: if stuff is :rice and writes_one(drawing, stuff) { "kg" } else { none },
     stashes: drawing.kept_of(stuff).map(kept => stash_of(kept)),
   })
 

@@ -1,7 +1,7 @@
 // Reads the activities in her file, once the rooms and things are known.
 part of home_file
 
-fn read_activity(entry: Entry, household: Home, inventory: Inventory) -> Activity {
+fn read_activity(entry: Entry, edit household: Home, inventory: Inventory) -> Activity {
   name = name_of(entry)
   if household.activities.any(earlier => names.key(earlier.name) == names.key(name)) {
     fail entry.mistake("There's already an activity called {name}.")
@@ -11,7 +11,7 @@ fn read_activity(entry: Entry, household: Home, inventory: Inventory) -> Activit
   var needs = List<Need>()
   for child in entry.children {
     if child.keyword != "needs" { fail unexpected(child, "needs") }
-    needs.push(read_need(child, household, inventory))
+    needs.push(read_need(child, edit household, inventory))
   }
 
   Activity { name, room, needs }
@@ -33,30 +33,31 @@ fn room_of(entry: Entry, household: Home, inventory: Inventory) -> Size {
   index
 }
 
-fn read_need(entry: Entry, household: Home, inventory: Inventory) -> Need {
+fn read_need(entry: Entry, edit household: Home, inventory: Inventory) -> Need {
   refuse_details(entry)
   refuse_children(entry)
   var choices = List<Choice>()
   for text in entry.subject.split_text(" or ") {
-    choices.push(read_choice(entry, text, household, inventory))
+    choices.push(read_choice(entry, text, edit household, inventory))
   }
 
   Need { choices }
 }
 
-fn read_choice(entry: Entry, text: Str, household: Home, inventory: Inventory) -> Choice {
+fn read_choice(entry: Entry, text: Str, edit household: Home, inventory: Inventory) -> Choice {
   if text.is_empty() { fail entry.mistake("Say what's needed.") }
 
   (amount, name) = split_choice(entry, text, inventory)
   index =
     inventory.thing_by_key.get(names.key(name)) else fail unknown_thing(entry, name, household)
-  thing = household.things[index]
+  edit thing = household.things[index]
   if amount.count == 0 { fail entry.mistake("An amount that's needed can't be 0.") }
   if not names.is_same_unit(amount.unit, thing.unit) {
     how = if thing.unit.is_empty() { "with no unit" } else { "in {thing.unit}" }
     fail entry.mistake("Give the amount of {thing.name} {how}.")
   }
 
+  keep_unit_after_one(edit thing, amount)
   Choice { thing: index, amount: amount.count }
 }
 

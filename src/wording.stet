@@ -12,7 +12,8 @@ pub fn quantity(thing: Thing, amount: Int) -> Text {
 // Such as "20 ml", "1 dose" or "4".
 pub fn measured(thing: Thing, amount: Int) -> Text {
   if thing.unit.is_empty() { return "{amount}" }
-  "{amount} {if amount == 1 { names.singular(thing.unit) } else { thing.unit[..] }}"
+  if amount != 1 { return "{amount} {thing.unit}" }
+  "1 {thing.unit_after_one else names.singular(thing.unit)}"
 }
 
 pub fn path(places: [Place]) -> Text { places.map(place => place.name).join(" › ") }
