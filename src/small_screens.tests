@@ -2,6 +2,7 @@
 import extra/term_ui as ui
 import extra/tui { Frame }
 import ./app { App }
+import ./drawn_homes
 import ./fixtures
 import ./home { Home }
 import ./look
@@ -49,4 +50,46 @@ test "Down shows a warning at the end of a tall row, and Space still ticks that 
   expect panel_lines(screen.press(" ")).join(" ").contains(cap_warning)
   expect panel_lines(screen.press(up.repeat(14))).has("[x] 1 dose of vitamin drops")
   expect screen.state.ticked.size == 1
+}
+
+// Leaves out the spaces, so that it doesn't matter where lines wrap.
+fn letters(frame: Frame, is_backward: Bool) -> List<u8> {
+  found = panel_lines(frame).join("").replace(" ", "").into_bytes()
+  if is_backward { found.reversed() } else { found }
+}
+
+// Presses the key until all that `whole` shows has been seen, in order and with no gap.
+fn Screen.expect_to_read(edit self, whole: Frame, key: Str) {
+  all = letters(whole, key == up)
+  var seen = 0, frame = @press("")
+  for _ in 0..2 * panel_lines(whole).count(line => not line.is_empty()) {
+    shown = letters(frame, key == up)
+    for start in max(seen - shown.size, 0)..=seen {
+      if all[start..].starts_with(shown) { seen = start + shown.size }
+    }
+
+    if seen == all.size { break }
+    frame = @press(key)
+  }
+
+  expect seen == all.size
+}
+
+type Columns = Int where 30 <= it <= 90
+type Rows = Int where 12 <= it <= 20
+
+test "Down and Up each show all of the list, and all that the finder finds, on any small screen" (
+  seed: Int,
+  columns: Columns,
+  rows: Rows,
+) {
+  household = fixtures.parse(drawn_homes.draw(seed).text())
+
+  // The finder has the screen to itself, so it takes a shorter one to cut off its rows.
+  (keys, height) = each((" {down} \t", Int(rows)), ("ftub", rows - 5))
+  var tall = Screen.new((columns, 300), household), small = Screen.new((columns, height), household)
+  whole = tall.press(keys)
+  _ = small.press(keys)
+  small.expect_to_read(whole, down)
+  small.expect_to_read(whole, up)
 }
