@@ -37,4 +37,5 @@
 - A line ends with LF or CR LF. Any other line break, such as a lone CR or U+2028, is a mistake if there's more on the line after it, even in a comment.
 - Names match whatever their case. Only the finder forgives accents, plurals and typos. It lists things, so it doesn't find a place that holds nothing.
 - When the activities change, a line keeps its tick if it has the same thing, place, amount and room, and the same warning about other rooms. A tick that was lost doesn't come back with its line.
+- Up enters a row that's taller than its panel at its last line, and Down at its first.
 - Choices and ticks last until the program quits.

@@ -7,7 +7,7 @@ A terminal program for a parent who uses a wheelchair, and for her helpers. Anyo
 
 | Key | What it does |
 |-|-|
-| Up, Down | Move through a list |
+| Up, Down | Move through a list. In the helper's list and the finder, they scroll through a row that's too tall to fit |
 | Space or Enter | Choose an activity, or tick off something that's been set out |
 | Tab, or Left and Right | Switch between the activities and the helper's list |
 | f or / | Find a thing, or see what a place holds. Plurals and small typos are fine, and Esc goes back |

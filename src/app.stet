@@ -7,6 +7,7 @@ import ./plan
 import ./provision { portable, reachable }
 import ./reach { lifts }
 import ./search { Hit, Index }
+import ./tall_list { Cursor }
 
 // The state is copied for each key, so whatever is large is Frozen.
 pub type App {
@@ -18,7 +19,8 @@ pub type App {
   pub readonly list: Frozen<Checklist>,
   pub readonly ticked: List<Errand> = [],
   pub selected_activity: Size = 0,
-  pub selected_row: Size = 0,
+  // Where the helper is in the list.
+  pub cursor: Cursor = Cursor {},
   // This outlasts the finder, so that a helper's next Space ticks, and doesn't drop an activity.
   pub is_in_list: Bool = false,
 }
@@ -41,7 +43,7 @@ pub type Status =
   | stranded
   | all_within_reach
 
-pub data Finder { query: Text, hits: Frozen<List<Hit>>, selected: Size = 0 }
+pub data Finder { query: Text, hits: Frozen<List<Hit>>, cursor: Cursor = Cursor {} }
 
 pub fn App.new(take household: Home) -> App {
   claim identical(result.household, Frozen.of(household))
@@ -67,7 +69,7 @@ pub fn App.toggle_activity(edit self, activity: Size) {
   list = checklist.make(@household, @chosen)
   @ticked.retain(errand => list.errands.has(errand))
   @list = Frozen.of(list)
-  @selected_row = 0
+  @cursor = Cursor {}
 }
 
 // Only an errand can be ticked, so this does nothing on any other row.
@@ -141,8 +143,8 @@ pub fn App.find(edit self, query: Str) {
   @finder = Finder { query, hits: Frozen.of(@index.find(query)) }
 }
 
-pub fn App.select_hit(edit self, row: Size) {
-  if edit @finder is some(finder) { finder.selected = row }
+pub fn App.select_hit(edit self, cursor: Cursor) {
+  if edit @finder is some(finder) { finder.cursor = cursor }
 }
 
 pub fn App.close_finder(edit self) { @finder = none }

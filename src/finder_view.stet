@@ -2,9 +2,10 @@
 import extra/term_ui as ui
 import ./app { App, Finder }
 import ./home { Home }
-import ./look
+import ./look { Line }
 import ./reach
 import ./search { Hit }
+import ./tall_list
 import ./wording
 
 pub fn show(edit app: App, finder: Finder) {
@@ -14,23 +15,23 @@ pub fn show(edit app: App, finder: Finder) {
     ui.separator()
     if finder.hits.is_empty() { ui.text("Nothing in the file has a name like that.") }
 
-    selected = ui.list("hits", finder.hits.size, finder.selected, takes_focus: false, row => {
-      show_hit(app.household, finder.hits[row], row == finder.selected)
+    cursor = tall_list.show("hits", finder.hits.size, finder.cursor, takes_focus: false, row => {
+      hit_lines(app.household, finder.hits[row], row == finder.cursor.row)
     })
 
-    app.select_hit(selected)
+    app.select_hit(cursor)
     if query != finder.query { app.find(query) }
   })
 
   if ui.is_pressed(:escape, help: "back") { app.close_finder() }
 }
 
-fn show_hit(household: Home, hit: Hit, is_selected: Bool) {
+fn hit_lines(household: Home, hit: Hit, is_selected: Bool) -> List<Line> {
   thing = household.things[hit.thing]
   stash = thing.stashes[hit.stash]
   what = wording.quantity(thing, stash.amount)
   obstacle = reach.obstacle(household.person, stash)
-  if stash.amount == 0 {
+  headline = if stash.amount == 0 {
     look.headline(" !", "{thing.name}: none left here", look.bad, is_selected)
   } else if obstacle is none {
     look.headline(" ✓", "{what}: within reach", look.good, is_selected)
@@ -38,6 +39,7 @@ fn show_hit(household: Home, hit: Hit, is_selected: Bool) {
     look.headline(" ✗", "{what}: needs a helper", look.caution, is_selected)
   }
 
-  look.note(wording.path(stash.around))
-  if obstacle is some(found) { look.note(wording.obstacle(found)) }
+  var lines: List<Line> = [headline, look.note(wording.path(stash.around))]
+  if obstacle is some(found) { lines.push(look.note(wording.obstacle(found))) }
+  lines
 }

@@ -1,8 +1,9 @@
 // The main screen: the activities to choose from, and the helper's list for those that are chosen.
 import extra/term_ui as ui
 import ./app { App }
-import ./look
+import ./look { Line }
 import ./row_text
+import ./tall_list
 
 // On a narrower screen, the activities go above the list.
 const min_columns_side_by_side = 72
@@ -31,7 +32,7 @@ fn activities(edit app: App, width: ui.Length, height: ui.Length) {
     app.selected_activity = ui.list("activities", count, app.selected_activity, at => {
       mark = if app.chosen.has(at) { "[x]" } else { "[ ]" }
       is_selected = has_focus and at == app.selected_activity
-      look.headline(mark, app.household.activities[at].name, look.plain, is_selected)
+      look.show([look.headline(mark, app.household.activities[at].name, look.plain, is_selected)])
     })
 
     if count > 0 and is_toggled("choose") { app.toggle_activity(app.selected_activity) }
@@ -54,24 +55,25 @@ fn helpers_list(edit app: App) {
     }
 
     has_focus = ui.has_focus("rows")
-    app.selected_row = ui.list("rows", app.list.row_count(), app.selected_row, at => {
-      show_row(app, at, has_focus and at == app.selected_row)
+    app.cursor = tall_list.show("rows", app.list.row_count(), app.cursor, at => {
+      row_lines(app, at, has_focus and at == app.cursor.row)
     })
 
-    if is_toggled("tick") { app.toggle_tick(app.selected_row) }
+    if is_toggled("tick") { app.toggle_tick(app.cursor.row) }
     if ui.is_pressed(:tab, help: "to the activities") or ui.is_pressed(:left) {
       ui.focus("activities")
     }
   })
 }
 
-fn show_row(app: App, at: Size, is_selected: Bool) {
+fn row_lines(app: App, at: Size, is_selected: Bool) -> List<Line> {
+  var lines = List<Line>()
   row = app.list.row(at) else panic("the list only asks for rows that it has")
   heading = row_text.heading(app.household, row)
   if at == 0
       or app.list.row(at - 1).map(above => row_text.heading(app.household, above)) != heading {
-    if at > 0 { ui.label("") }
-    ui.text(heading, style: look.heading)
+    if at > 0 { lines.push(look.unindented("")) }
+    lines.push(look.unindented(heading, look.heading))
   }
 
   (mark, style) = match row {
@@ -82,9 +84,10 @@ fn show_row(app: App, at: Size, is_selected: Bool) {
   }
 
   text = row_text.describe(app.household, app.list, row)
-  look.headline(mark, text.headline, style, is_selected)
-  for (label, note) in text.notes { look.labeled_note(label, note) }
-  for warning in text.warnings { look.note(warning, look.caution) }
+  lines.push(look.headline(mark, text.headline, style, is_selected))
+  for (label, note) in text.notes { lines.push(look.labeled_note(label, note)) }
+  for warning in text.warnings { lines.push(look.note(warning, look.caution)) }
+  lines
 }
 
 // This stays in sight however long the list is, and never says that all is well if it isn't.

@@ -22,14 +22,15 @@ fn Screen.press(edit self, keys: Str) -> Frame {
   @session.render((edit provider) => with ui.View = edit provider { view.show(edit @state) })
 }
 
-// Returns the words on each line of the lowest panel, without its border or its scrollbar.
+// Returns the words on each line of the last panel, without its border or its scrollbar.
 fn panel_lines(frame: Frame) -> List<Text> {
   var lines = List<Text>()
   for line in frame.text().lines() {
     if line.starts_with("╭") or line.starts_with("│ ─") {
       lines.clear()
     } else if line.starts_with("│") {
-      lines.push(line.replace("│", "").replace("┃", "").words().list().join(" "))
+      inside = line.trim_suffix("│").split_text("│").last() else panic("a split has a part")
+      lines.push(inside.replace("┃", "").words().list().join(" "))
     }
   }
 
@@ -50,6 +51,23 @@ test "Down shows a warning at the end of a tall row, and Space still ticks that 
   expect panel_lines(screen.press(" ")).join(" ").contains(cap_warning)
   expect panel_lines(screen.press(up.repeat(14))).has("[x] 1 dose of vitamin drops")
   expect screen.state.ticked.size == 1
+}
+
+test "a scrolled row is back at its top after Home, a new choice or a larger screen" {
+  var screen = Screen.new((40, 14))
+  expect panel_lines(screen.press(to_bottle_feed_list + down)).first() != "Bathroom"
+  keys = each("\x1b[H", "\t  \t", "")
+  if keys.is_empty() { screen.session.resize((40, 30)) }
+  expect panel_lines(screen.press(keys)).first() == "Bathroom"
+}
+
+test "a row that fits takes one key, and a tall row doesn't take the activities' keys" {
+  var screen = Screen.new((40, 20))
+  expect ui.highlighted_text(screen.press(to_bottle_feed_list + down)).contains("formula")
+  expect ui.highlighted_text(screen.press(up)).contains("vitamin drops")
+
+  screen.session.resize((40, 14))
+  expect ui.highlighted_text(screen.press("\t{down}")).contains("Afternoon snack")
 }
 
 // Leaves out the spaces, so that it doesn't matter where lines wrap.
@@ -86,7 +104,7 @@ test "Down and Up each show all of the list, and all that the finder finds, on a
   household = fixtures.parse(drawn_homes.draw(seed).text())
 
   // The finder has the screen to itself, so it takes a shorter one to cut off its rows.
-  (keys, height) = each((" {down} \t", Int(rows)), ("ftub", rows - 5))
+  (keys, height) = each((" {down} \t", Int(rows)), ("f{household.things[0].name}", rows - 5))
   var tall = Screen.new((columns, 300), household), small = Screen.new((columns, height), household)
   whole = tall.press(keys)
   _ = small.press(keys)
