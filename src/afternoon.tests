@@ -1,8 +1,9 @@
 // Presses keys in drawn homes, and compares the whole screen with what it should say. The proofs
 // stop before the wording, so this is what ties them to what the helper reads. The picks and the
-// amounts come from the plan, and everything else comes from the drawing.
+// amounts that she can lift come from the plan, and everything else comes from the drawing.
 import extra/term_ui as ui
 import ./app { App }
+import ./checklist
 import ./drawn_homes { Drawing, Kept, Level, Stuff }
 import ./fixtures
 import ./look
@@ -37,9 +38,10 @@ data Task { kept: Kept, amount: Int, room: Size, stranded_from: List<Size> }
 
 data Line { heading: Text, mark: Text, text: Text, task: Task? = none }
 
-fn purpose(drawing: Drawing, made: Plan, thing: Size) -> Text {
+fn purpose(drawing: Drawing, made: Plan, thing: Size, room: Size? = none) -> Text {
   stuffs = drawing.stuffs()
-  uses = made.picks.filter(pick => pick.choice.thing == thing).map(pick => {
+  picks = made.picks.filter(pick => room is none or drawing.activities[pick.activity].room == room)
+  uses = picks.filter(pick => pick.choice.thing == thing).map(pick => {
     favorite = pick.need.choices[0].thing
     instead = if favorite == thing { "" } else { " (instead of {stuffs[favorite].name})" }
     "Job {pick.activity}{instead}"
@@ -51,17 +53,82 @@ fn purpose(drawing: Drawing, made: Plan, thing: Size) -> Text {
   "{text}: {measured(stuffs[thing], wanted)} in all, {measured(stuffs[thing], has)} within reach"
 }
 
-fn errand_line(drawing: Drawing, made: Plan, thing: Size, kept: Kept, amount: Int) -> Line {
-  uses = made.picks.filter(pick => pick.choice.thing == thing)
-  light =
-    drawing.kept_of(kept.stuff).sum(other => if other.can_lift() { Int(other.count) } else { 0 })
-  users = uses.map(pick => pick.activity).sorted().filter(activity => {
-    used = uses.filter(pick => pick.activity == activity).sum(pick => Int(pick.choice.amount))
-    kept.can_lift() or kept.stuff.is_supply or used > light
-  })
+// Each room's share of the heavy ones, in the order in which the rooms are served.
+fn shares(drawing: Drawing, made: Plan, thing: Size) -> Map<Size, Int> {
+  stuff = drawing.stuffs()[thing]
+  var light = drawing.kept_of(stuff).filter(kept => kept.can_lift()).sum(kept => Int(kept.count))
+  var by_room = Map<Size, Int>()
+  for at, activity in drawing.activities {
+    used = made.picks
+      .filter(pick => pick.activity == at and pick.choice.thing == thing)
+      .sum(pick => Int(pick.choice.amount))
+    if used > light {
+      edit share = by_room.get_or_insert(activity.room, 0)
+      share = if stuff.is_supply { share + used - light } else { max(share, used - light) }
+    }
 
-  rooms = Set.of(users.map(activity => drawing.activities[activity].room)).keys()
-  room = drawing.rooms[rooms[0]]
+    if stuff.is_supply { light -= min(used, light) }
+  }
+
+  by_room
+}
+
+fn heavy_tasks(drawing: Drawing, made: Plan, thing: Size) -> List<Task> {
+  stuff = drawing.stuffs()[thing]
+  var piles =
+    drawing.kept_of(stuff).filter(kept => not kept.can_lift()).map(kept => (kept, Int(kept.count)))
+  var owed = Map<Size, Int>(), lacking = List<Size>()
+  for room, share in shares(drawing, made, thing) {
+    left = piles.sum(pile => pile.1) - owed.values().sum()
+    owed[room] = min(share, left)
+    if left < share and not stuff.is_supply { lacking.push(room) }
+  }
+
+  var tasks = List<Task>()
+  for is_own in [true, false] {
+    for room in owed.keys() {
+      edit left = owed.get(room) else panic("it's a key")
+      while left > 0 {
+        open = piles.filter(((kept, count)) => count > 0 and (kept.room == room) == is_own)
+        (kept, count) = open.min_by(pile => (pile.1 < left, pile.0.line)) else break
+        amount = min(count, left)
+        for edit pile in piles {
+          if pile.0 == kept { pile.1 -= amount }
+        }
+
+        left -= amount
+        tasks.push(Task {
+          kept,
+          amount,
+          room,
+          stranded_from: lacking.filter(other => other != room),
+        })
+      }
+    }
+  }
+
+  tasks
+}
+
+test "each room's share of a heavy thing comes from the places that NOTES.md gives" (seed: Int) {
+  drawing = drawn_homes.draw(seed, is_mostly_heavy: true)
+  list = checklist.make(fixtures.parse(drawing.text()), Set.of([0, 1, 2, 3]))
+  for thing, stuff in drawing.stuffs() {
+    tasks = list.errands.filter(errand => errand.thing == thing).map(errand => Task {
+      kept: drawing.kept_of(stuff)[errand.stash],
+      amount: errand.amount,
+      room: errand.room,
+      stranded_from: errand.stranded_from,
+    })
+
+    expect tasks.filter(task => not task.kept.can_lift())
+      == heavy_tasks(drawing, list.planned, thing).sorted_by(task => (task.kept.line, task.room))
+  }
+}
+
+fn errand_line(drawing: Drawing, made: Plan, thing: Size, task: Task) -> Line {
+  Task { kept, amount, stranded_from, .. } = task
+  room = drawing.rooms[task.room]
   surface = room.surfaces.first_where(levels => levels.all(level => level.suits_her()))
   target = if not kept.can_lift() {
     room.level.name
@@ -70,12 +137,11 @@ fn errand_line(drawing: Drawing, made: Plan, thing: Size, kept: Kept, amount: In
   }
 
   var text = "{quantity(kept.stuff, amount)} From {path(kept.around)} To {target}"
-  text += " {purpose(drawing, made, thing)}"
+  text += " {purpose(drawing, made, thing, if kept.can_lift() { none } else { task.room })}"
   if not kept.can_lift() {
     text += " Maya can't lift it, so put it right where it's used."
   }
 
-  stranded_from: List<Size> = if kept.can_lift() { [] } else { rooms[1..] }
   if not stranded_from.is_empty() {
     names = stranded_from.map(at => "Room {at}").join(" and ")
     text += " It's also needed in {names}, and Maya can't move it."
@@ -85,7 +151,6 @@ fn errand_line(drawing: Drawing, made: Plan, thing: Size, kept: Kept, amount: In
     text += " Maya can't open its clips, so get it ready to use."
   }
 
-  task = Task { kept, amount, room: rooms[0], stranded_from }
   Line { heading: kept.around[0].name, mark: "[ ]", text, task }
 }
 
@@ -99,12 +164,15 @@ fn list_for(drawing: Drawing, made: Plan) -> List<Line> {
     }
 
     all = drawing.kept_of(stuff)
+    var tasks = heavy_tasks(drawing, made, thing)
     for at, amount in provided.brought {
-      if amount > 0 {
-        errands.push(errand_line(drawing, made, thing, all[at], amount))
-      }
+      if amount == 0 or not all[at].can_lift() { continue }
+      first = made.picks.filter(pick => pick.choice.thing == thing).map(pick => pick.activity).min()
+      room = drawing.activities[first else panic("nothing uses it")].room
+      tasks.push(Task { kept: all[at], amount, room, stranded_from: [] })
     }
 
+    errands += tasks.map(task => errand_line(drawing, made, thing, task))
     if 0 < provided.wanted <= drawing.amount_within_reach(stuff) {
       places =
         all.filter(kept => kept.count > 0 and kept.is_within_reach()).map(kept => path(kept.around))
@@ -113,7 +181,7 @@ fn list_for(drawing: Drawing, made: Plan) -> List<Line> {
     }
   }
 
-  missing + errands.sorted_by(line => line.task?.kept.line else 0) + ready
+  missing + errands.sorted_by(line => (line.task?.kept.line else 0, line.task?.room else 0)) + ready
 }
 
 fn is_ticked(line: Line, ticked: [Task]) -> Bool { line.task is some(task) and ticked.has(task) }
@@ -158,7 +226,7 @@ test "the list, its ticks and the status follow any afternoon in a drawn home" (
   seed: Int,
   steps: Steps,
 ) {
-  drawing = drawn_homes.draw(seed)
+  drawing = drawn_homes.draw(seed, is_mostly_heavy: each(false, true))
   household = fixtures.parse(drawing.text())
   var state = App.new(household), session = ui.Session.new((100, 120), look.theme)
   var chosen = Set<Size>(), lines = List<Line>(), ticked = List<Task>()

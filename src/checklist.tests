@@ -76,14 +76,20 @@ test "a heavy one goes to the room where those that she can carry aren't enough"
 // One need of an activity, as it's met.
 data Use { activity: Size, stuff: Stuff, amount: Int }
 
-// Acts out the uses of one kind of stuff. She takes `carried` of it from room to room, and `heavy`
-// stays in `room`. Nobody divides a heavy supply, so it only helps if all is used in that room.
-fn gets_by(drawing: Drawing, uses: [Use], carried: Int, heavy: Int, room: Int) -> Bool {
-  uses.all(use => {
-    together = uses.filter(other => use.stuff.is_supply or other.activity == use.activity)
-    is_there = drawing.activities[use.activity].room == room
-    together.sum(other => other.amount) <= carried + if is_there { heavy } else { 0 }
-  })
+// Acts out the uses of one kind of stuff. She takes `carried` of it from room to room, and each
+// room has its amount in `heavy`, which stays there.
+fn gets_by(drawing: Drawing, uses: [Use], take carried: Int, take heavy: List<Int>) -> Bool {
+  for activity, together in uses.group_by(use => use.activity) {
+    edit there = heavy[drawing.activities[activity].room]
+    amount = together.sum(use => use.amount)
+    if amount > there + carried { return false }
+    if together[0].stuff.is_supply {
+      carried -= max(amount - there, 0)
+      there -= min(amount, there)
+    }
+  }
+
+  true
 }
 
 // Returns every way to meet the needs of the chosen activities.
@@ -100,19 +106,29 @@ fn every_way(drawing: Drawing, chosen: Set<Size>) -> List<List<Use>> {
   ways
 }
 
-// Tries each room for what she can't lift, with all that she can lift set out too.
+// With all that she can lift set out, gives each room as little of the rest as she can get by on.
 fn could_get_by(drawing: Drawing, way: [Use]) -> Bool {
   drawing.stuffs().all(stuff => {
     all = drawing.kept_of(stuff)
     heavy = all.sum(kept => if kept.can_lift() { 0 } else { Int(kept.count) })
     carried = all.sum(kept => Int(kept.count)) - heavy
     uses = way.filter(use => use.stuff == stuff)
-    drawing.activities.any(activity => gets_by(drawing, uses, carried, heavy, activity.room))
+    var by_room = List.filled(drawing.rooms.size, heavy)
+    if not gets_by(drawing, uses, carried, by_room) { return false }
+    for room in 0..by_room.size {
+      by_room[room] = 0
+      while not gets_by(drawing, uses, carried, by_room) { by_room[room] += 1 }
+    }
+
+    by_room.sum() <= heavy
   })
 }
 
-test "if any list would get her through the afternoon, room by room, this one does" (seed: Int) {
-  drawing = drawn_homes.draw(seed)
+test "if any list would get her through the afternoon, room by room, this one does" (
+  seed: Int,
+  is_mostly_heavy: Bool,
+) {
+  drawing = drawn_homes.draw(seed, is_mostly_heavy)
   chosen = drawn_homes.positions([true, true, each(false, true), each(false, true)])
   list = make(fixtures.parse(drawing.text()), chosen)
   is_fine =
@@ -121,19 +137,44 @@ test "if any list would get her through the afternoon, room by room, this one do
   if not is_fine { return }
 
   for thing, stuff in drawing.stuffs() {
-    var carried = drawing.amount_within_reach(stuff), heavy = 0, rooms = List<Size>()
+    var carried = drawing.amount_within_reach(stuff), heavy = List.filled(drawing.rooms.size, 0)
     for errand in list.errands.filter(errand => errand.thing == thing) {
       if drawing.kept_of(stuff)[errand.stash].can_lift() {
         carried += errand.amount
       } else {
-        heavy += errand.amount
-        rooms.push_unique(errand.room)
+        heavy[errand.room] += errand.amount
       }
     }
 
     uses = list.planned.picks
       .filter(pick => pick.choice.thing == thing)
       .map(pick => Use { activity: pick.activity, stuff, amount: pick.choice.amount })
-    expect rooms.size <= 1 and gets_by(drawing, uses, carried, heavy, rooms.first() else 0)
+    expect gets_by(drawing, uses, carried, heavy)
+  }
+}
+
+test "a place's lines never add up to more than it holds, and rooms add nothing that she can carry" (
+  seed: Int,
+  is_chosen: [Bool; 4],
+) {
+  drawing = drawn_homes.draw(seed, is_mostly_heavy: each(false, true))
+  list = make(fixtures.parse(drawing.text()), drawn_homes.positions(is_chosen))
+  for thing, stuff in drawing.stuffs() {
+    var light = 0
+    for stash, kept in drawing.kept_of(stuff) {
+      errands = list.errands.filter(errand => errand.thing == thing and errand.stash == stash)
+      taken = errands.sum(errand => errand.amount)
+      expect taken <= kept.count
+      if kept.can_lift() { light += taken }
+    }
+
+    var used = [0; 4]
+    for pick in list.planned.picks {
+      if pick.choice.thing == thing { used[pick.activity] += pick.choice.amount }
+    }
+
+    expect stuff.is_supply
+      or light == 0
+      or used.any(amount => amount >= drawing.amount_within_reach(stuff) + light)
   }
 }

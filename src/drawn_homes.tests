@@ -52,6 +52,7 @@ pub data DrawnActivity { name: Text, room: Size, needs: List<List<(Stuff, u32)>>
 
 pub data Drawing {
   lines: List<Text>,
+  is_mostly_heavy: Bool,
   rooms: List<DrawnRoom> = [],
   kept: List<Kept> = [],
   activities: List<DrawnActivity> = [],
@@ -93,8 +94,10 @@ pub fn positions(is_chosen: [Bool; 4]) -> Set<Size> {
   Set.of(all.filter(at => is_chosen[at]))
 }
 
-pub fn draw(seed: Int) -> Drawing {
-  var rng = random.new(seed), drawing = Drawing { lines: person.map(line => Text(line)) }
+// If most things are heavy, rooms often compete for them.
+pub fn draw(seed: Int, is_mostly_heavy: Bool = false) -> Drawing {
+  var rng = random.new(seed)
+  var drawing = Drawing { lines: person.map(line => Text(line)), is_mostly_heavy }
   while drawing.rooms.size < 3 or drawing.kept.is_empty() { drawing.add_room(edit rng) }
   for _ in 0..4 { drawing.add_activity(edit rng) }
   drawing
@@ -152,7 +155,8 @@ fn Drawing.add_place(edit self, edit rng: Rng, indent: Str, around: [Level]) {
 fn Drawing.add_kept(edit self, edit rng: Rng, indent: Str, around: [Level]) {
   stuff = one_of(edit rng, Stuff.all)
   count = u32(rng.between(0, 3))
-  own = draw_level(edit rng, stuff.name, around, needs_height: true)
+  var own = draw_level(edit rng, stuff.name, around, needs_height: true)
+  if @is_mostly_heavy and rng.chance(0.7) { own.weight = :too_heavy }
   amount: List<Text> = if stuff.is_supply or count != 1 { ["{count} {stuff.unit}"] } else { [] }
   @write(edit rng, indent, if stuff.is_supply { "supply" } else { "thing" }, own, amount)
   @kept.push(Kept { stuff, count, own, room: @rooms.size - 1, around, line: @lines.size })
