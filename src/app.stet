@@ -1,8 +1,8 @@
 // The state of the interface, and what the user can do to it.
 import ./checklist { Checklist, Errand }
-import ./delivery { is_in_room }
 import ./demand { required }
 import ./home { Home }
+import ./lacks { is_in_room }
 import ./plan
 import ./provision { portable, reachable }
 import ./reach { lifts }

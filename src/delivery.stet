@@ -1,15 +1,12 @@
 // Decides where the helper leaves a thing.
 import ./demand { Pick, is_in_file_order, required }
 import ./home { Home, Place, Stash }
+import ./lacks { is_in_room }
 import ./provision { portable }
 import ./reach { gets_through, lifts }
 
 // Where in its room a thing is left.
 pub type Spot = where_it_is_used | surface(List<Place>) | between_her_heights
-
-pub spec fn is_in_room(household: Home, pick: Pick, room: Int) -> Bool {
-  household.activities.get(pick.activity) is some(activity) and activity.room == room
-}
 
 // This pick needs what's brought from this stash of the thing. It can do without some that she
 // can't lift, if those that she can carry are enough.

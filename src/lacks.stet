@@ -1,0 +1,104 @@
+// Works out what each room lacks of a thing, once those that she can carry have been counted.
+import ./demand { Pick, is_wanted, used_by, used_by_all }
+import ./home { Home, Kind }
+import ./provision { portable }
+
+pub data Lack { room: Size, amount: Int }
+
+// What the pick at this position lacks, if it's in this room. A supply that she can carry counts
+// toward the picks in order, and a reusable thing counts toward every activity.
+pub spec fn pick_lacks(household: Home, picks: [Pick], thing: Int, room: Int, at: Int) -> Int {
+  pick = picks.get(at) else return 0
+  found = household.things.get(thing) else return 0
+  if pick.choice.thing != thing or not is_in_room(household, pick, room) { return 0 }
+  carried = portable(household.person, found)
+  match found.kind {
+    :supply => min(max(used_by_all(picks[..at + 1], thing) - carried, 0), Int(pick.choice.amount))
+    :reusable => max(used_by(picks, thing, pick.activity) - carried, 0)
+  }
+}
+
+pub spec fn is_in_room(household: Home, pick: Pick, room: Int) -> Bool {
+  household.activities.get(pick.activity) is some(activity) and activity.room == room
+}
+
+// What the first `count` picks lack in this room: the sum for a supply, and otherwise the largest.
+pub spec fn room_lacks(household: Home, picks: [Pick], thing: Int, room: Int, count: Int) -> Int {
+  claim result >= 0
+  claim every at in 0..count { pick_lacks(household, picks, thing, room, at) <= result }
+
+  found = household.things.get(thing) else return 0
+  if count <= 0 { return 0 }
+  earlier = room_lacks(household, picks, thing, room, count - 1)
+  last = pick_lacks(household, picks, thing, room, count - 1)
+  if found.kind is :supply { earlier + last } else { max(earlier, last) }
+}
+
+// These are just the rooms in which the first `count` picks lack some, in the order in which they
+// begin to.
+pub spec fn are_lacks(
+  lacks: [Lack],
+  household: Home,
+  picks: [Pick],
+  thing: Int,
+  count: Int,
+) -> Bool {
+  (every lack in lacks {
+    0 < lack.amount == room_lacks(household, picks, thing, lack.room, count)
+  })
+    and (every room: Size {
+      room_lacks(household, picks, thing, room, count) == 0
+        or any lack in lacks { lack.room == room }
+    })
+    and every later in 0..lacks.size {
+      every earlier in 0..later {
+        lacks[earlier].room != lacks[later].room and every first in 0..=count {
+          if room_lacks(household, picks, thing, lacks[later].room, first) > 0 {
+            room_lacks(household, picks, thing, lacks[earlier].room, first) > 0
+          }
+        }
+      }
+    }
+}
+
+pub fn by_room(household: Home, picks: [Pick], thing: Size) -> List<Lack> {
+  require thing < household.things.size
+  claim are_lacks(result, household, picks, thing, picks.size)
+
+  // Dividing a supply among rooms doesn't change how much is wanted.
+  claim if household.things[thing].kind is :supply {
+    result.sum(lack => lack.amount)
+      == max(used_by_all(picks, thing) - portable(household.person, household.things[thing]), 0)
+  }
+
+  kind = household.things[thing].kind
+  carried = provision.amount_portable(household.person, household.things[thing])
+  var lacks = List<Lack>(), used = 0
+  for at, pick in picks {
+    invariant used == used_by_all(picks[..at], thing)
+    invariant are_lacks(lacks, household, picks, thing, at)
+    invariant if kind is :supply { lacks.sum(lack => lack.amount) == max(used - carried, 0) }
+
+    if pick.choice.thing != thing { continue }
+    used += pick.choice.amount
+    amount = match kind {
+      :supply => min(used - carried, Int(pick.choice.amount))
+      :reusable => demand.load(picks, thing, kind, pick.activity) - carried
+    }
+
+    if amount > 0 {
+      add(edit lacks, kind, household.activities[pick.activity].room, amount)
+    }
+  }
+
+  lacks
+}
+
+fn add(edit lacks: List<Lack>, kind: Kind, room: Size, amount: Int) {
+  if lacks.find_where(lack => lack.room == room) is some(at) {
+    earlier = lacks[at].amount
+    lacks[at].amount = if kind is :supply { earlier + amount } else { max(earlier, amount) }
+  } else {
+    lacks.push(Lack { room, amount })
+  }
+}
