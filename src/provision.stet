@@ -91,7 +91,7 @@ pub fn provide(person: Person, thing: Thing, wanted: Size) -> Provision {
 
   within_reach = amount_within_reach(person, thing)
   lacking = max(wanted - within_reach, 0)
-  spare = thing.stashes.map(stash => if reach.is_within_reach(person, stash) {
+  var spare = thing.stashes.map(stash => if reach.is_within_reach(person, stash) {
     0
   } else {
     Int(stash.amount)
@@ -103,9 +103,9 @@ pub fn provide(person: Person, thing: Thing, wanted: Size) -> Provision {
   is_handy = thing.stashes.map(stash => can_handle(person, stash))
   is_light = thing.stashes.map(stash => reach.can_lift(person, stash.access))
   var brought = List.filled(spare.size, 0), left = lacking
-  take_from(spare, is_handy, edit brought, edit left)
-  take_from(spare, is_light, edit brought, edit left)
-  take_from(spare, List.filled(spare.size, true), edit brought, edit left)
+  take_from(edit spare, is_handy, edit brought, edit left)
+  take_from(edit spare, is_light, edit brought, edit left)
+  take_from(edit spare, List.filled(is_light.size, true), edit brought, edit left)
   Provision { wanted, within_reach, brought, missing: left }
 }
 
@@ -116,41 +116,43 @@ fn can_handle(person: Person, stash: Stash) -> Bool {
 }
 
 // Takes as much of what's left to find as the allowed stashes can spare.
-fn take_from(spare: [Int], is_allowed: [Bool], edit brought: List<Int>, edit left: Int) {
-  proved require left >= 0 and is_allowed.size == spare.size and is_part_of(brought, spare)
-  claim left >= 0 and is_part_of(brought, spare)
+pub fn take_from(
+  edit spare: List<Int>,
+  is_allowed: [Bool],
+  edit brought: List<Int>,
+  edit left: Int,
+) {
+  proved require left >= 0 and is_allowed.size == spare.size == brought.size
+  proved require every amount in spare { amount >= 0 }
+  claim 0 <= left <= old left and is_allowed.size == spare.size == brought.size
   claim brought.sum() + left == (old brought).sum() + old left
+  claim spare.sum() - left == (old spare).sum() - old left
   claim every at in 0..spare.size {
-    if is_allowed[at] and old left > 0 {
-      brought[at] >= (old brought)[at]
-    } else {
-      brought[at] == (old brought)[at]
-    }
+    0 <= spare[at] <= (old spare)[at]
+      and spare[at] + brought[at] == (old spare)[at] + (old brought)[at]
+      and ((is_allowed[at] and old left > 0) or spare[at] == (old spare)[at])
   }
 
   claim left == 0 or every at in 0..spare.size {
-    if is_allowed[at] { brought[at] == spare[at] }
+    if is_allowed[at] { spare[at] == 0 }
   }
 
   for at in 0..spare.size {
     if left == 0 { return }
-    if not is_allowed[at] { continue }
+    if not is_allowed[at] or spare[at] == 0 { continue }
 
     // One that has all the rest saves the helper any more trips.
     for source in at..spare.size {
-      if is_allowed[source] and spare[source] - brought[source] >= left {
+      if is_allowed[source] and spare[source] >= left {
         brought[source] += left
+        spare[source] -= left
         left = 0
         return
       }
     }
 
-    amount = spare[at] - brought[at]
-    brought[at] += amount
-    left -= amount
+    brought[at] += spare[at]
+    left -= spare[at]
+    spare[at] = 0
   }
-}
-
-spec fn is_part_of(brought: [Int], spare: [Int]) -> Bool {
-  brought.size == spare.size and every at in 0..spare.size { 0 <= brought[at] <= spare[at] }
 }

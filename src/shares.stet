@@ -1,0 +1,132 @@
+// Gives each room its share of a thing that she can't lift.
+import ./home { Person, Stash, Thing }
+import ./lacks { Lack }
+import ./provision { owned, portable, take_from }
+import ./reach { lifts }
+
+pub data Share {
+  lack: Lack,
+  // This is less than is lacked if the home doesn't have enough to go round.
+  given: Int,
+  // How much of what's given comes from each of the thing's stashes.
+  taken: List<Int>,
+}
+
+pub spec fn lacks_of(shares: [Share]) -> [Lack] { shares.map(share => share.lack) }
+
+pub spec fn taken_from(shares: [Share], stash: Int) -> Int {
+  shares.sum(share => share.taken.get(stash) else 0)
+}
+
+spec fn heavy_in(person: Person, stash: Stash) -> Int {
+  if lifts(person, stash.access) { 0 } else { Int(stash.amount) }
+}
+
+// Each room in turn gets what it lacks, as far as the total goes.
+pub spec fn are_given_in_turn(shares: [Share], total: Int) -> Bool {
+  lacked = lacks_of(shares)
+  shares.sum(share => share.given) == min(lacked.sum(lack => lack.amount), total)
+    and every at, share in shares {
+      share.given == min(share.lack.amount, max(total - lacked[..at].sum(lack => lack.amount), 0))
+    }
+}
+
+// All that's given comes from heavy stashes, and none gives more than it holds.
+pub spec fn are_taken(shares: [Share], person: Person, thing: Thing) -> Bool {
+  (every share in shares {
+    share.taken.size == thing.stashes.size
+      and share.taken.sum() == share.given
+      and every at, stash in thing.stashes { 0 <= share.taken[at] <= heavy_in(person, stash) }
+  }) and every at, stash in thing.stashes { taken_from(shares, at) <= heavy_in(person, stash) }
+}
+
+pub fn divide(person: Person, thing: Thing, lacked: [Lack]) -> List<Share> {
+  proved require every lack in lacked { lack.amount > 0 }
+  claim lacks_of(result) == lacked
+  claim are_given_in_turn(result, owned(thing) - portable(person, thing))
+  claim are_taken(result, person, thing)
+
+  var spare = thing.stashes.map(stash => if reach.can_lift(person, stash.access) {
+    0
+  } else {
+    Int(stash.amount)
+  })
+
+  prove spare.sum() == owned(thing) - portable(person, thing)
+  var shares = give_in_turn(lacked, spare.sum(), spare.size)
+
+  // Every room takes its own first, so that an earlier room doesn't carry them off.
+  take_shares(edit shares, edit spare, thing.stashes, is_own_only: true)
+  take_shares(edit shares, edit spare, thing.stashes, is_own_only: false)
+  shares
+}
+
+// Returns shares of which nothing has been taken yet.
+fn give_in_turn(lacked: [Lack], total: Int, stash_count: Size) -> List<Share> {
+  proved require total >= 0 and every lack in lacked { lack.amount > 0 }
+  claim lacks_of(result) == lacked and are_given_in_turn(result, total)
+  claim every share in result { is_begun(share, stash_count) }
+  claim owed(result) <= total and every at in 0..stash_count { taken_from(result, at) == 0 }
+
+  var shares = List<Share>(), left = total
+  for at, lack in lacked {
+    invariant left == max(total - lacked[..at].sum(each => each.amount), 0)
+    invariant shares.sum(share => share.given) == total - left == owed(shares)
+
+    given = min(lack.amount, left)
+    left -= given
+    shares.push(Share { lack, given, taken: List.filled(stash_count, 0) })
+  }
+
+  shares
+}
+
+spec fn is_begun(share: Share, stash_count: Int) -> Bool {
+  share.taken.size == stash_count
+    and share.taken.sum() <= share.given
+    and every amount in share.taken { amount >= 0 }
+}
+
+// How much has been given, and not yet taken from any stash.
+spec fn owed(shares: [Share]) -> Int { shares.sum(share => share.given - share.taken.sum()) }
+
+// Takes what's still owed, room by room.
+fn take_shares(
+  edit shares: List<Share>,
+  edit spare: List<Int>,
+  stashes: [Stash],
+  is_own_only: Bool,
+) {
+  proved require spare.size == stashes.size and can_finish(shares, spare)
+  claim can_finish(shares, spare) and is_moved(old shares, old spare, shares, spare)
+  claim is_own_only or every share in shares { share.taken.sum() == share.given }
+
+  for at in 0..shares.size {
+    invariant can_finish(shares, spare) and is_moved(old shares, old spare, shares, spare)
+    invariant is_own_only or every done in 0..at { shares[done].taken.sum() == shares[done].given }
+
+    is_allowed = stashes.map(stash => not is_own_only or stash.room == shares[at].lack.room)
+    var left = shares[at].given - shares[at].taken.sum()
+    prove left <= owed(shares)
+    take_from(edit spare, is_allowed, edit shares[at].taken, edit left)
+  }
+}
+
+spec fn can_finish(shares: [Share], spare: [Int]) -> Bool {
+  (every share in shares { is_begun(share, spare.size) })
+    and (every amount in spare { amount >= 0 })
+    and owed(shares) <= spare.sum()
+}
+
+// Amounts have moved from what's spare to what's taken, and nothing else has changed.
+spec fn is_moved(before: [Share], spare_before: [Int], shares: [Share], spare: [Int]) -> Bool {
+  shares.size == before.size
+    and spare.size == spare_before.size
+    and shares.sum(share => share.given) == before.sum(share => share.given)
+    and (every at in 0..spare.size {
+      taken_from(shares, at) + spare[at] == taken_from(before, at) + spare_before[at]
+    })
+    and every at, share in shares {
+      share.lack == before[at].lack and share.given == before[at].given
+    }
+}
