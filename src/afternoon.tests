@@ -165,8 +165,8 @@ fn list_for(drawing: Drawing, made: Plan) -> List<Line> {
 
     all = drawing.kept_of(stuff)
     var tasks = heavy_tasks(drawing, made, thing)
-    for at, amount in provided.brought {
-      if amount == 0 or not all[at].can_lift() { continue }
+    for at, amount in provided.light {
+      if amount == 0 { continue }
       first = made.picks.filter(pick => pick.choice.thing == thing).map(pick => pick.activity).min()
       room = drawing.activities[first else panic("nothing uses it")].room
       tasks.push(Task { kept: all[at], amount, room, stranded_from: [] })

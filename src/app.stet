@@ -2,10 +2,8 @@
 import ./checklist { Checklist, Errand }
 import ./demand { required }
 import ./home { Home }
-import ./lacks { is_in_room }
 import ./plan
-import ./provision { portable, reachable }
-import ./reach { lifts }
+import ./provision { all_brought, reachable }
 import ./search { Hit, Index }
 import ./tall_list { Cursor }
 
@@ -103,7 +101,7 @@ pub fn App.status(self) -> Status {
         every pick in @list.planned.picks {
           if pick.choice.thing == at {
             required(@list.planned.picks, at, thing.kind, pick.activity)
-              <= reachable(@household.person, thing) + @list.planned.provisions[at].brought.sum()
+              <= reachable(@household.person, thing) + all_brought(@list.planned.provisions[at])
           }
         }
       }
@@ -111,22 +109,9 @@ pub fn App.status(self) -> Status {
 
   // All of that has really been ticked off, and she isn't left to carry what she can't lift.
   claim if result is :all_within_reach {
-    every at, thing in @household.things {
-      every position, stash in thing.stashes {
-        amount = @list.planned.provisions[at].brought[position]
-        amount == 0 or any errand in @ticked {
-          errand.thing == at
-            and errand.stash == position
-            and errand.amount == amount
-            and (lifts(@household.person, stash.access) or every pick in @list.planned.picks {
-              if pick.choice.thing == at {
-                is_in_room(@household, pick, errand.room)
-                  or required(@list.planned.picks, at, thing.kind, pick.activity)
-                    <= portable(@household.person, thing)
-              }
-            })
-        }
-      }
+    every at, provided in @list.planned.provisions {
+      checklist.bring_all(@ticked, at, provided)
+        and plan.serves_every_room(provided, @household, @list.planned.picks, at)
     }
   }
 
@@ -135,6 +120,13 @@ pub fn App.status(self) -> Status {
   if not @list.shortages.is_empty() { return :short(@list.shortages.size, errands_left) }
   if errands_left > 0 { return :to_do(errands_left) }
   if @list.errands.any(errand => not errand.stranded_from.is_empty()) { return :stranded }
+
+  prove every at, provided in @list.planned.provisions {
+    plan.serves_every_room(provided, @household, @list.planned.picks, at)
+  } by {
+    checklist.no_room_is_left_unwarned(@list, @household, @chosen, at)
+  }
+
   :all_within_reach
 }
 

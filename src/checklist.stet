@@ -1,9 +1,9 @@
 // Turns a plan into the helper's list.
-import ./delivery { are_other_rooms, is_first_room }
+import ./delivery { are_left_lacking, is_first_room }
 import ./demand { Pick, is_in_file_order, required }
 import ./home { Home }
 import ./plan { Plan }
-import ./provision { reachable }
+import ./provision { Provision, all_brought, reachable }
 import ./reach { lifts }
 
 // One line that the helper can tick: take this much from this stash, and set it out in that room.
@@ -12,7 +12,7 @@ pub data Errand {
   stash: Size,
   amount: Int,
   room: Size,
-  // The other rooms where it's needed, if it's too heavy for her to take there.
+  // The other rooms that are left lacking, if it's reusable and too heavy for her to take there.
   stranded_from: List<Size>,
 }
 
@@ -28,15 +28,40 @@ pub data Checklist {
 
 pub type Row = shortage(Size) | errand(Errand) | ready(Size)
 
-spec fn is_planned(errand: Errand, planned: Plan) -> Bool {
-  planned.provisions.get(errand.thing) is some(provided)
-    and provided.brought.get(errand.stash) is some(amount)
-    and errand.amount == amount
-    and amount != 0
+// What she can lift goes to the first room that uses it. What she can't is part of a room's share.
+spec fn is_planned(errand: Errand, household: Home, planned: Plan) -> Bool {
+  thing = household.things.get(errand.thing) else return false
+  stash = thing.stashes.get(errand.stash) else return false
+  provided = planned.provisions.get(errand.thing) else return false
+  errand.amount != 0
+    and if lifts(household.person, stash.access) {
+      provided.light.get(errand.stash) == errand.amount
+        and is_first_room(household, planned.picks, errand.thing, errand.room)
+        and errand.stranded_from.is_empty()
+    } else {
+      are_left_lacking(errand.stranded_from, provided.heavy, thing.kind, errand.room)
+        and any share in provided.heavy {
+          share.lack.room == errand.room and share.taken.get(errand.stash) == errand.amount
+        }
+    }
 }
 
-spec fn has_errand(errands: [Errand], thing: Int, stash: Int) -> Bool {
-  any errand in errands { errand.thing == thing and errand.stash == stash }
+// Each amount that's taken from a stash has an errand. That goes to `room`, unless it's none.
+pub spec fn has_errands(errands: [Errand], thing: Int, taken: [Int], room: Size?) -> Bool {
+  every stash, amount in taken {
+    amount == 0 or any errand in errands {
+      errand.thing == thing
+        and errand.stash == stash
+        and errand.amount == amount
+        and (room is none or room == errand.room)
+    }
+  }
+}
+
+// All that's provided has an errand, and each heavy amount goes to the room whose share it is.
+pub spec fn bring_all(errands: [Errand], thing: Int, provided: Provision) -> Bool {
+  has_errands(errands, thing, provided.light, none)
+    and every share in provided.heavy { has_errands(errands, thing, share.taken, share.lack.room) }
 }
 
 spec fn has_no_repeat(errands: [Errand]) -> Bool {
@@ -44,29 +69,16 @@ spec fn has_no_repeat(errands: [Errand]) -> Bool {
     every earlier in 0..later {
       errands[earlier].thing != errands[later].thing
         or errands[earlier].stash != errands[later].stash
+        or errands[earlier].room != errands[later].room
     }
   }
 }
 
-// There's one errand for each amount that the plan takes from a stash, and no other.
-spec fn follows(errands: [Errand], planned: Plan) -> Bool {
+// There's one errand for each amount that the plan takes from a stash to a room, and no other.
+spec fn follows(errands: [Errand], household: Home, planned: Plan) -> Bool {
   has_no_repeat(errands)
-    and (every errand in errands { is_planned(errand, planned) })
-    and every thing, provided in planned.provisions {
-      every stash, amount in provided.brought { amount == 0 or has_errand(errands, thing, stash) }
-    }
-}
-
-// It goes to the first room that needs it, and names any others if she couldn't take it there.
-spec fn is_delivered(errand: Errand, household: Home, picks: [Pick]) -> Bool {
-  household.things.get(errand.thing) is some(thing)
-    and thing.stashes.get(errand.stash) is some(stash)
-    and is_first_room(household, picks, errand.thing, stash, errand.room)
-    and if lifts(household.person, stash.access) {
-      errand.stranded_from.is_empty()
-    } else {
-      are_other_rooms(household, picks, errand.thing, stash, errand.room, errand.stranded_from)
-    }
+    and (every errand in errands { is_planned(errand, household, planned) })
+    and every thing, provided in planned.provisions { bring_all(errands, thing, provided) }
 }
 
 // The room and the line of the file where an errand's thing is kept.
@@ -79,7 +91,8 @@ spec fn kept_at(household: Home, errand: Errand) -> (Int, Int) {
 spec fn is_in_walking_order(errands: [Errand], household: Home) -> Bool {
   every later in 0..errands.size {
     every earlier in 0..later {
-      kept_at(household, errands[earlier]) <= kept_at(household, errands[later])
+      (kept_at(household, errands[earlier]), errands[earlier].room)
+        <= (kept_at(household, errands[later]), errands[later].room)
     }
   }
 }
@@ -96,8 +109,7 @@ pub spec fn is_for(list: Checklist, household: Home, chosen: Set<Size>) -> Bool 
   plan.has_every_need(list.planned.picks, household, chosen)
     and plan.provides_for_picks(list.planned, household)
     and plan.overlooks_no_substitute(list.planned.picks, household)
-    and follows(list.errands, list.planned)
-    and (every errand in list.errands { is_delivered(errand, household, list.planned.picks) })
+    and follows(list.errands, household, list.planned)
     and is_in_walking_order(list.errands, household)
     and are_positions(list.shortages, household.things.size)
     and are_positions(list.ready, household.things.size)
@@ -143,12 +155,46 @@ pub fn make(household: Home, chosen: Set<Size>) -> Checklist {
 
   planned = plan.make(household, chosen)
   (shortages, ready) = shortages_and_ready(planned)
-  Checklist {
-    planned,
-    shortages,
-    errands: room_by_room(household, errands_for(household, planned)),
-    ready,
+  errands = room_by_room(household, errands_for(household, planned))
+
+  prove every at, provided in planned.provisions {
+    all_brought(provided) <= 0 or any errand in errands { errand.thing == at }
+  } by {
+    prove bring_all(errands, at, provided)
+    prove every share in provided.heavy {
+      share.given <= 0 or any amount in share.taken { amount != 0 }
+    }
+
+    prove provided.light.sum() <= 0 or any amount in provided.light { amount != 0 }
+    prove provided.heavy.sum(share => share.given) <= 0
+      or any share in provided.heavy { share.given > 0 }
   }
+
+  Checklist { planned, shortages, errands, ready }
+}
+
+// If nothing is missing, the first room has all of its share, so its line names any that hasn't.
+pub proof fn no_room_is_left_unwarned(
+  list: Checklist,
+  household: Home,
+  chosen: Set<Size>,
+  at: Int,
+) {
+  require is_for(list, household, chosen), 0 <= at < household.things.size
+  require list.shortages.is_empty(),
+    every errand in list.errands { errand.stranded_from.is_empty() }
+  claim plan.serves_every_room(list.planned.provisions[at], household, list.planned.picks, at)
+
+  provided = list.planned.provisions[at]
+  prove plan.provides_for(provided, household, list.planned.picks, at) and provided.missing == 0
+  if household.things[at].kind is :reusable and provided.heavy.size > 0 {
+    first = provided.heavy[0]
+    prove first.given == first.lack.amount > 0
+    prove has_errands(list.errands, at, first.taken, first.lack.room)
+    prove any amount in first.taken { amount != 0 }
+  }
+
+  prove every share in provided.heavy { share.given == share.lack.amount }
 }
 
 fn shortages_and_ready(planned: Plan) -> (List<Size>, List<Size>) {
@@ -177,34 +223,83 @@ fn room_by_room(household: Home, errands: [Errand]) -> List<Errand> {
 
   errands.sorted_by(errand => {
     stash = household.things[errand.thing].stashes[errand.stash]
-    (stash.room, stash.line)
+    ((stash.room, stash.line), errand.room)
   })
 }
 
 fn errands_for(household: Home, planned: Plan) -> List<Errand> {
-  proved require is_in_file_order(planned.picks)
-  claim follows(result, planned)
-  claim every errand in result { is_delivered(errand, household, planned.picks) }
+  proved require is_in_file_order(planned.picks) and plan.provides_for_picks(planned, household)
+  claim follows(result, household, planned)
 
   var errands = List<Errand>()
-  for thing, provided in planned.provisions {
+  for thing in 0..planned.provisions.size {
     invariant has_no_repeat(errands)
+    invariant every errand in errands {
+      errand.thing < thing and is_planned(errand, household, planned)
+    }
 
-    for stash, amount in provided.brought {
-      invariant every errand in errands {
-        is_planned(errand, planned)
-          and (errand.thing < thing or (errand.thing == thing and errand.stash < stash))
-      }
+    invariant every done in 0..thing { bring_all(errands, done, planned.provisions[done]) }
 
-      invariant every done in 0..thing {
-        every at, taken in planned.provisions[done].brought {
-          taken == 0 or has_errand(errands, done, at)
-        }
-      }
+    errands += errands_for_thing(household, planned, thing)
+  }
 
-      if amount == 0 { continue }
-      source = household.things[thing].stashes[stash]
-      (room, stranded_from) = delivery.rooms(household, planned.picks, thing, source)
+  errands
+}
+
+fn errands_for_thing(household: Home, planned: Plan, thing: Size) -> List<Errand> {
+  proved require is_in_file_order(planned.picks) and thing < planned.provisions.size
+  proved require plan.provides_for(planned.provisions[thing], household, planned.picks, thing)
+  claim has_no_repeat(result) and bring_all(result, thing, planned.provisions[thing])
+  claim every errand in result {
+    errand.thing == thing and is_planned(errand, household, planned)
+  }
+
+  provided = planned.provisions[thing]
+  var errands = List<Errand>()
+  if provided.light.any(amount => amount != 0) {
+    errands =
+      errands_to(delivery.first_room(household, planned.picks, thing), thing, provided.light, [])
+  }
+
+  for at, share in provided.heavy {
+    invariant has_no_repeat(errands) and has_errands(errands, thing, provided.light, none)
+    invariant every errand in errands {
+      errand.thing == thing and is_planned(errand, household, planned)
+    }
+
+    invariant every errand in errands {
+      lifts(household.person, household.things[thing].stashes[errand.stash].access)
+        or every later in at..provided.heavy.size { provided.heavy[later].lack.room != errand.room }
+    }
+
+    invariant every done in 0..at {
+      has_errands(errands, thing, provided.heavy[done].taken, provided.heavy[done].lack.room)
+    }
+
+    room = share.lack.room
+    others = delivery.left_lacking(provided.heavy, household.things[thing].kind, room)
+    errands += errands_to(room, thing, share.taken, others)
+  }
+
+  errands
+}
+
+fn errands_to(room: Size, thing: Size, taken: [Int], stranded_from: [Size]) -> List<Errand> {
+  claim has_no_repeat(result) and has_errands(result, thing, taken, room)
+  claim every errand in result {
+    errand.thing == thing
+      and errand.room == room
+      and errand.stranded_from == stranded_from
+      and errand.amount != 0
+      and taken.get(errand.stash) == errand.amount
+  }
+
+  var errands = List<Errand>()
+  for stash, amount in taken {
+    invariant every errand in errands { errand.stash < stash }
+    invariant has_no_repeat(errands) and has_errands(errands, thing, taken[..stash], room)
+
+    if amount != 0 {
       errands.push(Errand { thing, stash, amount, room, stranded_from })
     }
   }

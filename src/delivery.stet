@@ -1,114 +1,54 @@
 // Decides where the helper leaves a thing.
-import ./demand { Pick, is_in_file_order, required }
-import ./home { Home, Place, Stash }
+import ./demand { Pick, is_in_file_order }
+import ./home { Home, Kind, Place, Stash }
 import ./lacks { is_in_room }
-import ./provision { portable }
 import ./reach { gets_through, lifts }
+import ./shares { Share }
 
 // Where in its room a thing is left.
 pub type Spot = where_it_is_used | surface(List<Place>) | between_her_heights
 
-// This pick needs what's brought from this stash of the thing. It can do without some that she
-// can't lift, if those that she can carry are enough.
-pub spec fn depends_on(
-  household: Home,
-  picks: [Pick],
-  pick: Pick,
-  thing: Int,
-  stash: Stash,
-) -> Bool {
-  pick.choice.thing == thing
-    and (lifts(household.person, stash.access)
-      or (household.things.get(thing) is some(found)
-        and required(picks, thing, found.kind, pick.activity) > portable(household.person, found)))
-}
-
-// This is the room of the first chosen activity in the file that depends on the stash.
-pub spec fn is_first_room(
-  household: Home,
-  picks: [Pick],
-  thing: Int,
-  stash: Stash,
-  room: Int,
-) -> Bool {
+// This is the room of the first chosen activity in the file that uses the thing.
+pub spec fn is_first_room(household: Home, picks: [Pick], thing: Int, room: Int) -> Bool {
   any first in picks {
-    depends_on(household, picks, first, thing, stash)
-      and is_in_room(household, first, room)
-      and every pick in picks {
-        if depends_on(household, picks, pick, thing, stash) { first.activity <= pick.activity }
-      }
+    first.choice.thing == thing and is_in_room(household, first, room) and every pick in picks {
+      if pick.choice.thing == thing { first.activity <= pick.activity }
+    }
   }
 }
 
-// These are just the rooms, apart from `first`, in which an activity depends on the stash.
-pub spec fn are_other_rooms(
-  household: Home,
-  picks: [Pick],
-  thing: Int,
-  stash: Stash,
-  first: Int,
-  others: [Size],
-) -> Bool {
-  (every room in others {
-    room != first and any pick in picks {
-      depends_on(household, picks, pick, thing, stash) and is_in_room(household, pick, room)
-    }
-  })
-    and every pick in picks {
-      if depends_on(household, picks, pick, thing, stash) {
-        household.activities.get(pick.activity) is some(activity)
-          and (activity.room == first or others.has(activity.room))
-      }
-    }
-}
-
-// A thing goes to the room of the first activity that depends on it, and she takes it on from
-// there. Returns that room, and the others that depend on it if she can't lift it.
-pub fn rooms(household: Home, picks: [Pick], thing: Size, stash: Stash) -> (Size, List<Size>) {
+// What she can lift goes to this room, and she takes it on from there.
+pub fn first_room(household: Home, picks: [Pick], thing: Size) -> Size {
   proved require is_in_file_order(picks)
-  claim is_first_room(household, picks, thing, stash, result.0)
-  claim if lifts(household.person, stash.access) {
-    result.1.is_empty()
-  } else {
-    are_other_rooms(household, picks, thing, stash, result.0, result.1)
-  }
+  claim is_first_room(household, picks, thing, result)
 
-  first = picks.first_where(pick => is_dependent(household, picks, pick, thing, stash))
-    else panic("a thing is only brought if an activity depends on it")
-  first_room = household.activities[first.activity].room
-  if reach.can_lift(household.person, stash.access) { return (first_room, []) }
-
-  var others = List<Size>()
-  for at, pick in picks {
-    invariant every room in others {
-      room != first_room and any user in picks {
-        depends_on(household, picks, user, thing, stash) and is_in_room(household, user, room)
-      }
-    }
-
-    invariant every done in 0..at {
-      if depends_on(household, picks, picks[done], thing, stash) {
-        household.activities.get(picks[done].activity) is some(activity)
-          and (activity.room == first_room or others.has(activity.room))
-      }
-    }
-
-    if not is_dependent(household, picks, pick, thing, stash) { continue }
-    room = household.activities[pick.activity].room
-    if room != first_room { others.push_unique(room) }
-  }
-
-  (first_room, others)
+  first = picks.first_where(pick => pick.choice.thing == thing)
+    else panic("a thing is only brought if an activity uses it")
+  household.activities[first.activity].room
 }
 
-fn is_dependent(household: Home, picks: [Pick], pick: Pick, thing: Size, stash: Stash) -> Bool {
-  claim result == depends_on(household, picks, pick, thing, stash)
+// These are just the rooms, apart from this one, that are left lacking a reusable thing.
+pub spec fn are_left_lacking(others: [Size], heavy: [Share], kind: Kind, room: Int) -> Bool {
+  if kind is :supply { return others.is_empty() }
+  (every other in others {
+    other != room
+      and any share in heavy { share.lack.room == other and share.given < share.lack.amount }
+  })
+    and every share in heavy {
+      if share.given < share.lack.amount { share.lack.room == room or others.has(share.lack.room) }
+    }
+}
 
-  if pick.choice.thing != thing { return false }
-  if reach.can_lift(household.person, stash.access) { return true }
-  found = household.things[thing]
-  demand.load(picks, thing, found.kind, pick.activity)
-    > provision.amount_portable(household.person, found)
+// Moving a supply wouldn't make it go further, so one that doesn't go round is just missing.
+pub fn left_lacking(heavy: [Share], kind: Kind, room: Size) -> List<Size> {
+  claim are_left_lacking(result, heavy, kind, room)
+
+  if kind is :supply { return [] }
+  heavy.filter_map(share => if share.given < share.lack.amount and share.lack.room != room {
+    share.lack.room
+  } else {
+    none
+  })
 }
 
 // Returns the first of a room's places for setting things out that she can reach.

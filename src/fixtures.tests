@@ -1,6 +1,7 @@
-// Households for the tests of several modules.
+// Households and helpers for the tests of several modules.
 import ./home { Home }
 import ./home_file
+import ./provision { Provision }
 
 pub const sample_text: [u8] = embed "../sample.txt"
 
@@ -23,6 +24,14 @@ pub fn sample_with(changes: [(Int, List<Str>)]) -> Text {
   }
 
   text
+}
+
+// Returns how much is taken from each stash, whatever room it goes to.
+pub fn brought(provided: Provision) -> List<Int> {
+  List.filled_by(
+    provided.light.size,
+    at => provided.light[at] + provided.heavy.sum(share => share.taken[at]),
+  )
 }
 
 // Both activities need a light mat and a heavy seat, and the Hall has nowhere to set things out.

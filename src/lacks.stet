@@ -25,6 +25,12 @@ pub spec fn is_in_room(household: Home, pick: Pick, room: Int) -> Bool {
 // What the first `count` picks lack in this room: the sum for a supply, and otherwise the largest.
 pub spec fn room_lacks(household: Home, picks: [Pick], thing: Int, room: Int, count: Int) -> Int {
   claim result >= 0
+  claim result == 0 or any at in 0..count {
+    0 < pick_lacks(household, picks, thing, room, at)
+      and (household.things[thing].kind is :supply
+        or pick_lacks(household, picks, thing, room, at) == result)
+  }
+
   claim every at in 0..count { pick_lacks(household, picks, thing, room, at) <= result }
 
   found = household.things.get(thing) else return 0
@@ -61,22 +67,45 @@ pub spec fn are_lacks(
     }
 }
 
-pub fn by_room(household: Home, picks: [Pick], thing: Size) -> List<Lack> {
-  require thing < household.things.size
-  claim are_lacks(result, household, picks, thing, picks.size)
+// A supply's lacks add up to the excess of what's wanted over what she can carry. For a reusable
+// thing, that's the largest of them.
+pub spec fn add_up(lacks: [Lack], kind: Kind, excess: Int) -> Bool {
+  total = lacks.sum(lack => lack.amount)
+  (every lack in lacks { 0 < lack.amount <= excess })
+    and if kind is :supply { total == max(excess, 0) } else { total >= max(excess, 0) }
+}
 
-  // Dividing a supply among rooms doesn't change how much is wanted.
-  claim if household.things[thing].kind is :supply {
-    result.sum(lack => lack.amount)
-      == max(used_by_all(picks, thing) - portable(household.person, household.things[thing]), 0)
-  }
+pub fn by_room(household: Home, picks: [Pick], thing: Size, wanted: Size) -> List<Lack> {
+  proved require household.things.get(thing) is some(found)
+    and is_wanted(wanted, picks, thing, found.kind)
+  claim are_lacks(result, household, picks, thing, picks.size)
+  claim add_up(
+    result,
+    household.things[thing].kind,
+    wanted - portable(household.person, household.things[thing]),
+  )
 
   kind = household.things[thing].kind
   carried = provision.amount_portable(household.person, household.things[thing])
+  if wanted <= carried {
+    prove every at in 0..picks.size {
+      used_by_all(picks[..at + 1], thing) <= used_by_all(picks, thing)
+    }
+
+    return []
+  }
+
   var lacks = List<Lack>(), used = 0
   for at, pick in picks {
     invariant used == used_by_all(picks[..at], thing)
     invariant are_lacks(lacks, household, picks, thing, at)
+    invariant if kind is :reusable {
+      every done in 0..at {
+        picks[done].choice.thing != thing
+          or used_by(picks, thing, picks[done].activity) - carried <= lacks.sum(lack => lack.amount)
+      }
+    }
+
     invariant if kind is :supply { lacks.sum(lack => lack.amount) == max(used - carried, 0) }
 
     if pick.choice.thing != thing { continue }

@@ -21,7 +21,7 @@ fn lacked(kind: Kind) -> List<(Size, Int)> {
       needs 3 pads
     """)
   picks = demand.favorites(household.activities, Set.of([0, 1, 2, 3]))
-  by_room(household, picks, 0).map(lack => (lack.room, lack.amount))
+  by_room(household, picks, 0, demand.wanted(picks, 0, kind)).map(lack => (lack.room, lack.amount))
 }
 
 test "a room lacks the sum of a supply, once the first activities have used what she can carry" {

@@ -1,7 +1,9 @@
 // Turns a choice of activities into what will be used for them, and where it will come from.
 import ./demand { Pick, has_same_needs, is_wanted, needs_of, required, required_with }
 import ./home { Choice, Home, Person, Thing }
-import ./provision { Provision, owned, reachable }
+import ./lacks
+import ./provision { Provision, all_brought, owned, portable, reachable }
+import ./shares
 import ./sharing
 import ./substitutes { Stock }
 
@@ -21,12 +23,38 @@ pub spec fn has_every_need(picks: [Pick], household: Home, chosen: Set<Size>) ->
     }
 }
 
-// Each thing is wanted as the picks call for, and comes from the right places.
+// The thing is wanted as the picks call for, in all and in each room, and comes from the right
+// places.
+pub spec fn provides_for(provided: Provision, household: Home, picks: [Pick], at: Int) -> Bool {
+  thing = household.things.get(at) else return false
+  lacked = shares.lacks_of(provided.heavy)
+  is_wanted(provided.wanted, picks, at, thing.kind)
+    and lacks.are_lacks(lacked, household, picks, at, picks.size)
+    and lacks.add_up(lacked, thing.kind, provided.wanted - portable(household.person, thing))
+    and provision.is_right(provided, household.person, thing)
+}
+
 pub spec fn provides_for_picks(planned: Plan, household: Home) -> Bool {
-  planned.provisions.size == household.things.size and every at, thing in household.things {
-    is_wanted(planned.provisions[at].wanted, planned.picks, at, thing.kind)
-      and provision.is_right(planned.provisions[at], household.person, thing)
+  planned.provisions.size == household.things.size and every at, provided in planned.provisions {
+    provides_for(provided, household, planned.picks, at)
   }
+}
+
+// She has as many to carry as the rooms' shares count on, and each room is brought all the rest.
+pub spec fn serves_every_room(
+  provided: Provision,
+  household: Home,
+  picks: [Pick],
+  at: Int,
+) -> Bool {
+  thing = household.things.get(at) else return false
+  reachable(household.person, thing) + provided.light.sum()
+      >= min(provided.wanted, portable(household.person, thing))
+    and every room: Size {
+      lacked = lacks.room_lacks(household, picks, at, room, picks.size)
+      lacked == 0
+        or any share in provided.heavy { share.lack.room == room and share.taken.sum() == lacked }
+    }
 }
 
 // She could reach enough of this choice, beside what the other picks take.
@@ -68,7 +96,7 @@ pub fn make(household: Home, chosen: Set<Size>) -> Plan {
       if pick.choice.thing == at {
         required(result.picks, at, thing.kind, pick.activity)
           <= reachable(household.person, thing)
-            + result.provisions[at].brought.sum()
+            + all_brought(result.provisions[at])
             + result.provisions[at].missing
       }
     }
@@ -77,18 +105,38 @@ pub fn make(household: Home, chosen: Set<Size>) -> Plan {
   // The helper is never asked for a thing of which she can already reach enough.
   claim every at, thing in household.things {
     if result.provisions[at].wanted <= reachable(household.person, thing) {
-      result.provisions[at].brought.sum() == 0 and result.provisions[at].missing == 0
+      all_brought(result.provisions[at]) == 0 and result.provisions[at].missing == 0
     }
   }
 
   (picks, is_best) = choose(household, chosen)
   var provisions = List<Provision>()
-  for at, thing in household.things {
-    wanted = demand.wanted(picks, at, thing.kind)
-    provisions.push(provision.provide(household.person, thing, wanted))
-  }
+  for at in 0..household.things.size { provisions.push(provision_for(household, picks, at)) }
 
   Plan { picks, provisions, is_best }
+}
+
+fn provision_for(household: Home, picks: [Pick], at: Size) -> Provision {
+  proved require at < household.things.size
+  claim provides_for(result, household, picks, at)
+
+  // More is brought than she lacks only if it's reusable, and two rooms each need a heavy one.
+  spec lacking = max(result.wanted - reachable(household.person, household.things[at]), 0)
+  claim if household.things[at].kind is :supply or result.heavy.size <= 1 {
+    all_brought(result) + result.missing == lacking
+  } else {
+    all_brought(result) + result.missing >= lacking > 0
+  }
+
+  // If the home has enough for every room, none of them goes without.
+  spec heavy = owned(household.things[at]) - portable(household.person, household.things[at])
+  claim if shares.lacks_of(result.heavy).sum(lack => lack.amount) <= heavy {
+    every share in result.heavy { share.given == share.lack.amount }
+  }
+
+  thing = household.things[at]
+  wanted = demand.wanted(picks, at, thing.kind)
+  provision.provide(household.person, thing, wanted, lacks.by_room(household, picks, at, wanted))
 }
 
 // Returns the picks, and whether every combination of substitutes was considered.

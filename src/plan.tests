@@ -6,8 +6,8 @@ fn brought_for(chosen: [Size]) -> List<Text> {
   household = fixtures.sample()
   var lines = List<Text>()
   for at, provided in make(household, Set.of(chosen)).provisions {
-    if provided.brought.sum() > 0 {
-      lines.push("{provided.brought.sum()} {household.things[at].name}")
+    if fixtures.brought(provided).sum() > 0 {
+      lines.push("{fixtures.brought(provided).sum()} {household.things[at].name}")
     }
   }
 
@@ -79,13 +79,13 @@ test "a plan agrees with acting out the afternoon" (shelves: [Shelves; 4], drawn
 
   // Nothing is called missing, and no help is asked for, if there's any way to do without.
   is_complete = made.provisions.all(provided => provided.missing == 0)
-  is_alone = is_complete and made.provisions.all(provided => provided.brought.sum() == 0)
+  is_alone = is_complete and made.provisions.all(provided => fixtures.brought(provided).sum() == 0)
   expect is_complete == (most_met(wishes, shelves.map(held => held.low + held.high)) == wishes.size)
   expect is_alone == (most_met(wishes, shelves.map(held => Int(held.low))) == wishes.size)
 
   // Once the helper has left, she gets through the afternoon if what's missing has been bought.
   at_hand = List.filled_by(4, at => {
-    shelves[at].low + made.provisions[at].brought.sum() + made.provisions[at].missing
+    shelves[at].low + fixtures.brought(made.provisions[at]).sum() + made.provisions[at].missing
   })
 
   expect most_met(wishes, at_hand) == wishes.size
@@ -118,7 +118,7 @@ test "in a drawn home too, a plan agrees with acting out the afternoon" (
   in_home = Stuff.all.map(stuff => drawing.kept_of(stuff).sum(kept => Int(kept.count)))
   in_reach = Stuff.all.map(stuff => drawing.amount_within_reach(stuff))
   is_complete = made.provisions.all(provided => provided.missing == 0)
-  is_alone = is_complete and made.provisions.all(provided => provided.brought.sum() == 0)
+  is_alone = is_complete and made.provisions.all(provided => fixtures.brought(provided).sum() == 0)
   expect is_complete == (most_met(wishes, in_home) == wishes.size)
   expect is_alone == (most_met(wishes, in_reach) == wishes.size)
 
@@ -127,10 +127,11 @@ test "in a drawn home too, a plan agrees with acting out the afternoon" (
   for thing, stuff in drawing.stuffs() {
     provided = made.provisions[thing]
     for stash, kept in drawing.kept_of(stuff) {
-      expect provided.brought[stash] <= if kept.is_within_reach() { 0 } else { kept.count }
+      expect fixtures.brought(provided)[stash]
+        <= if kept.is_within_reach() { 0 } else { kept.count }
     }
 
-    at_hand[Int(stuff)] += provided.brought.sum() + provided.missing
+    at_hand[Int(stuff)] += fixtures.brought(provided).sum() + provided.missing
   }
 
   expect most_met(wishes, at_hand) == wishes.size

@@ -1,13 +1,17 @@
 // Works out where an amount of one thing will come from.
 import ./home { Person, Stash, Thing }
+import ./lacks { Lack }
 import ./reach { gets_at, lifts }
+import ./shares { Share }
 
 pub data Provision {
   wanted: Size,
   // All that she can get by herself, which may be more than is wanted.
   within_reach: Int,
-  // How much the helper takes from each of the thing's stashes.
-  brought: List<Int>,
+  // How much that she can lift the helper takes from each of the thing's stashes.
+  light: List<Int>,
+  // What each room gets of those that she can't lift, in the order in which they're served.
+  heavy: List<Share>,
   // How much more is wanted than the home has.
   missing: Int,
 }
@@ -54,29 +58,44 @@ pub fn stashes_within_reach(person: Person, thing: Thing) -> List<Stash> {
   thing.stashes.filter(stash => stash.amount > 0 and reach.is_within_reach(person, stash))
 }
 
-// The helper brings just what she can't reach, as far as the home has it, and the rest is missing.
+// How much the helper brings in all.
+pub spec fn all_brought(provision: Provision) -> Int {
+  provision.light.sum() + provision.heavy.sum(share => share.given)
+}
+
+// The helper brings just what she can't reach, as far as the home has some that she can lift. The
+// heavy ones are shared out, and what's wanted beyond both is missing.
 pub spec fn is_right(provision: Provision, person: Person, thing: Thing) -> Bool {
   provision.within_reach == reachable(person, thing)
     and provision.missing == max(provision.wanted - owned(thing), 0)
-    and provision.brought.sum() + provision.missing
-      == max(provision.wanted - reachable(person, thing), 0)
-    and provision.brought.size == thing.stashes.size
-    and every at, stash in thing.stashes {
-      0 <= provision.brought[at] <= if gets_at(person, stash) { 0 } else { Int(stash.amount) }
-    }
-    and takes_easiest_first(provision.brought, person, thing)
+    and provision.light.sum()
+      == max(min(provision.wanted, portable(person, thing)) - reachable(person, thing), 0)
+    and provision.light.size == thing.stashes.size
+    and (every at, stash in thing.stashes {
+      is_fetched = lifts(person, stash.access) and not gets_at(person, stash)
+      0 <= provision.light[at] <= if is_fetched { Int(stash.amount) } else { 0 }
+    })
+    and takes_easiest_first(provision.light, person, thing)
+    and shares.are_given_in_turn(provision.heavy, owned(thing) - portable(person, thing))
+    and shares.are_taken(provision.heavy, person, thing)
+    and (provision.heavy.is_empty() or leaves_none_light(provision.light, person, thing))
 }
 
-// She isn't brought one that she can't lift or open, while one that she can is left behind. Nor is
-// she brought one that has to stay in one room, while one that she could carry is left.
-spec fn takes_easiest_first(brought: [Int], person: Person, thing: Thing) -> Bool {
-  brought.size == thing.stashes.size and every from, taken in thing.stashes {
+// She isn't brought one that she can't open, while one that she can is left behind.
+spec fn takes_easiest_first(light: [Int], person: Person, thing: Thing) -> Bool {
+  light.size == thing.stashes.size and every from, taken in thing.stashes {
     every at, left in thing.stashes {
-      if brought[from] > 0 and brought[at] < left.amount and not gets_at(person, left) {
-        (if handles(person, left) { handles(person, taken) })
-          and (if lifts(person, left.access) { lifts(person, taken.access) })
+      if light[from] > 0 and light[at] < left.amount and not gets_at(person, left) {
+        if handles(person, left) { handles(person, taken) }
       }
     }
+  }
+}
+
+// She has all that she could carry.
+spec fn leaves_none_light(light: [Int], person: Person, thing: Thing) -> Bool {
+  light.size == thing.stashes.size and every at, stash in thing.stashes {
+    if lifts(person, stash.access) { gets_at(person, stash) or light[at] == stash.amount }
   }
 }
 
@@ -86,27 +105,33 @@ pub spec fn handles(person: Person, stash: Stash) -> Bool {
     and if stash.access.fastening is some(fastening) { person.opens.has(fastening) }
 }
 
-pub fn provide(person: Person, thing: Thing, wanted: Size) -> Provision {
-  claim result.wanted == wanted and is_right(result, person, thing)
+// `lacked` is what each room lacks, beyond all that she could carry.
+pub fn provide(person: Person, thing: Thing, wanted: Size, lacked: [Lack]) -> Provision {
+  proved require every lack in lacked { lack.amount > 0 }
+  proved require lacked.is_empty() or wanted > portable(person, thing)
+  claim result.wanted == wanted and shares.lacks_of(result.heavy) == lacked
+  claim is_right(result, person, thing)
 
   within_reach = amount_within_reach(person, thing)
-  lacking = max(wanted - within_reach, 0)
-  var spare = thing.stashes.map(stash => if reach.is_within_reach(person, stash) {
-    0
-  } else {
-    Int(stash.amount)
+  var spare = thing.stashes.map(stash => {
+    is_fetched = reach.can_lift(person, stash.access) and not reach.is_within_reach(person, stash)
+    if is_fetched { Int(stash.amount) } else { 0 }
   })
 
-  prove within_reach + spare.sum() == owned(thing)
+  prove within_reach + spare.sum() == portable(person, thing)
 
-  // It's best to fetch some that she can lift and open, and then some that she can at least lift.
+  // It's best to fetch some that she can open.
   is_handy = thing.stashes.map(stash => can_handle(person, stash))
-  is_light = thing.stashes.map(stash => reach.can_lift(person, stash.access))
-  var brought = List.filled(spare.size, 0), left = lacking
-  take_from(edit spare, is_handy, edit brought, edit left)
-  take_from(edit spare, is_light, edit brought, edit left)
-  take_from(edit spare, List.filled(is_light.size, true), edit brought, edit left)
-  Provision { wanted, within_reach, brought, missing: left }
+  var light = List.filled(spare.size, 0), left = max(wanted - within_reach, 0)
+  take_from(edit spare, is_handy, edit light, edit left)
+  take_from(edit spare, List.filled(is_handy.size, true), edit light, edit left)
+  Provision {
+    wanted,
+    within_reach,
+    light,
+    heavy: shares.divide(person, thing, lacked),
+    missing: max(wanted - thing.stashes.sum(stash => Int(stash.amount)), 0),
+  }
 }
 
 fn can_handle(person: Person, stash: Stash) -> Bool {

@@ -1,14 +1,20 @@
 import ./drawn_homes
 import ./fixtures
 
+// The room is one in which none is kept.
+fn provide_in_one_room(person: Person, thing: Thing, wanted: Size) -> Provision {
+  amount = wanted - amount_portable(person, thing)
+  provide(person, thing, wanted, if amount > 0 { [Lack { room: 99, amount }] } else { [] })
+}
+
 // Provides nappies from stashes that have these details. She reaches 1 m, and lifts 1 kg.
 fn from_stashes(stashes: [Str], wanted: Size) -> (List<Int>, Int) {
   household = fixtures.parse(
     "person A\n reaches 0 m to 1 m\n lifts 1 kg\nroom Hall\n"
       + stashes.map(details => " supply nappies: {details}\n").join("")
   )
-  provision = provide(household.person, household.things[0], wanted)
-  (provision.brought, provision.missing)
+  provision = provide_in_one_room(household.person, household.things[0], wanted)
+  (fixtures.brought(provision), provision.missing)
 }
 
 test "the helper brings only what she can't reach" {
@@ -86,11 +92,11 @@ test "places are emptied in the order that NOTES.md gives" (seed: Int, extra: u8
       left -= min(left, next.count)
     }
 
-    provision = provide(
+    provision = provide_in_one_room(
       household.person,
       household.things[thing],
       drawing.amount_within_reach(stuff) + lacking,
     )
-    expect provision.brought == all.map(kept => taken_by_line.get(kept.line) else 0)
+    expect fixtures.brought(provision) == all.map(kept => taken_by_line.get(kept.line) else 0)
   }
 }

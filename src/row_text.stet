@@ -45,9 +45,10 @@ fn describe_errand(household: Home, list: Checklist, errand: Errand) -> RowText 
   person = household.person
   thing = household.things[errand.thing]
   stash = thing.stashes[errand.stash]
+  is_heavy = not reach.can_lift(person, stash.access)
 
   var warnings = List<Text>()
-  if not reach.can_lift(person, stash.access) {
+  if is_heavy {
     warnings.push("{person.name} can't lift it, so put it right where it's used.")
   }
 
@@ -65,7 +66,7 @@ fn describe_errand(household: Home, list: Checklist, errand: Errand) -> RowText 
     notes: [
       ("From", wording.path(stash.around)),
       ("To", target(household, errand)),
-      ("For", purpose(household, list, errand.thing)),
+      ("For", purpose(household, list, errand.thing, if is_heavy { errand.room } else { none })),
     ],
     warnings,
   }
@@ -83,10 +84,11 @@ fn target(household: Home, errand: Errand) -> Text {
 }
 
 // Says which activities use a thing, what it stands in for, and how the amount came about.
-fn purpose(household: Home, list: Checklist, at: Size) -> Text {
+fn purpose(household: Home, list: Checklist, at: Size, only_room: Size? = none) -> Text {
   var uses = List<Text>()
   for pick in list.planned.picks {
     if pick.choice.thing != at { continue }
+    if only_room is some(room) and household.activities[pick.activity].room != room { continue }
     activity = household.activities[pick.activity].name
     favorite = pick.need.choices[0].thing
     uses.push_unique(
