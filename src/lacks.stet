@@ -123,7 +123,8 @@ pub fn by_room(household: Home, picks: [Pick], thing: Size, wanted: Size) -> Lis
   lacks
 }
 
-fn add(edit lacks: List<Lack>, kind: Kind, room: Size, amount: Int) {
+// Counts what one more need lacks in this room.
+pub fn add(edit lacks: List<Lack>, kind: Kind, room: Size, amount: Int) {
   if lacks.find_where(lack => lack.room == room) is some(at) {
     earlier = lacks[at].amount
     lacks[at].amount = if kind is :supply { earlier + amount } else { max(earlier, amount) }

@@ -5,6 +5,7 @@
 // proposes choices, so a mistake here could lengthen the list, but couldn't leave a need off it.
 import ./demand { Pick }
 import ./home { Choice, Kind }
+import ./lacks { Lack }
 import ./substitutes { Stock }
 
 pub data Proposal {
@@ -21,7 +22,7 @@ pub const usual_effort = 30_000_000
 // Less is better, and each field matters more than all of those after it.
 type Cost {
   unmet: Int = 0,
-  // For each thing that she can't lift, the rooms beyond the first that depend on it.
+  // For each reusable thing that she can't lift, the rooms that its warning would name.
   stranded: Int = 0,
   left_with_nothing: Int = 0,
   helped: Int = 0,
@@ -183,25 +184,49 @@ fn least_cost(group: [Contender], decided: [Choice], stocks: [Stock]) -> Cost {
 }
 
 fn stranded(group: [Contender], decided: [Choice], stocks: [Stock]) -> Int {
-  var heavy_things = List<Size>(), places = List<(Size, Size)>()
+  var lacking = List<(Size, Size, Lack)>()
   for at, choice in decided {
     stock = stocks[choice.thing]
-    if stock.portable == stock.owned { continue }
+    if stock.kind is :supply or stock.portable == stock.owned { continue }
 
     var load = 0
     for other, rival in decided {
-      if pool(stocks, group[other].activity, rival) == pool(stocks, group[at].activity, choice) {
+      if rival.thing == choice.thing and group[other].activity == group[at].activity {
         load += rival.amount
       }
     }
 
     if load > stock.portable {
-      heavy_things.push_unique(choice.thing)
-      places.push_unique((choice.thing, group[at].room))
+      lack = Lack { room: group[at].room, amount: load - stock.portable }
+      lacking.push((choice.thing, group[at].activity, lack))
     }
   }
 
-  places.size - heavy_things.size
+  lacking.sort_by(((thing, activity, _)) => (thing, activity))
+  var count = 0
+  for of_one_thing in lacking.chunks_by(((thing, _, _)) => thing) {
+    var rooms = List<Lack>()
+    for (_, _, lack) in of_one_thing { lacks.add(edit rooms, :reusable, lack.room, lack.amount) }
+
+    // A later choice can move a room up the queue, and so leave fewer without. No order beats
+    // serving the smallest first.
+    if decided.size < group.size { rooms.sort_by(lack => lack.amount) }
+    stock = stocks[of_one_thing[0].0]
+    count += left_without(rooms, stock.owned - stock.portable)
+  }
+
+  count
+}
+
+// The first room isn't counted, since all that it could lack is missing from the home.
+fn left_without(rooms: [Lack], heavy: Int) -> Int {
+  var count = 0, claimed = 0
+  for at, lack in rooms {
+    claimed += lack.amount
+    if at > 0 and claimed > heavy { count += 1 }
+  }
+
+  count
 }
 
 // Small amounts are served first, since that meets the most needs.

@@ -63,7 +63,7 @@ type Shelves { low: Few, high: Few, heavy: Few }
 type Wish { activity: Few, choices: List<(Few, Dose)> } where 1 <= choices.size <= 3
 type Wishes = List<Wish> where it.size <= 5
 
-const activity_rooms: List<Size> = [0, 1, 0, 2]
+const activity_rooms: List<Size> = [0, 1, 0, 2, 0, 1, 3]
 
 // Hands out each thing, smallest amounts first, and counts what NOTES.md says matters, in its
 // order.
@@ -80,19 +80,25 @@ fn score(picks: [Pick], stocks: [Stock]) -> (Int, Int, Int, Int, Int, Int) {
     if total > held.within_reach { _ = to_bring.add(pick.choice.thing) }
   }
 
-  var rooms_by_heavy_thing = Map<Size, Set<Size>>()
-  for pick in picks {
-    held = stocks[pick.choice.thing]
-    total = handed_out.get(
-      (pick.choice.thing, if held.kind is :supply { 0 } else { pick.activity })
-    ) else panic("it was handed out")
-    if held.portable < min(total, held.owned) {
-      _ = rooms_by_heavy_thing.get_or_insert(pick.choice.thing, Set())
-        .add(activity_rooms[pick.activity])
+  var stranded_rooms = 0
+  for thing, held in stocks {
+    if held.kind is :supply { continue }
+    var shares = Map<Size, Int>()
+    for activity, room in activity_rooms {
+      lacked = (handed_out.get((thing, activity)) else 0) - held.portable
+      if lacked > 0 { shares[room] = max(lacked, shares.get(room) else 0) }
     }
+
+    var left = held.owned - held.portable, served = List<Size>(), lacking = List<Size>()
+    for room, share in shares {
+      if left > 0 { served.push(room) }
+      if left < share { lacking.push(room) }
+      left -= min(left, share)
+    }
+
+    stranded_rooms += lacking.count(room => served.any(other => other != room))
   }
 
-  stranded_rooms = rooms_by_heavy_thing.values().sum(rooms => rooms.size - 1)
   ranks = picks.sum(pick => pick.need.choices.find(pick.choice) else panic("she listed it"))
   (unmet, stranded_rooms, with_nothing, helped, to_bring.size, ranks)
 }
@@ -138,4 +144,44 @@ test "no combination of substitutes beats the one that's proposed" (
   proposal = propose(picks, stocks, activity_rooms)
   for at, choice in proposal.choices { picks[at].choice = choice }
   expect proposal.is_best and score(picks, stocks) == best
+}
+
+// Each activity has one need, unless it has no choices. She can lift none of the things.
+fn expect_best_of_heavy(owned: [Int], needs: [List<(Size, u32)>]) {
+  stocks = owned.map(count => Stock { kind: :reusable, within_reach: 0, portable: 0, owned: count })
+  var picks = List<Pick>()
+  for activity, pairs in needs {
+    choices = pairs.map(((thing, amount)) => Choice { thing, amount })
+    choice = choices.first() else continue
+    picks.push(Pick { activity, need: Need { choices }, choice })
+  }
+
+  best = best_score(picks, stocks)
+  proposal = propose(picks, stocks, activity_rooms)
+  for at, choice in proposal.choices { picks[at].choice = choice }
+  expect proposal.is_best and score(picks, stocks) == best
+}
+
+test "a choice isn't skipped if it leaves fewer rooms without by changing their order" {
+  // Room 2 would take all 3, unless the first two activities put rooms 0 and 1 before it.
+  expect_best_of_heavy(
+    [3, 9],
+    [[(1, 1), (0, 1)], [(1, 1), (0, 1)], [(1, 1)], [(0, 3)], [(0, 1)], [(0, 1)]],
+  )
+}
+
+type HeavyChoices = List<(Bool, Dose)> where it.size <= 2
+
+test "no combination leaves fewer rooms without something heavy" (
+  owned: [Few; 2],
+  needs: [HeavyChoices; 7],
+) {
+  expect_best_of_heavy(
+    [owned[0] + 1, owned[1] + 3],
+    needs.map(
+      choices => choices.map(
+        ((is_second, amount)) => (Size(if is_second { 1 } else { 0 }), u32(amount))
+      )
+    ),
+  )
 }
