@@ -115,16 +115,30 @@ pub fn App.status(self) -> Status {
     }
   }
 
+  // She never starts an activity only to find that a reusable thing is stuck in another room.
+  claim if result is :all_within_reach {
+    every pick in @list.planned.picks { plan.has_at_hand(@list.planned, @household, pick) }
+  }
+
   if @chosen.is_empty() { return :nothing_chosen }
   errands_left = @list.errands.count(errand => not @ticked.has(errand))
   if not @list.shortages.is_empty() { return :short(@list.shortages.size, errands_left) }
   if errands_left > 0 { return :to_do(errands_left) }
   if @list.errands.any(errand => not errand.stranded_from.is_empty()) { return :stranded }
 
+  prove every errand in @list.errands { @ticked.has(errand) }
   prove every at, provided in @list.planned.provisions {
-    plan.serves_every_room(provided, @household, @list.planned.picks, at)
+    checklist.bring_all(@ticked, at, provided)
+      and plan.serves_every_room(provided, @household, @list.planned.picks, at)
   } by {
+    checklist.ticks_bring_all(@list.errands, @ticked, at, provided)
     checklist.no_room_is_left_unwarned(@list, @household, @chosen, at)
+  }
+
+  prove every at, pick in @list.planned.picks {
+    plan.has_at_hand(@list.planned, @household, pick)
+  } by {
+    plan.share_is_enough(@list.planned, @household, at)
   }
 
   :all_within_reach

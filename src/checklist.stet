@@ -5,6 +5,7 @@ import ./home { Home }
 import ./plan { Plan }
 import ./provision { Provision, all_brought, reachable }
 import ./reach { lifts }
+import ./shares { taken_from }
 
 // One line that the helper can tick: take this much from this stash, and set it out in that room.
 pub data Errand {
@@ -64,6 +65,20 @@ pub spec fn bring_all(errands: [Errand], thing: Int, provided: Provision) -> Boo
     and every share in provided.heavy { has_errands(errands, thing, share.taken, share.lack.room) }
 }
 
+// How much all of the errands together take from one stash.
+spec fn asked_of(errands: [Errand], thing: Int, stash: Int) -> Int {
+  errands.sum(errand => if errand.thing == thing and errand.stash == stash {
+    errand.amount
+  } else {
+    0
+  })
+}
+
+spec fn overdraws_no_stash(errands: [Errand], household: Home, thing: Int) -> Bool {
+  household.things.get(thing) is some(found)
+    and every at, stash in found.stashes { asked_of(errands, thing, at) <= stash.amount }
+}
+
 spec fn has_no_repeat(errands: [Errand]) -> Bool {
   every later in 0..errands.size {
     every earlier in 0..later {
@@ -110,6 +125,7 @@ pub spec fn is_for(list: Checklist, household: Home, chosen: Set<Size>) -> Bool 
     and plan.provides_for_picks(list.planned, household)
     and plan.overlooks_no_substitute(list.planned.picks, household)
     and follows(list.errands, household, list.planned)
+    and (every at in 0..household.things.size { overdraws_no_stash(list.errands, household, at) })
     and is_in_walking_order(list.errands, household)
     and are_positions(list.shortages, household.things.size)
     and are_positions(list.ready, household.things.size)
@@ -197,6 +213,11 @@ pub proof fn no_room_is_left_unwarned(
   prove every share in provided.heavy { share.given == share.lack.amount }
 }
 
+pub proof fn ticks_bring_all(errands: [Errand], ticked: [Errand], thing: Int, provided: Provision) {
+  require bring_all(errands, thing, provided), every errand in errands { ticked.has(errand) }
+  claim bring_all(ticked, thing, provided)
+}
+
 fn shortages_and_ready(planned: Plan) -> (List<Size>, List<Size>) {
   claim every thing, provided in planned.provisions {
     result.0.has(thing) == (provided.missing > 0)
@@ -220,6 +241,11 @@ fn shortages_and_ready(planned: Plan) -> (List<Size>, List<Size>) {
 fn room_by_room(household: Home, errands: [Errand]) -> List<Errand> {
   claim is_permutation(result, errands) and is_in_walking_order(result, household)
   claim if has_no_repeat(errands) { has_no_repeat(result) }
+  claim every thing: Size {
+    every stash: Size {
+      asked_of(result, thing, stash) == asked_of(errands, thing, stash)
+    }
+  }
 
   errands.sorted_by(errand => {
     stash = household.things[errand.thing].stashes[errand.stash]
@@ -230,6 +256,7 @@ fn room_by_room(household: Home, errands: [Errand]) -> List<Errand> {
 fn errands_for(household: Home, planned: Plan) -> List<Errand> {
   proved require is_in_file_order(planned.picks) and plan.provides_for_picks(planned, household)
   claim follows(result, household, planned)
+  claim every thing in 0..household.things.size { overdraws_no_stash(result, household, thing) }
 
   var errands = List<Errand>()
   for thing in 0..planned.provisions.size {
@@ -239,6 +266,7 @@ fn errands_for(household: Home, planned: Plan) -> List<Errand> {
     }
 
     invariant every done in 0..thing { bring_all(errands, done, planned.provisions[done]) }
+    invariant every done in 0..thing { overdraws_no_stash(errands, household, done) }
 
     errands += errands_for_thing(household, planned, thing)
   }
@@ -250,6 +278,7 @@ fn errands_for_thing(household: Home, planned: Plan, thing: Size) -> List<Errand
   proved require is_in_file_order(planned.picks) and thing < planned.provisions.size
   proved require plan.provides_for(planned.provisions[thing], household, planned.picks, thing)
   claim has_no_repeat(result) and bring_all(result, thing, planned.provisions[thing])
+  claim overdraws_no_stash(result, household, thing)
   claim every errand in result {
     errand.thing == thing and is_planned(errand, household, planned)
   }
@@ -276,6 +305,11 @@ fn errands_for_thing(household: Home, planned: Plan, thing: Size) -> List<Errand
       has_errands(errands, thing, provided.heavy[done].taken, provided.heavy[done].lack.room)
     }
 
+    invariant every stash in 0..provided.light.size {
+      asked_of(errands, thing, stash)
+        == provided.light[stash] + taken_from(provided.heavy[..at], stash)
+    }
+
     room = share.lack.room
     others = delivery.left_lacking(provided.heavy, household.things[thing].kind, room)
     errands += errands_to(room, thing, share.taken, others)
@@ -286,6 +320,7 @@ fn errands_for_thing(household: Home, planned: Plan, thing: Size) -> List<Errand
 
 fn errands_to(room: Size, thing: Size, taken: [Int], stranded_from: [Size]) -> List<Errand> {
   claim has_no_repeat(result) and has_errands(result, thing, taken, room)
+  claim every stash, amount in taken { asked_of(result, thing, stash) == amount }
   claim every errand in result {
     errand.thing == thing
       and errand.room == room
@@ -298,6 +333,9 @@ fn errands_to(room: Size, thing: Size, taken: [Int], stranded_from: [Size]) -> L
   for stash, amount in taken {
     invariant every errand in errands { errand.stash < stash }
     invariant has_no_repeat(errands) and has_errands(errands, thing, taken[..stash], room)
+    invariant every at in 0..taken.size {
+      asked_of(errands, thing, at) == if at < stash { taken[at] } else { 0 }
+    }
 
     if amount != 0 {
       errands.push(Errand { thing, stash, amount, room, stranded_from })

@@ -57,6 +57,20 @@ pub spec fn serves_every_room(
     }
 }
 
+// If the pick's thing is reusable, the light ones that she has and the heavy ones in its room are
+// enough for its activity.
+pub spec fn has_at_hand(planned: Plan, household: Home, pick: Pick) -> Bool {
+  thing = household.things.get(pick.choice.thing) else return true
+  activity = household.activities.get(pick.activity) else return true
+  provided = planned.provisions.get(pick.choice.thing) else return false
+  rest = demand.used_by(planned.picks, pick.choice.thing, pick.activity)
+    - reachable(household.person, thing)
+    - provided.light.sum()
+  thing.kind is :supply or rest <= 0 or any share in provided.heavy {
+    share.lack.room == activity.room and share.taken.sum() >= rest
+  }
+}
+
 // She could reach enough of this choice, beside what the other picks take.
 pub spec fn could_reach(picks: [Pick], household: Home, pick: Pick, choice: Choice) -> Bool {
   household.things.get(choice.thing) is some(thing)
@@ -179,4 +193,23 @@ fn stock_of(person: Person, thing: Thing) -> Stock {
     portable: provision.amount_portable(person, thing),
     owned: thing.stashes.sum(stash => Int(stash.amount)),
   }
+}
+
+pub proof fn share_is_enough(planned: Plan, household: Home, at: Int) {
+  require 0 <= at < planned.picks.size, provides_for_picks(planned, household)
+  require every thing, provided in planned.provisions {
+    serves_every_room(provided, household, planned.picks, thing)
+  }
+
+  claim has_at_hand(planned, household, planned.picks[at])
+
+  (picks, pick) = (planned.picks, planned.picks[at])
+  thing = household.things.get(pick.choice.thing) else return
+  activity = household.activities.get(pick.activity) else return
+  used = demand.used_by(picks, pick.choice.thing, pick.activity)
+  if thing.kind is :supply { return }
+  prove used <= planned.provisions[pick.choice.thing].wanted
+  prove used - portable(household.person, thing)
+    <= lacks.pick_lacks(household, picks, pick.choice.thing, activity.room, at)
+    <= lacks.room_lacks(household, picks, pick.choice.thing, activity.room, picks.size)
 }
