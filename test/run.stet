@@ -72,6 +72,19 @@ fn mansion() -> Text {
   text
 }
 
+// A home with 20,000 heavy seats and sacks, of which each of 100 rooms needs more than it has.
+fn warehouse() -> Text {
+  var text = "person Ada\n reaches 40 cm to 130 cm\n lifts 2 kg\n"
+  pair = " thing seat: at 1 m, weighs 4 kg\n supply rice: 5 kg, at 1 m\n"
+  for room in 0..100 {
+    text += "room Room {room}\n{pair}"
+    text += "activity Job {room}: in Room {room}\n"
+    text += " needs seat\n needs 3 kg of rice or seat\n".repeat(5)
+  }
+
+  text + "room Store\n{pair.repeat(9900)}"
+}
+
 fn main() {
   play(sample, [
     (" ", "3 left to set out."),
@@ -85,4 +98,5 @@ fn main() {
     ("fgadgte 99-19-9", "Shelf 19 is too high (190 cm)"),
     ("\x1b", "left to set out."),
   ])
+  play(warehouse().bytes, [(" \x1b[B".repeat(100)[..], "[x] Job 99"), ("\t ", "[x] seat")])
 }
