@@ -40,6 +40,8 @@ Copy sample.txt, and change it in any editor. The program only reads it, and nam
 
 Here the helper is asked for the baby wash and the tub, but not for a towel, since Maya can reach the hand towel.
 
+What she can carry is set out once, in the first room that uses it. If that isn't enough, each room gets its own share of what she can't lift, on a line of its own. If there are too few of a heavy reusable thing to go round, its lines name the rooms that are left lacking.
+
 Indent a line under whatever it's in. A `place` is any cupboard, shelf or box, a `thing` is reusable, and a `supply` gets used up. To keep something in several places, list it in each. In `needs`, her favorite comes first, and each `or` adds a substitute with its own amount. A line that begins with # is a comment, and a name can't contain a colon. An activity can't name a thing that has the word "or" in its name, or a room that has a comma in its name.
 
 | After the colon | Meaning |
@@ -70,22 +72,25 @@ These hold for every household and every choice of activities.
 
 - A thing is within reach exactly when nothing around it is blocked off, and it and everything around it are within her heights, light enough, and closed only by what she can open.
 - Every need of every chosen activity is given a choice. What she can reach of that, what's brought and what's reported missing are together enough, whichever activity comes last.
-- Supplies are added up across activities. A reusable thing is wanted only as many times as one activity uses it.
-- The helper is asked for exactly what she can't reach, as far as the home has it, and exactly the rest is reported missing. No line asks for more than its place holds, or for any that she could get herself, and no two lines take from the same entry in her file.
+- Supplies are added up across activities. A reusable thing is wanted only as many times as one activity uses it, and exactly what's wanted beyond all that the home has is reported missing.
+- Of those that she can lift, the helper is asked for exactly what's wanted and she can't reach, as far as the home has it. So a second room adds none of a reusable thing.
+- A room's share of the heavy ones is what its activities still lack after those: the sum for a supply, counted in the file's order, and the largest for a reusable thing. Rooms get their shares in the order of their first activity that lacks some, as far as the home has enough. If it has enough for them all, they all do.
+- The lines that take from one entry in her file never add up to more than it holds, and no two of them go to the same room. No line asks for any that she could get herself.
 - The helper isn't sent for one that she can't lift or open while one that she can is left out of her reach. Nor is the helper sent for one that she can't lift while one that only needs opening is left.
 - No need is left to the helper if she could reach enough of another of its choices, beside what the other needs take. Nor is one left short if the home has enough of another.
 
 **The list**
 
 - It's always the list for the activities that are chosen now, and every thing that the plan uses is on it.
-- What's missing comes first, then what to set out, and then what's already within reach. What to set out is in the file's order of rooms, and of lines in a room, so the helper never comes back to a room for more.
+- What's missing comes first, then what to set out, and then what's already within reach. What to set out is in the file's order of rooms, and of lines in a room, so the helper never comes back to a room for more. One entry's lines are in the file's order of the rooms that they go to.
 - A thing has one "Already within reach" row exactly when it's wanted and she can reach all that's wanted. The places that are found for that row are ones that she can get at, and together they hold enough.
-- A thing goes to the room of the first chosen activity in the file that needs it. If she can't lift it, it's left where it's used, and its line has just the other rooms that need it. An activity needs such a one only if those that she can lift aren't enough. What she can lift goes on the first `set out here` place of that room that she can get at, and her heights are given only if there's no such place.
+- What she can't lift is left where it's used, in the room whose share it is. Its line has just the other rooms that are left lacking if it's reusable, and none if it's a supply.
+- What she can lift goes to the room of the first chosen activity in the file that needs it. It goes on the first `set out here` place of that room that she can get at, and her heights are given only if there's no such place.
 
 **Ticks, and the status**
 
 - A ticked line is always one that's on the list now. When the activities change, a line is ticked exactly if the same line was ticked before, with the same thing, place, amount and rooms. Ticking a row changes that row alone, and a search changes no choice, line or tick.
-- The status is "Everything is within reach." exactly when an activity is chosen, nothing is missing, every line to set out is ticked, and no such line is for something that she can't lift and needs in two rooms. Then what she can reach and what has been ticked off are together enough for every need. The counts in the other statuses are exact.
+- The status is "Everything is within reach." exactly when an activity is chosen, nothing is missing, every line to set out is ticked, and no such line names a room that's left lacking. Then what she can reach and what has been ticked off are together enough for every need, and every room has all of its share. Each activity has enough of a reusable thing between those that she can carry and those in its room. The counts in the other statuses are exact.
 
 ### Where the proofs stop
 
@@ -103,12 +108,14 @@ These hold for every household and every choice of activities.
 Several tests use drawn homes. These are random, with several rooms, nested places, fastenings, obstacles, and heights and weights at and just past her limits. A drawing says by itself what she can get at.
 
 - Reading the file, and converting its units. A drawn home is written out, and has to be read back exactly. A slip put on one of its lines has to be reported with that line.
-- That an amount is read as all of its number, that a weight in its unit is obeyed or refused, and that a stray line break or byte is reported with its line.
+- That an amount is read as all of its number, that a second amount in its unit is refused, that a weight in its unit is obeyed or refused, and that a stray line break or byte is reported with its line.
 - That a phrase in the wrong part of a line is refused. On random lines, with right and wrong punctuation, every detail has to be obeyed or the line refused.
 - That several needs switch to substitutes together when that avoids help or a shortage. Plans for drawn homes are compared with acting out the afternoon in every possible way, and on small random cases the order of preference in NOTES.md is compared with trying every combination. If there are too many combinations to try in about a tenth of a second, the screen says so, and all that's proved above still holds.
-- That substitutes are chosen so that nothing heavy is needed in two rooms, if there's a way to meet every need without that. Lists for drawn homes are compared with acting out the afternoon room by room.
+- That substitutes are chosen so that no room is left without something heavy, if there's a way to meet every need like that. Lists for drawn homes are compared with acting out the afternoon room by room.
 - That she keeps her favorites when she can reach enough of them all.
-- That the helper is sent to a place that has enough for what's still lacking before one that hasn't, and otherwise in the file's order.
+- That the helper is sent to a place that has enough for what's still lacking before one that hasn't, and otherwise in the file's order. Also that a room's share comes first from the heavy ones that are already in it.
 - The screen and the keys. Activities are chosen and lines ticked at random in drawn homes, and after each step the words of the list and the status are compared with a model's. The finder's places, and the obstacle that it names, are compared in the same way.
+- That Up and Down each show every line of the list and the finder, on small screens in drawn homes.
+- That an amount of 1 is shown with the word that she wrote after 1.
 - Searching, with its plurals and typos.
-- That the built program copes with 20,000 things and 1,000 competing needs.
+- That the built program copes with 20,000 things and 1,000 competing needs, also if the things are all heavy and 100 rooms need them.
