@@ -46,6 +46,8 @@ pub fn divide(person: Person, thing: Thing, lacked: [Lack]) -> List<Share> {
   claim are_given_in_turn(result, owned(thing) - portable(person, thing))
   claim are_taken(result, person, thing)
 
+  if lacked.is_empty() { return [] }
+
   var spare = thing.stashes.map(stash => if reach.can_lift(person, stash.access) {
     0
   } else {
