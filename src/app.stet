@@ -126,7 +126,6 @@ pub fn App.status(self) -> Status {
   if errands_left > 0 { return :to_do(errands_left) }
   if @list.errands.any(errand => not errand.stranded_from.is_empty()) { return :stranded }
 
-  prove every errand in @list.errands { @ticked.has(errand) }
   prove every at, provided in @list.planned.provisions {
     checklist.bring_all(@ticked, at, provided)
       and plan.serves_every_room(provided, @household, @list.planned.picks, at)

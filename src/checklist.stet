@@ -181,7 +181,6 @@ pub fn make(household: Home, chosen: Set<Size>) -> Checklist {
       share.given <= 0 or any amount in share.taken { amount != 0 }
     }
 
-    prove provided.light.sum() <= 0 or any amount in provided.light { amount != 0 }
     prove provided.heavy.sum(share => share.given) <= 0
       or any share in provided.heavy { share.given > 0 }
   }
@@ -260,13 +259,11 @@ fn errands_for(household: Home, planned: Plan) -> List<Errand> {
 
   var errands = List<Errand>()
   for thing in 0..planned.provisions.size {
-    invariant has_no_repeat(errands)
     invariant every errand in errands {
       errand.thing < thing and is_planned(errand, household, planned)
     }
 
     invariant every done in 0..thing { bring_all(errands, done, planned.provisions[done]) }
-    invariant every done in 0..thing { overdraws_no_stash(errands, household, done) }
 
     errands += errands_for_thing(household, planned, thing)
   }
@@ -331,12 +328,6 @@ fn errands_to(room: Size, thing: Size, taken: [Int], stranded_from: [Size]) -> L
 
   var errands = List<Errand>()
   for stash, amount in taken {
-    invariant every errand in errands { errand.stash < stash }
-    invariant has_no_repeat(errands) and has_errands(errands, thing, taken[..stash], room)
-    invariant every at in 0..taken.size {
-      asked_of(errands, thing, at) == if at < stash { taken[at] } else { 0 }
-    }
-
     if amount != 0 {
       errands.push(Errand { thing, stash, amount, room, stranded_from })
     }

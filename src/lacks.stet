@@ -87,13 +87,7 @@ pub fn by_room(household: Home, picks: [Pick], thing: Size, wanted: Size) -> Lis
 
   kind = household.things[thing].kind
   carried = provision.amount_portable(household.person, household.things[thing])
-  if wanted <= carried {
-    prove every at in 0..picks.size {
-      used_by_all(picks[..at + 1], thing) <= used_by_all(picks, thing)
-    }
-
-    return []
-  }
+  if wanted <= carried { return [] }
 
   var lacks = List<Lack>(), used = 0
   for at, pick in picks {

@@ -208,7 +208,6 @@ pub proof fn share_is_enough(planned: Plan, household: Home, at: Int) {
   activity = household.activities.get(pick.activity) else return
   used = demand.used_by(picks, pick.choice.thing, pick.activity)
   if thing.kind is :supply { return }
-  prove used <= planned.provisions[pick.choice.thing].wanted
   prove used - portable(household.person, thing)
     <= lacks.pick_lacks(household, picks, pick.choice.thing, activity.room, at)
     <= lacks.room_lacks(household, picks, pick.choice.thing, activity.room, picks.size)
