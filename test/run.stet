@@ -98,5 +98,8 @@ fn main() {
     ("fgadgte 99-19-9", "Shelf 19 is too high (190 cm)"),
     ("\x1b", "left to set out."),
   ])
-  play(warehouse().bytes, [(" \x1b[B".repeat(100)[..], "[x] Job 99"), ("\t ", "[x] seat")])
+
+  // Each key gets its own wait, since the screen isn't drawn while more are queued.
+  chosen = List.filled_by(100, job => "[x] Job {job}")
+  play(warehouse().bytes, chosen.map(text => (" \x1b[B", text[..])) + [("\t ", "[x] seat")])
 }
