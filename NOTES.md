@@ -1,9 +1,9 @@
 # Notes
 
 ## Open questions
-- **Should a heavy line's "6 in all, 2 within reach" be just for its room?** Not today: its "For" names that room's activities, but those amounts are for the whole afternoon, as on every other line.
-- **Should a room get part of its share of a reusable thing, when a later room could have had all of its own?** It does today. With 1 heavy seat, a Kitchen that needs 2 gets it, and a Nursery that needs 1 is warned about.
-- **How should an activity ask for a supply whose unit has "of" in it, such as `3 packs of 60`?** It can't today: the need is cut at its first "of", and refused with its line. `1 lens` and `6 lenses` are also refused, as different units.
+- **Should a thing still be remembered as out, if an edit gives its room an earlier `set out here` place?** It's forgotten today, and named as such, since the list would now leave it on the new one. She may well still reach the old one.
+- **Should searching for "counter" find what's been set out on the Counter?** Not today: a "set out" row comes with its entry, so it's found by its name or by the place where it's kept.
+- **Should two copies of the program be kept from using one record?** They aren't today: neither sees the other's changes, and the last save wins.
 
 ## Rules that must always hold
 1. I'm never told that something is within reach unless I can get to and open everything around it, and reach and lift the thing itself.
@@ -12,11 +12,14 @@
 4. Supplies are added up across my activities, and no more of a reusable thing that I can carry is brought because a second activity or room needs it.
 5. The helper is never sent to a place for more than it holds, counting all of its lines together.
 6. A mistake in my file is pointed out with its line, and never skipped or guessed at.
-7. A line stays ticked only while it asks for the same thing as when it was ticked.
+7. A line stays ticked only while it asks for the same thing as when it was ticked. A new list has nothing ticked.
 8. A height, weight, fastening or obstacle that I wrote with `at`, `weighs`, `closed by` or `blocked by` is either obeyed or refused with its line. It's never swallowed into a name or a unit.
 9. A need is never split between a thing and its substitute. Each choice has its own amount, as in "6 wipes or 1 washcloth", and one of them meets the whole need.
-10. My file is never written, so supplies aren't counted down as they're used.
+10. My file is never written. Nothing is, apart from the record that I name.
 11. If the home has enough of a heavy thing for every room that uses it, every such room gets its share. I'm never told that everything is within reach while I'd have to carry what I can't lift.
+12. What an entry holds, what's out of it and what's used up always add up to its amount in my file, and none is negative.
+13. Nothing that's used up, or that's been put back out of my reach, is ever counted as within reach.
+14. Once everything is within reach, neither restarting with my record nor marking activities done, in any order, makes me need a helper for the rest.
 
 ## Other rules
 - Her limits are inclusive: a shelf at exactly her highest reach is within it.
@@ -30,18 +33,24 @@
 - When a thing is out of reach in several places, the helper is sent first to some that she can lift and open, then to some that she can lift, then to a place that has enough for what's still lacking, and then in the file's order.
 - The list is grouped by where things are kept, so that the helper walks through the home once. Each line says where its thing goes.
 - The helper is told to put something that she can't lift right where it's used, and to open something that she can't open.
-- A thing is heavy if its own line weighs more than she can lift. Those that she can carry are used first, and for a supply they count toward her chosen activities in the file's order. A room's share of the heavy ones is what its activities still lack: the sum for a supply, and the largest for a reusable thing.
-- Rooms get their shares in the order of their first chosen activity that lacks some, as far as the home has enough. Each share is first taken from heavy ones that are already in its room, and the rest from the others, room by room in that order. Both times, places are chosen as above.
+- A thing is heavy if its own line weighs more than she can lift. A room first counts the heavy ones that are out in it. Those that she can carry are used next, and for a supply they count toward her chosen activities in the file's order. A room's share of the heavy ones is what its activities still lack: the sum for a supply, and the largest for a reusable thing.
+- Rooms get their shares in the order of their first chosen activity that lacks some, as far as the home has enough. A room gets part of its share even if a later room could have had all of its own. Each share is taken first from heavy entries in its room, then from the other entries, and last from what's out in rooms that don't want it, room by room in that order. Each time, places are chosen as above. A room that wants only some of what's out in it keeps those of the first entries.
 - A heavy entry has one line for each room that it serves, in the file's order of rooms. Its "For" names the activities in that room that use the thing.
-- The two-room warning and its status are only for a reusable thing with too few to go round. Each of its heavy lines names the other rooms that are left lacking, in the order in which they're served. What's missing is counted as if she could carry everything.
-- A need that's short may take a heavy substitute that another room needs.
+- "6 in all, 2 within reach" is for the whole afternoon, on a heavy line too. Heavy ones that are out count in it as far as they lessen what's still wanted.
+- The two-room warning and its status are only for a reusable thing with too few to go round. Each of its heavy lines names the other rooms that are left lacking, in the order in which they're served. If a room is left lacking while another keeps some that are out, and no line names it, the thing gets one row under "Needed in two rooms", after what's missing. What's missing is counted as if she could carry everything.
+- A need that's short may take a heavy substitute that another room needs. One that the helper could meet doesn't switch to a heavy one that's out in its room, if more rooms or needs would then go without.
 - A thing that she can lift goes to the room of the first chosen activity in the file that needs it, on the first `set out here` place that she can reach. If there's none, the line gives the heights that she can reach.
 - What's missing is at the top of the list, and stays in the status line after everything is ticked.
 - The file is refused if an activity is in a room that she can't get into, or needs something that no room lists. Only the first mistake is reported, and the exit code is 1.
 - Punctuation between a phrase's words doesn't hide it, so `Box closed-by clips` and `Shelf at (180 cm)` are refused. A word that runs into its number, as in `AT2020`, isn't a whole word. A count by itself after a comma isn't part of a phrase, so `thing book: blocked by post to look at, 2` is two books.
 - A line ends with LF or CR LF. Any other line break, such as a lone CR or U+2028, is a mistake if there's more on the line after it, even in a comment.
 - Names match whatever their case. Only the finder forgives accents, plurals and typos. It lists things, so it doesn't find a place that holds nothing.
-- Each list starts from the file, so what's been ticked off doesn't count as within reach.
-- When the activities change, a line keeps its tick if it has the same thing, place, amount and room, and the same warning about other rooms. A tick that was lost doesn't come back with its line.
 - Up enters a row that's taller than its panel at its last line, and Down at its first.
-- Choices and ticks last until the program quits.
+- `d` works only while the activities have the focus. For what's out, "the file's order" is that of the entries that it came from, and then of the rooms where it's lying.
+- A row of "Put back and refill" is saved as put back as soon as it's ticked, so quitting on that screen doesn't undo it.
+- The finder lists an entry that's been emptied with those that she can't reach.
+- An entry's amount has changed if its number or its unit has.
+- What's out is remembered only if she can still get into its room, and a line for that room would still leave it in the same spot. So it's forgotten if it has become heavy or light. What was left between her heights is forgotten unless she still reaches all of those heights. No activity has to need it.
+- What was forgotten is named at the top of the first list, until that's remade. The record is saved without it at once.
+- A save that failed is tried again at the next change, and on quitting.
+- The record also has the substitutes that were picked. A new list goes back to those if they need no help, and the search gave up without finding any such.
