@@ -24,7 +24,7 @@ pub data Access {
 // A room, or a container in one, such as a cupboard, a shelf or a box.
 pub data Place { name: Text, access: Access = Access {} }
 
-// Some of a thing, in one place.
+// Some of a thing, in one place. It's an entry in her file, or what's been set out of one.
 pub data Stash {
   // Its room's position in `Home.rooms`.
   room: Size,
@@ -34,6 +34,8 @@ pub data Stash {
   amount: u32 = 1,
   // Its line in the file, which puts things that are kept together next to each other.
   line: Int = 0,
+  // If it's been set out, this is its entry's position among the thing's stashes.
+  out_of: Size? = none,
 }
 
 // A reusable thing is still there after an activity, and a supply is used up.

@@ -1,0 +1,39 @@
+// Keeps track of what's out and what's used up, and works out the home as it now is.
+import ./home { Access, Home, Stash, Thing }
+import ./tally { Tally, Whereabouts }
+
+// An amount of one entry, which is a position in a thing's stashes.
+pub data Lot { thing: Size, entry: Size, whereabouts: Whereabouts, amount: u32 }
+
+// There's a tally for each entry of each thing.
+pub type Ledger { pub readonly tallies: List<List<Tally>> }
+
+// Nothing is out or used up.
+pub fn Ledger.new(household: Home) -> Ledger {
+  Ledger {
+    tallies: household.things.map(thing => thing.stashes.map(stash => Tally.new(stash.amount))),
+  }
+}
+
+pub fn Ledger.move(edit self, lot: Lot, to: Whereabouts) {
+  @tallies[lot.thing][lot.entry].move(lot.amount, lot.whereabouts, to)
+}
+
+// Each entry has what it holds now, and what's out follows as stashes of its own.
+pub fn Ledger.present(self, take household: Home) -> Home {
+  for at in 0..household.things.size { bring_up_to_date(edit household.things[at], @tallies[at]) }
+
+  household
+}
+
+fn bring_up_to_date(edit thing: Thing, tallies: [Tally]) {
+  for entry, counted in tallies {
+    thing.stashes[entry].amount = counted.kept
+    for room in counted.rooms() {
+      // The helper has got it ready to use, so only its weight can still be in her way.
+      access = Access { weight: thing.stashes[entry].access.weight }
+      (amount, line) = (counted.amount(:out(room)), thing.stashes[entry].line)
+      thing.stashes.push(Stash { room, around: [], access, amount, line, out_of: entry })
+    }
+  }
+}

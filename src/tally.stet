@@ -1,0 +1,55 @@
+// Keeps count of where all of one entry's amount has got to.
+
+// It's still in its place, set out in the room that has this position, or used up.
+pub type Whereabouts = kept | out(Size) | used_up
+
+pub type Tally {
+  // The entry's amount in her file.
+  pub readonly written: u32,
+  pub readonly kept: u32,
+  // How much is out, by room.
+  pub readonly out: Map<Size, u32> = Map(),
+  pub readonly used_up: u32 = 0,
+}
+  claim @kept + @out.values().sum() + @used_up == @written
+  claim every method { @written == old @written }
+
+pub fn Tally.new(written: u32) -> Tally {
+  claim result.written == written and result.kept == written
+
+  Tally { written, kept: written }
+}
+
+pub fn Tally.amount(self, whereabouts: Whereabouts) -> u32 {
+  match whereabouts {
+    :kept => @kept
+    :out(room) => @out.get(room) else 0
+    :used_up => @used_up
+  }
+}
+
+// Returns the rooms where some is out, in the file's order.
+pub fn Tally.rooms(self) -> List<Size> { @out.keys().sorted() }
+
+pub fn Tally.move(edit self, amount: u32, from: Whereabouts, to: Whereabouts) {
+  require amount <= @amount(from)
+  claim every other: Whereabouts {
+    @amount(other) + (if other == from { amount } else { 0 })
+      == (old self).amount(other) + (if other == to { amount } else { 0 })
+  }
+
+  if amount == 0 { return }
+  left = @amount(from) - amount
+  match from {
+    :kept => @kept = left
+    :out(room) if left == 0 => _ = @out.swap_remove(room)
+    :out(room) => @out[room] = left
+    :used_up => @used_up = left
+  }
+
+  match to {
+    :kept => @kept += amount
+    :out(room) => @out.get_or_insert(room, 0) += amount
+    :used_up => @used_up += amount
+  }
+}
