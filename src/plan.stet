@@ -2,6 +2,7 @@
 import ./demand { Pick, has_same_needs, is_wanted, needs_of, required, required_with }
 import ./home { Choice, Home, Person, Thing }
 import ./lacks
+import ./placed { Placed }
 import ./provision { Provision, all_brought, owned, portable, reachable }
 import ./shares
 import ./sharing
@@ -27,10 +28,16 @@ pub spec fn has_every_need(picks: [Pick], household: Home, chosen: Set<Size>) ->
 // places.
 pub spec fn provides_for(provided: Provision, household: Home, picks: [Pick], at: Int) -> Bool {
   thing = household.things.get(at) else return false
-  lacked = shares.lacks_of(provided.heavy)
+  (lacked, cover) = (shares.lacks_of(provided.heavy), provided.cover)
   is_wanted(provided.wanted, picks, at, thing.kind)
-    and lacks.are_lacks(lacked, household, picks, at, picks.size)
-    and lacks.add_up(lacked, thing.kind, provided.wanted - portable(household.person, thing))
+    and placed.describes(cover.placed, household, thing)
+    and placed.is_cover(cover, picks, at, thing.kind, provided.wanted)
+    and lacks.are_lacks(lacked, household, cover.placed, picks, at, picks.size)
+    and lacks.add_up(
+      lacked,
+      thing.kind,
+      provided.wanted - cover.amount - portable(household.person, thing),
+    )
     and provision.is_right(provided, household.person, thing)
 }
 
@@ -49,9 +56,9 @@ pub spec fn serves_every_room(
 ) -> Bool {
   thing = household.things.get(at) else return false
   reachable(household.person, thing) + provided.light.sum()
-      >= min(provided.wanted, portable(household.person, thing))
+      >= min(provided.wanted - provided.cover.amount, portable(household.person, thing))
     and every room: Size {
-      lacked = lacks.room_lacks(household, picks, at, room, picks.size)
+      lacked = lacks.room_lacks(household, provided.cover.placed, picks, at, room, picks.size)
       lacked == 0
         or any share in provided.heavy { share.lack.room == room and share.taken.sum() == lacked }
     }
@@ -66,6 +73,7 @@ pub spec fn has_at_hand(planned: Plan, household: Home, pick: Pick) -> Bool {
   rest = demand.used_by(planned.picks, pick.choice.thing, pick.activity)
     - reachable(household.person, thing)
     - provided.light.sum()
+    - (provided.cover.counted.get(activity.room) else 0)
   thing.kind is :supply or rest <= 0 or any share in provided.heavy {
     share.lack.room == activity.room and share.taken.sum() >= rest
   }
@@ -110,6 +118,7 @@ pub fn make(household: Home, chosen: Set<Size>) -> Plan {
       if pick.choice.thing == at {
         required(result.picks, at, thing.kind, pick.activity)
           <= reachable(household.person, thing)
+            + result.provisions[at].cover.counted.sum()
             + all_brought(result.provisions[at])
             + result.provisions[at].missing
       }
@@ -118,7 +127,8 @@ pub fn make(household: Home, chosen: Set<Size>) -> Plan {
 
   // The helper is never asked for a thing of which she can already reach enough.
   claim every at, thing in household.things {
-    if result.provisions[at].wanted <= reachable(household.person, thing) {
+    if result.provisions[at].wanted
+        <= reachable(household.person, thing) + result.provisions[at].cover.amount {
       all_brought(result.provisions[at]) == 0 and result.provisions[at].missing == 0
     }
   }
@@ -135,22 +145,29 @@ fn provision_for(household: Home, picks: [Pick], at: Size) -> Provision {
   claim provides_for(result, household, picks, at)
 
   // More is brought than she lacks only if it's reusable, and two rooms each need a heavy one.
-  spec lacking = max(result.wanted - reachable(household.person, household.things[at]), 0)
+  // Less is brought only by as many as other rooms keep.
+  spec lacking =
+    max(result.wanted - result.cover.amount - reachable(household.person, household.things[at]), 0)
+  spec kept_elsewhere = result.cover.counted.sum() - result.cover.amount
+  claim all_brought(result) + result.missing >= lacking - kept_elsewhere
   claim if household.things[at].kind is :supply or result.heavy.size <= 1 {
-    all_brought(result) + result.missing == lacking
+    all_brought(result) + result.missing <= lacking
   } else {
-    all_brought(result) + result.missing >= lacking > 0
+    lacking > 0
   }
 
   // If the home has enough for every room, none of them goes without.
   spec heavy = owned(household.things[at]) - portable(household.person, household.things[at])
-  claim if shares.lacks_of(result.heavy).sum(lack => lack.amount) <= heavy {
+  claim if shares.lacks_of(result.heavy).sum(lack => lack.amount) + result.cover.counted.sum()
+      <= heavy {
     every share in result.heavy { share.given == share.lack.amount }
   }
 
   thing = household.things[at]
   wanted = demand.wanted(picks, at, thing.kind)
-  provision.provide(household.person, thing, wanted, lacks.by_room(household, picks, at, wanted))
+  cover = Placed.new(household, thing).cover(picks, at, thing.kind, wanted)
+  lacked = lacks.by_room(household, picks, at, wanted, cover)
+  provision.provide(household.person, thing, wanted, lacked, cover)
 }
 
 // Returns the picks, and whether every combination of substitutes was considered.
@@ -206,9 +223,10 @@ pub proof fn share_is_enough(planned: Plan, household: Home, at: Int) {
   (picks, pick) = (planned.picks, planned.picks[at])
   thing = household.things.get(pick.choice.thing) else return
   activity = household.activities.get(pick.activity) else return
-  used = demand.used_by(picks, pick.choice.thing, pick.activity)
+  out = planned.provisions[pick.choice.thing].cover.placed
+  used = placed.uncovered(out, picks, pick.choice.thing, :reusable, pick.activity)
   if thing.kind is :supply { return }
   prove used - portable(household.person, thing)
-    <= lacks.pick_lacks(household, picks, pick.choice.thing, activity.room, at)
-    <= lacks.room_lacks(household, picks, pick.choice.thing, activity.room, picks.size)
+    <= lacks.pick_lacks(household, out, picks, pick.choice.thing, activity.room, at)
+    <= lacks.room_lacks(household, out, picks, pick.choice.thing, activity.room, picks.size)
 }

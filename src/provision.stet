@@ -1,12 +1,15 @@
 // Works out where an amount of one thing will come from.
 import ./home { Person, Stash, Thing }
 import ./lacks { Lack }
+import ./placed { Cover }
 import ./reach { gets_at, lifts }
 import ./shares { Share }
 
 pub data Provision {
   wanted: Size,
-  // All that she can get by herself, which may be more than is wanted.
+  // What's met by heavy ones that are already out.
+  cover: Cover,
+  // All the others that she can get by herself, which may be more than is wanted.
   within_reach: Int,
   // How much that she can lift the helper takes from each of the thing's stashes.
   light: List<Int>,
@@ -66,18 +69,22 @@ pub spec fn all_brought(provision: Provision) -> Int {
 // The helper brings just what she can't reach, as far as the home has some that she can lift. The
 // heavy ones are shared out, and what's wanted beyond both is missing.
 pub spec fn is_right(provision: Provision, person: Person, thing: Thing) -> Bool {
+  (rest, counted) = (provision.wanted - provision.cover.amount, provision.cover.counted)
   provision.within_reach == reachable(person, thing)
     and provision.missing == max(provision.wanted - owned(thing), 0)
     and provision.light.sum()
-      == max(min(provision.wanted, portable(person, thing)) - reachable(person, thing), 0)
+      == max(min(rest, portable(person, thing)) - reachable(person, thing), 0)
     and provision.light.size == thing.stashes.size
     and (every at, stash in thing.stashes {
       is_fetched = lifts(person, stash.access) and not gets_at(person, stash)
       0 <= provision.light[at] <= if is_fetched { Int(stash.amount) } else { 0 }
     })
     and takes_easiest_first(provision.light, person, thing)
-    and shares.are_given_in_turn(provision.heavy, owned(thing) - portable(person, thing))
-    and shares.are_taken(provision.heavy, person, thing)
+    and shares.are_given_in_turn(
+      provision.heavy,
+      owned(thing) - portable(person, thing) - counted.sum(),
+    )
+    and shares.are_taken(provision.heavy, person, thing, counted)
     and (provision.heavy.is_empty() or leaves_none_light(provision.light, person, thing))
 }
 
@@ -105,11 +112,20 @@ pub spec fn handles(person: Person, stash: Stash) -> Bool {
     and if stash.access.fastening is some(fastening) { person.opens.has(fastening) }
 }
 
-// `lacked` is what each room lacks, beyond all that she could carry.
-pub fn provide(person: Person, thing: Thing, wanted: Size, lacked: [Lack]) -> Provision {
+// `lacked` is what each room lacks, beyond its cover and all that she could carry.
+pub fn provide(
+  person: Person,
+  thing: Thing,
+  wanted: Size,
+  lacked: [Lack],
+  cover: Cover = Cover {},
+) -> Provision {
+  proved require shares.are_there(cover.counted, person, thing.stashes)
   proved require every lack in lacked { lack.amount > 0 }
-  proved require lacked.is_empty() or wanted > portable(person, thing)
-  claim result.wanted == wanted and shares.lacks_of(result.heavy) == lacked
+  proved require lacked.is_empty() or wanted - cover.amount > portable(person, thing)
+  claim result.wanted == wanted
+    and result.cover == cover
+    and shares.lacks_of(result.heavy) == lacked
   claim is_right(result, person, thing)
 
   within_reach = amount_within_reach(person, thing)
@@ -122,14 +138,15 @@ pub fn provide(person: Person, thing: Thing, wanted: Size, lacked: [Lack]) -> Pr
 
   // It's best to fetch some that she can open.
   is_handy = thing.stashes.map(stash => can_handle(person, stash))
-  var light = List.filled(spare.size, 0), left = max(wanted - within_reach, 0)
+  var light = List.filled(spare.size, 0), left = max(wanted - cover.amount - within_reach, 0)
   take_from(edit spare, is_handy, edit light, edit left)
   take_from(edit spare, List.filled(is_handy.size, true), edit light, edit left)
   Provision {
     wanted,
+    cover,
     within_reach,
     light,
-    heavy: shares.divide(person, thing, lacked),
+    heavy: shares.divide(person, thing, lacked, cover.counted),
     missing: max(wanted - thing.stashes.sum(stash => Int(stash.amount)), 0),
   }
 }

@@ -1,6 +1,7 @@
 // Gives each room its share of a thing that she can't lift.
 import ./home { Person, Stash, Thing }
 import ./lacks { Lack }
+import ./placed { is_placed, placed_in }
 import ./provision { owned, portable, take_from }
 import ./reach { lifts }
 
@@ -18,8 +19,19 @@ pub spec fn taken_from(shares: [Share], stash: Int) -> Int {
   shares.sum(share => share.taken.get(stash) else 0)
 }
 
-spec fn heavy_in(person: Person, stash: Stash) -> Int {
-  if lifts(person, stash.access) { 0 } else { Int(stash.amount) }
+// How many heavy ones a stash can spare. A room keeps the first of those that are placed in it, up
+// to the amount that it's counted on.
+spec fn spare_in(person: Person, stashes: [Stash], counted: [Int], at: Int) -> Int {
+  stash = stashes.get(at) else return 0
+  if lifts(person, stash.access) { return 0 }
+  if not is_placed(person, stash) { return stash.amount }
+  to_keep = max((counted.get(stash.room) else 0) - placed_in(person, stashes[..at], stash.room), 0)
+  max(stash.amount - to_keep, 0)
+}
+
+// No room has counted on more than is placed in it.
+pub spec fn are_there(counted: [Int], person: Person, stashes: [Stash]) -> Bool {
+  every room, amount in counted { 0 <= amount <= placed_in(person, stashes, room) }
 }
 
 // Each room in turn gets what it lacks, as far as the total goes.
@@ -31,36 +43,59 @@ pub spec fn are_given_in_turn(shares: [Share], total: Int) -> Bool {
     }
 }
 
-// All that's given comes from heavy stashes, and none gives more than it holds.
-pub spec fn are_taken(shares: [Share], person: Person, thing: Thing) -> Bool {
+// All that's given comes from heavy stashes, and none gives more than it can spare.
+pub spec fn are_taken(shares: [Share], person: Person, thing: Thing, counted: [Int]) -> Bool {
   (every share in shares {
     share.taken.size == thing.stashes.size
       and share.taken.sum() == share.given
-      and every at, stash in thing.stashes { 0 <= share.taken[at] <= heavy_in(person, stash) }
-  }) and every at, stash in thing.stashes { taken_from(shares, at) <= heavy_in(person, stash) }
+      and every at in 0..thing.stashes.size {
+        0 <= share.taken[at] <= spare_in(person, thing.stashes, counted, at)
+      }
+  })
+    and every at in 0..thing.stashes.size {
+      taken_from(shares, at) <= spare_in(person, thing.stashes, counted, at)
+    }
 }
 
-pub fn divide(person: Person, thing: Thing, lacked: [Lack]) -> List<Share> {
+// `counted` is how much each room wants of what's placed in it.
+pub fn divide(person: Person, thing: Thing, lacked: [Lack], counted: [Int] = []) -> List<Share> {
+  proved require are_there(counted, person, thing.stashes)
   proved require every lack in lacked { lack.amount > 0 }
   claim lacks_of(result) == lacked
-  claim are_given_in_turn(result, owned(thing) - portable(person, thing))
-  claim are_taken(result, person, thing)
+  claim are_given_in_turn(result, owned(thing) - portable(person, thing) - counted.sum())
+  claim are_taken(result, person, thing, counted)
 
   if lacked.is_empty() { return [] }
 
-  var spare = thing.stashes.map(stash => if reach.can_lift(person, stash.access) {
-    0
-  } else {
-    Int(stash.amount)
-  })
-
-  prove spare.sum() == owned(thing) - portable(person, thing)
+  var spare = heavy_to_spare(person, thing, counted)
   var shares = give_in_turn(lacked, spare.sum(), spare.size)
 
   // Every room takes its own first, so that an earlier room doesn't carry them off.
-  take_shares(edit shares, edit spare, thing.stashes, is_own_only: true)
-  take_shares(edit shares, edit spare, thing.stashes, is_own_only: false)
+  take_shares(edit shares, edit spare, thing.stashes, :own_entries)
+  take_shares(edit shares, edit spare, thing.stashes, :entries)
+  take_shares(edit shares, edit spare, thing.stashes, :anywhere)
   shares
+}
+
+fn heavy_to_spare(person: Person, thing: Thing, counted: [Int]) -> List<Int> {
+  proved require are_there(counted, person, thing.stashes)
+  claim result.size == thing.stashes.size
+  claim every at, amount in result { amount == spare_in(person, thing.stashes, counted, at) }
+  claim result.sum() == owned(thing) - portable(person, thing) - counted.sum()
+
+  var spare = List<Int>(), to_keep = copy counted
+  for stash in thing.stashes {
+    heavy = if reach.can_lift(person, stash.access) { 0 } else { Int(stash.amount) }
+    var kept = 0
+    if stash.out_of is not none and edit to_keep.get(stash.room) is some(wanted) {
+      kept = min(heavy, wanted)
+      wanted -= kept
+    }
+
+    spare.push(heavy - kept)
+  }
+
+  spare
 }
 
 // Returns shares of which nothing has been taken yet.
@@ -92,23 +127,35 @@ spec fn is_begun(share: Share, stash_count: Int) -> Bool {
 // How much has been given, and not yet taken from any stash.
 spec fn owed(shares: [Share]) -> Int { shares.sum(share => share.given - share.taken.sum()) }
 
+type Sources = own_entries | entries | anywhere
+
+fn Sources.has(self, stash: Stash, room: Size) -> Bool {
+  match self {
+    :own_entries => stash.out_of is none and stash.room == room
+    :entries => stash.out_of is none
+    :anywhere => true
+  }
+}
+
 // Takes what's still owed, room by room.
 fn take_shares(
   edit shares: List<Share>,
   edit spare: List<Int>,
   stashes: [Stash],
-  is_own_only: Bool,
+  sources: Sources,
 ) {
   proved require spare.size == stashes.size and can_finish(shares, spare)
   claim can_finish(shares, spare) and is_moved(old shares, old spare, shares, spare)
-  claim is_own_only or every share in shares { share.taken.sum() == share.given }
+  claim sources is not :anywhere or every share in shares { share.taken.sum() == share.given }
 
   for at in 0..shares.size {
     invariant can_finish(shares, spare) and is_moved(old shares, old spare, shares, spare)
-    invariant is_own_only or every done in 0..at { shares[done].taken.sum() == shares[done].given }
+    invariant sources is not :anywhere
+      or every done in 0..at { shares[done].taken.sum() == shares[done].given }
 
-    is_allowed = stashes.map(stash => not is_own_only or stash.room == shares[at].lack.room)
     var left = shares[at].given - shares[at].taken.sum()
+    if left == 0 { continue }
+    is_allowed = stashes.map(stash => sources.has(stash, shares[at].lack.room))
     prove left <= owed(shares)
     take_from(edit spare, is_allowed, edit shares[at].taken, edit left)
   }

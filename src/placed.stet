@@ -1,0 +1,186 @@
+// Counts the heavy things that have been set out. Each is within reach only for the activities of
+// the room that it's been placed in, and they count it before anything else.
+import ./demand { Pick, is_wanted, used_by, used_by_all }
+import ./home { Home, Kind, Person, Stash, Thing }
+import ./reach { lifts }
+
+// Both lists are empty if none of the thing has been placed.
+pub data Placed {
+  // How much is in each room.
+  amounts: List<Size> = [],
+  // Each activity's room.
+  rooms: List<Size> = [],
+}
+
+// What the placed ones do for the afternoon.
+pub data Cover {
+  placed: Placed = Placed {},
+  // How much each room wants of its own. Other rooms may take the rest.
+  counted: List<Int> = [],
+  // How much less has to come from anywhere else.
+  amount: Int = 0,
+}
+
+pub spec fn is_placed(person: Person, stash: Stash) -> Bool {
+  stash.out_of is not none and not lifts(person, stash.access)
+}
+
+pub spec fn placed_in(person: Person, stashes: [Stash], room: Int) -> Int {
+  stashes.sum(stash => if is_placed(person, stash) and stash.room == room {
+    Int(stash.amount)
+  } else {
+    0
+  })
+}
+
+pub spec fn describes(placed: Placed, household: Home, thing: Thing) -> Bool {
+  (placed.amounts.is_empty() or placed.rooms == household.activities.map(activity => activity.room))
+    and every room: Size {
+      (placed.amounts.get(room) else 0) == placed_in(household.person, thing.stashes, room)
+    }
+}
+
+pub fn Placed.new(household: Home, thing: Thing) -> Placed {
+  claim describes(result, household, thing)
+
+  var amounts = List<Size>()
+  for at, stash in thing.stashes {
+    invariant every room: Size {
+      (amounts.get(room) else 0) == placed_in(household.person, thing.stashes[..at], room)
+    }
+
+    if stash.out_of is none or reach.can_lift(household.person, stash.access) { continue }
+    amounts.grow_to(household.rooms.size, 0)
+    amounts[stash.room] += stash.amount
+  }
+
+  if amounts.is_empty() { return Placed {} }
+  Placed { amounts, rooms: household.activities.map(activity => activity.room) }
+}
+
+// How much is in this activity's room.
+pub spec fn beside(placed: Placed, activity: Int) -> Int {
+  room = placed.rooms.get(activity) else return 0
+  placed.amounts.get(room) else 0
+}
+
+pub fn Placed.for_activity(self, activity: Size) -> Size {
+  claim result == beside(self, activity)
+
+  if @amounts.is_empty() { 0 } else { @amounts[@rooms[activity]] }
+}
+
+spec fn used_in(placed: Placed, picks: [Pick], thing: Int, room: Int) -> Int {
+  picks.sum(pick => if pick.choice.thing == thing and placed.rooms.get(pick.activity) == room {
+    Int(pick.choice.amount)
+  } else {
+    0
+  })
+}
+
+// The most that any of the first `count` activities uses in this room.
+spec fn most_in(placed: Placed, picks: [Pick], thing: Int, room: Int, count: Int) -> Int {
+  claim result >= 0
+  claim every at in 0..count {
+    placed.rooms.get(at) != room or used_by(picks, thing, at) <= result
+  }
+
+  if count <= 0 { return 0 }
+  last = if placed.rooms.get(count - 1) == room { used_by(picks, thing, count - 1) } else { 0 }
+  max(most_in(placed, picks, thing, room, count - 1), last)
+}
+
+// What a room's activities use: the sum for a supply, and otherwise the largest.
+pub spec fn room_use(placed: Placed, picks: [Pick], thing: Int, kind: Kind, room: Int) -> Int {
+  match kind {
+    :supply => used_in(placed, picks, thing, room)
+    :reusable => most_in(placed, picks, thing, room, placed.rooms.size)
+  }
+}
+
+pub fn Placed.room_uses(self, picks: [Pick], thing: Size, kind: Kind) -> List<Int> {
+  claim result.size == @amounts.size
+  claim every room, amount in result { amount == room_use(self, picks, thing, kind, room) }
+
+  var sums = List.filled(@amounts.size, 0), loads = List.filled(@rooms.size, 0)
+  for at, pick in picks {
+    invariant every room, amount in sums { amount == used_in(self, picks[..at], thing, room) }
+    invariant every activity, amount in loads { amount == used_by(picks[..at], thing, activity) }
+
+    if pick.choice.thing != thing { continue }
+    sums[@rooms[pick.activity]] += pick.choice.amount
+    loads[pick.activity] += pick.choice.amount
+  }
+
+  if kind is :supply { return sums }
+
+  var most = List.filled(@amounts.size, 0)
+  for activity, room in @rooms {
+    invariant every at, amount in most { amount == most_in(self, picks, thing, at, activity) }
+
+    most[room] = max(most[room], loads[activity])
+  }
+
+  most
+}
+
+// How much each room wants of its own.
+pub spec fn counted_by(placed: Placed, picks: [Pick], thing: Int, kind: Kind) -> [Int] {
+  range_list(0, placed.amounts.size)
+    .map(room => min(placed.amounts.get(room) else 0, room_use(placed, picks, thing, kind, room)))
+}
+
+// How much has to come from anywhere else, for this activity to be sure of its share.
+pub spec fn uncovered(placed: Placed, picks: [Pick], thing: Int, kind: Kind, activity: Int) -> Int {
+  match kind {
+    :supply => used_by_all(picks, thing) - counted_by(placed, picks, thing, kind).sum()
+    :reusable => used_by(picks, thing, activity) - beside(placed, activity)
+  }
+}
+
+// What's still wanted is the most that's uncovered for any activity.
+pub spec fn is_cover(cover: Cover, picks: [Pick], thing: Int, kind: Kind, wanted: Int) -> Bool {
+  rest = wanted - cover.amount
+  cover.counted == counted_by(cover.placed, picks, thing, kind)
+    and 0 <= cover.amount <= cover.counted.sum()
+    and match kind {
+      :supply => cover.amount == cover.counted.sum()
+      :reusable => (every pick in picks {
+        pick.choice.thing != thing
+          or uncovered(cover.placed, picks, thing, kind, pick.activity) <= rest
+      })
+        and (rest == 0 or any pick in picks {
+          pick.choice.thing == thing
+            and uncovered(cover.placed, picks, thing, kind, pick.activity) == rest
+        })
+    }
+}
+
+pub fn Placed.cover(self, picks: [Pick], thing: Size, kind: Kind, wanted: Size) -> Cover {
+  proved require is_wanted(wanted, picks, thing, kind)
+  claim result.placed == self and is_cover(result, picks, thing, kind, wanted)
+
+  if @amounts.is_empty() { return Cover { placed: self } }
+  uses = @room_uses(picks, thing, kind)
+  counted = List.filled_by(uses.size, room => min(Int(@amounts[room]), uses[room]))
+  if kind is :supply {
+    return Cover { placed: self, amount: counted.sum(), counted }
+  }
+
+  var rest = 0
+  for pick in picks {
+    if pick.choice.thing != thing { continue }
+    rest = max(rest, demand.load(picks, thing, kind, pick.activity) - @for_activity(pick.activity))
+  }
+
+  Cover { placed: self, counted, amount: wanted - rest }
+}
+
+// Counts as much of a supply as this activity's room still has, and returns the rest of the amount.
+pub fn Placed.count_toward(self, edit counted: List<Int>, activity: Size, amount: u32) -> Int {
+  if @amounts.is_empty() { return amount }
+  room = @rooms[activity]
+  here = min(Int(amount), @amounts[room] - counted[room])
+  counted[room] += here
+  amount - here
+}
