@@ -84,7 +84,8 @@ pub fn App.toggle_tick(edit self, row: Size) {
 
 pub fn App.status(self) -> Status {
   spec left = @list.errands.count(errand => not @ticked.has(errand))
-  spec is_stranded = any errand in @list.errands { not errand.stranded_from.is_empty() }
+  spec is_stranded = not @list.stranded.is_empty()
+    or any errand in @list.errands { not errand.stranded_from.is_empty() }
   claim (result is :nothing_chosen) == @chosen.is_empty()
   claim match result {
     :nothing_chosen => true
@@ -101,7 +102,9 @@ pub fn App.status(self) -> Status {
         every pick in @list.planned.picks {
           if pick.choice.thing == at {
             required(@list.planned.picks, at, thing.kind, pick.activity)
-              <= reachable(@household.person, thing) + all_brought(@list.planned.provisions[at])
+              <= reachable(@household.person, thing)
+                + @list.planned.provisions[at].cover.counted.sum()
+                + all_brought(@list.planned.provisions[at])
           }
         }
       }
@@ -124,6 +127,7 @@ pub fn App.status(self) -> Status {
   errands_left = @list.errands.count(errand => not @ticked.has(errand))
   if not @list.shortages.is_empty() { return :short(@list.shortages.size, errands_left) }
   if errands_left > 0 { return :to_do(errands_left) }
+  if not @list.stranded.is_empty() { return :stranded }
   if @list.errands.any(errand => not errand.stranded_from.is_empty()) { return :stranded }
 
   prove every at, provided in @list.planned.provisions {

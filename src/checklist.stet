@@ -1,7 +1,8 @@
 // Turns a plan into the helper's list.
 import ./delivery { are_left_lacking, is_first_room }
-import ./demand { Pick, is_in_file_order, required }
-import ./home { Home }
+import ./demand { Pick, is_in_file_order }
+import ./home { Home, Kind }
+import ./placed { uncovered }
 import ./plan { Plan }
 import ./provision { Provision, all_brought, reachable }
 import ./reach { lifts }
@@ -21,13 +22,15 @@ pub data Checklist {
   planned: Plan,
   // The things that the home doesn't have enough of.
   shortages: List<Size>,
+  // The things that have a two-room warning with no errand to go on.
+  stranded: List<Size>,
   // These are in order of the rooms where the things are kept.
   errands: List<Errand>,
   // The things that are wanted, and that she can get by herself.
   ready: List<Size>,
 }
 
-pub type Row = shortage(Size) | errand(Errand) | ready(Size)
+pub type Row = shortage(Size) | stranded(Size) | errand(Errand) | ready(Size)
 
 // What she can lift goes to the first room that uses it. What she can't is part of a room's share.
 spec fn is_planned(errand: Errand, household: Home, planned: Plan) -> Bool {
@@ -119,6 +122,14 @@ spec fn are_positions(things: [Size], size: Int) -> Bool {
   }
 }
 
+spec fn are_stranded(things: [Size], household: Home, planned: Plan) -> Bool {
+  are_positions(things, planned.provisions.size) and every at, provided in planned.provisions {
+    things.has(at)
+      == (household.things.get(at)?.kind == Kind.reusable
+        and any share in provided.heavy { delivery.has_no_line(provided, share) })
+  }
+}
+
 // This is a right list for the chosen activities.
 pub spec fn is_for(list: Checklist, household: Home, chosen: Set<Size>) -> Bool {
   plan.has_every_need(list.planned.picks, household, chosen)
@@ -128,11 +139,13 @@ pub spec fn is_for(list: Checklist, household: Home, chosen: Set<Size>) -> Bool 
     and (every at in 0..household.things.size { overdraws_no_stash(list.errands, household, at) })
     and is_in_walking_order(list.errands, household)
     and are_positions(list.shortages, household.things.size)
+    and are_stranded(list.stranded, household, list.planned)
     and are_positions(list.ready, household.things.size)
     and every at, thing in household.things {
       provided = list.planned.provisions[at]
       list.shortages.has(at) == (provided.missing > 0)
-        and list.ready.has(at) == (0 < provided.wanted <= reachable(household.person, thing))
+        and list.ready.has(at)
+          == (0 < provided.wanted <= reachable(household.person, thing) + provided.cover.amount)
     }
 }
 
@@ -142,8 +155,9 @@ pub fn make(household: Home, chosen: Set<Size>) -> Checklist {
   // If she's told that a thing is already within reach, she doesn't run out of it.
   claim every pick in result.planned.picks {
     if result.ready.has(pick.choice.thing) {
+      out = result.planned.provisions[pick.choice.thing].cover.placed
       household.things.get(pick.choice.thing) is some(thing)
-        and required(result.planned.picks, pick.choice.thing, thing.kind, pick.activity)
+        and uncovered(out, result.planned.picks, pick.choice.thing, thing.kind, pick.activity)
           <= reachable(household.person, thing)
     }
   }
@@ -153,6 +167,7 @@ pub fn make(household: Home, chosen: Set<Size>) -> Checklist {
     if pick.choice.thing < household.things.size and pick.choice.amount > 0 {
       result.ready.has(pick.choice.thing)
         or result.shortages.has(pick.choice.thing)
+        or result.stranded.has(pick.choice.thing)
         or any errand in result.errands { errand.thing == pick.choice.thing }
     }
   }
@@ -171,6 +186,7 @@ pub fn make(household: Home, chosen: Set<Size>) -> Checklist {
 
   planned = plan.make(household, chosen)
   (shortages, ready) = shortages_and_ready(planned)
+  stranded = stranded_things(household, planned)
   errands = room_by_room(household, errands_for(household, planned))
 
   prove every at, provided in planned.provisions {
@@ -185,10 +201,10 @@ pub fn make(household: Home, chosen: Set<Size>) -> Checklist {
       or any share in provided.heavy { share.given > 0 }
   }
 
-  Checklist { planned, shortages, errands, ready }
+  Checklist { planned, shortages, stranded, errands, ready }
 }
 
-// If nothing is missing, the first room has all of its share, so its line names any that hasn't.
+// If nothing is missing and a room lacks some, another has them. So there's a line or a row for it.
 pub proof fn no_room_is_left_unwarned(
   list: Checklist,
   household: Home,
@@ -197,6 +213,7 @@ pub proof fn no_room_is_left_unwarned(
 ) {
   require is_for(list, household, chosen), 0 <= at < household.things.size
   require list.shortages.is_empty(),
+    list.stranded.is_empty(),
     every errand in list.errands { errand.stranded_from.is_empty() }
   claim plan.serves_every_room(list.planned.provisions[at], household, list.planned.picks, at)
 
@@ -220,7 +237,8 @@ pub proof fn ticks_bring_all(errands: [Errand], ticked: [Errand], thing: Int, pr
 fn shortages_and_ready(planned: Plan) -> (List<Size>, List<Size>) {
   claim every thing, provided in planned.provisions {
     result.0.has(thing) == (provided.missing > 0)
-      and result.1.has(thing) == (0 < provided.wanted <= provided.within_reach)
+      and result.1.has(thing)
+        == (0 < provided.wanted <= provided.within_reach + provided.cover.amount)
   }
 
   claim are_positions(result.0, planned.provisions.size)
@@ -231,10 +249,21 @@ fn shortages_and_ready(planned: Plan) -> (List<Size>, List<Size>) {
     invariant are_positions(shortages, thing) and are_positions(ready, thing)
 
     if provided.missing > 0 { shortages.push(thing) }
-    if 0 < provided.wanted <= provided.within_reach { ready.push(thing) }
+    if 0 < provided.wanted <= provided.within_reach + provided.cover.amount { ready.push(thing) }
   }
 
   (shortages, ready)
+}
+
+fn stranded_things(household: Home, planned: Plan) -> List<Size> {
+  claim are_stranded(result, household, planned)
+
+  var things = List<Size>()
+  for at, provided in planned.provisions {
+    if not delivery.left_unnamed(provided, household.things[at].kind).is_empty() { things.push(at) }
+  }
+
+  things
 }
 
 fn room_by_room(household: Home, errands: [Errand]) -> List<Errand> {
@@ -336,19 +365,25 @@ fn errands_to(room: Size, thing: Size, taken: [Int], stranded_from: [Size]) -> L
   errands
 }
 
-pub fn Checklist.row_count(self) -> Size { @shortages.size + @errands.size + @ready.size }
+pub fn Checklist.row_count(self) -> Size {
+  @shortages.size + @stranded.size + @errands.size + @ready.size
+}
 
-// What's missing comes first, so that nobody leaves without having seen it.
+// What's missing or stranded comes first, so that nobody leaves without having seen it.
 pub fn Checklist.row(self, at: Size) -> Row? {
   claim (result is none) == (at >= @row_count())
   claim match result {
     some(:shortage(thing)) => @shortages.get(at) == thing
-    some(:errand(errand)) => @errands.get(at - @shortages.size) == errand
-    some(:ready(thing)) => @ready.get(at - @shortages.size - @errands.size) == thing
-    none => at >= @shortages.size + @errands.size + @ready.size
+    some(:stranded(thing)) => @stranded.get(at - @shortages.size) == thing
+    some(:errand(errand)) => @errands.get(at - @shortages.size - @stranded.size) == errand
+    some(:ready(thing)) =>
+      @ready.get(at - @shortages.size - @stranded.size - @errands.size) == thing
+    none => at >= @shortages.size + @stranded.size + @errands.size + @ready.size
   }
 
   if @shortages.get(at) is some(thing) { return :shortage(thing) }
-  if @errands.get(at - @shortages.size) is some(errand) { return :errand(errand) }
-  :ready(try @ready.get(at - @shortages.size - @errands.size))
+  if @stranded.get(at - @shortages.size) is some(thing) { return :stranded(thing) }
+  first_errand = @shortages.size + @stranded.size
+  if @errands.get(at - first_errand) is some(errand) { return :errand(errand) }
+  :ready(try @ready.get(at - first_errand - @errands.size))
 }

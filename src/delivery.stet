@@ -2,6 +2,7 @@
 import ./demand { Pick, is_in_file_order }
 import ./home { Home, Kind, Place, Stash }
 import ./lacks { is_in_room }
+import ./provision { Provision }
 import ./reach { gets_through, lifts }
 import ./shares { Share }
 
@@ -48,6 +49,36 @@ pub fn left_lacking(heavy: [Share], kind: Kind, room: Size) -> List<Size> {
     share.lack.room
   } else {
     none
+  })
+}
+
+// This room is left lacking while another keeps some, and no line goes to another room.
+pub spec fn has_no_line(provided: Provision, share: Share) -> Bool {
+  counted = provided.cover.counted
+  share.given < share.lack.amount
+    and share.given == provided.heavy.sum(each => each.given)
+    and (counted.get(share.lack.room) else 0) < counted.sum()
+}
+
+// Returns the rooms whose two-room warning has no line to go on.
+pub fn left_unnamed(provided: Provision, kind: Kind) -> List<Size> {
+  claim if kind is :supply {
+    result.is_empty()
+  } else {
+    result
+      == provided.heavy.filter(share => has_no_line(provided, share)).map(share => share.lack.room)
+  }
+
+  if kind is :supply { return [] }
+  counted = provided.cover.counted
+  (given, kept) = (provided.heavy.sum(share => share.given), counted.sum())
+  provided.heavy.filter_map(share => {
+    is_kept_elsewhere = (counted.get(share.lack.room) else 0) < kept
+    if given == share.given and share.given < share.lack.amount and is_kept_elsewhere {
+      share.lack.room
+    } else {
+      none
+    }
   })
 }
 

@@ -1,7 +1,9 @@
 // Households and helpers for the tests of several modules.
+import ./checklist { Checklist }
 import ./home { Home }
 import ./home_file
 import ./provision { Provision }
+import ./row_text
 
 pub const sample_text: [u8] = embed "../sample.txt"
 
@@ -32,6 +34,15 @@ pub fn brought(provided: Provision) -> List<Int> {
     provided.light.size,
     at => provided.light[at] + provided.heavy.sum(share => share.taken[at]),
   )
+}
+
+// Returns the words of each row.
+pub fn row_texts(household: Home, list: Checklist) -> List<Text> {
+  List.filled_by(list.row_count(), at => {
+    text = row_text.describe(household, list, list.row(at) else panic("it's below the count"))
+    notes = text.notes.map(((label, note)) => "{label} {note}")
+    ([text.headline] + notes + text.warnings).join("; ")
+  })
 }
 
 // Both activities need a light mat and a heavy seat, and the Hall has nowhere to set things out.

@@ -2,7 +2,6 @@
 import extra/term_ui as ui
 import ./app { App }
 import ./fixtures
-import ./row_text
 import ./view
 
 // The lines under each place, and what each activity needs. Either can have several, split by ";".
@@ -50,15 +49,7 @@ fn start(case: Case) -> App {
   state
 }
 
-fn rows(state: App) -> List<Text> {
-  List.filled_by(state.list.row_count(), at => {
-    row = state.list.row(at) else panic("it's below the count")
-    text = row_text.describe(state.household, state.list, row)
-    ([text.headline] + text.notes.map(((label, note)) => "{label} {note}") + text.warnings).join(
-      "; "
-    )
-  })
-}
+fn rows(state: App) -> List<Text> { fixtures.row_texts(state.household, state.list) }
 
 fn screen(take state: App) -> Text {
   var session = ui.Session.new((100, 50))

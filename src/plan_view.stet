@@ -78,6 +78,7 @@ fn row_lines(app: App, at: Size, is_selected: Bool) -> List<Line> {
 
   (mark, style) = match row {
     :shortage(_) => (" ! ", look.bad)
+    :stranded(_) => (" ! ", look.caution)
     :errand(errand) if app.ticked.has(errand) => ("[x]", look.good)
     :errand(_) => ("[ ]", look.strong)
     :ready(_) => (" ✓ ", look.good)

@@ -1,7 +1,7 @@
 // Words the rows of the helper's list.
 import ./checklist { Checklist, Errand, Row }
 import ./delivery
-import ./home { Home }
+import ./home { Home, Stash }
 import ./provision
 import ./reach
 import ./wording
@@ -13,6 +13,7 @@ pub data RowText { headline: Text, notes: List<(Text, Text)>, warnings: List<Tex
 pub fn heading(household: Home, row: Row) -> Text {
   match row {
     :shortage(_) => "Not enough in the home"
+    :stranded(_) => "Needed in two rooms"
     :errand(errand) =>
       household.rooms[household.things[errand.thing].stashes[errand.stash].room].name
     :ready(_) => "Already within reach"
@@ -28,17 +29,46 @@ pub fn describe(household: Home, list: Checklist, row: Row) -> RowText {
         notes: [("For", purpose(household, list, at))],
       }
     }
+    :stranded(at) => {
+      (thing, provided) = (household.things[at], list.planned.provisions[at])
+      rooms = rooms_that_count(household, provided.cover.counted)
+      RowText {
+        headline: wording.quantity(thing, provided.cover.counted.sum()),
+        notes: [("At", rooms.join(", and ")), ("For", purpose(household, list, at))],
+        warnings: [two_room_warning(household, delivery.left_unnamed(provided, thing.kind))],
+      }
+    }
     :errand(errand) => describe_errand(household, list, errand)
     :ready(at) => {
-      thing = household.things[at]
-      places = provision.stashes_within_reach(household.person, thing)
-        .map(stash => wording.path(stash.around))
+      (thing, provided) = (household.things[at], list.planned.provisions[at])
+      var places = List<Text>()
+      for stash in provision.stashes_within_reach(household.person, thing) {
+        // What's out of several entries can be lying in one spot.
+        place = place_of(household, stash)
+        if stash.out_of is none or not places.has(place) { places.push(place) }
+      }
+
+      places += rooms_that_count(household, provided.cover.counted)
       RowText {
-        headline: wording.quantity(thing, list.planned.provisions[at].wanted),
+        headline: wording.quantity(thing, provided.wanted),
         notes: [("At", places.join(", and ")), ("For", purpose(household, list, at))],
       }
     }
   }
+}
+
+fn rooms_that_count(household: Home, counted: [Int]) -> List<Text> {
+  var rooms = List<Text>()
+  for room, amount in counted {
+    if amount > 0 { rooms.push(household.rooms[room].name) }
+  }
+
+  rooms
+}
+
+fn two_room_warning(household: Home, lacking: [Size]) -> Text {
+  rooms = lacking.map(room => household.rooms[room].name).join(" and ")
+  "It's also needed in {rooms}, and {household.person.name} can't move it."
 }
 
 fn describe_errand(household: Home, list: Checklist, errand: Errand) -> RowText {
@@ -53,8 +83,7 @@ fn describe_errand(household: Home, list: Checklist, errand: Errand) -> RowText 
   }
 
   if not errand.stranded_from.is_empty() {
-    rooms = errand.stranded_from.map(room => household.rooms[room].name).join(" and ")
-    warnings.push("It's also needed in {rooms}, and {person.name} can't move it.")
+    warnings.push(two_room_warning(household, errand.stranded_from))
   }
 
   if stash.access.fastening is some(fastening) and not reach.can_open(person, stash.access) {
@@ -64,19 +93,23 @@ fn describe_errand(household: Home, list: Checklist, errand: Errand) -> RowText 
   RowText {
     headline: wording.quantity(thing, errand.amount),
     notes: [
-      ("From", wording.path(stash.around)),
-      ("To", target(household, errand)),
+      ("From", place_of(household, stash)),
+      ("To", spot(household, stash, errand.room)),
       ("For", purpose(household, list, errand.thing, if is_heavy { errand.room } else { none })),
     ],
     warnings,
   }
 }
 
-fn target(household: Home, errand: Errand) -> Text {
+fn place_of(household: Home, stash: Stash) -> Text {
+  if stash.out_of is none { wording.path(stash.around) } else { spot(household, stash, stash.room) }
+}
+
+// Says where some of a stash is set out, in the room that has this position.
+pub fn spot(household: Home, stash: Stash, at: Size) -> Text {
   person = household.person
-  room = household.rooms[errand.room].name
-  stash = household.things[errand.thing].stashes[errand.stash]
-  match delivery.spot(household, stash, errand.room) {
+  room = household.rooms[at].name
+  match delivery.spot(household, stash, at) {
     :where_it_is_used => room
     :surface(path) => wording.path(path)
     :between_her_heights => "{room}, between {person.lowest.text} and {person.highest.text} high"
@@ -102,7 +135,8 @@ fn purpose(household: Home, list: Checklist, at: Size, only_room: Size? = none) 
 
   (thing, provided) = (household.things[at], list.planned.provisions[at])
   text = uses.join(", ")
-  if not 0 < provided.within_reach < provided.wanted { return text }
+  at_hand = provided.within_reach + provided.cover.amount
+  if not 0 < at_hand < provided.wanted { return text }
   total = wording.measured(thing, provided.wanted)
-  "{text}: {total} in all, {wording.measured(thing, provided.within_reach)} within reach"
+  "{text}: {total} in all, {wording.measured(thing, at_hand)} within reach"
 }
