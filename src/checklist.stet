@@ -134,7 +134,7 @@ spec fn are_stranded(things: [Size], household: Home, planned: Plan) -> Bool {
 pub spec fn is_for(list: Checklist, household: Home, chosen: Set<Size>) -> Bool {
   plan.has_every_need(list.planned.picks, household, chosen)
     and plan.provides_for_picks(list.planned, household)
-    and plan.overlooks_no_substitute(list.planned.picks, household)
+    and plan.overlooks_no_substitute(list.planned, household)
     and follows(list.errands, household, list.planned)
     and (every at in 0..household.things.size { overdraws_no_stash(list.errands, household, at) })
     and is_in_walking_order(list.errands, household)

@@ -98,9 +98,12 @@ pub spec fn room_use(placed: Placed, picks: [Pick], thing: Int, kind: Kind, room
   }
 }
 
+pub spec fn uses_by_room(placed: Placed, picks: [Pick], thing: Int, kind: Kind) -> [Int] {
+  range_list(0, placed.amounts.size).map(room => room_use(placed, picks, thing, kind, room))
+}
+
 pub fn Placed.room_uses(self, picks: [Pick], thing: Size, kind: Kind) -> List<Int> {
-  claim result.size == @amounts.size
-  claim every room, amount in result { amount == room_use(self, picks, thing, kind, room) }
+  claim result == uses_by_room(self, picks, thing, kind)
 
   var sums = List.filled(@amounts.size, 0), loads = List.filled(@rooms.size, 0)
   for at, pick in picks {
@@ -124,10 +127,20 @@ pub fn Placed.room_uses(self, picks: [Pick], thing: Size, kind: Kind) -> List<In
   most
 }
 
-// How much each room wants of its own.
-pub spec fn counted_by(placed: Placed, picks: [Pick], thing: Int, kind: Kind) -> [Int] {
+// How much each room wants of its own, if they use these amounts.
+pub spec fn counted_of(placed: Placed, uses: [Int]) -> [Int] {
   range_list(0, placed.amounts.size)
-    .map(room => min(placed.amounts.get(room) else 0, room_use(placed, picks, thing, kind, room)))
+    .map(room => min(placed.amounts.get(room) else 0, uses.get(room) else 0))
+}
+
+pub fn Placed.counted(self, uses: [Int]) -> List<Int> {
+  claim result == counted_of(self, uses)
+
+  List.filled_by(@amounts.size, room => min(Int(@amounts[room]), uses[room]))
+}
+
+pub spec fn counted_by(placed: Placed, picks: [Pick], thing: Int, kind: Kind) -> [Int] {
+  counted_of(placed, uses_by_room(placed, picks, thing, kind))
 }
 
 // How much has to come from anywhere else, for this activity to be sure of its share.
@@ -161,8 +174,7 @@ pub fn Placed.cover(self, picks: [Pick], thing: Size, kind: Kind, wanted: Size) 
   claim result.placed == self and is_cover(result, picks, thing, kind, wanted)
 
   if @amounts.is_empty() { return Cover { placed: self } }
-  uses = @room_uses(picks, thing, kind)
-  counted = List.filled_by(uses.size, room => min(Int(@amounts[room]), uses[room]))
+  counted = @counted(@room_uses(picks, thing, kind))
   if kind is :supply {
     return Cover { placed: self, amount: counted.sum(), counted }
   }

@@ -10,6 +10,8 @@ import ./substitutes { Stock }
 
 pub data Plan {
   picks: List<Pick>,
+  // What the picks were chosen from.
+  stocks: List<Stock>,
   // There's one for each of `Home.things`, so nothing can be asked for twice.
   provisions: List<Provision>,
   // False if there were too many combinations of substitutes to try them all.
@@ -79,30 +81,24 @@ pub spec fn has_at_hand(planned: Plan, household: Home, pick: Pick) -> Bool {
   }
 }
 
-// She could reach enough of this choice, beside what the other picks take.
-pub spec fn could_reach(picks: [Pick], household: Home, pick: Pick, choice: Choice) -> Bool {
-  household.things.get(choice.thing) is some(thing)
-    and required_with(picks, pick, choice, thing.kind) <= reachable(household.person, thing)
+// These are the amounts that the home has.
+pub spec fn are_stocks(stocks: [Stock], household: Home) -> Bool {
+  stocks.size == household.things.size
+    and every at, stock in stocks { is_stock(stock, household, household.things[at]) }
 }
 
-// The home has enough of this choice, beside what the other picks take.
-pub spec fn could_have(picks: [Pick], household: Home, pick: Pick, choice: Choice) -> Bool {
-  household.things.get(choice.thing) is some(thing)
-    and required_with(picks, pick, choice, thing.kind) <= owned(thing)
+spec fn is_stock(stock: Stock, household: Home, thing: Thing) -> Bool {
+  stock.kind == thing.kind
+    and stock.within_reach == reachable(household.person, thing)
+    and stock.portable == portable(household.person, thing)
+    and stock.owned == owned(thing)
+    and placed.describes(stock.placed, household, thing)
 }
 
 // A choice within reach comes before help, and help comes before going short.
-pub spec fn overlooks_no_substitute(picks: [Pick], household: Home) -> Bool {
-  every pick in picks {
-    every choice in pick.need.choices {
-      (if could_reach(picks, household, pick, choice) {
-        could_reach(picks, household, pick, pick.choice)
-      })
-        and (if could_have(picks, household, pick, choice) {
-          could_have(picks, household, pick, pick.choice)
-        })
-    }
-  }
+pub spec fn overlooks_no_substitute(planned: Plan, household: Home) -> Bool {
+  are_stocks(planned.stocks, household)
+    and every pick in planned.picks { substitutes.is_settled(planned.picks, planned.stocks, pick) }
 }
 
 // `chosen` holds positions in `Home.activities`.
@@ -110,7 +106,7 @@ pub fn make(household: Home, chosen: Set<Size>) -> Plan {
   claim has_every_need(result.picks, household, chosen)
   claim demand.is_in_file_order(result.picks)
   claim provides_for_picks(result, household)
-  claim overlooks_no_substitute(result.picks, household)
+  claim overlooks_no_substitute(result, household)
 
   // She never runs out without warning, whichever activity she leaves till last.
   claim every at, thing in household.things {
@@ -133,15 +129,20 @@ pub fn make(household: Home, chosen: Set<Size>) -> Plan {
     }
   }
 
-  (picks, is_best) = choose(household, chosen)
+  stocks = household.things.map(thing => stock_of(household, thing))
+  (picks, is_best) = choose(household, chosen, stocks)
   var provisions = List<Provision>()
-  for at in 0..household.things.size { provisions.push(provision_for(household, picks, at)) }
+  for at in 0..household.things.size {
+    provisions.push(provision_for(household, picks, at, stocks[at].placed))
+  }
 
-  Plan { picks, provisions, is_best }
+  Plan { picks, stocks, provisions, is_best }
 }
 
-fn provision_for(household: Home, picks: [Pick], at: Size) -> Provision {
+fn provision_for(household: Home, picks: [Pick], at: Size, out: Placed) -> Provision {
   proved require at < household.things.size
+    and placed.describes(out, household, household.things[at])
+  claim result.cover.placed == out
   claim provides_for(result, household, picks, at)
 
   // More is brought than she lacks only if it's reusable, and two rooms each need a heavy one.
@@ -165,18 +166,17 @@ fn provision_for(household: Home, picks: [Pick], at: Size) -> Provision {
 
   thing = household.things[at]
   wanted = demand.wanted(picks, at, thing.kind)
-  cover = Placed.new(household, thing).cover(picks, at, thing.kind, wanted)
+  cover = out.cover(picks, at, thing.kind, wanted)
   lacked = lacks.by_room(household, picks, at, wanted, cover)
   provision.provide(household.person, thing, wanted, lacked, cover)
 }
 
 // Returns the picks, and whether every combination of substitutes was considered.
-fn choose(household: Home, chosen: Set<Size>) -> (List<Pick>, Bool) {
+fn choose(household: Home, chosen: Set<Size>, stocks: [Stock]) -> (List<Pick>, Bool) {
   claim has_every_need(result.0, household, chosen)
   claim demand.is_in_file_order(result.0)
-  claim overlooks_no_substitute(result.0, household)
+  claim every pick in result.0 { substitutes.is_settled(result.0, stocks, pick) }
 
-  stocks = household.things.map(thing => stock_of(household.person, thing))
   var picks = demand.favorites(household.activities, chosen)
   spec favorites = picks
 
@@ -200,15 +200,15 @@ fn choose(household: Home, chosen: Set<Size>) -> (List<Pick>, Bool) {
   (picks, proposal.is_best)
 }
 
-fn stock_of(person: Person, thing: Thing) -> Stock {
-  claim result.kind == thing.kind and result.within_reach == reachable(person, thing)
-  claim result.owned == owned(thing) and result.within_reach <= result.owned
+fn stock_of(household: Home, thing: Thing) -> Stock {
+  claim is_stock(result, household, thing) and result.within_reach <= result.owned
 
   Stock {
     kind: thing.kind,
-    within_reach: provision.amount_within_reach(person, thing),
-    portable: provision.amount_portable(person, thing),
+    within_reach: provision.amount_within_reach(household.person, thing),
+    portable: provision.amount_portable(household.person, thing),
     owned: thing.stashes.sum(stash => Int(stash.amount)),
+    placed: Placed.new(household, thing),
   }
 }
 

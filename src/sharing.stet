@@ -73,7 +73,7 @@ pub fn propose(
 }
 
 // If she can reach enough of a choice for every need that might want it, it's pointless to try any
-// that she likes less.
+// that she likes less. But she might free a heavy one in her room for another, by not using it.
 fn contenders(picks: [Pick], stocks: [Stock], rooms: [Size]) -> List<Contender> {
   var most_wanted = Map<(Size, Size?), Int>()
   for pick in picks {
@@ -88,7 +88,8 @@ fn contenders(picks: [Pick], stocks: [Stock], rooms: [Size]) -> List<Contender> 
     for choice in pick.need.choices {
       choices.push(choice)
       most = most_wanted.get(pool(stocks, pick.activity, choice)) else panic("it was counted above")
-      if most <= stocks[choice.thing].within_reach { break }
+      stock = stocks[choice.thing]
+      if most <= stock.within_reach and stock.placed.for_activity(pick.activity) == 0 { break }
     }
 
     Contender { at, activity: pick.activity, room: rooms[pick.activity], choices }
@@ -183,8 +184,11 @@ fn least_cost(group: [Contender], decided: [Choice], stocks: [Stock]) -> Cost {
   }
 }
 
+// All that one activity uses of a reusable thing.
+type Use { thing: Size, activity: Size, room: Size, load: Int }
+
 fn stranded(group: [Contender], decided: [Choice], stocks: [Stock]) -> Int {
-  var lacking = List<(Size, Size, Lack)>()
+  var uses = List<Use>()
   for at, choice in decided {
     stock = stocks[choice.thing]
     if stock.kind is :supply or stock.portable == stock.owned { continue }
@@ -196,34 +200,52 @@ fn stranded(group: [Contender], decided: [Choice], stocks: [Stock]) -> Int {
       }
     }
 
-    if load > stock.portable {
-      lack = Lack { room: group[at].room, amount: load - stock.portable }
-      lacking.push((choice.thing, group[at].activity, lack))
+    if load > stock.portable or stock.placed.for_activity(group[at].activity) > 0 {
+      uses.push(Use {
+        thing: choice.thing,
+        activity: group[at].activity,
+        room: group[at].room,
+        load,
+      })
     }
   }
 
-  lacking.sort_by(((thing, activity, _)) => (thing, activity))
+  uses.sort_by(use => (use.thing, use.activity))
   var count = 0
-  for of_one_thing in lacking.chunks_by(((thing, _, _)) => thing) {
-    var rooms = List<Lack>()
-    for (_, _, lack) in of_one_thing { lacks.add(edit rooms, :reusable, lack.room, lack.amount) }
-
-    // A later choice can move a room up the queue, and so leave fewer without. No order beats
-    // serving the smallest first.
-    if decided.size < group.size { rooms.sort_by(lack => lack.amount) }
-    stock = stocks[of_one_thing[0].0]
-    count += left_without(rooms, stock.owned - stock.portable)
+  for of_one_thing in uses.chunks_by(use => use.thing) {
+    count += left_without(
+      of_one_thing,
+      stocks[of_one_thing[0].thing],
+      is_final: decided.size == group.size,
+    )
   }
 
   count
 }
 
-// The first room isn't counted, since all that it could lack is missing from the home.
-fn left_without(rooms: [Lack], heavy: Int) -> Int {
-  var count = 0, claimed = 0
+// A room that has all the heavy ones isn't counted, since what it lacks is missing from the home.
+fn left_without(uses: [Use], stock: Stock, is_final: Bool) -> Int {
+  var rooms = List<Lack>(), kept = List.filled(stock.placed.amounts.size, 0)
+  for use in uses {
+    own = stock.placed.for_activity(use.activity)
+    if own > 0 {
+      kept[use.room] = max(kept[use.room], min(Int(own), use.load))
+    }
+
+    lacked = use.load - own - stock.portable
+    if lacked > 0 { lacks.add(edit rooms, :reusable, use.room, lacked) }
+  }
+
+  // A later choice can move a room up the queue, and so leave fewer without. No order beats
+  // serving the smallest first, and supposing that the first has them all.
+  if not is_final { rooms.sort_by(lack => lack.amount) }
+  heavy = stock.owned - stock.portable
+  var count = 0, spare = heavy - kept.sum()
   for at, lack in rooms {
-    claimed += lack.amount
-    if at > 0 and claimed > heavy { count += 1 }
+    given = min(lack.amount, spare)
+    spare -= given
+    has_all = if is_final { given + (kept.get(lack.room) else 0) == heavy } else { at == 0 }
+    if given < lack.amount and not has_all { count += 1 }
   }
 
   count
@@ -250,6 +272,37 @@ fn cost_of(
   // The choice that a need came with may be further down than any that's worth trying.
   ranks = group[at].choices.find(choice) else group[at].choices.size
   if taken + choice.amount <= stock.within_reach { return Cost { ranks } }
-  if taken + choice.amount <= stock.owned { return Cost { helped: 1, ranks } }
-  Cost { unmet: 1, left_with_nothing: if taken < stock.owned { 0 } else { 1 }, ranks }
+  if taken + choice.amount > stock.owned {
+    return Cost { unmet: 1, left_with_nothing: if taken < stock.owned { 0 } else { 1 }, ranks }
+  }
+
+  is_covered = not stock.placed.amounts.is_empty()
+    and is_met_by_placed(group, decided, stock, at, choice, taken + choice.amount)
+  Cost { helped: if is_covered { 0 } else { 1 }, ranks }
+}
+
+// Returns true if the heavy ones that are out spare this need from help. `load` is what it takes,
+// together with those that are served before it.
+fn is_met_by_placed(
+  group: [Contender],
+  decided: [Choice],
+  stock: Stock,
+  at: Size,
+  choice: Choice,
+  load: Int,
+) -> Bool {
+  out = stock.placed
+  if stock.kind is :reusable {
+    return load - out.for_activity(group[at].activity) <= stock.within_reach
+  }
+
+  var counted = List.filled(out.amounts.size, 0), carried = 0
+  for other, rival in decided {
+    if rival.thing == choice.thing and (rival.amount, other) < (choice.amount, at) {
+      carried += out.count_toward(edit counted, group[other].activity, rival.amount)
+    }
+  }
+
+  rest = out.count_toward(edit counted, group[at].activity, choice.amount)
+  rest == 0 or carried + rest <= stock.within_reach
 }

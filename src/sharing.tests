@@ -1,4 +1,5 @@
 import ./home { Need }
+import ./placed { Placed }
 
 // Each need is in an activity of its own, and takes `amount` of any of its things.
 fn picks_for(needs: [List<Size>], amount: u32 = 1) -> List<Pick> {
@@ -65,31 +66,56 @@ type Wishes = List<Wish> where it.size <= 5
 
 const activity_rooms: List<Size> = [0, 1, 0, 2, 0, 1, 3]
 
+fn out_in(held: Stock, room: Size) -> Int { held.placed.amounts.get(room) else 0 }
+
+// Sets out one of the heavy ones in each of these rooms, as far as they go.
+fn placed_in(rooms: [Few], heavy: Size) -> Placed {
+  served = rooms.first_items(heavy)
+  if served.is_empty() { return Placed {} }
+  Placed {
+    amounts: List.filled_by(4, at => served.count(room => room == at)),
+    rooms: activity_rooms,
+  }
+}
+
 // Hands out each thing, smallest amounts first, and counts what NOTES.md says matters, in its
 // order.
 fn score(picks: [Pick], stocks: [Stock]) -> (Int, Int, Int, Int, Int, Int) {
   var handed_out = Map<(Size, Size), Int>(), to_bring = Set<Size>()
+  var in_room = Map<(Size, Size, Size), Int>(), carried = Map<(Size, Size), Int>()
   var unmet = 0, with_nothing = 0, helped = 0
   for pick in picks.sorted_by(pick => pick.choice.amount) {
     held = stocks[pick.choice.thing]
     user = if held.kind is :supply { 0 } else { pick.activity }
+    room = activity_rooms[pick.activity]
+    edit there = in_room.get_or_insert((pick.choice.thing, user, room), out_in(held, room))
+    to_carry = max(pick.choice.amount - there, 0)
+    there = max(there - pick.choice.amount, 0)
+    edit all_carried = carried.get_or_insert((pick.choice.thing, user), 0)
+    all_carried += to_carry
+    is_out_of_reach = to_carry > 0 and all_carried > held.within_reach
+
     edit total = handed_out.get_or_insert((pick.choice.thing, user), 0)
     if total >= held.owned { with_nothing += 1 }
     total += pick.choice.amount
-    if total > held.owned { unmet += 1 } else if total > held.within_reach { helped += 1 }
-    if total > held.within_reach { _ = to_bring.add(pick.choice.thing) }
+    if total > held.owned { unmet += 1 } else if is_out_of_reach { helped += 1 }
+    if total > held.owned or is_out_of_reach { _ = to_bring.add(pick.choice.thing) }
   }
 
   var stranded_rooms = 0
   for thing, held in stocks {
     if held.kind is :supply { continue }
-    var shares = Map<Size, Int>()
+    var shares = Map<Size, Int>(), kept = Map<Size, Int>()
     for activity, room in activity_rooms {
-      lacked = (handed_out.get((thing, activity)) else 0) - held.portable
+      used = handed_out.get((thing, activity)) else 0
+      own = min(used, out_in(held, room))
+      if own > 0 { kept[room] = max(own, kept.get(room) else 0) }
+      lacked = used - own - held.portable
       if lacked > 0 { shares[room] = max(lacked, shares.get(room) else 0) }
     }
 
-    var left = held.owned - held.portable, served = List<Size>(), lacking = List<Size>()
+    var left = held.owned - held.portable - kept.values().sum()
+    var served = kept.keys(), lacking = List<Size>()
     for room, share in shares {
       if left > 0 { served.push(room) }
       if left < share { lacking.push(room) }
@@ -123,7 +149,9 @@ test "no combination of substitutes beats the one that's proposed" (
   shelves: [Shelves; 4],
   wishes: Wishes,
   starts_with_last: Bool,
+  out: [List<Few>; 4],
 ) {
+  is_any_out = each(false, true)
   stocks = List.filled_by(4, at => {
     held = shelves[at]
     Stock {
@@ -131,6 +159,7 @@ test "no combination of substitutes beats the one that's proposed" (
       within_reach: held.low,
       portable: held.low + held.high,
       owned: held.low + held.high + held.heavy,
+      placed: placed_in(out[at], if is_any_out { held.heavy } else { 0 }),
     }
   })
 
@@ -147,8 +176,15 @@ test "no combination of substitutes beats the one that's proposed" (
 }
 
 // Each activity has one need, unless it has no choices. She can lift none of the things.
-fn expect_best_of_heavy(owned: [Int], needs: [List<(Size, u32)>]) {
-  stocks = owned.map(count => Stock { kind: :reusable, within_reach: 0, portable: 0, owned: count })
+fn expect_best_of_heavy(owned: [Int], needs: [List<(Size, u32)>], out: [Few] = []) {
+  stocks = owned.map(count => Stock {
+    kind: :reusable,
+    within_reach: 0,
+    portable: 0,
+    owned: count,
+    placed: placed_in(out, count),
+  })
+
   var picks = List<Pick>()
   for activity, pairs in needs {
     choices = pairs.map(((thing, amount)) => Choice { thing, amount })
@@ -175,6 +211,7 @@ type HeavyChoices = List<(Bool, Dose)> where it.size <= 2
 test "no combination leaves fewer rooms without something heavy" (
   owned: [Few; 2],
   needs: [HeavyChoices; 7],
+  out: List<Few>,
 ) {
   expect_best_of_heavy(
     [owned[0] + 1, owned[1] + 3],
@@ -183,5 +220,6 @@ test "no combination leaves fewer rooms without something heavy" (
         ((is_second, amount)) => (Size(if is_second { 1 } else { 0 }), u32(amount))
       )
     ),
+    out.first_items(each(0, 2, 6)),
   )
 }

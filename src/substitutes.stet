@@ -1,21 +1,62 @@
 // Switches a need to a substitute when that spares her from asking for help, or from going short.
 import ./demand { Pick, has_same_needs, required_with }
 import ./home { Choice, Kind }
+import ./placed { Placed, uses_by_room }
 
 // How much there is of a thing. A list of these is in the order of `Home.things`.
-pub data Stock { kind: Kind, within_reach: Int, portable: Int, owned: Int }
+pub data Stock {
+  kind: Kind,
+  within_reach: Int,
+  portable: Int,
+  owned: Int,
+  placed: Placed = Placed {},
+}
 
 // The best is first.
 type Standing = within_reach | with_help | short
 
 pub spec fn is_reachable(picks: [Pick], stocks: [Stock], pick: Pick, choice: Choice) -> Bool {
-  stocks.get(choice.thing) is some(stock)
-    and required_with(picks, pick, choice, stock.kind) <= stock.within_reach
+  stock = stocks.get(choice.thing) else return false
+  load = required_with(picks, pick, choice, stock.kind)
+  if stock.placed.amounts.is_empty() { return load <= stock.within_reach }
+  room = stock.placed.rooms.get(pick.activity) else return false
+  uses = uses_by_room(stock.placed, picks, choice.thing, stock.kind)
+  match stock.kind {
+    :supply => has_supply(stock, uses, room, load, load - demand.used_by_all(picks, choice.thing))
+    :reusable => has_reusable(stock, uses, room, load)
+  }
+}
+
+// If this room used `extra` more, which makes `load` in all, then either no room would need help,
+// or this one would have enough of its own, with nobody left short for it.
+spec fn has_supply(stock: Stock, uses: [Int], room: Int, load: Int, extra: Int) -> Bool {
+  (own, used) = (stock.placed.amounts.get(room) else 0, uses.get(room) else 0)
+  counted = placed.counted_of(stock.placed, uses).sum() - min(own, used) + min(own, used + extra)
+  load - counted <= stock.within_reach
+    or (used + extra <= own and (extra <= 0 or load <= stock.owned))
+}
+
+// An activity in this room could reach `load`, without keeping a heavy one that another room needs.
+spec fn has_reusable(stock: Stock, uses: [Int], room: Int, load: Int) -> Bool {
+  own = stock.placed.amounts.get(room) else 0
+  kept = min(own, load)
+  load - own <= stock.within_reach
+    and (kept <= (uses.get(room) else 0)
+      or kept + heavy_needed(stock, uses, room, uses.size) <= stock.owned - stock.portable)
+}
+
+// How many heavy ones the first `count` rooms need, apart from this one.
+spec fn heavy_needed(stock: Stock, uses: [Int], room: Int, count: Int) -> Int {
+  if count <= 0 { return 0 }
+  (own, used) = (stock.placed.amounts.get(count - 1) else 0, uses.get(count - 1) else 0)
+  last = if count - 1 == room { 0 } else { max(min(own, used), used - stock.portable) }
+  heavy_needed(stock, uses, room, count - 1) + last
 }
 
 pub spec fn is_available(picks: [Pick], stocks: [Stock], pick: Pick, choice: Choice) -> Bool {
-  stocks.get(choice.thing) is some(stock)
-    and required_with(picks, pick, choice, stock.kind) <= max(stock.within_reach, stock.owned)
+  stock = stocks.get(choice.thing) else return false
+  required_with(picks, pick, choice, stock.kind) <= stock.owned
+    or is_reachable(picks, stocks, pick, choice)
 }
 
 // If this choice is within reach, so is the one that the pick has. The same goes for being in the
@@ -41,13 +82,45 @@ fn standing(picks: [Pick], stocks: [Stock], at: Size, choice: Choice) -> Standin
   stock = stocks[choice.thing]
   given_up = if pick.choice.thing == choice.thing { Int(pick.choice.amount) } else { 0 }
   load = demand.load(picks, choice.thing, stock.kind, pick.activity) - given_up + choice.amount
-  if load <= stock.within_reach {
+  if can_reach(stock, picks, pick.activity, choice.thing, load, choice.amount - given_up) {
     :within_reach
   } else if load <= stock.owned {
     :with_help
   } else {
     :short
   }
+}
+
+// `load` is what would be required of the thing, once this activity used `extra` more of it.
+fn can_reach(
+  stock: Stock,
+  picks: [Pick],
+  activity: Size,
+  thing: Size,
+  load: Int,
+  extra: Int,
+) -> Bool {
+  if stock.placed.amounts.is_empty() { return load <= stock.within_reach }
+  room = stock.placed.rooms[activity]
+  uses = stock.placed.room_uses(picks, thing, stock.kind)
+  (own, used) = (Int(stock.placed.amounts[room]), uses[room])
+  if stock.kind is :supply {
+    counted = stock.placed.counted(uses).sum() - min(own, used) + min(own, used + extra)
+    return load - counted <= stock.within_reach
+      or (used + extra <= own and (extra <= 0 or load <= stock.owned))
+  }
+
+  var for_others = 0
+  for other, amount in uses {
+    invariant for_others == heavy_needed(stock, uses, room, other)
+
+    if other == room { continue }
+    for_others += max(min(Int(stock.placed.amounts[other]), amount), amount - stock.portable)
+  }
+
+  kept = min(own, load)
+  load - own <= stock.within_reach
+    and (kept <= used or kept + for_others <= stock.owned - stock.portable)
 }
 
 // Returns the first of the need's best choices, unless the one that it has is as good.

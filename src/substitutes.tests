@@ -36,3 +36,13 @@ test "a need makes way for one that has no substitute" {
   needs: List<(Size, List<(Size, u32)>)> = [(0, [(0, 1), (1, 1)]), (1, [(0, 1)])]
   expect settled(needs, [stock(1, 9), stock(1, 1)]) == [1, 0]
 }
+
+test "a heavy substitute that's out in the room is taken, unless another room would go without" {
+  (kind, owned) = (each(Kind.all), each(1, 2))
+  out = Placed { amounts: [1, 0], rooms: [0, 1] }
+  stocks = [stock(0, 1), Stock { kind, within_reach: 0, portable: 0, owned, placed: out }]
+  expect settled([(0, [(0, 1), (1, 1)])], stocks) == [1]
+  expect settled([(1, [(0, 1), (1, 1)])], stocks) == [0]
+  expect settled([(0, [(0, 1), (1, 1)]), (1, [(1, 1)])], stocks)[0]
+    == if owned == 2 { 1 } else { 0 }
+}
