@@ -48,9 +48,41 @@ fn purpose(drawing: Drawing, made: Plan, thing: Size, room: Size? = none) -> Tex
   })
 
   text = "For {Set.of(uses).keys().join(", ")}"
-  (has, wanted) = (drawing.amount_within_reach(stuffs[thing]), made.provisions[thing].wanted)
+  wanted = made.provisions[thing].wanted
+  has = drawing.amount_within_reach(stuffs[thing]) + wanted - still_wanted(drawing, made, thing)
   if has == 0 or has >= wanted { return text }
   "{text}: {measured(stuffs[thing], wanted)} in all, {measured(stuffs[thing], has)} within reach"
+}
+
+// Returns what each activity uses beyond the heavy ones that are out in its room, and how many of
+// those each room keeps.
+fn use_what_is_out(drawing: Drawing, made: Plan, thing: Size) -> (List<Int>, List<Int>) {
+  stuff = drawing.stuffs()[thing]
+  var beyond = List<Int>(), keeps = List.filled(drawing.rooms.size, 0)
+  for at, activity in drawing.activities {
+    used = made.picks
+      .filter(pick => pick.activity == at and pick.choice.thing == thing)
+      .sum(pick => Int(pick.choice.amount))
+    there = drawing.kept_of(stuff)
+      .filter(kept => kept.is_out and not kept.can_lift() and kept.room == activity.room)
+      .sum(kept => Int(kept.count))
+    edit so_far = keeps[activity.room]
+    own = min(used, if stuff.is_supply { there - so_far } else { there })
+    so_far = if stuff.is_supply { so_far + own } else { max(so_far, own) }
+    beyond.push(used - own)
+  }
+
+  (beyond, keeps)
+}
+
+fn still_wanted(drawing: Drawing, made: Plan, thing: Size) -> Int {
+  (beyond, _) = use_what_is_out(drawing, made, thing)
+  if drawing.stuffs()[thing].is_supply { beyond.sum() } else { beyond.max() else 0 }
+}
+
+fn rooms_that_keep(drawing: Drawing, made: Plan, thing: Size) -> List<Size> {
+  (_, keeps) = use_what_is_out(drawing, made, thing)
+  List.filled_by(keeps.size, room => Size(room)).filter(room => keeps[room] > 0)
 }
 
 // Each room's share of the heavy ones, in the order in which the rooms are served.
@@ -59,9 +91,7 @@ fn shares(drawing: Drawing, made: Plan, thing: Size) -> Map<Size, Int> {
   var light = drawing.kept_of(stuff).filter(kept => kept.can_lift()).sum(kept => Int(kept.count))
   var by_room = Map<Size, Int>()
   for at, activity in drawing.activities {
-    used = made.picks
-      .filter(pick => pick.activity == at and pick.choice.thing == thing)
-      .sum(pick => Int(pick.choice.amount))
+    used = use_what_is_out(drawing, made, thing).0[at]
     if used > light {
       edit share = by_room.get_or_insert(activity.room, 0)
       share = if stuff.is_supply { share + used - light } else { max(share, used - light) }
@@ -73,10 +103,18 @@ fn shares(drawing: Drawing, made: Plan, thing: Size) -> Map<Size, Int> {
   by_room
 }
 
-fn heavy_tasks(drawing: Drawing, made: Plan, thing: Size) -> List<Task> {
+// Also returns the rooms that are left lacking a reusable thing.
+fn heavy_tasks(drawing: Drawing, made: Plan, thing: Size) -> (List<Task>, List<Size>) {
   stuff = drawing.stuffs()[thing]
   var piles =
     drawing.kept_of(stuff).filter(kept => not kept.can_lift()).map(kept => (kept, Int(kept.count)))
+  var keeps = use_what_is_out(drawing, made, thing).1
+  for edit pile in piles {
+    stays = if pile.0.is_out { min(pile.1, keeps[pile.0.room]) } else { 0 }
+    pile.1 -= stays
+    keeps[pile.0.room] -= stays
+  }
+
   var owed = Map<Size, Int>(), lacking = List<Size>()
   for room, share in shares(drawing, made, thing) {
     left = piles.sum(pile => pile.1) - owed.values().sum()
@@ -85,11 +123,13 @@ fn heavy_tasks(drawing: Drawing, made: Plan, thing: Size) -> List<Task> {
   }
 
   var tasks = List<Task>()
-  for is_own in [true, false] {
+  for (is_own, is_out) in [(true, false), (false, false), (false, true)] {
     for room in owed.keys() {
       edit left = owed.get(room) else panic("it's a key")
       while left > 0 {
-        open = piles.filter(((kept, count)) => count > 0 and (kept.room == room) == is_own)
+        open = piles.filter(
+          ((kept, count)) => count > 0 and (kept.room == room, kept.is_out) == (is_own, is_out)
+        )
         (kept, count) = open.min_by(pile => (pile.1 < left, pile.0.line)) else break
         amount = min(count, left)
         for edit pile in piles {
@@ -107,7 +147,7 @@ fn heavy_tasks(drawing: Drawing, made: Plan, thing: Size) -> List<Task> {
     }
   }
 
-  tasks
+  (tasks, lacking)
 }
 
 test "each room's share of a heavy thing comes from the places that NOTES.md gives" (seed: Int) {
@@ -122,40 +162,50 @@ test "each room's share of a heavy thing comes from the places that NOTES.md giv
     })
 
     expect tasks.filter(task => not task.kept.can_lift())
-      == heavy_tasks(drawing, list.planned, thing).sorted_by(task => (task.kept.line, task.room))
+      == heavy_tasks(drawing, list.planned, thing).0.sorted_by(task => (task.kept.line, task.room))
   }
 }
 
-fn errand_line(drawing: Drawing, made: Plan, thing: Size, task: Task) -> Line {
-  Task { kept, amount, stranded_from, .. } = task
-  room = drawing.rooms[task.room]
+fn spot(drawing: Drawing, kept: Kept, at: Size) -> Text {
+  room = drawing.rooms[at]
   surface = room.surfaces.first_where(levels => levels.all(level => level.suits_her()))
-  target = if not kept.can_lift() {
+  if not kept.can_lift() {
     room.level.name
   } else {
     surface.map(levels => path(levels)) else "{room.level.name}, between 40 cm and 130 cm high"
   }
+}
 
-  var text = "{quantity(kept.stuff, amount)} From {path(kept.around)} To {target}"
+fn place(drawing: Drawing, kept: Kept) -> Text {
+  if kept.is_out { spot(drawing, kept, kept.room) } else { path(kept.around) }
+}
+
+fn also_needed(rooms: [Size]) -> Text {
+  "It's also needed in {rooms.map(at => "Room {at}").join(" and ")}, and Maya can't move it."
+}
+
+fn errand_line(drawing: Drawing, made: Plan, thing: Size, task: Task) -> Line {
+  Task { kept, amount, stranded_from, room } = task
+  var text = "{quantity(kept.stuff, amount)} From {place(drawing, kept)}"
+  text += " To {spot(drawing, kept, room)}"
   text += " {purpose(drawing, made, thing, if kept.can_lift() { none } else { task.room })}"
   if not kept.can_lift() {
     text += " Maya can't lift it, so put it right where it's used."
   }
 
-  if not stranded_from.is_empty() {
-    names = stranded_from.map(at => "Room {at}").join(" and ")
-    text += " It's also needed in {names}, and Maya can't move it."
-  }
+  if not stranded_from.is_empty() { text += " {also_needed(stranded_from)}" }
 
   if not kept.can_open() {
     text += " Maya can't open its clips, so get it ready to use."
   }
 
-  Line { heading: kept.around[0].name, mark: "[ ]", text, task }
+  Line { heading: "Room {kept.room}", mark: "[ ]", text, task }
 }
 
+const two_rooms = "Needed in two rooms"
+
 fn list_for(drawing: Drawing, made: Plan) -> List<Line> {
-  var missing = List<Line>(), errands = List<Line>(), ready = List<Line>()
+  var missing = List<Line>(), warned = List<Line>(), errands = List<Line>(), ready = List<Line>()
   for thing, stuff in drawing.stuffs() {
     (provided, why) = (made.provisions[thing], purpose(drawing, made, thing))
     if provided.missing > 0 {
@@ -164,7 +214,25 @@ fn list_for(drawing: Drawing, made: Plan) -> List<Line> {
     }
 
     all = drawing.kept_of(stuff)
-    var tasks = heavy_tasks(drawing, made, thing)
+    (has, rest) = (drawing.amount_within_reach(stuff), still_wanted(drawing, made, thing))
+    light = all.sum(kept => if kept.can_lift() { Int(kept.count) } else { 0 })
+    expect provided.light.sum() == max(min(rest, light) - has, 0)
+    expect provided.missing == max(provided.wanted - all.sum(kept => Int(kept.count)), 0)
+
+    (heavy, lacking) = heavy_tasks(drawing, made, thing)
+    keepers = rooms_that_keep(drawing, made, thing)
+    keeper_names = keepers.map(at => "Room {at}")
+    unnamed = lacking.filter(room => {
+      keepers.any(other => other != room) and not heavy.any(task => task.stranded_from.has(room))
+    })
+
+    if not unnamed.is_empty() {
+      what = quantity(stuff, use_what_is_out(drawing, made, thing).1.sum())
+      text = "{what} At {keeper_names.join(", and ")} {why} {also_needed(unnamed)}"
+      warned.push(Line { heading: two_rooms, mark: "!", text })
+    }
+
+    var tasks = heavy
     for at, amount in provided.light {
       if amount == 0 { continue }
       first = made.picks.filter(pick => pick.choice.thing == thing).map(pick => pick.activity).min()
@@ -173,15 +241,21 @@ fn list_for(drawing: Drawing, made: Plan) -> List<Line> {
     }
 
     errands += tasks.map(task => errand_line(drawing, made, thing, task))
-    if 0 < provided.wanted <= drawing.amount_within_reach(stuff) {
-      places =
-        all.filter(kept => kept.count > 0 and kept.is_within_reach()).map(kept => path(kept.around))
+    if provided.wanted > 0 and rest <= has {
+      at_hand = all.filter(kept => kept.count > 0 and kept.is_within_reach())
+      var places = at_hand.filter(kept => not kept.is_out).map(kept => path(kept.around))
+      for kept in at_hand { places.push_unique(place(drawing, kept)) }
+
+      places += keeper_names
       text = "{quantity(stuff, provided.wanted)} At {places.join(", and ")} {why}"
       ready.push(Line { heading: "Already within reach", mark: "✓", text })
     }
   }
 
-  missing + errands.sorted_by(line => (line.task?.kept.line else 0, line.task?.room else 0)) + ready
+  errands.sort_by(
+    line => line.task.map(task => (task.kept.room, task.kept.line, task.room)) else (0, 0, 0)
+  )
+  missing + warned + errands + ready
 }
 
 fn is_ticked(line: Line, ticked: [Task]) -> Bool { line.task is some(task) and ticked.has(task) }
@@ -202,13 +276,17 @@ fn status_for(lines: [Line], ticked: [Task]) -> Text {
   tasks = lines.filter_map(line => line.task)
   left = tasks.count(task => not ticked.has(task))
   to_do = "{if left == 0 { "Nothing left" } else { "{left} left" }} to set out."
-  short = lines.count(line => line.mark == "!")
+  short = lines.count(line => line.mark == "!" and line.heading != two_rooms)
   if short > 0 {
     return "Short of {short} {if short == 1 { "thing" } else { "things" }}. {to_do}"
   }
 
   if left > 0 { return to_do }
-  if tasks.all(task => task.stranded_from.is_empty()) { return "Everything is within reach." }
+  if tasks.all(task => task.stranded_from.is_empty())
+      and lines.all(line => line.heading != two_rooms) {
+    return "Everything is within reach."
+  }
+
   "All set out, but something heavy is needed in two rooms."
 }
 
@@ -222,37 +300,76 @@ fn keys_for(row: Int, is_in_list: Bool) -> Text {
   "{side}{home}{down.repeat(row)} "
 }
 
+// The program, beside the drawn home in which the same is acted out.
+type Afternoon {
+  state: App,
+  session: ui.Session,
+  // This is as it was when the list was made.
+  drawing: Drawing,
+  chosen: Set<Size> = Set(),
+  lines: List<Line> = [],
+  ticked: List<Task> = [],
+}
+
+fn Afternoon.new(take drawing: Drawing) -> Afternoon {
+  state = App.new(fixtures.parse(drawing.text()))
+  Afternoon { state, session: ui.Session.new((100, 120), look.theme), drawing }
+}
+
+fn Afternoon.press(edit self, keys: Str) -> (Text, Text) { press(edit @session, edit @state, keys) }
+
+fn Afternoon.now(self) -> Drawing {
+  var drawing = copy @drawing
+  for task in @ticked { drawing.set_out(task.kept, task.amount, task.room) }
+
+  drawing
+}
+
+// Presses keys that make a new list, for this home.
+fn Afternoon.start_list(edit self, keys: Str, take drawing: Drawing) {
+  _ = @press(keys)
+  expect @state.chosen == @chosen
+  @lines = list_for(drawing, @state.list.planned)
+  (@drawing, @ticked) = (drawing, [])
+}
+
+fn Afternoon.tick(edit self, row: Size) {
+  @session.send_keys(keys_for(row, is_in_list: true), uses_alt: false)
+  task = @lines[row].task else return
+  if @ticked.has(task) { @ticked.retain(other => other != task) } else { @ticked.push(task) }
+}
+
+fn Afternoon.act(edit self, step: Step) {
+  match step {
+    :choose(job) => {
+      if not @chosen.add(job) { _ = @chosen.swap_remove(job) }
+      @start_list(keys_for(job, is_in_list: false), @now())
+    }
+    :tick(row) => if not @lines.is_empty() { @tick(row % @lines.size) }
+    :tick_the_rest => for row, line in copy @lines {
+      if line.task is not none and not is_ticked(line, @ticked) { @tick(row) }
+    }
+  }
+
+  expect @press("") == (panel_for(@lines, @ticked), status_for(@lines, @ticked))
+}
+
 test "the list, its ticks and the status follow any afternoon in a drawn home" (
   seed: Int,
   steps: Steps,
 ) {
-  drawing = drawn_homes.draw(seed, is_mostly_heavy: each(false, true))
-  household = fixtures.parse(drawing.text())
-  var state = App.new(household), session = ui.Session.new((100, 120), look.theme)
-  var chosen = Set<Size>(), lines = List<Line>(), ticked = List<Task>()
-  for step in steps {
-    var keys = "", rows = List<Int>()
-    match step {
-      :choose(job) => {
-        keys = keys_for(job, is_in_list: false)
-        if not chosen.add(job) { _ = chosen.swap_remove(job) }
-        lines = list_for(drawing, plan.make(household, chosen))
-        ticked.retain(task => lines.any(line => line.task == task))
-      }
-      :tick(row) => if not lines.is_empty() { rows.push(row % lines.size) }
-      :tick_the_rest => for row, line in lines {
-        if line.task is not none and not is_ticked(line, ticked) { rows.push(row) }
-      }
-    }
+  var afternoon = Afternoon.new(drawn_homes.draw(seed, is_mostly_heavy: each(false, true)))
+  for step in steps { afternoon.act(step) }
+}
 
-    for row in rows {
-      keys += keys_for(row, is_in_list: true)
-      task = lines[row].task else continue
-      if ticked.has(task) { ticked.retain(other => other != task) } else { ticked.push(task) }
-    }
-
-    expect press(edit session, edit state, keys)
-      == (panel_for(lines, ticked), status_for(lines, ticked))
+test "the list follows an afternoon in which all that it asks for is set out" (
+  seed: Int,
+  jobs: [Job; 6],
+) {
+  var afternoon = Afternoon.new(drawn_homes.draw(seed, is_mostly_heavy: true))
+  for job in jobs {
+    afternoon.act(:choose(job))
+    afternoon.act(:tick_the_rest)
   }
 }
 

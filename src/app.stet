@@ -2,6 +2,7 @@
 import ./checklist { Checklist, Errand }
 import ./demand { required }
 import ./home { Home }
+import ./ledger { Ledger }
 import ./plan
 import ./provision { all_brought, reachable }
 import ./search { Hit, Index }
@@ -9,11 +10,15 @@ import ./tall_list { Cursor }
 
 // The state is copied for each key, so whatever is large is Frozen.
 pub type App {
+  // The home as her file has it.
   pub readonly household: Frozen<Home>,
   index: Frozen<Index>,
   pub readonly finder: Finder? = none,
   // The afternoon's activities, as positions in `Home.activities`.
   pub readonly chosen: Set<Size> = Set(),
+  // What was out and used up when the list was made, and the home as it then was.
+  ledger: Frozen<Ledger>,
+  pub readonly listed_home: Frozen<Home>,
   pub readonly list: Frozen<Checklist>,
   pub readonly ticked: List<Errand> = [],
   pub selected_activity: Size = 0,
@@ -25,10 +30,10 @@ pub type App {
   // Each tick is on a line that's on the list now, with the same amount and the same room.
   claim every errand in @ticked { @list.errands.has(errand) }
   // The list is never out of date.
-  claim checklist.is_for(@list, @household, @chosen)
+  claim checklist.is_for(@list, @listed_home, @chosen)
   claim every method { identical(@household, old @household) }
   // Nothing else, such as a search, changes the choices, the list or the ticks.
-  claim every method except [toggle_activity, toggle_tick] {
+  claim every method except [start_list, toggle_activity, toggle_tick] {
     identical(@chosen, old @chosen) and identical(@list, old @list) and @ticked == old @ticked
   }
 
@@ -47,27 +52,47 @@ pub fn App.new(take household: Home) -> App {
   claim identical(result.household, Frozen.of(household))
   claim result.chosen.is_empty() and result.ticked.is_empty()
 
+  book = Ledger.new(household)
+  now = book.present(household)
   App {
     index: Frozen.of(Index.new(household)),
-    list: Frozen.of(checklist.make(household, Set())),
+    list: Frozen.of(checklist.make(now, Set())),
+    ledger: Frozen.of(book),
+    listed_home: Frozen.of(now),
     household: Frozen.of(household),
   }
 }
 
-// An errand loses its tick if it changes, since what was set out is no longer what it asks for.
+// Returns what's out and used up, with all that's been ticked since the list was made.
+pub fn App.ledger_now(self) -> Ledger {
+  var book: Ledger = @ledger
+  for errand in @ticked {
+    lot = ledger.lot_of(@listed_home, errand.thing, errand.stash, u32(errand.amount))
+    book.move(lot, :out(errand.room))
+  }
+
+  book
+}
+
+fn App.start_list(edit self, take chosen: Set<Size>, take book: Ledger) {
+  claim identical(@chosen, old chosen) and @ticked.is_empty()
+
+  now = book.present(@household)
+  @list = Frozen.of(checklist.make(now, chosen))
+  (@chosen, @ledger, @listed_home) = (chosen, Frozen.of(book), Frozen.of(now))
+  (@ticked, @cursor) = ([], Cursor {})
+}
+
 pub fn App.toggle_activity(edit self, activity: Size) {
   claim every other: Size {
     @chosen.has(other) == ((old @chosen).has(other) != (other == activity))
   }
 
-  // The helper's work isn't forgotten, and nothing is ticked that wasn't done.
-  claim every errand in @list.errands { @ticked.has(errand) == (old @ticked).has(errand) }
+  claim @ticked.is_empty()
 
-  if @chosen.has(activity) { _ = @chosen.swap_remove(activity) } else { _ = @chosen.add(activity) }
-  list = checklist.make(@household, @chosen)
-  @ticked.retain(errand => list.errands.has(errand))
-  @list = Frozen.of(list)
-  @cursor = Cursor {}
+  var chosen = copy @chosen
+  if chosen.has(activity) { _ = chosen.swap_remove(activity) } else { _ = chosen.add(activity) }
+  @start_list(chosen, @ledger_now())
 }
 
 // Only an errand can be ticked, so this does nothing on any other row.
@@ -97,12 +122,12 @@ pub fn App.status(self) -> Status {
 
   // The helper never leaves on hearing that all is well, only for her to run out of something.
   claim if result is :all_within_reach {
-    plan.has_every_need(@list.planned.picks, @household, @chosen)
-      and every at, thing in @household.things {
+    plan.has_every_need(@list.planned.picks, @listed_home, @chosen)
+      and every at, thing in @listed_home.things {
         every pick in @list.planned.picks {
           if pick.choice.thing == at {
             required(@list.planned.picks, at, thing.kind, pick.activity)
-              <= reachable(@household.person, thing)
+              <= reachable(@listed_home.person, thing)
                 + @list.planned.provisions[at].cover.counted.sum()
                 + all_brought(@list.planned.provisions[at])
           }
@@ -114,13 +139,13 @@ pub fn App.status(self) -> Status {
   claim if result is :all_within_reach {
     every at, provided in @list.planned.provisions {
       checklist.bring_all(@ticked, at, provided)
-        and plan.serves_every_room(provided, @household, @list.planned.picks, at)
+        and plan.serves_every_room(provided, @listed_home, @list.planned.picks, at)
     }
   }
 
   // She never starts an activity only to find that a reusable thing is stuck in another room.
   claim if result is :all_within_reach {
-    every pick in @list.planned.picks { plan.has_at_hand(@list.planned, @household, pick) }
+    every pick in @list.planned.picks { plan.has_at_hand(@list.planned, @listed_home, pick) }
   }
 
   if @chosen.is_empty() { return :nothing_chosen }
@@ -132,16 +157,16 @@ pub fn App.status(self) -> Status {
 
   prove every at, provided in @list.planned.provisions {
     checklist.bring_all(@ticked, at, provided)
-      and plan.serves_every_room(provided, @household, @list.planned.picks, at)
+      and plan.serves_every_room(provided, @listed_home, @list.planned.picks, at)
   } by {
     checklist.ticks_bring_all(@list.errands, @ticked, at, provided)
-    checklist.no_room_is_left_unwarned(@list, @household, @chosen, at)
+    checklist.no_room_is_left_unwarned(@list, @listed_home, @chosen, at)
   }
 
   prove every at, pick in @list.planned.picks {
-    plan.has_at_hand(@list.planned, @household, pick)
+    plan.has_at_hand(@list.planned, @listed_home, pick)
   } by {
-    plan.share_is_enough(@list.planned, @household, at)
+    plan.share_is_enough(@list.planned, @listed_home, at)
   }
 
   :all_within_reach

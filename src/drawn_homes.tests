@@ -43,7 +43,18 @@ pub data Level {
 }
 
 // A line that lists a thing or a supply. `around` begins with its room.
-pub data Kept { stuff: Stuff, count: u32, own: Level, room: Size, around: List<Level>, line: Int }
+pub data Kept {
+  stuff: Stuff,
+  count: u32,
+  own: Level,
+  room: Size,
+  around: List<Level>,
+  line: Int,
+  // The count in the file.
+  written: u32,
+  // If so, this is the part of that line's amount that's lying in `room`.
+  is_out: Bool = false,
+}
 
 pub data DrawnRoom { level: Level, surfaces: List<List<Level>> = [] }
 
@@ -66,13 +77,13 @@ pub fn Level.suits_her(self) -> Bool {
 }
 
 pub fn Kept.can_lift(self) -> Bool {
-  @own.weight?.suits_her else (@stuff is not :rice or @count < 3)
+  @own.weight?.suits_her else (@stuff is not :rice or @written < 3)
 }
 
 pub fn Kept.can_open(self) -> Bool { @own.fastening?.suits_her else true }
 
 pub fn Kept.is_within_reach(self) -> Bool {
-  @can_lift() and @own.suits_her() and @around.all(level => level.suits_her())
+  @can_lift() and (@is_out or (@own.suits_her() and @around.all(level => level.suits_her())))
 }
 
 pub fn Drawing.text(self) -> Text { @lines.join("\n") }
@@ -86,6 +97,28 @@ pub fn Drawing.kept_of(self, stuff: Stuff) -> List<Kept> {
 
 pub fn Drawing.amount_within_reach(self, stuff: Stuff) -> Int {
   @kept_of(stuff).sum(kept => if kept.is_within_reach() { Int(kept.count) } else { 0 })
+}
+
+pub fn Drawing.take_away(edit self, from: Kept, amount: Int) {
+  for edit kept in @kept {
+    if (kept.line, kept.is_out, kept.room) == (from.line, from.is_out, from.room) {
+      kept.count -= u32(amount)
+    }
+  }
+
+  @kept.retain(kept => kept.count > 0 or not kept.is_out)
+}
+
+// What's out comes after all the lines of the file.
+pub fn Drawing.set_out(edit self, from: Kept, amount: Int, room: Size) {
+  @take_away(from, amount)
+  if edit @kept.first_where(kept => kept.is_out and kept.line == from.line and kept.room == room)
+      is some(there) {
+    there.count += u32(amount)
+  } else {
+    @kept.push(Kept { ..from, count: u32(amount), room, is_out: true })
+    @kept.sort_by(kept => (kept.is_out, kept.line, kept.room))
+  }
 }
 
 // A drawing has four activities. This returns those that are chosen.
@@ -159,7 +192,15 @@ fn Drawing.add_kept(edit self, edit rng: Rng, indent: Str, around: [Level]) {
   if @is_mostly_heavy and rng.chance(0.7) { own.weight = :too_heavy }
   amount: List<Text> = if stuff.is_supply or count != 1 { ["{count} {stuff.unit}"] } else { [] }
   @write(edit rng, indent, if stuff.is_supply { "supply" } else { "thing" }, own, amount)
-  @kept.push(Kept { stuff, count, own, room: @rooms.size - 1, around, line: @lines.size })
+  @kept.push(Kept {
+    stuff,
+    count,
+    own,
+    room: @rooms.size - 1,
+    around,
+    line: @lines.size,
+    written: count,
+  })
 }
 
 fn draw_level(edit rng: Rng, name: Str, around: [Level], needs_height: Bool) -> Level {

@@ -49,7 +49,7 @@ fn start(case: Case) -> App {
   state
 }
 
-fn rows(state: App) -> List<Text> { fixtures.row_texts(state.household, state.list) }
+fn rows(state: App) -> List<Text> { fixtures.row_texts(state.listed_home, state.list) }
 
 fn screen(take state: App) -> Text {
   var session = ui.Session.new((100, 50))
@@ -96,18 +96,20 @@ test "what she can carry counts toward the first activities, and the last room g
   ]
 }
 
-test "each room keeps the heavy one that it has, and its line keeps its tick" {
+test "each room keeps the heavy one that it has, and it isn't asked for again" {
   bouncer = "thing bouncer: weighs 4 kg"
   var state = start(Case { on_table: bouncer, on_mat: bouncer, feed: "bouncer", play: "bouncer" })
-  state.toggle_activity(0)
+  for_feed = "bouncer; From Kitchen › Table; To Kitchen; For Feed; {put_down}"
   for_play = "bouncer; From Nursery › Mat; To Nursery; For Play; {put_down}"
+  expect rows(state) == [for_feed, for_play]
+
+  state.toggle_activity(0)
   expect rows(state) == [for_play]
 
   state.toggle_tick(0)
   state.toggle_activity(0)
-  expect rows(state)
-    == ["bouncer; From Kitchen › Table; To Kitchen; For Feed; {put_down}", for_play]
-  expect state.ticked == [state.list.errands[1]]
+  expect rows(state) == [for_feed]
+  expect state.ticked.is_empty()
 }
 
 test "with too few to go round, the warning names just the room that's left without" {

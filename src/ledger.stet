@@ -37,3 +37,12 @@ fn bring_up_to_date(edit thing: Thing, tallies: [Tally]) {
     }
   }
 }
+
+// `now` is a home that `present` returned.
+pub fn lot_of(now: Home, thing: Size, stash: Size, amount: u32) -> Lot {
+  found = now.things[thing].stashes[stash]
+  match found.out_of {
+    some(entry) => Lot { thing, entry, whereabouts: :out(found.room), amount }
+    none => Lot { thing, entry: stash, whereabouts: :kept, amount }
+  }
+}

@@ -69,9 +69,9 @@ fn helpers_list(edit app: App) {
 fn row_lines(app: App, at: Size, is_selected: Bool) -> List<Line> {
   var lines = List<Line>()
   row = app.list.row(at) else panic("the list only asks for rows that it has")
-  heading = row_text.heading(app.household, row)
+  heading = row_text.heading(app.listed_home, row)
   if at == 0
-      or app.list.row(at - 1).map(above => row_text.heading(app.household, above)) != heading {
+      or app.list.row(at - 1).map(above => row_text.heading(app.listed_home, above)) != heading {
     if at > 0 { lines.push(look.unindented("")) }
     lines.push(look.unindented(heading, look.heading))
   }
@@ -84,7 +84,7 @@ fn row_lines(app: App, at: Size, is_selected: Bool) -> List<Line> {
     :ready(_) => (" ✓ ", look.good)
   }
 
-  text = row_text.describe(app.household, app.list, row)
+  text = row_text.describe(app.listed_home, app.list, row)
   lines.push(look.headline(mark, text.headline, style, is_selected))
   for (label, note) in text.notes { lines.push(look.labeled_note(label, note)) }
   for warning in text.warnings { lines.push(look.note(warning, look.caution)) }

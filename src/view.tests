@@ -105,10 +105,11 @@ test "the status counts down as errands are ticked, and never hides a shortage" 
   expect status_after("{down.repeat(3)} \t ") == "Short of 1 thing. Nothing left to set out."
 }
 
-test "a tick is lost when its amount changes, and kept when it doesn't" {
+test "a new list has no ticks, and doesn't ask again for what was ticked" {
   nappies_ticked = "{down} \t \t"
-  expect rows_after("{nappies_ticked}{down} ").has("[x] 1 × nappies")
-  expect rows_after("{nappies_ticked}\x1b[A ").has("[ ] 2 × nappies")
+  expect rows_after("{nappies_ticked}{down} ").has("✓  3 × nappies")
+  expect rows_after("{nappies_ticked}\x1b[A ").has("[ ] 1 × nappies")
+  expect rows_after("{nappies_ticked}\t \t\x1b[A ").has("[ ] 2 × nappies")
 }
 
 test "after a search, the helper is back on the same row" {
@@ -190,7 +191,7 @@ test "any keys and clicks, on a screen of any size, leave the list matching the 
     events = session.active_events()
     session.send_event(events[choice % events.size])
     _ = render(edit session, edit state)
-    expect state.list.errands == checklist.make(state.household, state.chosen).errands
+    expect state.list.errands == checklist.make(state.listed_home, state.chosen).errands
     expect state.ticked.all(errand => state.list.errands.has(errand))
   }
 }

@@ -1,0 +1,93 @@
+// Follows things from being set out to being used up or put back, by the keys and the screen.
+import extra/term_ui as ui
+import ./app { App }
+import ./fixtures
+import ./home { Home }
+import ./look
+import ./view
+
+type Screen { session: ui.Session, state: App }
+
+fn Screen.new(take household: Home = fixtures.sample()) -> Screen {
+  Screen { session: ui.Session.new((120, 70), look.theme), state: App.new(household) }
+}
+
+// Returns all the lines of the screen.
+fn Screen.press(edit self, keys: Str) -> List<Text> {
+  @session.send_keys(keys, uses_alt: false)
+  frame =
+    @session.render((edit provider) => with ui.View = edit provider { view.show(edit @state) })
+  frame.text().lines().map(line => Text(line.trim()))
+}
+
+// Returns the lines of the panel that's furthest right, without its border or its blank lines.
+fn Screen.panel(edit self, keys: Str = "") -> List<Text> {
+  @press(keys)
+    .filter_map(
+      line => (try (try line.strip_suffix("│")).split_text("│").last()).words().list().join(" ")
+    )
+    .filter(row => not row.is_empty() and not row.starts_with("─"))
+}
+
+fn Screen.says(edit self, text: Str) -> Bool { @panel().join("; ").contains(text) }
+
+fn Screen.lines(edit self) -> List<Text> { @panel().filter(row => row.starts_with("[")) }
+
+fn Screen.status(edit self) -> Text { @press("").last_items(2)[0] }
+
+const down = "\x1b[B"
+
+fn Screen.choose(edit self, name: Str, key: Str = " ") {
+  at = @state.household.activities.find_where(activity => activity.name == name)
+    else panic("it's in the file")
+  _ = @press("\x1b[D\x1b[H{down.repeat(at)}{key}")
+}
+
+fn Screen.tick_first(edit self, count: Size) { _ = @press("\x1b[C\x1b[H{" {down}".repeat(count)}") }
+
+test "a nappy that's already out isn't asked for again" {
+  var screen = Screen.new()
+  screen.choose("Nappy changes")
+  screen.tick_first(1)
+  expect screen.lines() == ["[x] 1 × nappies"]
+
+  screen.choose("Baby's bath")
+  expect screen.lines()
+    == ["[ ] rinsing jug", "[ ] bath thermometer", "[ ] baby tub", "[ ] 1 × nappies"]
+  expect screen.says("nappies; From Nursery › Wardrobe › Top shelf; To Bathroom › Counter")
+  expect screen.says("4 in all, 3 within reach")
+}
+
+const one_seat = """
+  person Maya
+    reaches 40 cm to 130 cm
+    lifts 2.5 kg
+  activity Feed: in Kitchen
+    needs seat
+  activity Play: in Nursery
+    needs seat
+  room Kitchen
+  room Nursery
+  room Store
+    place Shelf: at 180 cm
+      thing seat: weighs 4 kg
+  """
+
+test "a heavy seat stays in the room that wants it, and moves on when it doesn't" {
+  var screen = Screen.new(fixtures.parse(one_seat))
+  screen.choose("Play")
+  screen.tick_first(1)
+  screen.choose("Feed")
+  expect screen.panel() == [
+    "Needed in two rooms",
+    "! seat",
+    "At Nursery",
+    "For Feed, Play",
+    "It's also needed in Kitchen, and Maya can't move it.",
+  ]
+  expect screen.status() == "All set out, but something heavy is needed in two rooms."
+
+  screen.choose("Play")
+  expect screen.lines() == ["[ ] seat"]
+    and screen.says("Nursery; [ ] seat; From Nursery; To Kitchen")
+}
