@@ -291,7 +291,7 @@ fn status_for(lines: [Line], ticked: [Task]) -> Text {
 }
 
 type Job = Int where 0 <= it <= 3
-type Step = choose(Job) | tick(row: u8) | tick_the_rest
+type Step = choose(Job) | tick(row: u8) | tick_the_rest | find(Stuff)
 type Steps = List<Step> where it.size <= 8
 
 // Presses Space on a row of the activities, or of the list.
@@ -345,6 +345,10 @@ fn Afternoon.act(edit self, step: Step) {
       if not @chosen.add(job) { _ = @chosen.swap_remove(job) }
       @start_list(keys_for(job, is_in_list: false), @now())
     }
+    :find(stuff) => {
+      expect @press("f{stuff.name}").0 == finder_for(@now(), stuff)
+      _ = @press("\x1b")
+    }
     :tick(row) => if not @lines.is_empty() { @tick(row % @lines.size) }
     :tick_the_rest => for row, line in copy @lines {
       if line.task is not none and not is_ticked(line, @ticked) { @tick(row) }
@@ -394,9 +398,28 @@ fn hit_for(kept: Kept) -> Text {
 
   var reasons = kept.around.filter_map(level => barrier(level.name, level))
   if barrier("It", Level { ..kept.own, fastening: none }) is some(reason) { reasons.push(reason) }
-  if not kept.can_lift() { reasons.push("It is too heavy ({kept.count} kg)") }
+  if not kept.can_lift() { reasons.push("It is too heavy ({kept.written} kg)") }
   if not kept.can_open() { reasons.push("It is hard to open (clips)") }
   ([headline, path(kept.around)] + reasons.first_items(1)).join(" ")
+}
+
+fn finder_for(drawing: Drawing, stuff: Stuff) -> Text {
+  all = drawing.kept_of(stuff)
+  if all.is_empty() {
+    return "{stuff.name} Nothing in the file has a name like that."
+  }
+
+  var text = Text(stuff.name)
+  for entry in all.sorted_by(kept => kept.count == 0 or not kept.is_within_reach()) {
+    if entry.is_out { continue }
+    for out in all.filter(kept => kept.is_out and kept.line == entry.line) {
+      text += " ✓ {quantity(stuff, out.count)}: set out {place(drawing, out)}"
+    }
+
+    text += " {hit_for(entry)}"
+  }
+
+  text
 }
 
 test "the finder shows every place that has a thing, and whether she can get at it" (
@@ -406,14 +429,5 @@ test "the finder shows every place that has a thing, and whether she can get at 
   drawing = drawn_homes.draw(seed)
   var state = App.new(fixtures.parse(drawing.text()))
   var session = ui.Session.new((100, 120), look.theme)
-  hits = drawing.kept_of(stuff)
-    .sorted_by(kept => kept.count == 0 or not kept.is_within_reach())
-    .map(kept => hit_for(kept))
-  expected = if hits.is_empty() {
-    "Nothing in the file has a name like that."
-  } else {
-    hits.join(" ")
-  }
-
-  expect press(edit session, edit state, "f{stuff.name}").0 == "{stuff.name} {expected}"
+  expect press(edit session, edit state, "f{stuff.name}").0 == finder_for(drawing, stuff)
 }

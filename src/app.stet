@@ -2,10 +2,10 @@
 import ./checklist { Checklist, Errand }
 import ./demand { required }
 import ./home { Home }
-import ./ledger { Ledger }
+import ./ledger { Ledger, Lot }
 import ./plan
 import ./provision { all_brought, reachable }
-import ./search { Hit, Index }
+import ./search { Index }
 import ./tall_list { Cursor }
 
 // The state is copied for each key, so whatever is large is Frozen.
@@ -46,7 +46,7 @@ pub type Status =
   | stranded
   | all_within_reach
 
-pub data Finder { query: Text, hits: Frozen<List<Hit>>, cursor: Cursor = Cursor {} }
+pub data Finder { query: Text, hits: Frozen<List<Lot>>, cursor: Cursor = Cursor {} }
 
 pub fn App.new(take household: Home) -> App {
   claim identical(result.household, Frozen.of(household))
@@ -174,7 +174,14 @@ pub fn App.status(self) -> Status {
 
 // Opens the finder if it's closed.
 pub fn App.find(edit self, query: Str) {
-  @finder = Finder { query, hits: Frozen.of(@index.find(query)) }
+  book = @ledger_now()
+  var hits = List<Lot>()
+  for hit in @index.find(query, book.emptied()) {
+    hits += book.lots_out(hit.thing, hit.stash)
+    hits.push(book.lot(hit.thing, hit.stash, :kept))
+  }
+
+  @finder = Finder { query, hits: Frozen.of(hits) }
 }
 
 pub fn App.select_hit(edit self, cursor: Cursor) {

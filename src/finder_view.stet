@@ -2,9 +2,10 @@
 import extra/term_ui as ui
 import ./app { App, Finder }
 import ./home { Home }
+import ./ledger { Lot }
 import ./look { Line }
 import ./reach
-import ./search { Hit }
+import ./row_text
 import ./tall_list
 import ./wording
 
@@ -26,12 +27,19 @@ pub fn show(edit app: App, finder: Finder) {
   if ui.is_pressed(:escape, help: "back") { app.close_finder() }
 }
 
-fn hit_lines(household: Home, hit: Hit, is_selected: Bool) -> List<Line> {
+fn hit_lines(household: Home, hit: Lot, is_selected: Bool) -> List<Line> {
   thing = household.things[hit.thing]
-  stash = thing.stashes[hit.stash]
-  what = wording.quantity(thing, stash.amount)
+  stash = thing.stashes[hit.entry]
+  what = wording.quantity(thing, hit.amount)
+  if hit.whereabouts is :out(room) {
+    return [
+      look.headline(" ✓", "{what}: set out", look.good, is_selected),
+      look.note(row_text.spot(household, stash, room)),
+    ]
+  }
+
   obstacle = reach.obstacle(household.person, stash)
-  headline = if stash.amount == 0 {
+  headline = if hit.amount == 0 {
     look.headline(" !", "{thing.name}: none left here", look.bad, is_selected)
   } else if obstacle is none {
     look.headline(" ✓", "{what}: within reach", look.good, is_selected)

@@ -36,6 +36,7 @@ fn Screen.lines(edit self) -> List<Text> { @panel().filter(row => row.starts_wit
 fn Screen.status(edit self) -> Text { @press("").last_items(2)[0] }
 
 const down = "\x1b[B"
+const escape = "\x1b"
 
 fn Screen.choose(edit self, name: Str, key: Str = " ") {
   at = @state.household.activities.find_where(activity => activity.name == name)
@@ -56,6 +57,33 @@ test "a nappy that's already out isn't asked for again" {
     == ["[ ] rinsing jug", "[ ] bath thermometer", "[ ] baby tub", "[ ] 1 × nappies"]
   expect screen.says("nappies; From Nursery › Wardrobe › Top shelf; To Bathroom › Counter")
   expect screen.says("4 in all, 3 within reach")
+  expect screen.panel("fnappies") == [
+    "nappies",
+    "✓ 2 × nappies: within reach",
+    "Nursery › Changing table › Basket",
+    "✓ 1 × nappies: set out",
+    "Nursery › Changing table",
+    "✗ 43 × nappies: needs a helper",
+    "Nursery › Wardrobe › Top shelf",
+    "Top shelf is too high (180 cm)",
+  ]
+}
+
+fn Screen.find(edit self, query: Str) -> List<Text> {
+  found = @panel("f{query}").filter(row => row.contains(":"))
+  _ = @press(escape)
+  found
+}
+
+test "the finder follows a tick at once, and unticking undoes it" {
+  var screen = Screen.new()
+  screen.choose("Baby's bath")
+  screen.tick_first(2)
+  expect screen.find("thermometer")
+    == ["✓ bath thermometer: set out", "! bath thermometer: none left here"]
+
+  screen.tick_first(2)
+  expect screen.find("thermometer") == ["✗ bath thermometer: needs a helper"]
 }
 
 const one_seat = """

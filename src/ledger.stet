@@ -1,5 +1,6 @@
 // Keeps track of what's out and what's used up, and works out the home as it now is.
 import ./home { Access, Home, Stash, Thing }
+import ./search { Hit }
 import ./tally { Tally, Whereabouts }
 
 // An amount of one entry, which is a position in a thing's stashes.
@@ -17,6 +18,27 @@ pub fn Ledger.new(household: Home) -> Ledger {
 
 pub fn Ledger.move(edit self, lot: Lot, to: Whereabouts) {
   @tallies[lot.thing][lot.entry].move(lot.amount, lot.whereabouts, to)
+}
+
+// Returns all of an entry that's there.
+pub fn Ledger.lot(self, thing: Size, entry: Size, whereabouts: Whereabouts) -> Lot {
+  Lot { thing, entry, whereabouts, amount: @tallies[thing][entry].amount(whereabouts) }
+}
+
+// Returns what's out of an entry, in the file's order of rooms.
+pub fn Ledger.lots_out(self, thing: Size, entry: Size) -> List<Lot> {
+  @tallies[thing][entry].rooms().map(room => @lot(thing, entry, :out(room)))
+}
+
+pub fn Ledger.emptied(self) -> Set<Hit> {
+  var entries = Set<Hit>()
+  for thing, tallies in @tallies {
+    for stash, counted in tallies {
+      if counted.kept == 0 { _ = entries.add(Hit { thing, stash }) }
+    }
+  }
+
+  entries
 }
 
 // Each entry has what it holds now, and what's out follows as stashes of its own.

@@ -7,9 +7,9 @@ import ./reach
 // One place where a thing is kept, as positions in `Home.things` and in that thing's stashes.
 pub data Hit { thing: Size, stash: Size }
 
-type Record { hit: Hit, name: Text, places: Text }
+type Record { hit: Hit, name: Text, places: Text, is_unavailable: Bool }
 
-// Every stash, in order of its thing's name, and with those that are within reach first.
+// Every stash, in order of its thing's name.
 pub type Index { records: List<Record> }
 
 // How well a record fits what was typed. The best is first.
@@ -19,31 +19,33 @@ type Fit = whole_name | in_name | near_name | in_places | near_places
 const min_letters_for_slip = 5
 
 pub fn Index.new(household: Home) -> Index {
-  var records = List<(Bool, Record)>()
+  var records = List<Record>()
   for thing_at, thing in household.things {
     for stash_at, stash in thing.stashes {
-      record = Record {
+      records.push(Record {
         hit: Hit { thing: thing_at, stash: stash_at },
         name: simplified(thing.name),
         places: simplified(stash.around.map(place => place.name).join(" ")),
-      }
-
-      records.push(
-        (stash.amount == 0 or not reach.is_within_reach(household.person, stash), record)
-      )
+        is_unavailable: stash.amount == 0 or not reach.is_within_reach(household.person, stash),
+      })
     }
   }
 
-  records.sort_by(((is_unavailable, record)) => (record.name[..], is_unavailable))
-  Index { records: records.map(((_, record)) => record) }
+  records.sort_by(record => record.name[..])
+  Index { records }
 }
 
-// Returns the best hits first. A blank query finds everything.
-pub fn Index.find(self, query: Str) -> List<Hit> {
+// Returns the best hits first, and of one thing's, those that have some within reach. A blank query
+// finds everything. `emptied` has the entries that no longer hold any.
+pub fn Index.find(self, query: Str, emptied: Set<Hit> = Set()) -> List<Hit> {
   words = unicode.words(simplified(query)).map(word => Text(word))
   whole = words.join(" ")
-  var found = @records.filter_map(record => (Int(try fit(record, whole, words)), record.hit))
-  found.sort_by(((rank, _)) => rank)
+  var found = @records.filter_map(record => {
+    rank = Int(try fit(record, whole, words))
+    ((rank, record.name[..], record.is_unavailable or emptied.has(record.hit)), record.hit)
+  })
+
+  found.sort_by(((order, _)) => order)
   found.map(((_, hit)) => hit)
 }
 
