@@ -291,13 +291,13 @@ fn status_for(lines: [Line], ticked: [Task]) -> Text {
 }
 
 type Job = Int where 0 <= it <= 3
-type Step = choose(Job) | tick(row: u8) | tick_the_rest | find(Stuff)
+type Step = choose(Job) | done(Job) | tick(row: u8) | tick_the_rest | find(Stuff)
 type Steps = List<Step> where it.size <= 8
 
-// Presses Space on a row of the activities, or of the list.
-fn keys_for(row: Int, is_in_list: Bool) -> Text {
+// Presses a key on a row of the activities, or of the list.
+fn keys_for(row: Int, is_in_list: Bool, key: Str = " ") -> Text {
   (side, home, down) = (if is_in_list { "\x1b[C" } else { "\x1b[D" }, "\x1b[H", "\x1b[B")
-  "{side}{home}{down.repeat(row)} "
+  "{side}{home}{down.repeat(row)}{key}"
 }
 
 // The program, beside the drawn home in which the same is acted out.
@@ -339,11 +339,35 @@ fn Afternoon.tick(edit self, row: Size) {
   if @ticked.has(task) { @ticked.retain(other => other != task) } else { @ticked.push(task) }
 }
 
+// She uses up the supplies one at a time.
+fn Afternoon.after_doing(self, job: Job) -> Drawing {
+  var drawing = @now()
+  room = drawing.activities[job].room
+  for pick in @state.list.planned.picks {
+    stuff = drawing.stuffs()[pick.choice.thing]
+    if pick.activity != job or not stuff.is_supply { continue }
+    for _ in 0..pick.choice.amount {
+      hers = drawing.kept_of(stuff).filter(
+        kept => kept.count > 0 and (kept.is_within_reach() or (kept.is_out and kept.room == room))
+      )
+      next =
+        hers.min_by(kept => (kept.can_lift(), not kept.is_out, kept.line, kept.room)) else break
+      drawing.take_away(next, 1)
+    }
+  }
+
+  drawing
+}
+
 fn Afternoon.act(edit self, step: Step) {
   match step {
     :choose(job) => {
       if not @chosen.add(job) { _ = @chosen.swap_remove(job) }
       @start_list(keys_for(job, is_in_list: false), @now())
+    }
+    :done(job) => {
+      keys = keys_for(job, is_in_list: false, key: "d")
+      if @chosen.swap_remove(job) { @start_list(keys, @after_doing(job)) } else { _ = @press(keys) }
     }
     :find(stuff) => {
       expect @press("f{stuff.name}").0 == finder_for(@now(), stuff)
@@ -368,13 +392,15 @@ test "the list, its ticks and the status follow any afternoon in a drawn home" (
 
 test "the list follows an afternoon in which all that it asks for is set out" (
   seed: Int,
-  jobs: [Job; 6],
+  jobs: [(Job, Bool); 6],
 ) {
   var afternoon = Afternoon.new(drawn_homes.draw(seed, is_mostly_heavy: true))
-  for job in jobs {
-    afternoon.act(:choose(job))
+  for (job, is_done) in jobs {
+    afternoon.act(if is_done and afternoon.chosen.has(job) { :done(job) } else { :choose(job) })
     afternoon.act(:tick_the_rest)
   }
+
+  for stuff in Stuff.all { afternoon.act(:find(stuff)) }
 }
 
 // Says what first stops her, if anything on this level's own line does.

@@ -33,7 +33,7 @@ pub type App {
   claim checklist.is_for(@list, @listed_home, @chosen)
   claim every method { identical(@household, old @household) }
   // Nothing else, such as a search, changes the choices, the list or the ticks.
-  claim every method except [start_list, toggle_activity, toggle_tick] {
+  claim every method except [start_list, toggle_activity, mark_done, toggle_tick] {
     identical(@chosen, old @chosen) and identical(@list, old @list) and @ticked == old @ticked
   }
 
@@ -93,6 +93,26 @@ pub fn App.toggle_activity(edit self, activity: Size) {
   var chosen = copy @chosen
   if chosen.has(activity) { _ = chosen.swap_remove(activity) } else { _ = chosen.add(activity) }
   @start_list(chosen, @ledger_now())
+}
+
+// Drops an activity, if it's chosen, and uses up the supplies that the list picked for it.
+pub fn App.mark_done(edit self, activity: Size) {
+  claim every other: Size {
+    @chosen.has(other) == ((old @chosen).has(other) and other != activity)
+  }
+
+  claim if (old @chosen).has(activity) { @ticked.is_empty() } else { identical(self, old self) }
+
+  if not @chosen.has(activity) { return }
+
+  var book = @ledger_now(), chosen = copy @chosen
+  for pick in @list.planned.picks {
+    if pick.activity != activity { continue }
+    book.use_up(@household, pick.choice, @household.activities[activity].room)
+  }
+
+  _ = chosen.swap_remove(activity)
+  @start_list(chosen, book)
 }
 
 // Only an errand can be ticked, so this does nothing on any other row.

@@ -119,3 +119,44 @@ test "a heavy seat stays in the room that wants it, and moves on when it doesn't
   expect screen.lines() == ["[ ] seat"]
     and screen.says("Nursery; [ ] seat; From Nursery; To Kitchen")
 }
+
+// Chooses an activity, ticks its lines, and marks it done.
+fn Screen.carry_out(edit self, name: Str, lines: Size) {
+  @choose(name)
+  expect @lines().size == lines
+  @tick_first(lines)
+  @choose(name, key: "d")
+  expect @status() == "Choose the afternoon's activities."
+}
+
+test "a heavy seat that was left in the room stands in for a cushion" {
+  story = "activity Story: in Nursery\n needs cushion or seat"
+  var screen = Screen.new(fixtures.parse("{one_seat}\n    thing cushion\n{story}"))
+  screen.carry_out("Play", lines: 1)
+  screen.choose("Story")
+  expect screen.panel()
+    == ["Already within reach", "✓ seat", "At Nursery", "For Story (instead of cushion)"]
+  expect screen.status() == "Everything is within reach."
+}
+
+test "supplies run out as activities are done" {
+  var screen = Screen.new()
+  for _ in 0..4 { screen.carry_out("Bottle feed", lines: 3) }
+
+  screen.choose("Bottle feed")
+  expect screen.says("1 × clean bottle missing")
+  expect screen.find("formula") == ["✗ 16 scoops of formula: needs a helper"]
+  expect screen.find("vitamin") == ["✗ 56 doses of vitamin drops: needs a helper"]
+}
+
+test "an activity uses up only what she has, and nothing if it isn't chosen" {
+  var screen = Screen.new()
+  screen.choose("Nappy changes", key: " dd")
+  expect screen.find("basket") == ["! nappies: none left here", "✓ 2 × wipes: within reach"]
+
+  screen.choose("Nappy changes")
+  screen.tick_first(1)
+  screen.choose("Baby's bath", key: "d")
+  expect screen.lines() == ["[x] 3 × nappies"]
+  expect screen.says("2 × washcloth; At Bathroom › Vanity; For Nappy changes (instead of wipes)")
+}

@@ -1,5 +1,6 @@
 // Keeps track of what's out and what's used up, and works out the home as it now is.
-import ./home { Access, Home, Stash, Thing }
+import ./home { Access, Choice, Home, Stash, Thing }
+import ./reach
 import ./search { Hit }
 import ./tally { Tally, Whereabouts }
 
@@ -18,6 +19,34 @@ pub fn Ledger.new(household: Home) -> Ledger {
 
 pub fn Ledger.move(edit self, lot: Lot, to: Whereabouts) {
   @tallies[lot.thing][lot.entry].move(lot.amount, lot.whereabouts, to)
+}
+
+// Uses up a supply for an activity in this room, as far as she has it.
+pub fn Ledger.use_up(edit self, household: Home, choice: Choice, room: Size) {
+  if household.things[choice.thing].kind is :reusable { return }
+
+  var left = choice.amount
+  for lot in @at_hand(household, choice.thing, room) {
+    amount = min(left, lot.amount)
+    @move(Lot { ..lot, amount }, :used_up)
+    left -= amount
+  }
+}
+
+// Returns what she can use of a thing in this room, in the order in which she uses it.
+fn Ledger.at_hand(self, household: Home, thing: Size, room: Size) -> List<Lot> {
+  var heavy = List<Lot>(), light = List<Lot>(), kept = List<Lot>()
+  for entry, stash in household.things[thing].stashes {
+    if reach.can_lift(household.person, stash.access) {
+      light += @lots_out(thing, entry)
+    } else if @tallies[thing][entry].out.has(room) {
+      heavy.push(@lot(thing, entry, :out(room)))
+    }
+
+    if reach.is_within_reach(household.person, stash) { kept.push(@lot(thing, entry, :kept)) }
+  }
+
+  heavy + light + kept
 }
 
 // Returns all of an entry that's there.

@@ -36,6 +36,7 @@ fn activities(edit app: App, width: ui.Length, height: ui.Length) {
     })
 
     if count > 0 and is_toggled("choose") { app.toggle_activity(app.selected_activity) }
+    if ui.is_pressed(:char('d'), help: "done") { app.mark_done(app.selected_activity) }
     if ui.is_pressed(:tab, help: "to the list") or ui.is_pressed(:right) { ui.focus("rows") }
   })
 }
