@@ -78,7 +78,8 @@ fn App.start_list(edit self, take chosen: Set<Size>, take book: Ledger) {
   claim identical(@chosen, old chosen) and @ticked.is_empty()
 
   now = book.present(@household)
-  @list = Frozen.of(checklist.make(now, chosen))
+  earlier = @list.planned.picks.filter(pick => chosen.has(pick.activity))
+  @list = Frozen.of(checklist.make(now, chosen, earlier))
   (@chosen, @ledger, @listed_home) = (chosen, Frozen.of(book), Frozen.of(now))
   (@ticked, @cursor) = ([], Cursor {})
 }

@@ -149,7 +149,7 @@ pub spec fn is_for(list: Checklist, household: Home, chosen: Set<Size>) -> Bool 
     }
 }
 
-pub fn make(household: Home, chosen: Set<Size>) -> Checklist {
+pub fn make(household: Home, chosen: Set<Size>, earlier: [Pick] = []) -> Checklist {
   claim is_for(result, household, chosen)
 
   // If she's told that a thing is already within reach, she doesn't run out of it.
@@ -184,7 +184,7 @@ pub fn make(household: Home, chosen: Set<Size>) -> Checklist {
     }
   }
 
-  planned = plan.make(household, chosen)
+  planned = plan.make(household, chosen, earlier)
   (shortages, ready) = shortages_and_ready(planned)
   stranded = stranded_things(household, planned)
   errands = room_by_room(household, errands_for(household, planned))

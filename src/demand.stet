@@ -73,6 +73,17 @@ pub spec fn has_same_needs(a: [Pick], b: [Pick]) -> Bool {
   }
 }
 
+pub fn are_for_same_needs(a: [Pick], b: [Pick]) -> Bool {
+  claim result == has_same_needs(a, b)
+
+  if a.size != b.size { return false }
+  for at, pick in a {
+    if pick.activity != b[at].activity or pick.need != b[at].need { return false }
+  }
+
+  true
+}
+
 pub fn load(picks: [Pick], thing: Size, kind: Kind, activity: Size) -> Int {
   claim result == required(picks, thing, kind, activity)
 

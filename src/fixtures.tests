@@ -1,4 +1,5 @@
 // Households and helpers for the tests of several modules.
+import random
 import ./checklist { Checklist }
 import ./home { Home }
 import ./home_file
@@ -63,3 +64,22 @@ pub const two_rooms = """
     needs mat
     needs seat
   """
+
+// Four activities have forty needs, which compete for five supplies in more ways than can be tried.
+pub fn crowded(seed: Int) -> Home {
+  var rng = random.new(seed)
+  var text = "person A\n reaches 0 m to 1 m\n lifts 1 kg\nroom R0\nroom R1\n"
+  for at in 0..5 {
+    text += " supply s{at}: 30, at 1 m\n supply s{at}: 999, at 2 m, weighs {1 + at % 2} kg\n"
+  }
+
+  for job in 0..4 {
+    text += "activity Job {job}: in R{job % 2}\n"
+    for _ in 0..if job == 0 { 1 } else { 13 } {
+      choices = List.filled_by(3, _ => "{rng.between(1, 9)} s{rng.below(5)}")
+      text += " needs {choices.join(" or ")}\n"
+    }
+  }
+
+  parse(text)
+}

@@ -101,8 +101,8 @@ pub spec fn overlooks_no_substitute(planned: Plan, household: Home) -> Bool {
     and every pick in planned.picks { substitutes.is_settled(planned.picks, planned.stocks, pick) }
 }
 
-// `chosen` holds positions in `Home.activities`.
-pub fn make(household: Home, chosen: Set<Size>) -> Plan {
+// `chosen` holds positions in `Home.activities`. `earlier` is what was last picked for them.
+pub fn make(household: Home, chosen: Set<Size>, earlier: [Pick] = []) -> Plan {
   claim has_every_need(result.picks, household, chosen)
   claim demand.is_in_file_order(result.picks)
   claim provides_for_picks(result, household)
@@ -130,7 +130,7 @@ pub fn make(household: Home, chosen: Set<Size>) -> Plan {
   }
 
   stocks = household.things.map(thing => stock_of(household, thing))
-  (picks, is_best) = choose(household, chosen, stocks)
+  (picks, is_best) = choose(household, chosen, stocks, earlier)
   var provisions = List<Provision>()
   for at in 0..household.things.size {
     provisions.push(provision_for(household, picks, at, stocks[at].placed))
@@ -172,7 +172,12 @@ fn provision_for(household: Home, picks: [Pick], at: Size, out: Placed) -> Provi
 }
 
 // Returns the picks, and whether every combination of substitutes was considered.
-fn choose(household: Home, chosen: Set<Size>, stocks: [Stock]) -> (List<Pick>, Bool) {
+fn choose(
+  household: Home,
+  chosen: Set<Size>,
+  stocks: [Stock],
+  earlier: [Pick],
+) -> (List<Pick>, Bool) {
   claim has_every_need(result.0, household, chosen)
   claim demand.is_in_file_order(result.0)
   claim every pick in result.0 { substitutes.is_settled(result.0, stocks, pick) }
@@ -190,6 +195,13 @@ fn choose(household: Home, chosen: Set<Size>, stocks: [Stock]) -> (List<Pick>, B
   }
 
   substitutes.settle(edit picks, stocks)
+
+  // A search that gives up can miss the very choices that the helper has set out.
+  if demand.are_for_same_needs(earlier, picks)
+      and not substitutes.are_within_reach(picks, stocks)
+      and substitutes.are_within_reach(earlier, stocks) {
+    picks = earlier
+  }
 
   prove every at in 0..household.activities.size {
     needs_of(picks, at) == needs_of(favorites, at)

@@ -138,6 +138,20 @@ fn better_choice(picks: [Pick], stocks: [Stock], at: Size) -> Choice? {
   best
 }
 
+pub spec fn need_no_help(picks: [Pick], stocks: [Stock]) -> Bool {
+  every pick in picks { is_reachable(picks, stocks, pick, pick.choice) }
+}
+
+pub fn are_within_reach(picks: [Pick], stocks: [Stock]) -> Bool {
+  claim result == need_no_help(picks, stocks)
+
+  for at, pick in picks {
+    if standing(picks, stocks, at, pick.choice) is not :within_reach { return false }
+  }
+
+  true
+}
+
 // Switches one need at a time, until no need would be better off with another choice.
 //
 // This ends. A switch leaves those that share the new thing no worse off than the need that moved

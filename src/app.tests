@@ -1,0 +1,44 @@
+import ./drawn_homes
+import ./fixtures
+
+fn with_all_set_out(take household: Home) -> App {
+  var state = App.new(household)
+  for job in 0..4 { state.toggle_activity(job) }
+  for row in 0..state.list.row_count() { state.toggle_tick(row) }
+
+  state
+}
+
+fn expect_to_manage_alone(take state: App, order: [Size]) {
+  for job in order {
+    state.mark_done(job)
+    expect state.status()
+      == if state.chosen.is_empty() { :nothing_chosen } else { :all_within_reach }
+  }
+}
+
+type Job = Int where 0 <= it <= 3
+
+test "once everything is within reach, she can do the activities in any order" (
+  seed: Int,
+  order: [Job; 4],
+) {
+  drawing = drawn_homes.draw(seed, is_mostly_heavy: each(false, true))
+  var state = with_all_set_out(fixtures.parse(drawing.text()))
+
+  // Few drawn homes have enough for all four.
+  for job in 0..4 {
+    if state.status() is :all_within_reach { break }
+    state.toggle_activity(job)
+    for row in 0..state.list.row_count() { state.toggle_tick(row) }
+  }
+
+  expect_to_manage_alone(state, order.map(job => Size(job)))
+}
+
+test "she still needs no helper if there are too many substitutes to compare" {
+  // In these homes, a search from her favorites gives up before it finds what was set out.
+  state = with_all_set_out(fixtures.crowded(each(2, 10, 28)))
+  expect state.status() is :all_within_reach and not state.list.planned.is_best
+  expect_to_manage_alone(state, [0, 2, 1, 3])
+}
