@@ -291,7 +291,15 @@ fn status_for(lines: [Line], ticked: [Task]) -> Text {
 }
 
 type Job = Int where 0 <= it <= 3
-type Step = choose(Job) | done(Job) | tick(row: u8) | tick_the_rest | find(Stuff)
+
+type Step =
+  | choose(Job)
+  | done(Job)
+  | tick(row: u8)
+  | tick_the_rest
+  | find(Stuff)
+  | put_back(rows: u8)
+
 type Steps = List<Step> where it.size <= 8
 
 // Presses a key on a row of the activities, or of the list.
@@ -359,6 +367,44 @@ fn Afternoon.after_doing(self, job: Job) -> Drawing {
   drawing
 }
 
+// The drawing doesn't count what's used up. That's whatever is neither in its place nor out.
+fn put_back_lines(drawing: Drawing) -> List<Line> {
+  var lines = List<Line>()
+  for kept in drawing.kept.sorted_by(kept => (not kept.is_out, kept.room, kept.line)) {
+    left = drawing.kept.filter(other => other.line == kept.line).sum(other => Int(other.count))
+    amount = if kept.is_out { Int(kept.count) } else { kept.written - left }
+    if amount == 0 { continue }
+
+    var text = "{quantity(kept.stuff, amount)} From {place(drawing, kept)}"
+    if kept.is_out { text += " To {path(kept.around)}" }
+    heading = if kept.is_out { "Room {kept.room}" } else { "Used up" }
+    task = Task { kept, amount, room: kept.room, stranded_from: [] }
+    lines.push(Line { heading, mark: "[ ]", text, task })
+  }
+
+  lines
+}
+
+// `rows` has a bit for each row to tick, and they repeat.
+fn Afternoon.put_back(edit self, rows: u8) {
+  var drawing = @now(), keys = "p", ticked = List<Task>()
+  lines = put_back_lines(drawing)
+  if lines.is_empty() { return }
+  for row, task in lines.filter_map(line => line.task) {
+    if ((rows >> (row % 8)) & 1) == 1 {
+      keys += " "
+      ticked.push(task)
+      if task.kept.is_out { drawing.take_away(task.kept, task.amount) }
+      drawing.refill(task.kept.line, task.amount)
+    }
+
+    keys += "\x1b[B"
+  }
+
+  expect @press(keys).0 == panel_for(lines, ticked)
+  if ticked.is_empty() { _ = @press("\x1b") } else { @start_list("\x1b", drawing) }
+}
+
 fn Afternoon.act(edit self, step: Step) {
   match step {
     :choose(job) => {
@@ -369,6 +415,7 @@ fn Afternoon.act(edit self, step: Step) {
       keys = keys_for(job, is_in_list: false, key: "d")
       if @chosen.swap_remove(job) { @start_list(keys, @after_doing(job)) } else { _ = @press(keys) }
     }
+    :put_back(rows) => @put_back(rows)
     :find(stuff) => {
       expect @press("f{stuff.name}").0 == finder_for(@now(), stuff)
       _ = @press("\x1b")
@@ -393,6 +440,7 @@ test "the list, its ticks and the status follow any afternoon in a drawn home" (
 test "the list follows an afternoon in which all that it asks for is set out" (
   seed: Int,
   jobs: [(Job, Bool); 6],
+  rows: u8,
 ) {
   var afternoon = Afternoon.new(drawn_homes.draw(seed, is_mostly_heavy: true))
   for (job, is_done) in jobs {
@@ -400,6 +448,7 @@ test "the list follows an afternoon in which all that it asks for is set out" (
     afternoon.act(:tick_the_rest)
   }
 
+  afternoon.act(:put_back(rows))
   for stuff in Stuff.all { afternoon.act(:find(stuff)) }
 }
 

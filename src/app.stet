@@ -14,6 +14,7 @@ pub type App {
   pub readonly household: Frozen<Home>,
   index: Frozen<Index>,
   pub readonly finder: Finder? = none,
+  pub readonly put_back: PutBack? = none,
   // The afternoon's activities, as positions in `Home.activities`.
   pub readonly chosen: Set<Size> = Set(),
   // What was out and used up when the list was made, and the home as it then was.
@@ -33,7 +34,7 @@ pub type App {
   claim checklist.is_for(@list, @listed_home, @chosen)
   claim every method { identical(@household, old @household) }
   // Nothing else, such as a search, changes the choices, the list or the ticks.
-  claim every method except [start_list, toggle_activity, mark_done, toggle_tick] {
+  claim every method except [start_list, toggle_activity, mark_done, toggle_tick, close_put_back] {
     identical(@chosen, old @chosen) and identical(@list, old @list) and @ticked == old @ticked
   }
 
@@ -47,6 +48,9 @@ pub type Status =
   | all_within_reach
 
 pub data Finder { query: Text, hits: Frozen<List<Lot>>, cursor: Cursor = Cursor {} }
+
+// `ticked` holds positions in `lots`.
+pub data PutBack { lots: Frozen<List<Lot>>, ticked: Set<Size> = Set(), cursor: Cursor = Cursor {} }
 
 pub fn App.new(take household: Home) -> App {
   claim identical(result.household, Frozen.of(household))
@@ -71,6 +75,10 @@ pub fn App.ledger_now(self) -> Ledger {
     book.move(lot, :out(errand.room))
   }
 
+  if @put_back is some(put_back) {
+    for row in put_back.ticked { book.move(put_back.lots[row], :kept) }
+  }
+
   book
 }
 
@@ -81,7 +89,7 @@ fn App.start_list(edit self, take chosen: Set<Size>, take book: Ledger) {
   earlier = @list.planned.picks.filter(pick => chosen.has(pick.activity))
   @list = Frozen.of(checklist.make(now, chosen, earlier))
   (@chosen, @ledger, @listed_home) = (chosen, Frozen.of(book), Frozen.of(now))
-  (@ticked, @cursor) = ([], Cursor {})
+  (@ticked, @put_back, @cursor) = ([], none, Cursor {})
 }
 
 pub fn App.toggle_activity(edit self, activity: Size) {
@@ -210,3 +218,32 @@ pub fn App.select_hit(edit self, cursor: Cursor) {
 }
 
 pub fn App.close_finder(edit self) { @finder = none }
+
+pub fn App.open_put_back(edit self) {
+  @put_back = PutBack { lots: Frozen.of(@ledger_now().to_put_back(@household)) }
+}
+
+pub fn App.select_lot(edit self, cursor: Cursor) {
+  if edit @put_back is some(put_back) { put_back.cursor = cursor }
+}
+
+pub fn App.toggle_lot(edit self, row: Size) {
+  if edit @put_back is some(put_back) and row < put_back.lots.size {
+    if not put_back.ticked.add(row) { _ = put_back.ticked.swap_remove(row) }
+  }
+}
+
+pub fn App.close_put_back(edit self) {
+  claim identical(@chosen, old @chosen)
+  claim if old @put_back is some(put_back) and not put_back.ticked.is_empty() {
+    @ticked.is_empty()
+  } else {
+    identical(@list, old @list) and @ticked == old @ticked
+  }
+
+  if @put_back is some(put_back) and not put_back.ticked.is_empty() {
+    @start_list(@chosen, @ledger_now())
+  }
+
+  @put_back = none
+}

@@ -121,6 +121,12 @@ pub fn Drawing.set_out(edit self, from: Kept, amount: Int, room: Size) {
   }
 }
 
+pub fn Drawing.refill(edit self, line: Int, amount: Int) {
+  for edit kept in @kept {
+    if kept.line == line and not kept.is_out { kept.count += u32(amount) }
+  }
+}
+
 // A drawing has four activities. This returns those that are chosen.
 pub fn positions(is_chosen: [Bool; 4]) -> Set<Size> {
   all: List<Size> = [0, 1, 2, 3]

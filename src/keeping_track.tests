@@ -118,6 +118,9 @@ test "a heavy seat stays in the room that wants it, and moves on when it doesn't
   screen.choose("Play")
   expect screen.lines() == ["[ ] seat"]
     and screen.says("Nursery; [ ] seat; From Nursery; To Kitchen")
+
+  screen.tick_first(1)
+  expect screen.panel("p") == ["Kitchen", "[ ] seat", "From Kitchen", "To Store › Shelf"]
 }
 
 // Chooses an activity, ticks its lines, and marks it done.
@@ -139,7 +142,7 @@ test "a heavy seat that was left in the room stands in for a cushion" {
   expect screen.status() == "Everything is within reach."
 }
 
-test "supplies run out as activities are done" {
+test "supplies run out as activities are done, until they're refilled" {
   var screen = Screen.new()
   for _ in 0..4 { screen.carry_out("Bottle feed", lines: 3) }
 
@@ -147,16 +150,69 @@ test "supplies run out as activities are done" {
   expect screen.says("1 × clean bottle missing")
   expect screen.find("formula") == ["✗ 16 scoops of formula: needs a helper"]
   expect screen.find("vitamin") == ["✗ 56 doses of vitamin drops: needs a helper"]
+
+  expect screen.panel("p{down}{down} ").has("[x] 4 × clean bottle")
+  _ = screen.press(escape)
+  expect not screen.says("missing") and screen.status() == "3 left to set out."
 }
+
+const from_basket = "From Nursery › Changing table › Basket"
 
 test "an activity uses up only what she has, and nothing if it isn't chosen" {
   var screen = Screen.new()
   screen.choose("Nappy changes", key: " dd")
   expect screen.find("basket") == ["! nappies: none left here", "✓ 2 × wipes: within reach"]
+  expect screen.panel("p")
+    == ["Used up", "[ ] 2 × nappies", from_basket, "[ ] 10 × wipes", from_basket]
+  _ = screen.press(escape)
 
   screen.choose("Nappy changes")
   screen.tick_first(1)
   screen.choose("Baby's bath", key: "d")
   expect screen.lines() == ["[x] 3 × nappies"]
   expect screen.says("2 × washcloth; At Bathroom › Vanity; For Nappy changes (instead of wipes)")
+}
+
+test "what's put back is asked for again, and what's left out isn't" {
+  var screen = Screen.new()
+  screen.carry_out("Baby's bath", lines: 3)
+  expect screen.panel("p").join("\n") == """
+    Bathroom
+    [ ] rinsing jug
+    From Bathroom › Counter
+    To Bathroom › Vanity › Bottom shelf
+    [ ] bath thermometer
+    From Bathroom › Counter
+    To Bathroom › Mirror cabinet
+    [ ] baby tub
+    From Bathroom
+    To Bathroom › Wall hook
+    Used up
+    [ ] 20 ml of baby wash
+    From Bathroom › Vanity
+    [ ] 1 × nappies
+    {from_basket}
+    [ ] 1 × sleepsuit
+    From Nursery › Dresser
+    """
+
+  _ = screen.press("  {down} {down.repeat(3)} {escape}")
+  screen.choose("Baby's bath")
+  expect screen.lines() == ["[ ] bath thermometer"]
+  expect screen.find("baby wash") == ["✓ 380 ml of baby wash: within reach"]
+  expect screen.find("nappies basket") == ["✓ 2 × nappies: within reach"]
+}
+
+test "leaving the put-back screen remakes the list only if a row is ticked" {
+  var screen = Screen.new()
+  expect screen.panel("p ") == ["There's nothing to put back or refill."]
+
+  _ = screen.press(escape)
+  screen.choose("Nappy changes")
+  screen.tick_first(1)
+  before = screen.press("")
+  expect screen.press("p  {escape}") == before
+
+  _ = screen.press("p {escape}")
+  expect screen.lines() == ["[ ] 1 × nappies"] and screen.status() == "1 left to set out."
 }

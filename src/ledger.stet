@@ -59,6 +59,22 @@ pub fn Ledger.lots_out(self, thing: Size, entry: Size) -> List<Lot> {
   @tallies[thing][entry].rooms().map(room => @lot(thing, entry, :out(room)))
 }
 
+// Returns what's out, by the room where it's lying, and then what's used up.
+pub fn Ledger.to_put_back(self, household: Home) -> List<Lot> {
+  var lots = List<Lot>()
+  for thing, tallies in @tallies {
+    for entry, counted in tallies {
+      lots += @lots_out(thing, entry)
+      if counted.used_up > 0 { lots.push(@lot(thing, entry, :used_up)) }
+    }
+  }
+
+  lots.sorted_by(lot => {
+    group = if lot.whereabouts is :out(room) { room } else { household.rooms.size }
+    (group, household.things[lot.thing].stashes[lot.entry].line)
+  })
+}
+
 pub fn Ledger.emptied(self) -> Set<Hit> {
   var entries = Set<Hit>()
   for thing, tallies in @tallies {

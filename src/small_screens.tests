@@ -111,3 +111,19 @@ test "Down and Up each show all of the list, and all that the finder finds, on a
   small.expect_to_read(whole, down)
   small.expect_to_read(whole, up)
 }
+
+test "Down and Up each show all that there is to put back, at 40 by 14" {
+  name = each("Bottom shelf", "Shelf that's a long way down. ".repeat(12)[..])
+  household = fixtures.parse(fixtures.sample_with([(14, ["place {name}: at 15 cm"])]))
+  var tall = Screen.new((40, 300), household), small = Screen.new((40, 14), household)
+  small.state.toggle_activity(0)
+  for row in 0..3 { small.state.toggle_tick(row) }
+
+  small.state.mark_done(0)
+  tall.state = small.state
+  whole = tall.press("p")
+  expect panel_lines(whole).has("[ ] baby tub") and panel_lines(whole).has("Used up")
+  expect small.press("p").text().contains("Put back and refill")
+  small.expect_to_read(whole, down)
+  small.expect_to_read(whole, up)
+}
