@@ -299,6 +299,7 @@ type Step =
   | tick_the_rest
   | find(Stuff)
   | put_back(rows: u8)
+  | restart
 
 type Steps = List<Step> where it.size <= 8
 
@@ -415,6 +416,10 @@ fn Afternoon.act(edit self, step: Step) {
       keys = keys_for(job, is_in_list: false, key: "d")
       if @chosen.swap_remove(job) { @start_list(keys, @after_doing(job)) } else { _ = @press(keys) }
     }
+    :restart => {
+      @state = fixtures.restarted(@state)
+      @start_list("", @now())
+    }
     :put_back(rows) => @put_back(rows)
     :find(stuff) => {
       expect @press("f{stuff.name}").0 == finder_for(@now(), stuff)
@@ -448,6 +453,7 @@ test "the list follows an afternoon in which all that it asks for is set out" (
     afternoon.act(:tick_the_rest)
   }
 
+  afternoon.act(:restart)
   afternoon.act(:put_back(rows))
   for stuff in Stuff.all { afternoon.act(:find(stuff)) }
 }

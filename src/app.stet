@@ -5,6 +5,7 @@ import ./home { Home }
 import ./ledger { Ledger, Lot }
 import ./plan
 import ./provision { all_brought, reachable }
+import ./record { Memory, Record }
 import ./search { Index }
 import ./tall_list { Cursor }
 
@@ -22,6 +23,12 @@ pub type App {
   pub readonly listed_home: Frozen<Home>,
   pub readonly list: Frozen<Checklist>,
   pub readonly ticked: List<Errand> = [],
+  // What the record had, and her file no longer allows. It's shown until the list is remade.
+  pub readonly forgotten: Frozen<List<Text>>,
+  // True if there's a change that nobody has yet tried to save.
+  pub has_changed: Bool,
+  // Why the last save failed, if it did.
+  pub save_failure: Text? = none,
   pub selected_activity: Size = 0,
   // Where the helper is in the list.
   pub cursor: Cursor = Cursor {},
@@ -56,15 +63,32 @@ pub fn App.new(take household: Home) -> App {
   claim identical(result.household, Frozen.of(household))
   claim result.chosen.is_empty() and result.ticked.is_empty()
 
-  book = Ledger.new(household)
-  now = book.present(household)
+  App.resume(household, Record.empty())
+}
+
+pub fn App.resume(take household: Home, saved: Record) -> App {
+  claim identical(result.household, Frozen.of(household)) and result.ticked.is_empty()
+
+  memory = saved.recall(household)
+  now = memory.ledger.present(household)
   App {
     index: Frozen.of(Index.new(household)),
-    list: Frozen.of(checklist.make(now, Set())),
-    ledger: Frozen.of(book),
+    list: Frozen.of(checklist.make(now, memory.chosen, memory.picks)),
+    chosen: memory.chosen,
+    ledger: Frozen.of(memory.ledger),
     listed_home: Frozen.of(now),
     household: Frozen.of(household),
+    forgotten: Frozen.of(memory.forgotten.keys()),
+    has_changed: not memory.forgotten.is_empty(),
   }
+}
+
+pub fn App.record(self) -> Record {
+  Record.new(@household, Memory {
+    ledger: @ledger_now(),
+    chosen: @chosen,
+    picks: @list.planned.picks,
+  })
 }
 
 // Returns what's out and used up, with all that's been ticked since the list was made.
@@ -90,6 +114,7 @@ fn App.start_list(edit self, take chosen: Set<Size>, take book: Ledger) {
   @list = Frozen.of(checklist.make(now, chosen, earlier))
   (@chosen, @ledger, @listed_home) = (chosen, Frozen.of(book), Frozen.of(now))
   (@ticked, @put_back, @cursor) = ([], none, Cursor {})
+  (@forgotten, @has_changed) = (Frozen.of([]), true)
 }
 
 pub fn App.toggle_activity(edit self, activity: Size) {
@@ -134,6 +159,7 @@ pub fn App.toggle_tick(edit self, row: Size) {
 
   some(:errand(errand)) = @list.row(row) else return
   if @ticked.has(errand) { @ticked.retain(other => other != errand) } else { @ticked.push(errand) }
+  @has_changed = true
 }
 
 pub fn App.status(self) -> Status {
@@ -230,6 +256,7 @@ pub fn App.select_lot(edit self, cursor: Cursor) {
 pub fn App.toggle_lot(edit self, row: Size) {
   if edit @put_back is some(put_back) and row < put_back.lots.size {
     if not put_back.ticked.add(row) { _ = put_back.ticked.swap_remove(row) }
+    @has_changed = true
   }
 }
 

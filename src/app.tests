@@ -10,7 +10,9 @@ fn with_all_set_out(take household: Home) -> App {
 }
 
 fn expect_to_manage_alone(take state: App, order: [Size]) {
+  restarts = each(false, true)
   for job in order {
+    if restarts { state = fixtures.restarted(state) }
     state.mark_done(job)
     expect state.status()
       == if state.chosen.is_empty() { :nothing_chosen } else { :all_within_reach }

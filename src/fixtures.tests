@@ -1,9 +1,11 @@
 // Households and helpers for the tests of several modules.
 import random
+import ./app { App }
 import ./checklist { Checklist }
 import ./home { Home }
 import ./home_file
 import ./provision { Provision }
+import ./record
 import ./row_text
 
 pub const sample_text: [u8] = embed "../sample.txt"
@@ -44,6 +46,11 @@ pub fn row_texts(household: Home, list: Checklist) -> List<Text> {
     notes = text.notes.map(((label, note)) => "{label} {note}")
     ([text.headline] + notes + text.warnings).join("; ")
   })
+}
+
+// Starts again from the text of the record.
+pub fn restarted(state: App) -> App {
+  App.resume(state.household, record.read(state.record().text().bytes) else panic("it's whole"))
 }
 
 // Both activities need a light mat and a heavy seat, and the Hall has nowhere to set things out.

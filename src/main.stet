@@ -1,4 +1,4 @@
-// reach FILE
+// reach FILE [RECORD]
 //
 // Reads the household's file, and shows it on the terminal until the user quits.
 import cli
@@ -11,25 +11,43 @@ import ./app { App }
 import ./home_file
 import ./look
 import ./outline
+import ./record { Record }
 import ./view
 
-// Finds things in the home that FILE describes, and lists what a helper should set out.
-data Options { file: cli.File }
+// Finds things in the home that FILE describes, and lists what a helper should set out. What's
+// chosen, out and used up is remembered in RECORD.
+data Options { file: cli.File, record: cli.File? }
 
-Options is cli.Cli { file as "FILE" }
+Options is cli.Cli { file as "FILE", record as "RECORD" }
 
 // How long the program has to finish after a signal such as SIGTERM.
 const time_to_stop = 5s
 
+fn save(edit app: App, record_file: cli.File?) {
+  file = record_file else return
+  (app.has_changed, app.save_failure) = (false, none)
+  io.save(file.path(), app.record().text()) catch e { app.save_failure = "{e.reason}" }
+}
+
+// Returns none if the file isn't a whole record.
+fn load(record_file: cli.File?) -> Record? {
+  file = record_file else return Record.empty()
+  bytes = io.read(file.path()) catch io.Error { reason: :missing, .. } { return Record.empty() }
+  record.read(bytes)
+}
+
 // Takes over the terminal, runs the view until it ends, and then puts the terminal back.
-fn run_on_screen(edit app: App) -> ui.Ending {
+fn run_on_screen(edit app: App, record_file: cli.File?) -> ui.Ending {
   // Without Alt, a key that comes straight after Esc isn't lost.
   options = ui.Options { theme: look.theme, uses_alt: false }
   (ending, received) = terminal.full_screen(time_to_stop, screen => with ScreenIo = screen.io() {
     ui.run(edit app, options, (edit draft, edit provider) => with ui.View = edit provider {
       view.show(edit draft)
+      if draft.has_changed { save(edit draft, record_file) }
     })
   })
+
+  if app.save_failure is not none { save(edit app, record_file) }
 
   // If a signal stopped the program, it exits by that signal once main has returned.
   if received is some(signal) { Signals.exit_with_signal(signal) }
@@ -44,8 +62,14 @@ fn main() -> u8 {
     return io.report(1, "reach: {options.file}, line {mistake.line}: {message}")
   }
 
-  var app = App.new(household)
-  ending = run_on_screen(edit app) catch e {
+  found = load(options.record) catch e { return io.report(1, "reach: {e}") }
+  saved = found else return io.report(
+    1,
+    "reach: the second file isn't a whole record, so it's been left as it is",
+  )
+
+  var app = App.resume(household, saved)
+  ending = run_on_screen(edit app, options.record) catch e {
     return io.report(1, "reach: can't use the terminal: {e}")
   }
 

@@ -2,6 +2,7 @@
 import sockets { FakeSignals }
 import system { FakeDisk, FakeEnv, FakeLog, FakeStdin, FakeStdout }
 import unix { FakeTerminal }
+import extra/tui
 import ./fixtures
 
 fn disk_with_sample() -> FakeDisk {
@@ -11,7 +12,7 @@ fn disk_with_sample() -> FakeDisk {
 }
 
 with Env = FakeEnv { vars: Map(), arguments: ["home.txt"] },
-  Fs, Disk = disk_with_sample(),
+  Fs, Disk, FileInfo, FileControl = disk_with_sample(),
   Log = FakeLog.new(),
   Signals = FakeSignals.new(),
   Stdin = FakeStdin { input: [], stays_open: true },
@@ -110,4 +111,78 @@ test "it says how to run it if no file is named" {
   run_as_written()
   Env.arguments.clear()
   expect main() == 2 and Log.lines.any(line => line.contains("FILE"))
+}
+
+// Runs main with a record, and returns the screen as it is just before Ctrl-C.
+fn screen_after(keys: [Str]) -> Text {
+  Env.arguments = ["home.txt", "record"]
+  Stdout.out.clear()
+  for at, typed in keys { Stdin.after(1s * (at + 1), typed) }
+
+  Stdin.after(1s * (keys.size + 1), "\x03")
+  expect main() == 130
+
+  var pane = tui.Pane.new(80, 24, 0)
+  leave_full_screen = "\x1b[?1049l"
+  _ = pane.push(Stdout.out.cut_bytes(leave_full_screen).0)
+  pane.frame(0).text()
+}
+
+const tick_jug_and_thermometer = " \t \x1b[B "
+
+test "the choices and what's out are remembered, even if her file has grown" {
+  run_as_written()
+  _ = screen_after([tick_jug_and_thermometer])
+  added = each("", "# Ours\nroom Loft\n thing fan: at 1 m\n")
+  Fs.files["home.txt"] = concat([added, fixtures.sample_text])
+  screen = screen_after([])
+  expect screen.contains("[x] Baby's bath") and screen.contains("[ ] baby tub")
+  expect screen.contains("1 left to set out.") and not screen.contains("Forgotten")
+}
+
+test "what's on a counter that's been raised is named as forgotten, once" {
+  run_as_written()
+  _ = screen_after([tick_jug_and_thermometer])
+  Fs.files["home.txt"] = fixtures.sample_text.replace("Counter: at 80", "Counter: at 150")
+  screen = screen_after([])
+  expect screen.contains("Forgotten") and screen.contains("rinsing jug (out in Bathroom)")
+  expect screen.contains("bath thermometer (out in Bathroom)")
+  expect screen.contains("[ ] rinsing jug") and screen.contains("[ ] bath thermometer")
+  expect not screen_after([]).contains("Forgotten")
+}
+
+test "what's ticked as put back is saved, even if that screen is never left" {
+  run_as_written()
+  (keys, left) = each(("p ", 2), ("p  ", 1))
+  _ = screen_after([tick_jug_and_thermometer, keys])
+  expect screen_after([]).contains("{left} left to set out.")
+}
+
+test "half a record, an empty one and her own file are refused, and left as they are" {
+  run_as_written()
+  _ = screen_after([tick_jug_and_thermometer])
+  whole = io.read("record")
+  Fs.files["record"] = whole[..each(0, whole.size / 2)]
+  Env.arguments = ["home.txt", each("record", "home.txt")]
+  before = copy Fs.files
+  expect main() == 1 and Fs.files == before
+  expect Log.lines.any(line => line.contains("isn't a whole record"))
+}
+
+test "nothing is written without a record, or without a change" {
+  run_as_written()
+  Stdin.after(1s, "{tick_jug_and_thermometer}\tdp q")
+  expect main() == 0
+  _ = screen_after(["dfjug"])
+  expect Fs.files == disk_with_sample().files
+}
+
+test "the screen says that saving failed, until a save succeeds" {
+  run_as_written()
+  Fs.failing_changes = [0]
+  (keys, is_shown) = each((" ", true), (" f", true), (" p", true), (" \t ", false))
+  expect screen_after([keys]).contains("Can't save the record") == is_shown
+
+  // It's tried again on the way out.
+  expect screen_after([]).contains("[x] Baby's bath")
 }

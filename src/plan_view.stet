@@ -47,7 +47,7 @@ fn is_toggled(help: Str) -> Bool {
 
 fn helpers_list(edit app: App) {
   ui.panel("Before the helper leaves", width: :fill, height: :fill, padding: (1, 0), () => {
-    if app.chosen.is_empty() {
+    if app.chosen.is_empty() and app.forgotten.is_empty() {
       ui.text("What to set out will be listed here, room by room.")
     }
 
@@ -56,8 +56,15 @@ fn helpers_list(edit app: App) {
     }
 
     has_focus = ui.has_focus("rows")
-    app.cursor = tall_list.show("rows", app.list.row_count(), app.cursor, at => {
-      row_lines(app, at, has_focus and at == app.cursor.row)
+    count = max(app.list.row_count(), if app.forgotten.is_empty() { 0 } else { 1 })
+    app.cursor = tall_list.show("rows", count, app.cursor, at => {
+      // This is part of the first row, so that it can be scrolled through however long it is.
+      var lines = if at == 0 { forgotten_lines(app.forgotten) } else { List<Line>() }
+      if app.list.row_count() > 0 {
+        lines += row_lines(app, at, has_focus and at == app.cursor.row)
+      }
+
+      lines
     })
 
     if is_toggled("tick") { app.toggle_tick(app.cursor.row) }
@@ -65,6 +72,13 @@ fn helpers_list(edit app: App) {
       ui.focus("activities")
     }
   })
+}
+
+fn forgotten_lines(forgotten: [Text]) -> List<Line> {
+  if forgotten.is_empty() { return [] }
+  [look.unindented("Forgotten, since the file changed", look.heading)]
+    + forgotten.map(what => look.note(what, look.caution))
+    + [look.unindented("")]
 }
 
 fn row_lines(app: App, at: Size, is_selected: Bool) -> List<Line> {

@@ -133,7 +133,7 @@ pub fn Record.recall(self, household: Home) -> Memory {
 
   rooms = open_rooms(household)
   for saved in @entries {
-    if positions.get((names.key(saved.thing), saved.place)) is some((thing, entry))
+    if positions.get((names.key(saved.thing), copy saved.place)) is some((thing, entry))
         and household.things[thing].stashes[entry].amount == saved.amount
         and names.is_same_unit(household.things[thing].unit, saved.unit) {
       memory.recall_entry(household, rooms, saved, thing, entry)

@@ -127,3 +127,18 @@ test "Down and Up each show all that there is to put back, at 40 by 14" {
   small.expect_to_read(whole, down)
   small.expect_to_read(whole, up)
 }
+
+test "all that was forgotten can be read at 40 by 14, even with nothing chosen" {
+  var state = App.new(fixtures.sample())
+  for activity in 0..6 { state.toggle_activity(activity) }
+  for row in 0..state.list.row_count() { state.toggle_tick(row) }
+
+  var tall = Screen.new((40, 300)), small = Screen.new((40, 14))
+  small.state = App.resume(fixtures.parse(fixtures.two_rooms), state.record())
+  tall.state = small.state
+  whole = tall.press("\t")
+  expect panel_lines(whole).has("Baby's bath")
+    and panel_lines(whole).has("formula (out in Kitchen)")
+  _ = small.press("\t")
+  small.expect_to_read(whole, down)
+}

@@ -8,6 +8,13 @@ import ./put_back_view
 
 pub fn show(edit app: App) {
   ui.label(" Within reach today, for {app.household.person.name}", style: look.strong)
+  if app.save_failure is some(reason) {
+    ui.row(
+      padding: (1, 0),
+      () => ui.text("Can't save the record: {reason}", look.bad, width: :fill),
+    )
+  }
+
   if app.finder is some(finder) {
     finder_view.show(edit app, finder)
   } else if app.put_back is some(put_back) {
