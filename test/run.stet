@@ -16,8 +16,11 @@ fn wait_for(terminal: net.Conn, edit screen: tui.Pane, text: Str) {
   }
 }
 
-// Runs the program on this file. Each step is keys to type, and text that has to appear then.
-fn play(file: [u8], steps: [(Str, Str)]) {
+const start: (Str, Str) = ("", "Choose the afternoon's activities.")
+
+// Runs the program on this file. Each step is keys to type, and text that has to appear then. With
+// a record, it's killed at the end.
+fn play(file: [u8], steps: [(Str, Str)], has_record: Bool = false) {
   program = settings.program("PROGRAM") else panic("PROGRAM isn't set")
   options = exec.Start {
     input: :terminal,
@@ -28,14 +31,22 @@ fn play(file: [u8], steps: [(Str, Str)]) {
   }
 
   io.save("home.txt", file)
-  :started(child) = exec.start("{program} home.txt", options) else panic("it didn't start")
+  started = if has_record {
+    exec.start("{program} home.txt record", options)
+  } else {
+    exec.start("{program} home.txt", options)
+  }
+
+  :started(child) = started else panic("it didn't start")
   terminal = Exec.stream(child, :input) else panic("it has no terminal")
   var screen = tui.Pane.new(80, 24, 0)
-  wait_for(terminal, edit screen, "Choose the afternoon's activities.")
   for (keys, text) in steps {
     terminal.add(keys.bytes)
     wait_for(terminal, edit screen, text)
   }
+
+  if io.read("home.txt") != file { panic("it changed her file") }
+  if has_record { return }  // Dropping the child kills it.
 
   // Read to the end, since it can't end while the terminal's buffer is full.
   terminal.add("q".bytes)
@@ -87,12 +98,14 @@ fn warehouse() -> Text {
 
 fn main() {
   play(sample, [
+    start,
     (" ", "3 left to set out."),
     ("\t ", "[x] rinsing jug"),
     ("fsling", "Blue box is hard to open"),
     ("\x1b", "2 left to set out."),
   ])
   play(mansion().bytes, [
+    start,
     (" \x1b[B".repeat(20)[..], "[x] Job 19"),
     ("", "There were too many substitutes"),
     ("fgadgte 99-19-9", "Shelf 19 is too high (190 cm)"),
@@ -101,5 +114,26 @@ fn main() {
 
   // Each key gets its own wait, since the screen isn't drawn while more are queued.
   chosen = List.filled_by(100, job => "[x] Job {job}")
-  play(warehouse().bytes, chosen.map(text => (" \x1b[B", text[..])) + [("\t ", "[x] seat")])
+  to_first_tick = [start] + chosen.map(text => (" \x1b[B", text[..])) + [("\t ", "[x] seat")]
+  play(warehouse().bytes, to_first_tick)
+  play(warehouse().bytes, to_first_tick, has_record: true)
+  play(
+    warehouse().bytes,
+    [
+      ("", "[x] Job 0"),
+      ("d", "[ ] Job 0"),
+      ("fseat", "seat: set out"),
+      ("\x1bp ", "[x] seat"),
+      ("\x1bp", "nothing to put back"),
+    ],
+    has_record: true,
+  )
+
+  io.remove("record")
+  play(sample, [start, (" \t \x1b[B ", "1 left to set out.")], has_record: true)
+  play(
+    sample,
+    [("", "[x] Baby's bath"), ("", "1 left to set out."), ("", "[ ] baby tub")],
+    has_record: true,
+  )
 }
