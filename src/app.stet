@@ -109,10 +109,13 @@ pub fn App.ledger_now(self) -> Ledger {
 fn App.start_list(edit self, take chosen: Set<Size>, take book: Ledger) {
   claim identical(@chosen, old chosen) and @ticked.is_empty()
 
-  now = book.present(@household)
+  if book.tallies != @ledger.tallies {
+    (@listed_home, @ledger) = (Frozen.of(book.present(@household)), Frozen.of(book))
+  }
+
   earlier = @list.planned.picks.filter(pick => chosen.has(pick.activity))
-  @list = Frozen.of(checklist.make(now, chosen, earlier))
-  (@chosen, @ledger, @listed_home) = (chosen, Frozen.of(book), Frozen.of(now))
+  @list = Frozen.of(checklist.make(@listed_home, chosen, earlier))
+  @chosen = chosen
   (@ticked, @put_back, @cursor) = ([], none, Cursor {})
   (@forgotten, @has_changed) = (Frozen.of([]), true)
 }
