@@ -201,6 +201,17 @@ pub fn make(household: Home, chosen: Set<Size>, earlier: [Pick] = []) -> Checkli
       or any share in provided.heavy { share.given > 0 }
   }
 
+  prove every at, provided in planned.provisions {
+    provided.wanted == 0
+      or ready.has(at)
+      or shortages.has(at)
+      or stranded.has(at)
+      or all_brought(provided) > 0
+  } by {
+    prove plan.provides_for(provided, household, planned.picks, at)
+    plan.first_room_is_served(provided, household, planned.picks, at)
+  }
+
   Checklist { planned, shortages, stranded, errands, ready }
 }
 
@@ -219,8 +230,13 @@ pub proof fn no_room_is_left_unwarned(
 
   provided = list.planned.provisions[at]
   prove plan.provides_for(provided, household, list.planned.picks, at) and provided.missing == 0
+  prove every share in provided.heavy {
+    share.given <= 0 or any amount in share.taken { amount != 0 }
+  }
+
   if household.things[at].kind is :reusable and provided.heavy.size > 0 {
     first = provided.heavy[0]
+    plan.first_room_is_served(provided, household, list.planned.picks, at)
     prove first.given == first.lack.amount > 0
     prove has_errands(list.errands, at, first.taken, first.lack.room)
     prove any amount in first.taken { amount != 0 }

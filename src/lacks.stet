@@ -2,7 +2,7 @@
 // can carry have been counted.
 import ./demand { Pick, is_wanted }
 import ./home { Home, Kind }
-import ./placed { Cover, Placed, is_cover, uncovered }
+import ./placed { Cover, Placed, is_cover, uncovered, uncovered_before }
 import ./provision { portable }
 
 pub data Lack { room: Size, amount: Int }
@@ -25,8 +25,8 @@ pub spec fn pick_lacks(
     return max(uncovered(out, picks, thing, :reusable, pick.activity) - carried, 0)
   }
 
-  earlier = uncovered(out, picks[..at], thing, :supply, 0)
-  max(uncovered(out, picks[..at + 1], thing, :supply, 0) - max(earlier, carried), 0)
+  earlier = uncovered_before(out, picks, thing, at)
+  max(uncovered_before(out, picks, thing, at + 1) - max(earlier, carried), 0)
 }
 
 pub spec fn is_in_room(household: Home, pick: Pick, room: Int) -> Bool {
@@ -113,13 +113,19 @@ pub fn by_room(
 
   kind = household.things[thing].kind
   carried = provision.amount_portable(household.person, household.things[thing])
+  out = cover.placed
+  prove every count in 0..=picks.size {
+    uncovered_before(out, picks, thing, count) <= uncovered(out, picks, thing, :supply, 0)
+  } by {
+    placed.uncovered_grows(out, picks, thing, count)
+  }
+
   if wanted - cover.amount <= carried { return [] }
 
-  out = cover.placed
   var lacks = List<Lack>(), used = 0, counted = List.filled(out.amounts.size, 0)
   for at, pick in picks {
     invariant counted == placed.counted_by(out, picks[..at], thing, :supply)
-    invariant used == uncovered(out, picks[..at], thing, :supply, 0)
+    invariant used == uncovered_before(out, picks, thing, at)
     invariant are_lacks(lacks, household, out, picks, thing, at)
     invariant if kind is :reusable {
       every done in 0..at {
@@ -131,9 +137,16 @@ pub fn by_room(
 
     invariant if kind is :supply { lacks.sum(lack => lack.amount) == max(used - carried, 0) }
 
-    if pick.choice.thing != thing { continue }
+    if pick.choice.thing != thing {
+      prove counted == placed.counted_by(out, picks[..at + 1], thing, :supply)
+      prove used == uncovered_before(out, picks, thing, at + 1)
+      continue
+    }
+
     rest = out.count_toward(edit counted, pick.activity, pick.choice.amount)
     used += rest
+    prove counted == placed.counted_by(out, picks[..at + 1], thing, :supply)
+    prove rest >= 0 and used == uncovered_before(out, picks, thing, at + 1)
     amount = match kind {
       :supply => min(used - carried, rest)
       :reusable =>

@@ -180,9 +180,21 @@ pub fn Placed.cover(self, picks: [Pick], thing: Size, kind: Kind, wanted: Size) 
   }
 
   var rest = 0
-  for pick in picks {
+  for at, pick in picks {
+    invariant 0 <= rest <= wanted
+    invariant every done in picks[..at] {
+      done.choice.thing != thing or uncovered(self, picks, thing, kind, done.activity) <= rest
+    }
+
     if pick.choice.thing != thing { continue }
     rest = max(rest, demand.load(picks, thing, kind, pick.activity) - @for_activity(pick.activity))
+  }
+
+  prove every amount in counted { 0 <= amount <= counted.sum() }
+  prove every pick in picks {
+    min(used_by(picks, thing, pick.activity), beside(self, pick.activity)) <= counted.sum()
+  } by {
+    own_is_counted(self, picks, thing, pick.activity)
   }
 
   Cover { placed: self, counted, amount: wanted - rest }
@@ -190,9 +202,45 @@ pub fn Placed.cover(self, picks: [Pick], thing: Size, kind: Kind, wanted: Size) 
 
 // Counts as much of a supply as this activity's room still has, and returns the rest of the amount.
 pub fn Placed.count_toward(self, edit counted: List<Int>, activity: Size, amount: u32) -> Int {
+  claim counted.sum() + result == (old counted).sum() + amount
+
   if @amounts.is_empty() { return amount }
   room = @rooms[activity]
   here = min(Int(amount), @amounts[room] - counted[room])
   counted[room] += here
   amount - here
+}
+
+// A room counts on at least as many of a reusable thing as any one of its activities does.
+pub proof fn own_is_counted(placed: Placed, picks: [Pick], thing: Int, activity: Int) {
+  claim if placed.rooms.get(activity) is some(room) {
+    min(used_by(picks, thing, activity), beside(placed, activity))
+      <= (counted_by(placed, picks, thing, :reusable).get(room) else 0)
+  }
+}
+
+// How much of a supply is uncovered for the first `count` picks.
+pub spec fn uncovered_before(placed: Placed, picks: [Pick], thing: Int, count: Int) -> Int {
+  opaque
+
+  if 0 <= count <= picks.size { uncovered(placed, picks[..count], thing, :supply, 0) } else { 0 }
+}
+
+pub proof fn uncovered_grows(placed: Placed, picks: [Pick], thing: Int, count: Int) {
+  require 0 <= count <= picks.size
+  claim uncovered_before(placed, picks, thing, count) <= uncovered(placed, picks, thing, :supply, 0)
+  decreases picks.size - count
+
+  pick = picks.get(count) else return
+  uncovered_grows(placed, picks, thing, count + 1)
+  before = counted_by(placed, picks[..count], thing, :supply)
+  after = counted_by(placed, picks[..count + 1], thing, :supply)
+  if pick.choice.thing == thing
+      and placed.rooms.get(pick.activity) is some(room)
+      and room < before.size {
+    prove after == before.with_item_at(room, after[room])
+    prove after.sum() <= before.sum() + pick.choice.amount
+  } else {
+    prove after == before
+  }
 }

@@ -1,4 +1,5 @@
 // Turns a choice of activities into what will be used for them, and where it will come from.
+import ./delivery
 import ./demand { Pick, has_same_needs, is_wanted, needs_of, required, required_with }
 import ./home { Choice, Home, Person, Thing }
 import ./lacks
@@ -241,4 +242,26 @@ pub proof fn share_is_enough(planned: Plan, household: Home, at: Int) {
   prove used - portable(household.person, thing)
     <= lacks.pick_lacks(household, out, picks, pick.choice.thing, activity.room, at)
     <= lacks.room_lacks(household, out, picks, pick.choice.thing, activity.room, picks.size)
+}
+
+// The first room gets all of its share of a reusable thing, unless that's missing or another keeps
+// it.
+pub proof fn first_room_is_served(provided: Provision, household: Home, picks: [Pick], at: Int) {
+  require provides_for(provided, household, picks, at)
+  claim if household.things[at].kind is :reusable and provided.heavy.first() is some(first) {
+    first.given == first.lack.amount
+      or provided.missing > 0
+      or delivery.has_no_line(provided, first)
+  }
+
+  (thing, cover) = (household.things[at], provided.cover)
+  first = provided.heavy.first() else return
+  if thing.kind is :supply or first.given == first.lack.amount { return }
+  lacked = shares.lacks_of(provided.heavy)
+  prove lacked[0] == first.lack and first.lack.amount <= lacked.sum(lack => lack.amount)
+  prove first.given == owned(thing) - portable(household.person, thing) - cover.counted.sum()
+  prove first.given == provided.heavy.sum(share => share.given)
+  own = cover.placed.amounts.get(first.lack.room) else 0
+  prove (cover.counted.get(first.lack.room) else 0) <= own
+  prove first.lack.amount + own + portable(household.person, thing) <= provided.wanted
 }

@@ -29,6 +29,10 @@ spec fn spare_in(person: Person, stashes: [Stash], counted: [Int], at: Int) -> I
   max(stash.amount - to_keep, 0)
 }
 
+spec fn heavy_of(person: Person, stashes: [Stash]) -> Int {
+  stashes.sum(stash => if lifts(person, stash.access) { 0 } else { Int(stash.amount) })
+}
+
 // No room has counted on more than is placed in it.
 pub spec fn are_there(counted: [Int], person: Person, stashes: [Stash]) -> Bool {
   every room, amount in counted { 0 <= amount <= placed_in(person, stashes, room) }
@@ -65,15 +69,23 @@ pub fn divide(person: Person, thing: Thing, lacked: [Lack], counted: [Int] = [])
   claim are_given_in_turn(result, owned(thing) - portable(person, thing) - counted.sum())
   claim are_taken(result, person, thing, counted)
 
+  proof counted_are_heavy(counted, person, thing.stashes)
+  prove heavy_of(person, thing.stashes) == owned(thing) - portable(person, thing)
   if lacked.is_empty() { return [] }
 
   var spare = heavy_to_spare(person, thing, counted)
+  spec at_first = spare
   var shares = give_in_turn(lacked, spare.sum(), spare.size)
 
   // Every room takes its own first, so that an earlier room doesn't carry them off.
   take_shares(edit shares, edit spare, thing.stashes, :own_entries)
   take_shares(edit shares, edit spare, thing.stashes, :entries)
   take_shares(edit shares, edit spare, thing.stashes, :anywhere)
+  prove every at in 0..spare.size { taken_from(shares, at) <= at_first[at] }
+  prove every share in shares {
+    every at in 0..spare.size { 0 <= share.taken[at] <= taken_from(shares, at) }
+  }
+
   shares
 }
 
@@ -84,7 +96,18 @@ fn heavy_to_spare(person: Person, thing: Thing, counted: [Int]) -> List<Int> {
   claim result.sum() == owned(thing) - portable(person, thing) - counted.sum()
 
   var spare = List<Int>(), to_keep = copy counted
-  for stash in thing.stashes {
+  for at, stash in thing.stashes {
+    invariant to_keep.size == counted.size and spare.size == at
+    invariant every room, amount in to_keep {
+      amount == max(counted[room] - placed_in(person, thing.stashes[..at], room), 0)
+    }
+
+    invariant every done, amount in spare {
+      amount == spare_in(person, thing.stashes, counted, done)
+    }
+
+    invariant spare.sum() + counted.sum() - to_keep.sum() == heavy_of(person, thing.stashes[..at])
+
     heavy = if reach.can_lift(person, stash.access) { 0 } else { Int(stash.amount) }
     var kept = 0
     if stash.out_of is not none and edit to_keep.get(stash.room) is some(wanted) {
@@ -95,6 +118,8 @@ fn heavy_to_spare(person: Person, thing: Thing, counted: [Int]) -> List<Int> {
     spare.push(heavy - kept)
   }
 
+  prove every amount in to_keep { amount == 0 }
+  prove heavy_of(person, thing.stashes) == owned(thing) - portable(person, thing)
   spare
 }
 
@@ -178,4 +203,19 @@ spec fn is_moved(before: [Share], spare_before: [Int], shares: [Share], spare: [
     and every at, share in shares {
       share.lack == before[at].lack and share.given == before[at].given
     }
+}
+
+proof fn counted_are_heavy(counted: [Int], person: Person, stashes: [Stash]) {
+  require are_there(counted, person, stashes)
+  claim counted.sum() <= heavy_of(person, stashes)
+  decreases stashes.size
+
+  last = stashes.last() else return
+  rest = if is_placed(person, last) and last.room < counted.size {
+    counted.with_item_at(last.room, max(counted[last.room] - last.amount, 0))
+  } else {
+    counted
+  }
+
+  counted_are_heavy(rest, person, stashes[..stashes.size - 1])
 }
