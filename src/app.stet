@@ -39,6 +39,9 @@ pub type App {
   claim every errand in @ticked { @list.errands.has(errand) }
   // The list is never out of date.
   claim checklist.is_for(@list, @listed_home, @chosen)
+  // Nothing is lost or made up, and the list counts only on what's left.
+  claim ledger.accounts_for(@ledger, @household)
+  claim ledger.is_present(@listed_home, @household, @ledger)
   claim every method { identical(@household, old @household) }
   // Nothing else, such as a search, changes the choices, the list or the ticks.
   claim every method except [start_list, toggle_activity, mark_done, toggle_tick, close_put_back] {
@@ -93,6 +96,8 @@ pub fn App.record(self) -> Record {
 
 // Returns what's out and used up, with all that's been ticked since the list was made.
 pub fn App.ledger_now(self) -> Ledger {
+  claim ledger.accounts_for(result, @household)
+
   var book: Ledger = @ledger
   for errand in @ticked {
     lot = ledger.lot_of(@listed_home, errand.thing, errand.stash, u32(errand.amount))
@@ -107,7 +112,9 @@ pub fn App.ledger_now(self) -> Ledger {
 }
 
 fn App.start_list(edit self, take chosen: Set<Size>, take book: Ledger) {
+  proved require ledger.accounts_for(book, @household)
   claim identical(@chosen, old chosen) and @ticked.is_empty()
+  claim @ledger.tallies == (old book).tallies
 
   if book.tallies != @ledger.tallies {
     (@listed_home, @ledger) = (Frozen.of(book.present(@household)), Frozen.of(book))

@@ -1,6 +1,8 @@
 // Keeps track of what's out and what's used up, and works out the home as it now is.
-import ./home { Access, Choice, Home, Stash, Thing }
-import ./reach
+import ./home { Access, Choice, Home, Person, Stash, Thing }
+import ./placed { placed_in }
+import ./provision { owned, reachable }
+import ./reach { gets_at, lifts }
 import ./search { Hit }
 import ./tally { Tally, Whereabouts }
 
@@ -10,19 +12,40 @@ pub data Lot { thing: Size, entry: Size, whereabouts: Whereabouts, amount: u32 }
 // There's a tally for each entry of each thing.
 pub type Ledger { pub readonly tallies: List<List<Tally>> }
 
+// Each tally adds up to its entry's amount in this home's file.
+pub spec fn accounts_for(book: Ledger, household: Home) -> Bool {
+  book.tallies.size == household.things.size and every at, thing in household.things {
+    book.tallies[at].size == thing.stashes.size
+      and every entry, stash in thing.stashes { book.tallies[at][entry].written == stash.amount }
+  }
+}
+
 // Nothing is out or used up.
 pub fn Ledger.new(household: Home) -> Ledger {
+  claim accounts_for(result, household)
+
   Ledger {
     tallies: household.things.map(thing => thing.stashes.map(stash => Tally.new(stash.amount))),
   }
 }
 
+pub spec fn has_same_entries(a: Ledger, b: Ledger) -> Bool {
+  a.tallies.size == b.tallies.size and every at, tallies in a.tallies {
+    tallies.size == b.tallies[at].size
+      and every entry, counted in tallies { counted.written == b.tallies[at][entry].written }
+  }
+}
+
 pub fn Ledger.move(edit self, lot: Lot, to: Whereabouts) {
+  claim has_same_entries(self, old self)
+
   @tallies[lot.thing][lot.entry].move(lot.amount, lot.whereabouts, to)
 }
 
 // Uses up a supply for an activity in this room, as far as she has it.
 pub fn Ledger.use_up(edit self, household: Home, choice: Choice, room: Size) {
+  claim has_same_entries(self, old self)
+
   if household.things[choice.thing].kind is :reusable { return }
 
   var left = choice.amount
@@ -86,23 +109,118 @@ pub fn Ledger.emptied(self) -> Set<Hit> {
   entries
 }
 
-// Each entry has what it holds now, and what's out follows as stashes of its own.
-pub fn Ledger.present(self, take household: Home) -> Home {
-  for at in 0..household.things.size { bring_up_to_date(edit household.things[at], @tallies[at]) }
-
-  household
+// What she can get of an entry in any room: what it holds, if she can reach that, and what's out,
+// if she can lift it.
+spec fn reachable_of(person: Person, stash: Stash, counted: Tally) -> Int {
+  (if gets_at(person, stash) { Int(counted.kept) } else { 0 })
+    + if lifts(person, stash.access) { counted.out.values().sum() } else { 0 }
 }
 
-fn bring_up_to_date(edit thing: Thing, tallies: [Tally]) {
-  for entry, counted in tallies {
-    thing.stashes[entry].amount = counted.kept
-    for room in counted.rooms() {
-      // The helper has got it ready to use, so only its weight can still be in her way.
-      access = Access { weight: thing.stashes[entry].access.weight }
-      (amount, line) = (counted.amount(:out(room)), thing.stashes[entry].line)
-      thing.stashes.push(Stash { room, around: [], access, amount, line, out_of: entry })
+// This thing has just what the tallies say is left of the one in her file.
+spec fn is_left(now: Thing, person: Person, thing: Thing, tallies: [Tally]) -> Bool {
+  tallies.size == thing.stashes.size
+    and now == Thing { ..thing, stashes: now.stashes }
+    and owned(now) == tallies.sum(counted => counted.written - counted.used_up)
+    and reachable(person, now) == reachable_of_first(person, thing.stashes, tallies, tallies.size)
+    and every room: Size {
+      placed_in(person, now.stashes, room)
+        == heavy_out_of_first(person, thing.stashes, tallies, room, tallies.size)
+    }
+}
+
+spec fn reachable_of_first(person: Person, entries: [Stash], tallies: [Tally], count: Int) -> Int {
+  stash = entries.get(count - 1) else return 0
+  counted = tallies.get(count - 1) else return 0
+  reachable_of_first(person, entries, tallies, count - 1) + reachable_of(person, stash, counted)
+}
+
+spec fn heavy_out_of_first(
+  person: Person,
+  entries: [Stash],
+  tallies: [Tally],
+  room: Size,
+  count: Int,
+) -> Int {
+  stash = entries.get(count - 1) else return 0
+  counted = tallies.get(count - 1) else return 0
+  last = if lifts(person, stash.access) { 0 } else { Int(counted.out.get(room) else 0) }
+  heavy_out_of_first(person, entries, tallies, room, count - 1) + last
+}
+
+pub spec fn is_present(now: Home, household: Home, book: Ledger) -> Bool {
+  identical(now, Home { ..household, things: now.things })
+    and now.things.size == household.things.size == book.tallies.size
+    and every at, thing in household.things {
+      is_left(now.things[at], household.person, thing, book.tallies[at])
+    }
+}
+
+// Each entry has what it holds now, and what's out follows as stashes of its own.
+pub fn Ledger.present(self, household: Home) -> Home {
+  proved require accounts_for(self, household)
+  claim is_present(result, household, self)
+
+  var things = List<Thing>()
+  for at, thing in household.things { things.push(left_of(thing, @tallies[at])) }
+
+  Home { ..household, things }
+}
+
+fn left_of(thing: Thing, tallies: [Tally]) -> Thing {
+  proved require tallies.size == thing.stashes.size
+  claim every person: Person { is_left(result, person, thing, tallies) }
+
+  var entries = List<Stash>(), out = List<Stash>()
+  for entry, stash in thing.stashes {
+    invariant total(entries) + total(out)
+      == tallies[..entry].sum(counted => counted.written - counted.used_up)
+    invariant every person: Person {
+      in_reach(person, entries) + in_reach(person, out)
+        == reachable_of_first(person, thing.stashes, tallies, entry)
+    }
+
+    invariant every person: Person {
+      every room: Size {
+        placed_in(person, entries, room) + placed_in(person, out, room)
+          == heavy_out_of_first(person, thing.stashes, tallies, room, entry)
+      }
+    }
+
+    entries.push(Stash { ..stash, amount: tallies[entry].kept, out_of: none })
+    out += stashes_out(stash, entry, tallies[entry])
+  }
+
+  Thing { ..thing, stashes: entries + out }
+}
+
+spec fn total(stashes: [Stash]) -> Int { stashes.sum(stash => Int(stash.amount)) }
+
+spec fn in_reach(person: Person, stashes: [Stash]) -> Int {
+  stashes.sum(stash => if gets_at(person, stash) { Int(stash.amount) } else { 0 })
+}
+
+fn stashes_out(stash: Stash, entry: Size, counted: Tally) -> List<Stash> {
+  claim total(result) == counted.out.values().sum()
+  claim every person: Person {
+    in_reach(person, result) == if lifts(person, stash.access) { total(result) } else { 0 }
+  }
+
+  claim every person: Person {
+    every room: Size {
+      placed_in(person, result, room)
+        == if lifts(person, stash.access) { 0 } else { Int(counted.out.get(room) else 0) }
     }
   }
+
+  var out = List<Stash>()
+  for room, amount in counted.out {
+    // The helper has got it ready to use, so only its weight can still be in her way.
+    access = Access { weight: stash.access.weight }
+    out.push(Stash { room, around: [], access, amount, line: stash.line, out_of: entry })
+  }
+
+  out.sort_by(each => each.room)
+  out
 }
 
 // `now` is a home that `present` returned.

@@ -118,6 +118,8 @@ pub fn Record.new(household: Home, memory: Memory) -> Record {
 }
 
 pub fn Record.recall(self, household: Home) -> Memory {
+  claim ledger.accounts_for(result.ledger, household)
+
   var memory = Memory { ledger: Ledger.new(household) }
   for chosen in @chosen { memory.recall_activity(household, chosen) }
 
@@ -179,6 +181,8 @@ fn Memory.recall_entry(
   thing: Size,
   entry: Size,
 ) {
+  claim ledger.has_same_entries(@ledger, old @ledger)
+
   used = Lot { thing, entry, whereabouts: :kept, amount: saved.used_up }
   @ledger.move(used, :used_up)
   for out in saved.out {
