@@ -7,6 +7,7 @@ import ./plan { Plan }
 import ./provision { Provision, all_brought, reachable }
 import ./reach { lifts }
 import ./shares { taken_from }
+import ./substitutes
 
 // One line that the helper can tick: take this much from this stash, and set it out in that room.
 pub data Errand {
@@ -162,6 +163,12 @@ pub fn make(household: Home, chosen: Set<Size>, earlier: [Pick] = []) -> Checkli
     }
   }
 
+  // If what was picked before is all within reach, the new list asks for nothing.
+  claim if demand.has_same_needs(earlier, result.planned.picks)
+      and substitutes.need_no_help(earlier, result.planned.stocks) {
+    result.errands.is_empty() and result.shortages.is_empty() and result.stranded.is_empty()
+  }
+
   // Nothing that an activity uses is left off the list.
   claim every pick in result.planned.picks {
     if pick.choice.thing < household.things.size and pick.choice.amount > 0 {
@@ -212,7 +219,29 @@ pub fn make(household: Home, chosen: Set<Size>, earlier: [Pick] = []) -> Checkli
     plan.first_room_is_served(provided, household, planned.picks, at)
   }
 
-  Checklist { planned, shortages, stranded, errands, ready }
+  list = Checklist { planned, shortages, stranded, errands, ready }
+  proof asks_for_nothing_at_hand(list, household, chosen)
+  list
+}
+
+proof fn asks_for_nothing_at_hand(list: Checklist, household: Home, chosen: Set<Size>) {
+  require is_for(list, household, chosen)
+  claim if plan.is_all_at_hand(list.planned) {
+    list.errands.is_empty() and list.shortages.is_empty() and list.stranded.is_empty()
+  }
+
+  if not plan.is_all_at_hand(list.planned) { return }
+  prove every at, provided in list.planned.provisions {
+    provided.heavy.is_empty()
+      and provided.missing == 0
+      and every amount in provided.light { amount == 0 }
+  } by {
+    plan.nothing_is_brought(provided, household, list.planned.picks, at)
+  }
+
+  if list.errands.first() is some(errand) { prove not is_planned(errand, household, list.planned) }
+  if list.shortages.first() is some(thing) { prove not list.shortages.has(thing) }
+  if list.stranded.first() is some(thing) { prove not list.stranded.has(thing) }
 }
 
 // If nothing is missing and a room lacks some, another has them. So there's a line or a row for it.

@@ -244,3 +244,28 @@ pub proof fn uncovered_grows(placed: Placed, picks: [Pick], thing: Int, count: I
     prove after == before
   }
 }
+
+// If each room that uses a supply has enough of its own, none has to come from anywhere else.
+pub proof fn own_are_enough(placed: Placed, picks: [Pick], thing: Int, count: Int) {
+  require 0 <= count <= picks.size
+  require every pick in picks {
+    pick.choice.thing != thing
+      or (placed.rooms.get(pick.activity) is some(room)
+        and placed.amounts.get(room) is some(own)
+        and used_in(placed, picks, thing, room) <= own)
+  }
+
+  claim uncovered(placed, picks[..count], thing, :supply, 0) <= 0
+  decreases count
+
+  pick = picks.get(count - 1) else return
+  own_are_enough(placed, picks, thing, count - 1)
+  before = counted_by(placed, picks[..count - 1], thing, :supply)
+  after = counted_by(placed, picks[..count], thing, :supply)
+  if pick.choice.thing == thing and placed.rooms.get(pick.activity) is some(room) {
+    prove used_in(placed, picks[..count], thing, room) <= used_in(placed, picks, thing, room)
+    prove after == before.with_item_at(room, before[room] + pick.choice.amount)
+  } else {
+    prove after == before
+  }
+}

@@ -7,7 +7,7 @@ import ./placed { Placed }
 import ./provision { Provision, all_brought, owned, portable, reachable }
 import ./shares
 import ./sharing
-import ./substitutes { Stock }
+import ./substitutes { Stock, need_no_help }
 
 pub data Plan {
   picks: List<Pick>,
@@ -82,6 +82,12 @@ pub spec fn has_at_hand(planned: Plan, household: Home, pick: Pick) -> Bool {
   }
 }
 
+pub spec fn is_all_at_hand(planned: Plan) -> Bool {
+  every provided in planned.provisions {
+    provided.wanted <= provided.within_reach + provided.cover.amount
+  }
+}
+
 // These are the amounts that the home has.
 pub spec fn are_stocks(stocks: [Stock], household: Home) -> Bool {
   stocks.size == household.things.size
@@ -109,6 +115,11 @@ pub fn make(household: Home, chosen: Set<Size>, earlier: [Pick] = []) -> Plan {
   claim provides_for_picks(result, household)
   claim overlooks_no_substitute(result, household)
 
+  // If what was picked before is all within reach, she isn't made to need a helper.
+  claim if has_same_needs(earlier, result.picks) and need_no_help(earlier, result.stocks) {
+    is_all_at_hand(result)
+  }
+
   // She never runs out without warning, whichever activity she leaves till last.
   claim every at, thing in household.things {
     every pick in result.picks {
@@ -135,6 +146,18 @@ pub fn make(household: Home, chosen: Set<Size>, earlier: [Pick] = []) -> Plan {
   var provisions = List<Provision>()
   for at in 0..household.things.size {
     provisions.push(provision_for(household, picks, at, stocks[at].placed))
+  }
+
+  prove every at, provided in provisions {
+    if need_no_help(picks, stocks) {
+      provided.wanted <= provided.within_reach + provided.cover.amount
+    }
+  } by {
+    prove provides_for(provided, household, picks, at)
+      and provided.cover.placed == stocks[at].placed
+    if need_no_help(picks, stocks) {
+      substitutes.nothing_is_lacking(picks, stocks, at, provided.cover, provided.wanted)
+    }
   }
 
   Plan { picks, stocks, provisions, is_best }
@@ -182,6 +205,9 @@ fn choose(
   claim has_every_need(result.0, household, chosen)
   claim demand.is_in_file_order(result.0)
   claim every pick in result.0 { substitutes.is_settled(result.0, stocks, pick) }
+  claim if has_same_needs(earlier, result.0) and need_no_help(earlier, stocks) {
+    need_no_help(result.0, stocks)
+  }
 
   var picks = demand.favorites(household.activities, chosen)
   spec favorites = picks
@@ -264,4 +290,16 @@ pub proof fn first_room_is_served(provided: Provision, household: Home, picks: [
   own = cover.placed.amounts.get(first.lack.room) else 0
   prove (cover.counted.get(first.lack.room) else 0) <= own
   prove first.lack.amount + own + portable(household.person, thing) <= provided.wanted
+}
+
+pub proof fn nothing_is_brought(provided: Provision, household: Home, picks: [Pick], at: Int) {
+  require provides_for(provided, household, picks, at)
+  require provided.wanted <= provided.within_reach + provided.cover.amount
+  claim provided.heavy.is_empty() and provided.missing == 0
+  claim every amount in provided.light { amount == 0 }
+
+  thing = household.things[at]
+  prove reachable(household.person, thing) <= portable(household.person, thing)
+  if provided.heavy.size > 0 { prove shares.lacks_of(provided.heavy)[0].amount > 0 }
+  prove provided.light.sum() == 0
 }

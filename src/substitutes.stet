@@ -1,7 +1,7 @@
 // Switches a need to a substitute when that spares her from asking for help, or from going short.
 import ./demand { Pick, has_same_needs, required_with }
 import ./home { Choice, Kind }
-import ./placed { Placed, uses_by_room }
+import ./placed { Cover, Placed, uses_by_room }
 
 // How much there is of a thing. A list of these is in the order of `Home.things`.
 pub data Stock {
@@ -21,7 +21,7 @@ pub spec fn is_reachable(picks: [Pick], stocks: [Stock], pick: Pick, choice: Cho
   if stock.placed.amounts.is_empty() { return load <= stock.within_reach }
   room = stock.placed.rooms.get(pick.activity) else return false
   uses = uses_by_room(stock.placed, picks, choice.thing, stock.kind)
-  match stock.kind {
+  room < uses.size and match stock.kind {
     :supply => has_supply(stock, uses, room, load, load - demand.used_by_all(picks, choice.thing))
     :reusable => has_reusable(stock, uses, room, load)
   }
@@ -172,5 +172,23 @@ pub fn settle(edit picks: List<Pick>, stocks: [Stock]) {
     }
 
     if not has_switched { return }
+  }
+}
+
+pub proof fn nothing_is_lacking(
+  picks: [Pick],
+  stocks: [Stock],
+  thing: Int,
+  cover: Cover,
+  wanted: Int,
+) {
+  require 0 <= thing < stocks.size, need_no_help(picks, stocks)
+  require stocks[thing].within_reach >= 0, cover.placed == stocks[thing].placed
+  require demand.is_wanted(wanted, picks, thing, stocks[thing].kind)
+  require placed.is_cover(cover, picks, thing, stocks[thing].kind, wanted)
+  claim wanted - cover.amount <= stocks[thing].within_reach
+
+  if stocks[thing].kind is :supply and wanted - cover.amount > stocks[thing].within_reach {
+    placed.own_are_enough(cover.placed, picks, thing, picks.size)
   }
 }
