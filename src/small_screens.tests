@@ -142,3 +142,11 @@ test "all that was forgotten can be read at 40 by 14, even with nothing chosen" 
   _ = small.press("\t")
   small.expect_to_read(whole, down)
 }
+
+test "a failed save hides none of the activities or the list at 40 by 14" {
+  var screen = Screen.new((40, 14))
+  before = screen.press(" ").text()
+  screen.state.save_failure = "no such file or folder"
+  after = screen.press("").text()
+  expect after.contains("Can't save the record") and after.cut('\n').1 == before.cut('\n').1
+}

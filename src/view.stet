@@ -7,12 +7,11 @@ import ./plan_view
 import ./put_back_view
 
 pub fn show(edit app: App) {
-  ui.label(" Within reach today, for {app.household.person.name}", style: look.strong)
+  // A small screen has no line to spare, so this takes the title's.
   if app.save_failure is some(reason) {
-    ui.row(
-      padding: (1, 0),
-      () => ui.text("Can't save the record: {reason}", look.bad, width: :fill),
-    )
+    ui.label(" Can't save the record: {reason}", style: look.bad)
+  } else {
+    ui.label(" Within reach today, for {app.household.person.name}", style: look.strong)
   }
 
   if app.finder is some(finder) {
