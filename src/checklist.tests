@@ -1,5 +1,7 @@
+import random
 import ./drawn_homes { Drawing, Stuff }
 import ./fixtures
+import ./ledger { Ledger, Lot }
 
 fn lines(household: Home, chosen: [Size]) -> List<Text> {
   list = make(household, Set.of(chosen))
@@ -107,7 +109,17 @@ fn every_way(drawing: Drawing, chosen: Set<Size>) -> List<List<Use>> {
   ways
 }
 
+fn heavy_out(drawing: Drawing, stuff: Stuff) -> List<Int> {
+  var by_room = List.filled(drawing.rooms.size, 0)
+  for kept in drawing.kept_of(stuff) {
+    if kept.is_out and not kept.can_lift() { by_room[kept.room] += kept.count }
+  }
+
+  by_room
+}
+
 // With all that she can lift set out, gives each room as little of the rest as she can get by on.
+// A room keeps those that are out in it, as far as it would use them with nothing to carry.
 fn could_get_by(drawing: Drawing, way: [Use]) -> Bool {
   drawing.stuffs().all(stuff => {
     all = drawing.kept_of(stuff)
@@ -118,6 +130,12 @@ fn could_get_by(drawing: Drawing, way: [Use]) -> Bool {
     if not gets_by(drawing, uses, carried, by_room) { return false }
     for room in 0..by_room.size {
       by_room[room] = 0
+      here = uses.filter(use => drawing.activities[use.activity].room == room)
+      while by_room[room] < heavy_out(drawing, stuff)[room]
+          and not gets_by(drawing, here, 0, by_room) {
+        by_room[room] += 1
+      }
+
       while not gets_by(drawing, uses, carried, by_room) { by_room[room] += 1 }
     }
 
@@ -178,4 +196,31 @@ test "a place's lines never add up to more than it holds, and rooms add nothing 
       or light == 0
       or used.any(amount => amount >= drawing.amount_within_reach(stuff) + light)
   }
+}
+
+test "with things out, the list asks for help or warns only if there's no other way" (seed: Int) {
+  var drawing = drawn_homes.draw(seed, is_mostly_heavy: true), rng = random.new(seed)
+  household = fixtures.parse(drawing.text())
+  var book = Ledger.new(household)
+  for thing, stuff in drawing.stuffs() {
+    for entry, kept in drawing.kept_of(stuff) {
+      for _ in 0..kept.count {
+        room = drawing.activities.get(rng.below(6))?.room else continue
+        drawing.set_out(kept, 1, room)
+        book.move(Lot { thing, entry, whereabouts: :kept, amount: 1 }, :out(room))
+      }
+    }
+  }
+
+  chosen = drawn_homes.positions([true, each(false, true), each(false, true), each(false, true)])
+  list = make(book.present(household), chosen)
+  ways = every_way(drawing, chosen)
+  is_fine = list.shortages.is_empty()
+    and list.stranded.is_empty()
+    and list.errands.all(errand => errand.stranded_from.is_empty())
+  expect is_fine == ways.any(way => could_get_by(drawing, way))
+  expect (is_fine and list.errands.is_empty()) == ways.any(way => drawing.stuffs().all(stuff => {
+    uses = way.filter(use => use.stuff == stuff)
+    gets_by(drawing, uses, drawing.amount_within_reach(stuff), heavy_out(drawing, stuff))
+  }))
 }

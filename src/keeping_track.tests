@@ -123,6 +123,13 @@ test "a heavy seat stays in the room that wants it, and moves on when it doesn't
   expect screen.panel("p") == ["Kitchen", "[ ] seat", "From Kitchen", "To Store › Shelf"]
 }
 
+test "a line that moves a heavy thing on still says that she can't open it" {
+  var screen = Screen.new(fixtures.parse("{one_seat}, closed by strap"))
+  screen.carry_out("Play", lines: 1)
+  screen.choose("Feed")
+  expect screen.says("From Nursery") and screen.says("Maya can't open its strap")
+}
+
 // Chooses an activity, ticks its lines, and marks it done.
 fn Screen.carry_out(edit self, name: Str, lines: Size) {
   @choose(name)

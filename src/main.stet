@@ -30,8 +30,7 @@ fn save(edit app: App, record_file: cli.File?) {
 }
 
 // Returns none if the file isn't a whole record.
-fn load(record_file: cli.File?) -> Record? {
-  file = record_file else return Record.empty()
+fn load(file: cli.File) -> Record? {
   bytes = io.read(file.path()) catch io.Error { reason: :missing, .. } { return Record.empty() }
   record.read(bytes)
 }
@@ -62,11 +61,11 @@ fn main() -> u8 {
     return io.report(1, "reach: {options.file}, line {mistake.line}: {message}")
   }
 
-  found = load(options.record) catch e { return io.report(1, "reach: {e}") }
-  saved = found else return io.report(
-    1,
-    "reach: the second file isn't a whole record, so it's been left as it is",
-  )
+  var saved = Record.empty()
+  if options.record is some(record_file) {
+    found = load(record_file) catch e { return io.report(1, "reach: {e}") }
+    saved = found else return io.report(1, "reach: {record_file} isn't a whole record")
+  }
 
   var app = App.resume(household, saved)
   ending = run_on_screen(edit app, options.record) catch e {

@@ -163,10 +163,11 @@ test "half a record, an empty one and her own file are refused, and left as they
   _ = screen_after([tick_jug_and_thermometer])
   whole = io.read("record")
   Fs.files["record"] = whole[..each(0, whole.size / 2)]
-  Env.arguments = ["home.txt", each("record", "home.txt")]
+  name = each("record", "home.txt")
+  Env.arguments = ["home.txt", name]
   before = copy Fs.files
   expect main() == 1 and Fs.files == before
-  expect Log.lines.any(line => line.contains("isn't a whole record"))
+  expect Log.lines == ["reach: {name} isn't a whole record"]
 }
 
 test "nothing is written without a record, or without a change" {
@@ -185,4 +186,14 @@ test "the screen says that saving failed, until a save succeeds" {
 
   // It's tried again on the way out.
   expect screen_after([]).contains("[x] Baby's bath")
+}
+
+test "a power cut during a save leaves the record as it was before that tick, or after it" {
+  run_as_written()
+  _ = screen_after([" "])
+  Disk.power_loss_after = each(1..8)  // With 0, it would be off before the start.
+  _ = screen_after(["\t "])
+  Disk.restart(each(0..4))
+  screen = screen_after([])
+  expect screen.contains("3 left to set out.") or screen.contains("2 left to set out.")
 }

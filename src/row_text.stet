@@ -86,7 +86,8 @@ fn describe_errand(household: Home, list: Checklist, errand: Errand) -> RowText 
     warnings.push(two_room_warning(household, errand.stranded_from))
   }
 
-  if stash.access.fastening is some(fastening) and not reach.can_open(person, stash.access) {
+  access = thing.stashes[stash.out_of else errand.stash].access
+  if access.fastening is some(fastening) and not reach.can_open(person, access) {
     warnings.push("{person.name} can't open its {fastening}, so get it ready to use.")
   }
 
