@@ -251,6 +251,12 @@ fn left_without(uses: [Use], stock: Stock, is_final: Bool) -> Int {
   count
 }
 
+// Orders needs for equal amounts. That only changes the cost if rooms have heavy ones of their own,
+// and then it goes by the file. Otherwise the group's order lets the search skip more.
+fn turn(group: [Contender], stock: Stock, member: Size) -> Size {
+  if stock.placed.amounts.is_empty() { member } else { group[member].at }
+}
+
 // Small amounts are served first, since that meets the most needs.
 fn cost_of(
   group: [Contender],
@@ -264,7 +270,7 @@ fn cost_of(
   for other, rival in decided {
     if rival.thing == choice.thing
         and (stock.kind is :supply or group[other].activity == group[at].activity)
-        and (rival.amount, other) < (choice.amount, at) {
+        and (rival.amount, turn(group, stock, other)) < (choice.amount, turn(group, stock, at)) {
       taken += rival.amount
     }
   }
@@ -298,7 +304,8 @@ fn is_met_by_placed(
 
   var counted = List.filled(out.amounts.size, 0), carried = 0
   for other, rival in decided {
-    if rival.thing == choice.thing and (rival.amount, other) < (choice.amount, at) {
+    if rival.thing == choice.thing
+        and (rival.amount, turn(group, stock, other)) < (choice.amount, turn(group, stock, at)) {
       carried += out.count_toward(edit counted, group[other].activity, rival.amount)
     }
   }

@@ -175,6 +175,15 @@ test "no combination of substitutes beats the one that's proposed" (
   expect proposal.is_best and score(picks, stocks) == best
 }
 
+test "she doesn't lose a favorite because a need for as much has fewer substitutes" {
+  var picks = picks_for([[0, 0], [0]], 2)
+  picks[0].need.choices[1].amount = 1
+  stocks = [
+    Stock { kind: :supply, within_reach: 1, portable: 2, owned: 4, placed: placed_in([0], 2) },
+  ]
+  expect propose(picks, stocks, activity_rooms).choices.map(choice => choice.amount) == [2, 2]
+}
+
 // Each activity has one need, unless it has no choices. She can lift none of the things.
 fn expect_best_of_heavy(owned: [Int], needs: [List<(Size, u32)>], out: [Few] = []) {
   stocks = owned.map(count => Stock {
