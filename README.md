@@ -1,17 +1,33 @@
 # Within Reach Today
 
-A terminal program for a parent who uses a wheelchair, and for her helpers. Anyone can type an item to see where it lives. Choosing the afternoon's activities makes a list, room by room, of what to set out before the helper leaves.
+A terminal program for a parent who uses a wheelchair, and for her helpers. Anyone can type an item to see where it lives. Choosing the afternoon's activities makes a list, room by room, of what to set out before the helper leaves. It keeps track of what's out, until that's used up or put back.
 
     stet build
-    tmp/main sample.txt
+    tmp/main sample.txt [RECORD]
 
 | Key | What it does |
 |-|-|
-| Up, Down | Move through a list. In the helper's list and the finder, they scroll through a row that's too tall to fit |
-| Space or Enter | Choose an activity, or tick off something that's been set out |
+| Up, Down | Move through a list. Except among the activities, they scroll through a row that's too tall to fit |
+| Space or Enter | Choose an activity, or tick off something that's been set out, put back or refilled |
+| d | Mark a chosen activity done, which drops it and uses up its supplies |
+| p | List what to put back and refill. Esc goes back |
 | Tab, or Left and Right | Switch between the activities and the helper's list |
 | f or / | Find a thing, or see what a place holds. Plurals and small typos are fine, and Esc goes back |
 | q | Quit |
+
+## What's out
+
+Ticking a line moves its amount to its "To", and unticking undoes that. The finder shows it there at once. The list stays as it is until the activities change, or something is put back or refilled. Then it's made again from the home as it now is, with nothing ticked.
+
+What's out and light is within her reach. What's out and heavy is within reach only for its room's activities, which count it before anything else. Other rooms may take what that room doesn't want, once the entries run out.
+
+`d` uses up the supplies that the list picked for the activity, as far as she has them: first heavy ones out in its room, then light ones that are out, and then entries within her reach.
+
+## Remembering
+
+If you name a RECORD, the choices and what's out and used up are saved there at each change, and the next run starts from them. Nothing else is ever written. A missing record starts empty. Anything that isn't a whole record is refused with exit code 1, and left as it is. If saving fails, the top line says so until a save succeeds. Use a record from one terminal at a time.
+
+She may edit her file between runs. Activities are matched by name, and entries by their thing and the names around it, in order if repeated. What's gone is forgotten, as is all about an entry whose amount changed, and anything that's out where the list could no longer leave it for her. The top of the list names what was forgotten.
 
 ## Her file
 
@@ -40,7 +56,7 @@ Copy sample.txt, and change it in any editor. The program only reads it, and nam
 
 Here the helper is asked for the baby wash and the tub, but not for a towel, since Maya can reach the hand towel.
 
-What she can carry is set out once, in the first room that uses it. If that isn't enough, each room gets its own share of what she can't lift, on a line of its own. If there are too few of a heavy reusable thing to go round, its lines name the rooms that are left lacking.
+What she can carry is set out once, in the first room that uses it. If that isn't enough, each room gets its own share of what she can't lift, on a line of its own. If there are too few of a heavy reusable thing to go round, its lines name the rooms that are left lacking. A warning with no line to go on gets a row of its own.
 
 Indent a line under whatever it's in. A `place` is any cupboard, shelf or box, a `thing` is reusable, and a `supply` gets used up. To keep something in several places, list it in each. In `needs`, her favorite comes first, and each `or` adds a substitute with its own amount. A line that begins with # is a comment, and a name can't contain a colon. An activity can't name a thing that has the word "or" in its name, or a room that has a comma in its name.
 
@@ -55,6 +71,8 @@ Indent a line under whatever it's in. A `place` is any cupboard, shelf or box, a
 
 Give an amount in one unit, such as `2500 ml`. In a unit, a word that begins with a digit may come only straight after the word "of", so `3 packs of 60` is fine, and `2 l 500 ml` and `11 lb 4 oz` are refused.
 
+Units have two limits. An activity can't ask for a supply whose unit has "of" in it, since a need is cut at its first "of". To use `3 packs of 60` in one, write `180` or `3 packs`. And a singular matches its plural only if they differ by a plain "s", or by "es" after x, ch, sh or ss. So `1 lens` and `6 lenses` are refused as different units, as are `1 loaf` and `6 loaves`. Write the same word in both.
+
 On a room, place, thing or supply line, these phrases may only begin a detail, straight after the colon or after a comma that follows it:
 
 - `at` or `weighs`, followed by a number
@@ -66,42 +84,49 @@ A name can't end in `at` or `weighs` if a number follows the colon. That refuses
 
 ## What's proved
 
-These hold for every household and every choice of activities.
+These hold for every household and every choice of activities, whatever is out or used up.
+
+**What's out and used up**
+
+- What an entry holds, what's out of it and what's used up always add up to its amount in her file, and none is negative.
+- A list is made from what's left then. It counts as within reach just what the entries that she can get at still hold, what's out and light, and for each room what's out and heavy in it. So it never counts what's used up, or what's been put back out of her reach.
+- If what was picked before for the same needs is all within reach, a new list that's given those picks has no line, nothing missing and no warning, however many substitutes there are. That they're still within reach after `d` or a restart is only tested.
 
 **Her reach, and the plan**
 
-- A thing is within reach exactly when nothing around it is blocked off, and it and everything around it are within her heights, light enough, and closed only by what she can open.
-- Every need of every chosen activity is given a choice. What she can reach of that, what's brought and what's reported missing are together enough, whichever activity comes last.
+- An entry is within reach exactly when nothing around it is blocked off, and it and everything around it are within her heights, light enough, and closed only by what she can open.
+- Every need of every chosen activity is given a choice. What she can reach of that, the heavy ones that its rooms keep, what's brought and what's reported missing are together enough, whichever activity comes last.
 - Supplies are added up across activities. A reusable thing is wanted only as many times as one activity uses it, and exactly what's wanted beyond all that the home has is reported missing.
-- Of those that she can lift, the helper is asked for exactly what's wanted and she can't reach, as far as the home has it. So a second room adds none of a reusable thing.
-- A room's share of the heavy ones is what its activities still lack after those: the sum for a supply, counted in the file's order, and the largest for a reusable thing. Rooms get their shares in the order of their first activity that lacks some, as far as the home has enough. If it has enough for them all, they all do.
-- The lines that take from one entry in her file never add up to more than it holds, and no two of them go to the same room. No line asks for any that she could get herself.
+- Of those that she can lift, the helper is asked for exactly what's wanted and she can't reach, after the heavy ones that are out in each room, as far as the home has it. So a second room adds none of a reusable thing.
+- A room's share of the heavy ones is what its activities still lack after those: the sum for a supply, counted in the file's order, and the largest for a reusable thing. Rooms get their shares in the order of their first activity that lacks some, as far as the home has enough beside what rooms keep. If it has enough for them all, they all do.
+- The lines that take from one entry in her file never add up to more than it holds, and no two of them go to the same room. No line asks for any that she could get herself, or takes from a room what's out there and it wants.
 - The helper isn't sent for one that she can't lift or open while one that she can is left out of her reach. Nor is the helper sent for one that she can't lift while one that only needs opening is left.
-- No need is left to the helper if she could reach enough of another of its choices, beside what the other needs take. Nor is one left short if the home has enough of another.
+- No need is left to the helper if she could reach enough of another of its choices, beside what the other needs take. Nor is one left short if the home has enough of another. Here a heavy one that's out in the need's room counts only if the other rooms can spare it.
 
 **The list**
 
 - It's always the list for the activities that are chosen now, and every thing that the plan uses is on it.
-- What's missing comes first, then what to set out, and then what's already within reach. What to set out is in the file's order of rooms, and of lines in a room, so the helper never comes back to a room for more. One entry's lines are in the file's order of the rooms that they go to.
-- A thing has one "Already within reach" row exactly when it's wanted and she can reach all that's wanted. The places that are found for that row are ones that she can get at, and together they hold enough.
-- What she can't lift is left where it's used, in the room whose share it is. Its line has just the other rooms that are left lacking if it's reusable, and none if it's a supply.
+- What's missing comes first, then warnings that have no line, then what to set out, and then what's already within reach. What to set out is in the file's order of rooms, and of lines in a room, so the helper never comes back to a room for more. One entry's lines are in the file's order of the rooms that they go to.
+- A thing has one "Already within reach" row exactly when it's wanted and she can reach all that's wanted. The places that are found for that row are ones that she can get at, and together with the heavy ones that rooms keep, they hold enough.
+- What she can't lift is left where it's used, in the room whose share it is. Its line has just the other rooms that are left lacking if it's reusable, and none if it's a supply. A reusable thing has a warning row exactly when a room is left lacking while another keeps some, and none of its heavy lines goes to another room.
 - What she can lift goes to the room of the first chosen activity in the file that needs it. It goes on the first `set out here` place of that room that she can get at, and her heights are given only if there's no such place.
 
 **Ticks, and the status**
 
-- A ticked line is always one that's on the list now. When the activities change, a line is ticked exactly if the same line was ticked before, with the same thing, place, amount and rooms. Ticking a row changes that row alone, and a search changes no choice, line or tick.
-- The status is "Everything is within reach." exactly when an activity is chosen, nothing is missing, every line to set out is ticked, and no such line names a room that's left lacking. Then what she can reach and what has been ticked off are together enough for every need, and every room has all of its share. Each activity has enough of a reusable thing between those that she can carry and those in its room. The counts in the other statuses are exact.
+- A ticked line is always one that's on the list now. A new list has nothing ticked. Marking an activity done drops just that one, and does nothing if it isn't chosen. Ticking a row changes that row's tick alone, and doesn't remake the list, and a search changes no choice, line or tick.
+- The status is "Everything is within reach." exactly when an activity is chosen, nothing is missing, every line to set out is ticked, and no line or row names a room that's left lacking. Then what she can reach and what has been ticked off are together enough for every need, and every room has all of its share. Each activity has enough of a reusable thing between those that she can carry and those in its room. The counts in the other statuses are exact.
 
 ### Where the proofs stop
 
 - They begin once the file has been read. That a thing knows everything that's around it, with the heights and weights that were written, is only tested.
-- They end at the rows, places and status that the screen is given. The words for those, putting them on the right line of the screen, and what each key does are only tested.
+- They end at the rows, places and status that the screen is given. The words for those, putting them on the right line of the screen, and what each key does are only tested. That includes which amounts a tick, `d` or putting back moves, and all about the record.
 - They don't show that the work ends, or that it never panics.
 
 ## What's checked at run time
 
 - That each need's choice is one that she listed. This is checked whenever it's set.
-- That her file is never written. package.stet allows only reading it, which is checked both when the program is built and as it runs.
+- That no more is set out, used up or put back than is there. This is checked on every move.
+- That nothing but the record is written. package.stet allows no more, which is checked both when the program is built and as it runs. That her own file is refused as a record is tested.
 
 ## What's only tested
 
@@ -111,11 +136,13 @@ Several tests use drawn homes. These are random, with several rooms, nested plac
 - That an amount is read as all of its number, that a second amount in its unit is refused, that a weight in its unit is obeyed or refused, and that a stray line break or byte is reported with its line.
 - That a phrase in the wrong part of a line is refused. On random lines, with right and wrong punctuation, every detail has to be obeyed or the line refused.
 - That several needs switch to substitutes together when that avoids help or a shortage. Plans for drawn homes are compared with acting out the afternoon in every possible way, and on small random cases the order of preference in NOTES.md is compared with trying every combination. If there are too many combinations to try in about a tenth of a second, the screen says so, and all that's proved above still holds.
-- That substitutes are chosen so that no room is left without something heavy, if there's a way to meet every need like that. Lists for drawn homes are compared with acting out the afternoon room by room.
+- That substitutes are chosen so that no room is left without something heavy, if there's a way to meet every need like that. Lists for drawn homes are compared with acting out the afternoon room by room, also with things out.
 - That she keeps her favorites when she can reach enough of them all.
-- That the helper is sent to a place that has enough for what's still lacking before one that hasn't, and otherwise in the file's order. Also that a room's share comes first from the heavy ones that are already in it.
-- The screen and the keys. Activities are chosen and lines ticked at random in drawn homes, and after each step the words of the list and the status are compared with a model's. The finder's places, and the obstacle that it names, are compared in the same way.
-- That Up and Down each show every line of the list and the finder, on small screens in drawn homes.
+- That the helper is sent to a place that has enough for what's still lacking before one that hasn't, and otherwise in the file's order. Also that a room's share comes first from the heavy ones that are already in it, and last from what's out in other rooms.
+- The screen and the keys. Activities are chosen and done, lines ticked, things put back and the program restarted at random in drawn homes, and after each step the words of the list and the status are compared with a model's. The finder and "Put back and refill" are compared in the same way.
+- That once everything is within reach, it stays so through restarts and activities done in any order, in drawn homes and where there are too many substitutes to compare.
+- What's remembered and forgotten after each kind of edit. That a record which is cut off or can't be true is refused, that one survives a kill or a power cut, and that a failed save is shown.
+- That Up and Down each show every line of the list and the finder, on small screens in drawn homes, and of "Put back and refill" at 40 by 14.
 - That an amount of 1 is shown with the word that she wrote after 1.
 - Searching, with its plurals and typos.
-- That the built program copes with 20,000 things and 1,000 competing needs, also if the things are all heavy and 100 rooms need them.
+- That the built program copes with 20,000 things and 1,000 competing needs, also if the things are all heavy and 100 rooms need them, with and without a record.
