@@ -239,7 +239,6 @@ proof fn asks_for_nothing_at_hand(list: Checklist, household: Home, chosen: Set<
     plan.nothing_is_brought(provided, household, list.planned.picks, at)
   }
 
-  if list.errands.first() is some(errand) { prove not is_planned(errand, household, list.planned) }
   if list.shortages.first() is some(thing) { prove not list.shortages.has(thing) }
   if list.stranded.first() is some(thing) { prove not list.stranded.has(thing) }
 }
@@ -268,7 +267,6 @@ pub proof fn no_room_is_left_unwarned(
     plan.first_room_is_served(provided, household, list.planned.picks, at)
     prove first.given == first.lack.amount > 0
     prove has_errands(list.errands, at, first.taken, first.lack.room)
-    prove any amount in first.taken { amount != 0 }
   }
 
   prove every share in provided.heavy { share.given == share.lack.amount }
@@ -370,10 +368,6 @@ fn errands_for_thing(household: Home, planned: Plan, thing: Size) -> List<Errand
     invariant every errand in errands {
       lifts(household.person, household.things[thing].stashes[errand.stash].access)
         or every later in at..provided.heavy.size { provided.heavy[later].lack.room != errand.room }
-    }
-
-    invariant every done in 0..at {
-      has_errands(errands, thing, provided.heavy[done].taken, provided.heavy[done].lack.room)
     }
 
     invariant every stash in 0..provided.light.size {

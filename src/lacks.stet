@@ -139,7 +139,6 @@ pub fn by_room(
 
     if pick.choice.thing != thing {
       prove counted == placed.counted_by(out, picks[..at + 1], thing, :supply)
-      prove used == uncovered_before(out, picks, thing, at + 1)
       continue
     }
 

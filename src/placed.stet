@@ -107,7 +107,6 @@ pub fn Placed.room_uses(self, picks: [Pick], thing: Size, kind: Kind) -> List<In
 
   var sums = List.filled(@amounts.size, 0), loads = List.filled(@rooms.size, 0)
   for at, pick in picks {
-    invariant every room, amount in sums { amount == used_in(self, picks[..at], thing, room) }
     invariant every activity, amount in loads { amount == used_by(picks[..at], thing, activity) }
 
     if pick.choice.thing != thing { continue }
@@ -265,7 +264,5 @@ pub proof fn own_are_enough(placed: Placed, picks: [Pick], thing: Int, count: In
   if pick.choice.thing == thing and placed.rooms.get(pick.activity) is some(room) {
     prove used_in(placed, picks[..count], thing, room) <= used_in(placed, picks, thing, room)
     prove after == before.with_item_at(room, before[room] + pick.choice.amount)
-  } else {
-    prove after == before
   }
 }

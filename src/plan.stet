@@ -285,11 +285,9 @@ pub proof fn first_room_is_served(provided: Provision, household: Home, picks: [
   if thing.kind is :supply or first.given == first.lack.amount { return }
   lacked = shares.lacks_of(provided.heavy)
   prove lacked[0] == first.lack and first.lack.amount <= lacked.sum(lack => lack.amount)
-  prove first.given == owned(thing) - portable(household.person, thing) - cover.counted.sum()
   prove first.given == provided.heavy.sum(share => share.given)
   own = cover.placed.amounts.get(first.lack.room) else 0
   prove (cover.counted.get(first.lack.room) else 0) <= own
-  prove first.lack.amount + own + portable(household.person, thing) <= provided.wanted
 }
 
 pub proof fn nothing_is_brought(provided: Provision, household: Home, picks: [Pick], at: Int) {
@@ -297,9 +295,4 @@ pub proof fn nothing_is_brought(provided: Provision, household: Home, picks: [Pi
   require provided.wanted <= provided.within_reach + provided.cover.amount
   claim provided.heavy.is_empty() and provided.missing == 0
   claim every amount in provided.light { amount == 0 }
-
-  thing = household.things[at]
-  prove reachable(household.person, thing) <= portable(household.person, thing)
-  if provided.heavy.size > 0 { prove shares.lacks_of(provided.heavy)[0].amount > 0 }
-  prove provided.light.sum() == 0
 }

@@ -102,10 +102,6 @@ fn heavy_to_spare(person: Person, thing: Thing, counted: [Int]) -> List<Int> {
       amount == max(counted[room] - placed_in(person, thing.stashes[..at], room), 0)
     }
 
-    invariant every done, amount in spare {
-      amount == spare_in(person, thing.stashes, counted, done)
-    }
-
     invariant spare.sum() + counted.sum() - to_keep.sum() == heavy_of(person, thing.stashes[..at])
 
     heavy = if reach.can_lift(person, stash.access) { 0 } else { Int(stash.amount) }
