@@ -1,9 +1,7 @@
 # Notes
 
 ## Open questions
-- **Should a thing still be remembered as out, if an edit gives its room an earlier `set out here` place?** It's forgotten today, and named as such, since the list would now leave it on the new one. She may well still reach the old one.
-- **Should searching for "counter" find what's been set out on the Counter?** Not today: a "set out" row comes with its entry, so it's found by its name or by the place where it's kept.
-- **Should two copies of the program be kept from using one record?** They aren't today: neither sees the other's changes, and the last save wins.
+- **Should a count multiply reusable things too?** It doesn't today: three feeds need three times the formula, and one bib. The ticket said to multiply "the amounts in an activity's needs", but SPEC.md lists reusable things once, and rules 3 and 4 forbid sending for more. Two baths would otherwise be short of a baby tub, so a heavy one isn't multiplied either. If she wants a fresh bib for each feed, she can make it a `supply`.
 
 ## Rules that must always hold
 1. I'm never told that something is within reach unless I can get to and open everything around it, and reach and lift the thing itself.
@@ -14,12 +12,14 @@
 6. A mistake in my file is pointed out with its line, and never skipped or guessed at.
 7. A line stays ticked only while it asks for the same thing as when it was ticked. A new list has nothing ticked.
 8. A height, weight, fastening or obstacle that I wrote with `at`, `weighs`, `closed by` or `blocked by` is either obeyed or refused with its line. It's never swallowed into a name or a unit.
-9. A need is never split between a thing and its substitute. Each choice has its own amount, as in "6 wipes or 1 washcloth", and one of them meets the whole need.
+9. A need is never split between a thing and its substitute. Each choice has its own amount, as in "6 wipes or 1 washcloth", and one of them meets the whole need, for all of the times that its activity is planned.
 10. My file is never written. Nothing is, apart from the record that I name.
 11. If the home has enough of a heavy thing for every room that uses it, every such room gets its share. I'm never told that everything is within reach while I'd have to carry what I can't lift.
 12. What an entry holds, what's out of it and what's used up always add up to its amount in my file, and none is negative.
 13. Nothing that's used up, or that's been put back out of my reach, is ever counted as within reach.
 14. Once everything is within reach, neither restarting with my record nor marking activities done, in any order, makes me need a helper for the rest.
+15. The count that I see is always the one that the list was made for, also after a restart.
+16. If each chosen activity is planned once, counts make no difference to the list.
 
 ## Other rules
 - Her limits are inclusive: a shelf at exactly her highest reach is within it.
@@ -46,11 +46,17 @@
 - A line ends with LF or CR LF. Any other line break, such as a lone CR or U+2028, is a mistake if there's more on the line after it, even in a comment.
 - Names match whatever their case. Only the finder forgives accents, plurals and typos. It lists things, so it doesn't find a place that holds nothing.
 - Up enters a row that's taller than its panel at its last line, and Down at its first.
-- `d` works only while the activities have the focus. For what's out, "the file's order" is that of the entries that it came from, and then of the rooms where it's lying.
+- An activity is planned up to 9 times. Its count multiplies each choice that's a supply, and all its times together count as one need in the search.
+- `+` at 9, and `-` on an activity that isn't chosen, keep the list and its ticks, and save nothing.
+- `d` takes one off the count, and uses up one time's worth of the supplies that the list picked.
+- `+`, `=`, `-` and `d` work only while the activities have the focus.
+- For what's out, "the file's order" is that of the entries that it came from, and then of the rooms where it's lying.
 - A row of "Put back and refill" is saved as put back as soon as it's ticked, so quitting on that screen doesn't undo it.
 - The finder lists an entry that's been emptied with those that she can't reach.
 - An entry's amount has changed if its number or its unit has.
-- What's out is remembered only if she can still get into its room, and a line for that room would still leave it in the same spot. So it's forgotten if it has become heavy or light. What was left between her heights is forgotten unless she still reaches all of those heights. No activity has to need it.
+- What's out is remembered only if she can still get into its room, and a line for that room would still leave it in the same spot. So it's forgotten if it has become heavy or light, or its room has gained an earlier `set out here` place that she can reach. What was left between her heights is forgotten unless she still reaches all of those heights. No activity has to need it.
 - What was forgotten is named at the top of the first list, until that's remade. The record is saved without it at once.
 - A save that failed is tried again at the next change, and on quitting.
-- The record also has the substitutes that were picked. A new list goes back to those if they need no help, and the search gave up without finding any such.
+- Two copies of the program aren't kept from using one record. Neither sees the other's changes, and the last save wins.
+- A record with no counts has each chosen activity planned once. One with a count outside 1 to 9 is refused.
+- The record also has the substitutes that were picked. A new list goes back to those if they need no help for the counts as they now are, and the search gave up without finding any such.
