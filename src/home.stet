@@ -63,7 +63,7 @@ pub data Room {
 }
 
 // An amount of the thing that has this position in `Home.things`.
-pub data Choice { thing: Size, amount: u32 }
+pub data Choice { thing: Size, amount: Size }
 
 // Any one of the choices will do. The first is her favorite, and the rest are substitutes.
 pub data Need { choices: List<Choice> } where choices.size > 0

@@ -50,7 +50,7 @@ pub fn Ledger.use_up(edit self, household: Home, choice: Choice, room: Size) {
 
   var left = choice.amount
   for lot in @at_hand(household, choice.thing, room) {
-    amount = min(left, lot.amount)
+    amount = u32(min(left, lot.amount))
     @move(Lot { ..lot, amount }, :used_up)
     left -= amount
   }

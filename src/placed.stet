@@ -200,7 +200,7 @@ pub fn Placed.cover(self, picks: [Pick], thing: Size, kind: Kind, wanted: Size) 
 }
 
 // Counts as much of a supply as this activity's room still has, and returns the rest of the amount.
-pub fn Placed.count_toward(self, edit counted: List<Int>, activity: Size, amount: u32) -> Int {
+pub fn Placed.count_toward(self, edit counted: List<Int>, activity: Size, amount: Size) -> Int {
   claim counted.sum() + result == (old counted).sum() + amount
 
   if @amounts.is_empty() { return amount }
