@@ -4,6 +4,7 @@
 import extra/term_ui as ui
 import ./app { App }
 import ./checklist
+import ./demand { Times }
 import ./drawn_homes { Drawing, Kept, Level, Stuff }
 import ./fixtures
 import ./look
@@ -152,7 +153,7 @@ fn heavy_tasks(drawing: Drawing, made: Plan, thing: Size) -> (List<Task>, List<S
 
 test "each room's share of a heavy thing comes from the places that NOTES.md gives" (seed: Int) {
   drawing = drawn_homes.draw(seed, is_mostly_heavy: true)
-  list = checklist.make(fixtures.parse(drawing.text()), Set.of([0, 1, 2, 3]))
+  list = checklist.make(fixtures.parse(drawing.text()), fixtures.once([0, 1, 2, 3]))
   for thing, stuff in drawing.stuffs() {
     tasks = list.errands.filter(errand => errand.thing == thing).map(errand => Task {
       kept: drawing.kept_of(stuff)[errand.stash],
@@ -315,7 +316,7 @@ type Afternoon {
   session: ui.Session,
   // This is as it was when the list was made.
   drawing: Drawing,
-  chosen: Set<Size> = Set(),
+  chosen: Map<Size, Times> = Map(),
   lines: List<Line> = [],
   ticked: List<Task> = [],
 }
@@ -409,12 +410,16 @@ fn Afternoon.put_back(edit self, rows: u8) {
 fn Afternoon.act(edit self, step: Step) {
   match step {
     :choose(job) => {
-      if not @chosen.add(job) { _ = @chosen.swap_remove(job) }
+      if @chosen.swap_remove(job) is none { @chosen[job] = 1 }
       @start_list(keys_for(job, is_in_list: false), @now())
     }
     :done(job) => {
       keys = keys_for(job, is_in_list: false, key: "d")
-      if @chosen.swap_remove(job) { @start_list(keys, @after_doing(job)) } else { _ = @press(keys) }
+      if @chosen.swap_remove(job) is not none {
+        @start_list(keys, @after_doing(job))
+      } else {
+        _ = @press(keys)
+      }
     }
     :restart => {
       @state = fixtures.restarted(@state)

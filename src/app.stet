@@ -1,6 +1,6 @@
 // The state of the interface, and what the user can do to it.
 import ./checklist { Checklist, Errand }
-import ./demand { required }
+import ./demand { Times, required }
 import ./home { Home }
 import ./ledger { Ledger, Lot }
 import ./plan
@@ -16,8 +16,8 @@ pub type App {
   index: Frozen<Index>,
   pub readonly finder: Finder? = none,
   pub readonly put_back: PutBack? = none,
-  // The afternoon's activities, as positions in `Home.activities`.
-  pub readonly chosen: Set<Size> = Set(),
+  // The afternoon's activities, by their positions in `Home.activities`.
+  pub readonly chosen: Map<Size, Times> = Map(),
   // What was out and used up when the list was made, and the home as it then was.
   ledger: Frozen<Ledger>,
   pub readonly listed_home: Frozen<Home>,
@@ -111,7 +111,7 @@ pub fn App.ledger_now(self) -> Ledger {
   book
 }
 
-fn App.start_list(edit self, take chosen: Set<Size>, take book: Ledger) {
+fn App.start_list(edit self, take chosen: Map<Size, Times>, take book: Ledger) {
   proved require ledger.accounts_for(book, @household)
   claim identical(@chosen, old chosen) and @ticked.is_empty()
   claim @ledger.tallies == (old book).tallies
@@ -135,7 +135,7 @@ pub fn App.toggle_activity(edit self, activity: Size) {
   claim @ticked.is_empty()
 
   var chosen = copy @chosen
-  if chosen.has(activity) { _ = chosen.swap_remove(activity) } else { _ = chosen.add(activity) }
+  if chosen.has(activity) { _ = chosen.swap_remove(activity) } else { chosen[activity] = 1 }
   @start_list(chosen, @ledger_now())
 }
 

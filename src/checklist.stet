@@ -1,6 +1,6 @@
 // Turns a plan into the helper's list.
 import ./delivery { are_left_lacking, is_first_room }
-import ./demand { Pick, is_in_file_order }
+import ./demand { Pick, Times, is_in_file_order }
 import ./home { Home, Kind }
 import ./placed { uncovered }
 import ./plan { Plan }
@@ -132,7 +132,7 @@ spec fn are_stranded(things: [Size], household: Home, planned: Plan) -> Bool {
 }
 
 // This is a right list for the chosen activities.
-pub spec fn is_for(list: Checklist, household: Home, chosen: Set<Size>) -> Bool {
+pub spec fn is_for(list: Checklist, household: Home, chosen: Map<Size, Times>) -> Bool {
   plan.has_every_need(list.planned.picks, household, chosen)
     and plan.provides_for_picks(list.planned, household)
     and plan.overlooks_no_substitute(list.planned, household)
@@ -150,7 +150,7 @@ pub spec fn is_for(list: Checklist, household: Home, chosen: Set<Size>) -> Bool 
     }
 }
 
-pub fn make(household: Home, chosen: Set<Size>, earlier: [Pick] = []) -> Checklist {
+pub fn make(household: Home, chosen: Map<Size, Times>, earlier: [Pick] = []) -> Checklist {
   claim is_for(result, household, chosen)
 
   // If she's told that a thing is already within reach, she doesn't run out of it.
@@ -224,7 +224,7 @@ pub fn make(household: Home, chosen: Set<Size>, earlier: [Pick] = []) -> Checkli
   list
 }
 
-proof fn asks_for_nothing_at_hand(list: Checklist, household: Home, chosen: Set<Size>) {
+proof fn asks_for_nothing_at_hand(list: Checklist, household: Home, chosen: Map<Size, Times>) {
   require is_for(list, household, chosen)
   claim if plan.is_all_at_hand(list.planned) {
     list.errands.is_empty() and list.shortages.is_empty() and list.stranded.is_empty()
@@ -247,7 +247,7 @@ proof fn asks_for_nothing_at_hand(list: Checklist, household: Home, chosen: Set<
 pub proof fn no_room_is_left_unwarned(
   list: Checklist,
   household: Home,
-  chosen: Set<Size>,
+  chosen: Map<Size, Times>,
   at: Int,
 ) {
   require is_for(list, household, chosen), 0 <= at < household.things.size

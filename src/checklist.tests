@@ -4,7 +4,7 @@ import ./fixtures
 import ./ledger { Ledger, Lot }
 
 fn lines(household: Home, chosen: [Size]) -> List<Text> {
-  list = make(household, Set.of(chosen))
+  list = make(household, fixtures.once(chosen))
   List.filled_by(list.row_count(), at => match list.row(at) else panic("it's below the count") {
     :shortage(thing) => "short of {household.things[thing].name}"
     :stranded(thing) => "can't move {household.things[thing].name}"
@@ -39,7 +39,7 @@ test "a reusable thing is listed once, for the first room that needs it" {
 }
 
 test "a heavy thing that's needed in two rooms is noticed" {
-  errands = make(fixtures.parse(fixtures.two_rooms), Set.of([0, 1])).errands
+  errands = make(fixtures.parse(fixtures.two_rooms), fixtures.once([0, 1])).errands
   expect errands[0].stranded_from.is_empty() and errands[1].stranded_from == [0]
 }
 
@@ -59,7 +59,8 @@ fn beside_heavy_seat(other: Str, play_needs: Str) -> List<Text> {
     activity Play: in Den
       needs {play_needs}
     """)
-  expect make(household, Set.of([0, 1])).errands.all(errand => errand.stranded_from.is_empty())
+  expect make(household, fixtures.once([0, 1])).errands
+    .all(errand => errand.stranded_from.is_empty())
   lines(household, [0, 1])
 }
 
@@ -96,9 +97,9 @@ fn gets_by(drawing: Drawing, uses: [Use], take carried: Int, take heavy: List<In
 }
 
 // Returns every way to meet the needs of the chosen activities.
-fn every_way(drawing: Drawing, chosen: Set<Size>) -> List<List<Use>> {
+fn every_way(drawing: Drawing, chosen: Map<Size, Times>) -> List<List<Use>> {
   var ways: List<List<Use>> = [[]]
-  for activity in chosen {
+  for activity in chosen.keys() {
     for choices in drawing.activities[activity].needs {
       ways = ways.flat_map(
         way => choices.map(((stuff, amount)) => way + [Use { activity, stuff, amount }])
@@ -223,4 +224,26 @@ test "with things out, the list asks for help or warns only if there's no other 
     uses = way.filter(use => use.stuff == stuff)
     gets_by(drawing, uses, drawing.amount_within_reach(stuff), heavy_out(drawing, stuff))
   }))
+}
+
+test "a count makes the same list as writing that many times the supplies in her file" (
+  seed: Int,
+  counts: [Times; 4],
+) {
+  drawing = drawn_homes.draw(seed, is_mostly_heavy: each(false, true))
+  var text = drawing.text().cut_text("\nactivity").0 + "\n", chosen = Map<Size, Times>()
+  for at, activity in drawing.activities {
+    chosen[at] = counts[at]
+    text += "activity {activity.name}: in Room {activity.room}\n"
+    for choices in activity.needs {
+      written = choices.map(((stuff, amount)) => {
+        "{Int(amount) * if stuff.is_supply { chosen[at] } else { 1 }} {stuff.unit} {stuff.name}"
+      })
+
+      text += " needs {written.join(" or ")}\n"
+    }
+  }
+
+  expect make(fixtures.parse(drawing.text()), chosen)
+    == make(fixtures.parse(text), fixtures.once([0, 1, 2, 3]))
 }

@@ -1,35 +1,86 @@
 // Works out how much of each thing the chosen activities call for.
-import ./home { Activity, Choice, Kind, Need }
+import ./home { Choice, Home, Kind, Need, Thing }
 
-// One need of a chosen activity, and the choice that will meet it.
+// One need of a chosen activity, for all of its times, and the choice that will meet it.
 pub data Pick { activity: Size, need: Need, choice: Choice } where need.choices.has(choice)
 
+pub const max_times = 9
+
+// How many times a chosen activity is planned.
+pub type Times = Int where 1 <= it <= max_times
+
+// Each time takes its own supplies, and uses the same reusable things again.
+spec fn is_repeated(choice: Choice, written: Choice, things: [Thing], times: Int) -> Bool {
+  is_supply = things.get(written.thing)?.kind == Kind.supply
+  choice.thing == written.thing
+    and choice.amount == if is_supply { written.amount * times } else { written.amount }
+}
+
+// These are the needs that she wrote, with every choice's amount for this many times.
+pub spec fn are_repeated(needs: [Need], written: [Need], things: [Thing], times: Int) -> Bool {
+  needs.size == written.size and every at, need in needs {
+    need.choices.size == written[at].choices.size and every rank, choice in need.choices {
+      is_repeated(choice, written[at].choices[rank], things, times)
+    }
+  }
+}
+
+fn repeated(written: [Need], things: [Thing], times: Times) -> List<Need> {
+  claim are_repeated(result, written, things, times)
+  claim if times == 1 { result == written }
+
+  written.map(need => Need {
+    choices: need.choices.map(choice => match things[choice.thing].kind {
+      :supply => Choice { ..choice, amount: choice.amount * times }
+      :reusable => choice
+    }),
+  })
+}
+
+// The picks have just this activity's needs, for the times that it's planned.
+pub spec fn follow_count(
+  picks: [Pick],
+  household: Home,
+  chosen: Map<Size, Times>,
+  at: Int,
+) -> Bool {
+  activity = household.activities.get(at) else return false
+  times = chosen.get(at) else return needs_of(picks, at).is_empty()
+  are_repeated(needs_of(picks, at), activity.needs, household.things, times)
+}
+
 // Returns a pick for each need of the chosen activities, with her favorite as its choice.
-pub fn favorites(activities: [Activity], chosen: Set<Size>) -> List<Pick> {
+pub fn favorites(household: Home, chosen: Map<Size, Times>) -> List<Pick> {
   claim every pick in result { chosen.has(pick.activity) }
   claim is_in_file_order(result)
-  claim every at, activity in activities {
-    needs_of(result, at) == if chosen.has(at) { activity.needs } else { [] }
-  }
+  claim every at in 0..household.activities.size { follow_count(result, household, chosen, at) }
 
   var picks = List<Pick>()
-  for at, activity in activities {
-    if not chosen.has(at) { continue }
-    for done, need in activity.needs {
-      invariant is_in_file_order(picks) and every pick in picks { pick.activity <= at }
-      invariant needs_of(picks, at) == activity.needs[..done]
-      invariant every other in 0..activities.size {
-        if other != at {
-          needs_of(picks, other)
-            == if other < at and chosen.has(other) { activities[other].needs } else { [] }
-        }
-      }
-
-      picks.push(Pick { activity: at, need, choice: need.choices[0] })
-    }
+  for at in 0..household.activities.size {
+    times = chosen.get(at) else continue
+    picks += picks_for(household, at, times, [])
   }
 
   picks
+}
+
+// Returns a pick for each of an activity's needs. `ranks` has the position of each one's choice,
+// and her favorite stands in for any that isn't there.
+pub fn picks_for(household: Home, activity: Size, times: Times, ranks: [Size]) -> List<Pick> {
+  var picks = List<Pick>()
+  for at, need in repeated(household.activities[activity].needs, household.things, times) {
+    choice = need.choices.get(ranks.get(at) else 0) else need.choices[0]
+    picks.push(Pick { activity, need, choice })
+  }
+
+  picks
+}
+
+// Returns the position of the choice that was picked for each of an activity's needs.
+pub fn ranks_of(picks: [Pick], activity: Size) -> List<Size> {
+  picks
+    .filter(pick => pick.activity == activity)
+    .map(pick => pick.need.choices.find(pick.choice) else panic("a pick is one of the choices"))
 }
 
 pub spec fn is_in_file_order(picks: [Pick]) -> Bool {

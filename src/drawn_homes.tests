@@ -1,6 +1,7 @@
 // Draws random homes, and writes out their files. A drawing says by itself what she can get at,
 // with no help from the program, so that tests can judge the program by it.
 import random { Rng }
+import ./demand { Times }
 
 const person = ["person Maya", " reaches 40 cm to 130 cm", " lifts 2.5 kg", " opens door, lid"]
 
@@ -127,10 +128,10 @@ pub fn Drawing.refill(edit self, line: Int, amount: Int) {
   }
 }
 
-// A drawing has four activities. This returns those that are chosen.
-pub fn positions(is_chosen: [Bool; 4]) -> Set<Size> {
+// A drawing has four activities. This plans those that are chosen once each.
+pub fn positions(is_chosen: [Bool; 4]) -> Map<Size, Times> {
   all: List<Size> = [0, 1, 2, 3]
-  Set.of(all.filter(at => is_chosen[at]))
+  Map.of(all.filter(at => is_chosen[at]), at => (at, 1))
 }
 
 // If most things are heavy, rooms often compete for them.

@@ -2,6 +2,7 @@
 import random
 import ./app { App }
 import ./checklist { Checklist }
+import ./demand { Times }
 import ./home { Home }
 import ./home_file
 import ./provision { Provision }
@@ -15,6 +16,9 @@ pub fn parse(text: Str) -> Home {
 }
 
 pub fn sample() -> Home { parse(sample_text.utf8_lossy()) }
+
+// Plans each of these activities once.
+pub fn once(activities: [Size]) -> Map<Size, Times> { Map.of(activities, at => (at, 1)) }
 
 // Returns the sample's text, with each numbered line replaced by some that are lined up as it was.
 pub fn sample_with(changes: [(Int, List<Str>)]) -> Text {

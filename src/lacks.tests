@@ -20,7 +20,7 @@ fn lacked(kind: Kind) -> List<(Size, Int)> {
     activity Nap: in Hall
       needs 3 pads
     """)
-  picks = demand.favorites(household.activities, Set.of([0, 1, 2, 3]))
+  picks = demand.favorites(household, fixtures.once([0, 1, 2, 3]))
   by_room(household, picks, 0, demand.wanted(picks, 0, kind)).map(lack => (lack.room, lack.amount))
 }
 

@@ -17,7 +17,7 @@ fn brought(kind: Kind, light: Int, out: [u32], needs: [Int]) -> List<(Size, List
     book.move(Lot { thing: 0, entry: 1, whereabouts: :kept, amount }, :out(room))
   }
 
-  made = plan.make(book.present(household), Set.of([0, 1]))
+  made = plan.make(book.present(household), fixtures.once([0, 1]))
   made.provisions[0].heavy.map(share => (share.lack.room, share.taken))
 }
 

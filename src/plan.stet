@@ -1,6 +1,6 @@
 // Turns a choice of activities into what will be used for them, and where it will come from.
 import ./delivery
-import ./demand { Pick, has_same_needs, is_wanted, needs_of, required, required_with }
+import ./demand { Pick, Times, has_same_needs, is_wanted, needs_of, required, required_with }
 import ./home { Choice, Home, Person, Thing }
 import ./lacks
 import ./placed { Placed }
@@ -19,12 +19,11 @@ pub data Plan {
   is_best: Bool,
 }
 
-// The picks are just the needs of the chosen activities.
-pub spec fn has_every_need(picks: [Pick], household: Home, chosen: Set<Size>) -> Bool {
-  (every pick in picks { chosen.has(pick.activity) })
-    and every at, activity in household.activities {
-      needs_of(picks, at) == if chosen.has(at) { activity.needs } else { [] }
-    }
+// The picks are just the needs of the chosen activities, for the times that each is planned.
+pub spec fn has_every_need(picks: [Pick], household: Home, chosen: Map<Size, Times>) -> Bool {
+  (every pick in picks { chosen.has(pick.activity) }) and every at in 0..household.activities.size {
+    demand.follow_count(picks, household, chosen, at)
+  }
 }
 
 // The thing is wanted as the picks call for, in all and in each room, and comes from the right
@@ -108,8 +107,9 @@ pub spec fn overlooks_no_substitute(planned: Plan, household: Home) -> Bool {
     and every pick in planned.picks { substitutes.is_settled(planned.picks, planned.stocks, pick) }
 }
 
-// `chosen` holds positions in `Home.activities`. `earlier` is what was last picked for them.
-pub fn make(household: Home, chosen: Set<Size>, earlier: [Pick] = []) -> Plan {
+// `chosen` goes by positions in `Home.activities`. `earlier` is what was last picked for them, in
+// the amounts for these counts.
+pub fn make(household: Home, chosen: Map<Size, Times>, earlier: [Pick] = []) -> Plan {
   claim has_every_need(result.picks, household, chosen)
   claim demand.is_in_file_order(result.picks)
   claim provides_for_picks(result, household)
@@ -198,7 +198,7 @@ fn provision_for(household: Home, picks: [Pick], at: Size, out: Placed) -> Provi
 // Returns the picks, and whether every combination of substitutes was considered.
 fn choose(
   household: Home,
-  chosen: Set<Size>,
+  chosen: Map<Size, Times>,
   stocks: [Stock],
   earlier: [Pick],
 ) -> (List<Pick>, Bool) {
@@ -209,7 +209,7 @@ fn choose(
     need_no_help(result.0, stocks)
   }
 
-  var picks = demand.favorites(household.activities, chosen)
+  var picks = demand.favorites(household, chosen)
   spec favorites = picks
 
   // The first settling gives the search a good start, and the second holds even if it gives up.

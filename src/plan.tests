@@ -5,7 +5,7 @@ import ./fixtures
 fn brought_for(chosen: [Size]) -> List<Text> {
   household = fixtures.sample()
   var lines = List<Text>()
-  for at, provided in make(household, Set.of(chosen)).provisions {
+  for at, provided in make(household, fixtures.once(chosen)).provisions {
     if fixtures.brought(provided).sum() > 0 {
       lines.push("{fixtures.brought(provided).sum()} {household.things[at].name}")
     }
@@ -74,7 +74,7 @@ fn most_met(wishes: [Wish], at_hand: [Int], in_use: [Int] = [0, 0, 0, 0]) -> Int
 
 test "a plan agrees with acting out the afternoon" (shelves: [Shelves; 4], drawn: Wishes) {
   wishes = drawn.sorted_by(wish => wish.activity)
-  made = make(small_world(shelves, wishes), Set.of([0, 1, 2, 3]))
+  made = make(small_world(shelves, wishes), fixtures.once([0, 1, 2, 3]))
   expect made.is_best
 
   // Nothing is called missing, and no help is asked for, if there's any way to do without.
@@ -92,7 +92,7 @@ test "a plan agrees with acting out the afternoon" (shelves: [Shelves; 4], drawn
 }
 
 // The four kinds of stuff are in the same order as the small world's things.
-fn wishes_of(drawing: Drawing, chosen: Set<Size>) -> List<Wish> {
+fn wishes_of(drawing: Drawing, chosen: Map<Size, Times>) -> List<Wish> {
   var wishes = List<Wish>()
   for activity, drawn in drawing.activities {
     if not chosen.has(activity) { continue }
@@ -145,6 +145,6 @@ test "she keeps her favorites if she can reach enough of them all" (
   favorites = wishes.map(wish => Wish { ..wish, substitutes: [] })
   if most_met(favorites, shelves.map(held => Int(held.low))) < wishes.size { return }
 
-  made = make(small_world(shelves, wishes), Set.of([0, 1, 2, 3]))
+  made = make(small_world(shelves, wishes), fixtures.once([0, 1, 2, 3]))
   expect made.picks.all(pick => pick.choice == pick.need.choices[0])
 }

@@ -1,7 +1,7 @@
 // What's saved between runs. It goes by names, since she may edit her file in the meantime.
 import json { Json }
 import ./delivery
-import ./demand { Pick }
+import ./demand { Pick, Times }
 import ./home { Home, Place, Stash, Thing }
 import ./ledger { Ledger, Lot }
 import ./names
@@ -28,7 +28,7 @@ type Spot = where_it_is_used | surface(Address) | between(lowest: Int, highest: 
 // A record, in terms of her file as it is now.
 pub data Memory {
   ledger: Ledger,
-  chosen: Set<Size> = Set(),
+  chosen: Map<Size, Times> = Map(),
   picks: List<Pick> = [],
   // Names what the record has, and the file no longer allows.
   forgotten: Set<Text> = Set(),
@@ -85,9 +85,7 @@ fn surface_address(surfaces: [List<Place>], path: [Place]) -> Address {
 pub fn Record.new(household: Home, memory: Memory) -> Record {
   chosen = memory.chosen.keys().sorted().map(activity => Chosen {
     name: household.activities[activity].name,
-    picks: memory.picks
-      .filter(pick => pick.activity == activity)
-      .map(pick => pick.need.choices.find(pick.choice) else panic("a pick is one of the choices")),
+    picks: demand.ranks_of(memory.picks, activity),
   })
 
   var entries = List<Entry>()
@@ -166,11 +164,8 @@ fn Memory.recall_activity(edit self, household: Home, saved: Chosen) {
     return
   }
 
-  _ = @chosen.add(activity)
-  for at, need in household.activities[activity].needs {
-    choice = need.choices.get(saved.picks.get(at) else 0) else need.choices[0]
-    @picks.push(Pick { activity, need, choice })
-  }
+  @chosen[activity] = 1
+  @picks += demand.picks_for(household, activity, 1, saved.picks)
 }
 
 fn Memory.recall_entry(

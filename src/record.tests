@@ -27,8 +27,8 @@ fn saved() -> Text {
   }
 
   book.move(book.lot(1, 0, :kept), :out(1))
-  chosen: Set<Size> = Set.of([1])
-  picks = demand.favorites(household.activities, chosen)
+  chosen = fixtures.once([1])
+  picks = demand.favorites(household, chosen)
   Record.new(household, Memory { ledger: book, chosen, picks }).text()
 }
 

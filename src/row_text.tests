@@ -12,7 +12,7 @@ fn rows(owned: Int, needed: Int, chosen: [Size] = [0, 1]) -> List<Text> {
   }
 
   now = book.present(household)
-  fixtures.row_texts(now, checklist.make(now, Set.of(chosen)))
+  fixtures.row_texts(now, checklist.make(now, fixtures.once(chosen)))
 }
 
 const mat = "mat; At Hall, between 0 m and 1 m high; For"
