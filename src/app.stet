@@ -1,6 +1,6 @@
 // The state of the interface, and what the user can do to it.
 import ./checklist { Checklist, Errand }
-import ./demand { Times, required }
+import ./demand { Pick, Times, max_times, required }
 import ./home { Home }
 import ./ledger { Ledger, Lot }
 import ./plan
@@ -44,7 +44,15 @@ pub type App {
   claim ledger.is_present(@listed_home, @household, @ledger)
   claim every method { identical(@household, old @household) }
   // Nothing else, such as a search, changes the choices, the list or the ticks.
-  claim every method except [start_list, toggle_activity, mark_done, toggle_tick, close_put_back] {
+  claim every method except [
+    start_list,
+    toggle_activity,
+    plan_more,
+    plan_less,
+    mark_done,
+    toggle_tick,
+    close_put_back,
+  ] {
     identical(@chosen, old @chosen) and identical(@list, old @list) and @ticked == old @ticked
   }
 
@@ -120,43 +128,76 @@ fn App.start_list(edit self, take chosen: Map<Size, Times>, take book: Ledger) {
     (@listed_home, @ledger) = (Frozen.of(book.present(@household)), Frozen.of(book))
   }
 
-  earlier = @list.planned.picks.filter(pick => chosen.has(pick.activity))
+  var earlier = List<Pick>()
+  for activity in @chosen.keys().sorted() {
+    if chosen.get(activity) is some(times) { earlier += @picks_for(activity, times) }
+  }
+
   @list = Frozen.of(checklist.make(@listed_home, chosen, earlier))
   @chosen = chosen
   (@ticked, @put_back, @cursor) = ([], none, Cursor {})
   (@forgotten, @has_changed) = (Frozen.of([]), true)
 }
 
-pub fn App.toggle_activity(edit self, activity: Size) {
-  claim every other: Size {
-    @chosen.has(other) == ((old @chosen).has(other) != (other == activity))
-  }
-
-  claim @ticked.is_empty()
-
-  var chosen = copy @chosen
-  if chosen.has(activity) { _ = chosen.swap_remove(activity) } else { chosen[activity] = 1 }
-  @start_list(chosen, @ledger_now())
+// Returns what the list picked for a chosen activity, in the amounts for this many times.
+fn App.picks_for(self, activity: Size, times: Times) -> List<Pick> {
+  demand.picks_for(@household, activity, times, demand.ranks_of(@list.planned.picks, activity))
 }
 
-// Drops an activity, if it's chosen, and uses up the supplies that the list picked for it.
-pub fn App.mark_done(edit self, activity: Size) {
-  claim every other: Size {
-    @chosen.has(other) == ((old @chosen).has(other) and other != activity)
-  }
+// This is 0 for an activity that isn't chosen.
+pub fn App.times(self, activity: Size) -> Int { @chosen.get(activity) else 0 }
 
+// Returns the choices with this count for one activity, which 0 drops.
+fn App.chosen_with(self, activity: Size, times: Int) -> Map<Size, Times> {
+  var chosen = copy @chosen
+  if times == 0 { _ = chosen.swap_remove(activity) } else { chosen[activity] = times }
+  chosen
+}
+
+// The activity has this count now, and every other has the count that it had.
+spec fn is_recounted(now: App, before: App, activity: Size, times: Int) -> Bool {
+  every other: Size {
+    now.times(other) == if other == activity { times } else { before.times(other) }
+  }
+}
+
+pub fn App.toggle_activity(edit self, activity: Size) {
+  claim is_recounted(self, old self, activity, if (old @chosen).has(activity) { 0 } else { 1 })
+  claim @ticked.is_empty()
+
+  @start_list(@chosen_with(activity, if @chosen.has(activity) { 0 } else { 1 }), @ledger_now())
+}
+
+pub fn App.plan_more(edit self, activity: Size) {
+  spec before = (old self).times(activity)
+  claim is_recounted(self, old self, activity, min(before + 1, 9))
+  claim if before < 9 { @ticked.is_empty() } else { identical(self, old self) }
+
+  if @times(activity) == max_times { return }
+  @start_list(@chosen_with(activity, @times(activity) + 1), @ledger_now())
+}
+
+pub fn App.plan_less(edit self, activity: Size) {
+  claim is_recounted(self, old self, activity, max((old self).times(activity) - 1, 0))
   claim if (old @chosen).has(activity) { @ticked.is_empty() } else { identical(self, old self) }
 
-  if not @chosen.has(activity) { return }
+  times = @chosen.get(activity) else return
+  @start_list(@chosen_with(activity, times - 1), @ledger_now())
+}
 
-  var book = @ledger_now(), chosen = copy @chosen
-  for pick in @list.planned.picks {
-    if pick.activity != activity { continue }
+// Takes one off a chosen activity's count, and uses up one time's worth of the supplies that the
+// list picked for it.
+pub fn App.mark_done(edit self, activity: Size) {
+  claim is_recounted(self, old self, activity, max((old self).times(activity) - 1, 0))
+  claim if (old @chosen).has(activity) { @ticked.is_empty() } else { identical(self, old self) }
+
+  times = @chosen.get(activity) else return
+  var book = @ledger_now()
+  for pick in @picks_for(activity, 1) {
     book.use_up(@household, pick.choice, @household.activities[activity].room)
   }
 
-  _ = chosen.swap_remove(activity)
-  @start_list(chosen, book)
+  @start_list(@chosen_with(activity, times - 1), book)
 }
 
 // Only an errand can be ticked, so this does nothing on any other row.

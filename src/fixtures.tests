@@ -77,11 +77,13 @@ pub const two_rooms = """
   """
 
 // Four activities have forty needs, which compete for five supplies in more ways than can be tried.
-pub fn crowded(seed: Int) -> Home {
+// What she can reach grows with `times`, so that it's as scarce if each is planned that often.
+pub fn crowded(seed: Int, times: Times = 1) -> Home {
   var rng = random.new(seed)
   var text = "person A\n reaches 0 m to 1 m\n lifts 1 kg\nroom R0\nroom R1\n"
   for at in 0..5 {
-    text += " supply s{at}: 30, at 1 m\n supply s{at}: 999, at 2 m, weighs {1 + at % 2} kg\n"
+    text += " supply s{at}: {30 * times}, at 1 m\n"
+    text += " supply s{at}: {999 * times}, at 2 m, weighs {1 + at % 2} kg\n"
   }
 
   for job in 0..4 {
