@@ -15,7 +15,9 @@ fn with_all_set_out(take household: Home, counts: [Times; 4] = [1; 4]) -> App {
 fn expect_to_manage_alone(take state: App, order: [Size]) {
   restarts = each(false, true)
   for job in order {
+    counts = state.chosen
     if restarts { state = fixtures.restarted(state) }
+    expect state.chosen == counts
     state.mark_done(job)
     expect state.status()
       == if state.chosen.is_empty() { :nothing_chosen } else { :all_within_reach }

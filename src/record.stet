@@ -11,8 +11,9 @@ pub type Record { chosen: List<Chosen>, entries: List<Entry> }
 
 Record is Json { is_saved = true }
 
-// `picks` has the position of the choice that was picked for each of the activity's needs.
-data Chosen { name: Text, picks: List<Size> }
+// `picks` has the position of the choice that was picked for each of the activity's needs. A record
+// from before there were counts has no `times`.
+data Chosen { name: Text, picks: List<Size>, times: Times = 1 }
 
 // The keys of the names from the room inward, and how many earlier lines have the same ones.
 data Address { names: List<Text>, repeat: Size }
@@ -86,6 +87,7 @@ pub fn Record.new(household: Home, memory: Memory) -> Record {
   chosen = memory.chosen.keys().sorted().map(activity => Chosen {
     name: household.activities[activity].name,
     picks: demand.ranks_of(memory.picks, activity),
+    times: memory.chosen[activity],
   })
 
   var entries = List<Entry>()
@@ -164,8 +166,8 @@ fn Memory.recall_activity(edit self, household: Home, saved: Chosen) {
     return
   }
 
-  @chosen[activity] = 1
-  @picks += demand.picks_for(household, activity, 1, saved.picks)
+  @chosen[activity] = saved.times
+  @picks += demand.picks_for(household, activity, saved.times, saved.picks)
 }
 
 fn Memory.recall_entry(

@@ -17,7 +17,8 @@ const file = """
     needs seat or 1 ml of soap
   """
 
-// The first soap has some used up. The second is out in the Den and the Hall, as is the seat.
+// Wash is planned three times. The first soap has some used up. The second is out in the Den and
+// the Hall, as is the seat.
 fn saved() -> Text {
   household = fixtures.parse(file)
   var book = Ledger.new(household)
@@ -27,7 +28,7 @@ fn saved() -> Text {
   }
 
   book.move(book.lot(1, 0, :kept), :out(1))
-  chosen = fixtures.once([1])
+  chosen: Map<Size, Times> = Map.of_pairs([(1, 3)])
   picks = demand.favorites(household, chosen)
   Record.new(household, Memory { ledger: book, chosen, picks }).text()
 }
@@ -91,6 +92,14 @@ test "an edit forgets just what it makes untrue, and that's named" {
   expect after_edit(before, after) == (everything.filter(what => not lost.has(what)), lost)
 }
 
+test "a count stays with its activity, which is planned once if the record has none" {
+  household = fixtures.parse(file.replace("activity Rest: in Store\n", ""))
+  (text, times) = each((saved(), 3), (saved().replace(`,"times":3`, ""), 1))
+  memory = (read(text.bytes) else panic("it's whole")).recall(household)
+  expect memory.chosen.keys() == [0] and memory.chosen[0] == times
+  expect memory.picks == demand.favorites(household, memory.chosen)
+}
+
 test "a record that's cut off anywhere is refused" {
   whole = saved().into_bytes()
   for size in 0..whole.size { expect read(whole[..size]) is none }
@@ -108,6 +117,8 @@ test "a record whose amounts can't be true is refused" {
     (`"amount":2`, `"amount":5`),
     (`"repeat":1`, `"repeat":0`),
     (`"used_up":3`, `"used_up":3,"lent":1`),
+    (`"times":3`, `"times":0`),
+    (`"times":3`, `"times":10`),
   )
   expect read(saved().replace(before, after).bytes) is none
 }
