@@ -76,6 +76,32 @@ pub const two_rooms = """
     needs seat
   """
 
+// Its activities use only supplies, of which the water is too heavy for her.
+pub const feeds = """
+  person Maya
+    reaches 40 cm to 130 cm
+    lifts 2.5 kg
+  room Kitchen
+    place Table: at 72 cm, set out here
+    place Drawer: at 55 cm
+      supply wipes: 12
+      supply tissues: 20
+    place Cupboard: at 160 cm
+      supply formula: 40 scoops
+      supply clean bottle: 4
+      supply water: 10 l, weighs 10 kg
+  room Nursery
+  activity Feed: in Kitchen
+    needs 6 scoops of formula
+    needs 1 clean bottle
+  activity Wipe up: in Kitchen
+    needs 5 wipes or 6 tissues
+  activity Rinse: in Kitchen
+    needs 1 l of water
+  activity Wash: in Nursery
+    needs 2 l of water
+  """
+
 // Four activities have forty needs, which compete for five supplies in more ways than can be tried.
 // What she can reach grows with `times`, so that it's as scarce if each is planned that often.
 pub fn crowded(seed: Int, times: Times = 1) -> Home {

@@ -174,7 +174,7 @@ test "nothing is written without a record, or without a change" {
   run_as_written()
   Stdin.after(1s, "{tick_jug_and_thermometer}\tdp q")
   expect main() == 0
-  _ = screen_after(["dfjug"])
+  _ = screen_after(["d-fjug"])
   expect Fs.files == disk_with_sample().files
 }
 
@@ -196,4 +196,27 @@ test "a power cut during a save leaves the record as it was before that tick, or
   Disk.restart(each(0..4))
   screen = screen_after([])
   expect screen.contains("3 left to set out.") or screen.contains("2 left to set out.")
+}
+
+test "a count is remembered, with what was ticked for it" {
+  run_as_written()
+  Fs.files["home.txt"] = copy fixtures.feeds.bytes
+  _ = screen_after(["+++\t "])
+  screen = screen_after([])
+  expect screen.contains("[3] Feed") and screen.contains("[ ] 3 × clean bottle")
+  expect screen.contains("1 left to set out.")
+}
+
+test "a record from before there were counts opens with each activity planned once" {
+  run_as_written()
+  Fs.files["home.txt"] = copy fixtures.feeds.bytes
+  Fs.files["record"] = concat([
+    `{"chosen":[{"name":"Feed","picks":[0,0]}],"entries":[{"thing":"formula",`,
+    `"place":{"names":["kitchen","cupboard"],"repeat":0},"amount":40,"unit":"scoops",`,
+    `"out":[{"room":"Kitchen","spot":{"surface":{"names":["kitchen","table"],"repeat":0}},`,
+    `"amount":6}],"used_up":0}]}`,
+  ])
+  screen = screen_after([])
+  expect screen.contains("[x] Feed") and screen.contains("[ ] 1 × clean bottle")
+  expect screen.contains("1 left to set out.")
 }

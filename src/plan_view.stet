@@ -30,15 +30,28 @@ fn activities(edit app: App, width: ui.Length, height: ui.Length) {
 
     has_focus = ui.has_focus("activities")
     app.selected_activity = ui.list("activities", count, app.selected_activity, at => {
-      mark = if app.chosen.has(at) { "[x]" } else { "[ ]" }
+      mark = count_mark(app.times(at))
       is_selected = has_focus and at == app.selected_activity
       look.show([look.headline(mark, app.household.activities[at].name, look.plain, is_selected)])
     })
 
     if count > 0 and is_toggled("choose") { app.toggle_activity(app.selected_activity) }
+    if count > 0 and (ui.is_pressed(:char('+'), help: "= more") or ui.is_pressed(:char('='))) {
+      app.plan_more(app.selected_activity)
+    }
+
+    if ui.is_pressed(:char('-'), help: "less") { app.plan_less(app.selected_activity) }
     if ui.is_pressed(:char('d'), help: "done") { app.mark_done(app.selected_activity) }
-    if ui.is_pressed(:tab, help: "to the list") or ui.is_pressed(:right) { ui.focus("rows") }
+    if ui.is_pressed(:tab, help: "to list") or ui.is_pressed(:right) { ui.focus("rows") }
   })
+}
+
+fn count_mark(times: Int) -> Text {
+  match times {
+    0 => "[ ]"
+    1 => "[x]"
+    else => "[{times}]"
+  }
 }
 
 fn is_toggled(help: Str) -> Bool {

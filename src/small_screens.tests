@@ -143,6 +143,13 @@ test "all that was forgotten can be read at 40 by 14, even with nothing chosen" 
   small.expect_to_read(whole, down)
 }
 
+test "the help names the keys for counts, in one line of 80 columns or two of 40" {
+  (columns, rows) = each((80, 1), (40, 2))
+  var screen = Screen.new((columns, 14))
+  help = screen.press("").text().lines().last_items(rows).join(" ").words().list().join(" ")
+  expect help == "space choose + = more - less d done tab to list f find p put back q quit"
+}
+
 test "a failed save hides none of the activities or the list at 40 by 14" {
   var screen = Screen.new((40, 14))
   before = screen.press(" ").text()

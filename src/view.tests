@@ -176,8 +176,9 @@ test "an amount of 1 is shown with the word that she wrote" {
 test "a home with nothing in it can be used" {
   var state = App.new(fixtures.parse("person A\n reaches 0 m to 1 m\n lifts 1 kg"))
   var session = ui.Session.new((160, 24))
-  session.send_keys(" {down}\t \rfa{down}\r{escape}")
+  session.send_keys(" +=-d{down}\t \rfa{down}\r{escape}")
   expect render(edit session, edit state).text().contains("The file has no activities yet.")
+  expect state.chosen.is_empty()
 }
 
 test "any keys and clicks, on a screen of any size, leave the list matching the choice" (
