@@ -4,18 +4,21 @@
 import extra/term_ui as ui
 import ./app { App }
 import ./checklist
-import ./demand { Times }
+import ./demand { Pick, Times }
 import ./drawn_homes { Drawing, Kept, Level, Stuff }
 import ./fixtures
 import ./look
 import ./plan { Plan }
 import ./view
 
+fn render(edit session: ui.Session, edit state: App) -> Text {
+  session.render((edit provider) => with ui.View = edit provider { view.show(edit state) }).text()
+}
+
 // Returns the words in the panel that's furthest right, and the line under it.
 fn press(edit session: ui.Session, edit state: App, keys: Str) -> (Text, Text) {
   session.send_keys(keys, uses_alt: false)
-  frame = session.render((edit provider) => with ui.View = edit provider { view.show(edit state) })
-  lines = frame.text().lines().map(line => Text(line.trim()))
+  lines = render(edit session, edit state).lines().map(line => Text(line.trim()))
   rows = lines.filter_map(line => Text(try (try line.strip_suffix("│")).split_text("│").last()))
   (
     rows.join(" ").words().filter(word => not word.starts_with("─")).join(" "),
@@ -295,6 +298,8 @@ type Job = Int where 0 <= it <= 3
 
 type Step =
   | choose(Job)
+  | more(Job)
+  | less(Job)
   | done(Job)
   | tick(row: u8)
   | tick_the_rest
@@ -335,10 +340,26 @@ fn Afternoon.now(self) -> Drawing {
   drawing
 }
 
+fn Afternoon.picks_of(self, job: Size) -> List<Pick> {
+  @state.list.planned.picks.filter(pick => pick.activity == job)
+}
+
 // Presses keys that make a new list, for this home.
 fn Afternoon.start_list(edit self, keys: Str, take drawing: Drawing) {
   _ = @press(keys)
   expect @state.chosen == @chosen
+  for job, activity in drawing.activities {
+    times = @chosen.get(job) else 0
+    needs = activity.needs.map(
+      choices => choices.map(
+        ((stuff, amount)) => (stuff, Int(amount) * if stuff.is_supply { times } else { 1 })
+      )
+    )
+    expect @picks_of(job).map(
+      pick => pick.need.choices.map(choice => (drawing.stuffs()[choice.thing], Int(choice.amount)))
+    ) == if times == 0 { [] } else { needs }
+  }
+
   @lines = list_for(drawing, @state.list.planned)
   (@drawing, @ticked) = (drawing, [])
 }
@@ -349,14 +370,14 @@ fn Afternoon.tick(edit self, row: Size) {
   if @ticked.has(task) { @ticked.retain(other => other != task) } else { @ticked.push(task) }
 }
 
-// She uses up the supplies one at a time.
+// She does it once, and uses up the supplies one at a time.
 fn Afternoon.after_doing(self, job: Job) -> Drawing {
   var drawing = @now()
   room = drawing.activities[job].room
-  for pick in @state.list.planned.picks {
+  for pick in @picks_of(job) {
     stuff = drawing.stuffs()[pick.choice.thing]
-    if pick.activity != job or not stuff.is_supply { continue }
-    for _ in 0..pick.choice.amount {
+    if not stuff.is_supply { continue }
+    for _ in 0..pick.choice.amount / @chosen[job] {
       hers = drawing.kept_of(stuff).filter(
         kept => kept.count > 0 and (kept.is_within_reach() or (kept.is_out and kept.room == room))
       )
@@ -407,20 +428,31 @@ fn Afternoon.put_back(edit self, rows: u8) {
   if ticked.is_empty() { _ = @press("\x1b") } else { @start_list("\x1b", drawing) }
 }
 
+// `after` is the home that this key leaves, if the activity is chosen.
+fn Afternoon.take_one_off(edit self, job: Job, key: Str, take after: Drawing) {
+  keys = keys_for(job, is_in_list: false, key)
+  times = @chosen.swap_remove(job) else {
+    _ = @press(keys)
+    return
+  }
+
+  if times > 1 { @chosen[job] = times - 1 }
+  @start_list(keys, after)
+}
+
 fn Afternoon.act(edit self, step: Step) {
   match step {
     :choose(job) => {
       if @chosen.swap_remove(job) is none { @chosen[job] = 1 }
       @start_list(keys_for(job, is_in_list: false), @now())
     }
-    :done(job) => {
-      keys = keys_for(job, is_in_list: false, key: "d")
-      if @chosen.swap_remove(job) is not none {
-        @start_list(keys, @after_doing(job))
-      } else {
-        _ = @press(keys)
-      }
+    :more(job) => {
+      (keys, times) = (keys_for(job, is_in_list: false, key: "+"), @chosen.get(job) else 0)
+      @chosen[job] = min(times + 1, 9)
+      if times < 9 { @start_list(keys, @now()) } else { _ = @press(keys) }
     }
+    :less(job) => @take_one_off(job, "-", @now())
+    :done(job) => @take_one_off(job, "d", @after_doing(job))
     :restart => {
       @state = fixtures.restarted(@state)
       @start_list("", @now())
@@ -437,6 +469,10 @@ fn Afternoon.act(edit self, step: Step) {
   }
 
   expect @press("") == (panel_for(@lines, @ticked), status_for(@lines, @ticked))
+  screen = render(edit @session, edit @state)
+  for job in 0..4 {
+    expect screen.contains("[{" x23456789".char_list()[@chosen.get(job) else 0]}] Job {job}")
+  }
 }
 
 test "the list, its ticks and the status follow any afternoon in a drawn home" (
@@ -461,6 +497,21 @@ test "the list follows an afternoon in which all that it asks for is set out" (
   afternoon.act(:restart)
   afternoon.act(:put_back(rows))
   for stuff in Stuff.all { afternoon.act(:find(stuff)) }
+}
+
+test "the list follows an afternoon in which activities are planned several times" (
+  seed: Int,
+  jobs: [Job; 4],
+) {
+  var afternoon = Afternoon.new(drawn_homes.draw(seed, is_mostly_heavy: each(false, true)))
+  for job in jobs + jobs[..2] { afternoon.act(:more(job)) }
+
+  afternoon.act(:tick_the_rest)
+  afternoon.act(:done(jobs[0]))
+  afternoon.act(:restart)
+  afternoon.act(:less(jobs[1]))
+  afternoon.act(:done(jobs[2]))
+  afternoon.act(:put_back(0))
 }
 
 // Says what first stops her, if anything on this level's own line does.

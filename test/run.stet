@@ -108,6 +108,9 @@ fn main() {
     start,
     (" \x1b[B".repeat(20)[..], "[x] Job 19"),
     ("", "There were too many substitutes"),
+    ("+".repeat(9)[..], "[9] Job 19"),
+    ("d", "[8] Job 19"),
+    ("-", "[7] Job 19"),
     ("fgadgte 99-19-9", "Shelf 19 is too high (190 cm)"),
     ("\x1b", "left to set out."),
   ])
@@ -121,6 +124,8 @@ fn main() {
     warehouse().bytes,
     [
       ("", "[x] Job 0"),
+      ("+", "[2] Job 0"),
+      ("d", "[x] Job 0"),
       ("d", "[ ] Job 0"),
       ("fseat", "seat: set out"),
       ("\x1bp ", "[x] seat"),
@@ -133,7 +138,8 @@ fn main() {
   play(sample, [start, (" \t \x1b[B ", "1 left to set out.")], has_record: true)
   play(
     sample,
-    [("", "[x] Baby's bath"), ("", "1 left to set out."), ("", "[ ] baby tub")],
+    [("", "[x] Baby's bath"), ("", "1 left to set out."), ("", "[ ] baby tub"), ("+", "[2] Baby")],
     has_record: true,
   )
+  play(sample, [("", "[2] Baby's bath"), ("", "1 left to set out.")], has_record: true)
 }
