@@ -124,13 +124,13 @@ fn App.start_list(edit self, take chosen: Map<Size, Times>, take book: Ledger) {
   claim identical(@chosen, old chosen) and @ticked.is_empty()
   claim @ledger.tallies == (old book).tallies
 
-  if book.tallies != @ledger.tallies {
-    (@listed_home, @ledger) = (Frozen.of(book.present(@household)), Frozen.of(book))
-  }
-
   var earlier = List<Pick>()
   for activity in @chosen.keys().sorted() {
     if chosen.get(activity) is some(times) { earlier += @picks_for(activity, times) }
+  }
+
+  if book.tallies != @ledger.tallies {
+    (@listed_home, @ledger) = (Frozen.of(book.present(@household)), Frozen.of(book))
   }
 
   @list = Frozen.of(checklist.make(@listed_home, chosen, earlier))

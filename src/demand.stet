@@ -57,6 +57,9 @@ pub fn favorites(household: Home, chosen: Map<Size, Times>) -> List<Pick> {
 
   var picks = List<Pick>()
   for at in 0..household.activities.size {
+    invariant is_in_file_order(picks) and every pick in picks { pick.activity < at }
+    invariant every done in 0..at { follow_count(picks, household, chosen, done) }
+
     times = chosen.get(at) else continue
     picks += picks_for(household, at, times, [])
   }
@@ -67,8 +70,15 @@ pub fn favorites(household: Home, chosen: Map<Size, Times>) -> List<Pick> {
 // Returns a pick for each of an activity's needs. `ranks` has the position of each one's choice,
 // and her favorite stands in for any that isn't there.
 pub fn picks_for(household: Home, activity: Size, times: Times, ranks: [Size]) -> List<Pick> {
+  claim every pick in result { pick.activity == activity }
+  claim household.activities.get(activity) is some(found)
+    and are_repeated(needs_of(result, activity), found.needs, household.things, times)
+
+  needs = repeated(household.activities[activity].needs, household.things, times)
   var picks = List<Pick>()
-  for at, need in repeated(household.activities[activity].needs, household.things, times) {
+  for at, need in needs {
+    invariant needs_of(picks, activity) == needs[..at]
+
     choice = need.choices.get(ranks.get(at) else 0) else need.choices[0]
     picks.push(Pick { activity, need, choice })
   }
