@@ -8,24 +8,32 @@ A terminal program for a parent who uses a wheelchair, and for her helpers. Anyo
 | Key | What it does |
 |-|-|
 | Up, Down | Move through a list. Except among the activities, they scroll through a row that's too tall to fit |
-| Space or Enter | Choose an activity, or tick off something that's been set out, put back or refilled |
-| d | Mark a chosen activity done, which drops it and uses up its supplies |
+| Space or Enter | Choose an activity once or drop it altogether, or tick off something that's been set out, put back or refilled |
+| + or = | Plan an activity once more, up to 9 times |
+| - | Plan it once less, which drops it at 1 |
+| d | Mark one time done, which takes one off the count and uses up one time's supplies |
 | p | List what to put back and refill. Esc goes back |
 | Tab, or Left and Right | Switch between the activities and the helper's list |
 | f or / | Find a thing, or see what a place holds. Plurals and small typos are fine, and Esc goes back |
 | q | Quit |
 
+## Planning an activity more than once
+
+A count above 1 takes the place of the x, as in "[3] Bottle feed". It multiplies the supplies that the activity needs, substitutes included. Reusable things aren't multiplied, so three feeds take three bottles and one bib. For a fresh one each time, make it a `supply`.
+
+One choice meets a need for all of the times. With `needs 5 wipes or 6 tissues`, three times take 15 wipes or 18 tissues, and never some of each.
+
 ## What's out
 
-Ticking a line moves its amount to its "To", and unticking undoes that. The finder shows it there at once. The list stays as it is until the activities change, or something is put back or refilled. Then it's made again from the home as it now is, with nothing ticked.
+Ticking a line moves its amount to its "To", and unticking undoes that. The finder shows it there at once, under its name and the place where it's kept. Searching for a place doesn't find what's set out on it, but `p` shows that. The list stays as it is until the activities or their counts change, or something is put back or refilled. Then it's made again from the home as it now is, with nothing ticked.
 
 What's out and light is within her reach. What's out and heavy is within reach only for its room's activities, which count it before anything else. Other rooms may take what that room doesn't want, once the entries run out.
 
-`d` uses up the supplies that the list picked for the activity, as far as she has them: first heavy ones out in its room, then light ones that are out, and then entries within her reach.
+`d` uses up one time's worth of the supplies that the list picked for the activity, as far as she has them: first heavy ones out in its room, then light ones that are out, and then entries within her reach.
 
 ## Remembering
 
-If you name a RECORD, the choices and what's out and used up are saved there at each change, and the next run starts from them. Nothing else is ever written. A missing record starts empty. Anything that isn't a whole record is refused with exit code 1, and left as it is. If saving fails, the top line says so until a save succeeds. Use a record from one terminal at a time.
+If you name a RECORD, the choices, their counts and what's out and used up are saved there at each change, and the next run starts from them. Nothing else is ever written. A missing record starts empty, and one from before there were counts has each chosen activity planned once. Anything that isn't a whole record is refused with exit code 1, and left as it is. If saving fails, the top line says so until a save succeeds. Use a record from one terminal at a time.
 
 She may edit her file between runs. Activities are matched by name, and entries by their thing and the names around it, in order if repeated. What's gone is forgotten, as is all about an entry whose amount changed, and anything that's out where the list could no longer leave it for her. The top of the list names what was forgotten.
 
@@ -84,7 +92,7 @@ A name can't end in `at` or `weighs` if a number follows the colon. That refuses
 
 ## What's proved
 
-These hold for every household and every choice of activities, whatever is out or used up.
+These hold for every household and every choice of activities and counts, whatever is out or used up.
 
 **What's out and used up**
 
@@ -95,7 +103,8 @@ These hold for every household and every choice of activities, whatever is out o
 **Her reach, and the plan**
 
 - An entry is within reach exactly when nothing around it is blocked off, and it and everything around it are within her heights, light enough, and closed only by what she can open.
-- Every need of every chosen activity is given a choice. What she can reach of that, the heavy ones that its rooms keep, what's brought and what's reported missing are together enough, whichever activity comes last.
+- An activity's needs are planned as she wrote them, except that each choice that's a supply is multiplied by the count. So a count never adds to the amount of a reusable thing, and a count of 1 changes no amount.
+- Every need of every chosen activity is given one choice, for all of its times. What she can reach of that, the heavy ones that its rooms keep, what's brought and what's reported missing are together enough, whichever activity comes last.
 - Supplies are added up across activities. A reusable thing is wanted only as many times as one activity uses it, and exactly what's wanted beyond all that the home has is reported missing.
 - Of those that she can lift, the helper is asked for exactly what's wanted and she can't reach, after the heavy ones that are out in each room, as far as the home has it. So a second room adds none of a reusable thing.
 - A room's share of the heavy ones is what its activities still lack after those: the sum for a supply, counted in the file's order, and the largest for a reusable thing. Rooms get their shares in the order of their first activity that lacks some, as far as the home has enough beside what rooms keep. If it has enough for them all, they all do.
@@ -105,7 +114,7 @@ These hold for every household and every choice of activities, whatever is out o
 
 **The list**
 
-- It's always the list for the activities that are chosen now, and every thing that the plan uses is on it.
+- It's always the list for the activities that are chosen now and their counts, also after a restart, and every thing that the plan uses is on it.
 - What's missing comes first, then warnings that have no line, then what to set out, and then what's already within reach. What to set out is in the file's order of rooms, and of lines in a room, so the helper never comes back to a room for more. One entry's lines are in the file's order of the rooms that they go to.
 - A thing has one "Already within reach" row exactly when it's wanted and she can reach all that's wanted. The places that are found for that row are ones that she can get at, and together with the heavy ones that rooms keep, they hold enough.
 - What she can't lift is left where it's used, in the room whose share it is. Its line has just the other rooms that are left lacking if it's reusable, and none if it's a supply. A reusable thing has a warning row exactly when a room is left lacking while another keeps some, and none of its heavy lines goes to another room.
@@ -113,13 +122,14 @@ These hold for every household and every choice of activities, whatever is out o
 
 **Ticks, and the status**
 
-- A ticked line is always one that's on the list now. A new list has nothing ticked. Marking an activity done drops just that one, and does nothing if it isn't chosen. Ticking a row changes that row's tick alone, and doesn't remake the list, and a search changes no choice, line or tick.
+- A ticked line is always one that's on the list now. A new list has nothing ticked. Ticking a row changes that row's tick alone, and doesn't remake the list, and a search changes no choice, count, line or tick.
+- Planning an activity once more adds one to its count, and does nothing at 9. Planning it once less or marking it done takes one off, and does nothing if it isn't chosen. Choosing makes its count 1, or drops it. None of these changes another activity's count.
 - The status is "Everything is within reach." exactly when an activity is chosen, nothing is missing, every line to set out is ticked, and no line or row names a room that's left lacking. Then what she can reach and what has been ticked off are together enough for every need, and every room has all of its share. Each activity has enough of a reusable thing between those that she can carry and those in its room. The counts in the other statuses are exact.
 
 ### Where the proofs stop
 
 - They begin once the file has been read. That a thing knows everything that's around it, with the heights and weights that were written, is only tested.
-- They end at the rows, places and status that the screen is given. The words for those, putting them on the right line of the screen, and what each key does are only tested. That includes which amounts a tick, `d` or putting back moves, and all about the record.
+- They end at the rows, places and status that the screen is given. The words for those, putting them on the right line of the screen, and what each key does are only tested. That includes the count's mark, which amounts a tick, `d` or putting back moves, and all about the record, such as that it gives back the counts that were saved.
 - They don't show that the work ends, or that it never panics.
 
 ## What's checked at run time
@@ -137,10 +147,11 @@ Several tests use drawn homes. These are random, with several rooms, nested plac
 - That a phrase in the wrong part of a line is refused. On random lines, with right and wrong punctuation, every detail has to be obeyed or the line refused.
 - That several needs switch to substitutes together when that avoids help or a shortage. Plans for drawn homes are compared with acting out the afternoon in every possible way, and on small random cases the order of preference in NOTES.md is compared with trying every combination. If there are too many combinations to try in about a tenth of a second, the screen says so, and all that's proved above still holds.
 - That substitutes are chosen so that no room is left without something heavy, if there's a way to meet every need like that. Lists for drawn homes are compared with acting out the afternoon room by room, also with things out.
+- That a count makes the same list as writing that many times the supplies in her file, and planning the activity once.
 - That she keeps her favorites when she can reach enough of them all.
 - That the helper is sent to a place that has enough for what's still lacking before one that hasn't, and otherwise in the file's order. Also that a room's share comes first from the heavy ones that are already in it, and last from what's out in other rooms.
-- The screen and the keys. Activities are chosen and done, lines ticked, things put back and the program restarted at random in drawn homes, and after each step the words of the list and the status are compared with a model's. The finder and "Put back and refill" are compared in the same way.
-- That once everything is within reach, it stays so through restarts and activities done in any order, in drawn homes and where there are too many substitutes to compare.
+- The screen and the keys. Activities are chosen, planned more or less often and done, lines ticked, things put back and the program restarted at random in drawn homes, and after each step the counts, the words of the list and the status are compared with a model's. The finder and "Put back and refill" are compared in the same way.
+- That once everything is within reach, it stays so through restarts and activities done in any order, one time after another, in drawn homes and where there are too many substitutes to compare.
 - What's remembered and forgotten after each kind of edit. That a record which is cut off or can't be true is refused, that one survives a kill or a power cut, and that a failed save is shown.
 - That Up and Down each show every line of the list and the finder, on small screens in drawn homes, and of "Put back and refill" at 40 by 14.
 - That an amount of 1 is shown with the word that she wrote after 1.
