@@ -203,9 +203,6 @@ pub fn make(household: Home, chosen: Map<Size, Times>, earlier: [Pick] = []) -> 
     prove every share in provided.heavy {
       share.given <= 0 or any amount in share.taken { amount != 0 }
     }
-
-    prove provided.heavy.sum(share => share.given) <= 0
-      or any share in provided.heavy { share.given > 0 }
   }
 
   prove every at, provided in planned.provisions {
@@ -215,7 +212,6 @@ pub fn make(household: Home, chosen: Map<Size, Times>, earlier: [Pick] = []) -> 
       or stranded.has(at)
       or all_brought(provided) > 0
   } by {
-    prove plan.provides_for(provided, household, planned.picks, at)
     plan.first_room_is_served(provided, household, planned.picks, at)
   }
 

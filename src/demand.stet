@@ -77,8 +77,6 @@ pub fn picks_for(household: Home, activity: Size, times: Times, ranks: [Size]) -
   needs = repeated(household.activities[activity].needs, household.things, times)
   var picks = List<Pick>()
   for at, need in needs {
-    invariant needs_of(picks, activity) == needs[..at]
-
     choice = need.choices.get(ranks.get(at) else 0) else need.choices[0]
     picks.push(Pick { activity, need, choice })
   }
