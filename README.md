@@ -103,7 +103,7 @@ These hold for every household and every choice of activities and counts, whatev
 **Her reach, and the plan**
 
 - An entry is within reach exactly when nothing around it is blocked off, and it and everything around it are within her heights, light enough, and closed only by what she can open.
-- An activity's needs are planned as she wrote them, except that each choice that's a supply is multiplied by the count. So a count never adds to the amount of a reusable thing, and a count of 1 changes no amount.
+- An activity's needs are planned as she wrote them, except that each choice that's a supply is multiplied by the count. So no choice asks for more of a reusable thing than she wrote, and a count of 1 changes no amount.
 - Every need of every chosen activity is given one choice, for all of its times. What she can reach of that, the heavy ones that its rooms keep, what's brought and what's reported missing are together enough, whichever activity comes last.
 - Supplies are added up across activities. A reusable thing is wanted only as many times as one activity uses it, and exactly what's wanted beyond all that the home has is reported missing.
 - Of those that she can lift, the helper is asked for exactly what's wanted and she can't reach, after the heavy ones that are out in each room, as far as the home has it. So a second room adds none of a reusable thing.
