@@ -92,44 +92,47 @@ A name can't end in `at` or `weighs` if a number follows the colon. That refuses
 
 ## What's proved
 
-These hold for every household and every choice of activities and counts, whatever is out or used up.
+These hold for every household and every choice of activities and counts, whatever is out or used up. A thing is *heavy* if its own line weighs more than she can lift, and otherwise *light*. An *entry* is a `thing` or `supply` line in her file. A room *keeps* the heavy things that are out in it, as far as its activities use them.
 
 **What's out and used up**
 
 - What an entry holds, what's out of it and what's used up always add up to its amount in her file, and none is negative.
-- A list is made from what's left then. It counts as within reach just what the entries that she can get at still hold, what's out and light, and for each room what's out and heavy in it. So it never counts what's used up, or what's been put back out of her reach.
-- If what was picked before for the same needs is all within reach, a new list that's given those picks has no line, nothing missing and no warning, however many substitutes there are. That they're still within reach after `d` or a restart is only tested.
+- A list counts as within reach just what's left in the entries that she can get at, what's out and light, and for each room what's out and heavy in it. So it never counts what's recorded as used up, or as put back out of her reach.
+- If she can reach all that the last list picked, a new list for the same needs has no line, nothing missing and no warning, however many substitutes there are. That those picks are remembered and still within reach after `d` or a restart is only tested.
 
 **Her reach, and the plan**
 
-- An entry is within reach exactly when nothing around it is blocked off, and it and everything around it are within her heights, light enough, and closed only by what she can open.
+- An entry is within reach exactly when it and everything around it are within her heights, light enough, not blocked off, and closed only by what she can open.
 - An activity's needs are planned as she wrote them, except that each choice that's a supply is multiplied by the count. So no choice asks for more of a reusable thing than she wrote, and a count of 1 changes no amount.
-- Every need of every chosen activity is given one choice, for all of its times. What she can reach of that, the heavy ones that its rooms keep, what's brought and what's reported missing are together enough, whichever activity comes last.
+- Every need of every chosen activity is given one choice, for all of its times. All of that amount is within her reach, kept by a room, on the helper's list or reported missing. If a heavy reusable thing is stuck in another room, there's a warning.
 - Supplies are added up across activities. A reusable thing is wanted only as many times as one activity uses it, and exactly what's wanted beyond all that the home has is reported missing.
-- Of those that she can lift, the helper is asked for exactly what's wanted and she can't reach, after the heavy ones that are out in each room, as far as the home has it. So a second room adds none of a reusable thing.
-- A room's share of the heavy ones is what its activities still lack after those: the sum for a supply, counted in the file's order, and the largest for a reusable thing. Rooms get their shares in the order of their first activity that lacks some, as far as the home has enough beside what rooms keep. If it has enough for them all, they all do.
+- The helper is asked for exactly as many light ones as she still lacks, as far as the home has them. That's after counting those that she can reach, and the heavy ones that each room keeps. So however many rooms need a reusable thing, no more light ones are brought than one activity lacks.
+- A room's share of the heavy ones is what its activities still lack after that: the sum for a supply, counted in the file's order, and the largest for a reusable thing. Rooms get their shares in the order of their first activity that lacks some, out of the heavy ones that no room keeps. If there are enough of those, every room gets its share.
 - The lines that take from one entry in her file never add up to more than it holds, and no two of them go to the same room. No line asks for any that she could get herself, or takes from a room what's out there and it wants.
-- The helper isn't sent for one that she can't lift or open while one that she can is left out of her reach. Nor is the helper sent for one that she can't lift while one that only needs opening is left.
-- No need is left to the helper if she could reach enough of another of its choices, beside what the other needs take. Nor is one left short if the home has enough of another. Here a heavy one that's out in the need's room counts only if the other rooms can spare it.
+- If a thing is kept in several places, the list prefers those that she can both lift and open, then those that she can only lift, and last the heavy ones.
+- No need is left to the helper if she could reach enough of another of its choices, beside what the other needs take. Nor is one left short if the home has enough of another, counted in the same way. A heavy one that's out in the need's room counts only if the other rooms can spare it. Switching several needs together, or to avoid a two-room warning, is only tested.
 
 **The list**
 
 - It's always the list for the activities that are chosen now and their counts, also after a restart, and every thing that the plan uses is on it.
 - What's missing comes first, then warnings that have no line, then what to set out, and then what's already within reach. What to set out is in the file's order of rooms, and of lines in a room, so the helper never comes back to a room for more. One entry's lines are in the file's order of the rooms that they go to.
-- A thing has one "Already within reach" row exactly when it's wanted and she can reach all that's wanted. The places that are found for that row are ones that she can get at, and together with the heavy ones that rooms keep, they hold enough.
-- What she can't lift is left where it's used, in the room whose share it is. Its line has just the other rooms that are left lacking if it's reusable, and none if it's a supply. A reusable thing has a warning row exactly when a room is left lacking while another keeps some, and none of its heavy lines goes to another room.
+- A thing has one "Already within reach" row exactly when it's wanted and she can reach all that's wanted. She can get at the places found for that row, and they hold enough, counting the heavy ones that rooms keep.
+- A heavy thing is left where it's used, in the room whose share it is. If it's reusable, its line warns of just the other rooms that are left lacking. A supply's line has no such warning.
+- A reusable thing has a warning row of its own exactly when one room is left lacking, another keeps some, and no line takes a heavy one to any room but the one that's lacking.
 - What she can lift goes to the room of the first chosen activity in the file that needs it. It goes on the first `set out here` place of that room that she can get at, and her heights are given only if there's no such place.
 
 **Ticks, and the status**
 
 - A ticked line is always one that's on the list now. A new list has nothing ticked. Ticking a row changes that row's tick alone, and doesn't remake the list, and a search changes no choice, count, line or tick.
 - Planning an activity once more adds one to its count, and does nothing at 9. Planning it once less or marking it done takes one off, and does nothing if it isn't chosen. Choosing makes its count 1, or drops it. None of these changes another activity's count.
-- The status is "Everything is within reach." exactly when an activity is chosen, nothing is missing, every line to set out is ticked, and no line or row names a room that's left lacking. Then what she can reach and what has been ticked off are together enough for every need, and every room has all of its share. Each activity has enough of a reusable thing between those that she can carry and those in its room. The counts in the other statuses are exact.
+- The status is "Everything is within reach." exactly when an activity is chosen, nothing is missing, every line to set out is ticked, and no line or row names a room that's left lacking. Then what she can reach, what rooms keep and what has been ticked off are together enough for every need, and every room has all of its share. Each activity has enough of a reusable thing between those that she can carry and those in its room. The counts in the other statuses are exact.
 
 ### Where the proofs stop
 
 - They begin once the file has been read. That a thing knows everything that's around it, with the heights and weights that were written, is only tested.
-- They end at the rows, places and status that the screen is given. The words for those, putting them on the right line of the screen, and what each key does are only tested. That includes the count's mark, which amounts a tick, `d` or putting back moves, and all about the record, such as that it gives back the counts that were saved.
+- They take it that whatever is out was left where she can get at it, and ready to use. **If she edits her file to say that she can't open something that's already out, it still counts as within reach.** REVIEWS.md has this bug.
+- They don't show that the right amounts are recorded as out or used up. What a tick, `d` or putting back moves is only tested. So is saving the record and reading it back, with its counts. If an edit to her file makes it forget that something was used up, that counts as there again.
+- They end at the rows, places and status that the screen is given. The words and marks for those, where they go on the screen and what each key does are only tested, as are the finder and "Put back and refill".
 - They don't show that the work ends, or that it never panics.
 
 ## What's checked at run time
@@ -146,7 +149,7 @@ Several tests use drawn homes. These are random, with several rooms, nested plac
 - That an amount is read as all of its number, that a second amount in its unit is refused, that a weight in its unit is obeyed or refused, and that a stray line break or byte is reported with its line.
 - That a phrase in the wrong part of a line is refused. On random lines, with right and wrong punctuation, every detail has to be obeyed or the line refused.
 - That several needs switch to substitutes together when that avoids help or a shortage. Plans for drawn homes are compared with acting out the afternoon in every possible way, and on small random cases the order of preference in NOTES.md is compared with trying every combination. If there are too many combinations to try in about a tenth of a second, the screen says so, and all that's proved above still holds.
-- That substitutes are chosen so that no room is left without something heavy, if there's a way to meet every need like that. Lists for drawn homes are compared with acting out the afternoon room by room, also with things out.
+- That substitutes are chosen so that no room is left without something heavy, if there's a way to meet every need without moving what a room keeps. Lists for drawn homes are compared with acting out the afternoon room by room, also with things out.
 - That a count makes the same list as writing that many times the supplies in her file, and planning the activity once.
 - That she keeps her favorites when she can reach enough of them all.
 - That the helper is sent to a place that has enough for what's still lacking before one that hasn't, and otherwise in the file's order. Also that a room's share comes first from the heavy ones that are already in it, and last from what's out in other rooms.
