@@ -31,3 +31,62 @@ Each of these was seen, and follows a rule or a limit in README.md or NOTES.md, 
 9. **Should quitting report a failed save?** With a record in a folder that doesn't exist, the top line says that it can't be saved. But `q` then prints nothing and exits with 0, and the afternoon's changes are lost.
 
 The open question in NOTES.md also stands: three bottle feeds ask for one bib.
+
+## 2027-01-08, a second review, of commit b96a954
+
+The code hasn't changed since the review above, so its findings stand. The numbers go on from there.
+
+### What was tried
+All of this was on the built program, in a terminal.
+
+- 3,000 random homes, to see whether a finished list stays finished after a restart and after one `d`. It always did after "Everything is within reach." With something short, a restart brought a new line in 16 homes, and changed how many things were missing in 47 more. Bug 2 came from those.
+- About 30 odd files, with numbers, "of", "or", colons, comments and control characters in names, odd numbers and units, the largest amounts, 300 nested places, and a file that's cut short. None panicked.
+- Each kind of status at 40 by 14, a few other small sizes, and 23 mistyped searches.
+- Signals, closing the terminal, removing the record or replacing it with a folder during a run, other JSON as the record, and pipes. Nothing was lost or overwritten.
+
+### Bugs
+**2. When something is short, a new list drops what's been set out for it, and asks the helper for less of another thing.**
+
+- **Input.** With Maya as in the sample, choose both of these, and tick the one line, for 4 apples. It says that 1 apple is missing, and "Nothing left to set out.", so the helper leaves. Restart with the record, or press `d` on Lunch.
+
+      room Kitchen
+        place Shelf: at 180 cm
+          supply pear: 1
+          supply apple: 4
+      activity Lunch: in Kitchen
+        needs 2 apple
+      activity Snack: in Kitchen
+        needs 3 pear or 3 apple
+
+- **Right answer.** Snack keeps its 2 apples, with 1 missing and nothing to set out. It's short either way, and NOTES.md puts "the fewest different things to bring" before her favorites. The apples leave nothing to bring. In question 3, by contrast, both choices needed the helper.
+- **What it did.** It shows "2 × pear missing", a line for 1 pear, and "1 left to set out." If she eats the 2 apples and presses `d` on Snack, they still count as out. A first list does the same: with Snack alone, 2 apples within reach and 1 pear out of it, the helper is sent for the pear.
+
+**3. At 40 by 14, the activities disappear, though their keys still work.**
+
+- **Input.** Run the sample at 40 columns by 14 rows, and choose Afternoon snack.
+- **Right answer.** The selected activity and its count stay in sight. Two of the owner's tickets name this size, and she has to see what Space or `d` will act on.
+- **What it did.** "This afternoon" shrinks to its two borders. Down shows nothing, and nor does a restart, yet `+` changes a count, and `d` uses up 4 wipes and the purée. The same happens with "All set out, but something heavy is needed in two rooms." At 40 by 12, 60 by 12 and 30 by 14, no activity is shown with just Baby's bath chosen.
+
+**4. The finder denies that she has a thing, after one small typo.**
+
+- **Input.** In the sample, search for `playmat`, `sunhat`, `towles`, `botles`, `baby tbu` or `bth thermometer`.
+- **Right answer.** Each finds its thing. README.md says "Plurals and small typos are fine", and neither it nor NOTES.md gives a limit.
+- **What it did.** "Nothing in the file has a name like that."
+
+**5. A unit loses its plural if the first entry has just 1.** This is only wording.
+
+- **Input.** In the sample, add `supply formula: 1 scoop` to the Low drawer, and choose Bottle feed.
+- **Right answer.** "5 scoops of formula", as her file writes it after every number but 1.
+- **What it did.** "5 scoop of formula", and "6 scoop in all".
+
+### For the owner to decide
+Each of these was seen in the sample, and breaks no written rule, but could hurt her.
+
+10. **Should a comment at the end of a line be refused?** With `opens door, drawer, lid, zip  # ask for help with caps, clips`, she's taken to open clips. Sitting outside gets "Everything is within reach.", with the sling and the hat still in the Blue box. README.md has only whole-line comments, but the file loads without a word.
+11. **Should a refill come from somewhere?** Do Nappy changes, and refill the Basket's 2 nappies in `p`. The helper would take them from the Top shelf, but that still shows 44. Each such refill counts nappies that the home no longer has.
+12. **Should `d` say what it did, or have an undo?** Choose Baby's bath, and type "hand towel", forgetting `f` first. The `d` uses up a nappy, a sleepsuit and the baby wash, and the space chooses the bath again. It still shows "[x] Baby's bath", with no word that anything was used.
+13. **Should an edit during a run be noticed?** Raise the Toy chest to 180 cm while the program is open, and then choose Floor play. It says "Everything is within reach." README.md speaks only of edits between runs.
+14. **Should an activity with no needs be refused?** It gets "Everything is within reach." So does Nappy changes, in a file that's cut off after its first need.
+15. **Should a line be ticked before it has been shown?** Set out the jug and the thermometer, raise the Counter to 150 cm, and restart at 40 by 14. "Forgotten, since the file changed" fills the list. Tab and Enter, as if to dismiss it, record the unseen jug as set out.
+16. **Should `weighs 3.200 g` be refused?** In many countries that's 3.2 kg. It's read as 3.2 g, so the baby tub is within reach.
+17. **Should a supply that becomes a thing stay used up?** Use the 4 bottles, and change their line to `thing clean bottle: 4`. The next feed still has "clean bottle missing".
