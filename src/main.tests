@@ -220,3 +220,72 @@ test "a record from before there were counts opens with each activity planned on
   expect screen.contains("[x] Feed") and screen.contains("[ ] 1 × clean bottle")
   expect screen.contains("1 left to set out.")
 }
+
+fn edit_file(before: Str, after: Str) {
+  text = io.read_text("home.txt")
+  expect text.contains(before)
+  Fs.files["home.txt"] = text.replace(before, after).into_bytes()
+}
+
+// Returns the words of the helper's list.
+fn list_in(screen: Str) -> Text {
+  rows = screen.lines().filter_map(line => Text(try line.replace("┃", "").split_text("│").get(3)))
+  rows.join(" ").words().list().join(" ")
+}
+
+const to_bottle_feed = "\x1b[B\x1b[B"
+const tick_three = "\t \x1b[B \x1b[B "
+
+test "what's out and turns out to be hard to open is forgotten, unless it was got ready" {
+  run_as_written()
+  _ = screen_after([to_bottle_feed, " ", tick_three])
+  edit_file("weighs 800 g", "weighs 800 g, closed by clips")
+  screen = screen_after([])
+  list = list_in(screen)
+  expect list.starts_with("Forgotten, since the file changed formula (out in Kitchen) Kitchen")
+  expect list.contains("[ ] 6 scoops of formula") and screen.contains("1 left to set out.")
+  expect list.contains("Maya can't open its clips, so get it ready to use.")
+  expect list.contains("✓ 1 dose of vitamin drops")
+
+  _ = screen_after(["\t "])
+  expect screen_after([]).contains("Everything is within reach.")
+}
+
+test "what she can no longer open is forgotten, and what's used up of it stays so" {
+  run_as_written()
+  edit_file("weighs 800 g", "weighs 800 g, closed by lid")
+  _ = screen_after([to_bottle_feed, "++", tick_three, "\td"])
+  edit_file("drawer, lid, zip", "drawer, zip")
+  screen = screen_after([])
+  expect list_in(screen).contains("[ ] 6 scoops of formula") and screen.contains("1 left to set")
+  expect list_in(screen).contains("Maya can't open its lid, so get it ready to use.")
+
+  (out, some(used_up)) = screen_after(["p"]).cut_text("Used up") else panic("nothing is used up")
+  expect used_up.contains("[ ] 6 scoops of formula") and not out.contains("formula")
+}
+
+test "a record that doesn't say what was got ready forgets what she can't open" {
+  run_as_written()
+  on_table = `"room":"Kitchen","spot":{"surface":{"names":["kitchen","table"],"repeat":0}}`
+  Fs.files["record"] = concat([
+    `{"chosen":[{"name":"Bottle feed","picks":[0,0,0,0],"times":1}],"entries":[`,
+    `{"thing":"vitamin drops","place":{"names":["bathroom","mirror cabinet"],"repeat":0},`,
+    `"amount":60,"unit":"doses","out":[{`,
+    on_table,
+    `,"amount":1}],"used_up":0},`,
+    `{"thing":"formula","place":{"names":["kitchen","wall cupboard"],"repeat":0},`,
+    `"amount":40,"unit":"scoops","out":[{`,
+    on_table,
+    `,"amount":6}],"used_up":0},`,
+    `{"thing":"clean bottle","place":{"names":["kitchen","wall cupboard"],"repeat":0},`,
+    `"amount":4,"unit":"","out":[{`,
+    on_table,
+    `,"amount":1}],"used_up":0}]}`,
+  ])
+  screen = screen_after([])
+  list = list_in(screen)
+  expect list.starts_with("Forgotten, since the file changed vitamin drops (out in Kitchen) Bath")
+  expect list.contains("[ ] 1 dose of vitamin drops") and screen.contains("1 left to set out.")
+  expect list.contains("✓ 6 scoops of formula At Kitchen › Table")
+  expect list.contains("✓ 1 × clean bottle At Kitchen › Table")
+}
