@@ -20,6 +20,7 @@
 14. Once everything is within reach, neither restarting with my record nor marking activities done, in any order, makes me need a helper for the rest.
 15. The count that I see is always the one that the list was made for, also after a restart.
 16. If each chosen activity is planned once, counts make no difference to the list.
+17. I'm never told that something is within reach if I can't open it and no helper was told to get it ready.
 
 ## Other rules
 - Her limits are inclusive: a shelf at exactly her highest reach is within it.
@@ -55,6 +56,7 @@
 - The finder lists an entry that's been emptied with those that she can't reach.
 - An entry's amount has changed if its number or its unit has.
 - What's out is remembered only if she can still get into its room, and a line for that room would still leave it in the same spot. So it's forgotten if it has become heavy or light, or its room has gained an earlier `set out here` place that she can reach. What was left between her heights is forgotten unless she still reaches all of those heights. No activity has to need it.
+- What the helper was told to get ready stays ready while it's out, even if its fastening changes or it's moved to another room. If only some of what's out of an entry in one room was got ready, none of it counts as ready until it's all gone.
 - What was forgotten is named at the top of the first list, until that's remade. The record is saved without it at once.
 - A save that failed is tried again at the next change, and on quitting.
 - Two copies of the program aren't kept from using one record. Neither sees the other's changes, and the last save wins.

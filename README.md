@@ -35,7 +35,7 @@ What's out and light is within her reach. What's out and heavy is within reach o
 
 If you name a RECORD, the choices, their counts and what's out and used up are saved there at each change, and the next run starts from them. Nothing else is ever written. A missing record starts empty, and one from before there were counts has each chosen activity planned once. Anything that isn't a whole record is refused with exit code 1, and left as it is. If saving fails, the top line says so until a save succeeds. Use a record from one terminal at a time.
 
-She may edit her file between runs. Activities are matched by name, and entries by their thing and the names around it, in order if repeated. What's gone is forgotten, as is all about an entry whose amount changed, and anything that's out where the list could no longer leave it for her. The top of the list names what was forgotten.
+She may edit her file between runs. Activities are matched by name, and entries by their thing and the names around it, in order if repeated. What's gone is forgotten, as is all about an entry whose amount changed, and anything that's out where the list could no longer leave it for her. What's out and that she can't open is forgotten too, unless its line told the helper to get it ready. An older record doesn't say which lines did, so it forgets all that's out and that she can't open. The top of the list names what was forgotten.
 
 ## Her file
 
@@ -130,7 +130,7 @@ These hold for every household and every choice of activities and counts, whatev
 ### Where the proofs stop
 
 - They begin once the file has been read. That a thing knows everything that's around it, with the heights and weights that were written, is only tested.
-- They take it that whatever is out was left where she can get at it, and ready to use. **If she edits her file to say that she can't open something that's already out, it still counts as within reach.** REVIEWS.md has this bug.
+- They take it that whatever is out was left where she can get at it, and ready to use. That the rest is forgotten after an edit to her file is only tested.
 - They don't show that the right amounts are recorded as out or used up. What a tick, `d` or putting back moves is only tested. So is saving the record and reading it back, with its counts. If an edit to her file makes it forget that something was used up, that counts as there again.
 - They end at the rows, places and status that the screen is given. The words and marks for those, where they go on the screen and what each key does are only tested, as are the finder and "Put back and refill".
 - They don't show that the work ends, or that it never panics.
@@ -155,7 +155,7 @@ Several tests use drawn homes. These are random, with several rooms, nested plac
 - That the helper is sent to a place that has enough for what's still lacking before one that hasn't, and otherwise in the file's order. Also that a room's share comes first from the heavy ones that are already in it, and last from what's out in other rooms.
 - The screen and the keys. Activities are chosen, planned more or less often and done, lines ticked, things put back and the program restarted at random in drawn homes, and after each step the counts, the words of the list and the status are compared with a model's. The finder and "Put back and refill" are compared in the same way.
 - That once everything is within reach, it stays so through restarts and activities done in any order, one time after another, in drawn homes and where there are too many substitutes to compare.
-- What's remembered and forgotten after each kind of edit. That a record which is cut off or can't be true is refused, that one survives a kill or a power cut, and that a failed save is shown.
+- What's remembered and forgotten after each kind of edit. In drawn homes whose fastenings change between runs, what she can't open has to be remembered just if the words of its line said to get it ready. That a record which is cut off or can't be true is refused, that one survives a kill or a power cut, and that a failed save is shown.
 - That Up and Down each show every line of the list and the finder, on small screens in drawn homes, and of "Put back and refill" at 40 by 14.
 - That an amount of 1 is shown with the word that she wrote after 1.
 - Searching, with its plurals and typos.

@@ -5,6 +5,7 @@ import ./home { Home }
 import ./ledger { Ledger, Lot }
 import ./plan
 import ./provision { all_brought, reachable }
+import ./reach
 import ./record { Memory, Record }
 import ./search { Index }
 import ./tall_list { Cursor }
@@ -109,7 +110,8 @@ pub fn App.ledger_now(self) -> Ledger {
   var book: Ledger = @ledger
   for errand in @ticked {
     lot = ledger.lot_of(@listed_home, errand.thing, errand.stash, u32(errand.amount))
-    book.move(lot, :out(errand.room))
+    access = @household.things[lot.thing].stashes[lot.entry].access
+    book.move(lot, :out(errand.room), gets_ready: not reach.can_open(@household.person, access))
   }
 
   if @put_back is some(put_back) {

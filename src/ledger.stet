@@ -36,10 +36,10 @@ pub spec fn has_same_entries(a: Ledger, b: Ledger) -> Bool {
   }
 }
 
-pub fn Ledger.move(edit self, lot: Lot, to: Whereabouts) {
+pub fn Ledger.move(edit self, lot: Lot, to: Whereabouts, gets_ready: Bool = false) {
   claim has_same_entries(self, old self)
 
-  @tallies[lot.thing][lot.entry].move(lot.amount, lot.whereabouts, to)
+  @tallies[lot.thing][lot.entry].move(lot.amount, lot.whereabouts, to, gets_ready)
 }
 
 // Uses up a supply for an activity in this room, as far as she has it.
@@ -214,7 +214,7 @@ fn stashes_out(stash: Stash, entry: Size, counted: Tally) -> List<Stash> {
 
   var out = List<Stash>()
   for room, amount in counted.out {
-    // The helper has got it ready to use, so only its weight can still be in her way.
+    // She can open it, or the helper has got it ready, so only its weight can still be in her way.
     access = Access { weight: stash.access.weight }
     out.push(Stash { room, around: [], access, amount, line: stash.line, out_of: entry })
   }

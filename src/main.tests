@@ -287,5 +287,5 @@ test "a record that doesn't say what was got ready forgets what she can't open" 
   expect list.starts_with("Forgotten, since the file changed vitamin drops (out in Kitchen) Bath")
   expect list.contains("[ ] 1 dose of vitamin drops") and screen.contains("1 left to set out.")
   expect list.contains("✓ 6 scoops of formula At Kitchen › Table")
-  expect list.contains("✓ 1 × clean bottle At Kitchen › Table")
+  expect list_in(screen_after(["\t", "\x1b[F"])).contains("✓ 1 × clean bottle At Kitchen › Table")
 }

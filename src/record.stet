@@ -21,7 +21,9 @@ data Address { names: List<Text>, repeat: Size }
 // An entry of which some is out or used up.
 data Entry { thing: Text, place: Address, amount: u32, unit: Text, out: List<Out>, used_up: u32 }
 
-data Out { room: Text, spot: Spot, amount: u32 }
+// `is_ready` is true if the helper was told to get all of it ready to use. An older record doesn't
+// say.
+data Out { room: Text, spot: Spot, amount: u32, is_ready: Bool = false }
 
 // Heights are the values of Measures.
 type Spot = where_it_is_used | surface(Address) | between(lowest: Int, highest: Int)
@@ -101,6 +103,7 @@ pub fn Record.new(household: Home, memory: Memory) -> Record {
         room: household.rooms[room].name,
         spot: spot_for(household, stash, room),
         amount: counted.amount(:out(room)),
+        is_ready: not counted.unready.has(room),
       })
 
       entries.push(Entry {
@@ -182,10 +185,12 @@ fn Memory.recall_entry(
 
   used = Lot { thing, entry, whereabouts: :kept, amount: saved.used_up }
   @ledger.move(used, :used_up)
+  stash = household.things[thing].stashes[entry]
   for out in saved.out {
     if rooms.get(names.key(out.room)) is some(room)
-        and spot_for(household, household.things[thing].stashes[entry], room).includes(out.spot) {
-      @ledger.move(Lot { ..used, amount: out.amount }, :out(room))
+        and spot_for(household, stash, room).includes(out.spot)
+        and (out.is_ready or reach.can_open(household.person, stash.access)) {
+      @ledger.move(Lot { ..used, amount: out.amount }, :out(room), gets_ready: out.is_ready)
     } else {
       @forget(saved, "out in {out.room}")
     }

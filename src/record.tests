@@ -17,14 +17,18 @@ const file = """
     needs seat or 1 ml of soap
   """
 
-// Wash is planned three times. The first soap has some used up. The second is out in the Den and
-// the Hall, as is the seat.
+// Wash is planned three times. The first soap has some used up. The second has been got ready, and
+// is out in the Den and the Hall, as is the seat.
 fn saved() -> Text {
   household = fixtures.parse(file)
   var book = Ledger.new(household)
   book.move(Lot { thing: 0, entry: 0, whereabouts: :kept, amount: 3 }, :used_up)
   for room in 0..2 {
-    book.move(Lot { thing: 0, entry: 1, whereabouts: :kept, amount: 2 }, :out(room))
+    book.move(
+      Lot { thing: 0, entry: 1, whereabouts: :kept, amount: 2 },
+      :out(room),
+      gets_ready: true,
+    )
   }
 
   book.move(book.lot(1, 0, :kept), :out(1))
@@ -65,6 +69,7 @@ test "an edit that leaves things where they were forgets nothing" {
     ("40 cm to 130 cm", "0.4 m to 140 cm"),
     ("room Hall", "  place Stool: at 50 cm, set out here\nroom Hall"),
     ("needs seat or 1 ml of soap", "needs seat\n  needs seat"),
+    ("closed by tape", "closed by clips"),
   )
   expect after_edit(before, after) == (everything, [])
 }
@@ -87,6 +92,7 @@ test "an edit forgets just what it makes untrue, and that's named" {
     ("130 cm", "120 cm", [hall_soap]),
     ("40 cm", "50 cm", [hall_soap]),
     ("lifts 2 kg", "lifts 4 kg", [seat]),
+    ("weighs 4 kg", "weighs 4 kg, closed by tape", [seat]),
     ("closed by tape", "weighs 3 kg", [den_soap, hall_soap]),
   )
   expect after_edit(before, after) == (everything.filter(what => not lost.has(what)), lost)

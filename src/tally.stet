@@ -9,6 +9,8 @@ pub type Tally {
   pub readonly kept: u32,
   // How much is out, by room.
   pub readonly out: Map<Size, u32> = Map(),
+  // The rooms where some is out that no helper was told to get ready to use.
+  pub readonly unready: Set<Size> = Set(),
   pub readonly used_up: u32 = 0,
 }
   claim @kept + @out.values().sum() + @used_up == @written
@@ -31,7 +33,15 @@ pub fn Tally.amount(self, whereabouts: Whereabouts) -> u32 {
 // Returns the rooms where some is out, in the file's order.
 pub fn Tally.rooms(self) -> List<Size> { @out.keys().sorted() }
 
-pub fn Tally.move(edit self, amount: u32, from: Whereabouts, to: Whereabouts) {
+// `gets_ready` is true if the helper is told to get it ready to use. It then stays so while it's
+// out.
+pub fn Tally.move(
+  edit self,
+  amount: u32,
+  from: Whereabouts,
+  to: Whereabouts,
+  gets_ready: Bool = false,
+) {
   require amount <= @amount(from)
   claim every other: Whereabouts {
     @amount(other) + (if other == from { amount } else { 0 })
@@ -40,16 +50,23 @@ pub fn Tally.move(edit self, amount: u32, from: Whereabouts, to: Whereabouts) {
 
   if amount == 0 { return }
   left = @amount(from) - amount
+  is_ready = gets_ready or (from is :out(room) and not @unready.has(room))
   match from {
     :kept => @kept = left
-    :out(room) if left == 0 => _ = @out.swap_remove(room)
+    :out(room) if left == 0 => {
+      _ = @out.swap_remove(room)
+      _ = @unready.swap_remove(room)
+    }
     :out(room) => @out[room] = left
     :used_up => @used_up = left
   }
 
   match to {
     :kept => @kept += amount
-    :out(room) => @out.get_or_insert(room, 0) += amount
+    :out(room) => {
+      @out.get_or_insert(room, 0) += amount
+      if not is_ready { _ = @unready.add(room) }
+    }
     :used_up => @used_up += amount
   }
 }
