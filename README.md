@@ -98,6 +98,7 @@ These hold for every household and every choice of activities and counts, whatev
 
 - What an entry holds, what's out of it and what's used up always add up to its amount in her file, and none is negative.
 - A list counts as within reach just what's left in the entries that she can get at, what's out and light, and for each room what's out and heavy in it. So it never counts what's recorded as used up, or as put back out of her reach.
+- She can open all that a list counts as out, unless it's recorded as got ready. That holds whatever the record says, and however her file was edited. That it's recorded so only if its line told the helper is only tested.
 - If she can reach all that the last list picked, a new list for the same needs has no line, nothing missing and no warning, however many substitutes there are. That those picks are remembered and still within reach after `d` or a restart is only tested.
 
 **Her reach, and the plan**
@@ -130,7 +131,7 @@ These hold for every household and every choice of activities and counts, whatev
 ### Where the proofs stop
 
 - They begin once the file has been read. That a thing knows everything that's around it, with the heights and weights that were written, is only tested.
-- They take it that whatever is out was left where she can get at it, and ready to use. That the rest is forgotten after an edit to her file is only tested.
+- They take it that whatever is out was left where she can get at it. That the rest is forgotten after an edit to her file is only tested.
 - They don't show that the right amounts are recorded as out or used up. What a tick, `d` or putting back moves is only tested. So is saving the record and reading it back, with its counts. If an edit to her file makes it forget that something was used up, that counts as there again.
 - They end at the rows, places and status that the screen is given. The words and marks for those, where they go on the screen and what each key does are only tested, as are the finder and "Put back and refill".
 - They don't show that the work ends, or that it never panics.

@@ -43,6 +43,8 @@ pub type App {
   // Nothing is lost or made up, and the list counts only on what's left.
   claim ledger.accounts_for(@ledger, @household)
   claim ledger.is_present(@listed_home, @household, @ledger)
+  // The list ignores the fastenings of what's out, so none of those may be in her way.
+  claim ledger.leaves_nothing_shut(@ledger, @household)
   claim every method { identical(@household, old @household) }
   // Nothing else, such as a search, changes the choices, the list or the ticks.
   claim every method except [
@@ -105,7 +107,7 @@ pub fn App.record(self) -> Record {
 
 // Returns what's out and used up, with all that's been ticked since the list was made.
 pub fn App.ledger_now(self) -> Ledger {
-  claim ledger.accounts_for(result, @household)
+  claim ledger.accounts_for(result, @household) and ledger.leaves_nothing_shut(result, @household)
 
   var book: Ledger = @ledger
   for errand in @ticked {
@@ -123,6 +125,7 @@ pub fn App.ledger_now(self) -> Ledger {
 
 fn App.start_list(edit self, take chosen: Map<Size, Times>, take book: Ledger) {
   proved require ledger.accounts_for(book, @household)
+  proved require ledger.leaves_nothing_shut(book, @household)
   claim identical(@chosen, old chosen) and @ticked.is_empty()
   claim @ledger.tallies == (old book).tallies
 

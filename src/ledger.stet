@@ -20,9 +20,22 @@ pub spec fn accounts_for(book: Ledger, household: Home) -> Bool {
   }
 }
 
+// She can open all that's out, apart from what the helper was told to get ready.
+pub spec fn leaves_nothing_shut(book: Ledger, household: Home) -> Bool {
+  every at, tallies in book.tallies {
+    every entry, counted in tallies { counted.unready.is_empty() or opens(household, at, entry) }
+  }
+}
+
+pub spec fn opens(household: Home, thing: Int, entry: Int) -> Bool {
+  found = household.things.get(thing) else return false
+  stash = found.stashes.get(entry) else return false
+  if stash.access.fastening is some(fastening) { household.person.opens.has(fastening) }
+}
+
 // Nothing is out or used up.
 pub fn Ledger.new(household: Home) -> Ledger {
-  claim accounts_for(result, household)
+  claim accounts_for(result, household) and leaves_nothing_shut(result, household)
 
   Ledger {
     tallies: household.things.map(thing => thing.stashes.map(stash => Tally.new(stash.amount))),
@@ -38,6 +51,12 @@ pub spec fn has_same_entries(a: Ledger, b: Ledger) -> Bool {
 
 pub fn Ledger.move(edit self, lot: Lot, to: Whereabouts, gets_ready: Bool = false) {
   claim has_same_entries(self, old self)
+  claim every household: Home {
+    if leaves_nothing_shut(old self, household)
+        and (gets_ready or to is not :out(_) or opens(household, lot.thing, lot.entry)) {
+      leaves_nothing_shut(self, household)
+    }
+  }
 
   @tallies[lot.thing][lot.entry].move(lot.amount, lot.whereabouts, to, gets_ready)
 }
@@ -45,6 +64,7 @@ pub fn Ledger.move(edit self, lot: Lot, to: Whereabouts, gets_ready: Bool = fals
 // Uses up a supply for an activity in this room, as far as she has it.
 pub fn Ledger.use_up(edit self, household: Home, choice: Choice, room: Size) {
   claim has_same_entries(self, old self)
+  claim if leaves_nothing_shut(old self, household) { leaves_nothing_shut(self, household) }
 
   if household.things[choice.thing].kind is :reusable { return }
 

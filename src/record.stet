@@ -122,6 +122,7 @@ pub fn Record.new(household: Home, memory: Memory) -> Record {
 
 pub fn Record.recall(self, household: Home) -> Memory {
   claim ledger.accounts_for(result.ledger, household)
+  claim ledger.leaves_nothing_shut(result.ledger, household)
 
   var memory = Memory { ledger: Ledger.new(household) }
   for chosen in @chosen { memory.recall_activity(household, chosen) }
@@ -182,6 +183,9 @@ fn Memory.recall_entry(
   entry: Size,
 ) {
   claim ledger.has_same_entries(@ledger, old @ledger)
+  claim if ledger.leaves_nothing_shut(old @ledger, household) {
+    ledger.leaves_nothing_shut(@ledger, household)
+  }
 
   used = Lot { thing, entry, whereabouts: :kept, amount: saved.used_up }
   @ledger.move(used, :used_up)

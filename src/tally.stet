@@ -17,7 +17,7 @@ pub type Tally {
   claim every method { @written == old @written }
 
 pub fn Tally.new(written: u32) -> Tally {
-  claim result.written == written and result.kept == written
+  claim result.written == written and result.kept == written and result.unready.is_empty()
 
   Tally { written, kept: written }
 }
@@ -46,6 +46,10 @@ pub fn Tally.move(
   claim every other: Whereabouts {
     @amount(other) + (if other == from { amount } else { 0 })
       == (old self).amount(other) + (if other == to { amount } else { 0 })
+  }
+
+  claim if gets_ready or to is not :out(_) {
+    every room in @unready { (old @unready).has(room) }
   }
 
   if amount == 0 { return }
