@@ -263,6 +263,12 @@ test "a comment doesn't swallow the place after a stray line break" {
     .starts_with("7: This line has an unusual line break in it.")
 }
 
+test "a # can come before a digit, and anywhere in a comment" {
+  found = read(on_shelf(["place Box #2: closed by clips", "  # spares # and more", "  thing key"]))
+  box = found.things[0].stashes[0].around[2]
+  expect box.name == "Box #2" and box.access.fastening == "clips"
+}
+
 test "a phrase counts wherever it is, whatever punctuation is around it or in it" {
   (line, phrase) = each(
     ("place at 180 cm", "at 180"),

@@ -80,6 +80,20 @@ test "a forgotten colon or comma is reported with its own line, and no screen is
   expect Log.lines == ["reach: home.txt, line {reported}: {message}"]
 }
 
+test "a comment at the end of a line is refused, and isn't read as part of it" {
+  run_as_written()
+  (line, text): (Int, Str) = each(
+    (6, "opens door, drawer, lid, zip  # ask for help with caps, clips"),
+    (32, "place Top shelf  # too high"),
+  )
+  Fs.files["home.txt"] = fixtures.sample_with([(line, [text])]).into_bytes()
+  Stdin.after(1s, "q")  // So that the test ends even if the file is accepted.
+  expect main() == 1 and Stdout.out.is_empty()
+
+  message = "A comment needs a line of its own. Here a # can only come straight before a digit."
+  expect Log.lines == ["reach: home.txt, line {line}: {message}"]
+}
+
 const not_utf8 = "This line has a character that can't be read. Save the file as UTF-8."
 
 test "an accent that was saved as Latin-1 is reported with its line" {
