@@ -606,3 +606,21 @@ test "no line of a drawn home is lost in the one above, however that ends" (
     expect mistake_in(text).starts_with("{at + 1}: ")
   }
 }
+
+test "a # anywhere on a line of a drawn home is refused, unless it's a comment or a number's" (
+  seed: Int,
+  position: u8,
+  column: u8,
+) {
+  lines = drawn_homes.draw(seed).lines
+  at = each(position % 4, position % lines.size)  // The first four are about her.
+  line = lines[at]
+  split = each(line.size, column % (line.size + 1))
+  remark = each("#", " # no, clips", "#clips", " # 2", " #2 #", "##2", "#½", " #2", "#0")
+  changed = "{line[..split]}{remark}{line[split..]}"
+  is_refused = not changed.trim().starts_with("#")
+    and changed.split('#').list()[1..].any(rest => rest.bytes.first() is not some('0'..='9'))
+
+  found = mistake_in((lines[..at] + [changed] + lines[at + 1..]).join("\n"))
+  expect found.starts_with("{at + 1}: A comment needs a line of its own.") == is_refused
+}
