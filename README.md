@@ -66,7 +66,7 @@ Here the helper is asked for the baby wash and the tub, but not for a towel, sin
 
 What she can carry is set out once, in the first room that uses it. If that isn't enough, each room gets its own share of what she can't lift, on a line of its own. If there are too few of a heavy reusable thing to go round, its lines name the rooms that are left lacking. A warning with no line to go on gets a row of its own.
 
-Indent a line under whatever it's in. A `place` is any cupboard, shelf or box, a `thing` is reusable, and a `supply` gets used up. To keep something in several places, list it in each. In `needs`, her favorite comes first, and each `or` adds a substitute with its own amount. A line that begins with # is a comment, and a name can't contain a colon. An activity can't name a thing that has the word "or" in its name, or a room that has a comma in its name.
+Indent a line under whatever it's in. A `place` is any cupboard, shelf or box, a `thing` is reusable, and a `supply` gets used up. To keep something in several places, list it in each. In `needs`, her favorite comes first, and each `or` adds a substitute with its own amount. A line that begins with # is a comment, however it's indented. A comment needs a line of its own: on any other line a # is a mistake, unless a digit comes straight after it, as in `Box #2`. A name can't contain a colon. An activity can't name a thing that has the word "or" in its name, or a room that has a comma in its name.
 
 | After the colon | Meaning |
 |-|-|
@@ -147,7 +147,7 @@ These hold for every household and every choice of activities and counts, whatev
 Several tests use drawn homes. These are random, with several rooms, nested places, fastenings, obstacles, and heights and weights at and just past her limits. A drawing says by itself what she can get at.
 
 - Reading the file, and converting its units. A drawn home is written out, and has to be read back exactly. A slip put on one of its lines has to be reported with that line.
-- That an amount is read as all of its number, that a second amount in its unit is refused, that a weight in its unit is obeyed or refused, and that a stray line break or byte is reported with its line.
+- That an amount is read as all of its number, that a second amount in its unit is refused, that a weight in its unit is obeyed or refused, and that a stray line break, byte or # is reported with its line.
 - That a phrase in the wrong part of a line is refused. On random lines, with right and wrong punctuation, every detail has to be obeyed or the line refused.
 - That several needs switch to substitutes together when that avoids help or a shortage. Plans for drawn homes are compared with acting out the afternoon in every possible way, and on small random cases the order of preference in NOTES.md is compared with trying every combination. If there are too many combinations to try in about a tenth of a second, the screen says so, and all that's proved above still holds.
 - That substitutes are chosen so that no room is left without something heavy, if there's a way to meet every need without moving what a room keeps. Lists for drawn homes are compared with acting out the afternoon room by room, also with things out.

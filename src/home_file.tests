@@ -77,7 +77,7 @@ test "a weight that can't be read isn't taken to be light" {
 }
 
 test "a weight inside a longer unit isn't taken to be light" {
-  amount = each("5 kg bag", "2 bags of 5 kg", "5 kg # basmati")
+  amount = each("5 kg bag", "2 bags of 5 kg", "5 kg (basmati)")
   expect mistake_in(on_shelf(["supply rice: {amount}"]))
     .starts_with("7: Say how much has to be lifted")
 }
@@ -243,6 +243,7 @@ test "a mistake about a room is pointed out" {
 test "a mistake about a place or a thing is pointed out" {
   (line, start) = each(
     ("box Tin", "Expected place, thing or supply here"),
+    ("supply rice: 5 kg # basmati", "A comment needs a line of its own."),
     ("place Tin: locked", "\"locked\" isn't an amount"),
     ("place Tin: 180 cm", "A place has no amount."),
     ("place Tin: at 1 m, at 2 m", "The height is given twice."),

@@ -90,7 +90,7 @@ test "a comment at the end of a line is refused, and isn't read as part of it" {
   Stdin.after(1s, "q")  // So that the test ends even if the file is accepted.
   expect main() == 1 and Stdout.out.is_empty()
 
-  message = "A comment needs a line of its own. Here a # can only come straight before a digit."
+  message = "A comment needs a line of its own. Move it, or delete the #."
   expect Log.lines == ["reach: home.txt, line {line}: {message}"]
 }
 

@@ -45,11 +45,27 @@ pub fn read(text: Str) -> List<Entry> {
 
     (indent, content) = unicode.split_prefix_where(line, char => char.is_space())
     if content.is_empty() or content.starts_with("#") { continue }
+    if has_comment(content) {
+      fail Mistake {
+        line: index + 1,
+        message: "A comment needs a line of its own. Move it, or delete the #.",
+      }
+    }
+
     lines.push(Line { number: index + 1, indent, content })
   }
 
   var at: Size = 0
   read_siblings(lines, edit at, none)
+}
+
+// A # that begins a number, as in "Box #2", isn't a comment's.
+fn has_comment(content: Str) -> Bool {
+  for at, byte in content.bytes {
+    if byte == '#' and content.get(at + 1) is not some('0'..='9') { return true }
+  }
+
+  false
 }
 
 fn is_stray_break(char: Char) -> Bool {
