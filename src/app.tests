@@ -1,3 +1,4 @@
+import random
 import ./drawn_homes
 import ./fixtures
 
@@ -69,4 +70,53 @@ test "nor does she if those activities are each planned twice" {
   state = with_all_set_out(fixtures.crowded(each(2, 10, 28), times: 2), [2; 4])
   expect state.status() is :all_within_reach and not state.list.planned.is_best
   expect_to_manage_alone(state, [0, 2, 1, 3, 3, 0, 1, 2])
+}
+
+// Four activities in three rooms want more than the home has. Of each thing, some is within her
+// reach, some is too high and some is too heavy.
+fn scarce(seed: Int, needs_each: Size) -> Home {
+  var rng = random.new(seed)
+  var text = "person A\n reaches 0 m to 1 m\n lifts 1 kg\nroom R0\nroom R1\nroom R2\n"
+  for at in 0..4 {
+    keyword = if rng.chance(0.5) { "supply" } else { "thing" }
+    for where_it_is in ["at 1 m", "at 2 m", "at 1 m, weighs 2 kg"] {
+      amount = if rng.chance(0.4) { 0 } else { rng.between(1, 2 * needs_each) }
+      text += " {keyword} t{at}: {amount}, {where_it_is}\n"
+    }
+  }
+
+  for job in 0..4 {
+    text += "activity Job {job}: in R{rng.below(3)}\n"
+    for _ in 0..needs_each {
+      choices = List.filled_by(rng.between(1, 3), _ => "{rng.between(1, 5)} t{rng.below(4)}")
+      text += " needs {choices.join(" or ")}\n"
+    }
+  }
+
+  fixtures.parse(text)
+}
+
+fn expect_restarts_to_ask_for_nothing(take state: App) {
+  for _ in 0..2 {
+    state = fixtures.restarted(state)
+    expect state.list.errands.is_empty()
+  }
+}
+
+test "once nothing is left to set out, a restart asks for nothing, whatever is short" (seed: Int) {
+  var rng = random.new(seed)
+  for _ in 0..5 {
+    drawn = fixtures.parse(drawn_homes.draw(rng.below(1_000_000), is_mostly_heavy: true).text())
+    for household in [drawn, scarce(rng.below(1_000_000), 1), scarce(rng.below(1_000_000), 2)] {
+      var state = with_all_set_out(household)
+      expect_restarts_to_ask_for_nothing(state)
+
+      // This list begins with things out.
+      job = rng.below(4)
+      if rng.chance(0.5) { state.mark_done(job) } else { state.plan_more(job) }
+      for row in 0..state.list.row_count() { state.toggle_tick(row) }
+
+      expect_restarts_to_ask_for_nothing(state)
+    }
+  }
 }

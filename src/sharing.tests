@@ -1,4 +1,9 @@
+import random
+import ./checklist
+import ./drawn_homes
+import ./fixtures
 import ./home { Need }
+import ./ledger { Ledger, Lot }
 import ./placed { Placed }
 
 // Each need is in an activity of its own, and takes `amount` of any of its things.
@@ -78,12 +83,14 @@ fn placed_in(rooms: [Few], heavy: Size) -> Placed {
   }
 }
 
+type Score = (Int, Int, Int, Int, Int, Int, Int)
+
 // Hands out each thing, smallest amounts first, and counts what NOTES.md says matters, in its
 // order.
-fn score(picks: [Pick], stocks: [Stock]) -> (Int, Int, Int, Int, Int, Int) {
-  var handed_out = Map<(Size, Size), Int>(), to_bring = Set<Size>()
+fn score(picks: [Pick], stocks: [Stock]) -> Score {
+  var handed_out = Map<(Size, Size), Int>()
   var in_room = Map<(Size, Size, Size), Int>(), carried = Map<(Size, Size), Int>()
-  var unmet = 0, with_nothing = 0, helped = 0
+  var unmet = 0, with_nothing = 0, lacking_percent = 0, helped = 0
   for pick in picks.sorted_by(pick => pick.choice.amount) {
     held = stocks[pick.choice.thing]
     user = if held.kind is :supply { 0 } else { pick.activity }
@@ -97,9 +104,29 @@ fn score(picks: [Pick], stocks: [Stock]) -> (Int, Int, Int, Int, Int, Int) {
 
     edit total = handed_out.get_or_insert((pick.choice.thing, user), 0)
     if total >= held.owned { with_nothing += 1 }
+    gets = (held.owned - total).clamp(0, pick.choice.amount)
+    lacking_percent += 100 - 100 * gets / pick.choice.amount
     total += pick.choice.amount
     if total > held.owned { unmet += 1 } else if is_out_of_reach { helped += 1 }
-    if total > held.owned or is_out_of_reach { _ = to_bring.add(pick.choice.thing) }
+  }
+
+  // There's a line if she still wants more than she can reach, and the helper can find some that
+  // no room is using.
+  var to_bring = 0
+  for thing, held in stocks {
+    var to_find = held.owned - held.within_reach
+    for room in 0..4 {
+      unused = in_room.filter_map(((of, _, at), left) => if (of, at) == (thing, room) {
+        left
+      } else {
+        none
+      })
+
+      to_find -= out_in(held, room) - (unused.min() else out_in(held, room))
+    }
+
+    is_wanting = carried.any(((of, _), amount) => of == thing and amount > held.within_reach)
+    if is_wanting and to_find > 0 { to_bring += 1 }
   }
 
   var stranded_rooms = 0
@@ -126,15 +153,11 @@ fn score(picks: [Pick], stocks: [Stock]) -> (Int, Int, Int, Int, Int, Int) {
   }
 
   ranks = picks.sum(pick => pick.need.choices.find(pick.choice) else panic("she listed it"))
-  (unmet, stranded_rooms, with_nothing, helped, to_bring.size, ranks)
+  (unmet, stranded_rooms, with_nothing, lacking_percent, helped, to_bring, ranks)
 }
 
 // Tries every choice for each pick from `at` on.
-fn best_score(
-  take picks: List<Pick>,
-  stocks: [Stock],
-  at: Size = 0,
-) -> (Int, Int, Int, Int, Int, Int) {
+fn best_score(take picks: List<Pick>, stocks: [Stock], at: Size = 0) -> Score {
   var best = score(picks, stocks)
   if at == picks.size { return best }
   for choice in copy picks[at].need.choices {
@@ -231,4 +254,24 @@ test "no combination leaves fewer rooms without something heavy" (
     ),
     out.first_items(each(0, 2, 6)),
   )
+}
+
+test "the things that count as ones to bring are those that the list has a line for" (seed: Int) {
+  var rng = random.new(seed)
+  household = fixtures.parse(drawn_homes.draw(seed, is_mostly_heavy: each(false, true)).text())
+  rooms = household.activities.map(activity => activity.room)
+  var book = Ledger.new(household)
+  for thing, found in household.things {
+    for entry, stash in found.stashes {
+      for _ in 0..stash.amount {
+        room = rooms.get(rng.below(5)) else continue
+        book.move(Lot { thing, entry, whereabouts: :kept, amount: 1 }, :out(room))
+      }
+    }
+  }
+
+  list = checklist.make(each(household, book.present(household)), fixtures.once([0, 1, 2, 3]))
+  (picks, stocks) = (list.planned.picks, list.planned.stocks)
+  cost = least_cost(contenders(picks, stocks, rooms), picks.map(pick => pick.choice), stocks)
+  expect cost.things_to_bring == Set.of(list.errands.map(errand => errand.thing)).size
 }
