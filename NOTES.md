@@ -30,7 +30,7 @@
 - Punctuation separates a unit's words as it does a phrase's, so `2 l+500 ml`, `2 l (500 ml)` and `30 omega-3 capsules` are mistakes. `30 B12 tablets` and `2 bottles of 1/2 l` aren't.
 - An amount of 1 is shown with the word that her file writes after 1 for that thing, in lower case. If there are several, it's the first on a `supply` line, or else the first in a need. If there's none, the unit loses its plural ending.
 - Two needs of one activity can't share one reusable item, but two activities can.
-- Among combinations of substitutes, the search wants the fewest needs unmet, then the fewest rooms that a two-room warning would name, counted for each thing, the fewest needs left with nothing at all, the fewest that need help, the fewest different things to bring, and last her favorites. Needs are counted by serving the smallest amounts first, and equal ones in the file's order. After that, a need still moves to a substitute if that takes it off a thing that's being brought or is short.
+- Among combinations of substitutes, the search wants the fewest needs unmet, then the fewest rooms that a two-room warning would name, counted for each thing, the fewest needs left with nothing at all, the least that's lacking, the fewest needs that need help, the fewest different things to bring, and last her favorites. What's lacking is the part of each need that isn't met, in whole percent rounded up, added over the needs. Like what's missing, it's counted as if she could carry everything. A thing counts as one to bring only if the list has a line for it. Needs are counted by serving the smallest amounts first, and equal ones in the file's order. After that, a need still moves to a substitute if that takes it off a thing that's being brought or is short.
 - When a thing is out of reach in several places, the helper is sent first to some that she can lift and open, then to some that she can lift, then to a place that has enough for what's still lacking, and then in the file's order.
 - The list is grouped by where things are kept, so that the helper walks through the home once. Each line says where its thing goes.
 - The helper is told to put something that she can't lift right where it's used, and to open something that she can't open.

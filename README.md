@@ -21,7 +21,7 @@ A terminal program for a parent who uses a wheelchair, and for her helpers. Anyo
 
 A count above 1 takes the place of the x, as in "[3] Bottle feed". It multiplies the supplies that the activity needs, substitutes included. Reusable things aren't multiplied, so three feeds take three bottles and one bib. For a fresh one each time, make it a `supply`.
 
-One choice meets a need for all of the times. With `needs 5 wipes or 6 tissues`, three times take 15 wipes or 18 tissues, and never some of each.
+One choice meets a need for all of the times. With `needs 5 wipes or 6 tissues`, three times take 15 wipes or 18 tissues, and never some of each. If she's short either way, the choice that goes furthest wins, and then the one that needs no fetching.
 
 ## What's out
 
@@ -149,7 +149,7 @@ Several tests use drawn homes. These are random, with several rooms, nested plac
 - Reading the file, and converting its units. A drawn home is written out, and has to be read back exactly. A slip put on one of its lines has to be reported with that line.
 - That an amount is read as all of its number, that a second amount in its unit is refused, that a weight in its unit is obeyed or refused, and that a stray line break, byte or # is reported with its line.
 - That a phrase in the wrong part of a line is refused. On random lines, with right and wrong punctuation, every detail has to be obeyed or the line refused.
-- That several needs switch to substitutes together when that avoids help or a shortage. Plans for drawn homes are compared with acting out the afternoon in every possible way, and on small random cases the order of preference in NOTES.md is compared with trying every combination. If there are too many combinations to try in about a tenth of a second, the screen says so, and all that's proved above still holds.
+- That several needs switch to substitutes together when that avoids help or a shortage. Plans for drawn homes are compared with acting out the afternoon in every possible way, and on small random cases the order of preference in NOTES.md is compared with trying every combination. That includes which choice goes furthest when she's short, and the things that count as ones to bring are compared with the lines of real lists. If there are too many combinations to try in about a tenth of a second, the screen says so, and all that's proved above still holds.
 - That substitutes are chosen so that no room is left without something heavy, if there's a way to meet every need without moving what a room keeps. Lists for drawn homes are compared with acting out the afternoon room by room, also with things out.
 - That a count makes the same list as writing that many times the supplies in her file, and planning the activity once.
 - That she keeps her favorites when she can reach enough of them all.

@@ -25,7 +25,10 @@ type Cost {
   // For each reusable thing that she can't lift, the rooms that its warning would name.
   stranded: Int = 0,
   left_with_nothing: Int = 0,
+  // The part of each need that isn't met, in whole percent rounded up.
+  lacking: Int = 0,
   helped: Int = 0,
+  // The things that the list would have a line for.
   things_to_bring: Int = 0,
   // How far down her lists of substitutes the choices are.
   ranks: Int = 0,
@@ -38,6 +41,7 @@ fn Cost.plus(self, other: Cost) -> Cost {
     unmet: @unmet + other.unmet,
     stranded: @stranded + other.stranded,
     left_with_nothing: @left_with_nothing + other.left_with_nothing,
+    lacking: @lacking + other.lacking,
     helped: @helped + other.helped,
     things_to_bring: @things_to_bring + other.things_to_bring,
     ranks: @ranks + other.ranks,
@@ -73,7 +77,8 @@ pub fn propose(
 }
 
 // If she can reach enough of a choice for every need that might want it, it's pointless to try any
-// that she likes less. But she might free a heavy one in her room for another, by not using it.
+// that she likes less. But a heavy one in her room is different. If she doesn't use it, another
+// room can have it, and if she does, the helper may be spared moving it.
 fn contenders(picks: [Pick], stocks: [Stock], rooms: [Size]) -> List<Contender> {
   var most_wanted = Map<(Size, Size?), Int>()
   for pick in picks {
@@ -84,12 +89,14 @@ fn contenders(picks: [Pick], stocks: [Stock], rooms: [Size]) -> List<Contender> 
 
   List.filled_by(picks.size, at => {
     pick = picks[at]
+    last_in_room = pick.need.choices.find_last_where(
+      choice => stocks[choice.thing].placed.for_activity(pick.activity) > 0
+    )
     var choices = List<Choice>()
-    for choice in pick.need.choices {
+    for rank, choice in pick.need.choices {
       choices.push(choice)
       most = most_wanted.get(pool(stocks, pick.activity, choice)) else panic("it was counted above")
-      stock = stocks[choice.thing]
-      if most <= stock.within_reach and stock.placed.for_activity(pick.activity) == 0 { break }
+      if most <= stocks[choice.thing].within_reach and rank > (last_in_room else -1) { break }
     }
 
     Contender { at, activity: pick.activity, room: rooms[pick.activity], choices }
@@ -165,11 +172,11 @@ fn Search.try_after(edit self, edit decided: List<Choice>, stocks: [Stock]) {
 
 // Returns a cost that no way of deciding the rest can beat. It's exact once all are decided.
 fn least_cost(group: [Contender], decided: [Choice], stocks: [Stock]) -> Cost {
-  var total = Cost {}, things_to_bring = List<Size>()
+  var total = Cost {}, beyond_reach = List<Size>()
   for at, member in group {
     if decided.get(at) is some(choice) {
       cost = cost_of(group, decided, stocks, at, choice)
-      if cost.helped + cost.unmet > 0 { things_to_bring.push_unique(choice.thing) }
+      if cost.helped + cost.unmet > 0 { beyond_reach.push_unique(choice.thing) }
       total = total.plus(cost)
     } else {
       costs = member.choices.map(choice => cost_of(group, decided, stocks, at, choice))
@@ -180,8 +187,28 @@ fn least_cost(group: [Contender], decided: [Choice], stocks: [Stock]) -> Cost {
   Cost {
     ..total,
     stranded: stranded(group, decided, stocks),
-    things_to_bring: things_to_bring.size,
+    things_to_bring: beyond_reach.count(thing => has_any_to_fetch(group, decided, stocks, thing)),
   }
+}
+
+// Returns true if the home has some that she can't reach and no room keeps, however the rest are
+// decided.
+fn has_any_to_fetch(group: [Contender], decided: [Choice], stocks: [Stock], thing: Size) -> Bool {
+  stock = stocks[thing]
+  elsewhere = stock.owned - stock.within_reach
+  if elsewhere > stock.placed.amounts.sum() { return true }
+  if elsewhere == 0 or decided.size < group.size { return false }
+
+  var loads = Map<Size, Int>(), uses = List.filled(stock.placed.amounts.size, 0)
+  for at, choice in decided {
+    if choice.thing != thing { continue }
+    edit load = loads.get_or_insert(group[at].activity, 0)
+    load += choice.amount
+    edit used = uses[group[at].room]
+    used = if stock.kind is :supply { used + choice.amount } else { max(used, load) }
+  }
+
+  elsewhere > stock.placed.counted(uses).sum()
 }
 
 // All that one activity uses of a reusable thing.
@@ -279,7 +306,13 @@ fn cost_of(
   ranks = group[at].choices.find(choice) else group[at].choices.size
   if taken + choice.amount <= stock.within_reach { return Cost { ranks } }
   if taken + choice.amount > stock.owned {
-    return Cost { unmet: 1, left_with_nothing: if taken < stock.owned { 0 } else { 1 }, ranks }
+    left = max(stock.owned - taken, 0)
+    return Cost {
+      unmet: 1,
+      left_with_nothing: if left == 0 { 1 } else { 0 },
+      lacking: (100 * (choice.amount - left)).ceil_div(choice.amount),
+      ranks,
+    }
   }
 
   is_covered = not stock.placed.amounts.is_empty()

@@ -40,6 +40,11 @@ test "too little of a substitute is better than none of her favorite" {
   expect proposed(picks_for([[0, 1]], 2), [stock(0, 0), stock(0, 1)]) == [1]
 }
 
+test "what's lacking is compared in whole percent, rounded up" {
+  (owned, expected) = each((990, 0), (995, 0), (989, 1))
+  expect proposed(picks_for([[0, 1]], 1000), [stock(0, owned), stock(0, 999)]) == [expected]
+}
+
 test "a need goes back to its favorite if she can reach plenty" {
   var picks = picks_for([[0, 1]])
   picks[0].choice = picks[0].need.choices[1]
@@ -205,6 +210,14 @@ test "she doesn't lose a favorite because a need for as much has fewer substitut
     Stock { kind: :supply, within_reach: 1, portable: 2, owned: 4, placed: placed_in([0], 2) },
   ]
   expect propose(picks, stocks, activity_rooms).choices.map(choice => choice.amount) == [2, 2]
+}
+
+test "a heavy one in her room is used, if moving it would still leave another room lacking" {
+  // Rooms 0 and 2 have a seat each, and room 1 needs two. She can reach a cushion.
+  var picks = picks_for([[0, 1], [1], [0], [1]])
+  picks[1] = picks_for([[1], [1]], 2)[1]
+  seats = Stock { ..stock(0, 2, :reusable), portable: 0, placed: placed_in([0, 2], 2) }
+  expect propose(picks, [stock(1, 1, :reusable), seats], activity_rooms).choices[0].thing == 1
 }
 
 // Each activity has one need, unless it has no choices. She can lift none of the things.
