@@ -120,3 +120,14 @@ test "once nothing is left to set out, a restart asks for nothing, whatever is s
     }
   }
 }
+
+test "a restart asks for nothing even if the search would now pick differently" {
+  // With 8 needs each, there are too many substitutes to compare.
+  (seed, needs_each) = each((10866, 1), (910, 2), (960, 3), (23, 8), (25, 8), (67, 8))
+  expect_restarts_to_ask_for_nothing(with_all_set_out(scarce(seed, needs_each)))
+}
+
+test "a restart doesn't move heavy things between rooms that are left lacking" {
+  household = fixtures.parse(drawn_homes.draw(700, is_mostly_heavy: true).text())
+  expect_restarts_to_ask_for_nothing(with_all_set_out(household))
+}
