@@ -21,6 +21,7 @@
 15. The count that I see is always the one that the list was made for, also after a restart.
 16. If each chosen activity is planned once, counts make no difference to the list.
 17. I'm never told that something is within reach if I can't open it and no helper was told to get it ready.
+18. Once nothing is left to set out, restarting with my record and the same file asks the helper for nothing more.
 
 ## Other rules
 - Her limits are inclusive: a shelf at exactly her highest reach is within it.
@@ -62,3 +63,4 @@
 - Two copies of the program aren't kept from using one record. Neither sees the other's changes, and the last save wins.
 - A record with no counts has each chosen activity planned once. One with a count outside 1 to 9 is refused.
 - The record also has the substitutes that were picked. A new list goes back to those if they need no help for the counts as they now are, and the search gave up without finding any such.
+- If nothing was left to set out, a restart also goes back to those substitutes when any others that it finds would need a line, whatever the order of preference says. It doesn't if something has been put back or refilled since, if her file now describes anything differently or on another line, or if the record is too old to say.

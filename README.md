@@ -35,6 +35,8 @@ What's out and light is within her reach. What's out and heavy is within reach o
 
 If you name a RECORD, the choices, their counts and what's out and used up are saved there at each change, and the next run starts from them. Nothing else is ever written. A missing record starts empty, and one from before there were counts has each chosen activity planned once. Anything that isn't a whole record is refused with exit code 1, and left as it is. If saving fails, the top line says so until a save succeeds. Use a record from one terminal at a time.
 
+Once nothing is left to set out, restarting with the record and the same file asks the helper for nothing more, even if something is short.
+
 She may edit her file between runs. Activities are matched by name, and entries by their thing and the names around it, in order if repeated. What's gone is forgotten, as is all about an entry whose amount changed, and anything that's out where the list could no longer leave it for her. What's out and that she can't open is forgotten too, unless its line told the helper to get it ready. An older record doesn't say which lines did, so it forgets all that's out and that she can't open. The top of the list names what was forgotten.
 
 ## Her file
@@ -111,7 +113,7 @@ These hold for every household and every choice of activities and counts, whatev
 - A room's share of the heavy ones is what its activities still lack after that: the sum for a supply, counted in the file's order, and the largest for a reusable thing. Rooms get their shares in the order of their first activity that lacks some, out of the heavy ones that no room keeps. If there are enough of those, every room gets its share.
 - The lines that take from one entry in her file never add up to more than it holds, and no two of them go to the same room. No line asks for any that she could get herself, or takes from a room what's out there and it wants.
 - If a thing is kept in several places, the list prefers those that she can both lift and open, then those that she can only lift, and last the heavy ones.
-- No need is left to the helper if she could reach enough of another of its choices, beside what the other needs take. Nor is one left short if the home has enough of another, counted in the same way. A heavy one that's out in the need's room counts only if the other rooms can spare it. Switching several needs together, or to avoid a two-room warning, is only tested.
+- No need is left to the helper if she could reach enough of another of its choices, beside what the other needs take. Nor is one left short if the home has enough of another, counted in the same way. A heavy one that's out in the need's room counts only if the other rooms can spare it. Switching several needs together, or to avoid a two-room warning, is only tested. The one exception is a restart that keeps the choices of a finished list, and such a list has no line to set out.
 
 **The list**
 
@@ -156,6 +158,7 @@ Several tests use drawn homes. These are random, with several rooms, nested plac
 - That the helper is sent to a place that has enough for what's still lacking before one that hasn't, and otherwise in the file's order. Also that a room's share comes first from the heavy ones that are already in it, and last from what's out in other rooms.
 - The screen and the keys. Activities are chosen, planned more or less often and done, lines ticked, things put back and the program restarted at random in drawn homes, and after each step the counts, the words of the list and the status are compared with a model's. The finder and "Put back and refill" are compared in the same way.
 - That once everything is within reach, it stays so through restarts and activities done in any order, one time after another, in drawn homes and where there are too many substitutes to compare.
+- That once nothing is left to set out, a restart asks for nothing, in homes that are short, with heavy things, and where there are too many substitutes to compare. Also that an edit or a refill still brings a better list.
 - What's remembered and forgotten after each kind of edit. In drawn homes whose fastenings change between runs, what she can't open has to be remembered just if the words of its line said to get it ready. That a record which is cut off or can't be true is refused, that one survives a kill or a power cut, and that a failed save is shown.
 - That Up and Down each show every line of the list and the finder, on small screens in drawn homes, and of "Put back and refill" at 40 by 14.
 - That an amount of 1 is shown with the word that she wrote after 1.

@@ -87,7 +87,7 @@ pub fn App.resume(take household: Home, saved: Record) -> App {
   now = memory.ledger.present(household)
   App {
     index: Frozen.of(Index.new(household)),
-    list: Frozen.of(checklist.make(now, memory.chosen, memory.picks)),
+    list: Frozen.of(checklist.make(now, memory.chosen, memory.picks, memory.is_finished)),
     chosen: memory.chosen,
     ledger: Frozen.of(memory.ledger),
     listed_home: Frozen.of(now),
@@ -98,10 +98,13 @@ pub fn App.resume(take household: Home, saved: Record) -> App {
 }
 
 pub fn App.record(self) -> Record {
+  // Once something has been put back or refilled, the list is about to be remade.
+  is_current = @put_back?.ticked.is_empty() else true
   Record.new(@household, Memory {
     ledger: @ledger_now(),
     chosen: @chosen,
     picks: @list.planned.picks,
+    is_finished: is_current and @list.errands.all(errand => @ticked.has(errand)),
   })
 }
 
@@ -128,6 +131,7 @@ fn App.start_list(edit self, take chosen: Map<Size, Times>, take book: Ledger) {
   proved require ledger.leaves_nothing_shut(book, @household)
   claim identical(@chosen, old chosen) and @ticked.is_empty()
   claim @ledger.tallies == (old book).tallies
+  claim not @list.planned.is_kept
 
   var earlier = List<Pick>()
   for activity in @chosen.keys().sorted() {

@@ -136,6 +136,7 @@ pub spec fn is_for(list: Checklist, household: Home, chosen: Map<Size, Times>) -
   plan.has_every_need(list.planned.picks, household, chosen)
     and plan.provides_for_picks(list.planned, household)
     and plan.overlooks_no_substitute(list.planned, household)
+    and (if list.planned.is_kept { list.errands.is_empty() })
     and follows(list.errands, household, list.planned)
     and (every at in 0..household.things.size { overdraws_no_stash(list.errands, household, at) })
     and is_in_walking_order(list.errands, household)
@@ -150,8 +151,14 @@ pub spec fn is_for(list: Checklist, household: Home, chosen: Map<Size, Times>) -
     }
 }
 
-pub fn make(household: Home, chosen: Map<Size, Times>, earlier: [Pick] = []) -> Checklist {
+pub fn make(
+  household: Home,
+  chosen: Map<Size, Times>,
+  earlier: [Pick] = [],
+  is_finished: Bool = false,
+) -> Checklist {
   claim is_for(result, household, chosen)
+  claim if result.planned.is_kept { is_finished }
 
   // If she's told that a thing is already within reach, she doesn't run out of it.
   claim every pick in result.planned.picks {
@@ -191,7 +198,7 @@ pub fn make(household: Home, chosen: Map<Size, Times>, earlier: [Pick] = []) -> 
     }
   }
 
-  planned = plan.make(household, chosen, earlier)
+  planned = plan.make(household, chosen, earlier, is_finished)
   (shortages, ready) = shortages_and_ready(planned)
   stranded = stranded_things(household, planned)
   errands = room_by_room(household, errands_for(household, planned))
@@ -215,9 +222,27 @@ pub fn make(household: Home, chosen: Map<Size, Times>, earlier: [Pick] = []) -> 
     plan.first_room_is_served(provided, household, planned.picks, at)
   }
 
+  if planned.is_kept {
+    proof brings_no_errand(errands, household, planned)
+  }
+
   list = Checklist { planned, shortages, stranded, errands, ready }
   proof asks_for_nothing_at_hand(list, household, chosen)
   list
+}
+
+proof fn brings_no_errand(errands: [Errand], household: Home, planned: Plan) {
+  require plan.provides_for_picks(planned, household), plan.brings_nothing(planned.provisions)
+  require every errand in errands { is_planned(errand, household, planned) }
+  claim errands.is_empty()
+
+  errand = errands.first() else return
+  prove is_planned(errand, household, planned)
+  provided = planned.provisions[errand.thing]
+  prove plan.provides_for(provided, household, planned.picks, errand.thing)
+  prove every share in provided.heavy {
+    every amount in share.taken { amount == 0 }
+  }
 }
 
 proof fn asks_for_nothing_at_hand(list: Checklist, household: Home, chosen: Map<Size, Times>) {

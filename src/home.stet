@@ -1,4 +1,6 @@
 // What the household's file describes: a person, her rooms, the things in them, and what she does.
+import bytes { Bytes }
+import xxh
 
 // A height or a weight. `value` is exact and in a unit that's common to all measures of its kind,
 // and `text` is how she wrote it.
@@ -76,3 +78,8 @@ pub data Home {
   things: List<Thing>,
   activities: List<Activity> = [],
 }
+
+Home is Bytes
+
+// Tells whether her file has been edited between runs.
+pub fn Home.fingerprint(self) -> Text { "{xxh.xxh64(bytes.encode(self))}" }

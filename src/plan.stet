@@ -17,6 +17,8 @@ pub data Plan {
   provisions: List<Provision>,
   // False if there were too many combinations of substitutes to try them all.
   is_best: Bool,
+  // True if the picks are a finished list's, and were kept so that the helper isn't needed again.
+  is_kept: Bool,
 }
 
 // The picks are just the needs of the chosen activities, for the times that each is planned.
@@ -101,19 +103,31 @@ spec fn is_stock(stock: Stock, household: Home, thing: Thing) -> Bool {
     and placed.describes(stock.placed, household, thing)
 }
 
-// A choice within reach comes before help, and help comes before going short.
+// A choice within reach comes before help, and help comes before going short. Picks that were
+// kept aren't compared again.
 pub spec fn overlooks_no_substitute(planned: Plan, household: Home) -> Bool {
   are_stocks(planned.stocks, household)
-    and every pick in planned.picks { substitutes.is_settled(planned.picks, planned.stocks, pick) }
+    and (planned.is_kept or every pick in planned.picks {
+      substitutes.is_settled(planned.picks, planned.stocks, pick)
+    })
 }
 
 // `chosen` goes by positions in `Home.activities`. `earlier` is what was last picked for them, in
-// the amounts for these counts.
-pub fn make(household: Home, chosen: Map<Size, Times>, earlier: [Pick] = []) -> Plan {
+// the amounts for these counts. `is_finished` is true if all that those called for was set out, and
+// nothing has changed since.
+pub fn make(
+  household: Home,
+  chosen: Map<Size, Times>,
+  earlier: [Pick] = [],
+  is_finished: Bool = false,
+) -> Plan {
   claim has_every_need(result.picks, household, chosen)
   claim demand.is_in_file_order(result.picks)
   claim provides_for_picks(result, household)
   claim overlooks_no_substitute(result, household)
+  claim if result.is_kept {
+    is_finished and result.picks == earlier and brings_nothing(result.provisions)
+  }
 
   // If what was picked before is all within reach, she isn't made to need a helper.
   claim if has_same_needs(earlier, result.picks) and need_no_help(earlier, result.stocks) {
@@ -142,10 +156,14 @@ pub fn make(household: Home, chosen: Map<Size, Times>, earlier: [Pick] = []) -> 
   }
 
   stocks = household.things.map(thing => stock_of(household, thing))
-  (picks, is_best) = choose(household, chosen, stocks, earlier)
-  var provisions = List<Provision>()
-  for at in 0..household.things.size {
-    provisions.push(provision_for(household, picks, at, stocks[at].placed))
+  (best, is_best) = choose(household, chosen, stocks, earlier)
+  var picks = best, provisions = provisions_for(household, picks, stocks), is_kept = false
+
+  // What's been set out can tip the search toward other choices, but the helper may have left.
+  if is_finished and demand.are_for_same_needs(earlier, picks) and not brings_nothing(provisions) {
+    proof every_need_stays(earlier, picks, household, chosen)
+    as_before = provisions_for(household, earlier, stocks)
+    if brings_nothing(as_before) { (picks, provisions, is_kept) = (earlier, as_before, true) }
   }
 
   prove every at, provided in provisions {
@@ -160,7 +178,28 @@ pub fn make(household: Home, chosen: Map<Size, Times>, earlier: [Pick] = []) -> 
     }
   }
 
-  Plan { picks, stocks, provisions, is_best }
+  Plan { picks, stocks, provisions, is_best, is_kept }
+}
+
+pub fn brings_nothing(provisions: [Provision]) -> Bool {
+  provisions.all(provided => {
+    provided.light.all(amount => amount == 0) and provided.heavy.all(share => share.given == 0)
+  })
+}
+
+fn provisions_for(household: Home, picks: [Pick], stocks: [Stock]) -> List<Provision> {
+  proved require are_stocks(stocks, household)
+  claim result.size == household.things.size
+  claim every at, provided in result {
+    provides_for(provided, household, picks, at) and provided.cover.placed == stocks[at].placed
+  }
+
+  var provisions = List<Provision>()
+  for at in 0..household.things.size {
+    provisions.push(provision_for(household, picks, at, stocks[at].placed))
+  }
+
+  provisions
 }
 
 fn provision_for(household: Home, picks: [Pick], at: Size, out: Placed) -> Provision {
@@ -248,6 +287,15 @@ fn stock_of(household: Home, thing: Thing) -> Stock {
     portable: provision.amount_portable(household.person, thing),
     owned: thing.stashes.sum(stash => Int(stash.amount)),
     placed: Placed.new(household, thing),
+  }
+}
+
+proof fn every_need_stays(a: [Pick], b: [Pick], household: Home, chosen: Map<Size, Times>) {
+  require has_same_needs(a, b), has_every_need(b, household, chosen)
+  claim has_every_need(a, household, chosen)
+
+  prove every at in 0..household.activities.size { needs_of(a, at) == needs_of(b, at) } by {
+    demand.needs_stay(a, b, at)
   }
 }
 

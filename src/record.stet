@@ -7,7 +7,8 @@ import ./ledger { Ledger, Lot }
 import ./names
 import ./reach
 
-pub type Record { chosen: List<Chosen>, entries: List<Entry> }
+// `finished_in` is the home's fingerprint, if nothing was left to set out.
+pub type Record { chosen: List<Chosen>, entries: List<Entry>, finished_in: Text? = none }
 
 Record is Json { is_saved = true }
 
@@ -33,6 +34,8 @@ pub data Memory {
   ledger: Ledger,
   chosen: Map<Size, Times> = Map(),
   picks: List<Pick> = [],
+  // True if nothing was left to set out for these picks, in this very home.
+  is_finished: Bool = false,
   // Names what the record has, and the file no longer allows.
   forgotten: Set<Text> = Set(),
 }
@@ -117,14 +120,16 @@ pub fn Record.new(household: Home, memory: Memory) -> Record {
     }
   }
 
-  Record { chosen, entries }
+  finished_in = if memory.is_finished { household.fingerprint() } else { none }
+  Record { chosen, entries, finished_in }
 }
 
 pub fn Record.recall(self, household: Home) -> Memory {
   claim ledger.accounts_for(result.ledger, household)
   claim ledger.leaves_nothing_shut(result.ledger, household)
 
-  var memory = Memory { ledger: Ledger.new(household) }
+  is_finished = @finished_in is some(fingerprint) and fingerprint == household.fingerprint()
+  var memory = Memory { ledger: Ledger.new(household), is_finished }
   for chosen in @chosen { memory.recall_activity(household, chosen) }
 
   memory.picks.sort_by(pick => pick.activity)
