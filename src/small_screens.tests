@@ -157,3 +157,20 @@ test "a failed save hides none of the activities or the list at 40 by 14" {
   after = screen.press("").text()
   expect after.contains("Can't save the record") and after.cut('\n').1 == before.cut('\n').1
 }
+
+test "at 40 by 14, the selected activity and its count stay in sight under a long status" {
+  var screen = Screen.new((40, 14))
+  chosen = screen.press("{down.repeat(3)} ").text()
+  expect chosen.contains("[x] Afternoon snack")
+  expect chosen.words().list().join(" ").contains("Short of 1 thing. Nothing left to set out.")
+  expect screen.press("+").text().contains("[2] Afternoon snack")
+  expect screen.press(down).text().contains("[ ] Floor play")
+}
+
+test "on a smaller screen, d doesn't use up supplies for an activity that's out of sight" {
+  var screen = Screen.new(each((60, 12), (30, 14), (40, 6)))
+  screen.state.toggle_activity(0)
+  is_in_sight = screen.press("").text().contains("[x] Baby's bath")
+  _ = screen.press("d")
+  expect screen.state.chosen.is_empty() == is_in_sight
+}
