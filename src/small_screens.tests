@@ -1,4 +1,5 @@
 // Checks that everything can be read on a screen whose panels are shorter than their rows.
+import random
 import extra/term_ui as ui
 import extra/tui { Frame }
 import ./app { App }
@@ -173,4 +174,66 @@ test "on a smaller screen, d doesn't use up supplies for an activity that's out 
   is_in_sight = screen.press("").text().contains("[x] Baby's bath")
   _ = screen.press("d")
   expect screen.state.chosen.is_empty() == is_in_sight
+}
+
+// Returns what the panel of activities shows, without its spaces.
+fn activity_letters(frame: Frame) -> Text {
+  var found = ""
+  for line in frame.text().lines() {
+    if line.starts_with("╰") { break }
+    found += (line.split_text("│").get(1) else "").replace("┃", "").replace(" ", "")
+  }
+
+  found
+}
+
+// Returns the selected activity's count and name, without their spaces.
+fn Screen.selected(self) -> Text {
+  at = @state.selected_activity
+  mark = " x23456789".char_list()[@state.times(at)]
+  "[{mark}]{@state.household.activities[at].name}".replace(" ", "")
+}
+
+// Its activities' names take from one line to four, on a screen that's 40 wide.
+fn with_long_names(take household: Home) -> Home {
+  for at, edit activity in household.activities {
+    activity.name += " and so on for a while yet".repeat(at % 4)
+  }
+
+  household
+}
+
+const main_keys: List<Text> = [" ", "\r", "+", "=", "-", "d", up, down, down, "\x1b[F", "\t"]
+
+test "keys change an activity only while it's in sight, as it always is at 40 by 14 or more" (
+  seed: Int,
+) {
+  var rng = random.new(seed)
+  drawn = fixtures.parse(drawn_homes.draw(seed, is_mostly_heavy: true).text())
+  var screen = Screen.new((40, 14), each(fixtures.sample(), drawn, with_long_names(drawn)))
+  for _ in 0..10 {
+    (columns, rows) = match rng.below(3) {
+      0 => (40, 14)
+      1 => (rng.between(40, 90), rng.between(14, 18))
+      else => (rng.between(1, 90), rng.between(1, 14))
+    }
+
+    screen.session.resize((columns, rows))
+    var frame = screen.press("")
+    for _ in 0..4 {
+      is_in_sight = activity_letters(frame).contains(screen.selected())
+      expect is_in_sight or columns < 40 or rows < 14
+
+      (before, at) = (screen.state.chosen, screen.state.selected_activity)
+      key = main_keys[rng.below(main_keys.size)]
+      is_choosing = key is " " | "\r" and screen.session.focused_name() == "activities"
+      frame = screen.press(key)
+      for other in 0..screen.state.household.activities.size {
+        is_changed = screen.state.chosen.get(other) != before.get(other)
+        expect not is_changed or (other == at and is_in_sight)
+      }
+
+      if is_choosing and columns >= 40 and rows >= 14 { expect screen.state.chosen != before }
+    }
+  }
 }
