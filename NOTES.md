@@ -22,6 +22,7 @@
 16. If each chosen activity is planned once, counts make no difference to the list.
 17. I'm never told that something is within reach if I can't open it and no helper was told to get it ready.
 18. Once nothing is left to set out, restarting with my record and the same file asks the helper for nothing more.
+19. No key changes an activity that I can't see.
 
 ## Other rules
 - Her limits are inclusive: a shelf at exactly her highest reach is within it.
@@ -48,6 +49,7 @@
 - A line ends with LF or CR LF. Any other line break, such as a lone CR or U+2028, is a mistake if there's more on the line after it, even in a comment.
 - Names match whatever their case. Only the finder forgives accents, plurals and typos. It lists things, so it doesn't find a place that holds nothing.
 - Up enters a row that's taller than its panel at its last line, and Down at its first.
+- On a screen narrower than 72, the activities get a third of the panels' rows, or more if the selected one needs that. If there isn't room for both panels, the one with the focus comes first. At 40 by 14 or more, a name that's still too long loses its end, and its keys work.
 - An activity is planned up to 9 times. Its count multiplies each choice that's a supply, and all its times together count as one need in the search.
 - `+` at 9, and `-` on an activity that isn't chosen, keep the list and its ticks, and save nothing.
 - `d` takes one off the count, and uses up one time's worth of the supplies that the list picked.

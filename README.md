@@ -17,6 +17,8 @@ A terminal program for a parent who uses a wheelchair, and for her helpers. Anyo
 | f or / | Find a thing, or see what a place holds. Plurals and small typos are fine, and Esc goes back |
 | q | Quit |
 
+On a screen of 40 by 14 or larger, the selected activity and its count are always in sight. On a smaller one, keys change an activity only while its count and all of its name are.
+
 ## Planning an activity more than once
 
 A count above 1 takes the place of the x, as in "[3] Bottle feed". It multiplies the supplies that the activity needs, substitutes included. Reusable things aren't multiplied, so three feeds take three bottles and one bib. For a fresh one each time, make it a `supply`.
@@ -161,6 +163,7 @@ Several tests use drawn homes. These are random, with several rooms, nested plac
 - That once nothing is left to set out, a restart asks for nothing, in homes that are short, with heavy things, and where there are too many substitutes to compare. Also that an edit or a refill still brings a better list.
 - What's remembered and forgotten after each kind of edit. In drawn homes whose fastenings change between runs, what she can't open has to be remembered just if the words of its line said to get it ready. That a record which is cut off or can't be true is refused, that one survives a kill or a power cut, and that a failed save is shown.
 - That Up and Down each show every line of the list and the finder, on small screens in drawn homes, and of "Put back and refill" at 40 by 14.
+- That the selected activity is in sight at 40 by 14 and larger, and that no key changes one that's out of sight, with random keys on screens from 1 by 1 up.
 - That an amount of 1 is shown with the word that she wrote after 1.
 - Searching, with its plurals and typos.
 - That the built program copes with 20,000 things and 1,000 competing needs, also if the things are all heavy and 100 rooms need them, with and without a record.

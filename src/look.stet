@@ -68,3 +68,8 @@ pub fn wrap(lines: [Line], columns: Int) -> List<Line> {
 
   wrapped
 }
+
+// Returns how many rows it takes in this many columns, or none if those leave no room for its text.
+pub fn Line.height(self, columns: Int) -> Size? {
+  if columns > @indent { wrap([self], columns).size } else { none }
+}

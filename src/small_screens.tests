@@ -237,3 +237,47 @@ test "keys change an activity only while it's in sight, as it always is at 40 by
     }
   }
 }
+
+test "at 40 by 14, even the longest name and the longest notices leave both panels usable" {
+  var household = fixtures.crowded(2)
+  name = each("Job", "Job that goes on".repeat(30)[..])
+  household.activities[1].name = name
+  var tall = Screen.new((40, 300), household), small = Screen.new((40, 14), household)
+  for _ in 0..9 {
+    for job in 0..4 { small.state.plan_more(job) }
+  }
+
+  tall.state = small.state
+  expect small.press(down).text().contains("[9] Job") and small.state.selected_activity == 1
+  expect small.press("-").text().contains("[8] Job")
+
+  whole = tall.press("{down}-\t")
+  expect small.press("\t").text().contains("[8] Job") and not small.state.list.planned.is_best
+  expect small.press("").text().contains("There were too many substitutes")
+  var seen = Set<Text>()
+  for _ in 0..panel_lines(whole).size { seen.extend(panel_lines(small.press(down))) }
+  expect panel_lines(whole).filter(line => line.starts_with("[")).all(line => seen.has(line))
+}
+
+test "Down and Up each show all of the list at 40 by 14, however much a name takes" (seed: Int) {
+  household = with_long_names(fixtures.parse(drawn_homes.draw(seed).text()))
+  var tall = Screen.new((40, 300), household), small = Screen.new((40, 14), household)
+  keys = "{down.repeat(each(1..4))} \t"
+  whole = tall.press(keys)
+  _ = small.press(keys)
+  small.expect_to_read(whole, down)
+  small.expect_to_read(whole, up)
+}
+
+test "keys that are typed ahead of the screen change no more than if they're typed slowly" (
+  seed: Int,
+) {
+  var rng = random.new(seed)
+  size = (rng.between(20, 60), rng.between(5, 12))
+  var fast = Screen.new(size, with_long_names(fixtures.sample()))
+  var slow = Screen.new(size, fast.state.household)
+  keys = List.filled_by(20, _ => main_keys[rng.below(main_keys.size)])
+  for key in keys { _ = slow.press(key) }
+  expect fast.press(keys.join("")).text() == slow.press("").text()
+  expect fast.state.record() == slow.state.record()
+}

@@ -8,7 +8,7 @@ import ./look { Line }
 pub data Cursor { row: Size = 0, scrolled: Size = 0 }
 
 // The list always has a scrollbar if one of its rows is too tall.
-const scrollbar_columns = 1
+pub const scrollbar_columns = 1
 
 pub fn show(
   name: Str,
