@@ -18,6 +18,20 @@ test "plurals and slips are forgiven" {
     == ["bath thermometer"]
 }
 
+test "a slip is forgiven in a short word, in a plural, and in a space" {
+  (query, things): (Str, List<Text>) = each(
+    ("playmat", ["play mat"]),
+    ("sunhat", ["sun hat"]),
+    ("towles", ["hand towel", "hooded towel"]),
+    ("botles", ["clean bottle"]),
+    ("baby tbu", ["baby tub"]),
+    ("bth thermometer", ["bath thermometer"]),
+    ("hat", ["sun hat"]),
+    ("piano", []),
+  )
+  expect found(query) == things
+}
+
 test "a place's name finds what's in it, after the things that have that name" {
   expect found("blue box") == ["baby sling", "sun hat"]
   expect found("changing") == ["changing mat", "nappies", "wipes"]
