@@ -103,3 +103,59 @@ test "a blank query lists everything, and each thing is the first hit for its ow
 }
 
 test "anything can be typed" (query: Str) { _ = found(query) }
+
+// Returns every way to type the word with one slip in its letters, with "q" as the stray one.
+fn slips_of(word: Str) -> List<Text> {
+  var slips: List<Text> = ["{word}q"]
+  for at in 0..word.size {
+    (start, letter, rest) = (word[..at], word[at..at + 1], word[at + 1..])
+    slips += ["{start}q{rest}", "{start}q{letter}{rest}", "{start}{rest}"]
+    if not rest.is_empty() { slips.push("{start}{rest[..1]}{letter}{rest[1..]}") }
+  }
+
+  slips.filter(slip => slip.size >= 3)
+}
+
+const short_nouns: List<(Text, Text)> = [
+  ("tub", "tubs"),
+  ("toy", "toys"),
+  ("dish", "dishes"),
+  ("glass", "glasses"),
+  ("potato", "potatoes"),
+  ("cookie", "cookies"),
+  ("glove", "gloves"),
+]
+
+test "any one slip is forgiven in a singular or a plural, whichever the file has" {
+  (one, many) = each(nouns + short_nouns)
+  (name, typed) = (each(one, many), each(one, many))
+  for slip in slips_of(typed) { expect_found(slip, name) }
+}
+
+test "each word can have a slip of its own, and punctuation doesn't hide one" {
+  name = each("red mug", "Mugs (red)", "red-mug")
+  for first in slips_of("red") {
+    for second in slips_of("mug") { expect_found("{first} {second}", name) }
+  }
+}
+
+test "a space can be left out between any two words of a name" {
+  (one, many) = each(nouns + short_nouns)
+  (name, typed) = ("big red {each(one, many)}", each(one, many))
+  for query in ["bigred {typed}", "big red{typed}", "bgi red{typed}"] { expect_found(query, name) }
+}
+
+test "a word with a slip in it finds its thing before it's finished" {
+  (query, thing) = each(("playma", "play mat"), ("sunh", "sun hat"), ("tehr", "bath thermometer"))
+  expect found(query).has(thing)
+}
+
+test "no more is forgiven than one slip in a word of three letters" {
+  query = each("tq", "baby tq", "tqq", "tqwqls", "pqaymat", "fridgebib", "kitchenfridge")
+  expect found(query).is_empty()
+}
+
+test "a search that finds something doesn't also find what's a slip away" {
+  expect found("mat") == ["changing mat", "play mat"] and found("pear") == ["pear purée"]
+  expect found("hta") == ["sun hat"]
+}
