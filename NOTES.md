@@ -48,6 +48,7 @@
 - Punctuation between a phrase's words doesn't hide it, so `Box closed-by clips` and `Shelf at (180 cm)` are refused. A word that runs into its number, as in `AT2020`, isn't a whole word. A count by itself after a comma isn't part of a phrase, so `thing book: blocked by post to look at, 2` is two books.
 - A line ends with LF or CR LF. Any other line break, such as a lone CR or U+2028, is a mistake if there's more on the line after it, even in a comment.
 - Names match whatever their case. Only the finder forgives accents, plurals and typos. It lists things, so it doesn't find a place that holds nothing.
+- When a search needs the extra slips, it looks for whole words first, and for the starts of words only if that finds nothing. So `hta` finds the sun hat, and not the hand towel too. A digit counts as a letter. "Did you mean", in a mistake about her file, doesn't use the extra slips.
 - Up enters a row that's taller than its panel at its last line, and Down at its first.
 - On a screen narrower than 72, the activities get a third of the panels' rows, or more if the selected one needs that. If there isn't room for both panels, the one with the focus comes first. At 40 by 14 or more, a name that's still too long loses its end, and its keys work.
 - An activity is planned up to 9 times. Its count multiplies each choice that's a supply, and all its times together count as one need in the search.

@@ -14,10 +14,14 @@ A terminal program for a parent who uses a wheelchair, and for her helpers. Anyo
 | d | Mark one time done, which takes one off the count and uses up one time's supplies |
 | p | List what to put back and refill. Esc goes back |
 | Tab, or Left and Right | Switch between the activities and the helper's list |
-| f or / | Find a thing, or see what a place holds. Plurals and small typos are fine, and Esc goes back |
+| f or / | Find a thing, or see what a place holds. Plurals and a slip in each word are fine, as below, and Esc goes back |
 | q | Quit |
 
 On a screen of 40 by 14 or larger, the selected activity and its count are always in sight. On a smaller one, keys change an activity only while its count and all of its name are.
+
+## Finding a thing
+
+Any part of a name finds it, in the singular or the plural. A word of five letters or more can also have one slip. If that finds nothing, the finder forgives one slip in each typed word of three letters or more, whether you typed the singular or the plural. A slip is a letter that's wrong, extra, left out or swapped with the next, or a space left out between two words of a name. So `baby tbu`, `towles` and `playmat` all work, but `plyamat` has two slips. A word with a slip has to begin where one of the name's words does.
 
 ## Planning an activity more than once
 
@@ -165,5 +169,5 @@ Several tests use drawn homes. These are random, with several rooms, nested plac
 - That Up and Down each show every line of the list and the finder, on small screens in drawn homes, and of "Put back and refill" at 40 by 14.
 - That the selected activity is in sight at 40 by 14 and larger, and that no key changes one that's out of sight, with random keys on screens from 1 by 1 up.
 - That an amount of 1 is shown with the word that she wrote after 1.
-- Searching, with its plurals and typos.
+- Searching, with its plurals and slips. Every slip is tried in a list of singulars and plurals, as the name of a thing, a place and a room.
 - That the built program copes with 20,000 things and 1,000 competing needs, also if the things are all heavy and 100 rooms need them, with and without a record.

@@ -493,6 +493,7 @@ test "a mistake in an activity is pointed out" {
     ("Wash: in Hall\n needs 1 l of soap", "13: Give the amount of soap in ml."),
     ("Wash: in Hall\n needs 2 packs of wipes", "13: Give the amount of wipes with no unit."),
     ("Wash: in Hall\n needs towel or jug", "13: No room has \"jug\". If you have none"),
+    ("Wash: in Hall\n needs soup", "13: No room has \"soup\". If you have none"),
     ("Wash: in Hall\n needs 2 towels", "13: No room has \"towels\". Did you mean \"towel\"?"),
   )
   expect mistake_in(with_activity(activity)).starts_with(start)

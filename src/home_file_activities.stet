@@ -80,8 +80,8 @@ fn split_choice(entry: Entry, text: Str, inventory: Inventory) -> (Amount, Str) 
 fn Inventory.has_thing(self, name: Str) -> Bool { @thing_by_key.has(names.key(name)) }
 
 fn unknown_thing(entry: Entry, name: Str, household: Home) -> Mistake {
-  advice = match search.Index.new(household).find(name).first() {
-    some(hit) => "Did you mean \"{household.things[hit.thing].name}\"?"
+  advice = match search.Index.new(household).suggest(name) {
+    some(thing) => "Did you mean \"{household.things[thing].name}\"?"
     none => "If you have none, list it in a room with the amount 0."
   }
 

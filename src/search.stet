@@ -7,6 +7,7 @@ import ./reach
 // One place where a thing is kept, as positions in `Home.things` and in that thing's stashes.
 pub data Hit { thing: Size, stash: Size }
 
+// `places` has a line for each name around it.
 type Record { hit: Hit, name: Text, places: Text, is_unavailable: Bool }
 
 // Every stash, in order of its thing's name.
@@ -15,8 +16,12 @@ pub type Index { records: List<Record> }
 // How well a record fits what was typed. The best is first.
 type Fit = whole_name | in_name | near_name | in_places | near_places
 
-// In a shorter word, one slip could stand for almost anything.
-const min_letters_for_slip = 5
+// A slip in a short word can stand for many things. So each of these is tried only if the ones
+// before it find nothing.
+type Leniency = usual | slip_in_whole_word | slip_in_start_of_word
+
+const min_letters_for_usual_slip = 5
+const min_letters_for_slip = 3
 
 pub fn Index.new(household: Home) -> Index {
   var records = List<Record>()
@@ -25,7 +30,7 @@ pub fn Index.new(household: Home) -> Index {
       records.push(Record {
         hit: Hit { thing: thing_at, stash: stash_at },
         name: simplified(thing.name),
-        places: simplified(stash.around.map(place => place.name).join(" ")),
+        places: stash.around.map(place => simplified(place.name)).join("\n"),
         is_unavailable: stash.amount == 0 or not reach.is_within_reach(household.person, stash),
       })
     }
@@ -38,10 +43,23 @@ pub fn Index.new(household: Home) -> Index {
 // Returns the best hits first, and of one thing's, those that have some within reach. A blank query
 // finds everything. `emptied` has the entries that no longer hold any.
 pub fn Index.find(self, query: Str, emptied: Set<Hit> = Set()) -> List<Hit> {
+  for leniency in Leniency.all {
+    hits = @find_with(leniency, query, emptied)
+    if not hits.is_empty() { return hits }
+  }
+
+  []
+}
+
+// Returns the thing that she probably meant by a name in her file. This doesn't guess as far as
+// `find` does, since she may just have none.
+pub fn Index.suggest(self, name: Str) -> Size? { @find_with(:usual, name, Set()).first()?.thing }
+
+fn Index.find_with(self, leniency: Leniency, query: Str, emptied: Set<Hit>) -> List<Hit> {
   words = unicode.words(simplified(query)).map(word => Text(word))
   whole = words.join(" ")
   var found = @records.filter_map(record => {
-    rank = Int(try fit(record, whole, words))
+    rank = Int(try fit(record, whole, words, leniency))
     ((rank, record.name[..], record.is_unavailable or emptied.has(record.hit)), record.hit)
   })
 
@@ -49,15 +67,17 @@ pub fn Index.find(self, query: Str, emptied: Set<Hit> = Set()) -> List<Hit> {
   found.map(((_, hit)) => hit)
 }
 
-fn fit(record: Record, whole: Str, words: [Text]) -> Fit? {
+fn fit(record: Record, whole: Str, words: [Text], leniency: Leniency) -> Fit? {
   if record.name == whole { return :whole_name }
   if words.all(word => record.name.contains(word)) { return :in_name }
-  if words.all(word => is_near(word, record.name)) { return :near_name }
-  if words.all(word => is_near(word, record.name) or record.places.contains(word)) {
+  if words.all(word => is_near(word, record.name, leniency)) { return :near_name }
+  if words.all(word => is_near(word, record.name, leniency) or record.places.contains(word)) {
     return :in_places
   }
 
-  if words.all(word => is_near(word, record.name) or is_near(word, record.places)) {
+  if words.all(
+    word => is_near(word, record.name, leniency) or is_near(word, record.places, leniency)
+  ) {
     return :near_places
   }
 
@@ -74,12 +94,86 @@ fn simplified(text: Str) -> Text {
   plain
 }
 
-fn is_near(typed: Str, name: Str) -> Bool {
+fn is_near(typed: Str, name: Str, leniency: Leniency) -> Bool {
   if name.contains(stem(typed)) { return true }
   if typed.strip_suffix("ves") is some(start) and name.contains("{start}f") { return true }
   if typed.strip_suffix("f") is some(start) and name.contains("{start}ves") { return true }
-  typed.char_count() >= min_letters_for_slip
-    and name.words().any(word => starts_with_one_slip(word.char_list(), typed.char_list()))
+  if typed.char_count() >= min_letters_for_usual_slip
+      and name.words().any(word => starts_with_one_slip(word.char_list(), typed.char_list())) {
+    return true
+  }
+
+  leniency is not :usual
+    and typed.char_count() >= min_letters_for_slip
+    and name.lines().any(line => is_slip_of(typed, line, is_whole: leniency is :slip_in_whole_word))
+}
+
+// Returns true if what was typed is one of the name's words with a slip, or two of them run
+// together. Unless `is_whole`, it can stop before the end.
+fn is_slip_of(typed: Str, name: Str, is_whole: Bool) -> Bool {
+  // For speed, this rules out most names by their letters. A slip can add only one that's new.
+  letters = typed.char_list()
+  if letters.count(letter => not can_be_in_ending(letter) and not name.chars.has(letter)) > 1 {
+    return false
+  }
+
+  var previous = List<Text>()
+  for word in name.words() {
+    forms = forms_of(word)
+    for form in forms {
+      is_close = if is_whole {
+        is_within_one_slip(form.char_list(), letters)
+      } else {
+        starts_with_one_slip(form.char_list(), letters)
+      }
+
+      is_joined = previous.any(
+        first => typed.strip_prefix(first) is some(rest)
+          and if is_whole { form == rest } else { form.starts_with(rest) }
+      )
+      if is_close or is_joined { return true }
+    }
+
+    previous = forms
+  }
+
+  false
+}
+
+// How a singular and its plural can end.
+const endings: List<(Text, Text)> = [
+  ("", "s"),
+  ("s", "ses"),
+  ("x", "xes"),
+  ("z", "zes"),
+  ("ch", "ches"),
+  ("sh", "shes"),
+  ("o", "oes"),
+  ("y", "ies"),
+  ("f", "ves"),
+  ("fe", "ves"),
+]
+
+// A change of ending can bring in these letters.
+fn can_be_in_ending(letter: Char) -> Bool { letter is 'e' | 'f' | 'i' | 's' | 'v' | 'y' }
+
+// Returns a word and the parts between its punctuation, each as it is and as a singular or a
+// plural.
+fn forms_of(word: Str) -> List<Text> {
+  var parts = unicode.split_where(word, char => not (unicode.is_letter(char) or char.is_digit()))
+  parts.push_unique(word)
+
+  var forms = List<Text>()
+  for part in parts {
+    if part.is_empty() { continue }
+    forms.push(part)
+    for (one, many) in endings {
+      if part.strip_suffix(one) is some(start) { forms.push("{start}{many}") }
+      if part.strip_suffix(many) is some(start) { forms.push("{start}{one}") }
+    }
+  }
+
+  forms
 }
 
 // Drops an ending, so that "nappy" and "nappies" find each other.
@@ -92,6 +186,14 @@ fn stem(word: Str) -> Str {
 }
 
 // A slip is a letter that's wrong, extra, left out or swapped with the next.
+fn is_within_one_slip(word: [Char], typed: [Char]) -> Bool {
+  var a = word, b = typed
+  while a.first() is some(first) and b.first() == first { (a, b) = (a[1..], b[1..]) }
+  while a.last() is some(last) and b.last() == last { (a, b) = (a[..a.size - 1], b[..b.size - 1]) }
+
+  (a.size <= 1 and b.size <= 1) or (a is [x, y] and b == [y, x])
+}
+
 fn starts_with_one_slip(word: [Char], typed: [Char]) -> Bool {
   var same = 0
   while same < typed.size and word.get(same) == typed[same] { same += 1 }

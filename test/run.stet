@@ -113,6 +113,10 @@ fn main() {
     ("-", "[7] Job 19"),
     ("fgadgte 99-19-9", "Shelf 19 is too high (190 cm)"),
     ("\x1b", "left to set out."),
+    ("fgdaget99-19-9", "Nothing in the file has a name like that."),
+    ("\x1b", "left to set out."),
+    ("fgadget99-19-9 rom", "Shelf 19 is too high (190 cm)"),
+    ("\x1b", "left to set out."),
   ])
 
   // Each key gets its own wait, since the screen isn't drawn while more are queued.
