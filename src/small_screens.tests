@@ -203,7 +203,11 @@ fn with_long_names(take household: Home) -> Home {
   household
 }
 
-const main_keys: List<Text> = [" ", "\r", "+", "=", "-", "d", up, down, down, "\x1b[F", "\t"]
+const changing_keys: List<Text> = [" ", "\r", "+", "=", "-", "d"]
+
+// The last three turn the wheel over the activities, and visit the other screens.
+const main_keys: List<Text> =
+  changing_keys + [up, down, down, "\x1b[F", "\t", "\x1b[<65;5;3M", "f\x1b", "p\x1b"]
 
 test "keys change an activity only while it's in sight, as it always is at 40 by 14 or more" (
   seed: Int,
