@@ -106,7 +106,7 @@ These hold for every household and every choice of activities and counts, whatev
 
 - What an entry holds, what's out of it and what's used up always add up to its amount in her file, and none is negative.
 - A list counts as within reach just what's left in the entries that she can get at, what's out and light, and for each room what's out and heavy in it. So it never counts what's recorded as used up, or as put back out of her reach.
-- She can open all that a list counts as out, unless it's recorded as got ready. That holds whatever the record says, and however her file was edited. That it's recorded so only if its line told the helper is only tested.
+- She can open all that a list counts as out, unless it's marked as got ready, however her file was edited. That it's marked so only if its line told the helper, also after a restart, is only tested.
 - If she can reach all that the last list picked, a new list for the same needs has no line, nothing missing and no warning, however many substitutes there are. That those picks are remembered and still within reach after `d` or a restart is only tested.
 
 **Her reach, and the plan**

@@ -52,6 +52,10 @@ pub fn Tally.move(
     every room in @unready { (old @unready).has(room) }
   }
 
+  claim if amount > 0 and from is :kept and to is :out(room) and not gets_ready {
+    @unready.has(room)
+  }
+
   if amount == 0 { return }
   left = @amount(from) - amount
   is_ready = gets_ready or (from is :out(room) and not @unready.has(room))
