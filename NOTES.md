@@ -1,7 +1,7 @@
 # Notes
 
 ## Open questions
-- **Should a count multiply reusable things too?** It doesn't today: three feeds need three times the formula, and one bib. The ticket said to multiply "the amounts in an activity's needs", but SPEC.md lists reusable things once, and rules 3 and 4 forbid sending for more. Two baths would otherwise be short of a baby tub, so a heavy one isn't multiplied either. If she wants a fresh bib for each feed, she can make it a `supply`.
+- **Should `d` keep a finished list's substitutes, as a restart does?** It doesn't today. It makes a new list by the order of preference, since another choice may go further for what's left. So when something is short or needed in two rooms, `d` can bring a new line after the helper has left. It can't once everything is within reach, by rule 14.
 
 ## Rules that must always hold
 1. I'm never told that something is within reach unless I can get to and open everything around it, and reach and lift the thing itself.
@@ -51,7 +51,7 @@
 - When a search needs the extra slips, it looks for whole words first, and for the starts of words only if that finds nothing. So `hta` finds the sun hat, and not the hand towel too. A digit counts as a letter. "Did you mean", in a mistake about her file, doesn't use the extra slips.
 - Up enters a row that's taller than its panel at its last line, and Down at its first.
 - On a screen narrower than 72, the activities get a third of the panels' rows, or more if the selected one needs that. If there isn't room for both panels, the one with the focus comes first. At 40 by 14 or more, a name that's still too long loses its end, and its keys work.
-- An activity is planned up to 9 times. Its count multiplies each choice that's a supply, and all its times together count as one need in the search.
+- An activity is planned up to 9 times. Its count multiplies supplies only, and all its times together count as one need in the search.
 - `+` at 9, and `-` on an activity that isn't chosen, keep the list and its ticks, and save nothing.
 - `d` takes one off the count, and uses up one time's worth of the supplies that the list picked.
 - `+`, `=`, `-` and `d` work only while the activities have the focus.
@@ -66,4 +66,4 @@
 - Two copies of the program aren't kept from using one record. Neither sees the other's changes, and the last save wins.
 - A record with no counts has each chosen activity planned once. One with a count outside 1 to 9 is refused.
 - The record also has the substitutes that were picked. A new list goes back to those if they need no help for the counts as they now are, and the search gave up without finding any such.
-- If nothing was left to set out, a restart also goes back to those substitutes when any others that it finds would need a line, whatever the order of preference says. It doesn't if something has been put back or refilled since, if her file now describes anything differently or on another line, or if the record is too old to say.
+- If nothing was left to set out, a restart also goes back to those substitutes when any others that it finds would need a line, whatever the order of preference says. It doesn't if something has been put back or refilled since, if her file has changed in what it describes or in its things' line numbers, or if the record is too old to say.

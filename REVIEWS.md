@@ -1,5 +1,7 @@
 # Reviews
 
+Bugs 1 to 4 have since been fixed, and questions 3 and 10 answered with a yes. The owner has decided that a count multiplies supplies only, and that the program stays as it is for the other findings.
+
 ## 2027-01-08, of commit 8c242ea
 
 ### What was tried
