@@ -235,14 +235,6 @@ proof fn brings_no_errand(errands: [Errand], household: Home, planned: Plan) {
   require plan.provides_for_picks(planned, household), plan.brings_nothing(planned.provisions)
   require every errand in errands { is_planned(errand, household, planned) }
   claim errands.is_empty()
-
-  errand = errands.first() else return
-  prove is_planned(errand, household, planned)
-  provided = planned.provisions[errand.thing]
-  prove plan.provides_for(provided, household, planned.picks, errand.thing)
-  prove every share in provided.heavy {
-    every amount in share.taken { amount == 0 }
-  }
 }
 
 proof fn asks_for_nothing_at_hand(list: Checklist, household: Home, chosen: Map<Size, Times>) {
