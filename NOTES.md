@@ -1,28 +1,19 @@
 # Notes
 
-## Open questions
-- **Should `d` keep a finished list's substitutes, as a restart does?** It doesn't today. It makes a new list by the order of preference, since another choice may go further for what's left. So when something is short or needed in two rooms, `d` can bring a new line after the helper has left. It can't once everything is within reach, by rule 14.
-
 ## Rules that must always hold
-1. I'm never told that something is within reach unless I can get to and open everything around it, and reach and lift the thing itself.
+1. I'm never told that something is within reach unless I can get to and open everything around it, and reach, lift and open the thing itself. A helper can spare me the lifting by putting it where it's used, and the opening only if the line said to get it ready. Nothing counts that's been used up, or put back out of my reach.
 2. I'm never left without something for an activity that I chose. It's within my reach, or on the helper's list, or we're told that the home doesn't have enough.
 3. The helper isn't asked for something when I can reach enough of it, or of a substitute that I accept.
 4. Supplies are added up across my activities, and no more of a reusable thing that I can carry is brought because a second activity or room needs it.
-5. The helper is never sent to a place for more than it holds, counting all of its lines together.
-6. A mistake in my file is pointed out with its line, and never skipped or guessed at.
-7. A line stays ticked only while it asks for the same thing as when it was ticked. A new list has nothing ticked.
-8. A height, weight, fastening or obstacle that I wrote with `at`, `weighs`, `closed by` or `blocked by` is either obeyed or refused with its line. It's never swallowed into a name or a unit.
-9. A need is never split between a thing and its substitute. Each choice has its own amount, as in "6 wipes or 1 washcloth", and one of them meets the whole need, for all of the times that its activity is planned.
+5. A need is never split between a thing and its substitute. One choice, in its own amount, meets the whole need, for all of the times that its activity is planned.
+6. If the home has enough of a heavy thing for every room that uses it, every such room gets its share. I'm never told that everything is within reach while I'd have to carry what I can't lift.
+7. What an entry holds, what's out of it and what's used up always add up to its amount in my file, and none is negative. The helper is never sent to a place for more than it holds, counting all of its lines together.
+8. On a room, place, thing or supply line, the whole word `at` or `weighs` with a number straight after it is either obeyed or refused with its line. So are the whole words `closed by` and `blocked by`. Other ways to write a height or a weight can pass as part of a name.
+9. A mistake in my file is pointed out with its line, and never skipped or guessed at.
 10. My file is never written. Nothing is, apart from the record that I name.
-11. If the home has enough of a heavy thing for every room that uses it, every such room gets its share. I'm never told that everything is within reach while I'd have to carry what I can't lift.
-12. What an entry holds, what's out of it and what's used up always add up to its amount in my file, and none is negative.
-13. Nothing that's used up, or that's been put back out of my reach, is ever counted as within reach.
-14. Once everything is within reach, neither restarting with my record nor marking activities done, in any order, makes me need a helper for the rest.
-15. The count that I see is always the one that the list was made for, also after a restart.
-16. If each chosen activity is planned once, counts make no difference to the list.
-17. I'm never told that something is within reach if I can't open it and no helper was told to get it ready.
-18. Once nothing is left to set out, restarting with my record and the same file asks the helper for nothing more.
-19. No key changes an activity that I can't see.
+11. The list is always the one for the counts that I see, also after a restart. A line stays ticked only while it asks for the same thing as when it was ticked, and a new list has nothing ticked.
+12. Once nothing is left to set out, restarting with my record and the same file asks the helper for nothing more. Once everything is within reach, it stays so through such restarts, and as I mark activities done in any order.
+13. No key changes an activity that I can't see.
 
 ## Other rules
 - Her limits are inclusive: a shelf at exactly her highest reach is within it.
@@ -51,9 +42,9 @@
 - When a search needs the extra slips, it looks for whole words first, and for the starts of words only if that finds nothing. So `hta` finds the sun hat, and not the hand towel too. A digit counts as a letter. "Did you mean", in a mistake about her file, doesn't use the extra slips.
 - Up enters a row that's taller than its panel at its last line, and Down at its first.
 - On a screen narrower than 72, the activities get a third of the panels' rows, or more if the selected one needs that. If there isn't room for both panels, the one with the focus comes first. At 40 by 14 or more, a name that's still too long loses its end, and its keys work.
-- An activity is planned up to 9 times. Its count multiplies supplies only, and all its times together count as one need in the search.
+- All of an activity's times together count as one need in the search.
+- `d` makes a new list by the order of preference, and doesn't go back to a finished list's substitutes as a restart does. So while something is short or needed in two rooms, it can bring a new line.
 - `+` at 9, and `-` on an activity that isn't chosen, keep the list and its ticks, and save nothing.
-- `d` takes one off the count, and uses up one time's worth of the supplies that the list picked.
 - `+`, `=`, `-` and `d` work only while the activities have the focus.
 - For what's out, "the file's order" is that of the entries that it came from, and then of the rooms where it's lying.
 - A row of "Put back and refill" is saved as put back as soon as it's ticked, so quitting on that screen doesn't undo it.
@@ -64,6 +55,6 @@
 - What was forgotten is named at the top of the first list, until that's remade. The record is saved without it at once.
 - A save that failed is tried again at the next change, and on quitting.
 - Two copies of the program aren't kept from using one record. Neither sees the other's changes, and the last save wins.
-- A record with no counts has each chosen activity planned once. One with a count outside 1 to 9 is refused.
+- A record with a count outside 1 to 9 is refused.
 - The record also has the substitutes that were picked. A new list goes back to those if they need no help for the counts as they now are, and the search gave up without finding any such.
 - If nothing was left to set out, a restart also goes back to those substitutes when any others that it finds would need a line, whatever the order of preference says. It doesn't if something has been put back or refilled since, if her file has changed in what it describes or in its things' line numbers, or if the record is too old to say.
