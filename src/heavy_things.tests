@@ -1,8 +1,7 @@
 // Reads the helper's list in homes where several rooms need something that she can't lift.
-import extra/term_ui as ui
 import ./app { App }
+import ./driver { Screen }
 import ./fixtures
-import ./view
 
 // The lines under each place, and what each activity needs. Either can have several, split by ";".
 data Case {
@@ -51,9 +50,9 @@ fn start(case: Case) -> App {
 
 fn rows(state: App) -> List<Text> { fixtures.row_texts(state.listed_home, state.list) }
 
-fn screen(take state: App) -> Text {
-  var session = ui.Session.new((100, 50))
-  session.render((edit provider) => with ui.View = edit provider { view.show(edit state) }).text()
+fn status(take state: App) -> Text {
+  var screen = Screen.of(state)
+  screen.draw().status()
 }
 
 const nappy_box = "supply nappies: 80, weighs 3 kg"
@@ -69,9 +68,9 @@ test "a heavy supply is divided between the rooms that use it" {
   ]
 
   state.toggle_tick(0)
-  expect screen(state).contains("1 left to set out.")
+  expect status(state) == "1 left to set out."
   state.toggle_tick(1)
-  expect screen(state).contains("Everything is within reach.")
+  expect status(state) == "Everything is within reach."
 }
 
 test "what she can carry counts toward the first activities, and the last room goes short" {
@@ -121,7 +120,7 @@ test "with too few to go round, the warning names just the room that's left with
   ]
 
   for row in 0..2 { state.toggle_tick(row) }
-  expect screen(state).contains("All set out, but something heavy is needed in two rooms.")
+  expect status(state) == "All set out, but something heavy is needed in two rooms."
 }
 
 test "a reusable thing that she can carry counts in every room" {
@@ -139,7 +138,7 @@ test "a reusable thing that she can carry counts in every room" {
   ]
 
   for row in 0..2 { state.toggle_tick(row) }
-  expect screen(state).contains("Everything is within reach.")
+  expect status(state) == "Everything is within reach."
 }
 
 test "an entry's lines are in the order of the rooms, whichever is served first" {

@@ -3,6 +3,7 @@ import sockets { FakeSignals }
 import system { FakeDisk, FakeEnv, FakeLog, FakeStdin, FakeStdout }
 import unix { FakeTerminal }
 import extra/tui
+import ./driver { Picture, control_c, down, escape, to_end }
 import ./fixtures
 
 fn disk_with_sample() -> FakeDisk {
@@ -23,14 +24,14 @@ test "q quits, and the terminal is put back" {
   // If the q were lost, the program would rightly keep running.
   run_as_written()
   Stdin.after(1s, "fsling")
-  Stdin.after(2s, "\x1bq")
+  Stdin.after(2s, "{escape}q")
   expect main() == 0 and Terminal.mode is :normal
   expect Stdout.out.contains("Blue box")
 }
 
 test "Ctrl-C isn't a success" {
   run_as_written()
-  Stdin.after(1s, "\x03")
+  Stdin.after(1s, control_c)
   expect main() == 130
 }
 
@@ -128,21 +129,21 @@ test "it says how to run it if no file is named" {
 }
 
 // Runs main with a record, and returns the screen as it is just before Ctrl-C.
-fn screen_after(keys: [Str]) -> Text {
+fn screen_after(keys: [Str]) -> Picture {
   Env.arguments = ["home.txt", "record"]
   Stdout.out.clear()
   for at, typed in keys { Stdin.after(1s * (at + 1), typed) }
 
-  Stdin.after(1s * (keys.size + 1), "\x03")
+  Stdin.after(1s * (keys.size + 1), control_c)
   expect main() == 130
 
   var pane = tui.Pane.new(80, 24, 0)
   leave_full_screen = "\x1b[?1049l"
   _ = pane.push(Stdout.out.cut_bytes(leave_full_screen).0)
-  pane.frame(0).text()
+  Picture { frame: pane.frame(0) }
 }
 
-const tick_jug_and_thermometer = " \t \x1b[B "
+const tick_jug_and_thermometer = " \t {down} "
 
 test "the choices and what's out are remembered, even if her file has grown" {
   run_as_written()
@@ -150,8 +151,8 @@ test "the choices and what's out are remembered, even if her file has grown" {
   added = each("", "# Ours\nroom Loft\n thing fan: at 1 m\n")
   Fs.files["home.txt"] = concat([added, fixtures.sample_text])
   screen = screen_after([])
-  expect screen.contains("[x] Baby's bath") and screen.contains("[ ] baby tub")
-  expect screen.contains("1 left to set out.") and not screen.contains("Forgotten")
+  expect screen.text().contains("[x] Baby's bath") and screen.text().contains("[ ] baby tub")
+  expect screen.text().contains("1 left to set out.") and not screen.text().contains("Forgotten")
 }
 
 test "what's on a counter that's been raised is named as forgotten, once" {
@@ -159,17 +160,19 @@ test "what's on a counter that's been raised is named as forgotten, once" {
   _ = screen_after([tick_jug_and_thermometer])
   Fs.files["home.txt"] = fixtures.sample_text.replace("Counter: at 80", "Counter: at 150")
   screen = screen_after([])
-  expect screen.contains("Forgotten") and screen.contains("rinsing jug (out in Bathroom)")
-  expect screen.contains("bath thermometer (out in Bathroom)")
-  expect screen.contains("[ ] rinsing jug") and screen.contains("[ ] bath thermometer")
-  expect not screen_after([]).contains("Forgotten")
+  expect screen.text().contains("Forgotten")
+    and screen.text().contains("rinsing jug (out in Bathroom)")
+  expect screen.text().contains("bath thermometer (out in Bathroom)")
+  expect screen.text().contains("[ ] rinsing jug")
+    and screen.text().contains("[ ] bath thermometer")
+  expect not screen_after([]).text().contains("Forgotten")
 }
 
 test "what's ticked as put back is saved, even if that screen is never left" {
   run_as_written()
   (keys, left) = each(("p ", 2), ("p  ", 1))
   _ = screen_after([tick_jug_and_thermometer, keys])
-  expect screen_after([]).contains("{left} left to set out.")
+  expect screen_after([]).text().contains("{left} left to set out.")
 }
 
 test "half a record, an empty one and her own file are refused, and left as they are" {
@@ -196,10 +199,10 @@ test "the screen says that saving failed, until a save succeeds" {
   run_as_written()
   Fs.failing_changes = [0]
   (keys, is_shown) = each((" ", true), (" f", true), (" p", true), (" \t ", false))
-  expect screen_after([keys]).contains("Can't save the record") == is_shown
+  expect screen_after([keys]).text().contains("Can't save the record") == is_shown
 
   // It's tried again on the way out.
-  expect screen_after([]).contains("[x] Baby's bath")
+  expect screen_after([]).text().contains("[x] Baby's bath")
 }
 
 test "a power cut during a save leaves the record as it was before that tick, or after it" {
@@ -209,7 +212,8 @@ test "a power cut during a save leaves the record as it was before that tick, or
   _ = screen_after(["\t "])
   Disk.restart(each(0..4))
   screen = screen_after([])
-  expect screen.contains("3 left to set out.") or screen.contains("2 left to set out.")
+  expect screen.text().contains("3 left to set out.")
+    or screen.text().contains("2 left to set out.")
 }
 
 test "a count is remembered, with what was ticked for it" {
@@ -217,8 +221,8 @@ test "a count is remembered, with what was ticked for it" {
   Fs.files["home.txt"] = copy fixtures.feeds.bytes
   _ = screen_after(["+++\t "])
   screen = screen_after([])
-  expect screen.contains("[3] Feed") and screen.contains("[ ] 3 × clean bottle")
-  expect screen.contains("1 left to set out.")
+  expect screen.text().contains("[3] Feed") and screen.text().contains("[ ] 3 × clean bottle")
+  expect screen.text().contains("1 left to set out.")
 }
 
 test "a record from before there were counts opens with each activity planned once" {
@@ -231,8 +235,8 @@ test "a record from before there were counts opens with each activity planned on
     `"amount":6}],"used_up":0}]}`,
   ])
   screen = screen_after([])
-  expect screen.contains("[x] Feed") and screen.contains("[ ] 1 × clean bottle")
-  expect screen.contains("1 left to set out.")
+  expect screen.text().contains("[x] Feed") and screen.text().contains("[ ] 1 × clean bottle")
+  expect screen.text().contains("1 left to set out.")
 }
 
 fn edit_file(before: Str, after: Str) {
@@ -241,28 +245,22 @@ fn edit_file(before: Str, after: Str) {
   Fs.files["home.txt"] = text.replace(before, after).into_bytes()
 }
 
-// Returns the words of the helper's list.
-fn list_in(screen: Str) -> Text {
-  rows = screen.lines().filter_map(line => Text(try line.replace("┃", "").split_text("│").get(3)))
-  rows.join(" ").words().list().join(" ")
-}
-
-const to_bottle_feed = "\x1b[B\x1b[B"
-const tick_three = "\t \x1b[B \x1b[B "
+const to_bottle_feed = "{down}{down}"
+const tick_three = "\t {down} {down} "
 
 test "what's out and turns out to be hard to open is forgotten, unless it was got ready" {
   run_as_written()
   _ = screen_after([to_bottle_feed, " ", tick_three])
   edit_file("weighs 800 g", "weighs 800 g, closed by clips")
   screen = screen_after([])
-  list = list_in(screen)
+  list = screen.panel_words()
   expect list.starts_with("Forgotten, since the file changed formula (out in Kitchen) Kitchen")
-  expect list.contains("[ ] 6 scoops of formula") and screen.contains("1 left to set out.")
+  expect list.contains("[ ] 6 scoops of formula") and screen.text().contains("1 left to set out.")
   expect list.contains("Maya can't open its clips, so get it ready to use.")
   expect list.contains("✓ 1 dose of vitamin drops")
 
   _ = screen_after(["\t "])
-  expect screen_after([]).contains("Everything is within reach.")
+  expect screen_after([]).text().contains("Everything is within reach.")
 }
 
 test "what she can no longer open is forgotten, and what's used up of it stays so" {
@@ -271,10 +269,12 @@ test "what she can no longer open is forgotten, and what's used up of it stays s
   _ = screen_after([to_bottle_feed, "++", tick_three, "\td"])
   edit_file("drawer, lid, zip", "drawer, zip")
   screen = screen_after([])
-  expect list_in(screen).contains("[ ] 6 scoops of formula") and screen.contains("1 left to set")
-  expect list_in(screen).contains("Maya can't open its lid, so get it ready to use.")
+  expect screen.panel_words().contains("[ ] 6 scoops of formula")
+    and screen.text().contains("1 left to set")
+  expect screen.panel_words().contains("Maya can't open its lid, so get it ready to use.")
 
-  (out, some(used_up)) = screen_after(["p"]).cut_text("Used up") else panic("nothing is used up")
+  put_back = screen_after(["p"]).text()
+  (out, some(used_up)) = put_back.cut_text("Used up") else panic("nothing is used up")
   expect used_up.contains("[ ] 6 scoops of formula") and not out.contains("formula")
 }
 
@@ -297,9 +297,12 @@ test "a record that doesn't say what was got ready forgets what she can't open" 
     `,"amount":1}],"used_up":0}]}`,
   ])
   screen = screen_after([])
-  list = list_in(screen)
+  list = screen.panel_words()
   expect list.starts_with("Forgotten, since the file changed vitamin drops (out in Kitchen) Bath")
-  expect list.contains("[ ] 1 dose of vitamin drops") and screen.contains("1 left to set out.")
+  expect list.contains("[ ] 1 dose of vitamin drops")
+    and screen.text().contains("1 left to set out.")
   expect list.contains("✓ 6 scoops of formula At Kitchen › Table")
-  expect list_in(screen_after(["\t", "\x1b[F"])).contains("✓ 1 × clean bottle At Kitchen › Table")
+  expect screen_after(["\t", to_end])
+    .panel_words()
+    .contains("✓ 1 × clean bottle At Kitchen › Table")
 }
