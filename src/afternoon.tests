@@ -1,30 +1,15 @@
 // Presses keys in drawn homes, and compares the whole screen with what it should say. The proofs
 // stop before the wording, so this is what ties them to what the helper reads. The picks and the
 // amounts that she can lift come from the plan, and everything else comes from the drawing.
-import extra/term_ui as ui
-import ./app { App }
 import ./checklist
 import ./demand { Pick, Times }
 import ./drawn_homes { Drawing, Kept, Level, Stuff }
+import ./driver { Screen, down, escape, on_activity, on_row }
 import ./fixtures
-import ./look
 import ./plan { Plan }
-import ./view
 
-fn render(edit session: ui.Session, edit state: App) -> Text {
-  session.render((edit provider) => with ui.View = edit provider { view.show(edit state) }).text()
-}
-
-// Returns the words in the panel that's furthest right, and the line under it.
-fn press(edit session: ui.Session, edit state: App, keys: Str) -> (Text, Text) {
-  session.send_keys(keys, uses_alt: false)
-  lines = render(edit session, edit state).lines().map(line => Text(line.trim()))
-  rows = lines.filter_map(line => Text(try (try line.strip_suffix("│")).split_text("│").last()))
-  (
-    rows.join(" ").words().filter(word => not word.starts_with("─")).join(" "),
-    lines[lines.size - 2],
-  )
-}
+// Every row of a drawn home's list fits on this.
+const tall = (100, 120)
 
 fn path(levels: [Level]) -> Text { levels.map(level => level.name).join(" › ") }
 
@@ -309,16 +294,9 @@ type Step =
 
 type Steps = List<Step> where it.size <= 8
 
-// Presses a key on a row of the activities, or of the list.
-fn keys_for(row: Int, is_in_list: Bool, key: Str = " ") -> Text {
-  (side, home, down) = (if is_in_list { "\x1b[C" } else { "\x1b[D" }, "\x1b[H", "\x1b[B")
-  "{side}{home}{down.repeat(row)}{key}"
-}
-
 // The program, beside the drawn home in which the same is acted out.
 type Afternoon {
-  state: App,
-  session: ui.Session,
+  screen: Screen,
   // This is as it was when the list was made.
   drawing: Drawing,
   chosen: Map<Size, Times> = Map(),
@@ -327,11 +305,8 @@ type Afternoon {
 }
 
 fn Afternoon.new(take drawing: Drawing) -> Afternoon {
-  state = App.new(fixtures.parse(drawing.text()))
-  Afternoon { state, session: ui.Session.new((100, 120), look.theme), drawing }
+  Afternoon { screen: Screen.new(fixtures.parse(drawing.text()), tall), drawing }
 }
-
-fn Afternoon.press(edit self, keys: Str) -> (Text, Text) { press(edit @session, edit @state, keys) }
 
 fn Afternoon.now(self) -> Drawing {
   var drawing = copy @drawing
@@ -341,13 +316,13 @@ fn Afternoon.now(self) -> Drawing {
 }
 
 fn Afternoon.picks_of(self, job: Size) -> List<Pick> {
-  @state.list.planned.picks.filter(pick => pick.activity == job)
+  @screen.state.list.planned.picks.filter(pick => pick.activity == job)
 }
 
 // Presses keys that make a new list, for this home.
 fn Afternoon.start_list(edit self, keys: Str, take drawing: Drawing) {
-  _ = @press(keys)
-  expect @state.chosen == @chosen
+  _ = @screen.press(keys)
+  expect @screen.state.chosen == @chosen
   for job, activity in drawing.activities {
     times = @chosen.get(job) else 0
     needs = activity.needs.map(
@@ -360,12 +335,12 @@ fn Afternoon.start_list(edit self, keys: Str, take drawing: Drawing) {
     ) == if times == 0 { [] } else { needs }
   }
 
-  @lines = list_for(drawing, @state.list.planned)
+  @lines = list_for(drawing, @screen.state.list.planned)
   (@drawing, @ticked) = (drawing, [])
 }
 
 fn Afternoon.tick(edit self, row: Size) {
-  @session.send_keys(keys_for(row, is_in_list: true), uses_alt: false)
+  @screen.type_ahead(on_row(row, " "))
   task = @lines[row].task else return
   if @ticked.has(task) { @ticked.retain(other => other != task) } else { @ticked.push(task) }
 }
@@ -421,18 +396,18 @@ fn Afternoon.put_back(edit self, rows: u8) {
       drawing.refill(task.kept.line, task.amount)
     }
 
-    keys += "\x1b[B"
+    keys += down
   }
 
-  expect @press(keys).0 == panel_for(lines, ticked)
-  if ticked.is_empty() { _ = @press("\x1b") } else { @start_list("\x1b", drawing) }
+  expect @screen.press(keys).panel_words() == panel_for(lines, ticked)
+  if ticked.is_empty() { _ = @screen.press(escape) } else { @start_list(escape, drawing) }
 }
 
 // `after` is the home that this key leaves, if the activity is chosen.
 fn Afternoon.take_one_off(edit self, job: Job, key: Str, take after: Drawing) {
-  keys = keys_for(job, is_in_list: false, key)
+  keys = on_activity(job, key)
   times = @chosen.swap_remove(job) else {
-    _ = @press(keys)
+    _ = @screen.press(keys)
     return
   }
 
@@ -444,23 +419,23 @@ fn Afternoon.act(edit self, step: Step) {
   match step {
     :choose(job) => {
       if @chosen.swap_remove(job) is none { @chosen[job] = 1 }
-      @start_list(keys_for(job, is_in_list: false), @now())
+      @start_list(on_activity(job, " "), @now())
     }
     :more(job) => {
-      (keys, times) = (keys_for(job, is_in_list: false, key: "+"), @chosen.get(job) else 0)
+      (keys, times) = (on_activity(job, "+"), @chosen.get(job) else 0)
       @chosen[job] = min(times + 1, 9)
-      if times < 9 { @start_list(keys, @now()) } else { _ = @press(keys) }
+      if times < 9 { @start_list(keys, @now()) } else { _ = @screen.press(keys) }
     }
     :less(job) => @take_one_off(job, "-", @now())
     :done(job) => @take_one_off(job, "d", @after_doing(job))
     :restart => {
-      @state = fixtures.restarted(@state)
+      @screen.restart()
       @start_list("", @now())
     }
     :put_back(rows) => @put_back(rows)
     :find(stuff) => {
-      expect @press("f{stuff.name}").0 == finder_for(@now(), stuff)
-      _ = @press("\x1b")
+      expect @screen.press("f{stuff.name}").panel_words() == finder_for(@now(), stuff)
+      _ = @screen.press(escape)
     }
     :tick(row) => if not @lines.is_empty() { @tick(row % @lines.size) }
     :tick_the_rest => for row, line in copy @lines {
@@ -468,10 +443,12 @@ fn Afternoon.act(edit self, step: Step) {
     }
   }
 
-  expect @press("") == (panel_for(@lines, @ticked), status_for(@lines, @ticked))
-  screen = render(edit @session, edit @state)
+  picture = @screen.draw()
+  expect picture.panel_words() == panel_for(@lines, @ticked)
+  expect picture.status() == status_for(@lines, @ticked)
   for job in 0..4 {
-    expect screen.contains("[{" x23456789".char_list()[@chosen.get(job) else 0]}] Job {job}")
+    expect picture.text()
+      .contains("[{" x23456789".char_list()[@chosen.get(job) else 0]}] Job {job}")
   }
 }
 
@@ -564,7 +541,6 @@ test "the finder shows every place that has a thing, and whether she can get at 
   stuff: Stuff,
 ) {
   drawing = drawn_homes.draw(seed)
-  var state = App.new(fixtures.parse(drawing.text()))
-  var session = ui.Session.new((100, 120), look.theme)
-  expect press(edit session, edit state, "f{stuff.name}").0 == finder_for(drawing, stuff)
+  var screen = Screen.new(fixtures.parse(drawing.text()), tall)
+  expect screen.press("f{stuff.name}").panel_words() == finder_for(drawing, stuff)
 }

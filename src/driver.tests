@@ -44,6 +44,58 @@ pub fn Screen.press(edit self, keys: Str) -> Picture {
   @draw()
 }
 
+// Returns the keys that go to an activity, and then press this one.
+pub fn on_activity(at: Int, key: Str) -> Text { "{left}{to_top}{down.repeat(at)}{key}" }
+
+// The same, for a row of the helper's list.
+pub fn on_row(row: Int, key: Str) -> Text { "{right}{to_top}{down.repeat(row)}{key}" }
+
+pub fn Screen.choose(edit self, name: Str, key: Str = " ") {
+  at = @state.household.activities.find_where(activity => activity.name == name)
+    else panic("it's in the file")
+  _ = @press(on_activity(at, key))
+}
+
+pub fn Screen.tick_first(edit self, rows: Size) { _ = @press(on_row(0, " {down}".repeat(rows))) }
+
+// Chooses an activity, ticks its lines, and marks it done.
+pub fn Screen.carry_out(edit self, name: Str, lines: Size) {
+  @choose(name)
+  expect @lines().size == lines
+  @tick_first(lines)
+  @choose(name, key: "d")
+  expect @status() == "Choose the afternoon's activities."
+}
+
+pub fn Screen.restart(edit self) { @state = fixtures.restarted(@state) }
+
+pub fn Screen.status(edit self) -> Text { @draw().status() }
+
+// Returns true if the panel has this text, with "; " between its lines.
+pub fn Screen.says(edit self, text: Str) -> Bool { @draw().panel().join("; ").contains(text) }
+
+// Returns the panel's lines that can be ticked.
+pub fn Screen.lines(edit self) -> List<Text> { @draw().panel().filter(row => row.starts_with("[")) }
+
+// Returns the activities that are chosen, each with its mark.
+pub fn Screen.counts(edit self) -> List<Text> {
+  @draw().activities().filter(row => row.starts_with("[") and not row.starts_with("[ ]"))
+}
+
+// Visits the finder, and returns its headlines.
+pub fn Screen.find(edit self, query: Str) -> List<Text> {
+  found = @press("f{query}").panel().filter(row => row.contains(":"))
+  _ = @press(escape)
+  found
+}
+
+// Visits "Put back and refill", and returns its headings and its headlines.
+pub fn Screen.to_put_back(edit self) -> List<Text> {
+  rows = @press("p").panel()
+  _ = @press(escape)
+  rows.filter(row => not row.starts_with("From ") and not row.starts_with("To "))
+}
+
 // What's on the screen at one moment.
 pub data Picture { frame: Frame }
 
@@ -76,6 +128,24 @@ pub fn Picture.panel(self) -> List<Text> { @spaced_panel().map(line => single_sp
 
 // This is the same wherever the lines wrap.
 pub fn Picture.panel_words(self) -> Text { @panel().join(" ") }
+
+// Returns the part of the panel that scrolls, with its blank lines.
+pub fn Picture.list_lines(self) -> List<Text> {
+  lines = @last_panel()
+  start = if lines.find_where(line => is_rule(line)) is some(rule) { rule + 1 } else { 0 }
+  lines[start..].map(line => single_spaced(line))
+}
+
+// Returns the lines inside the first panel.
+pub fn Picture.activities(self) -> List<Text> {
+  var lines = List<Text>()
+  for line in @text().lines() {
+    if line.starts_with("╰") { break }
+    if line.split_text("│").get(1) is some(inside) { lines.push(without_scrollbar(inside)) }
+  }
+
+  lines
+}
 
 fn without_scrollbar(line: Str) -> Text { line.replace("┃", "").trim() }
 

@@ -1,50 +1,7 @@
 // Follows things from being set out to being used up or put back, by the keys and the screen.
-import extra/term_ui as ui
 import ./app { App }
+import ./driver { Screen, down, escape }
 import ./fixtures
-import ./home { Home }
-import ./look
-import ./view
-
-type Screen { session: ui.Session, state: App }
-
-fn Screen.new(take household: Home = fixtures.sample()) -> Screen {
-  Screen { session: ui.Session.new((120, 70), look.theme), state: App.new(household) }
-}
-
-// Returns all the lines of the screen.
-fn Screen.press(edit self, keys: Str) -> List<Text> {
-  @session.send_keys(keys, uses_alt: false)
-  frame =
-    @session.render((edit provider) => with ui.View = edit provider { view.show(edit @state) })
-  frame.text().lines().map(line => Text(line.trim()))
-}
-
-// Returns the lines of the panel that's furthest right, without its border or its blank lines.
-fn Screen.panel(edit self, keys: Str = "") -> List<Text> {
-  @press(keys)
-    .filter_map(
-      line => (try (try line.strip_suffix("│")).split_text("│").last()).words().list().join(" ")
-    )
-    .filter(row => not row.is_empty() and not row.starts_with("─"))
-}
-
-fn Screen.says(edit self, text: Str) -> Bool { @panel().join("; ").contains(text) }
-
-fn Screen.lines(edit self) -> List<Text> { @panel().filter(row => row.starts_with("[")) }
-
-fn Screen.status(edit self) -> Text { @press("").last_items(2)[0] }
-
-const down = "\x1b[B"
-const escape = "\x1b"
-
-fn Screen.choose(edit self, name: Str, key: Str = " ") {
-  at = @state.household.activities.find_where(activity => activity.name == name)
-    else panic("it's in the file")
-  _ = @press("\x1b[D\x1b[H{down.repeat(at)}{key}")
-}
-
-fn Screen.tick_first(edit self, count: Size) { _ = @press("\x1b[C\x1b[H{" {down}".repeat(count)}") }
 
 test "a nappy that's already out isn't asked for again" {
   var screen = Screen.new()
@@ -57,7 +14,7 @@ test "a nappy that's already out isn't asked for again" {
     == ["[ ] rinsing jug", "[ ] bath thermometer", "[ ] baby tub", "[ ] 1 × nappies"]
   expect screen.says("nappies; From Nursery › Wardrobe › Top shelf; To Bathroom › Counter")
   expect screen.says("4 in all, 3 within reach")
-  expect screen.panel("fnappies") == [
+  expect screen.press("fnappies").panel() == [
     "nappies",
     "✓ 2 × nappies: within reach",
     "Nursery › Changing table › Basket",
@@ -67,12 +24,6 @@ test "a nappy that's already out isn't asked for again" {
     "Nursery › Wardrobe › Top shelf",
     "Top shelf is too high (180 cm)",
   ]
-}
-
-fn Screen.find(edit self, query: Str) -> List<Text> {
-  found = @panel("f{query}").filter(row => row.contains(":"))
-  _ = @press(escape)
-  found
 }
 
 test "the finder follows a tick at once, and unticking undoes it" {
@@ -106,7 +57,7 @@ test "a heavy seat stays in the room that wants it, and moves on when it doesn't
   screen.choose("Play")
   screen.tick_first(1)
   screen.choose("Feed")
-  expect screen.panel() == [
+  expect screen.draw().panel() == [
     "Needed in two rooms",
     "! seat",
     "At Nursery",
@@ -120,7 +71,7 @@ test "a heavy seat stays in the room that wants it, and moves on when it doesn't
     and screen.says("Nursery; [ ] seat; From Nursery; To Kitchen")
 
   screen.tick_first(1)
-  expect screen.panel("p") == ["Kitchen", "[ ] seat", "From Kitchen", "To Store › Shelf"]
+  expect screen.press("p").panel() == ["Kitchen", "[ ] seat", "From Kitchen", "To Store › Shelf"]
 }
 
 test "a line that moves a heavy thing on still says that she can't open it" {
@@ -130,21 +81,12 @@ test "a line that moves a heavy thing on still says that she can't open it" {
   expect screen.says("From Nursery") and screen.says("Maya can't open its strap")
 }
 
-// Chooses an activity, ticks its lines, and marks it done.
-fn Screen.carry_out(edit self, name: Str, lines: Size) {
-  @choose(name)
-  expect @lines().size == lines
-  @tick_first(lines)
-  @choose(name, key: "d")
-  expect @status() == "Choose the afternoon's activities."
-}
-
 test "a heavy seat that was left in the room stands in for a cushion" {
   story = "activity Story: in Nursery\n needs cushion or seat"
   var screen = Screen.new(fixtures.parse("{one_seat}\n    thing cushion\n{story}"))
   screen.carry_out("Play", lines: 1)
   screen.choose("Story")
-  expect screen.panel()
+  expect screen.draw().panel()
     == ["Already within reach", "✓ seat", "At Nursery", "For Story (instead of cushion)"]
   expect screen.status() == "Everything is within reach."
 }
@@ -158,7 +100,7 @@ test "supplies run out as activities are done, until they're refilled" {
   expect screen.find("formula") == ["✗ 16 scoops of formula: needs a helper"]
   expect screen.find("vitamin") == ["✗ 56 doses of vitamin drops: needs a helper"]
 
-  expect screen.panel("p{down}{down} ").has("[x] 4 × clean bottle")
+  expect screen.press("p{down}{down} ").panel().has("[x] 4 × clean bottle")
   _ = screen.press(escape)
   expect not screen.says("missing") and screen.status() == "3 left to set out."
 }
@@ -169,7 +111,7 @@ test "an activity uses up only what she has, and nothing if it isn't chosen" {
   var screen = Screen.new()
   screen.choose("Nappy changes", key: " dd")
   expect screen.find("basket") == ["! nappies: none left here", "✓ 2 × wipes: within reach"]
-  expect screen.panel("p")
+  expect screen.press("p").panel()
     == ["Used up", "[ ] 2 × nappies", from_basket, "[ ] 10 × wipes", from_basket]
   _ = screen.press(escape)
 
@@ -183,7 +125,7 @@ test "an activity uses up only what she has, and nothing if it isn't chosen" {
 test "what's put back is asked for again, and what's left out isn't" {
   var screen = Screen.new()
   screen.carry_out("Baby's bath", lines: 3)
-  expect screen.panel("p").join("\n") == """
+  expect screen.press("p").panel().join("\n") == """
     Bathroom
     [ ] rinsing jug
     From Bathroom › Counter
@@ -212,33 +154,19 @@ test "what's put back is asked for again, and what's left out isn't" {
 
 test "leaving the put-back screen remakes the list only if a row is ticked" {
   var screen = Screen.new()
-  expect screen.panel("p ") == ["There's nothing to put back or refill."]
+  expect screen.press("p ").panel() == ["There's nothing to put back or refill."]
 
   _ = screen.press(escape)
   screen.choose("Nappy changes")
   screen.tick_first(1)
-  before = screen.press("")
-  expect screen.press("p  {escape}") == before
+  before = screen.draw().text()
+  expect screen.press("p  {escape}").text() == before
 
   _ = screen.press("p {escape}")
   expect screen.lines() == ["[ ] 1 × nappies"] and screen.status() == "1 left to set out."
 }
 
 fn with_feeds() -> Screen { Screen.new(fixtures.parse(fixtures.feeds)) }
-
-// Returns the activities that are chosen, each with its mark.
-fn Screen.counts(edit self) -> List<Text> {
-  @press("")
-    .filter_map(line => Text((try line.split_text("│").get(1)).trim()))
-    .filter(row => row.starts_with("[") and not row.starts_with("[ ]"))
-}
-
-// Returns the headings and the headlines of "Put back and refill".
-fn Screen.to_put_back(edit self) -> List<Text> {
-  rows = @panel("p").filter(row => not row.starts_with("From ") and not row.starts_with("To "))
-  _ = @press(escape)
-  rows
-}
 
 const all_is_well = "Everything is within reach."
 const one_feed: List<Text> = ["[ ] 6 scoops of formula", "[ ] 1 × clean bottle"]
@@ -248,7 +176,7 @@ test "three feeds take three times the supplies, and Space drops them all" {
   screen.choose("Feed", key: "+=+")
   route = "From Kitchen › Cupboard; To Kitchen › Table; For Feed"
   expect screen.counts() == ["[3] Feed"]
-  expect screen.panel().join("; ")
+  expect screen.draw().panel().join("; ")
     == "Kitchen; [ ] 18 scoops of formula; {route}; [ ] 3 × clean bottle; {route}"
 
   screen.choose("Feed")
@@ -302,8 +230,8 @@ test "one more time asks only for the rest, and one less uses nothing up" {
   screen.choose("Feed", key: "-")
   expect screen.counts().is_empty() and screen.to_put_back() == ["Kitchen"] + one_feed
 
-  before = screen.press("")
-  expect screen.press("-") == before
+  before = screen.draw().text()
+  expect screen.press("-").text() == before
 }
 
 test "one choice meets a need for all of the times" {
@@ -315,14 +243,15 @@ test "one choice meets a need for all of the times" {
     "For Wipe up",
   ]
   screen.choose("Wipe up", key: "++")
-  expect screen.panel() == ten_wipes
+  expect screen.draw().panel() == ten_wipes
 
   screen.choose("Wipe up", key: "+")
   expect screen.says("✓ 18 × tissues; At Kitchen › Drawer; For Wipe up (instead of wipes)")
   expect screen.lines().is_empty()
 
   screen.choose("Wipe up", key: "d")
-  expect screen.panel() == ten_wipes and screen.to_put_back() == ["Used up", "[ ] 6 × tissues"]
+  expect screen.draw().panel() == ten_wipes
+    and screen.to_put_back() == ["Used up", "[ ] 6 × tissues"]
 }
 
 test "each room's share of something heavy follows its counts" {
@@ -351,7 +280,7 @@ test "+ and - change no count in the list or in putting back, and are typed in t
   var screen = with_feeds()
   screen.choose("Feed")
   key = each("+", "=", "-")
-  expect screen.panel("f{key}").first() == key
+  expect screen.press("f{key}").panel().first() == key
   _ = screen.press(escape)
   for keys in ["", "p{key}{escape}", "\t{key}"] {
     _ = screen.press(keys)
@@ -362,8 +291,6 @@ test "+ and - change no count in the list or in putting back, and are typed in t
 fn with_fruit(rest: Str) -> Screen {
   Screen.new(fixtures.parse("person Maya\n reaches 40 cm to 130 cm\n lifts 2.5 kg\n{rest}"))
 }
-
-fn Screen.restart(edit self) { @state = fixtures.restarted(@state) }
 
 const short_and_all_out = "Short of 1 thing. Nothing left to set out."
 

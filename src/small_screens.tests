@@ -1,94 +1,62 @@
 // Checks that everything can be read on a screen whose panels are shorter than their rows.
 import random
-import extra/term_ui as ui
-import extra/tui { Frame }
 import ./app { App }
 import ./drawn_homes
+import ./driver { Picture, Screen, down, escape, to_end, to_top, up }
 import ./fixtures
 import ./home { Home }
-import ./look
-import ./view
-
-const up = "\x1b[A"
-const down = "\x1b[B"
-
-type Screen { session: ui.Session, state: App }
-
-fn Screen.new(size: (Int, Int), take household: Home = fixtures.sample()) -> Screen {
-  Screen { session: ui.Session.new(size, look.theme), state: App.new(household) }
-}
-
-fn Screen.press(edit self, keys: Str) -> Frame {
-  @session.send_keys(keys, uses_alt: false)
-  @session.render((edit provider) => with ui.View = edit provider { view.show(edit @state) })
-}
-
-// Returns the words on each line of the last panel, without its border or its scrollbar.
-fn panel_lines(frame: Frame) -> List<Text> {
-  var lines = List<Text>()
-  for line in frame.text().lines() {
-    if line.starts_with("╭") or line.starts_with("│ ─") {
-      lines.clear()
-    } else if line.starts_with("│") {
-      inside = line.trim_suffix("│").split_text("│").last() else panic("a split has a part")
-      lines.push(inside.replace("┃", "").words().list().join(" "))
-    }
-  }
-
-  lines
-}
 
 const to_bottle_feed_list = "{down}{down} \t"
 const cap_warning = "Maya can't open its childproof cap, so get it ready to use."
 
 test "Down shows a warning at the end of a tall row, and Space still ticks that row" {
-  var screen = Screen.new((40, 14)), frame = screen.press(to_bottle_feed_list)
+  var screen = Screen.new(size: (40, 14)), picture = screen.press(to_bottle_feed_list)
   for _ in 0..14 {
-    if panel_lines(frame).join(" ").contains(cap_warning) { break }
-    frame = screen.press(down)
-    expect not ui.highlighted_text(frame).contains("formula")
+    if picture.list_lines().join(" ").contains(cap_warning) { break }
+    picture = screen.press(down)
+    expect not picture.highlighted().contains("formula")
   }
 
-  expect panel_lines(screen.press(" ")).join(" ").contains(cap_warning)
-  expect panel_lines(screen.press(up.repeat(14))).has("[x] 1 dose of vitamin drops")
+  expect screen.press(" ").list_lines().join(" ").contains(cap_warning)
+  expect screen.press(up.repeat(14)).list_lines().has("[x] 1 dose of vitamin drops")
   expect screen.state.ticked.size == 1
 }
 
 test "a scrolled row is back at its top after Home, a new choice or a larger screen" {
-  var screen = Screen.new((40, 14))
-  expect panel_lines(screen.press(to_bottle_feed_list + down)).first() != "Bathroom"
-  keys = each("\x1b[H", "\t  \t", "")
+  var screen = Screen.new(size: (40, 14))
+  expect screen.press(to_bottle_feed_list + down).list_lines().first() != "Bathroom"
+  keys = each(to_top, "\t  \t", "")
   if keys.is_empty() { screen.session.resize((40, 30)) }
-  expect panel_lines(screen.press(keys)).first() == "Bathroom"
+  expect screen.press(keys).list_lines().first() == "Bathroom"
 }
 
 test "a row that fits takes one key, and a tall row doesn't take the activities' keys" {
-  var screen = Screen.new((40, 20))
-  expect ui.highlighted_text(screen.press(to_bottle_feed_list + down)).contains("formula")
-  expect ui.highlighted_text(screen.press(up)).contains("vitamin drops")
+  var screen = Screen.new(size: (40, 20))
+  expect screen.press(to_bottle_feed_list + down).highlighted().contains("formula")
+  expect screen.press(up).highlighted().contains("vitamin drops")
 
   screen.session.resize((40, 14))
-  expect ui.highlighted_text(screen.press("\t{down}")).contains("Afternoon snack")
+  expect screen.press("\t{down}").highlighted().contains("Afternoon snack")
 }
 
 // Leaves out the spaces, so that it doesn't matter where lines wrap.
-fn letters(frame: Frame, is_backward: Bool) -> List<u8> {
-  found = panel_lines(frame).join("").replace(" ", "").into_bytes()
+fn letters(picture: Picture, is_backward: Bool) -> List<u8> {
+  found = picture.list_lines().join("").replace(" ", "").into_bytes()
   if is_backward { found.reversed() } else { found }
 }
 
 // Presses the key until all that `whole` shows has been seen, in order and with no gap.
-fn Screen.expect_to_read(edit self, whole: Frame, key: Str) {
+fn expect_to_read(edit screen: Screen, whole: Picture, key: Str) {
   all = letters(whole, key == up)
-  var seen = 0, frame = @press("")
-  for _ in 0..2 * panel_lines(whole).count(line => not line.is_empty()) {
-    shown = letters(frame, key == up)
+  var seen = 0, picture = screen.draw()
+  for _ in 0..2 * whole.list_lines().count(line => not line.is_empty()) {
+    shown = letters(picture, key == up)
     for start in max(seen - shown.size, 0)..=seen {
       if all[start..].starts_with(shown) { seen = start + shown.size }
     }
 
     if seen == all.size { break }
-    frame = @press(key)
+    picture = screen.press(key)
   }
 
   expect seen == all.size
@@ -106,27 +74,27 @@ test "Down and Up each show all of the list, and all that the finder finds, on a
 
   // The finder has the screen to itself, so it takes a shorter one to cut off its rows.
   (keys, height) = each((" {down} \t", Int(rows)), ("f{household.things[0].name}", rows - 5))
-  var tall = Screen.new((columns, 300), household), small = Screen.new((columns, height), household)
+  var tall = Screen.new(household, (columns, 300)), small = Screen.new(household, (columns, height))
   whole = tall.press(keys)
   _ = small.press(keys)
-  small.expect_to_read(whole, down)
-  small.expect_to_read(whole, up)
+  expect_to_read(edit small, whole, down)
+  expect_to_read(edit small, whole, up)
 }
 
 test "Down and Up each show all that there is to put back, at 40 by 14" {
   name = each("Bottom shelf", "Shelf that's a long way down. ".repeat(12)[..])
   household = fixtures.parse(fixtures.sample_with([(14, ["place {name}: at 15 cm"])]))
-  var tall = Screen.new((40, 300), household), small = Screen.new((40, 14), household)
+  var tall = Screen.new(household, (40, 300)), small = Screen.new(household, (40, 14))
   small.state.toggle_activity(0)
   for row in 0..3 { small.state.toggle_tick(row) }
 
   small.state.mark_done(0)
   tall.state = small.state
   whole = tall.press("p")
-  expect panel_lines(whole).has("[ ] baby tub") and panel_lines(whole).has("Used up")
+  expect whole.list_lines().has("[ ] baby tub") and whole.list_lines().has("Used up")
   expect small.press("p").text().contains("Put back and refill")
-  small.expect_to_read(whole, down)
-  small.expect_to_read(whole, up)
+  expect_to_read(edit small, whole, down)
+  expect_to_read(edit small, whole, up)
 }
 
 test "all that was forgotten can be read at 40 by 14, even with nothing chosen" {
@@ -134,33 +102,33 @@ test "all that was forgotten can be read at 40 by 14, even with nothing chosen" 
   for activity in 0..6 { state.toggle_activity(activity) }
   for row in 0..state.list.row_count() { state.toggle_tick(row) }
 
-  var tall = Screen.new((40, 300)), small = Screen.new((40, 14))
+  var tall = Screen.new(size: (40, 300)), small = Screen.new(size: (40, 14))
   small.state = App.resume(fixtures.parse(fixtures.two_rooms), state.record())
   tall.state = small.state
   whole = tall.press("\t")
-  expect panel_lines(whole).has("Baby's bath")
-    and panel_lines(whole).has("formula (out in Kitchen)")
+  expect whole.list_lines().has("Baby's bath")
+    and whole.list_lines().has("formula (out in Kitchen)")
   _ = small.press("\t")
-  small.expect_to_read(whole, down)
+  expect_to_read(edit small, whole, down)
 }
 
 test "the help names the keys for counts, in one line of 80 columns or two of 40" {
   (columns, rows) = each((80, 1), (40, 2))
-  var screen = Screen.new((columns, 14))
-  help = screen.press("").text().lines().last_items(rows).join(" ").words().list().join(" ")
+  var screen = Screen.new(size: (columns, 14))
+  help = screen.draw().text().lines().last_items(rows).join(" ").words().list().join(" ")
   expect help == "space choose + = more - less d done tab to list f find p put back q quit"
 }
 
 test "a failed save hides none of the activities or the list at 40 by 14" {
-  var screen = Screen.new((40, 14))
+  var screen = Screen.new(size: (40, 14))
   before = screen.press(" ").text()
   screen.state.save_failure = "no such file or folder"
-  after = screen.press("").text()
+  after = screen.draw().text()
   expect after.contains("Can't save the record") and after.cut('\n').1 == before.cut('\n').1
 }
 
 test "at 40 by 14, the selected activity and its count stay in sight under a long status" {
-  var screen = Screen.new((40, 14))
+  var screen = Screen.new(size: (40, 14))
   chosen = screen.press("{down.repeat(3)} ").text()
   expect chosen.contains("[x] Afternoon snack")
   expect chosen.words().list().join(" ").contains("Short of 1 thing. Nothing left to set out.")
@@ -169,29 +137,18 @@ test "at 40 by 14, the selected activity and its count stay in sight under a lon
 }
 
 test "on a smaller screen, d doesn't use up supplies for an activity that's out of sight" {
-  var screen = Screen.new(each((60, 12), (30, 14), (40, 6)))
+  var screen = Screen.new(size: each((60, 12), (30, 14), (40, 6)))
   screen.state.toggle_activity(0)
-  is_in_sight = screen.press("").text().contains("[x] Baby's bath")
+  is_in_sight = screen.draw().text().contains("[x] Baby's bath")
   _ = screen.press("d")
   expect screen.state.chosen.is_empty() == is_in_sight
 }
 
-// Returns what the panel of activities shows, without its spaces.
-fn activity_letters(frame: Frame) -> Text {
-  var found = ""
-  for line in frame.text().lines() {
-    if line.starts_with("╰") { break }
-    found += (line.split_text("│").get(1) else "").replace("┃", "").replace(" ", "")
-  }
-
-  found
-}
-
 // Returns the selected activity's count and name, without their spaces.
-fn Screen.selected(self) -> Text {
-  at = @state.selected_activity
-  mark = " x23456789".char_list()[@state.times(at)]
-  "[{mark}]{@state.household.activities[at].name}".replace(" ", "")
+fn selected(state: App) -> Text {
+  at = state.selected_activity
+  mark = " x23456789".char_list()[state.times(at)]
+  "[{mark}]{state.household.activities[at].name}".replace(" ", "")
 }
 
 // Its activities' names take from one line to four, on a screen that's 40 wide.
@@ -207,14 +164,14 @@ const changing_keys: List<Text> = [" ", "\r", "+", "=", "-", "d"]
 
 // The last three turn the wheel over the activities, and visit the other screens.
 const main_keys: List<Text> =
-  changing_keys + [up, down, down, "\x1b[F", "\t", "\x1b[<65;5;3M", "f\x1b", "p\x1b"]
+  changing_keys + [up, down, down, to_end, "\t", "\x1b[<65;5;3M", "f{escape}", "p{escape}"]
 
 test "keys change an activity only while it's in sight, as it always is at 40 by 14 or more" (
   seed: Int,
 ) {
   var rng = random.new(seed)
   drawn = fixtures.parse(drawn_homes.draw(seed, is_mostly_heavy: true).text())
-  var screen = Screen.new((40, 14), each(fixtures.sample(), drawn, with_long_names(drawn)))
+  var screen = Screen.new(each(fixtures.sample(), drawn, with_long_names(drawn)), (40, 14))
   for _ in 0..10 {
     (columns, rows) = match rng.below(3) {
       0 => (40, 14)
@@ -223,15 +180,15 @@ test "keys change an activity only while it's in sight, as it always is at 40 by
     }
 
     screen.session.resize((columns, rows))
-    var frame = screen.press("")
+    var picture = screen.draw()
     for _ in 0..4 {
-      is_in_sight = activity_letters(frame).contains(screen.selected())
+      is_in_sight = picture.activities().join("").replace(" ", "").contains(selected(screen.state))
       expect is_in_sight or columns < 40 or rows < 14
 
       (before, at) = (screen.state.chosen, screen.state.selected_activity)
       key = main_keys[rng.below(main_keys.size)]
       is_choosing = key is " " | "\r" and screen.session.focused_name() == "activities"
-      frame = screen.press(key)
+      picture = screen.press(key)
       for other in 0..screen.state.household.activities.size {
         is_changed = screen.state.chosen.get(other) != before.get(other)
         expect not is_changed or (other == at and is_in_sight)
@@ -246,7 +203,7 @@ test "at 40 by 14, even the longest name and the longest notices leave both pane
   var household = fixtures.crowded(2)
   name = each("Job", "Job that goes on".repeat(30)[..])
   household.activities[1].name = name
-  var tall = Screen.new((40, 300), household), small = Screen.new((40, 14), household)
+  var tall = Screen.new(household, (40, 300)), small = Screen.new(household, (40, 14))
   for _ in 0..9 {
     for job in 0..4 { small.state.plan_more(job) }
   }
@@ -257,20 +214,20 @@ test "at 40 by 14, even the longest name and the longest notices leave both pane
 
   whole = tall.press("{down}-\t")
   expect small.press("\t").text().contains("[8] Job") and not small.state.list.planned.is_best
-  expect small.press("").text().contains("There were too many substitutes")
+  expect small.draw().text().contains("There were too many substitutes")
   var seen = Set<Text>()
-  for _ in 0..panel_lines(whole).size { seen.extend(panel_lines(small.press(down))) }
-  expect panel_lines(whole).filter(line => line.starts_with("[")).all(line => seen.has(line))
+  for _ in 0..whole.list_lines().size { seen.extend(small.press(down).list_lines()) }
+  expect whole.list_lines().filter(line => line.starts_with("[")).all(line => seen.has(line))
 }
 
 test "Down and Up each show all of the list at 40 by 14, however much a name takes" (seed: Int) {
   household = with_long_names(fixtures.parse(drawn_homes.draw(seed).text()))
-  var tall = Screen.new((40, 300), household), small = Screen.new((40, 14), household)
+  var tall = Screen.new(household, (40, 300)), small = Screen.new(household, (40, 14))
   keys = "{down.repeat(each(1..4))} \t"
   whole = tall.press(keys)
   _ = small.press(keys)
-  small.expect_to_read(whole, down)
-  small.expect_to_read(whole, up)
+  expect_to_read(edit small, whole, down)
+  expect_to_read(edit small, whole, up)
 }
 
 test "keys that are typed ahead of the screen change no more than if they're typed slowly" (
@@ -278,10 +235,10 @@ test "keys that are typed ahead of the screen change no more than if they're typ
 ) {
   var rng = random.new(seed)
   size = (rng.between(20, 60), rng.between(5, 12))
-  var fast = Screen.new(size, with_long_names(fixtures.sample()))
-  var slow = Screen.new(size, fast.state.household)
+  var fast = Screen.new(with_long_names(fixtures.sample()), size)
+  var slow = Screen.new(fast.state.household, size)
   keys = List.filled_by(20, _ => main_keys[rng.below(main_keys.size)])
   for key in keys { _ = slow.press(key) }
-  expect fast.press(keys.join("")).text() == slow.press("").text()
+  expect fast.press(keys.join("")).text() == slow.draw().text()
   expect fast.state.record() == slow.state.record()
 }
