@@ -3,7 +3,7 @@
 // amounts that she can lift come from the plan, and everything else comes from the drawing.
 import ./checklist
 import ./demand { Pick, Times }
-import ./drawn_homes { Drawing, Kept, Level, Stuff }
+import ./drawn_homes { Drawing, Job, Kept, Level, Stuff }
 import ./driver { Screen, down, escape, on_activity, on_row }
 import ./fixtures
 import ./plan { Plan }
@@ -278,8 +278,6 @@ fn status_for(lines: [Line], ticked: [Task]) -> Text {
 
   "All set out, but something heavy is needed in two rooms."
 }
-
-type Job = Int where 0 <= it <= 3
 
 type Step =
   | choose(Job)

@@ -1,5 +1,5 @@
 import random
-import ./drawn_homes
+import ./drawn_homes { Job }
 import ./fixtures
 
 fn with_all_set_out(take household: Home, counts: [Times; 4] = [1; 4]) -> App {
@@ -8,7 +8,7 @@ fn with_all_set_out(take household: Home, counts: [Times; 4] = [1; 4]) -> App {
     for _ in 0..times { state.plan_more(job) }
   }
 
-  for row in 0..state.list.row_count() { state.toggle_tick(row) }
+  fixtures.tick_all(edit state)
 
   state
 }
@@ -25,8 +25,6 @@ fn expect_to_manage_alone(take state: App, order: [Size]) {
   }
 }
 
-type Job = Int where 0 <= it <= 3
-
 test "once everything is within reach, she can do the activities in any order" (
   seed: Int,
   order: [Job; 4],
@@ -38,7 +36,7 @@ test "once everything is within reach, she can do the activities in any order" (
   for job in 0..4 {
     if state.status() is :all_within_reach { break }
     state.toggle_activity(job)
-    for row in 0..state.list.row_count() { state.toggle_tick(row) }
+    fixtures.tick_all(edit state)
   }
 
   expect_to_manage_alone(state, order.map(job => Size(job)))
@@ -52,7 +50,7 @@ test "she can also do each of their times in any order" (seed: Int, order: [Job;
   for job in order.reversed() {
     var more = copy state
     more.plan_more(job)
-    for row in 0..more.list.row_count() { more.toggle_tick(row) }
+    fixtures.tick_all(edit more)
     if more.status() is :all_within_reach { state = more }
   }
 
@@ -76,7 +74,7 @@ test "nor does she if those activities are each planned twice" {
 // reach, some is too high and some is too heavy.
 fn scarce(seed: Int, needs_each: Size) -> Home {
   var rng = random.new(seed)
-  var text = "person A\n reaches 0 m to 1 m\n lifts 1 kg\nroom R0\nroom R1\nroom R2\n"
+  var text = fixtures.person_a + "room R0\nroom R1\nroom R2\n"
   for at in 0..4 {
     keyword = if rng.chance(0.5) { "supply" } else { "thing" }
     for where_it_is in ["at 1 m", "at 2 m", "at 1 m, weighs 2 kg"] {
@@ -114,7 +112,7 @@ test "once nothing is left to set out, a restart asks for nothing, whatever is s
       // This list begins with things out.
       job = rng.below(4)
       if rng.chance(0.5) { state.mark_done(job) } else { state.plan_more(job) }
-      for row in 0..state.list.row_count() { state.toggle_tick(row) }
+      fixtures.tick_all(edit state)
 
       expect_restarts_to_ask_for_nothing(state)
     }

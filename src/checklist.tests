@@ -46,19 +46,18 @@ test "a heavy thing that's needed in two rooms is noticed" {
 // Returns the list for Rest in the Hall and then Play in the Den, which has a seat that she can't
 // lift, and one other thing. Nothing on it may be stranded.
 fn beside_heavy_seat(other: Str, play_needs: Str) -> List<Text> {
-  household = fixtures.parse("""
-    person A
-      reaches 0 m to 1 m
-      lifts 1 kg
-    room Den
-      thing seat: at 2 m, weighs 5 kg
-      thing {other}
-    room Hall
-    activity Rest: in Hall
-      needs seat
-    activity Play: in Den
-      needs {play_needs}
-    """)
+  household = fixtures.parse(
+    fixtures.person_a + """
+      room Den
+        thing seat: at 2 m, weighs 5 kg
+        thing {other}
+      room Hall
+      activity Rest: in Hall
+        needs seat
+      activity Play: in Den
+        needs {play_needs}
+      """
+  )
   expect make(household, fixtures.once([0, 1])).errands
     .all(errand => errand.stranded_from.is_empty())
   lines(household, [0, 1])

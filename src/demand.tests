@@ -17,21 +17,20 @@ test "one towel can't meet two needs of the same activity" {
 
 // The wipes are thing 0, the tissues 1, and the bib 2.
 fn kitchen() -> Home {
-  fixtures.parse("""
-    person A
-      reaches 0 m to 1 m
-      lifts 1 kg
-    room Kitchen
-      supply wipes: 9, at 1 m
-      supply tissues: 9, at 1 m
-      thing bib: at 1 m
-    activity Feed: in Kitchen
-      needs 2 wipes or 3 tissues or 2 bib
-    activity Play: in Kitchen
-      needs bib
-    activity Spill: in Kitchen
-      needs 4294967295 wipes
-    """)
+  fixtures.parse(
+    fixtures.person_a + """
+      room Kitchen
+        supply wipes: 9, at 1 m
+        supply tissues: 9, at 1 m
+        thing bib: at 1 m
+      activity Feed: in Kitchen
+        needs 2 wipes or 3 tissues or 2 bib
+      activity Play: in Kitchen
+        needs bib
+      activity Spill: in Kitchen
+        needs 4294967295 wipes
+      """
+  )
 }
 
 test "only the chosen activities count" {

@@ -128,7 +128,10 @@ pub fn Drawing.refill(edit self, line: Int, amount: Int) {
   }
 }
 
-// A drawing has four activities. This plans those that are chosen once each.
+// The position of one of a drawing's four activities.
+pub type Job = Int where 0 <= it <= 3
+
+// Plans those that are chosen once each.
 pub fn positions(is_chosen: [Bool; 4]) -> Map<Size, Times> {
   all: List<Size> = [0, 1, 2, 3]
   Map.of(all.filter(at => is_chosen[at]), at => (at, 1))

@@ -26,6 +26,11 @@ pub fn Screen.new(
   Screen.of(App.new(household), size)
 }
 
+// The text is all of her file that comes after her own lines.
+pub fn Screen.in_mayas_home(text: Str) -> Screen {
+  Screen.new(fixtures.parse(fixtures.maya + text))
+}
+
 pub fn Screen.of(take state: App, size: (Int, Int) = (120, 70)) -> Screen {
   Screen { session: ui.Session.new(size, look.theme), state }
 }
@@ -68,6 +73,11 @@ pub fn Screen.carry_out(edit self, name: Str, lines: Size) {
 }
 
 pub fn Screen.restart(edit self) { @state = fixtures.restarted(@state) }
+
+// Restarts once her file has been edited to this.
+pub fn Screen.restart_with(edit self, file: Str) {
+  @state = App.resume(fixtures.parse(file), @state.record())
+}
 
 pub fn Screen.status(edit self) -> Text { @draw().status() }
 

@@ -11,6 +11,12 @@ import ./row_text
 
 pub const sample_text: [u8] = embed "../sample.txt"
 
+// A file can begin with either of these. Maya's lines are the sample's, and A's limits are round.
+pub const maya =
+  "person Maya\n reaches 40 cm to 130 cm\n lifts 2.5 kg\n opens door, drawer, lid, zip\n"
+
+pub const person_a = "person A\n reaches 0 m to 1 m\n lifts 1 kg\n"
+
 pub fn parse(text: Str) -> Home {
   home_file.read(text) catch mistake { panic("line {mistake.line}: {mistake.message}") }
 }
@@ -52,16 +58,17 @@ pub fn row_texts(household: Home, list: Checklist) -> List<Text> {
   })
 }
 
+pub fn tick_all(edit state: App) {
+  for row in 0..state.list.row_count() { state.toggle_tick(row) }
+}
+
 // Starts again from the text of the record.
 pub fn restarted(state: App) -> App {
   App.resume(state.household, record.read(state.record().text().bytes) else panic("it's whole"))
 }
 
 // Both activities need a light mat and a heavy seat, and the Hall has nowhere to set things out.
-pub const two_rooms = """
-  person A
-    reaches 0 m to 1 m
-    lifts 1 kg
+pub const two_rooms = person_a + """
   room Den
     place Mantel: at 2 m, set out here
       thing mat
@@ -77,10 +84,7 @@ pub const two_rooms = """
   """
 
 // Its activities use only supplies, of which the water is too heavy for her.
-pub const feeds = """
-  person Maya
-    reaches 40 cm to 130 cm
-    lifts 2.5 kg
+pub const feeds = maya + """
   room Kitchen
     place Table: at 72 cm, set out here
     place Drawer: at 55 cm
@@ -106,7 +110,7 @@ pub const feeds = """
 // What she can reach grows with `times`, so that it's as scarce if each is planned that often.
 pub fn crowded(seed: Int, times: Times = 1) -> Home {
   var rng = random.new(seed)
-  var text = "person A\n reaches 0 m to 1 m\n lifts 1 kg\nroom R0\nroom R1\n"
+  var text = person_a + "room R0\nroom R1\n"
   for at in 0..5 {
     text += " supply s{at}: {30 * times}, at 1 m\n"
     text += " supply s{at}: {999 * times}, at 2 m, weighs {1 + at % 2} kg\n"

@@ -2,7 +2,7 @@
 // from the words of the lines that were ticked.
 import random { Rng }
 import ./app { App }
-import ./drawn_homes { Drawing }
+import ./drawn_homes { Drawing, Job }
 import ./fixtures
 import ./ledger { Lot }
 import ./record
@@ -49,8 +49,6 @@ fn set_all_out(edit state: App, edit unready: Set<Pile>) {
     state.toggle_tick(row)
   }
 }
-
-type Job = Int where 0 <= it <= 3
 
 test "what's out and that she can't open is remembered just if the helper got it ready" (
   seed: Int,

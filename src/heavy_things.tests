@@ -24,23 +24,24 @@ fn under(start: Str, lines: Str) -> Text {
 
 // Starts the program, and chooses each activity that needs something.
 fn start(case: Case) -> App {
-  var state = App.new(fixtures.parse("""
-    person Maya
-      reaches 40 cm to 130 cm
-      lifts 2.5 kg
-    room Kitchen
-      place Table: at 70 cm, set out here{under("", case.on_table)}
-    room Nursery
-      place Mat: at 70 cm, set out here{under("", case.on_mat)}
-    room Bathroom
-      place Counter: at 70 cm, set out here{under("", case.on_counter)}
-    room Store
-      place Shelf: at 180 cm{under("", case.on_shelf)}
-    activity Feed: in Kitchen{under("needs ", case.feed)}
-    activity Play: in Nursery{under("needs ", case.play)}
-    activity Bath: in Bathroom{under("needs ", case.bath)}
-    activity Snack: in Kitchen{under("needs ", case.snack)}
-    """))
+  var state = App.new(
+    fixtures.parse(
+      fixtures.maya + """
+        room Kitchen
+          place Table: at 70 cm, set out here{under("", case.on_table)}
+        room Nursery
+          place Mat: at 70 cm, set out here{under("", case.on_mat)}
+        room Bathroom
+          place Counter: at 70 cm, set out here{under("", case.on_counter)}
+        room Store
+          place Shelf: at 180 cm{under("", case.on_shelf)}
+        activity Feed: in Kitchen{under("needs ", case.feed)}
+        activity Play: in Nursery{under("needs ", case.play)}
+        activity Bath: in Bathroom{under("needs ", case.bath)}
+        activity Snack: in Kitchen{under("needs ", case.snack)}
+        """
+    )
+  )
   for at, needs in [case.feed, case.play, case.bath, case.snack] {
     if not needs.is_empty() { state.toggle_activity(at) }
   }

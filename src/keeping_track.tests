@@ -1,5 +1,4 @@
 // Follows things from being set out to being used up or put back, by the keys and the screen.
-import ./app { App }
 import ./driver { Screen, down, escape }
 import ./fixtures
 
@@ -38,9 +37,6 @@ test "the finder follows a tick at once, and unticking undoes it" {
 }
 
 const one_seat = """
-  person Maya
-    reaches 40 cm to 130 cm
-    lifts 2.5 kg
   activity Feed: in Kitchen
     needs seat
   activity Play: in Nursery
@@ -53,7 +49,7 @@ const one_seat = """
   """
 
 test "a heavy seat stays in the room that wants it, and moves on when it doesn't" {
-  var screen = Screen.new(fixtures.parse(one_seat))
+  var screen = Screen.in_mayas_home(one_seat)
   screen.choose("Play")
   screen.tick_first(1)
   screen.choose("Feed")
@@ -75,7 +71,7 @@ test "a heavy seat stays in the room that wants it, and moves on when it doesn't
 }
 
 test "a line that moves a heavy thing on still says that she can't open it" {
-  var screen = Screen.new(fixtures.parse("{one_seat}, closed by strap"))
+  var screen = Screen.in_mayas_home("{one_seat}, closed by strap")
   screen.carry_out("Play", lines: 1)
   screen.choose("Feed")
   expect screen.says("From Nursery") and screen.says("Maya can't open its strap")
@@ -83,7 +79,7 @@ test "a line that moves a heavy thing on still says that she can't open it" {
 
 test "a heavy seat that was left in the room stands in for a cushion" {
   story = "activity Story: in Nursery\n needs cushion or seat"
-  var screen = Screen.new(fixtures.parse("{one_seat}\n    thing cushion\n{story}"))
+  var screen = Screen.in_mayas_home("{one_seat}\n    thing cushion\n{story}")
   screen.carry_out("Play", lines: 1)
   screen.choose("Story")
   expect screen.draw().panel()
@@ -288,14 +284,10 @@ test "+ and - change no count in the list or in putting back, and are typed in t
   }
 }
 
-fn with_fruit(rest: Str) -> Screen {
-  Screen.new(fixtures.parse("person Maya\n reaches 40 cm to 130 cm\n lifts 2.5 kg\n{rest}"))
-}
-
 const short_and_all_out = "Short of 1 thing. Nothing left to set out."
 
 test "a need that's short either way keeps what was set out for it" {
-  var screen = with_fruit("""
+  var screen = Screen.in_mayas_home("""
     room Kitchen
       place Shelf: at 180 cm
         supply pear: 1
@@ -329,7 +321,7 @@ test "the choice that goes furthest wins, and then the one that needs no fetchin
     ("4, at 180 cm", "4, at 80 cm", "2 × apple", []),
     ("4, at 180 cm", "4, at 180 cm", "2 × pear", ["[ ] 4 × pear"]),
   )
-  var screen = with_fruit("""
+  var screen = Screen.in_mayas_home("""
     room Kitchen
       supply pear: {pears}
       supply apple: {apples}
@@ -357,7 +349,7 @@ const heavy_and_short = """
   """
 
 fn with_heavy_things_set_out() -> Screen {
-  var screen = with_fruit(heavy_and_short)
+  var screen = Screen.in_mayas_home(heavy_and_short)
   for name in ["Cook", "Feed", "Clean"] { screen.choose(name) }
   screen.tick_first(4)
   expect screen.says("! 1 × wipes missing") and screen.status() == short_and_all_out
@@ -374,14 +366,13 @@ test "a restart doesn't send for the helper again because heavy things have move
 
 test "a finished list gives way to a better one, once her file has more" {
   var screen = with_heavy_things_set_out()
-  more =
-    with_fruit(heavy_and_short.replace("room Porch", "room Porch\n  supply rice: 1 kg, at 2 m"))
-  screen.state = App.resume(more.state.household, screen.state.record())
+  more = heavy_and_short.replace("room Porch", "room Porch\n  supply rice: 1 kg, at 2 m")
+  screen.restart_with(fixtures.maya + more)
   expect not screen.says("missing") and screen.status() == "2 left to set out."
 }
 
 test "a finished list also gives way after a refill, even if that screen is never left" {
-  var screen = with_fruit("""
+  var screen = Screen.in_mayas_home("""
     room Kitchen
       supply pear: 3, at 180 cm
       supply apple: 2, at 80 cm

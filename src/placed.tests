@@ -5,7 +5,7 @@ import ./plan
 // She can reach `light` pads, and can't lift 5 more, of which `out` are set out in each room. Each
 // room has an activity that needs some. Returns what each room is brought, from each stash.
 fn brought(kind: Kind, light: Int, out: [u32], needs: [Int]) -> List<(Size, List<Int>)> {
-  var text = "person A\n reaches 0 m to 1 m\n lifts 1 kg\n"
+  var text = copy fixtures.person_a
   for room, amount in needs {
     text += "room R{room}\nactivity Job {room}: in R{room}\n needs {amount} pads\n"
   }

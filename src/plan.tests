@@ -38,7 +38,7 @@ type Wish { activity: Few, favorite: Want, substitutes: List<Want> } where subst
 type Wishes = List<Wish> where it.size <= 6
 
 fn small_world(shelves: [Shelves; 4], wishes: [Wish]) -> Home {
-  var text = "person A\n reaches 0 m to 1 m\n lifts 1 kg\nroom Hall\n"
+  var text = fixtures.person_a + "room Hall\n"
   for at, held in shelves {
     keyword = if at < 2 { "supply" } else { "thing" }
     text += " {keyword} t{at}: {held.low}, at 1 m\n {keyword} t{at}: {held.high}, at 2 m\n"

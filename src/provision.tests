@@ -10,7 +10,8 @@ fn provide_in_one_room(person: Person, thing: Thing, wanted: Size) -> Provision 
 // Provides nappies from stashes that have these details. She reaches 1 m, and lifts 1 kg.
 fn from_stashes(stashes: [Str], wanted: Size) -> (List<Int>, Int) {
   household = fixtures.parse(
-    "person A\n reaches 0 m to 1 m\n lifts 1 kg\nroom Hall\n"
+    fixtures.person_a
+      + "room Hall\n"
       + stashes.map(details => " supply nappies: {details}\n").join("")
   )
   provision = provide_in_one_room(household.person, household.things[0], wanted)

@@ -53,18 +53,17 @@ const nouns: List<(Text, Text)> = [
 
 // Checks that the query finds a name, whether it's a thing's, a place's or a room's.
 fn expect_found(query: Str, name: Str) {
-  household = fixtures.parse("""
-    person A
-      reaches 1 m to 1 m
-      lifts 1 kg
-    room Hall
-      thing {name}: at 1 m
-      place {name}: at 1 m
-        thing 1
-      thing 2: at 1 m
-    room {name}
-      thing 3: at 1 m
-    """)
+  household = fixtures.parse(
+    fixtures.person_a + """
+      room Hall
+        thing {name}: at 1 m
+        place {name}: at 1 m
+          thing 1
+        thing 2: at 1 m
+      room {name}
+        thing 3: at 1 m
+      """
+  )
   expect Index.new(household).find(query).map(hit => hit.thing) == [0, 1, 3]
 }
 
@@ -84,15 +83,14 @@ test "any one slip in a long word is forgiven, in any kind of name" (position: u
 }
 
 test "the place that she can reach comes first" {
-  household = fixtures.parse("""
-    person A
-      reaches 1 m to 1 m
-      lifts 1 kg
-    room Hall
-      thing keys: at 2 m
-      thing keys: 0, at 1 m
-      thing keys: at 1 m
-    """)
+  household = fixtures.parse(
+    fixtures.person_a + """
+      room Hall
+        thing keys: at 2 m
+        thing keys: 0, at 1 m
+        thing keys: at 1 m
+      """
+  )
   expect Index.new(household).find("keys").map(hit => hit.stash) == [2, 0, 1]
 }
 

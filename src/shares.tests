@@ -2,19 +2,18 @@ import ./fixtures
 
 // Room 0 has 1 heavy seat, room 1 has 2, and room 2 has 3 beside a light one.
 fn divided(lacked: [(Size, Int)]) -> List<List<Int>> {
-  household = fixtures.parse("""
-    person A
-      reaches 0 m to 1 m
-      lifts 1 kg
-    room Den
-      thing seat: at 1 m, weighs 2 kg
-    room Hall
-      thing seat: 2, at 1 m, weighs 2 kg
-    room Loft
-      thing seat: 3, at 1 m, weighs 2 kg
-      thing seat: at 2 m
-    room Porch
-    """)
+  household = fixtures.parse(
+    fixtures.person_a + """
+      room Den
+        thing seat: at 1 m, weighs 2 kg
+      room Hall
+        thing seat: 2, at 1 m, weighs 2 kg
+      room Loft
+        thing seat: 3, at 1 m, weighs 2 kg
+        thing seat: at 2 m
+      room Porch
+      """
+  )
   divide(household.person, household.things[0], lacked.map(((room, amount)) => Lack {
     room,
     amount,

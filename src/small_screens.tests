@@ -100,7 +100,7 @@ test "Down and Up each show all that there is to put back, at 40 by 14" {
 test "all that was forgotten can be read at 40 by 14, even with nothing chosen" {
   var state = App.new(fixtures.sample())
   for activity in 0..6 { state.toggle_activity(activity) }
-  for row in 0..state.list.row_count() { state.toggle_tick(row) }
+  fixtures.tick_all(edit state)
 
   var tall = Screen.new(size: (40, 300)), small = Screen.new(size: (40, 14))
   small.state = App.resume(fixtures.parse(fixtures.two_rooms), state.record())

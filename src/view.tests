@@ -107,7 +107,7 @@ test "the list admits it when the search for substitutes gave up, and only then"
   expect not after(" {down}".repeat(household.activities.size), household).text().contains(notice)
 
   // Forty needs compete for five supplies, and she can reach only a few of each.
-  var text = "person A\n reaches 0 m to 1 m\n lifts 1 kg\nroom Den\n"
+  var text = fixtures.person_a + "room Den\n"
   for at in 0..5 {
     text += " supply s{at}: 7, at 1 m\n supply s{at}: 99, at 2 m\n"
   }
@@ -149,7 +149,7 @@ test "an amount of 1 is shown with the word that she wrote" {
 }
 
 test "a home with nothing in it can be used" {
-  var screen = Screen.new(fixtures.parse("person A\n reaches 0 m to 1 m\n lifts 1 kg"), (160, 24))
+  var screen = Screen.new(fixtures.parse(fixtures.person_a), (160, 24))
   text = screen.press(" +=-d{down}\t \rfa{down}\r{escape}").text()
   expect text.contains("The file has no activities yet.")
   expect screen.state.chosen.is_empty()

@@ -6,16 +6,15 @@ test "a word that follows 1 on any line about a thing is the one that's shown" (
   (one, many) =
     each(("lens", "lens"), ("series", "series"), ("dose", "doses"), ("glass", "glasses"))
   amounts = is_one.map(is_single => if is_single { "1 {one}" } else { "11 {many}" })
-  household = fixtures.parse("""
-    person A
-      reaches 0 m to 1 m
-      lifts 1 kg
-    room Hall
-      supply spare: {amounts[0]}, at 1 m
-      supply spare: {amounts[1]}, at 2 m
-    activity Job: in Hall
-      needs {amounts[2]} of spare or {amounts[3]} spare
-    """)
+  household = fixtures.parse(
+    fixtures.person_a + """
+      room Hall
+        supply spare: {amounts[0]}, at 1 m
+        supply spare: {amounts[1]}, at 2 m
+      activity Job: in Hall
+        needs {amounts[2]} of spare or {amounts[3]} spare
+      """
+  )
   expect quantity(household.things[0], 1) == "1 {one} of spare"
 }
 

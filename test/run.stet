@@ -8,6 +8,11 @@ import extra/tui
 
 const sample: [u8] = embed "../sample.txt"
 
+const ada = "person Ada\n reaches 40 cm to 130 cm\n lifts 2 kg\n"
+
+const down = "\x1b[B"
+const escape = "\x1b"
+
 // Plays the program's output on `screen`, which is a terminal emulator, until that shows `text`.
 fn wait_for(terminal: net.Conn, edit screen: tui.Pane, text: Str) {
   while not screen.frame(0).text().contains(text) {
@@ -58,7 +63,7 @@ fn play(file: [u8], steps: [(Str, Str)], has_record: Bool = false) {
 // A home with 20,000 things. Its activities have 1,000 needs in all, which compete for 20 scarce
 // supplies in more ways than could ever be tried.
 fn mansion() -> Text {
-  var text = "person Ada\n reaches 40 cm to 130 cm\n lifts 2 kg\n"
+  var text = copy ada
   for room in 0..100 {
     text += "room Room {room}\n"
     for shelf in 0..20 {
@@ -85,7 +90,7 @@ fn mansion() -> Text {
 
 // A home with 20,000 heavy seats and sacks, of which each of 100 rooms needs more than it has.
 fn warehouse() -> Text {
-  var text = "person Ada\n reaches 40 cm to 130 cm\n lifts 2 kg\n"
+  var text = copy ada
   pair = " thing seat: at 1 m, weighs 4 kg\n supply rice: 5 kg, at 1 m\n"
   for room in 0..100 {
     text += "room Room {room}\n{pair}"
@@ -102,26 +107,27 @@ fn main() {
     (" ", "3 left to set out."),
     ("\t ", "[x] rinsing jug"),
     ("fsling", "Blue box is hard to open"),
-    ("\x1b", "2 left to set out."),
+    (escape, "2 left to set out."),
   ])
   play(mansion().bytes, [
     start,
-    (" \x1b[B".repeat(20)[..], "[x] Job 19"),
+    (" {down}".repeat(20)[..], "[x] Job 19"),
     ("", "There were too many substitutes"),
     ("+".repeat(9)[..], "[9] Job 19"),
     ("d", "[8] Job 19"),
     ("-", "[7] Job 19"),
     ("fgadgte 99-19-9", "Shelf 19 is too high (190 cm)"),
-    ("\x1b", "left to set out."),
+    (escape, "left to set out."),
     ("fgdaget99-19-9", "Nothing in the file has a name like that."),
-    ("\x1b", "left to set out."),
+    (escape, "left to set out."),
     ("fgadget99-19-9 rom", "Shelf 19 is too high (190 cm)"),
-    ("\x1b", "left to set out."),
+    (escape, "left to set out."),
   ])
 
   // Each key gets its own wait, since the screen isn't drawn while more are queued.
   chosen = List.filled_by(100, job => "[x] Job {job}")
-  to_first_tick = [start] + chosen.map(text => (" \x1b[B", text[..])) + [("\t ", "[x] seat")]
+  choose = " {down}"
+  to_first_tick = [start] + chosen.map(text => (choose[..], text[..])) + [("\t ", "[x] seat")]
   play(warehouse().bytes, to_first_tick)
   play(warehouse().bytes, to_first_tick, has_record: true)
   play(
@@ -132,14 +138,14 @@ fn main() {
       ("d", "[x] Job 0"),
       ("d", "[ ] Job 0"),
       ("fseat", "seat: set out"),
-      ("\x1bp ", "[x] seat"),
-      ("\x1bp", "nothing to put back"),
+      ("{escape}p ", "[x] seat"),
+      ("{escape}p", "nothing to put back"),
     ],
     has_record: true,
   )
 
   io.remove("record")
-  play(sample, [start, (" \t \x1b[B ", "1 left to set out.")], has_record: true)
+  play(sample, [start, (" \t {down} ", "1 left to set out.")], has_record: true)
   play(
     sample,
     [("", "[x] Baby's bath"), ("", "1 left to set out."), ("", "[ ] baby tub"), ("+", "[2] Baby")],
