@@ -16,6 +16,9 @@ pub const to_end = "\x1b[F"
 pub const escape = "\x1b"
 pub const control_c = "\x03"
 
+pub const all_is_well = "Everything is within reach."
+pub const short_and_all_out = "Short of 1 thing. Nothing left to set out."
+
 pub data Screen { session: ui.Session, state: App }
 
 // The size is in columns and rows. Unless it's given, no line of a test's list wraps or scrolls.

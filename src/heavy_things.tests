@@ -1,6 +1,6 @@
 // Reads the helper's list in homes where several rooms need something that she can't lift.
 import ./app { App }
-import ./driver { Screen }
+import ./driver { Screen, all_is_well }
 import ./fixtures
 
 // The lines under each place, and what each activity needs. Either can have several, split by ";".
@@ -71,7 +71,7 @@ test "a heavy supply is divided between the rooms that use it" {
   state.toggle_tick(0)
   expect status(state) == "1 left to set out."
   state.toggle_tick(1)
-  expect status(state) == "Everything is within reach."
+  expect status(state) == all_is_well
 }
 
 test "what she can carry counts toward the first activities, and the last room goes short" {
@@ -139,7 +139,7 @@ test "a reusable thing that she can carry counts in every room" {
   ]
 
   for row in 0..2 { state.toggle_tick(row) }
-  expect status(state) == "Everything is within reach."
+  expect status(state) == all_is_well
 }
 
 test "an entry's lines are in the order of the rooms, whichever is served first" {
@@ -169,4 +169,55 @@ test "she keeps a heavy favorite if there's one for each room" {
     "seat; {from_shelf}; To Kitchen; For Feed; {put_down}",
     "seat; {from_shelf}; To Nursery; For Play; {put_down}",
   ]
+}
+
+const one_seat = """
+  activity Feed: in Kitchen
+    needs seat
+  activity Play: in Nursery
+    needs seat
+  room Kitchen
+  room Nursery
+  room Store
+    place Shelf: at 180 cm
+      thing seat: weighs 4 kg
+  """
+
+test "a heavy seat stays in the room that wants it, and moves on when it doesn't" {
+  var screen = Screen.in_mayas_home(one_seat)
+  screen.choose("Play")
+  screen.tick_first(1)
+  screen.choose("Feed")
+  expect screen.draw().panel() == [
+    "Needed in two rooms",
+    "! seat",
+    "At Nursery",
+    "For Feed, Play",
+    "It's also needed in Kitchen, and Maya can't move it.",
+  ]
+  expect screen.status() == "All set out, but something heavy is needed in two rooms."
+
+  screen.choose("Play")
+  expect screen.lines() == ["[ ] seat"]
+    and screen.says("Nursery; [ ] seat; From Nursery; To Kitchen")
+
+  screen.tick_first(1)
+  expect screen.press("p").panel() == ["Kitchen", "[ ] seat", "From Kitchen", "To Store › Shelf"]
+}
+
+test "a line that moves a heavy thing on still says that she can't open it" {
+  var screen = Screen.in_mayas_home("{one_seat}, closed by strap")
+  screen.carry_out("Play", lines: 1)
+  screen.choose("Feed")
+  expect screen.says("From Nursery") and screen.says("Maya can't open its strap")
+}
+
+test "a heavy seat that was left in the room stands in for a cushion" {
+  story = "activity Story: in Nursery\n needs cushion or seat"
+  var screen = Screen.in_mayas_home("{one_seat}\n    thing cushion\n{story}")
+  screen.carry_out("Play", lines: 1)
+  screen.choose("Story")
+  expect screen.draw().panel()
+    == ["Already within reach", "✓ seat", "At Nursery", "For Story (instead of cushion)"]
+  expect screen.status() == all_is_well
 }

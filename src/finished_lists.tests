@@ -1,6 +1,11 @@
+// Checks that the helper can leave once all is set out, and isn't needed after a restart or a `d`.
 import random
+import ./app { App }
+import ./demand { Times }
 import ./drawn_homes { Job }
+import ./driver { Screen, short_and_all_out }
 import ./fixtures
+import ./home { Home }
 
 fn with_all_set_out(take household: Home, counts: [Times; 4] = [1; 4]) -> App {
   var state = App.new(household)
@@ -128,4 +133,60 @@ test "a restart asks for nothing even if the search would now pick differently" 
 test "a restart doesn't move heavy things between rooms that are left lacking" {
   household = fixtures.parse(drawn_homes.draw(700, is_mostly_heavy: true).text())
   expect_restarts_to_ask_for_nothing(with_all_set_out(household))
+}
+
+// Either way one need is short by a third, so only where things have been put can tip the balance.
+const heavy_and_short = """
+  room Den
+    supply rice: 6 kg, at 1 m
+    supply wipes: 3, at 1 m, weighs 3 kg
+  room Hall
+  room Porch
+  activity Cook: in Den
+    needs 2 kg of rice
+  activity Clean: in Porch
+    needs 3 wipes
+  activity Feed: in Hall
+    needs 2 kg of rice
+    needs 1 wipes or 3 kg of rice
+  """
+
+fn with_heavy_things_set_out() -> Screen {
+  var screen = Screen.in_mayas_home(heavy_and_short)
+  for name in ["Cook", "Feed", "Clean"] { screen.choose(name) }
+  screen.tick_first(4)
+  expect screen.says("! 1 × wipes missing") and screen.status() == short_and_all_out
+  screen
+}
+
+test "a restart doesn't send for the helper again because heavy things have moved" {
+  var screen = with_heavy_things_set_out()
+  for _ in 0..2 {
+    screen.restart()
+    expect screen.says("! 1 × wipes missing") and screen.status() == short_and_all_out
+  }
+}
+
+test "a finished list gives way to a better one, once her file has more" {
+  var screen = with_heavy_things_set_out()
+  more = heavy_and_short.replace("room Porch", "room Porch\n  supply rice: 1 kg, at 2 m")
+  screen.restart_with(fixtures.maya + more)
+  expect not screen.says("missing") and screen.status() == "2 left to set out."
+}
+
+test "a finished list also gives way after a refill, even if that screen is never left" {
+  var screen = Screen.in_mayas_home("""
+    room Kitchen
+      supply pear: 3, at 180 cm
+      supply apple: 2, at 80 cm
+    activity Snack: in Kitchen
+      needs 3 pear or 3 apple
+    """)
+  screen.carry_out("Snack", lines: 1)
+  screen.choose("Snack")
+  expect screen.status() == short_and_all_out
+
+  _ = screen.press("p ")
+  screen.restart()
+  expect screen.lines() == ["[ ] 3 × pear"] and not screen.says("missing")
 }
