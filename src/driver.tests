@@ -52,6 +52,12 @@ pub fn Screen.press(edit self, keys: Str) -> Picture {
   @draw()
 }
 
+// Returns what a new run shows after these keys, at 100 by 50.
+pub fn after(keys: Str, take household: Home = fixtures.sample()) -> Picture {
+  var screen = Screen.new(household, (100, 50))
+  screen.press(keys)
+}
+
 // Returns the keys that go to an activity, and then press this one.
 pub fn on_activity(at: Int, key: Str) -> Text { "{left}{to_top}{down.repeat(at)}{key}" }
 

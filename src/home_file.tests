@@ -1,5 +1,7 @@
 import unicode
 import ./drawn_homes { Drawing, Kept, Level, Stuff }
+import ./driver { after, down }
+import ./fixtures
 
 const maya = "person Maya\n  reaches 40 cm to 1.3 m\n  lifts 2 kg\n  opens Door, zip\n"
 
@@ -344,6 +346,24 @@ test "a name with no whole phrase in it is kept as it's written" {
     "cups, blue",
   )
   expect read(on_shelf(["thing {name}: 2, at 1 m"])).things[0].name == name
+}
+
+test "a place's name can have \"at\" in it, with no number" {
+  household = fixtures.parse(fixtures.sample_with([(32, ["place Shelf at the back: at 180 cm"])]))
+  expect after("{down} ", household).spaced_panel().first_items(3)
+    == ["Nursery", "[ ] 1 × nappies", "From Nursery › Wardrobe › Shelf at the back"]
+}
+
+test "a thing's name can have a number in it, and an activity's can have a time" {
+  household = fixtures.parse(fixtures.sample_with([
+    (29, ["supply sleepsuit: 4", "thing Flat 2 key", "thing 30 cm ruler"]),
+    (79, ["activity Feed at 3 pm: in Kitchen"]),
+  ]))
+  expect after("", household).text().contains("[ ] Feed at 3 pm")
+
+  name = each("Flat 2 key", "30 cm ruler")
+  expect after("f{name}", household).spaced_panel()
+    == [name, "✓  {name}: within reach", "Nursery › Dresser"]
 }
 
 test "other lines can have the phrases" {

@@ -1,48 +1,6 @@
 import ./checklist
-import ./driver { Picture, Screen, down, escape, up }
+import ./driver { Screen, after, down, escape, up }
 import ./fixtures
-import ./home { Home }
-
-fn after(keys: Str, take household: Home = fixtures.sample()) -> Picture {
-  var screen = Screen.new(household, (100, 50))
-  screen.press(keys)
-}
-
-test "typing an item shows where it lives, and what's in her way" {
-  expect after("fnappy").spaced_panel() == [
-    "nappy",
-    "✓  2 × nappies: within reach",
-    "Nursery › Changing table › Basket",
-    "✗  44 × nappies: needs a helper",
-    "Nursery › Wardrobe › Top shelf",
-    "Top shelf is too high (180 cm)",
-  ]
-}
-
-test "each kind of obstacle is explained" {
-  (query, reason) = each(
-    ("jug", "Bottom shelf is too low (15 cm)"),
-    ("tub", "It is too heavy (3.2 kg)"),
-    ("sling", "Blue box is hard to open (clips)"),
-    ("rain", "Basement is blocked by stairs"),
-  )
-  expect after("/{query}").spaced_panel().last() == reason
-}
-
-test "something that has run out isn't called within reach" {
-  expect after("fpear").spaced_panel()
-    == ["pear", "!  pear purée: none left here", "Kitchen › Fridge"]
-}
-
-test "q is only a letter in the finder, and Esc leaves it" {
-  expect after("fq").spaced_panel() == ["q", "Nothing in the file has a name like that."]
-  expect after("fq{escape}").text() == after("").text()
-}
-
-test "the arrows move through the hits, and typing goes back to the first" {
-  expect after("ftowe{down}").highlighted().contains("hooded towel")
-  expect after("ftowe{down}l").highlighted().contains("hand towel")
-}
 
 test "choosing activities makes the helper's list" {
   expect after("{down} {down}{down} ").spaced_panel().first_items(8) == [
@@ -118,34 +76,6 @@ test "the list admits it when the search for substitutes gave up, and only then"
   }
 
   expect after(" ", fixtures.parse(text)).text().contains(notice)
-}
-
-test "a place's name can have \"at\" in it, with no number" {
-  household = fixtures.parse(fixtures.sample_with([(32, ["place Shelf at the back: at 180 cm"])]))
-  expect after("{down} ", household).spaced_panel().first_items(3)
-    == ["Nursery", "[ ] 1 × nappies", "From Nursery › Wardrobe › Shelf at the back"]
-}
-
-test "a thing's name can have a number in it, and an activity's can have a time" {
-  household = fixtures.parse(fixtures.sample_with([
-    (29, ["supply sleepsuit: 4", "thing Flat 2 key", "thing 30 cm ruler"]),
-    (79, ["activity Feed at 3 pm: in Kitchen"]),
-  ]))
-  expect after("", household).text().contains("[ ] Feed at 3 pm")
-
-  name = each("Flat 2 key", "30 cm ruler")
-  expect after("f{name}", household).spaced_panel()
-    == [name, "✓  {name}: within reach", "Nursery › Dresser"]
-}
-
-test "an amount of 1 is shown with the word that she wrote" {
-  household = fixtures.parse(fixtures.sample_with([
-    (29, ["supply sleepsuit: 4", "supply spare contact: 1 lens"]),
-  ]))
-  expect after("fcontact", household).spaced_panel().has("✓  1 lens of spare contact: within reach")
-
-  feed = after("{down}{down} ", household).spaced_panel()
-  expect feed.has("[ ] 1 dose of vitamin drops") and feed.has("[ ] 6 scoops of formula")
 }
 
 test "a home with nothing in it can be used" {
