@@ -89,6 +89,28 @@ test "one choice meets a need for all of the times" {
     and screen.to_put_back() == ["Used up", "[ ] 6 × tissues"]
 }
 
+test "after d, the time that's left goes back to her favorite if there's now enough" {
+  var screen = Screen.new()
+  screen.choose("Nappy changes", key: "++")
+  screen.choose("Sitting outside")
+  expect screen.lines().size == 3 and screen.says("✓ 2 × washcloth")
+
+  screen.tick_first(3)
+  screen.choose("Nappy changes", key: "d")
+  expect screen.status() == all_is_well
+  expect screen.says("✓ 10 × wipes") and not screen.says("washcloth")
+  expect screen.to_put_back() == [
+    "Nursery",
+    "[ ] 1 × nappies",
+    "Living room",
+    "[ ] sun hat",
+    "[ ] baby sling",
+    "Used up",
+    "[ ] 3 × nappies",
+  ]
+  expect screen.press("p").panel().last() == "From Nursery › Wardrobe › Top shelf"
+}
+
 test "each room's share of something heavy follows its counts" {
   var screen = with_feeds()
   screen.choose("Rinse", key: "++")

@@ -11,6 +11,14 @@ test "typing an item shows where it lives, and what's in her way" {
   ]
 }
 
+test "a place's name finds only the entries that are in it" {
+  expect after("ftabel").panel().filter(row => row.starts_with("Nursery")) == [
+    "Nursery › Changing table",
+    "Nursery › Changing table › Basket",
+    "Nursery › Changing table › Basket",
+  ]
+}
+
 test "each kind of obstacle is explained" {
   (query, reason) = each(
     ("jug", "Bottom shelf is too low (15 cm)"),

@@ -6,6 +6,7 @@ import ./drawn_homes { Job }
 import ./driver { Screen, short_and_all_out }
 import ./fixtures
 import ./home { Home }
+import ./record
 
 fn with_all_set_out(take household: Home, counts: [Times; 4] = [1; 4]) -> App {
   var state = App.new(household)
@@ -165,6 +166,25 @@ test "a restart doesn't send for the helper again because heavy things have move
     screen.restart()
     expect screen.says("! 1 × wipes missing") and screen.status() == short_and_all_out
   }
+}
+
+// An earlier release saved this for that home, once all was set out.
+const earlier_record = `{"chosen":[{"name":"Cook","picks":[0],"times":1},`
+  + `{"name":"Clean","picks":[0],"times":1},{"name":"Feed","picks":[0,0],"times":1}],"entries":[`
+  + `{"thing":"rice","place":{"names":["den"],"repeat":0},"amount":6,"unit":"kg","out":[`
+  + `{"room":"Den","spot":"where_it_is_used","amount":2,"is_ready":false},`
+  + `{"room":"Hall","spot":"where_it_is_used","amount":2,"is_ready":false}],"used_up":0},`
+  + `{"thing":"wipes","place":{"names":["den"],"repeat":0},"amount":3,"unit":"","out":[`
+  + `{"room":"Porch","spot":"where_it_is_used","amount":3,"is_ready":false}],"used_up":0}],`
+  + `"finished_in":"6755063941081091623"}`
+
+test "a list that an earlier release finished stays finished, and is saved in the same form" {
+  expect with_heavy_things_set_out().state.record().text() == earlier_record
+
+  saved = record.read(earlier_record.bytes) else panic("it's whole")
+  var screen = Screen.of(App.resume(fixtures.parse(fixtures.maya + heavy_and_short), saved))
+  expect not screen.says("Forgotten") and screen.says("! 1 × wipes missing")
+  expect screen.says("✓ 4 kg of rice; At Den, and Hall") and screen.status() == short_and_all_out
 }
 
 test "a finished list gives way to a better one, once her file has more" {

@@ -221,3 +221,25 @@ test "a heavy seat that was left in the room stands in for a cushion" {
     == ["Already within reach", "✓ seat", "At Nursery", "For Story (instead of cushion)"]
   expect screen.status() == all_is_well
 }
+
+test "a seat that's been moved on is still in its new room after a restart" {
+  var screen = Screen.in_mayas_home("""
+    room Kitchen
+    room Nursery
+    room Store
+      thing seat: at 180 cm, weighs 4 kg, closed by strap
+    activity Feed: in Kitchen
+      needs seat
+    activity Play: in Nursery
+      needs seat
+    """)
+  screen.carry_out("Play", lines: 1)
+  screen.choose("Feed")
+  expect screen.says("[ ] seat; From Nursery; To Kitchen")
+
+  screen.tick_first(1)
+  screen.restart()
+  expect screen.draw().panel() == ["Already within reach", "✓ seat", "At Kitchen", "For Feed"]
+  expect screen.status() == all_is_well
+  expect screen.press("p").panel() == ["Kitchen", "[ ] seat", "From Kitchen", "To Store"]
+}

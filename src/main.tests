@@ -95,6 +95,18 @@ test "a comment at the end of a line is refused, and isn't read as part of it" {
   expect Log.lines == ["reach: home.txt, line {line}: {message}"]
 }
 
+test "a need that no room has gets a suggestion, but not for a slip in a short word" {
+  run_as_written()
+  (line, name, advice): (Int, Str, Str) = each(
+    (67, "bath thermomiter", `Did you mean "bath thermometer"?`),
+    (66, "baby tbu", "If you have none, list it in a room with the amount 0."),
+  )
+  Fs.files["home.txt"] = fixtures.sample_with([(line, ["needs {name}"])]).into_bytes()
+  Stdin.after(1s, "q")  // So that the test ends even if the file is accepted.
+  expect main() == 1
+  expect Log.lines == ["reach: home.txt, line {line}: No room has \"{name}\". {advice}"]
+}
+
 const not_utf8 = "This line has a character that can't be read. Save the file as UTF-8."
 
 test "an accent that was saved as Latin-1 is reported with its line" {
@@ -276,6 +288,21 @@ test "what she can no longer open is forgotten, and what's used up of it stays s
   put_back = screen_after(["p"]).text()
   (out, some(used_up)) = put_back.cut_text("Used up") else panic("nothing is used up")
   expect used_up.contains("[ ] 6 scoops of formula") and not out.contains("formula")
+}
+
+test "if only some of what's out was got ready, all of it is forgotten once she can't open it" {
+  run_as_written()
+  edit_file("weighs 800 g", "weighs 800 g, closed by clips")
+  _ = screen_after([to_bottle_feed, " ", tick_three])
+  edit_file("lid, zip", "lid, zip, clips")
+  _ = screen_after([to_bottle_feed, "+", tick_three])
+  edit_file("lid, zip, clips", "lid, zip")
+  screen = screen_after([])
+  list = screen.panel_words()
+  expect list.starts_with("Forgotten, since the file changed formula (out in Kitchen) Kitchen")
+  expect list.contains("[ ] 12 scoops of formula") and screen.text().contains("1 left to set out.")
+  expect list.contains("Maya can't open its clips, so get it ready to use.")
+  expect list.contains("✓ 2 doses of vitamin drops")
 }
 
 test "a record that doesn't say what was got ready forgets what she can't open" {

@@ -42,6 +42,20 @@ test "plurals and slips are forgiven in a place's name too" {
   expect found("top shelves") == ["hooded towel", "nappies", "wipes"]
 }
 
+test "things that have the name come before those in a place that has it" {
+  expect found("bath") == [
+    "bath thermometer",
+    "baby tub",
+    "baby wash",
+    "hand towel",
+    "rinsing jug",
+    "vitamin drops",
+    "washcloth",
+  ]
+  expect found("wardrobe box") == ["baby sling", "sun hat"]
+  expect found("tabel") == ["changing mat", "nappies", "wipes"]
+}
+
 const nouns: List<(Text, Text)> = [
   ("basket", "baskets"),
   ("box", "boxes"),
@@ -149,7 +163,7 @@ test "a word with a slip in it finds its thing before it's finished" {
 }
 
 test "no more is forgiven than one slip in a word of three letters" {
-  query = each("tq", "baby tq", "tqq", "tqwqls", "pqaymat", "fridgebib", "kitchenfridge")
+  query = each("tq", "baby tq", "tqq", "tqwqls", "pqaymat", "plyamat", "fridgebib", "kitchenfridge")
   expect found(query).is_empty()
 }
 

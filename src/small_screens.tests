@@ -119,6 +119,15 @@ test "the help names the keys for counts, in one line of 80 columns or two of 40
   expect help == "space choose + = more - less d done tab to list f find p put back q quit"
 }
 
+test "the activities are above the list at 71 columns, and beside it at 72" {
+  (columns, is_beside, in_sight) = each((71, false, 4), (72, true, 6))
+  var screen = Screen.new(size: (columns, 24))
+  picture = screen.draw()
+  top = picture.text().lines()[1]
+  expect top.contains("This afternoon") and top.contains("Before the helper leaves") == is_beside
+  expect picture.activities().count(line => line.starts_with("[ ]")) == in_sight
+}
+
 test "a failed save hides none of the activities or the list at 40 by 14" {
   var screen = Screen.new(size: (40, 14))
   before = screen.press(" ").text()
