@@ -120,7 +120,7 @@ pub fn App.ledger_now(self) -> Ledger {
   }
 
   if @put_back is some(put_back) {
-    for row in put_back.ticked { book.move(put_back.lots[row], :kept) }
+    for row in put_back.ticked { book.move(put_back.lots[row], :stored) }
   }
 
   book
@@ -131,7 +131,7 @@ fn App.start_list(edit self, take chosen: Map<Size, Times>, take book: Ledger) {
   proved require ledger.leaves_nothing_shut(book, @household)
   claim identical(@chosen, old chosen) and @ticked.is_empty()
   claim @ledger.tallies == (old book).tallies
-  claim not @list.planned.is_kept
+  claim not @list.planned.repeats_finished_list
 
   var earlier = List<Pick>()
   for activity in @chosen.keys().sorted() {
@@ -293,7 +293,7 @@ pub fn App.find(edit self, query: Str) {
   var hits = List<Lot>()
   for hit in @index.find(query, book.emptied()) {
     hits += book.lots_out(hit.thing, hit.stash)
-    hits.push(book.lot(hit.thing, hit.stash, :kept))
+    hits.push(book.lot(hit.thing, hit.stash, :stored))
   }
 
   @finder = Finder { query, hits: Frozen.of(hits) }

@@ -25,7 +25,7 @@ pub data Checklist {
   shortages: List<Size>,
   // The things that have a two-room warning with no errand to go on.
   stranded: List<Size>,
-  // These are in order of the rooms where the things are kept.
+  // These are in order of the rooms that the things are taken from.
   errands: List<Errand>,
   // The things that are wanted, and that she can get by herself.
   ready: List<Size>,
@@ -100,8 +100,8 @@ spec fn follows(errands: [Errand], household: Home, planned: Plan) -> Bool {
     and every thing, provided in planned.provisions { bring_all(errands, thing, provided) }
 }
 
-// The room and the line of the file where an errand's thing is kept.
-spec fn kept_at(household: Home, errand: Errand) -> (Int, Int) {
+// The room and the line of the file that an errand's thing is taken from.
+spec fn source_of(household: Home, errand: Errand) -> (Int, Int) {
   thing = household.things.get(errand.thing) else return (0, 0)
   stash = thing.stashes.get(errand.stash) else return (0, 0)
   (stash.room, stash.line)
@@ -110,8 +110,8 @@ spec fn kept_at(household: Home, errand: Errand) -> (Int, Int) {
 spec fn is_in_walking_order(errands: [Errand], household: Home) -> Bool {
   every later in 0..errands.size {
     every earlier in 0..later {
-      (kept_at(household, errands[earlier]), errands[earlier].room)
-        <= (kept_at(household, errands[later]), errands[later].room)
+      (source_of(household, errands[earlier]), errands[earlier].room)
+        <= (source_of(household, errands[later]), errands[later].room)
     }
   }
 }
@@ -136,7 +136,7 @@ pub spec fn is_for(list: Checklist, household: Home, chosen: Map<Size, Times>) -
   plan.has_every_need(list.planned.picks, household, chosen)
     and plan.provides_for_picks(list.planned, household)
     and plan.overlooks_no_substitute(list.planned, household)
-    and (if list.planned.is_kept { list.errands.is_empty() })
+    and (if list.planned.repeats_finished_list { list.errands.is_empty() })
     and follows(list.errands, household, list.planned)
     and (every at in 0..household.things.size { overdraws_no_stash(list.errands, household, at) })
     and is_in_walking_order(list.errands, household)
@@ -158,7 +158,7 @@ pub fn make(
   is_finished: Bool = false,
 ) -> Checklist {
   claim is_for(result, household, chosen)
-  claim if result.planned.is_kept { is_finished }
+  claim if result.planned.repeats_finished_list { is_finished }
 
   // If she's told that a thing is already within reach, she doesn't run out of it.
   claim every pick in result.planned.picks {
@@ -189,10 +189,11 @@ pub fn make(
   // The helper never has to come back to a room for more.
   claim every last in 0..result.errands.size {
     every first in 0..last {
-      if kept_at(household, result.errands[first]).0 == kept_at(household, result.errands[last]).0 {
+      if source_of(household, result.errands[first]).0
+          == source_of(household, result.errands[last]).0 {
         every between in first..last {
-          kept_at(household, result.errands[between]).0
-            == kept_at(household, result.errands[last]).0
+          source_of(household, result.errands[between]).0
+            == source_of(household, result.errands[last]).0
         }
       }
     }
@@ -222,7 +223,7 @@ pub fn make(
     plan.first_room_is_served(provided, household, planned.picks, at)
   }
 
-  if planned.is_kept {
+  if planned.repeats_finished_list {
     proof brings_no_errand(errands, household, planned)
   }
 

@@ -207,7 +207,7 @@ test "with things out, the list asks for help or warns only if there's no other 
       for _ in 0..kept.count {
         room = drawing.activities.get(rng.below(6))?.room else continue
         drawing.set_out(kept, 1, room)
-        book.move(Lot { thing, entry, whereabouts: :kept, amount: 1 }, :out(room))
+        book.move(Lot { thing, entry, whereabouts: :stored, amount: 1 }, :out(room))
       }
     }
   }

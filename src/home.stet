@@ -34,7 +34,7 @@ pub data Stash {
   around: List<Place>,
   access: Access = Access {},
   amount: u32 = 1,
-  // Its line in the file, which puts things that are kept together next to each other.
+  // Its line in the file, which puts things that are stored together next to each other.
   line: Int = 0,
   // If it's been set out, this is its entry's position among the thing's stashes.
   out_of: Size? = none,
@@ -46,7 +46,7 @@ pub table Kind | keyword: Str {
   supply       | "supply"
 }
 
-// A kind of thing, with all the places where she keeps some.
+// A kind of thing, with all the places where she has some.
 pub data Thing {
   name: Text,
   kind: Kind,

@@ -171,7 +171,7 @@ fn Inventory.add_stash(edit self, entry: Entry, kind: Kind, room: Size, around: 
   // A sack of 5 kg of rice weighs 5 kg, unless the file says otherwise.
   weight = given.access.weight else details.weight_of(entry, amount)
   thing = @find_or_add_thing(entry, kind, amount.unit)
-  keep_unit_after_one(edit @things[thing], amount)
+  note_unit_after_one(edit @things[thing], amount)
   @things[thing].stashes.push(Stash {
     room,
     around,
@@ -181,7 +181,7 @@ fn Inventory.add_stash(edit self, entry: Entry, kind: Kind, room: Size, around: 
   })
 }
 
-fn keep_unit_after_one(edit thing: Thing, amount: Amount) {
+fn note_unit_after_one(edit thing: Thing, amount: Amount) {
   if amount.count == 1 and not amount.unit.is_empty() and thing.unit_after_one is none {
     thing.unit_after_one = names.key(amount.unit)
   }

@@ -22,7 +22,7 @@ test "her limits are read" {
   expect person.heaviest.text == "2 kg" and person.opens == ["door", "zip"]
 }
 
-test "a thing knows everything that's around it, in each place where it's kept" {
+test "a thing knows everything that's around it, in each place where it's stored" {
   found = read(
     maya + """
       room Hall: closed by Door
@@ -38,7 +38,7 @@ test "a thing knows everything that's around it, in each place where it's kept" 
   expect found.things.map(thing => (thing.name, thing.kind, thing.unit))
     == [("Soap", :supply, "ml"), ("keys", :reusable, "")]
 
-  [boxed, spare] = found.things[0].stashes else panic("soap is kept in two places")
+  [boxed, spare] = found.things[0].stashes else panic("soap is stored in two places")
   expect boxed.around.map(place => place.name) == ["Hall", "Cupboard", "Box"]
   expect boxed.around.map(place => place.access.fastening else "-") == ["door", "latch", "-"]
   expect boxed.around[1].access.height?.text == "90 cm"
@@ -150,8 +150,8 @@ test "a second amount is never taken for part of a unit, in a supply or in a nee
   amount = "{Int(first) + 1} {large}{each(" ", "\u{a0}", " and ", "+", " (", ". ")}{second}{small}"
   expect mistake_in(on_shelf(["supply milk: {amount}, weighs 1 kg"])).starts_with("7: ")
 
-  kept = on_shelf(["supply milk: 9 {large}, weighs 1 kg"])
-  expect mistake_in("{kept}activity Feed: in Hall\n needs {amount} of milk").starts_with("9: ")
+  stocked = on_shelf(["supply milk: 9 {large}, weighs 1 kg"])
+  expect mistake_in("{stocked}activity Feed: in Hall\n needs {amount} of milk").starts_with("9: ")
 }
 
 test "a unit can have a number straight after \"of\", or inside a word" {
@@ -331,7 +331,7 @@ test "a name can end in \"at\" if no number follows the colon" {
   expect thing.name == name and thing.stashes[0].amount == count
 }
 
-test "a name with no whole phrase in it is kept as it's written" {
+test "a name with no whole phrase in it is read as it's written" {
   name = each(
     "Top shelf 180 cm",
     "hat 2",
@@ -559,7 +559,7 @@ fn activities_of(drawing: Drawing) -> List<Activity> {
     room: activity.room,
     needs: activity.needs.map(choices => Need {
       choices: choices.map(((stuff, amount)) => Choice {
-        thing: drawing.stuffs().find(stuff) else panic("only what's kept is needed"),
+        thing: drawing.stuffs().find(stuff) else panic("only what's listed is needed"),
         amount,
       }),
     }),

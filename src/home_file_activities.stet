@@ -57,7 +57,7 @@ fn read_choice(entry: Entry, text: Str, edit household: Home, inventory: Invento
     fail entry.mistake("Give the amount of {thing.name} {how}.")
   }
 
-  keep_unit_after_one(edit thing, amount)
+  note_unit_after_one(edit thing, amount)
   Choice { thing: index, amount: amount.count }
 }
 

@@ -23,7 +23,7 @@ pub spec fn accounts_for(book: Ledger, household: Home) -> Bool {
 // She can open all that's out, apart from what the helper was told to get ready.
 pub spec fn leaves_nothing_shut(book: Ledger, household: Home) -> Bool {
   every at, tallies in book.tallies {
-    every entry, counted in tallies { counted.unready.is_empty() or opens(household, at, entry) }
+    every entry, tally in tallies { tally.unready.is_empty() or opens(household, at, entry) }
   }
 }
 
@@ -45,7 +45,7 @@ pub fn Ledger.new(household: Home) -> Ledger {
 pub spec fn has_same_entries(a: Ledger, b: Ledger) -> Bool {
   a.tallies.size == b.tallies.size and every at, tallies in a.tallies {
     tallies.size == b.tallies[at].size
-      and every entry, counted in tallies { counted.written == b.tallies[at][entry].written }
+      and every entry, tally in tallies { tally.written == b.tallies[at][entry].written }
   }
 }
 
@@ -78,7 +78,7 @@ pub fn Ledger.use_up(edit self, household: Home, choice: Choice, room: Size) {
 
 // Returns what she can use of a thing in this room, in the order in which she uses it.
 fn Ledger.at_hand(self, household: Home, thing: Size, room: Size) -> List<Lot> {
-  var heavy = List<Lot>(), light = List<Lot>(), kept = List<Lot>()
+  var heavy = List<Lot>(), light = List<Lot>(), stored = List<Lot>()
   for entry, stash in household.things[thing].stashes {
     if reach.can_lift(household.person, stash.access) {
       light += @lots_out(thing, entry)
@@ -86,10 +86,10 @@ fn Ledger.at_hand(self, household: Home, thing: Size, room: Size) -> List<Lot> {
       heavy.push(@lot(thing, entry, :out(room)))
     }
 
-    if reach.is_within_reach(household.person, stash) { kept.push(@lot(thing, entry, :kept)) }
+    if reach.is_within_reach(household.person, stash) { stored.push(@lot(thing, entry, :stored)) }
   }
 
-  heavy + light + kept
+  heavy + light + stored
 }
 
 // Returns all of an entry that's there.
@@ -106,9 +106,9 @@ pub fn Ledger.lots_out(self, thing: Size, entry: Size) -> List<Lot> {
 pub fn Ledger.to_put_back(self, household: Home) -> List<Lot> {
   var lots = List<Lot>()
   for thing, tallies in @tallies {
-    for entry, counted in tallies {
+    for entry, tally in tallies {
       lots += @lots_out(thing, entry)
-      if counted.used_up > 0 { lots.push(@lot(thing, entry, :used_up)) }
+      if tally.used_up > 0 { lots.push(@lot(thing, entry, :used_up)) }
     }
   }
 
@@ -121,8 +121,8 @@ pub fn Ledger.to_put_back(self, household: Home) -> List<Lot> {
 pub fn Ledger.emptied(self) -> Set<Hit> {
   var entries = Set<Hit>()
   for thing, tallies in @tallies {
-    for stash, counted in tallies {
-      if counted.kept == 0 { _ = entries.add(Hit { thing, stash }) }
+    for stash, tally in tallies {
+      if tally.stored == 0 { _ = entries.add(Hit { thing, stash }) }
     }
   }
 
@@ -131,16 +131,16 @@ pub fn Ledger.emptied(self) -> Set<Hit> {
 
 // What she can get of an entry in any room: what it holds, if she can reach that, and what's out,
 // if she can lift it.
-spec fn reachable_of(person: Person, stash: Stash, counted: Tally) -> Int {
-  (if gets_at(person, stash) { Int(counted.kept) } else { 0 })
-    + if lifts(person, stash.access) { counted.out.values().sum() } else { 0 }
+spec fn reachable_of(person: Person, stash: Stash, tally: Tally) -> Int {
+  (if gets_at(person, stash) { Int(tally.stored) } else { 0 })
+    + if lifts(person, stash.access) { tally.out.values().sum() } else { 0 }
 }
 
 // This thing has just what the tallies say is left of the one in her file.
 spec fn is_left(now: Thing, person: Person, thing: Thing, tallies: [Tally]) -> Bool {
   tallies.size == thing.stashes.size
     and now == Thing { ..thing, stashes: now.stashes }
-    and owned(now) == tallies.sum(counted => counted.written - counted.used_up)
+    and owned(now) == tallies.sum(tally => tally.written - tally.used_up)
     and reachable(person, now) == reachable_of_first(person, thing.stashes, tallies, tallies.size)
     and every room: Size {
       placed_in(person, now.stashes, room)
@@ -150,8 +150,8 @@ spec fn is_left(now: Thing, person: Person, thing: Thing, tallies: [Tally]) -> B
 
 spec fn reachable_of_first(person: Person, entries: [Stash], tallies: [Tally], count: Int) -> Int {
   stash = entries.get(count - 1) else return 0
-  counted = tallies.get(count - 1) else return 0
-  reachable_of_first(person, entries, tallies, count - 1) + reachable_of(person, stash, counted)
+  tally = tallies.get(count - 1) else return 0
+  reachable_of_first(person, entries, tallies, count - 1) + reachable_of(person, stash, tally)
 }
 
 spec fn heavy_out_of_first(
@@ -162,8 +162,8 @@ spec fn heavy_out_of_first(
   count: Int,
 ) -> Int {
   stash = entries.get(count - 1) else return 0
-  counted = tallies.get(count - 1) else return 0
-  last = if lifts(person, stash.access) { 0 } else { Int(counted.out.get(room) else 0) }
+  tally = tallies.get(count - 1) else return 0
+  last = if lifts(person, stash.access) { 0 } else { Int(tally.out.get(room) else 0) }
   heavy_out_of_first(person, entries, tallies, room, count - 1) + last
 }
 
@@ -193,7 +193,7 @@ fn left_of(thing: Thing, tallies: [Tally]) -> Thing {
   var entries = List<Stash>(), out = List<Stash>()
   for entry, stash in thing.stashes {
     invariant total(entries) + total(out)
-      == tallies[..entry].sum(counted => counted.written - counted.used_up)
+      == tallies[..entry].sum(tally => tally.written - tally.used_up)
     invariant every person: Person {
       in_reach(person, entries) + in_reach(person, out)
         == reachable_of_first(person, thing.stashes, tallies, entry)
@@ -206,7 +206,7 @@ fn left_of(thing: Thing, tallies: [Tally]) -> Thing {
       }
     }
 
-    entries.push(Stash { ..stash, amount: tallies[entry].kept, out_of: none })
+    entries.push(Stash { ..stash, amount: tallies[entry].stored, out_of: none })
     out += stashes_out(stash, entry, tallies[entry])
   }
 
@@ -219,8 +219,8 @@ spec fn in_reach(person: Person, stashes: [Stash]) -> Int {
   stashes.sum(stash => if gets_at(person, stash) { Int(stash.amount) } else { 0 })
 }
 
-fn stashes_out(stash: Stash, entry: Size, counted: Tally) -> List<Stash> {
-  claim total(result) == counted.out.values().sum()
+fn stashes_out(stash: Stash, entry: Size, tally: Tally) -> List<Stash> {
+  claim total(result) == tally.out.values().sum()
   claim every person: Person {
     in_reach(person, result) == if lifts(person, stash.access) { total(result) } else { 0 }
   }
@@ -228,12 +228,12 @@ fn stashes_out(stash: Stash, entry: Size, counted: Tally) -> List<Stash> {
   claim every person: Person {
     every room: Size {
       placed_in(person, result, room)
-        == if lifts(person, stash.access) { 0 } else { Int(counted.out.get(room) else 0) }
+        == if lifts(person, stash.access) { 0 } else { Int(tally.out.get(room) else 0) }
     }
   }
 
   var out = List<Stash>()
-  for room, amount in counted.out {
+  for room, amount in tally.out {
     // She can open it, or the helper has got it ready, so only its weight can still be in her way.
     access = Access { weight: stash.access.weight }
     out.push(Stash { room, around: [], access, amount, line: stash.line, out_of: entry })
@@ -248,6 +248,6 @@ pub fn lot_of(now: Home, thing: Size, stash: Size, amount: u32) -> Lot {
   found = now.things[thing].stashes[stash]
   match found.out_of {
     some(entry) => Lot { thing, entry, whereabouts: :out(found.room), amount }
-    none => Lot { thing, entry: stash, whereabouts: :kept, amount }
+    none => Lot { thing, entry: stash, whereabouts: :stored, amount }
   }
 }

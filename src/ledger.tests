@@ -14,7 +14,7 @@ fn pantry() -> Home {
     """)
 }
 
-fn rice(entry: Size, amount: u32, whereabouts: Whereabouts = :kept) -> Lot {
+fn rice(entry: Size, amount: u32, whereabouts: Whereabouts = :stored) -> Lot {
   Lot { thing: 0, entry, whereabouts, amount }
 }
 
@@ -38,7 +38,7 @@ test "what's out and light is within reach, until it's used up or put back" {
   book.move(rice(0, 3), :out(1))
   expect within_reach(book) == 3
 
-  book.move(rice(0, 2, :out(1)), each(:used_up, :kept))
+  book.move(rice(0, 2, :out(1)), each(:used_up, :stored))
   expect within_reach(book) == 1
 }
 
@@ -51,6 +51,6 @@ test "weights stay as written, for what's left and for what's out" {
 test "moving it all back leaves no trace" {
   var book = Ledger.new(pantry())
   book.move(rice(0, 2), :out(1))
-  book.move(rice(0, 2, :out(1)), :kept)
+  book.move(rice(0, 2, :out(1)), :stored)
   expect book.present(pantry()) == pantry()
 }

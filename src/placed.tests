@@ -14,7 +14,7 @@ fn brought(kind: Kind, light: Int, out: [u32], needs: [Int]) -> List<(Size, List
   household = fixtures.parse("{text} {kind.keyword} pads: 5, at 1 m, weighs 2 kg")
   var book = Ledger.new(household)
   for room, amount in out {
-    book.move(Lot { thing: 0, entry: 1, whereabouts: :kept, amount }, :out(room))
+    book.move(Lot { thing: 0, entry: 1, whereabouts: :stored, amount }, :out(room))
   }
 
   made = plan.make(book.present(household), fixtures.once([0, 1]))

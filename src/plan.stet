@@ -17,8 +17,9 @@ pub data Plan {
   provisions: List<Provision>,
   // False if there were too many combinations of substitutes to try them all.
   is_best: Bool,
-  // True if the picks are a finished list's, and were kept so that the helper isn't needed again.
-  is_kept: Bool,
+  // True if the picks are a finished list's, and are used again so that the helper isn't needed
+  // again.
+  repeats_finished_list: Bool,
 }
 
 // The picks are just the needs of the chosen activities, for the times that each is planned.
@@ -103,11 +104,11 @@ spec fn is_stock(stock: Stock, household: Home, thing: Thing) -> Bool {
     and placed.describes(stock.placed, household, thing)
 }
 
-// A choice within reach comes before help, and help comes before going short. Picks that were
-// kept aren't compared again.
+// A choice within reach comes before help, and help comes before going short. A finished list's
+// picks aren't compared again.
 pub spec fn overlooks_no_substitute(planned: Plan, household: Home) -> Bool {
   are_stocks(planned.stocks, household)
-    and (planned.is_kept or every pick in planned.picks {
+    and (planned.repeats_finished_list or every pick in planned.picks {
       substitutes.is_settled(planned.picks, planned.stocks, pick)
     })
 }
@@ -125,7 +126,7 @@ pub fn make(
   claim demand.is_in_file_order(result.picks)
   claim provides_for_picks(result, household)
   claim overlooks_no_substitute(result, household)
-  claim if result.is_kept {
+  claim if result.repeats_finished_list {
     is_finished and result.picks == earlier and brings_nothing(result.provisions)
   }
 
@@ -157,13 +158,17 @@ pub fn make(
 
   stocks = household.things.map(thing => stock_of(household, thing))
   (best, is_best) = choose(household, chosen, stocks, earlier)
-  var picks = best, provisions = provisions_for(household, picks, stocks), is_kept = false
+  var picks = best
+  var provisions = provisions_for(household, picks, stocks)
+  var repeats_finished_list = false
 
   // What's been set out can tip the search toward other choices, but the helper may have left.
   if is_finished and demand.are_for_same_needs(earlier, picks) and not brings_nothing(provisions) {
     proof every_need_stays(earlier, picks, household, chosen)
     as_before = provisions_for(household, earlier, stocks)
-    if brings_nothing(as_before) { (picks, provisions, is_kept) = (earlier, as_before, true) }
+    if brings_nothing(as_before) {
+      (picks, provisions, repeats_finished_list) = (earlier, as_before, true)
+    }
   }
 
   prove every at, provided in provisions {
@@ -178,7 +183,7 @@ pub fn make(
     }
   }
 
-  Plan { picks, stocks, provisions, is_best, is_kept }
+  Plan { picks, stocks, provisions, is_best, repeats_finished_list }
 }
 
 pub fn brings_nothing(provisions: [Provision]) -> Bool {

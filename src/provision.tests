@@ -1,7 +1,7 @@
 import ./drawn_homes
 import ./fixtures
 
-// The room is one in which none is kept.
+// The room is one in which none is stored.
 fn provide_in_one_room(person: Person, thing: Thing, wanted: Size) -> Provision {
   amount = wanted - amount_portable(person, thing)
   provide(person, thing, wanted, if amount > 0 { [Lack { room: 99, amount }] } else { [] })

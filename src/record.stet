@@ -98,15 +98,15 @@ pub fn Record.new(household: Home, memory: Memory) -> Record {
   var entries = List<Entry>()
   for at, thing in household.things {
     tallies = memory.ledger.tallies[at]
-    if tallies.all(counted => counted.kept == counted.written) { continue }
+    if tallies.all(tally => tally.stored == tally.written) { continue }
     for entry, place in take addresses(thing) {
-      (stash, counted) = (thing.stashes[entry], tallies[entry])
-      if counted.kept == counted.written { continue }
-      out = counted.rooms().map(room => Out {
+      (stash, tally) = (thing.stashes[entry], tallies[entry])
+      if tally.stored == tally.written { continue }
+      out = tally.rooms().map(room => Out {
         room: household.rooms[room].name,
         spot: spot_for(household, stash, room),
-        amount: counted.amount(:out(room)),
-        is_ready: not counted.unready.has(room),
+        amount: tally.amount(:out(room)),
+        is_ready: not tally.unready.has(room),
       })
 
       entries.push(Entry {
@@ -115,7 +115,7 @@ pub fn Record.new(household: Home, memory: Memory) -> Record {
         amount: stash.amount,
         unit: thing.unit,
         out,
-        used_up: counted.used_up,
+        used_up: tally.used_up,
       })
     }
   }
@@ -192,7 +192,7 @@ fn Memory.recall_entry(
     ledger.leaves_nothing_shut(@ledger, household)
   }
 
-  used = Lot { thing, entry, whereabouts: :kept, amount: saved.used_up }
+  used = Lot { thing, entry, whereabouts: :stored, amount: saved.used_up }
   @ledger.move(used, :used_up)
   stash = household.things[thing].stashes[entry]
   for out in saved.out {

@@ -22,16 +22,16 @@ const file = """
 fn saved() -> Text {
   household = fixtures.parse(file)
   var book = Ledger.new(household)
-  book.move(Lot { thing: 0, entry: 0, whereabouts: :kept, amount: 3 }, :used_up)
+  book.move(Lot { thing: 0, entry: 0, whereabouts: :stored, amount: 3 }, :used_up)
   for room in 0..2 {
     book.move(
-      Lot { thing: 0, entry: 1, whereabouts: :kept, amount: 2 },
+      Lot { thing: 0, entry: 1, whereabouts: :stored, amount: 2 },
       :out(room),
       gets_ready: true,
     )
   }
 
-  book.move(book.lot(1, 0, :kept), :out(1))
+  book.move(book.lot(1, 0, :stored), :out(1))
   chosen: Map<Size, Times> = Map.of_pairs([(1, 3)])
   picks = demand.favorites(household, chosen)
   Record.new(household, Memory { ledger: book, chosen, picks }).text()

@@ -8,7 +8,7 @@ fn rows(owned: Int, needed: Int, chosen: [Size] = [0, 1]) -> List<Text> {
   household = fixtures.parse(text.replace("needs seat", "needs {needed} seat"))
   var book = Ledger.new(household)
   for thing, room in [1, 0] {
-    book.move(Lot { thing, entry: 0, whereabouts: :kept, amount: 1 }, :out(room))
+    book.move(Lot { thing, entry: 0, whereabouts: :stored, amount: 1 }, :out(room))
   }
 
   now = book.present(household)

@@ -4,7 +4,7 @@ import ./home { Home }
 import ./names
 import ./reach
 
-// One place where a thing is kept, as positions in `Home.things` and in that thing's stashes.
+// One place where a thing is stored, as positions in `Home.things` and in that thing's stashes.
 pub data Hit { thing: Size, stash: Size }
 
 // `places` has a line for each name around it.

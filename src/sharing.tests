@@ -278,7 +278,7 @@ test "the things that count as ones to bring are those that the list has a line 
     for entry, stash in found.stashes {
       for _ in 0..stash.amount {
         room = rooms.get(rng.below(5)) else continue
-        book.move(Lot { thing, entry, whereabouts: :kept, amount: 1 }, :out(room))
+        book.move(Lot { thing, entry, whereabouts: :stored, amount: 1 }, :out(room))
       }
     }
   }

@@ -1,30 +1,30 @@
-// Keeps count of where all of one entry's amount has got to.
+// Counts where all of one entry's amount has got to.
 
-// It's still in its place, set out in the room that has this position, or used up.
-pub type Whereabouts = kept | out(Size) | used_up
+// It's still stored in its place, set out in the room that has this position, or used up.
+pub type Whereabouts = stored | out(Size) | used_up
 
 pub type Tally {
   // The entry's amount in her file.
   pub readonly written: u32,
-  pub readonly kept: u32,
+  pub readonly stored: u32,
   // How much is out, by room.
   pub readonly out: Map<Size, u32> = Map(),
   // The rooms where some is out that no helper was told to get ready to use.
   pub readonly unready: Set<Size> = Set(),
   pub readonly used_up: u32 = 0,
 }
-  claim @kept + @out.values().sum() + @used_up == @written
+  claim @stored + @out.values().sum() + @used_up == @written
   claim every method { @written == old @written }
 
 pub fn Tally.new(written: u32) -> Tally {
-  claim result.written == written and result.kept == written and result.unready.is_empty()
+  claim result.written == written and result.stored == written and result.unready.is_empty()
 
-  Tally { written, kept: written }
+  Tally { written, stored: written }
 }
 
 pub fn Tally.amount(self, whereabouts: Whereabouts) -> u32 {
   match whereabouts {
-    :kept => @kept
+    :stored => @stored
     :out(room) => @out.get(room) else 0
     :used_up => @used_up
   }
@@ -52,7 +52,7 @@ pub fn Tally.move(
     every room in @unready { (old @unready).has(room) }
   }
 
-  claim if amount > 0 and from is :kept and to is :out(room) and not gets_ready {
+  claim if amount > 0 and from is :stored and to is :out(room) and not gets_ready {
     @unready.has(room)
   }
 
@@ -60,7 +60,7 @@ pub fn Tally.move(
   left = @amount(from) - amount
   is_ready = gets_ready or (from is :out(room) and not @unready.has(room))
   match from {
-    :kept => @kept = left
+    :stored => @stored = left
     :out(room) if left == 0 => {
       _ = @out.swap_remove(room)
       _ = @unready.swap_remove(room)
@@ -70,7 +70,7 @@ pub fn Tally.move(
   }
 
   match to {
-    :kept => @kept += amount
+    :stored => @stored += amount
     :out(room) => {
       @out.get_or_insert(room, 0) += amount
       if not is_ready { _ = @unready.add(room) }
