@@ -243,7 +243,7 @@ pub fn App.status(self) -> Status {
           if pick.choice.thing == at {
             required(@list.planned.picks, at, thing.kind, pick.activity)
               <= reachable(@listed_home.person, thing)
-                + @list.planned.provisions[at].cover.counted.sum()
+                + @list.planned.provisions[at].cover.kept.sum()
                 + all_brought(@list.planned.provisions[at])
           }
         }

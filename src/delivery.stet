@@ -54,10 +54,10 @@ pub fn left_lacking(heavy: [Share], kind: Kind, room: Size) -> List<Size> {
 
 // This room is left lacking while another keeps some, and no line goes to another room.
 pub spec fn has_no_line(provided: Provision, share: Share) -> Bool {
-  counted = provided.cover.counted
+  kept = provided.cover.kept
   share.given < share.lack.amount
     and share.given == provided.heavy.sum(each => each.given)
-    and (counted.get(share.lack.room) else 0) < counted.sum()
+    and (kept.get(share.lack.room) else 0) < kept.sum()
 }
 
 // Returns the rooms whose two-room warning has no line to go on.
@@ -70,10 +70,10 @@ pub fn left_unnamed(provided: Provision, kind: Kind) -> List<Size> {
   }
 
   if kind is :supply { return [] }
-  counted = provided.cover.counted
-  (given, kept) = (provided.heavy.sum(share => share.given), counted.sum())
+  kept = provided.cover.kept
+  (given, all_kept) = (provided.heavy.sum(share => share.given), kept.sum())
   provided.heavy.filter_map(share => {
-    is_kept_elsewhere = (counted.get(share.lack.room) else 0) < kept
+    is_kept_elsewhere = (kept.get(share.lack.room) else 0) < all_kept
     if given == share.given and share.given < share.lack.amount and is_kept_elsewhere {
       share.lack.room
     } else {

@@ -122,9 +122,9 @@ pub fn by_room(
 
   if wanted - cover.amount <= carried { return [] }
 
-  var lacks = List<Lack>(), used = 0, counted = List.filled(out.amounts.size, 0)
+  var lacks = List<Lack>(), used = 0, kept = List.filled(out.amounts.size, 0)
   for at, pick in picks {
-    invariant counted == placed.counted_by(out, picks[..at], thing, :supply)
+    invariant kept == placed.kept_by(out, picks[..at], thing, :supply)
     invariant used == uncovered_before(out, picks, thing, at)
     invariant are_lacks(lacks, household, out, picks, thing, at)
     invariant if kind is :reusable {
@@ -138,13 +138,13 @@ pub fn by_room(
     invariant if kind is :supply { lacks.sum(lack => lack.amount) == max(used - carried, 0) }
 
     if pick.choice.thing != thing {
-      prove counted == placed.counted_by(out, picks[..at + 1], thing, :supply)
+      prove kept == placed.kept_by(out, picks[..at + 1], thing, :supply)
       continue
     }
 
-    rest = out.count_toward(edit counted, pick.activity, pick.choice.amount)
+    rest = out.keep_for(edit kept, pick.activity, pick.choice.amount)
     used += rest
-    prove counted == placed.counted_by(out, picks[..at + 1], thing, :supply)
+    prove kept == placed.kept_by(out, picks[..at + 1], thing, :supply)
     prove rest >= 0 and used == uncovered_before(out, picks, thing, at + 1)
     amount = match kind {
       :supply => min(used - carried, rest)

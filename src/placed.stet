@@ -15,8 +15,8 @@ pub data Placed {
 // What the placed ones do for the afternoon.
 pub data Cover {
   placed: Placed = Placed {},
-  // How much each room wants of its own. Other rooms may take the rest.
-  counted: List<Int> = [],
+  // How much each room keeps of its own. Other rooms may take the rest.
+  kept: List<Int> = [],
   // How much less has to come from anywhere else.
   amount: Int = 0,
 }
@@ -126,26 +126,26 @@ pub fn Placed.room_uses(self, picks: [Pick], thing: Size, kind: Kind) -> List<In
   most
 }
 
-// How much each room wants of its own, if they use these amounts.
-pub spec fn counted_of(placed: Placed, uses: [Int]) -> [Int] {
+// How much each room keeps of its own, if they use these amounts.
+pub spec fn kept_of(placed: Placed, uses: [Int]) -> [Int] {
   range_list(0, placed.amounts.size)
     .map(room => min(placed.amounts.get(room) else 0, uses.get(room) else 0))
 }
 
-pub fn Placed.counted(self, uses: [Int]) -> List<Int> {
-  claim result == counted_of(self, uses)
+pub fn Placed.kept(self, uses: [Int]) -> List<Int> {
+  claim result == kept_of(self, uses)
 
   List.filled_by(@amounts.size, room => min(Int(@amounts[room]), uses[room]))
 }
 
-pub spec fn counted_by(placed: Placed, picks: [Pick], thing: Int, kind: Kind) -> [Int] {
-  counted_of(placed, uses_by_room(placed, picks, thing, kind))
+pub spec fn kept_by(placed: Placed, picks: [Pick], thing: Int, kind: Kind) -> [Int] {
+  kept_of(placed, uses_by_room(placed, picks, thing, kind))
 }
 
 // How much has to come from anywhere else, for this activity to be sure of its share.
 pub spec fn uncovered(placed: Placed, picks: [Pick], thing: Int, kind: Kind, activity: Int) -> Int {
   match kind {
-    :supply => used_by_all(picks, thing) - counted_by(placed, picks, thing, kind).sum()
+    :supply => used_by_all(picks, thing) - kept_by(placed, picks, thing, kind).sum()
     :reusable => used_by(picks, thing, activity) - beside(placed, activity)
   }
 }
@@ -153,10 +153,10 @@ pub spec fn uncovered(placed: Placed, picks: [Pick], thing: Int, kind: Kind, act
 // What's still wanted is the most that's uncovered for any activity.
 pub spec fn is_cover(cover: Cover, picks: [Pick], thing: Int, kind: Kind, wanted: Int) -> Bool {
   rest = wanted - cover.amount
-  cover.counted == counted_by(cover.placed, picks, thing, kind)
-    and 0 <= cover.amount <= cover.counted.sum()
+  cover.kept == kept_by(cover.placed, picks, thing, kind)
+    and 0 <= cover.amount <= cover.kept.sum()
     and match kind {
-      :supply => cover.amount == cover.counted.sum()
+      :supply => cover.amount == cover.kept.sum()
       :reusable => (every pick in picks {
         pick.choice.thing != thing
           or uncovered(cover.placed, picks, thing, kind, pick.activity) <= rest
@@ -173,10 +173,8 @@ pub fn Placed.cover(self, picks: [Pick], thing: Size, kind: Kind, wanted: Size) 
   claim result.placed == self and is_cover(result, picks, thing, kind, wanted)
 
   if @amounts.is_empty() { return Cover { placed: self } }
-  counted = @counted(@room_uses(picks, thing, kind))
-  if kind is :supply {
-    return Cover { placed: self, amount: counted.sum(), counted }
-  }
+  kept = @kept(@room_uses(picks, thing, kind))
+  if kind is :supply { return Cover { placed: self, amount: kept.sum(), kept } }
 
   var rest = 0
   for at, pick in picks {
@@ -189,32 +187,32 @@ pub fn Placed.cover(self, picks: [Pick], thing: Size, kind: Kind, wanted: Size) 
     rest = max(rest, demand.load(picks, thing, kind, pick.activity) - @for_activity(pick.activity))
   }
 
-  prove every amount in counted { 0 <= amount <= counted.sum() }
+  prove every amount in kept { 0 <= amount <= kept.sum() }
   prove every pick in picks {
-    min(used_by(picks, thing, pick.activity), beside(self, pick.activity)) <= counted.sum()
+    min(used_by(picks, thing, pick.activity), beside(self, pick.activity)) <= kept.sum()
   } by {
-    own_is_counted(self, picks, thing, pick.activity)
+    own_is_kept(self, picks, thing, pick.activity)
   }
 
-  Cover { placed: self, counted, amount: wanted - rest }
+  Cover { placed: self, kept, amount: wanted - rest }
 }
 
-// Counts as much of a supply as this activity's room still has, and returns the rest of the amount.
-pub fn Placed.count_toward(self, edit counted: List<Int>, activity: Size, amount: Size) -> Int {
-  claim counted.sum() + result == (old counted).sum() + amount
+// Keeps as much of a supply as this activity's room still has, and returns the rest of the amount.
+pub fn Placed.keep_for(self, edit kept: List<Int>, activity: Size, amount: Size) -> Int {
+  claim kept.sum() + result == (old kept).sum() + amount
 
   if @amounts.is_empty() { return amount }
   room = @rooms[activity]
-  here = min(Int(amount), @amounts[room] - counted[room])
-  counted[room] += here
+  here = min(Int(amount), @amounts[room] - kept[room])
+  kept[room] += here
   amount - here
 }
 
-// A room counts on at least as many of a reusable thing as any one of its activities does.
-pub proof fn own_is_counted(placed: Placed, picks: [Pick], thing: Int, activity: Int) {
+// A room keeps at least as many of a reusable thing as any one of its activities uses there.
+pub proof fn own_is_kept(placed: Placed, picks: [Pick], thing: Int, activity: Int) {
   claim if placed.rooms.get(activity) is some(room) {
     min(used_by(picks, thing, activity), beside(placed, activity))
-      <= (counted_by(placed, picks, thing, :reusable).get(room) else 0)
+      <= (kept_by(placed, picks, thing, :reusable).get(room) else 0)
   }
 }
 
@@ -232,8 +230,8 @@ pub proof fn uncovered_grows(placed: Placed, picks: [Pick], thing: Int, count: I
 
   pick = picks.get(count) else return
   uncovered_grows(placed, picks, thing, count + 1)
-  before = counted_by(placed, picks[..count], thing, :supply)
-  after = counted_by(placed, picks[..count + 1], thing, :supply)
+  before = kept_by(placed, picks[..count], thing, :supply)
+  after = kept_by(placed, picks[..count + 1], thing, :supply)
   if pick.choice.thing == thing
       and placed.rooms.get(pick.activity) is some(room)
       and room < before.size {
@@ -259,8 +257,8 @@ pub proof fn own_are_enough(placed: Placed, picks: [Pick], thing: Int, count: In
 
   pick = picks.get(count - 1) else return
   own_are_enough(placed, picks, thing, count - 1)
-  before = counted_by(placed, picks[..count - 1], thing, :supply)
-  after = counted_by(placed, picks[..count], thing, :supply)
+  before = kept_by(placed, picks[..count - 1], thing, :supply)
+  after = kept_by(placed, picks[..count], thing, :supply)
   if pick.choice.thing == thing and placed.rooms.get(pick.activity) is some(room) {
     prove used_in(placed, picks[..count], thing, room) <= used_in(placed, picks, thing, room)
     prove after == before.with_item_at(room, before[room] + pick.choice.amount)

@@ -78,7 +78,7 @@ pub spec fn has_at_hand(planned: Plan, household: Home, pick: Pick) -> Bool {
   rest = demand.used_by(planned.picks, pick.choice.thing, pick.activity)
     - reachable(household.person, thing)
     - provided.light.sum()
-    - (provided.cover.counted.get(activity.room) else 0)
+    - (provided.cover.kept.get(activity.room) else 0)
   thing.kind is :supply or rest <= 0 or any share in provided.heavy {
     share.lack.room == activity.room and share.taken.sum() >= rest
   }
@@ -141,7 +141,7 @@ pub fn make(
       if pick.choice.thing == at {
         required(result.picks, at, thing.kind, pick.activity)
           <= reachable(household.person, thing)
-            + result.provisions[at].cover.counted.sum()
+            + result.provisions[at].cover.kept.sum()
             + all_brought(result.provisions[at])
             + result.provisions[at].missing
       }
@@ -217,7 +217,7 @@ fn provision_for(household: Home, picks: [Pick], at: Size, out: Placed) -> Provi
   // Less is brought only by as many as other rooms keep.
   spec lacking =
     max(result.wanted - result.cover.amount - reachable(household.person, household.things[at]), 0)
-  spec kept_elsewhere = result.cover.counted.sum() - result.cover.amount
+  spec kept_elsewhere = result.cover.kept.sum() - result.cover.amount
   claim all_brought(result) + result.missing >= lacking - kept_elsewhere
   claim if household.things[at].kind is :supply or result.heavy.size <= 1 {
     all_brought(result) + result.missing <= lacking
@@ -227,7 +227,7 @@ fn provision_for(household: Home, picks: [Pick], at: Size, out: Placed) -> Provi
 
   // If the home has enough for every room, none of them goes without.
   spec heavy = owned(household.things[at]) - portable(household.person, household.things[at])
-  claim if shares.lacks_of(result.heavy).sum(lack => lack.amount) + result.cover.counted.sum()
+  claim if shares.lacks_of(result.heavy).sum(lack => lack.amount) + result.cover.kept.sum()
       <= heavy {
     every share in result.heavy { share.given == share.lack.amount }
   }
@@ -340,7 +340,7 @@ pub proof fn first_room_is_served(provided: Provision, household: Home, picks: [
   prove lacked[0] == first.lack and first.lack.amount <= lacked.sum(lack => lack.amount)
   prove first.given == provided.heavy.sum(share => share.given)
   own = cover.placed.amounts.get(first.lack.room) else 0
-  prove (cover.counted.get(first.lack.room) else 0) <= own
+  prove (cover.kept.get(first.lack.room) else 0) <= own
 }
 
 pub proof fn nothing_is_brought(provided: Provision, household: Home, picks: [Pick], at: Int) {

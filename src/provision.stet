@@ -69,7 +69,7 @@ pub spec fn all_brought(provision: Provision) -> Int {
 // The helper brings just what she can't reach, as far as the home has some that she can lift. The
 // heavy ones are shared out, and what's wanted beyond both is missing.
 pub spec fn is_right(provision: Provision, person: Person, thing: Thing) -> Bool {
-  (rest, counted) = (provision.wanted - provision.cover.amount, provision.cover.counted)
+  (rest, kept) = (provision.wanted - provision.cover.amount, provision.cover.kept)
   provision.within_reach == reachable(person, thing)
     and provision.missing == max(provision.wanted - owned(thing), 0)
     and provision.light.sum()
@@ -82,9 +82,9 @@ pub spec fn is_right(provision: Provision, person: Person, thing: Thing) -> Bool
     and takes_easiest_first(provision.light, person, thing)
     and shares.are_given_in_turn(
       provision.heavy,
-      owned(thing) - portable(person, thing) - counted.sum(),
+      owned(thing) - portable(person, thing) - kept.sum(),
     )
-    and shares.are_taken(provision.heavy, person, thing, counted)
+    and shares.are_taken(provision.heavy, person, thing, kept)
     and (provision.heavy.is_empty() or leaves_none_light(provision.light, person, thing))
 }
 
@@ -120,7 +120,7 @@ pub fn provide(
   lacked: [Lack],
   cover: Cover = Cover {},
 ) -> Provision {
-  proved require shares.are_there(cover.counted, person, thing.stashes)
+  proved require shares.are_there(cover.kept, person, thing.stashes)
   proved require every lack in lacked { lack.amount > 0 }
   proved require lacked.is_empty() or wanted - cover.amount > portable(person, thing)
   claim result.wanted == wanted
@@ -146,7 +146,7 @@ pub fn provide(
     cover,
     within_reach,
     light,
-    heavy: shares.divide(person, thing, lacked, cover.counted),
+    heavy: shares.divide(person, thing, lacked, cover.kept),
     missing: max(wanted - thing.stashes.sum(stash => Int(stash.amount)), 0),
   }
 }

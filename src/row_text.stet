@@ -31,9 +31,9 @@ pub fn describe(household: Home, list: Checklist, row: Row) -> RowText {
     }
     :stranded(at) => {
       (thing, provided) = (household.things[at], list.planned.provisions[at])
-      rooms = rooms_that_count(household, provided.cover.counted)
+      rooms = rooms_that_keep(household, provided.cover.kept)
       RowText {
-        headline: wording.quantity(thing, provided.cover.counted.sum()),
+        headline: wording.quantity(thing, provided.cover.kept.sum()),
         notes: [("At", rooms.join(", and ")), ("For", purpose(household, list, at))],
         warnings: [two_room_warning(household, delivery.left_unnamed(provided, thing.kind))],
       }
@@ -48,7 +48,7 @@ pub fn describe(household: Home, list: Checklist, row: Row) -> RowText {
         if stash.out_of is none or not places.has(place) { places.push(place) }
       }
 
-      places += rooms_that_count(household, provided.cover.counted)
+      places += rooms_that_keep(household, provided.cover.kept)
       RowText {
         headline: wording.quantity(thing, provided.wanted),
         notes: [("At", places.join(", and ")), ("For", purpose(household, list, at))],
@@ -57,9 +57,9 @@ pub fn describe(household: Home, list: Checklist, row: Row) -> RowText {
   }
 }
 
-fn rooms_that_count(household: Home, counted: [Int]) -> List<Text> {
+fn rooms_that_keep(household: Home, kept: [Int]) -> List<Text> {
   var rooms = List<Text>()
-  for room, amount in counted {
+  for room, amount in kept {
     if amount > 0 { rooms.push(household.rooms[room].name) }
   }
 

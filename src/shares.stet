@@ -20,12 +20,12 @@ pub spec fn taken_from(shares: [Share], stash: Int) -> Int {
 }
 
 // How many heavy ones a stash can spare. A room keeps the first of those that are placed in it, up
-// to the amount that it's counted on.
-spec fn spare_in(person: Person, stashes: [Stash], counted: [Int], at: Int) -> Int {
+// to its amount in `kept`.
+spec fn spare_in(person: Person, stashes: [Stash], kept: [Int], at: Int) -> Int {
   stash = stashes.get(at) else return 0
   if lifts(person, stash.access) { return 0 }
   if not is_placed(person, stash) { return stash.amount }
-  to_keep = max((counted.get(stash.room) else 0) - placed_in(person, stashes[..at], stash.room), 0)
+  to_keep = max((kept.get(stash.room) else 0) - placed_in(person, stashes[..at], stash.room), 0)
   max(stash.amount - to_keep, 0)
 }
 
@@ -33,9 +33,9 @@ spec fn heavy_of(person: Person, stashes: [Stash]) -> Int {
   stashes.sum(stash => if lifts(person, stash.access) { 0 } else { Int(stash.amount) })
 }
 
-// No room has counted on more than is placed in it.
-pub spec fn are_there(counted: [Int], person: Person, stashes: [Stash]) -> Bool {
-  every room, amount in counted { 0 <= amount <= placed_in(person, stashes, room) }
+// No room keeps more than is placed in it.
+pub spec fn are_there(kept: [Int], person: Person, stashes: [Stash]) -> Bool {
+  every room, amount in kept { 0 <= amount <= placed_in(person, stashes, room) }
 }
 
 // Each room in turn gets what it lacks, as far as the total goes.
@@ -48,32 +48,32 @@ pub spec fn are_given_in_turn(shares: [Share], total: Int) -> Bool {
 }
 
 // All that's given comes from heavy stashes, and none gives more than it can spare.
-pub spec fn are_taken(shares: [Share], person: Person, thing: Thing, counted: [Int]) -> Bool {
+pub spec fn are_taken(shares: [Share], person: Person, thing: Thing, kept: [Int]) -> Bool {
   (every share in shares {
     share.taken.size == thing.stashes.size
       and share.taken.sum() == share.given
       and every at in 0..thing.stashes.size {
-        0 <= share.taken[at] <= spare_in(person, thing.stashes, counted, at)
+        0 <= share.taken[at] <= spare_in(person, thing.stashes, kept, at)
       }
   })
     and every at in 0..thing.stashes.size {
-      taken_from(shares, at) <= spare_in(person, thing.stashes, counted, at)
+      taken_from(shares, at) <= spare_in(person, thing.stashes, kept, at)
     }
 }
 
-// `counted` is how much each room wants of what's placed in it.
-pub fn divide(person: Person, thing: Thing, lacked: [Lack], counted: [Int] = []) -> List<Share> {
-  proved require are_there(counted, person, thing.stashes)
+// `kept` is how much each room keeps of what's placed in it.
+pub fn divide(person: Person, thing: Thing, lacked: [Lack], kept: [Int] = []) -> List<Share> {
+  proved require are_there(kept, person, thing.stashes)
   proved require every lack in lacked { lack.amount > 0 }
   claim lacks_of(result) == lacked
-  claim are_given_in_turn(result, owned(thing) - portable(person, thing) - counted.sum())
-  claim are_taken(result, person, thing, counted)
+  claim are_given_in_turn(result, owned(thing) - portable(person, thing) - kept.sum())
+  claim are_taken(result, person, thing, kept)
 
-  proof counted_are_heavy(counted, person, thing.stashes)
+  proof kept_are_heavy(kept, person, thing.stashes)
   prove heavy_of(person, thing.stashes) == owned(thing) - portable(person, thing)
   if lacked.is_empty() { return [] }
 
-  var spare = heavy_to_spare(person, thing, counted)
+  var spare = heavy_to_spare(person, thing, kept)
   spec at_first = spare
   var shares = give_in_turn(lacked, spare.sum(), spare.size)
 
@@ -89,29 +89,29 @@ pub fn divide(person: Person, thing: Thing, lacked: [Lack], counted: [Int] = [])
   shares
 }
 
-fn heavy_to_spare(person: Person, thing: Thing, counted: [Int]) -> List<Int> {
-  proved require are_there(counted, person, thing.stashes)
+fn heavy_to_spare(person: Person, thing: Thing, kept: [Int]) -> List<Int> {
+  proved require are_there(kept, person, thing.stashes)
   claim result.size == thing.stashes.size
-  claim every at, amount in result { amount == spare_in(person, thing.stashes, counted, at) }
-  claim result.sum() == owned(thing) - portable(person, thing) - counted.sum()
+  claim every at, amount in result { amount == spare_in(person, thing.stashes, kept, at) }
+  claim result.sum() == owned(thing) - portable(person, thing) - kept.sum()
 
-  var spare = List<Int>(), to_keep = copy counted
+  var spare = List<Int>(), to_keep = copy kept
   for at, stash in thing.stashes {
-    invariant to_keep.size == counted.size and spare.size == at
+    invariant to_keep.size == kept.size and spare.size == at
     invariant every room, amount in to_keep {
-      amount == max(counted[room] - placed_in(person, thing.stashes[..at], room), 0)
+      amount == max(kept[room] - placed_in(person, thing.stashes[..at], room), 0)
     }
 
-    invariant spare.sum() + counted.sum() - to_keep.sum() == heavy_of(person, thing.stashes[..at])
+    invariant spare.sum() + kept.sum() - to_keep.sum() == heavy_of(person, thing.stashes[..at])
 
     heavy = if reach.can_lift(person, stash.access) { 0 } else { Int(stash.amount) }
-    var kept = 0
+    var staying = 0
     if stash.out_of is not none and edit to_keep.get(stash.room) is some(wanted) {
-      kept = min(heavy, wanted)
-      wanted -= kept
+      staying = min(heavy, wanted)
+      wanted -= staying
     }
 
-    spare.push(heavy - kept)
+    spare.push(heavy - staying)
   }
 
   prove every amount in to_keep { amount == 0 }
@@ -201,17 +201,17 @@ spec fn is_moved(before: [Share], spare_before: [Int], shares: [Share], spare: [
     }
 }
 
-proof fn counted_are_heavy(counted: [Int], person: Person, stashes: [Stash]) {
-  require are_there(counted, person, stashes)
-  claim counted.sum() <= heavy_of(person, stashes)
+proof fn kept_are_heavy(kept: [Int], person: Person, stashes: [Stash]) {
+  require are_there(kept, person, stashes)
+  claim kept.sum() <= heavy_of(person, stashes)
   decreases stashes.size
 
   last = stashes.last() else return
-  rest = if is_placed(person, last) and last.room < counted.size {
-    counted.with_item_at(last.room, max(counted[last.room] - last.amount, 0))
+  rest = if is_placed(person, last) and last.room < kept.size {
+    kept.with_item_at(last.room, max(kept[last.room] - last.amount, 0))
   } else {
-    counted
+    kept
   }
 
-  counted_are_heavy(rest, person, stashes[..stashes.size - 1])
+  kept_are_heavy(rest, person, stashes[..stashes.size - 1])
 }

@@ -208,7 +208,7 @@ fn has_any_to_fetch(group: [Contender], decided: [Choice], stocks: [Stock], thin
     used = if stock.kind is :supply { used + choice.amount } else { max(used, load) }
   }
 
-  elsewhere > stock.placed.counted(uses).sum()
+  elsewhere > stock.placed.kept(uses).sum()
 }
 
 // All that one activity uses of a reusable thing.
@@ -335,14 +335,14 @@ fn is_met_by_placed(
     return load - out.for_activity(group[at].activity) <= stock.within_reach
   }
 
-  var counted = List.filled(out.amounts.size, 0), carried = 0
+  var kept = List.filled(out.amounts.size, 0), carried = 0
   for other, rival in decided {
     if rival.thing == choice.thing
         and (rival.amount, turn(group, stock, other)) < (choice.amount, turn(group, stock, at)) {
-      carried += out.count_toward(edit counted, group[other].activity, rival.amount)
+      carried += out.keep_for(edit kept, group[other].activity, rival.amount)
     }
   }
 
-  rest = out.count_toward(edit counted, group[at].activity, choice.amount)
+  rest = out.keep_for(edit kept, group[at].activity, choice.amount)
   rest == 0 or carried + rest <= stock.within_reach
 }

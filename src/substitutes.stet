@@ -31,18 +31,17 @@ pub spec fn is_reachable(picks: [Pick], stocks: [Stock], pick: Pick, choice: Cho
 // or this one would have enough of its own, with nobody left short for it.
 spec fn has_supply(stock: Stock, uses: [Int], room: Int, load: Int, extra: Int) -> Bool {
   (own, used) = (stock.placed.amounts.get(room) else 0, uses.get(room) else 0)
-  counted = placed.counted_of(stock.placed, uses).sum() - min(own, used) + min(own, used + extra)
-  load - counted <= stock.within_reach
-    or (used + extra <= own and (extra <= 0 or load <= stock.owned))
+  kept = placed.kept_of(stock.placed, uses).sum() - min(own, used) + min(own, used + extra)
+  load - kept <= stock.within_reach or (used + extra <= own and (extra <= 0 or load <= stock.owned))
 }
 
 // An activity in this room could reach `load`, without keeping a heavy one that another room needs.
 spec fn has_reusable(stock: Stock, uses: [Int], room: Int, load: Int) -> Bool {
   own = stock.placed.amounts.get(room) else 0
-  kept = min(own, load)
+  kept_here = min(own, load)
   load - own <= stock.within_reach
-    and (kept <= (uses.get(room) else 0)
-      or kept + heavy_needed(stock, uses, room, uses.size) <= stock.owned - stock.portable)
+    and (kept_here <= (uses.get(room) else 0)
+      or kept_here + heavy_needed(stock, uses, room, uses.size) <= stock.owned - stock.portable)
 }
 
 // How many heavy ones the first `count` rooms need, apart from this one.
@@ -105,8 +104,8 @@ fn can_reach(
   uses = stock.placed.room_uses(picks, thing, stock.kind)
   (own, used) = (Int(stock.placed.amounts[room]), uses[room])
   if stock.kind is :supply {
-    counted = stock.placed.counted(uses).sum() - min(own, used) + min(own, used + extra)
-    return load - counted <= stock.within_reach
+    kept = stock.placed.kept(uses).sum() - min(own, used) + min(own, used + extra)
+    return load - kept <= stock.within_reach
       or (used + extra <= own and (extra <= 0 or load <= stock.owned))
   }
 
@@ -118,9 +117,9 @@ fn can_reach(
     for_others += max(min(Int(stock.placed.amounts[other]), amount), amount - stock.portable)
   }
 
-  kept = min(own, load)
+  kept_here = min(own, load)
   load - own <= stock.within_reach
-    and (kept <= used or kept + for_others <= stock.owned - stock.portable)
+    and (kept_here <= used or kept_here + for_others <= stock.owned - stock.portable)
 }
 
 // Returns the first of the need's best choices, unless the one that it has is as good.
