@@ -3,7 +3,7 @@
 // amounts that she can lift come from the plan, and everything else comes from the drawing.
 import ./checklist
 import ./demand { Pick, Times }
-import ./drawn_homes { Drawing, Job, Kept, Level, Stuff }
+import ./drawn_homes { Drawing, Job, DrawnStash, Level, Stuff }
 import ./driver { Screen, down, escape, on_activity, on_row }
 import ./fixtures
 import ./plan { Plan }
@@ -23,7 +23,7 @@ fn quantity(stuff: Stuff, amount: Int) -> Text {
 }
 
 // What a tick is for.
-data Task { kept: Kept, amount: Int, room: Size, stranded_from: List<Size> }
+data Task { stash: DrawnStash, amount: Int, room: Size, stranded_from: List<Size> }
 
 data Line { heading: Text, mark: Text, text: Text, task: Task? = none }
 
@@ -52,9 +52,9 @@ fn use_what_is_out(drawing: Drawing, made: Plan, thing: Size) -> (List<Int>, Lis
     used = made.picks
       .filter(pick => pick.activity == at and pick.choice.thing == thing)
       .sum(pick => Int(pick.choice.amount))
-    there = drawing.kept_of(stuff)
-      .filter(kept => kept.is_out and not kept.can_lift() and kept.room == activity.room)
-      .sum(kept => Int(kept.count))
+    there = drawing.stashes_of(stuff)
+      .filter(stash => stash.is_out and not stash.can_lift() and stash.room == activity.room)
+      .sum(stash => Int(stash.count))
     edit so_far = keeps[activity.room]
     own = min(used, if stuff.is_supply { there - so_far } else { there })
     so_far = if stuff.is_supply { so_far + own } else { max(so_far, own) }
@@ -77,7 +77,8 @@ fn rooms_that_keep(drawing: Drawing, made: Plan, thing: Size) -> List<Size> {
 // Each room's share of the heavy ones, in the order in which the rooms are served.
 fn shares(drawing: Drawing, made: Plan, thing: Size) -> Map<Size, Int> {
   stuff = drawing.stuffs()[thing]
-  var light = drawing.kept_of(stuff).filter(kept => kept.can_lift()).sum(kept => Int(kept.count))
+  var light =
+    drawing.stashes_of(stuff).filter(stash => stash.can_lift()).sum(stash => Int(stash.count))
   var by_room = Map<Size, Int>()
   for at, activity in drawing.activities {
     used = use_what_is_out(drawing, made, thing).0[at]
@@ -95,8 +96,9 @@ fn shares(drawing: Drawing, made: Plan, thing: Size) -> Map<Size, Int> {
 // Also returns the rooms that are left lacking a reusable thing.
 fn heavy_tasks(drawing: Drawing, made: Plan, thing: Size) -> (List<Task>, List<Size>) {
   stuff = drawing.stuffs()[thing]
-  var piles =
-    drawing.kept_of(stuff).filter(kept => not kept.can_lift()).map(kept => (kept, Int(kept.count)))
+  var piles = drawing.stashes_of(stuff)
+    .filter(stash => not stash.can_lift())
+    .map(stash => (stash, Int(stash.count)))
   var keeps = use_what_is_out(drawing, made, thing).1
   for edit pile in piles {
     stays = if pile.0.is_out { min(pile.1, keeps[pile.0.room]) } else { 0 }
@@ -117,17 +119,17 @@ fn heavy_tasks(drawing: Drawing, made: Plan, thing: Size) -> (List<Task>, List<S
       edit left = owed.get(room) else panic("it's a key")
       while left > 0 {
         open = piles.filter(
-          ((kept, count)) => count > 0 and (kept.room == room, kept.is_out) == (is_own, is_out)
+          ((stash, count)) => count > 0 and (stash.room == room, stash.is_out) == (is_own, is_out)
         )
-        (kept, count) = open.min_by(pile => (pile.1 < left, pile.0.line)) else break
+        (stash, count) = open.min_by(pile => (pile.1 < left, pile.0.line)) else break
         amount = min(count, left)
         for edit pile in piles {
-          if pile.0 == kept { pile.1 -= amount }
+          if pile.0 == stash { pile.1 -= amount }
         }
 
         left -= amount
         tasks.push(Task {
-          kept,
+          stash,
           amount,
           room,
           stranded_from: lacking.filter(other => other != room),
@@ -144,29 +146,29 @@ test "each room's share of a heavy thing comes from the places that NOTES.md giv
   list = checklist.make(fixtures.parse(drawing.text()), fixtures.once([0, 1, 2, 3]))
   for thing, stuff in drawing.stuffs() {
     tasks = list.errands.filter(errand => errand.thing == thing).map(errand => Task {
-      kept: drawing.kept_of(stuff)[errand.stash],
+      stash: drawing.stashes_of(stuff)[errand.stash],
       amount: errand.amount,
       room: errand.room,
       stranded_from: errand.stranded_from,
     })
 
-    expect tasks.filter(task => not task.kept.can_lift())
-      == heavy_tasks(drawing, list.planned, thing).0.sorted_by(task => (task.kept.line, task.room))
+    expect tasks.filter(task => not task.stash.can_lift())
+      == heavy_tasks(drawing, list.planned, thing).0.sorted_by(task => (task.stash.line, task.room))
   }
 }
 
-fn spot(drawing: Drawing, kept: Kept, at: Size) -> Text {
+fn spot(drawing: Drawing, stash: DrawnStash, at: Size) -> Text {
   room = drawing.rooms[at]
   surface = room.surfaces.first_where(levels => levels.all(level => level.suits_her()))
-  if not kept.can_lift() {
+  if not stash.can_lift() {
     room.level.name
   } else {
     surface.map(levels => path(levels)) else "{room.level.name}, between 40 cm and 130 cm high"
   }
 }
 
-fn place(drawing: Drawing, kept: Kept) -> Text {
-  if kept.is_out { spot(drawing, kept, kept.room) } else { path(kept.around) }
+fn place(drawing: Drawing, stash: DrawnStash) -> Text {
+  if stash.is_out { spot(drawing, stash, stash.room) } else { path(stash.around) }
 }
 
 fn also_needed(rooms: [Size]) -> Text {
@@ -174,21 +176,21 @@ fn also_needed(rooms: [Size]) -> Text {
 }
 
 fn errand_line(drawing: Drawing, made: Plan, thing: Size, task: Task) -> Line {
-  Task { kept, amount, stranded_from, room } = task
-  var text = "{quantity(kept.stuff, amount)} From {place(drawing, kept)}"
-  text += " To {spot(drawing, kept, room)}"
-  text += " {purpose(drawing, made, thing, if kept.can_lift() { none } else { task.room })}"
-  if not kept.can_lift() {
+  Task { stash, amount, stranded_from, room } = task
+  var text = "{quantity(stash.stuff, amount)} From {place(drawing, stash)}"
+  text += " To {spot(drawing, stash, room)}"
+  text += " {purpose(drawing, made, thing, if stash.can_lift() { none } else { task.room })}"
+  if not stash.can_lift() {
     text += " Maya can't lift it, so put it right where it's used."
   }
 
   if not stranded_from.is_empty() { text += " {also_needed(stranded_from)}" }
 
-  if not kept.can_open() {
+  if not stash.can_open() {
     text += " Maya can't open its clips, so get it ready to use."
   }
 
-  Line { heading: "Room {kept.room}", mark: "[ ]", text, task }
+  Line { heading: "Room {stash.room}", mark: "[ ]", text, task }
 }
 
 const two_rooms = "Needed in two rooms"
@@ -202,11 +204,11 @@ fn list_for(drawing: Drawing, made: Plan) -> List<Line> {
       missing.push(Line { heading: "Not enough in the home", mark: "!", text })
     }
 
-    all = drawing.kept_of(stuff)
+    all = drawing.stashes_of(stuff)
     (has, rest) = (drawing.amount_within_reach(stuff), still_wanted(drawing, made, thing))
-    light = all.sum(kept => if kept.can_lift() { Int(kept.count) } else { 0 })
+    light = all.sum(stash => if stash.can_lift() { Int(stash.count) } else { 0 })
     expect provided.light.sum() == max(min(rest, light) - has, 0)
-    expect provided.missing == max(provided.wanted - all.sum(kept => Int(kept.count)), 0)
+    expect provided.missing == max(provided.wanted - all.sum(stash => Int(stash.count)), 0)
 
     (heavy, lacking) = heavy_tasks(drawing, made, thing)
     keepers = rooms_that_keep(drawing, made, thing)
@@ -226,14 +228,14 @@ fn list_for(drawing: Drawing, made: Plan) -> List<Line> {
       if amount == 0 { continue }
       first = made.picks.filter(pick => pick.choice.thing == thing).map(pick => pick.activity).min()
       room = drawing.activities[first else panic("nothing uses it")].room
-      tasks.push(Task { kept: all[at], amount, room, stranded_from: [] })
+      tasks.push(Task { stash: all[at], amount, room, stranded_from: [] })
     }
 
     errands += tasks.map(task => errand_line(drawing, made, thing, task))
     if provided.wanted > 0 and rest <= has {
-      at_hand = all.filter(kept => kept.count > 0 and kept.is_within_reach())
-      var places = at_hand.filter(kept => not kept.is_out).map(kept => path(kept.around))
-      for kept in at_hand { places.push_unique(place(drawing, kept)) }
+      at_hand = all.filter(stash => stash.count > 0 and stash.is_within_reach())
+      var places = at_hand.filter(stash => not stash.is_out).map(stash => path(stash.around))
+      for stash in at_hand { places.push_unique(place(drawing, stash)) }
 
       places += keeper_names
       text = "{quantity(stuff, provided.wanted)} At {places.join(", and ")} {why}"
@@ -242,7 +244,7 @@ fn list_for(drawing: Drawing, made: Plan) -> List<Line> {
   }
 
   errands.sort_by(
-    line => line.task.map(task => (task.kept.room, task.kept.line, task.room)) else (0, 0, 0)
+    line => line.task.map(task => (task.stash.room, task.stash.line, task.room)) else (0, 0, 0)
   )
   missing + warned + errands + ready
 }
@@ -308,7 +310,7 @@ fn Afternoon.new(take drawing: Drawing) -> Afternoon {
 
 fn Afternoon.now(self) -> Drawing {
   var drawing = copy @drawing
-  for task in @ticked { drawing.set_out(task.kept, task.amount, task.room) }
+  for task in @ticked { drawing.set_out(task.stash, task.amount, task.room) }
 
   drawing
 }
@@ -351,11 +353,12 @@ fn Afternoon.after_doing(self, job: Job) -> Drawing {
     stuff = drawing.stuffs()[pick.choice.thing]
     if not stuff.is_supply { continue }
     for _ in 0..pick.choice.amount / @chosen[job] {
-      hers = drawing.kept_of(stuff).filter(
-        kept => kept.count > 0 and (kept.is_within_reach() or (kept.is_out and kept.room == room))
+      hers = drawing.stashes_of(stuff).filter(
+        stash => stash.count > 0
+          and (stash.is_within_reach() or (stash.is_out and stash.room == room))
       )
-      next =
-        hers.min_by(kept => (kept.can_lift(), not kept.is_out, kept.line, kept.room)) else break
+      next = hers.min_by(stash => (stash.can_lift(), not stash.is_out, stash.line, stash.room))
+        else break
       drawing.take_away(next, 1)
     }
   }
@@ -366,15 +369,15 @@ fn Afternoon.after_doing(self, job: Job) -> Drawing {
 // The drawing doesn't count what's used up. That's whatever is neither in its place nor out.
 fn put_back_lines(drawing: Drawing) -> List<Line> {
   var lines = List<Line>()
-  for kept in drawing.kept.sorted_by(kept => (not kept.is_out, kept.room, kept.line)) {
-    left = drawing.kept.filter(other => other.line == kept.line).sum(other => Int(other.count))
-    amount = if kept.is_out { Int(kept.count) } else { kept.written - left }
+  for stash in drawing.stashes.sorted_by(stash => (not stash.is_out, stash.room, stash.line)) {
+    left = drawing.stashes.filter(other => other.line == stash.line).sum(other => Int(other.count))
+    amount = if stash.is_out { Int(stash.count) } else { stash.written - left }
     if amount == 0 { continue }
 
-    var text = "{quantity(kept.stuff, amount)} From {place(drawing, kept)}"
-    if kept.is_out { text += " To {path(kept.around)}" }
-    heading = if kept.is_out { "Room {kept.room}" } else { "Used up" }
-    task = Task { kept, amount, room: kept.room, stranded_from: [] }
+    var text = "{quantity(stash.stuff, amount)} From {place(drawing, stash)}"
+    if stash.is_out { text += " To {path(stash.around)}" }
+    heading = if stash.is_out { "Room {stash.room}" } else { "Used up" }
+    task = Task { stash, amount, room: stash.room, stranded_from: [] }
     lines.push(Line { heading, mark: "[ ]", text, task })
   }
 
@@ -390,8 +393,8 @@ fn Afternoon.put_back(edit self, rows: u8) {
     if ((rows >> (row % 8)) & 1) == 1 {
       keys += " "
       ticked.push(task)
-      if task.kept.is_out { drawing.take_away(task.kept, task.amount) }
-      drawing.refill(task.kept.line, task.amount)
+      if task.stash.is_out { drawing.take_away(task.stash, task.amount) }
+      drawing.refill(task.stash.line, task.amount)
     }
 
     keys += down
@@ -498,33 +501,33 @@ fn barrier(subject: Str, level: Level) -> Text? {
   if level.fastening is :clips { "{subject} is hard to open (clips)" } else { none }
 }
 
-fn hit_for(kept: Kept) -> Text {
-  what = quantity(kept.stuff, kept.count)
-  headline = if kept.count == 0 {
-    "! {kept.stuff.name}: none left here"
-  } else if kept.is_within_reach() {
+fn hit_for(stash: DrawnStash) -> Text {
+  what = quantity(stash.stuff, stash.count)
+  headline = if stash.count == 0 {
+    "! {stash.stuff.name}: none left here"
+  } else if stash.is_within_reach() {
     "✓ {what}: within reach"
   } else {
     "✗ {what}: needs a helper"
   }
 
-  var reasons = kept.around.filter_map(level => barrier(level.name, level))
-  if barrier("It", Level { ..kept.own, fastening: none }) is some(reason) { reasons.push(reason) }
-  if not kept.can_lift() { reasons.push("It is too heavy ({kept.written} kg)") }
-  if not kept.can_open() { reasons.push("It is hard to open (clips)") }
-  ([headline, path(kept.around)] + reasons.first_items(1)).join(" ")
+  var reasons = stash.around.filter_map(level => barrier(level.name, level))
+  if barrier("It", Level { ..stash.own, fastening: none }) is some(reason) { reasons.push(reason) }
+  if not stash.can_lift() { reasons.push("It is too heavy ({stash.written} kg)") }
+  if not stash.can_open() { reasons.push("It is hard to open (clips)") }
+  ([headline, path(stash.around)] + reasons.first_items(1)).join(" ")
 }
 
 fn finder_for(drawing: Drawing, stuff: Stuff) -> Text {
-  all = drawing.kept_of(stuff)
+  all = drawing.stashes_of(stuff)
   if all.is_empty() {
     return "{stuff.name} Nothing in the file has a name like that."
   }
 
   var text = Text(stuff.name)
-  for entry in all.sorted_by(kept => kept.count == 0 or not kept.is_within_reach()) {
+  for entry in all.sorted_by(stash => stash.count == 0 or not stash.is_within_reach()) {
     if entry.is_out { continue }
-    for out in all.filter(kept => kept.is_out and kept.line == entry.line) {
+    for out in all.filter(stash => stash.is_out and stash.line == entry.line) {
       text += " ✓ {quantity(stuff, out.count)}: set out {place(drawing, out)}"
     }
 

@@ -111,8 +111,8 @@ fn every_way(drawing: Drawing, chosen: Map<Size, Times>) -> List<List<Use>> {
 
 fn heavy_out(drawing: Drawing, stuff: Stuff) -> List<Int> {
   var by_room = List.filled(drawing.rooms.size, 0)
-  for kept in drawing.kept_of(stuff) {
-    if kept.is_out and not kept.can_lift() { by_room[kept.room] += kept.count }
+  for stash in drawing.stashes_of(stuff) {
+    if stash.is_out and not stash.can_lift() { by_room[stash.room] += stash.count }
   }
 
   by_room
@@ -122,9 +122,9 @@ fn heavy_out(drawing: Drawing, stuff: Stuff) -> List<Int> {
 // A room keeps those that are out in it, as far as it would use them with nothing to carry.
 fn could_get_by(drawing: Drawing, way: [Use]) -> Bool {
   drawing.stuffs().all(stuff => {
-    all = drawing.kept_of(stuff)
-    heavy = all.sum(kept => if kept.can_lift() { 0 } else { Int(kept.count) })
-    carried = all.sum(kept => Int(kept.count)) - heavy
+    all = drawing.stashes_of(stuff)
+    heavy = all.sum(stash => if stash.can_lift() { 0 } else { Int(stash.count) })
+    carried = all.sum(stash => Int(stash.count)) - heavy
     uses = way.filter(use => use.stuff == stuff)
     var by_room = List.filled(drawing.rooms.size, heavy)
     if not gets_by(drawing, uses, carried, by_room) { return false }
@@ -158,7 +158,7 @@ test "if any list would get her through the afternoon, room by room, this one do
   for thing, stuff in drawing.stuffs() {
     var carried = drawing.amount_within_reach(stuff), heavy = List.filled(drawing.rooms.size, 0)
     for errand in list.errands.filter(errand => errand.thing == thing) {
-      if drawing.kept_of(stuff)[errand.stash].can_lift() {
+      if drawing.stashes_of(stuff)[errand.stash].can_lift() {
         carried += errand.amount
       } else {
         heavy[errand.room] += errand.amount
@@ -180,11 +180,11 @@ test "a place's lines never add up to more than it holds, and rooms add nothing 
   list = make(fixtures.parse(drawing.text()), drawn_homes.positions(is_chosen))
   for thing, stuff in drawing.stuffs() {
     var light = 0
-    for stash, kept in drawing.kept_of(stuff) {
-      errands = list.errands.filter(errand => errand.thing == thing and errand.stash == stash)
+    for at, stash in drawing.stashes_of(stuff) {
+      errands = list.errands.filter(errand => errand.thing == thing and errand.stash == at)
       taken = errands.sum(errand => errand.amount)
-      expect taken <= kept.count
-      if kept.can_lift() { light += taken }
+      expect taken <= stash.count
+      if stash.can_lift() { light += taken }
     }
 
     var used = [0; 4]
@@ -203,10 +203,10 @@ test "with things out, the list asks for help or warns only if there's no other 
   household = fixtures.parse(drawing.text())
   var book = Ledger.new(household)
   for thing, stuff in drawing.stuffs() {
-    for entry, kept in drawing.kept_of(stuff) {
-      for _ in 0..kept.count {
+    for entry, stash in drawing.stashes_of(stuff) {
+      for _ in 0..stash.count {
         room = drawing.activities.get(rng.below(6))?.room else continue
-        drawing.set_out(kept, 1, room)
+        drawing.set_out(stash, 1, room)
         book.move(Lot { thing, entry, whereabouts: :stored, amount: 1 }, :out(room))
       }
     }

@@ -43,8 +43,8 @@ pub data Level {
   is_blocked: Bool = false,
 }
 
-// A line that lists a thing or a supply. `around` begins with its room.
-pub data Kept {
+// An entry, or what's been set out of one. `around` begins with its room.
+pub data DrawnStash {
   stuff: Stuff,
   count: u32,
   own: Level,
@@ -66,7 +66,7 @@ pub data Drawing {
   lines: List<Text>,
   is_mostly_heavy: Bool,
   rooms: List<DrawnRoom> = [],
-  kept: List<Kept> = [],
+  stashes: List<DrawnStash> = [],
   activities: List<DrawnActivity> = [],
 }
 
@@ -77,54 +77,55 @@ pub fn Level.suits_her(self) -> Bool {
     and (@fastening?.suits_her else true)
 }
 
-pub fn Kept.can_lift(self) -> Bool {
+pub fn DrawnStash.can_lift(self) -> Bool {
   @own.weight?.suits_her else (@stuff is not :rice or @written < 3)
 }
 
-pub fn Kept.can_open(self) -> Bool { @own.fastening?.suits_her else true }
+pub fn DrawnStash.can_open(self) -> Bool { @own.fastening?.suits_her else true }
 
-pub fn Kept.is_within_reach(self) -> Bool {
+pub fn DrawnStash.is_within_reach(self) -> Bool {
   @can_lift() and (@is_out or (@own.suits_her() and @around.all(level => level.suits_her())))
 }
 
 pub fn Drawing.text(self) -> Text { @lines.join("\n") }
 
 // The kinds of thing that the home has, in the order in which the file first lists them.
-pub fn Drawing.stuffs(self) -> List<Stuff> { Set.of(@kept.map(kept => kept.stuff)).keys() }
+pub fn Drawing.stuffs(self) -> List<Stuff> { Set.of(@stashes.map(stash => stash.stuff)).keys() }
 
-pub fn Drawing.kept_of(self, stuff: Stuff) -> List<Kept> {
-  @kept.filter(kept => kept.stuff == stuff)
+pub fn Drawing.stashes_of(self, stuff: Stuff) -> List<DrawnStash> {
+  @stashes.filter(stash => stash.stuff == stuff)
 }
 
 pub fn Drawing.amount_within_reach(self, stuff: Stuff) -> Int {
-  @kept_of(stuff).sum(kept => if kept.is_within_reach() { Int(kept.count) } else { 0 })
+  @stashes_of(stuff).sum(stash => if stash.is_within_reach() { Int(stash.count) } else { 0 })
 }
 
-pub fn Drawing.take_away(edit self, from: Kept, amount: Int) {
-  for edit kept in @kept {
-    if (kept.line, kept.is_out, kept.room) == (from.line, from.is_out, from.room) {
-      kept.count -= u32(amount)
+pub fn Drawing.take_away(edit self, from: DrawnStash, amount: Int) {
+  for edit stash in @stashes {
+    if (stash.line, stash.is_out, stash.room) == (from.line, from.is_out, from.room) {
+      stash.count -= u32(amount)
     }
   }
 
-  @kept.retain(kept => kept.count > 0 or not kept.is_out)
+  @stashes.retain(stash => stash.count > 0 or not stash.is_out)
 }
 
 // What's out comes after all the lines of the file.
-pub fn Drawing.set_out(edit self, from: Kept, amount: Int, room: Size) {
+pub fn Drawing.set_out(edit self, from: DrawnStash, amount: Int, room: Size) {
   @take_away(from, amount)
-  if edit @kept.first_where(kept => kept.is_out and kept.line == from.line and kept.room == room)
-      is some(there) {
+  if edit @stashes.first_where(
+    stash => stash.is_out and stash.line == from.line and stash.room == room
+  ) is some(there) {
     there.count += u32(amount)
   } else {
-    @kept.push(Kept { ..from, count: u32(amount), room, is_out: true })
-    @kept.sort_by(kept => (kept.is_out, kept.line, kept.room))
+    @stashes.push(DrawnStash { ..from, count: u32(amount), room, is_out: true })
+    @stashes.sort_by(stash => (stash.is_out, stash.line, stash.room))
   }
 }
 
 pub fn Drawing.refill(edit self, line: Int, amount: Int) {
-  for edit kept in @kept {
-    if kept.line == line and not kept.is_out { kept.count += u32(amount) }
+  for edit stash in @stashes {
+    if stash.line == line and not stash.is_out { stash.count += u32(amount) }
   }
 }
 
@@ -141,7 +142,7 @@ pub fn positions(is_chosen: [Bool; 4]) -> Map<Size, Times> {
 pub fn draw(seed: Int, is_mostly_heavy: Bool = false) -> Drawing {
   var rng = random.new(seed)
   var drawing = Drawing { lines: person.map(line => Text(line)), is_mostly_heavy }
-  while drawing.rooms.size < 3 or drawing.kept.is_empty() { drawing.add_room(edit rng) }
+  while drawing.rooms.size < 3 or drawing.stashes.is_empty() { drawing.add_room(edit rng) }
   for _ in 0..4 { drawing.add_activity(edit rng) }
   drawing
 }
@@ -174,7 +175,7 @@ fn Drawing.add_contents(edit self, edit rng: Rng, outer_indent: Str, around: [Le
     if around.size < 6 and rng.chance(0.5) {
       @add_place(edit rng, indent, around)
     } else {
-      @add_kept(edit rng, indent, around)
+      @add_entry(edit rng, indent, around)
     }
   }
 }
@@ -195,14 +196,14 @@ fn Drawing.add_place(edit self, edit rng: Rng, indent: Str, around: [Level]) {
   @add_contents(edit rng, indent, path)
 }
 
-fn Drawing.add_kept(edit self, edit rng: Rng, indent: Str, around: [Level]) {
+fn Drawing.add_entry(edit self, edit rng: Rng, indent: Str, around: [Level]) {
   stuff = one_of(edit rng, Stuff.all)
   count = u32(rng.between(0, 3))
   var own = draw_level(edit rng, stuff.name, around, needs_height: true)
   if @is_mostly_heavy and rng.chance(0.7) { own.weight = :too_heavy }
   amount: List<Text> = if stuff.is_supply or count != 1 { ["{count} {stuff.unit}"] } else { [] }
   @write(edit rng, indent, if stuff.is_supply { "supply" } else { "thing" }, own, amount)
-  @kept.push(Kept {
+  @stashes.push(DrawnStash {
     stuff,
     count,
     own,

@@ -13,14 +13,14 @@ fn refastened(drawing: Drawing, edit rng: Rng) -> (Text, Set<Int>) {
   var lines = copy drawing.lines, defeat_her = Set<Int>()
   opens_caps = rng.chance(0.5)
   if opens_caps { lines[3] += ", cap" }
-  for kept in drawing.kept {
-    (name, written) = drawing.lines[kept.line - 1].cut(':')
+  for stash in drawing.stashes {
+    (name, written) = drawing.lines[stash.line - 1].cut(':')
     var details = (written else "").split(',').filter(detail => not detail.contains("closed by"))
     fastening = [" closed by lid", " closed by cap", " closed by strap", ""][rng.below(4)]
     details.push(fastening)
-    lines[kept.line - 1] = "{name}:{details.join(",")}"
+    lines[stash.line - 1] = "{name}:{details.join(",")}"
     if fastening.ends_with("strap") or (fastening.ends_with("cap") and not opens_caps) {
-      _ = defeat_her.add(kept.line)
+      _ = defeat_her.add(stash.line)
     }
   }
 
@@ -65,7 +65,7 @@ test "what's out and that she can't open is remembered just if the helper got it
     (text, defeat_her) = refastened(drawing, edit rng)
     before = lots(state)
     lost = before.filter(lot => {
-      line = drawing.kept_of(drawing.stuffs()[lot.thing])[lot.entry].line
+      line = drawing.stashes_of(drawing.stuffs()[lot.thing])[lot.entry].line
       defeat_her.has(line) and unready.has(pile_of(lot))
     })
 

@@ -1,5 +1,5 @@
 import unicode
-import ./drawn_homes { Drawing, Kept, Level, Stuff }
+import ./drawn_homes { Drawing, DrawnStash, Level, Stuff }
 import ./driver { after, down }
 import ./fixtures
 
@@ -538,18 +538,18 @@ fn places_of(levels: [Level]) -> List<Place> {
   levels.map(level => Place { name: level.name, access: access_of(level) })
 }
 
-fn stash_of(kept: Kept) -> Stash {
-  var access = access_of(kept.own)
-  if kept.stuff is :rice and access.weight is none {
-    access.weight = measures.read(:weight, "{kept.count} kg")
+fn as_read(stash: DrawnStash) -> Stash {
+  var access = access_of(stash.own)
+  if stash.stuff is :rice and access.weight is none {
+    access.weight = measures.read(:weight, "{stash.count} kg")
   }
 
   Stash {
-    room: kept.room,
-    around: places_of(kept.around),
+    room: stash.room,
+    around: places_of(stash.around),
     access,
-    amount: kept.count,
-    line: kept.line,
+    amount: stash.count,
+    line: stash.line,
   }
 }
 
@@ -567,7 +567,7 @@ fn activities_of(drawing: Drawing) -> List<Activity> {
 }
 
 fn writes_one(drawing: Drawing, stuff: Stuff) -> Bool {
-  drawing.kept_of(stuff).any(kept => kept.count == 1)
+  drawing.stashes_of(stuff).any(stash => stash.count == 1)
     or drawing.activities.any(activity => activity.needs.any(choices => choices.has((stuff, 1))))
 }
 
@@ -585,7 +585,7 @@ test "a whole drawn home is read back as it was drawn" (seed: Int) {
     kind: if stuff.is_supply { :supply } else { :reusable },
     unit: stuff.unit,
     unit_after_one: if stuff is :rice and writes_one(drawing, stuff) { "kg" } else { none },
-    stashes: drawing.kept_of(stuff).map(kept => stash_of(kept)),
+    stashes: drawing.stashes_of(stuff).map(stash => as_read(stash)),
   })
 
   expect found.activities == activities_of(drawing)
@@ -596,7 +596,7 @@ test "what's within reach in a drawn home's file is just what she can get at" (s
   found = read(drawing.text())
   for at, stuff in drawing.stuffs() {
     expect found.things[at].stashes.map(stash => reach.is_within_reach(found.person, stash))
-      == drawing.kept_of(stuff).map(kept => kept.is_within_reach())
+      == drawing.stashes_of(stuff).map(stash => stash.is_within_reach())
   }
 }
 

@@ -115,7 +115,7 @@ test "in a drawn home too, a plan agrees with acting out the afternoon" (
   made = make(fixtures.parse(drawing.text()), chosen)
   expect made.is_best
 
-  in_home = Stuff.all.map(stuff => drawing.kept_of(stuff).sum(kept => Int(kept.count)))
+  in_home = Stuff.all.map(stuff => drawing.stashes_of(stuff).sum(stash => Int(stash.count)))
   in_reach = Stuff.all.map(stuff => drawing.amount_within_reach(stuff))
   is_complete = made.provisions.all(provided => provided.missing == 0)
   is_alone = is_complete and made.provisions.all(provided => fixtures.brought(provided).sum() == 0)
@@ -126,9 +126,8 @@ test "in a drawn home too, a plan agrees with acting out the afternoon" (
   var at_hand = in_reach
   for thing, stuff in drawing.stuffs() {
     provided = made.provisions[thing]
-    for stash, kept in drawing.kept_of(stuff) {
-      expect fixtures.brought(provided)[stash]
-        <= if kept.is_within_reach() { 0 } else { kept.count }
+    for at, stash in drawing.stashes_of(stuff) {
+      expect fixtures.brought(provided)[at] <= if stash.is_within_reach() { 0 } else { stash.count }
     }
 
     at_hand[Int(stuff)] += fixtures.brought(provided).sum() + provided.missing

@@ -75,17 +75,17 @@ test "places are emptied in the order that NOTES.md gives" (seed: Int, extra: u8
   drawing = drawn_homes.draw(seed)
   household = fixtures.parse(drawing.text())
   for thing, stuff in drawing.stuffs() {
-    all = drawing.kept_of(stuff)
+    all = drawing.stashes_of(stuff)
     lacking = Int(extra % 8)
     var left = lacking, taken_by_line = Map<Int, Int>()
-    var unvisited = all.filter(kept => not kept.is_within_reach())
+    var unvisited = all.filter(stash => not stash.is_within_reach())
     while not unvisited.is_empty() {
       unvisited.sort_by(
-        kept => (
-          not kept.can_lift(),
-          not (kept.can_lift() and kept.can_open()),
-          kept.count < left,
-          kept.line,
+        stash => (
+          not stash.can_lift(),
+          not (stash.can_lift() and stash.can_open()),
+          stash.count < left,
+          stash.line,
         )
       )
       next = unvisited.remove(0)
@@ -98,6 +98,6 @@ test "places are emptied in the order that NOTES.md gives" (seed: Int, extra: u8
       household.things[thing],
       drawing.amount_within_reach(stuff) + lacking,
     )
-    expect fixtures.brought(provision) == all.map(kept => taken_by_line.get(kept.line) else 0)
+    expect fixtures.brought(provision) == all.map(stash => taken_by_line.get(stash.line) else 0)
   }
 }
