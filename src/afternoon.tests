@@ -196,7 +196,10 @@ fn errand_line(drawing: Drawing, made: Plan, thing: Size, task: Task) -> Line {
 const two_rooms = "Needed in two rooms"
 
 fn list_for(drawing: Drawing, made: Plan) -> List<Line> {
-  var missing = List<Line>(), warned = List<Line>(), errands = List<Line>(), ready = List<Line>()
+  var missing = List<Line>()
+  var warned = List<Line>()
+  var errands = List<Line>()
+  var reachable = List<Line>()
   for thing, stuff in drawing.stuffs() {
     (provided, why) = (made.provisions[thing], purpose(drawing, made, thing))
     if provided.missing > 0 {
@@ -239,14 +242,14 @@ fn list_for(drawing: Drawing, made: Plan) -> List<Line> {
 
       places += keeper_names
       text = "{quantity(stuff, provided.wanted)} At {places.join(", and ")} {why}"
-      ready.push(Line { heading: "Already within reach", mark: "✓", text })
+      reachable.push(Line { heading: "Already within reach", mark: "✓", text })
     }
   }
 
   errands.sort_by(
     line => line.task.map(task => (task.stash.room, task.stash.line, task.room)) else (0, 0, 0)
   )
-  missing + warned + errands + ready
+  missing + warned + errands + reachable
 }
 
 fn is_ticked(line: Line, ticked: [Task]) -> Bool { line.task is some(task) and ticked.has(task) }

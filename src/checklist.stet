@@ -28,10 +28,10 @@ pub data Checklist {
   // These are in order of the rooms that the things are taken from.
   errands: List<Errand>,
   // The things that are wanted, and that she can get by herself.
-  ready: List<Size>,
+  within_reach: List<Size>,
 }
 
-pub type Row = shortage(Size) | stranded(Size) | errand(Errand) | ready(Size)
+pub type Row = shortage(Size) | stranded(Size) | errand(Errand) | within_reach(Size)
 
 // What she can lift goes to the first room that uses it. What she can't is part of a room's share.
 spec fn is_planned(errand: Errand, household: Home, planned: Plan) -> Bool {
@@ -142,11 +142,11 @@ pub spec fn is_for(list: Checklist, household: Home, chosen: Map<Size, Times>) -
     and is_in_walking_order(list.errands, household)
     and are_positions(list.shortages, household.things.size)
     and are_stranded(list.stranded, household, list.planned)
-    and are_positions(list.ready, household.things.size)
+    and are_positions(list.within_reach, household.things.size)
     and every at, thing in household.things {
       provided = list.planned.provisions[at]
       list.shortages.has(at) == (provided.missing > 0)
-        and list.ready.has(at)
+        and list.within_reach.has(at)
           == (0 < provided.wanted <= reachable(household.person, thing) + provided.cover.amount)
     }
 }
@@ -162,7 +162,7 @@ pub fn make(
 
   // If she's told that a thing is already within reach, she doesn't run out of it.
   claim every pick in result.planned.picks {
-    if result.ready.has(pick.choice.thing) {
+    if result.within_reach.has(pick.choice.thing) {
       out = result.planned.provisions[pick.choice.thing].cover.placed
       household.things.get(pick.choice.thing) is some(thing)
         and uncovered(out, result.planned.picks, pick.choice.thing, thing.kind, pick.activity)
@@ -179,7 +179,7 @@ pub fn make(
   // Nothing that an activity uses is left off the list.
   claim every pick in result.planned.picks {
     if pick.choice.thing < household.things.size and pick.choice.amount > 0 {
-      result.ready.has(pick.choice.thing)
+      result.within_reach.has(pick.choice.thing)
         or result.shortages.has(pick.choice.thing)
         or result.stranded.has(pick.choice.thing)
         or any errand in result.errands { errand.thing == pick.choice.thing }
@@ -200,7 +200,7 @@ pub fn make(
   }
 
   planned = plan.make(household, chosen, earlier, is_finished)
-  (shortages, ready) = shortages_and_ready(planned)
+  (shortages, within_reach) = short_and_within_reach(planned)
   stranded = stranded_things(household, planned)
   errands = room_by_room(household, errands_for(household, planned))
 
@@ -215,7 +215,7 @@ pub fn make(
 
   prove every at, provided in planned.provisions {
     provided.wanted == 0
-      or ready.has(at)
+      or within_reach.has(at)
       or shortages.has(at)
       or stranded.has(at)
       or all_brought(provided) > 0
@@ -227,7 +227,7 @@ pub fn make(
     proof brings_no_errand(errands, household, planned)
   }
 
-  list = Checklist { planned, shortages, stranded, errands, ready }
+  list = Checklist { planned, shortages, stranded, errands, within_reach }
   proof asks_for_nothing_at_hand(list, household, chosen)
   list
 }
@@ -291,7 +291,7 @@ pub proof fn ticks_bring_all(errands: [Errand], ticked: [Errand], thing: Int, pr
   claim bring_all(ticked, thing, provided)
 }
 
-fn shortages_and_ready(planned: Plan) -> (List<Size>, List<Size>) {
+fn short_and_within_reach(planned: Plan) -> (List<Size>, List<Size>) {
   claim every thing, provided in planned.provisions {
     result.0.has(thing) == (provided.missing > 0)
       and result.1.has(thing)
@@ -301,15 +301,17 @@ fn shortages_and_ready(planned: Plan) -> (List<Size>, List<Size>) {
   claim are_positions(result.0, planned.provisions.size)
   claim are_positions(result.1, planned.provisions.size)
 
-  var shortages = List<Size>(), ready = List<Size>()
+  var shortages = List<Size>(), within_reach = List<Size>()
   for thing, provided in planned.provisions {
-    invariant are_positions(shortages, thing) and are_positions(ready, thing)
+    invariant are_positions(shortages, thing) and are_positions(within_reach, thing)
 
     if provided.missing > 0 { shortages.push(thing) }
-    if 0 < provided.wanted <= provided.within_reach + provided.cover.amount { ready.push(thing) }
+    if 0 < provided.wanted <= provided.within_reach + provided.cover.amount {
+      within_reach.push(thing)
+    }
   }
 
-  (shortages, ready)
+  (shortages, within_reach)
 }
 
 fn stranded_things(household: Home, planned: Plan) -> List<Size> {
@@ -419,7 +421,7 @@ fn errands_to(room: Size, thing: Size, taken: [Int], stranded_from: [Size]) -> L
 }
 
 pub fn Checklist.row_count(self) -> Size {
-  @shortages.size + @stranded.size + @errands.size + @ready.size
+  @shortages.size + @stranded.size + @errands.size + @within_reach.size
 }
 
 // What's missing or stranded comes first, so that nobody leaves without having seen it.
@@ -429,14 +431,14 @@ pub fn Checklist.row(self, at: Size) -> Row? {
     some(:shortage(thing)) => @shortages.get(at) == thing
     some(:stranded(thing)) => @stranded.get(at - @shortages.size) == thing
     some(:errand(errand)) => @errands.get(at - @shortages.size - @stranded.size) == errand
-    some(:ready(thing)) =>
-      @ready.get(at - @shortages.size - @stranded.size - @errands.size) == thing
-    none => at >= @shortages.size + @stranded.size + @errands.size + @ready.size
+    some(:within_reach(thing)) =>
+      @within_reach.get(at - @shortages.size - @stranded.size - @errands.size) == thing
+    none => at >= @shortages.size + @stranded.size + @errands.size + @within_reach.size
   }
 
   if @shortages.get(at) is some(thing) { return :shortage(thing) }
   if @stranded.get(at - @shortages.size) is some(thing) { return :stranded(thing) }
   first_errand = @shortages.size + @stranded.size
   if @errands.get(at - first_errand) is some(errand) { return :errand(errand) }
-  :ready(try @ready.get(at - first_errand - @errands.size))
+  :within_reach(try @within_reach.get(at - first_errand - @errands.size))
 }

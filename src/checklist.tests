@@ -8,7 +8,7 @@ fn lines(household: Home, chosen: [Size]) -> List<Text> {
   List.filled_by(list.row_count(), at => match list.row(at) else panic("it's below the count") {
     :shortage(thing) => "short of {household.things[thing].name}"
     :stranded(thing) => "can't move {household.things[thing].name}"
-    :ready(thing) => "has {household.things[thing].name}"
+    :within_reach(thing) => "has {household.things[thing].name}"
     :errand(errand) => {
       thing = household.things[errand.thing]
       source = household.rooms[thing.stashes[errand.stash].room].name

@@ -156,7 +156,7 @@ fn row_lines(app: App, at: Size, is_selected: Bool) -> List<Line> {
     :stranded(_) => (" ! ", look.caution)
     :errand(errand) if app.ticked.has(errand) => ("[x]", look.good)
     :errand(_) => ("[ ]", look.strong)
-    :ready(_) => (" ✓ ", look.good)
+    :within_reach(_) => (" ✓ ", look.good)
   }
 
   text = row_text.describe(app.listed_home, app.list, row)

@@ -16,7 +16,7 @@ pub fn heading(household: Home, row: Row) -> Text {
     :stranded(_) => "Needed in two rooms"
     :errand(errand) =>
       household.rooms[household.things[errand.thing].stashes[errand.stash].room].name
-    :ready(_) => "Already within reach"
+    :within_reach(_) => "Already within reach"
   }
 }
 
@@ -39,7 +39,7 @@ pub fn describe(household: Home, list: Checklist, row: Row) -> RowText {
       }
     }
     :errand(errand) => describe_errand(household, list, errand)
-    :ready(at) => {
+    :within_reach(at) => {
       (thing, provided) = (household.things[at], list.planned.provisions[at])
       var places = List<Text>()
       for stash in provision.stashes_within_reach(household.person, thing) {
