@@ -292,8 +292,8 @@ pub fn App.find(edit self, query: Str) {
   book = @ledger_now()
   var hits = List<Lot>()
   for hit in @index.find(query, book.emptied()) {
-    hits += book.lots_out(hit.thing, hit.stash)
-    hits.push(book.lot(hit.thing, hit.stash, :stored))
+    hits += book.lots_out(hit.thing, hit.entry)
+    hits.push(book.lot(hit.thing, hit.entry, :stored))
   }
 
   @finder = Finder { query, hits: Frozen.of(hits) }

@@ -3,34 +3,34 @@ import unicode
 import ./home { Access, Measure }
 import ./measures { Dimension }
 import ./names
-import ./outline { Entry }
+import ./outline { Node }
 import ./phrases
 
 pub data Amount { count: u32, unit: Text }
 
 pub data Details { access: Access = Access {}, amount: Amount? = none, is_surface: Bool = false }
 
-pub fn read(entry: Entry) -> Details {
-  if phrases.first_misplaced(entry) is some(phrase) {
-    fail entry.mistake("A colon or a comma seems to be missing before \"{phrase}\".")
+pub fn read(node: Node) -> Details {
+  if phrases.first_misplaced(node) is some(phrase) {
+    fail node.mistake("A colon or a comma seems to be missing before \"{phrase}\".")
   }
 
   var details = Details {}
-  for detail in entry.details {
+  for detail in node.details {
     if after(detail, "at") is some(text) {
-      set_once(edit details.access.height, measure(entry, :height, text), entry, "height")
+      set_once(edit details.access.height, measure(node, :height, text), node, "height")
     } else if after(detail, "weighs") is some(text) {
-      set_once(edit details.access.weight, measure(entry, :weight, text), entry, "weight")
+      set_once(edit details.access.weight, measure(node, :weight, text), node, "weight")
     } else if after(detail, "closed by") is some(text) {
-      set_once(edit details.access.fastening, names.key(text), entry, "fastening")
+      set_once(edit details.access.fastening, names.key(text), node, "fastening")
     } else if after(detail, "blocked by") is some(text) {
-      set_once(edit details.access.blocked_by, copy text, entry, "obstacle")
+      set_once(edit details.access.blocked_by, copy text, node, "obstacle")
     } else if detail.equals_no_case_ascii("set out here") {
       details.is_surface = true
-    } else if read_amount(entry, detail) is some(amount) {
-      set_once(edit details.amount, amount, entry, "amount")
+    } else if read_amount(node, detail) is some(amount) {
+      set_once(edit details.amount, amount, node, "amount")
     } else {
-      fail entry.mistake(
+      fail node.mistake(
         "\"{detail}\" isn't an amount, or one of: at, weighs, closed by, blocked by, set out here."
       )
     }
@@ -45,22 +45,22 @@ pub fn after(text: Str, words: Str) -> Str? {
   if start.equals_no_case_ascii("{words} ") { text.strip_prefix(start) } else { none }
 }
 
-pub fn set_once<T: Owned>(edit field: T?, take value: T, entry: Entry, what: Str) {
-  if field is not none { fail entry.mistake("The {what} is given twice.") }
+pub fn set_once<T: Owned>(edit field: T?, take value: T, node: Node, what: Str) {
+  if field is not none { fail node.mistake("The {what} is given twice.") }
   field = value
 }
 
-pub fn measure(entry: Entry, dimension: Dimension, text: Str) -> Measure {
-  measures.read(dimension, text) else fail entry.mistake("\"{text}\" isn't {dimension.example}.")
+pub fn measure(node: Node, dimension: Dimension, text: Str) -> Measure {
+  measures.read(dimension, text) else fail node.mistake("\"{text}\" isn't {dimension.example}.")
 }
 
 // Returns none unless the amount names a weight. Since whatever has no weight is light enough, one
 // that can't be read, such as "10000 kg" or "2 bags of 5 kg", is a mistake.
-pub fn weight_of(entry: Entry, amount: Amount) -> Measure? {
+pub fn weight_of(node: Node, amount: Amount) -> Measure? {
   if not names_weight(amount.unit) { return none }
   symbol = measures.weight_symbol(names.singular(amount.unit.trim_suffix(".")))
-    else fail entry.mistake("Say how much has to be lifted to use this, as in \"weighs 5 kg\".")
-  measure(entry, :weight, "{amount.count} {symbol}")
+    else fail node.mistake("Say how much has to be lifted to use this, as in \"weighs 5 kg\".")
+  measure(node, :weight, "{amount.count} {symbol}")
 }
 
 fn names_weight(unit: Str) -> Bool {
@@ -75,10 +75,10 @@ fn names_weight(unit: Str) -> Bool {
 }
 
 // Returns none if the text doesn't begin with a number.
-fn read_amount(entry: Entry, text: Str) -> Amount? {
-  (count, unit) = try split_count(entry, text)
+fn read_amount(node: Node, text: Str) -> Amount? {
+  (count, unit) = try split_count(node, text)
   if continues_number(unit) or phrases.has_second_amount(unit) {
-    fail entry.mistake("\"{text}\" isn't one whole number and its unit, such as \"1000 ml\".")
+    fail node.mistake("\"{text}\" isn't one whole number and its unit, such as \"1000 ml\".")
   }
 
   Amount { count, unit: names.key(unit) }
@@ -91,13 +91,13 @@ fn continues_number(rest: Str) -> Bool {
 }
 
 // Splits "20 ml" into its number and the rest. Returns none if it doesn't begin with a number.
-pub fn split_count(entry: Entry, text: Str) -> (u32, Str)? {
+pub fn split_count(node: Node, text: Str) -> (u32, Str)? {
   (digits, rest) = unicode.split_prefix_where(text, char => char is '0'..='9' | '.' | '/')
   if digits.is_empty() { return none }
   if not digits.bytes.all(byte => byte.is_digit()) {
-    fail entry.mistake("{digits} isn't a whole number. Count in a smaller unit.")
+    fail node.mistake("{digits} isn't a whole number. Count in a smaller unit.")
   }
 
-  number = digits.to_int() else fail entry.mistake("{digits} is too large.")
-  (u32.of(number) else fail entry.mistake("{digits} is too large."), rest.trim())
+  number = digits.to_int() else fail node.mistake("{digits} is too large.")
+  (u32.of(number) else fail node.mistake("{digits} is too large."), rest.trim())
 }

@@ -26,7 +26,9 @@ pub data Access {
 // A room, or a container in one, such as a cupboard, a shelf or a box.
 pub data Place { name: Text, access: Access = Access {} }
 
-// Some of a thing, in one place. It's an entry in her file, or what's been set out of one.
+// Some of a thing, in one place. It's either an entry, which is a `thing` or `supply` line in her
+// file, or what's been set out of one. A thing's entries come first among its stashes, so a
+// position that's called `entry` is the same in her file and in the home as it now is.
 pub data Stash {
   // Its room's position in `Home.rooms`.
   room: Size,
@@ -81,5 +83,6 @@ pub data Home {
 
 Home is Bytes
 
-// Tells whether her file has been edited between runs.
+// Tells whether her file has been edited between runs. Records hold this, and it depends on the
+// names of the fields above, so renaming one would make every saved list look unfinished.
 pub fn Home.fingerprint(self) -> Text { "{xxh.xxh64(bytes.encode(self))}" }

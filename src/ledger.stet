@@ -121,8 +121,8 @@ pub fn Ledger.to_put_back(self, household: Home) -> List<Lot> {
 pub fn Ledger.emptied(self) -> Set<Hit> {
   var entries = Set<Hit>()
   for thing, tallies in @tallies {
-    for stash, tally in tallies {
-      if tally.stored == 0 { _ = entries.add(Hit { thing, stash }) }
+    for entry, tally in tallies {
+      if tally.stored == 0 { _ = entries.add(Hit { thing, entry }) }
     }
   }
 

@@ -5,7 +5,7 @@ import unicode
 pub data Mistake { line: Int, message: Text }
 
 // A line such as "place Cupboard: at 90 cm, closed by door", with the lines indented under it.
-pub data Entry {
+pub data Node {
   line: Int,
   // The first word, in lower case.
   keyword: Text,
@@ -13,10 +13,10 @@ pub data Entry {
   subject: Text,
   // What follows the colon, split at its commas.
   details: List<Text>,
-  children: List<Entry>,
+  children: List<Node>,
 }
 
-pub fn Entry.mistake(self, message: Str) -> Mistake { Mistake { line: @line, message } }
+pub fn Node.mistake(self, message: Str) -> Mistake { Mistake { line: @line, message } }
 
 type Line { number: Int, indent: Str, content: Str }
 
@@ -31,7 +31,7 @@ pub fn decode(file: [u8]) -> Str {
   }
 }
 
-pub fn read(text: Str) -> List<Entry> {
+pub fn read(text: Str) -> List<Node> {
   var lines = List<Line>()
   for index, line in text.trim_prefix("\u{feff}").lines() {
     // Editors differ on whether these begin a new line, so either reading would be a guess.
@@ -74,19 +74,19 @@ fn is_stray_break(char: Char) -> Bool {
 
 // Reads the lines from `at` that are indented further than their parent. They have to line up
 // exactly, since a guess could put a thing outside the locked cupboard that it's really in.
-fn read_siblings(lines: [Line], edit at: Size, parent: Line?) -> List<Entry> {
-  var entries = List<Entry>()
-  first = lines.get(at) else return entries
+fn read_siblings(lines: [Line], edit at: Size, parent: Line?) -> List<Node> {
+  var nodes = List<Node>()
+  first = lines.get(at) else return nodes
   while lines.get(at) is some(line) and is_under(line, parent) {
     if line.indent != first.indent {
       fail Mistake { line: line.number, message: "This isn't lined up with line {first.number}." }
     }
 
     at += 1
-    entries.push(to_entry(line, read_siblings(lines, edit at, line)))
+    nodes.push(to_node(line, read_siblings(lines, edit at, line)))
   }
 
-  entries
+  nodes
 }
 
 fn is_under(line: Line, parent: Line?) -> Bool {
@@ -94,10 +94,10 @@ fn is_under(line: Line, parent: Line?) -> Bool {
   line.indent.size > outer.indent.size and line.indent.starts_with(outer.indent)
 }
 
-fn to_entry(line: Line, take children: List<Entry>) -> Entry {
+fn to_node(line: Line, take children: List<Node>) -> Node {
   (head, tail) = line.content.cut(':')
   (keyword, subject) = unicode.split_prefix_where(head, char => not char.is_space())
-  Entry {
+  Node {
     line: line.number,
     keyword: unicode.lower(keyword),
     subject: single_spaced(subject),

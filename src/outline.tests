@@ -1,5 +1,5 @@
-fn shape(entries: [Entry]) -> Text {
-  entries.map(entry => "{entry.keyword}({shape(entry.children)})").join(" ")
+fn shape(nodes: [Node]) -> Text {
+  nodes.map(node => "{node.keyword}({shape(node.children)})").join(" ")
 }
 
 test "indentation makes the tree" {
@@ -9,7 +9,7 @@ test "indentation makes the tree" {
 
 test "a line is split into its parts" {
   expect read("\u{feff}# Ours\r\n\r\nPlace  Box #2 :at  90 cm, closed by lid,\r\n") == [
-    Entry {
+    Node {
       line: 3,
       keyword: "place",
       subject: "Box #2",

@@ -1,14 +1,14 @@
 // Finds a height, weight, fastening, obstacle, surface or amount that's in the wrong part of a
 // line, where it would pass for some of a name, a unit or another detail.
 import unicode
-import ./outline { Entry }
+import ./outline { Node }
 
 type Word { text: Str, begins_detail: Bool }
 
 // Returns the first phrase on the line that doesn't begin a detail, such as "at 180".
-pub fn first_misplaced(entry: Entry) -> Text? {
-  var words = split_words(entry.subject).map(text => Word { text, begins_detail: false })
-  for position, detail in entry.details {
+pub fn first_misplaced(node: Node) -> Text? {
+  var words = split_words(node.subject).map(text => Word { text, begins_detail: false })
+  for position, detail in node.details {
     // A count after a comma is no height or weight, but one after the colon may be: "jug at: 180".
     if position > 0 and detail.bytes.all(byte => byte.is_digit()) { continue }
     for index, text in split_words(detail) {

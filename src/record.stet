@@ -8,7 +8,7 @@ import ./names
 import ./reach
 
 // `finished_in` is the home's fingerprint, if nothing was left to set out.
-pub type Record { chosen: List<Chosen>, entries: List<Entry>, finished_in: Text? = none }
+pub type Record { chosen: List<Chosen>, entries: List<SavedTally>, finished_in: Text? = none }
 
 Record is Json { is_saved = true }
 
@@ -19,8 +19,15 @@ data Chosen { name: Text, picks: List<Size>, times: Times = 1 }
 // The keys of the names from the room inward, and how many earlier lines have the same ones.
 data Address { names: List<Text>, repeat: Size }
 
-// An entry of which some is out or used up.
-data Entry { thing: Text, place: Address, amount: u32, unit: Text, out: List<Out>, used_up: u32 }
+// The tally of an entry of which some is out or used up.
+data SavedTally {
+  thing: Text,
+  place: Address,
+  amount: u32,
+  unit: Text,
+  out: List<Out>,
+  used_up: u32,
+}
 
 // `is_ready` is true if the helper was told to get all of it ready to use. An older record doesn't
 // say.
@@ -48,9 +55,9 @@ pub fn Record.text(self) -> Text { json.encode(self) }
 pub fn read(bytes: [u8]) -> Record? {
   found = json.decode_saved<Record>(bytes) catch _ { return none }
   var seen = Set<(Text, Address)>()
-  for entry in found.entries {
-    if not seen.add((names.key(entry.thing), entry.place)) { return none }
-    if entry.out.sum(out => Int(out.amount)) + entry.used_up > entry.amount { return none }
+  for saved in found.entries {
+    if not seen.add((names.key(saved.thing), saved.place)) { return none }
+    if saved.out.sum(out => Int(out.amount)) + saved.used_up > saved.amount { return none }
   }
 
   found
@@ -95,7 +102,7 @@ pub fn Record.new(household: Home, memory: Memory) -> Record {
     times: memory.chosen[activity],
   })
 
-  var entries = List<Entry>()
+  var entries = List<SavedTally>()
   for at, thing in household.things {
     tallies = memory.ledger.tallies[at]
     if tallies.all(tally => tally.stored == tally.written) { continue }
@@ -109,7 +116,7 @@ pub fn Record.new(household: Home, memory: Memory) -> Record {
         is_ready: not tally.unready.has(room),
       })
 
-      entries.push(Entry {
+      entries.push(SavedTally {
         thing: thing.name,
         place,
         amount: stash.amount,
@@ -134,7 +141,7 @@ pub fn Record.recall(self, household: Home) -> Memory {
 
   memory.picks.sort_by(pick => pick.activity)
 
-  things = Set.of(@entries.map(entry => names.key(entry.thing)))
+  things = Set.of(@entries.map(saved => names.key(saved.thing)))
   var positions = Map<(Text, Address), (Size, Size)>()
   for at, thing in household.things {
     key = names.key(thing.name)
@@ -147,7 +154,7 @@ pub fn Record.recall(self, household: Home) -> Memory {
     if positions.get((names.key(saved.thing), copy saved.place)) is some((thing, entry))
         and household.things[thing].stashes[entry].amount == saved.amount
         and names.is_same_unit(household.things[thing].unit, saved.unit) {
-      memory.recall_entry(household, rooms, saved, thing, entry)
+      memory.recall_tally(household, rooms, saved, thing, entry)
     } else {
       for out in saved.out { memory.forget(saved, "out in {out.room}") }
       if saved.used_up > 0 { memory.forget(saved, "used up") }
@@ -179,11 +186,11 @@ fn Memory.recall_activity(edit self, household: Home, saved: Chosen) {
   @picks += demand.picks_for(household, activity, saved.times, saved.picks)
 }
 
-fn Memory.recall_entry(
+fn Memory.recall_tally(
   edit self,
   household: Home,
   rooms: Map<Text, Size>,
-  saved: Entry,
+  saved: SavedTally,
   thing: Size,
   entry: Size,
 ) {
@@ -214,4 +221,6 @@ fn Spot.includes(self, other: Spot) -> Bool {
   self == other
 }
 
-fn Memory.forget(edit self, saved: Entry, how: Str) { _ = @forgotten.add("{saved.thing} ({how})") }
+fn Memory.forget(edit self, saved: SavedTally, how: Str) {
+  _ = @forgotten.add("{saved.thing} ({how})")
+}

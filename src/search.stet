@@ -4,16 +4,16 @@ import ./home { Home }
 import ./names
 import ./reach
 
-// One place where a thing is stored, as positions in `Home.things` and in that thing's stashes.
-pub data Hit { thing: Size, stash: Size }
+// One entry, as positions in `Home.things` and in that thing's stashes.
+pub data Hit { thing: Size, entry: Size }
 
-// `places` has a line for each name around it.
-type Record { hit: Hit, name: Text, places: Text, is_unavailable: Bool }
+// An entry as the index has it. `places` has a line for each name around it.
+type Listing { hit: Hit, name: Text, places: Text, is_unavailable: Bool }
 
-// Every stash, in order of its thing's name.
-pub type Index { records: List<Record> }
+// Every entry, in order of its thing's name.
+pub type Index { listings: List<Listing> }
 
-// How well a record fits what was typed. The best is first.
+// How well a listing fits what was typed. The best is first.
 type Fit = whole_name | in_name | near_name | in_places | near_places
 
 // A slip in a short word can stand for many things. So each of these is tried only if the ones
@@ -24,11 +24,11 @@ const min_letters_for_usual_slip = 5
 const min_letters_for_slip = 3
 
 pub fn Index.new(household: Home) -> Index {
-  var records = List<Record>()
+  var listings = List<Listing>()
   for thing_at, thing in household.things {
-    for stash_at, stash in thing.stashes {
-      records.push(Record {
-        hit: Hit { thing: thing_at, stash: stash_at },
+    for entry, stash in thing.stashes {
+      listings.push(Listing {
+        hit: Hit { thing: thing_at, entry },
         name: simplified(thing.name),
         places: stash.around.map(place => simplified(place.name)).join("\n"),
         is_unavailable: stash.amount == 0 or not reach.is_within_reach(household.person, stash),
@@ -36,8 +36,8 @@ pub fn Index.new(household: Home) -> Index {
     }
   }
 
-  records.sort_by(record => record.name[..])
-  Index { records }
+  listings.sort_by(listing => listing.name[..])
+  Index { listings }
 }
 
 // Returns the best hits first, and of one thing's, those that have some within reach. A blank query
@@ -58,25 +58,25 @@ pub fn Index.suggest(self, name: Str) -> Size? { @find_with(:usual, name, Set())
 fn Index.find_with(self, leniency: Leniency, query: Str, emptied: Set<Hit>) -> List<Hit> {
   words = unicode.words(simplified(query)).map(word => Text(word))
   whole = words.join(" ")
-  var found = @records.filter_map(record => {
-    rank = Int(try fit(record, whole, words, leniency))
-    ((rank, record.name[..], record.is_unavailable or emptied.has(record.hit)), record.hit)
+  var found = @listings.filter_map(listing => {
+    rank = Int(try fit(listing, whole, words, leniency))
+    ((rank, listing.name[..], listing.is_unavailable or emptied.has(listing.hit)), listing.hit)
   })
 
   found.sort_by(((order, _)) => order)
   found.map(((_, hit)) => hit)
 }
 
-fn fit(record: Record, whole: Str, words: [Text], leniency: Leniency) -> Fit? {
-  if record.name == whole { return :whole_name }
-  if words.all(word => record.name.contains(word)) { return :in_name }
-  if words.all(word => is_near(word, record.name, leniency)) { return :near_name }
-  if words.all(word => is_near(word, record.name, leniency) or record.places.contains(word)) {
+fn fit(listing: Listing, whole: Str, words: [Text], leniency: Leniency) -> Fit? {
+  if listing.name == whole { return :whole_name }
+  if words.all(word => listing.name.contains(word)) { return :in_name }
+  if words.all(word => is_near(word, listing.name, leniency)) { return :near_name }
+  if words.all(word => is_near(word, listing.name, leniency) or listing.places.contains(word)) {
     return :in_places
   }
 
   if words.all(
-    word => is_near(word, record.name, leniency) or is_near(word, record.places, leniency)
+    word => is_near(word, listing.name, leniency) or is_near(word, listing.places, leniency)
   ) {
     return :near_places
   }

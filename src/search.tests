@@ -105,7 +105,7 @@ test "the place that she can reach comes first" {
         thing keys: at 1 m
       """
   )
-  expect Index.new(household).find("keys").map(hit => hit.stash) == [2, 0, 1]
+  expect Index.new(household).find("keys").map(hit => hit.entry) == [2, 0, 1]
 }
 
 test "a blank query lists everything, and each thing is the first hit for its own name" {
