@@ -1,6 +1,7 @@
 // The state of the interface, and what the user can do to it.
 import ./checklist { Checklist, Errand }
 import ./demand { Pick, Times, max_times, required }
+import ./earlier_picks { EarlierPicks }
 import ./home { Home }
 import ./ledger { Ledger, Lot }
 import ./plan
@@ -87,7 +88,7 @@ pub fn App.resume(take household: Home, saved: Record) -> App {
   now = memory.ledger.present(household)
   App {
     index: Frozen.of(Index.new(household)),
-    list: Frozen.of(checklist.make(now, memory.chosen, memory.picks, memory.is_finished)),
+    list: Frozen.of(checklist.make(now, memory.chosen, memory.earlier)),
     chosen: memory.chosen,
     ledger: Frozen.of(memory.ledger),
     listed_home: Frozen.of(now),
@@ -100,11 +101,11 @@ pub fn App.resume(take household: Home, saved: Record) -> App {
 pub fn App.record(self) -> Record {
   // Once something has been put back or refilled, the list is about to be remade.
   is_current = @put_back?.ticked.is_empty() else true
+  is_finished = is_current and @list.errands.all(errand => @ticked.has(errand))
   Record.new(@household, Memory {
     ledger: @ledger_now(),
     chosen: @chosen,
-    picks: @list.planned.picks,
-    is_finished: is_current and @list.errands.all(errand => @ticked.has(errand)),
+    earlier: EarlierPicks { picks: @list.planned.picks, is_finished },
   })
 }
 
@@ -133,9 +134,9 @@ fn App.start_list(edit self, take chosen: Map<Size, Times>, take book: Ledger) {
   claim @ledger.tallies == (old book).tallies
   claim not @list.planned.repeats_finished_list
 
-  var earlier = List<Pick>()
+  var earlier = EarlierPicks {}
   for activity in @chosen.keys().sorted() {
-    if chosen.get(activity) is some(times) { earlier += @picks_for(activity, times) }
+    if chosen.get(activity) is some(times) { earlier.picks += @picks_for(activity, times) }
   }
 
   if book.tallies != @ledger.tallies {

@@ -1,6 +1,7 @@
 // Turns a plan into the helper's list.
 import ./delivery { are_left_lacking, is_first_room }
 import ./demand { Pick, Times, is_in_file_order }
+import ./earlier_picks { EarlierPicks }
 import ./home { Home, Kind }
 import ./placed { uncovered }
 import ./plan { Plan }
@@ -154,11 +155,10 @@ pub spec fn is_for(list: Checklist, household: Home, chosen: Map<Size, Times>) -
 pub fn make(
   household: Home,
   chosen: Map<Size, Times>,
-  earlier: [Pick] = [],
-  is_finished: Bool = false,
+  earlier: EarlierPicks = EarlierPicks {},
 ) -> Checklist {
   claim is_for(result, household, chosen)
-  claim if result.planned.repeats_finished_list { is_finished }
+  claim if result.planned.repeats_finished_list { earlier.is_finished }
 
   // If she's told that a thing is already within reach, she doesn't run out of it.
   claim every pick in result.planned.picks {
@@ -171,8 +171,8 @@ pub fn make(
   }
 
   // If what was picked before is all within reach, the new list asks for nothing.
-  claim if demand.has_same_needs(earlier, result.planned.picks)
-      and substitutes.need_no_help(earlier, result.planned.stocks) {
+  claim if demand.has_same_needs(earlier.picks, result.planned.picks)
+      and substitutes.need_no_help(earlier.picks, result.planned.stocks) {
     result.errands.is_empty() and result.shortages.is_empty() and result.stranded.is_empty()
   }
 
@@ -199,7 +199,7 @@ pub fn make(
     }
   }
 
-  planned = plan.make(household, chosen, earlier, is_finished)
+  planned = plan.make(household, chosen, earlier)
   (shortages, within_reach) = short_and_within_reach(planned)
   stranded = stranded_things(household, planned)
   errands = room_by_room(household, errands_for(household, planned))

@@ -1,6 +1,7 @@
 // Turns a choice of activities into what will be used for them, and where it will come from.
 import ./delivery
 import ./demand { Pick, Times, has_same_needs, is_wanted, needs_of, required, required_with }
+import ./earlier_picks { EarlierPicks, Outcome }
 import ./home { Choice, Home, Person, Thing }
 import ./lacks
 import ./placed { Placed }
@@ -113,25 +114,23 @@ pub spec fn overlooks_no_substitute(planned: Plan, household: Home) -> Bool {
     })
 }
 
-// `chosen` goes by positions in `Home.activities`. `earlier` is what was last picked for them, in
-// the amounts for these counts. `is_finished` is true if all that those called for was set out, and
-// nothing has changed since.
+// `chosen` goes by positions in `Home.activities`.
 pub fn make(
   household: Home,
   chosen: Map<Size, Times>,
-  earlier: [Pick] = [],
-  is_finished: Bool = false,
+  earlier: EarlierPicks = EarlierPicks {},
 ) -> Plan {
   claim has_every_need(result.picks, household, chosen)
   claim demand.is_in_file_order(result.picks)
   claim provides_for_picks(result, household)
   claim overlooks_no_substitute(result, household)
   claim if result.repeats_finished_list {
-    is_finished and result.picks == earlier and brings_nothing(result.provisions)
+    earlier.is_finished and result.picks == earlier.picks and brings_nothing(result.provisions)
   }
 
   // If what was picked before is all within reach, she isn't made to need a helper.
-  claim if has_same_needs(earlier, result.picks) and need_no_help(earlier, result.stocks) {
+  claim if has_same_needs(earlier.picks, result.picks)
+      and need_no_help(earlier.picks, result.stocks) {
     is_all_at_hand(result)
   }
 
@@ -157,20 +156,12 @@ pub fn make(
   }
 
   stocks = household.things.map(thing => stock_of(household, thing))
-  (best, is_best) = choose(household, chosen, stocks, earlier)
-  var picks = best
-  var provisions = provisions_for(household, picks, stocks)
-  var repeats_finished_list = false
+  (found, is_best) = choose(household, chosen, stocks)
+  spec searched = found
+  Outcome { picks, provisions, repeats_finished_list } =
+    earlier.weigh_against(found, household, stocks)
 
-  // What's been set out can tip the search toward other choices, but the helper may have left.
-  if is_finished and demand.are_for_same_needs(earlier, picks) and not brings_nothing(provisions) {
-    proof every_need_stays(earlier, picks, household, chosen)
-    as_before = provisions_for(household, earlier, stocks)
-    if brings_nothing(as_before) {
-      (picks, provisions, repeats_finished_list) = (earlier, as_before, true)
-    }
-  }
-
+  proof every_need_stays(picks, searched, household, chosen)
   prove every at, provided in provisions {
     if need_no_help(picks, stocks) {
       provided.wanted <= provided.within_reach + provided.cover.amount
@@ -192,12 +183,20 @@ pub fn brings_nothing(provisions: [Provision]) -> Bool {
   })
 }
 
-fn provisions_for(household: Home, picks: [Pick], stocks: [Stock]) -> List<Provision> {
-  proved require are_stocks(stocks, household)
-  claim result.size == household.things.size
-  claim every at, provided in result {
+pub spec fn are_provisions(
+  provisions: [Provision],
+  household: Home,
+  picks: [Pick],
+  stocks: [Stock],
+) -> Bool {
+  provisions.size == household.things.size == stocks.size and every at, provided in provisions {
     provides_for(provided, household, picks, at) and provided.cover.placed == stocks[at].placed
   }
+}
+
+pub fn provisions_for(household: Home, picks: [Pick], stocks: [Stock]) -> List<Provision> {
+  proved require are_stocks(stocks, household)
+  claim are_provisions(result, household, picks, stocks)
 
   var provisions = List<Provision>()
   for at in 0..household.things.size {
@@ -240,18 +239,10 @@ fn provision_for(household: Home, picks: [Pick], at: Size, out: Placed) -> Provi
 }
 
 // Returns the picks, and whether every combination of substitutes was considered.
-fn choose(
-  household: Home,
-  chosen: Map<Size, Times>,
-  stocks: [Stock],
-  earlier: [Pick],
-) -> (List<Pick>, Bool) {
+fn choose(household: Home, chosen: Map<Size, Times>, stocks: [Stock]) -> (List<Pick>, Bool) {
   claim has_every_need(result.0, household, chosen)
   claim demand.is_in_file_order(result.0)
   claim every pick in result.0 { substitutes.is_settled(result.0, stocks, pick) }
-  claim if has_same_needs(earlier, result.0) and need_no_help(earlier, stocks) {
-    need_no_help(result.0, stocks)
-  }
 
   var picks = demand.favorites(household, chosen)
   spec favorites = picks
@@ -266,13 +257,6 @@ fn choose(
   }
 
   substitutes.settle(edit picks, stocks)
-
-  // A search that gives up can miss the very choices that the helper has set out.
-  if demand.are_for_same_needs(earlier, picks)
-      and not substitutes.are_within_reach(picks, stocks)
-      and substitutes.are_within_reach(earlier, stocks) {
-    picks = earlier
-  }
 
   prove every at in 0..household.activities.size {
     needs_of(picks, at) == needs_of(favorites, at)

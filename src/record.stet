@@ -2,6 +2,7 @@
 import json { Json }
 import ./delivery
 import ./demand { Pick, Times }
+import ./earlier_picks { EarlierPicks }
 import ./home { Home, Place, Stash, Thing }
 import ./ledger { Ledger, Lot }
 import ./names
@@ -40,9 +41,7 @@ type Spot = where_it_is_used | surface(Address) | between(lowest: Int, highest: 
 pub data Memory {
   ledger: Ledger,
   chosen: Map<Size, Times> = Map(),
-  picks: List<Pick> = [],
-  // True if nothing was left to set out for these picks, in this very home.
-  is_finished: Bool = false,
+  earlier: EarlierPicks = EarlierPicks {},
   // Names what the record has, and the file no longer allows.
   forgotten: Set<Text> = Set(),
 }
@@ -98,7 +97,7 @@ fn surface_address(surfaces: [List<Place>], path: [Place]) -> Address {
 pub fn Record.new(household: Home, memory: Memory) -> Record {
   chosen = memory.chosen.keys().sorted().map(activity => Chosen {
     name: household.activities[activity].name,
-    picks: demand.ranks_of(memory.picks, activity),
+    picks: demand.ranks_of(memory.earlier.picks, activity),
     times: memory.chosen[activity],
   })
 
@@ -127,7 +126,7 @@ pub fn Record.new(household: Home, memory: Memory) -> Record {
     }
   }
 
-  finished_in = if memory.is_finished { household.fingerprint() } else { none }
+  finished_in = if memory.earlier.is_finished { household.fingerprint() } else { none }
   Record { chosen, entries, finished_in }
 }
 
@@ -136,10 +135,10 @@ pub fn Record.recall(self, household: Home) -> Memory {
   claim ledger.leaves_nothing_shut(result.ledger, household)
 
   is_finished = @finished_in is some(fingerprint) and fingerprint == household.fingerprint()
-  var memory = Memory { ledger: Ledger.new(household), is_finished }
+  var memory = Memory { ledger: Ledger.new(household), earlier: EarlierPicks { is_finished } }
   for chosen in @chosen { memory.recall_activity(household, chosen) }
 
-  memory.picks.sort_by(pick => pick.activity)
+  memory.earlier.picks.sort_by(pick => pick.activity)
 
   things = Set.of(@entries.map(saved => names.key(saved.thing)))
   var positions = Map<(Text, Address), (Size, Size)>()
@@ -183,7 +182,7 @@ fn Memory.recall_activity(edit self, household: Home, saved: Chosen) {
   }
 
   @chosen[activity] = saved.times
-  @picks += demand.picks_for(household, activity, saved.times, saved.picks)
+  @earlier.picks += demand.picks_for(household, activity, saved.times, saved.picks)
 }
 
 fn Memory.recall_tally(

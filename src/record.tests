@@ -34,7 +34,7 @@ fn saved() -> Text {
   book.move(book.lot(1, 0, :stored), :out(1))
   chosen: Map<Size, Times> = Map.of_pairs([(1, 3)])
   picks = demand.favorites(household, chosen)
-  Record.new(household, Memory { ledger: book, chosen, picks }).text()
+  Record.new(household, Memory { ledger: book, chosen, earlier: EarlierPicks { picks } }).text()
 }
 
 // Returns what's remembered and what's forgotten, once she has made this edit.
@@ -103,7 +103,7 @@ test "a count stays with its activity, which is planned once if the record has n
   (text, times) = each((saved(), 3), (saved().replace(`,"times":3`, ""), 1))
   memory = (read(text.bytes) else panic("it's whole")).recall(household)
   expect memory.chosen.keys() == [0] and memory.chosen[0] == times
-  expect memory.picks == demand.favorites(household, memory.chosen)
+  expect memory.earlier.picks == demand.favorites(household, memory.chosen)
 }
 
 test "a record that's cut off anywhere is refused" {
