@@ -21,6 +21,15 @@ pub data Cover {
   amount: Int = 0,
 }
 
+pub spec fn has_none_out(placed: Placed) -> Bool { placed.amounts.is_empty() }
+
+// Returns true if any of the thing is both heavy and out.
+pub fn Placed.is_any_out(self) -> Bool {
+  claim result == not has_none_out(self)
+
+  not @amounts.is_empty()
+}
+
 pub spec fn is_placed(person: Person, stash: Stash) -> Bool {
   stash.out_of is not none and not lifts(person, stash.access)
 }
@@ -34,7 +43,7 @@ pub spec fn placed_in(person: Person, stashes: [Stash], room: Int) -> Int {
 }
 
 pub spec fn describes(placed: Placed, household: Home, thing: Thing) -> Bool {
-  (placed.amounts.is_empty() or placed.rooms == household.activities.map(activity => activity.room))
+  (has_none_out(placed) or placed.rooms == household.activities.map(activity => activity.room))
     and every room: Size {
       (placed.amounts.get(room) else 0) == placed_in(household.person, thing.stashes, room)
     }
@@ -67,7 +76,7 @@ pub spec fn beside(placed: Placed, activity: Int) -> Int {
 pub fn Placed.for_activity(self, activity: Size) -> Size {
   claim result == beside(self, activity)
 
-  if @amounts.is_empty() { 0 } else { @amounts[@rooms[activity]] }
+  if @is_any_out() { @amounts[@rooms[activity]] } else { 0 }
 }
 
 spec fn used_in(placed: Placed, picks: [Pick], thing: Int, room: Int) -> Int {
@@ -172,7 +181,7 @@ pub fn Placed.cover(self, picks: [Pick], thing: Size, kind: Kind, wanted: Size) 
   proved require is_wanted(wanted, picks, thing, kind)
   claim result.placed == self and is_cover(result, picks, thing, kind, wanted)
 
-  if @amounts.is_empty() { return Cover { placed: self } }
+  if not @is_any_out() { return Cover { placed: self } }
   kept = @kept(@room_uses(picks, thing, kind))
   if kind is :supply { return Cover { placed: self, amount: kept.sum(), kept } }
 
@@ -201,7 +210,7 @@ pub fn Placed.cover(self, picks: [Pick], thing: Size, kind: Kind, wanted: Size) 
 pub fn Placed.keep_for(self, edit kept: List<Int>, activity: Size, amount: Size) -> Int {
   claim kept.sum() + result == (old kept).sum() + amount
 
-  if @amounts.is_empty() { return amount }
+  if not @is_any_out() { return amount }
   room = @rooms[activity]
   here = min(Int(amount), @amounts[room] - kept[room])
   kept[room] += here

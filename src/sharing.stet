@@ -281,7 +281,7 @@ fn left_without(uses: [Use], stock: Stock, is_final: Bool) -> Int {
 // Orders needs for equal amounts. That only changes the cost if rooms have heavy ones of their own,
 // and then it goes by the file. Otherwise the group's order lets the search skip more.
 fn turn(group: [Contender], stock: Stock, member: Size) -> Size {
-  if stock.placed.amounts.is_empty() { member } else { group[member].at }
+  if stock.placed.is_any_out() { group[member].at } else { member }
 }
 
 // Small amounts are served first, since that meets the most needs.
@@ -315,7 +315,7 @@ fn cost_of(
     }
   }
 
-  is_covered = not stock.placed.amounts.is_empty()
+  is_covered = stock.placed.is_any_out()
     and is_met_by_placed(group, decided, stock, at, choice, taken + choice.amount)
   Cost { helped: if is_covered { 0 } else { 1 }, ranks }
 }

@@ -18,7 +18,7 @@ type Standing = within_reach | with_help | short
 pub spec fn is_reachable(picks: [Pick], stocks: [Stock], pick: Pick, choice: Choice) -> Bool {
   stock = stocks.get(choice.thing) else return false
   load = required_with(picks, pick, choice, stock.kind)
-  if stock.placed.amounts.is_empty() { return load <= stock.within_reach }
+  if placed.has_none_out(stock.placed) { return load <= stock.within_reach }
   room = stock.placed.rooms.get(pick.activity) else return false
   uses = uses_by_room(stock.placed, picks, choice.thing, stock.kind)
   room < uses.size and match stock.kind {
@@ -99,7 +99,7 @@ fn can_reach(
   load: Int,
   extra: Int,
 ) -> Bool {
-  if stock.placed.amounts.is_empty() { return load <= stock.within_reach }
+  if not stock.placed.is_any_out() { return load <= stock.within_reach }
   room = stock.placed.rooms[activity]
   uses = stock.placed.room_uses(picks, thing, stock.kind)
   (own, used) = (Int(stock.placed.amounts[room]), uses[room])
