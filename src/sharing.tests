@@ -2,7 +2,7 @@ import random
 import ./checklist
 import ./drawn_homes
 import ./fixtures
-import ./home { Need }
+import ./home { Kind, Need }
 import ./ledger { Ledger, Lot }
 import ./placed { Placed }
 
@@ -285,6 +285,6 @@ test "the things that count as ones to bring are those that the list has a line 
 
   list = checklist.make(each(household, book.present(household)), fixtures.once([0, 1, 2, 3]))
   (picks, stocks) = (list.planned.picks, list.planned.stocks)
-  cost = least_cost(contenders(picks, stocks, rooms), picks.map(pick => pick.choice), stocks)
+  cost = costs.least_cost(contenders(picks, stocks, rooms), picks.map(pick => pick.choice), stocks)
   expect cost.things_to_bring == Set.of(list.errands.map(errand => errand.thing)).size
 }
