@@ -35,96 +35,178 @@ fn Cost.plus(self, other: Cost) -> Cost {
   }
 }
 
+// A group of needs, of which the first have been given a choice.
+type Draft { group: [Contender], decided: [Choice], stocks: [Stock] }
+
 // Returns a cost that no way of deciding the rest can beat. It's exact once all are decided.
 pub fn least_cost(group: [Contender], decided: [Choice], stocks: [Stock]) -> Cost {
+  draft = Draft { group, decided, stocks }
   var total = Cost {}, beyond_reach = List<Size>()
-  for at, member in group {
+  for at in 0..group.size {
     if decided.get(at) is some(choice) {
-      cost = cost_of(group, decided, stocks, at, choice)
+      cost = draft.cost_of(at, choice)
       if cost.helped + cost.unmet > 0 { beyond_reach.push_unique(choice.thing) }
       total = total.plus(cost)
     } else {
-      costs = member.choices.map(choice => cost_of(group, decided, stocks, at, choice))
-      total = total.plus(costs.min() else panic("a need has a choice"))
+      total = total.plus(draft.cheapest_for(at))
     }
   }
 
+  uses = draft.heavy_uses()
   Cost {
     ..total,
-    stranded: stranded(group, decided, stocks),
-    things_to_bring: beyond_reach.count(thing => has_any_to_fetch(group, decided, stocks, thing)),
+    stranded: draft.stranded(uses),
+    things_to_bring: beyond_reach.count(thing => draft.has_any_to_fetch(thing, uses)),
   }
 }
 
-// Returns true if the home has some that she can't reach and no room keeps, however the rest are
-// decided.
-fn has_any_to_fetch(group: [Contender], decided: [Choice], stocks: [Stock], thing: Size) -> Bool {
-  stock = stocks[thing]
-  elsewhere = stock.owned - stock.within_reach
-  if elsewhere > stock.placed.amounts.sum() { return true }
-  if elsewhere == 0 or decided.size < group.size { return false }
+fn Draft.is_final(self) -> Bool { @decided.size == @group.size }
 
-  var loads = Map<Size, Int>(), uses = List.filled(stock.placed.amounts.size, 0)
-  for at, choice in decided {
-    if choice.thing != thing { continue }
-    edit load = loads.get_or_insert(group[at].activity, 0)
-    load += choice.amount
-    edit used = uses[group[at].room]
-    used = if stock.kind is :supply { used + choice.amount } else { max(used, load) }
+// What some needs take of one thing. `by_room` is only for a supply of which heavy ones are out.
+type Taken { total: Int, by_room: List<Int> }
+
+// Adds up what the decided needs take of a thing. `counts` is given each one's place in the group.
+inline fn Draft.taken(self, thing: Size, counts: fn(Size) -> Bool) -> Taken {
+  stock = @stocks[thing]
+  is_by_room = stock.kind is :supply and stock.placed.is_any_out()
+  var total = 0
+  var by_room = if is_by_room { List.filled(stock.placed.amounts.size, 0) } else { List<Int>() }
+  for at, choice in @decided {
+    if choice.thing != thing or not counts(at) { continue }
+    total += choice.amount
+    if is_by_room { by_room[@group[at].room] += choice.amount }
   }
 
-  elsewhere > stock.placed.kept(uses).sum()
+  Taken { total, by_room }
+}
+
+// Returns what's taken by the needs that are served before this one, if it has this choice. Small
+// amounts are served first, since that meets the most needs.
+inline fn Draft.taken_before(self, at: Size, choice: Choice) -> Taken {
+  (stock, activity) = (@stocks[choice.thing], @group[at].activity)
+  place_in_line = (choice.amount, @turn(stock, at))
+  @taken(choice.thing, other => {
+    (stock.kind is :supply or @group[other].activity == activity)
+      and (@decided[other].amount, @turn(stock, other)) < place_in_line
+  })
+}
+
+// Orders needs for equal amounts. That only changes the cost if rooms have heavy ones of their own,
+// and then it goes by the file. Otherwise the group's order lets the search skip more.
+fn Draft.turn(self, stock: Stock, member: Size) -> Size {
+  if stock.placed.is_any_out() { @group[member].at } else { member }
+}
+
+// The search spends nearly all of its time here, so this and what it calls are inline.
+inline fn Draft.cost_of(self, at: Size, choice: Choice) -> Cost {
+  (member, stock) = (@group[at], @stocks[choice.thing])
+  before = @taken_before(at, choice)
+
+  // The choice that a need came with may be further down than any that's worth trying.
+  ranks = member.choices.find(choice) else member.choices.size
+  if before.total + choice.amount <= stock.within_reach { return Cost { ranks } }
+  if before.total + choice.amount > stock.owned {
+    left = max(stock.owned - before.total, 0)
+    return Cost {
+      unmet: 1,
+      left_with_nothing: if left == 0 { 1 } else { 0 },
+      lacking: (100 * (choice.amount - left)).ceil_div(choice.amount),
+      ranks,
+    }
+  }
+
+  is_covered = stock.placed.is_any_out() and is_met_by_placed(stock, member, choice.amount, before)
+  Cost { helped: if is_covered { 0 } else { 1 }, ranks }
+}
+
+inline fn Draft.cheapest_for(self, at: Size) -> Cost {
+  choices = @group[at].choices
+  var least = @cost_of(at, choices[0])
+  for choice in choices[1..] { least = min(least, @cost_of(at, choice)) }
+  least
+}
+
+// Returns true if the heavy ones that are out spare a need from help, once others have been served.
+fn is_met_by_placed(stock: Stock, need: Contender, amount: Size, before: Taken) -> Bool {
+  own = stock.placed.for_activity(need.activity)
+  if stock.kind is :reusable { return before.total + amount - own <= stock.within_reach }
+
+  rest = amount - max(own - before.by_room[need.room], 0)
+  if rest <= 0 { return true }
+
+  var carried = 0
+  for room, taken in before.by_room { carried += max(taken - stock.placed.amounts[room], 0) }
+  carried + rest <= stock.within_reach
 }
 
 // All that one activity uses of a reusable thing.
 type Use { thing: Size, activity: Size, room: Size, load: Int }
 
-fn stranded(group: [Contender], decided: [Choice], stocks: [Stock]) -> Int {
+// Returns the uses that call for heavy ones, or have some in their room, in order of thing and then
+// of activity.
+fn Draft.heavy_uses(self) -> List<Use> {
   var uses = List<Use>()
-  for at, choice in decided {
-    stock = stocks[choice.thing]
+  for at, choice in @decided {
+    stock = @stocks[choice.thing]
     if stock.kind is :supply or stock.portable == stock.owned { continue }
 
-    var load = 0
-    for other, rival in decided {
-      if rival.thing == choice.thing and group[other].activity == group[at].activity {
-        load += rival.amount
-      }
-    }
-
-    if load > stock.portable or stock.placed.for_activity(group[at].activity) > 0 {
-      uses.push(Use {
-        thing: choice.thing,
-        activity: group[at].activity,
-        room: group[at].room,
-        load,
-      })
+    (activity, room) = (@group[at].activity, @group[at].room)
+    load = @taken(choice.thing, other => @group[other].activity == activity).total
+    if load > stock.portable or stock.placed.for_activity(activity) > 0 {
+      uses.push(Use { thing: choice.thing, activity, room, load })
     }
   }
 
   uses.sort_by(use => (use.thing, use.activity))
+  uses
+}
+
+// Returns how many heavy ones of a reusable thing each room keeps.
+fn kept_for(uses: [Use], thing: Size, stock: Stock) -> List<Int> {
+  var kept = List.filled(stock.placed.amounts.size, 0)
+  for use in uses {
+    if use.thing != thing { continue }
+    own = stock.placed.for_activity(use.activity)
+    if own > 0 {
+      kept[use.room] = max(kept[use.room], min(Int(own), use.load))
+    }
+  }
+
+  kept
+}
+
+// Returns true if the home has some that she can't reach and no room keeps, however the rest are
+// decided.
+fn Draft.has_any_to_fetch(self, thing: Size, uses: [Use]) -> Bool {
+  stock = @stocks[thing]
+  elsewhere = stock.owned - stock.within_reach
+  if elsewhere > stock.placed.amounts.sum() { return true }
+  if elsewhere == 0 or not @is_final() { return false }
+
+  kept = match stock.kind {
+    :supply => stock.placed.kept(@taken(thing, _ => true).by_room)
+    :reusable => kept_for(uses, thing, stock)
+  }
+
+  elsewhere > kept.sum()
+}
+
+fn Draft.stranded(self, uses: [Use]) -> Int {
   var count = 0
   for of_one_thing in uses.chunks_by(use => use.thing) {
-    count += left_without(
-      of_one_thing,
-      stocks[of_one_thing[0].thing],
-      is_final: decided.size == group.size,
-    )
+    count += @left_without(of_one_thing[0].thing, of_one_thing)
   }
 
   count
 }
 
 // A room that has all the heavy ones isn't counted, since what it lacks is missing from the home.
-fn left_without(uses: [Use], stock: Stock, is_final: Bool) -> Int {
-  var rooms = List<Lack>(), kept = List.filled(stock.placed.amounts.size, 0)
+fn Draft.left_without(self, thing: Size, uses: [Use]) -> Int {
+  (stock, is_final) = (@stocks[thing], @is_final())
+  kept = kept_for(uses, thing, stock)
+  var rooms = List<Lack>()
   for use in uses {
-    own = stock.placed.for_activity(use.activity)
-    if own > 0 {
-      kept[use.room] = max(kept[use.room], min(Int(own), use.load))
-    }
-
-    lacked = use.load - own - stock.portable
+    lacked = use.load - stock.placed.for_activity(use.activity) - stock.portable
     if lacked > 0 { lacks.add(edit rooms, :reusable, use.room, lacked) }
   }
 
@@ -141,73 +223,4 @@ fn left_without(uses: [Use], stock: Stock, is_final: Bool) -> Int {
   }
 
   count
-}
-
-// Orders needs for equal amounts. That only changes the cost if rooms have heavy ones of their own,
-// and then it goes by the file. Otherwise the group's order lets the search skip more.
-fn turn(group: [Contender], stock: Stock, member: Size) -> Size {
-  if stock.placed.is_any_out() { group[member].at } else { member }
-}
-
-// Small amounts are served first, since that meets the most needs.
-fn cost_of(
-  group: [Contender],
-  decided: [Choice],
-  stocks: [Stock],
-  at: Size,
-  choice: Choice,
-) -> Cost {
-  stock = stocks[choice.thing]
-  var taken = 0
-  for other, rival in decided {
-    if rival.thing == choice.thing
-        and (stock.kind is :supply or group[other].activity == group[at].activity)
-        and (rival.amount, turn(group, stock, other)) < (choice.amount, turn(group, stock, at)) {
-      taken += rival.amount
-    }
-  }
-
-  // The choice that a need came with may be further down than any that's worth trying.
-  ranks = group[at].choices.find(choice) else group[at].choices.size
-  if taken + choice.amount <= stock.within_reach { return Cost { ranks } }
-  if taken + choice.amount > stock.owned {
-    left = max(stock.owned - taken, 0)
-    return Cost {
-      unmet: 1,
-      left_with_nothing: if left == 0 { 1 } else { 0 },
-      lacking: (100 * (choice.amount - left)).ceil_div(choice.amount),
-      ranks,
-    }
-  }
-
-  is_covered = stock.placed.is_any_out()
-    and is_met_by_placed(group, decided, stock, at, choice, taken + choice.amount)
-  Cost { helped: if is_covered { 0 } else { 1 }, ranks }
-}
-
-// Returns true if the heavy ones that are out spare this need from help. `load` is what it takes,
-// together with those that are served before it.
-fn is_met_by_placed(
-  group: [Contender],
-  decided: [Choice],
-  stock: Stock,
-  at: Size,
-  choice: Choice,
-  load: Int,
-) -> Bool {
-  out = stock.placed
-  if stock.kind is :reusable {
-    return load - out.for_activity(group[at].activity) <= stock.within_reach
-  }
-
-  var kept = List.filled(out.amounts.size, 0), carried = 0
-  for other, rival in decided {
-    if rival.thing == choice.thing
-        and (rival.amount, turn(group, stock, other)) < (choice.amount, turn(group, stock, at)) {
-      carried += out.keep_for(edit kept, group[other].activity, rival.amount)
-    }
-  }
-
-  rest = out.keep_for(edit kept, group[at].activity, choice.amount)
-  rest == 0 or carried + rest <= stock.within_reach
 }
