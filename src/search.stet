@@ -2,6 +2,7 @@
 import unicode
 import ./home { Home }
 import ./names
+import ./plurals
 import ./reach
 
 // One entry, as positions in `Home.things` and in that thing's stashes.
@@ -17,11 +18,18 @@ pub type Index { listings: List<Listing> }
 type Fit = whole_name | in_name | near_name | in_places | near_places
 
 // A slip in a short word can stand for many things. So each of these is tried only if the ones
-// before it find nothing.
+// before it find nothing. `Typed.is_near` says what each forgives.
 type Leniency = usual | slip_in_whole_word | slip_in_start_of_word
 
 const min_letters_for_usual_slip = 5
 const min_letters_for_slip = 3
+
+// One word of a query.
+type Typed { text: Text, letters: List<Char>, stems: List<Text> }
+
+fn Typed.new(word: Str) -> Typed {
+  Typed { text: word, letters: word.char_list(), stems: plurals.stems(word) }
+}
 
 pub fn Index.new(household: Home) -> Index {
   var listings = List<Listing>()
@@ -56,8 +64,8 @@ pub fn Index.find(self, query: Str, emptied: Set<Hit> = Set()) -> List<Hit> {
 pub fn Index.suggest(self, name: Str) -> Size? { @find_with(:usual, name, Set()).first()?.thing }
 
 fn Index.find_with(self, leniency: Leniency, query: Str, emptied: Set<Hit>) -> List<Hit> {
-  words = unicode.words(simplified(query)).map(word => Text(word))
-  whole = words.join(" ")
+  words = unicode.words(simplified(query)).map(word => Typed.new(word))
+  whole = words.map(word => word.text).join(" ")
   var found = @listings.filter_map(listing => {
     rank = Int(try fit(listing, whole, words, leniency))
     ((rank, listing.name[..], listing.is_unavailable or emptied.has(listing.hit)), listing.hit)
@@ -67,16 +75,16 @@ fn Index.find_with(self, leniency: Leniency, query: Str, emptied: Set<Hit>) -> L
   found.map(((_, hit)) => hit)
 }
 
-fn fit(listing: Listing, whole: Str, words: [Text], leniency: Leniency) -> Fit? {
+fn fit(listing: Listing, whole: Str, words: [Typed], leniency: Leniency) -> Fit? {
   if listing.name == whole { return :whole_name }
-  if words.all(word => listing.name.contains(word)) { return :in_name }
-  if words.all(word => is_near(word, listing.name, leniency)) { return :near_name }
-  if words.all(word => is_near(word, listing.name, leniency) or listing.places.contains(word)) {
+  if words.all(word => listing.name.contains(word.text)) { return :in_name }
+  if words.all(word => word.is_near(listing.name, leniency)) { return :near_name }
+  if words.all(word => word.is_near(listing.name, leniency) or listing.places.contains(word.text)) {
     return :in_places
   }
 
   if words.all(
-    word => is_near(word, listing.name, leniency) or is_near(word, listing.places, leniency)
+    word => word.is_near(listing.name, leniency) or word.is_near(listing.places, leniency)
   ) {
     return :near_places
   }
@@ -94,26 +102,32 @@ fn simplified(text: Str) -> Text {
   plain
 }
 
-fn is_near(typed: Str, name: Str, leniency: Leniency) -> Bool {
-  if name.contains(stem(typed)) { return true }
-  if typed.strip_suffix("ves") is some(start) and name.contains("{start}f") { return true }
-  if typed.strip_suffix("f") is some(start) and name.contains("{start}ves") { return true }
-  if typed.char_count() >= min_letters_for_usual_slip
-      and name.words().any(word => starts_with_one_slip(word.char_list(), typed.char_list())) {
-    return true
+fn Typed.is_near(self, name: Str, leniency: Leniency) -> Bool {
+  match leniency {
+    :usual => @is_usual_match(name)
+    :slip_in_whole_word => @is_usual_match(name) or @is_slip_in(name, is_whole: true)
+    :slip_in_start_of_word => @is_usual_match(name) or @is_slip_in(name, is_whole: false)
   }
-
-  leniency is not :usual
-    and typed.char_count() >= min_letters_for_slip
-    and name.lines().any(line => is_slip_of(typed, line, is_whole: leniency is :slip_in_whole_word))
 }
 
-// Returns true if what was typed is one of the name's words with a slip, or two of them run
-// together. Unless `is_whole`, it can stop before the end.
-fn is_slip_of(typed: Str, name: Str, is_whole: Bool) -> Bool {
+// Forgives a plural, or else one slip in a long word.
+fn Typed.is_usual_match(self, name: Str) -> Bool {
+  if @stems.any(stem => name.contains(stem)) { return true }
+  @letters.size >= min_letters_for_usual_slip
+    and name.words().any(word => starts_with_one_slip(word.char_list(), @letters))
+}
+
+// Forgives a slip in a short word too, and one together with a plural. There's a name on each line.
+fn Typed.is_slip_in(self, lines: Str, is_whole: Bool) -> Bool {
+  @letters.size >= min_letters_for_slip and lines.lines().any(name => @is_slip_of(name, is_whole))
+}
+
+// Returns true if this is one of the name's words with a slip, or two of them run together. Unless
+// `is_whole`, it can stop before the end.
+fn Typed.is_slip_of(self, name: Str, is_whole: Bool) -> Bool {
   // For speed, this rules out most names by their letters. A slip can add only one that's new.
-  letters = typed.char_list()
-  if letters.count(letter => not can_be_in_ending(letter) and not name.chars.has(letter)) > 1 {
+  if @letters.count(letter => not plurals.can_be_in_ending(letter) and not name.chars.has(letter))
+      > 1 {
     return false
   }
 
@@ -122,13 +136,13 @@ fn is_slip_of(typed: Str, name: Str, is_whole: Bool) -> Bool {
     forms = forms_of(word)
     for form in forms {
       is_close = if is_whole {
-        is_within_one_slip(form.char_list(), letters)
+        is_within_one_slip(form.char_list(), @letters)
       } else {
-        starts_with_one_slip(form.char_list(), letters)
+        starts_with_one_slip(form.char_list(), @letters)
       }
 
       is_joined = previous.any(
-        first => typed.strip_prefix(first) is some(rest)
+        first => @text.strip_prefix(first) is some(rest)
           and if is_whole { form == rest } else { form.starts_with(rest) }
       )
       if is_close or is_joined { return true }
@@ -140,23 +154,6 @@ fn is_slip_of(typed: Str, name: Str, is_whole: Bool) -> Bool {
   false
 }
 
-// How a singular and its plural can end.
-const endings: List<(Text, Text)> = [
-  ("", "s"),
-  ("s", "ses"),
-  ("x", "xes"),
-  ("z", "zes"),
-  ("ch", "ches"),
-  ("sh", "shes"),
-  ("o", "oes"),
-  ("y", "ies"),
-  ("f", "ves"),
-  ("fe", "ves"),
-]
-
-// A change of ending can bring in these letters.
-fn can_be_in_ending(letter: Char) -> Bool { letter is 'e' | 'f' | 'i' | 's' | 'v' | 'y' }
-
 // Returns a word and the parts between its punctuation, each as it is and as a singular or a
 // plural.
 fn forms_of(word: Str) -> List<Text> {
@@ -167,22 +164,10 @@ fn forms_of(word: Str) -> List<Text> {
   for part in parts {
     if part.is_empty() { continue }
     forms.push(part)
-    for (one, many) in endings {
-      if part.strip_suffix(one) is some(start) { forms.push("{start}{many}") }
-      if part.strip_suffix(many) is some(start) { forms.push("{start}{one}") }
-    }
+    plurals.add_other_forms(edit forms, part)
   }
 
   forms
-}
-
-// Drops an ending, so that "nappy" and "nappies" find each other.
-fn stem(word: Str) -> Str {
-  for ending in ["ies", "es", "s", "y"] {
-    if word.strip_suffix(ending) is some(rest) and rest.size >= 3 { return rest }
-  }
-
-  word
 }
 
 // A slip is a letter that's wrong, extra, left out or swapped with the next.
