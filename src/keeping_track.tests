@@ -109,3 +109,16 @@ test "leaving the put-back screen remakes the list only if a row is ticked" {
   _ = screen.press("p {escape}")
   expect screen.lines() == ["[ ] 1 × nappies"] and screen.status() == "1 left to set out."
 }
+
+test "what's used up has its own heading, even after a room of that name" {
+  var screen = Screen.in_mayas_home("""
+    room Used up
+      supply soap: 2, at 2 m
+    activity Wash: in Used up
+      needs 1 soap
+    """)
+  screen.choose("Wash", key: "++")
+  screen.tick_first(1)
+  screen.choose("Wash", key: "d")
+  expect screen.to_put_back() == ["Used up", "[ ] 1 × soap", "Used up", "[ ] 1 × soap"]
+}

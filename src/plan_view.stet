@@ -1,9 +1,11 @@
 // The main screen: the activities to choose from, and the helper's list for those that are chosen.
 import extra/term_ui as ui
 import ./app { App }
+import ./checklist { Row }
 import ./look { Line }
 import ./row_text
 import ./tall_list
+import ./tick_list { is_toggled }
 
 // On a narrower screen, the activities go above the list.
 const min_columns_side_by_side = 72
@@ -99,10 +101,6 @@ fn count_mark(times: Int) -> Text {
   }
 }
 
-fn is_toggled(help: Str) -> Bool {
-  ui.is_pressed(:char(' '), help: help) or ui.is_pressed(:enter)
-}
-
 fn is_more_pressed() -> Bool {
   ui.is_pressed(:char('+'), help: "= more") or ui.is_pressed(:char('='))
 }
@@ -141,26 +139,23 @@ fn forgotten_lines(forgotten: [Text]) -> List<Line> {
     + [look.unindented("")]
 }
 
+fn row_at(app: App, at: Size) -> Row {
+  app.list.row(at) else panic("the list only asks for rows that it has")
+}
+
+fn heading(app: App, at: Size) -> Text { row_text.heading(app.listed_home, row_at(app, at)) }
+
 fn row_lines(app: App, at: Size, is_selected: Bool) -> List<Line> {
-  var lines = List<Line>()
-  row = app.list.row(at) else panic("the list only asks for rows that it has")
-  heading = row_text.heading(app.listed_home, row)
-  if at == 0
-      or app.list.row(at - 1).map(above => row_text.heading(app.listed_home, above)) != heading {
-    if at > 0 { lines.push(look.unindented("")) }
-    lines.push(look.unindented(heading, look.heading))
-  }
-
-  (mark, style) = match row {
-    :shortage(_) => (" ! ", look.bad)
-    :stranded(_) => (" ! ", look.caution)
-    :errand(errand) if app.ticked.has(errand) => ("[x]", look.good)
-    :errand(_) => ("[ ]", look.strong)
-    :within_reach(_) => (" ✓ ", look.good)
-  }
-
+  row = row_at(app, at)
   text = row_text.describe(app.listed_home, app.list, row)
-  lines.push(look.headline(mark, text.headline, style, is_selected))
+  var lines = tick_list.heading_lines(at, heading(app, at), other => heading(app, other))
+  lines.push(match row {
+    :shortage(_) => look.headline(" ! ", text.headline, look.bad, is_selected)
+    :stranded(_) => look.headline(" ! ", text.headline, look.caution, is_selected)
+    :errand(errand) => tick_list.box_line(text.headline, app.ticked.has(errand), is_selected)
+    :within_reach(_) => look.headline(" ✓ ", text.headline, look.good, is_selected)
+  })
+
   for (label, note) in text.notes { lines.push(look.labeled_note(label, note)) }
   for warning in text.warnings { lines.push(look.note(warning, look.caution)) }
   lines

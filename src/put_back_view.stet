@@ -6,6 +6,7 @@ import ./ledger { Lot }
 import ./look { Line }
 import ./row_text
 import ./tall_list
+import ./tick_list
 import ./wording
 
 pub fn show(edit app: App, put_back: PutBack) {
@@ -17,9 +18,7 @@ pub fn show(edit app: App, put_back: PutBack) {
     })
 
     app.select_lot(cursor)
-    if ui.is_pressed(:char(' '), help: "tick") or ui.is_pressed(:enter) {
-      app.toggle_lot(cursor.row)
-    }
+    if tick_list.is_toggled("tick") { app.toggle_lot(cursor.row) }
   })
 
   if ui.is_pressed(:escape, help: "back") { app.close_put_back() }
@@ -30,17 +29,12 @@ fn heading(household: Home, lot: Lot) -> Text {
 }
 
 fn row_lines(household: Home, put_back: PutBack, row: Size) -> List<Line> {
-  var lines = List<Line>()
   lot = put_back.lots[row]
-  if row == 0 or put_back.lots[row - 1].whereabouts != lot.whereabouts {
-    if row > 0 { lines.push(look.unindented("")) }
-    lines.push(look.unindented(heading(household, lot), look.heading))
-  }
-
   thing = household.things[lot.thing]
-  (mark, style) = if put_back.ticked.has(row) { ("[x]", look.good) } else { ("[ ]", look.strong) }
-  is_selected = row == put_back.cursor.row
-  lines.push(look.headline(mark, wording.quantity(thing, lot.amount), style, is_selected))
+  what = wording.quantity(thing, lot.amount)
+  var lines =
+    tick_list.heading_lines(row, heading(household, lot), at => put_back.lots[at].whereabouts)
+  lines.push(tick_list.box_line(what, put_back.ticked.has(row), row == put_back.cursor.row))
 
   stash = thing.stashes[lot.entry]
   if lot.whereabouts is :out(room) {
