@@ -114,16 +114,13 @@ fn helpers_list(edit app: App) {
     if not app.list.planned.is_best { ui.text(too_many_substitutes) }
 
     has_focus = ui.has_focus("rows")
-    count = max(app.list.row_count(), if app.forgotten.is_empty() { 0 } else { 1 })
-    app.cursor = tall_list.show("rows", count, app.cursor, at => {
-      // This is part of the first row, so that it can be scrolled through however long it is.
-      var lines = if at == 0 { forgotten_lines(app.forgotten) } else { List<Line>() }
-      if app.list.row_count() > 0 {
-        lines += row_lines(app, at, has_focus and at == app.cursor.row)
-      }
-
-      lines
-    })
+    app.cursor = tall_list.show_with_preface(
+      "rows",
+      app.list.row_count(),
+      app.cursor,
+      () => forgotten_lines(app.forgotten),
+      at => row_lines(app, at, has_focus and at == app.cursor.row),
+    )
 
     if is_toggled("tick") { app.toggle_tick(app.cursor.row) }
     if ui.is_pressed(:tab, help: "to the activities") or ui.is_pressed(:left) {

@@ -41,6 +41,23 @@ pub fn show(
   cursor
 }
 
+// The same, under a preface. That scrolls with the first row, or by itself if there are no rows, so
+// it can be read however long it is.
+pub fn show_with_preface(
+  name: Str,
+  count: Size,
+  take cursor: Cursor,
+  preface: fn() -> List<Line>,
+  lines_of: fn(Size) -> List<Line>,
+) -> Cursor {
+  if count == 0 {
+    lines = preface()
+    return show(name, if lines.is_empty() { 0 } else { 1 }, cursor, _ => lines)
+  }
+
+  show(name, count, cursor, at => if at == 0 { preface() + lines_of(at) } else { lines_of(at) })
+}
+
 fn overflow(wrapped: [Line], rows: Size) -> Size { max(wrapped.size - rows, 0) }
 
 // Returns false to leave the event to the list.
