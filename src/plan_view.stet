@@ -145,7 +145,7 @@ fn heading(app: App, at: Size) -> Text { row_text.heading(app.listed_home, row_a
 fn row_lines(app: App, at: Size, is_selected: Bool) -> List<Line> {
   row = row_at(app, at)
   text = row_text.describe(app.listed_home, app.list, row)
-  var lines = tick_list.heading_lines(at, heading(app, at), other => heading(app, other))
+  var lines = tick_list.heading_lines(at, other => heading(app, other), title => title)
   lines.push(match row {
     :shortage(_) => look.headline(" ! ", text.headline, look.bad, is_selected)
     :stranded(_) => look.headline(" ! ", text.headline, look.caution, is_selected)

@@ -2,10 +2,10 @@
 import extra/term_ui as ui
 import ./app { App, PutBack }
 import ./home { Home }
-import ./ledger { Lot }
 import ./look { Line }
 import ./row_text
 import ./tall_list
+import ./tally { Whereabouts }
 import ./tick_list
 import ./wording
 
@@ -24,16 +24,19 @@ pub fn show(edit app: App, put_back: PutBack) {
   if ui.is_pressed(:escape, help: "back") { app.close_put_back() }
 }
 
-fn heading(household: Home, lot: Lot) -> Text {
-  if lot.whereabouts is :out(room) { household.rooms[room].name } else { "Used up" }
+fn heading(household: Home, whereabouts: Whereabouts) -> Text {
+  if whereabouts is :out(room) { household.rooms[room].name } else { "Used up" }
 }
 
 fn row_lines(household: Home, put_back: PutBack, row: Size) -> List<Line> {
   lot = put_back.lots[row]
   thing = household.things[lot.thing]
   what = wording.quantity(thing, lot.amount)
-  var lines =
-    tick_list.heading_lines(row, heading(household, lot), at => put_back.lots[at].whereabouts)
+  var lines = tick_list.heading_lines(
+    row,
+    at => put_back.lots[at].whereabouts,
+    group => heading(household, group),
+  )
   lines.push(tick_list.box_line(what, put_back.ticked.has(row), row == put_back.cursor.row))
 
   stash = thing.stashes[lot.entry]

@@ -12,8 +12,13 @@ pub fn box_line(text: Str, is_ticked: Bool, is_selected: Bool) -> Line {
 }
 
 // Returns the lines that go above a row. It has none unless it's the first of its group.
-pub fn heading_lines<G: Equal>(row: Size, heading: Str, group_of: fn(Size) -> G) -> List<Line> {
-  if row == 0 { return [look.unindented(heading, look.heading)] }
-  if group_of(row - 1) == group_of(row) { return [] }
-  [look.unindented(""), look.unindented(heading, look.heading)]
+pub fn heading_lines<G: Equal>(
+  row: Size,
+  group_of: fn(Size) -> G,
+  title_of: fn(G) -> Text,
+) -> List<Line> {
+  group = group_of(row)
+  if row > 0 and group_of(row - 1) == group { return [] }
+  title = look.unindented(title_of(group), look.heading)
+  if row == 0 { [title] } else { [look.unindented(""), title] }
 }
