@@ -6,7 +6,6 @@ import ./home { Home }
 import ./ledger { Ledger, Lot }
 import ./plan
 import ./provision { all_brought, reachable }
-import ./reach
 import ./record { Memory, Record }
 import ./search { Index }
 import ./tall_list { Cursor }
@@ -116,8 +115,8 @@ pub fn App.ledger_now(self) -> Ledger {
   var book: Ledger = @ledger
   for errand in @ticked {
     lot = ledger.lot_of(@listed_home, errand.thing, errand.stash, u32(errand.amount))
-    access = @household.things[lot.thing].stashes[lot.entry].access
-    book.move(lot, :out(errand.room), gets_ready: not reach.can_open(@household.person, access))
+    gets_ready = errand.fastening_to_open(@listed_home) is not none
+    book.move(lot, :out(errand.room), gets_ready)
   }
 
   if @put_back is some(put_back) {

@@ -20,6 +20,14 @@ pub data Errand {
   stranded_from: List<Size>,
 }
 
+// If the helper is told to get the thing ready to use, this returns the fastening that she can't
+// open. `now` is the home that the list was made for.
+pub fn Errand.fastening_to_open(self, now: Home) -> Text? {
+  stashes = now.things[@thing].stashes
+  access = stashes[stashes[@stash].out_of else @stash].access
+  if reach.can_open(now.person, access) { none } else { access.fastening }
+}
+
 pub data Checklist {
   planned: Plan,
   // The things that the home doesn't have enough of.

@@ -140,12 +140,19 @@ spec fn reachable_of(person: Person, stash: Stash, tally: Tally) -> Int {
 spec fn is_left(now: Thing, person: Person, thing: Thing, tallies: [Tally]) -> Bool {
   tallies.size == thing.stashes.size
     and now == Thing { ..thing, stashes: now.stashes }
+    and begins_with_entries(now.stashes, thing.stashes)
     and owned(now) == tallies.sum(tally => tally.written - tally.used_up)
     and reachable(person, now) == reachable_of_first(person, thing.stashes, tallies, tallies.size)
     and every room: Size {
       placed_in(person, now.stashes, room)
         == heavy_out_of_first(person, thing.stashes, tallies, room, tallies.size)
     }
+}
+
+// Each entry is at the position that it has in her file, and is as hard to get at.
+spec fn begins_with_entries(stashes: [Stash], entries: [Stash]) -> Bool {
+  stashes.size >= entries.size
+    and every entry, stash in entries { stashes[entry].access == stash.access }
 }
 
 spec fn reachable_of_first(person: Person, entries: [Stash], tallies: [Tally], count: Int) -> Int {
@@ -192,6 +199,7 @@ fn left_of(thing: Thing, tallies: [Tally]) -> Thing {
 
   var entries = List<Stash>(), out = List<Stash>()
   for entry, stash in thing.stashes {
+    invariant entries.size == entry and begins_with_entries(entries, thing.stashes[..entry])
     invariant total(entries) + total(out)
       == tallies[..entry].sum(tally => tally.written - tally.used_up)
     invariant every person: Person {

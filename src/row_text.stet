@@ -86,8 +86,7 @@ fn describe_errand(household: Home, list: Checklist, errand: Errand) -> RowText 
     warnings.push(two_room_warning(household, errand.stranded_from))
   }
 
-  access = thing.stashes[stash.out_of else errand.stash].access
-  if access.fastening is some(fastening) and not reach.can_open(person, access) {
+  if errand.fastening_to_open(household) is some(fastening) {
     warnings.push("{person.name} can't open its {fastening}, so get it ready to use.")
   }
 
