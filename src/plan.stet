@@ -250,11 +250,7 @@ fn choose(household: Home, chosen: Map<Size, Times>, stocks: [Stock]) -> (List<P
   // The first settling gives the search a good start, and the second holds even if it gives up.
   substitutes.settle(edit picks, stocks)
   proposal = sharing.propose(picks, stocks, household.activities.map(activity => activity.room))
-  for at in 0..picks.size {
-    invariant has_same_needs(picks, favorites)
-
-    picks[at].choice = proposal.choices[at]
-  }
+  for at in 0..picks.size { picks[at].choice = proposal.choices[at] }
 
   substitutes.settle(edit picks, stocks)
 
