@@ -9,8 +9,7 @@ pub data EarlierPicks {
   // What the last list picked, in the amounts for the counts as they now are.
   picks: List<Pick> = [],
   // True if all that those called for was set out, nothing has been put back or refilled since, and
-  // her file is the same. Only a record says so, which means that this is false except at a
-  // restart.
+  // her file is the same. It's saved in the record, and a plan is only told so at a restart.
   is_finished: Bool = false,
 }
 
