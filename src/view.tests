@@ -101,3 +101,12 @@ test "any keys and clicks, on a screen of any size, leave the list matching the 
     expect state.ticked.all(errand => state.list.errands.has(errand))
   }
 }
+
+const readme: [u8] = embed "../README.md"
+
+test "the example in README.md runs as shown" {
+  var screen = Screen.new(size: (80, 24))
+  shown = screen.press(" ").text().lines().map(line => "    {line.trim_end()}\n").join("")
+  expect readme.contains(shown)
+  expect screen.press("\t {down} {down} ").status() == "Everything is within reach."
+}
